@@ -1,0 +1,71 @@
+// What a scenario does to one work, before any insurance.
+import ./money { Francs, Percent, WorkAmount, portion, whole }
+import ./works { Celsius, Height, WholePercent, Work }
+
+pub const room_celsius = 20
+
+// A work is fully soaked under this much water.
+pub const soaking_cm = 50
+
+// The smoke and the heat are those under the ceiling.
+pub data Scenario {
+  name: Text,
+  water_cm: Height = 0,
+  smoke_percent: WholePercent = 0,
+  heat_celsius: Celsius = room_celsius,
+}
+
+pub data Damage { restoration: WorkAmount, lost_value: WorkAmount }
+
+// Smoke and heat rise. Half of them reaches the floor, and all of them a shelf at 250 cm.
+pub fn fire_reach(shelf_cm: Height) -> WholePercent { 50 + min(shelf_cm, 250) / 5 }
+
+// Each peril's harm is exact in millionths of a percent, so that their sum is rounded only once.
+fn water_harm(work: Work, water_cm: Height) -> Int {
+  depth = (water_cm - work.shelf_cm).clamp(0, soaking_cm)
+  depth * (whole / soaking_cm) * work.packing.water * work.material.water
+}
+
+fn smoke_harm(work: Work, smoke_percent: WholePercent) -> Int {
+  smoke_percent * fire_reach(work.shelf_cm) * work.packing.smoke * work.material.smoke
+}
+
+fn heat_harm(work: Work, heat_celsius: Celsius) -> Int {
+  // These are in ten-thousandths of a degree above the room's temperature.
+  warming = max(heat_celsius - room_celsius, 0) * fire_reach(work.shelf_cm) * work.packing.heat
+  tolerated = (work.material.safe - room_celsius) * whole
+  max(warming - tolerated, 0) * work.material.per_degree.units
+}
+
+// 0% is untouched, and 100% is destroyed.
+pub fn harm(work: Work, scenario: Scenario) -> Percent {
+  // Nothing happens to a work that stays dry, clean and cool.
+  claim if scenario.water_cm <= work.shelf_cm
+      and scenario.smoke_percent == 0
+      and scenario.heat_celsius <= work.material.safe {
+    result == 0
+  }
+
+  total = water_harm(work, scenario.water_cm)
+    + smoke_harm(work, scenario.smoke_percent)
+    + heat_harm(work, scenario.heat_celsius)
+  Percent.units(min(total / whole, whole))
+}
+
+// A precious work takes more care, so 5% of its value is added to the material's fee.
+pub fn full_restoration(work: Work) -> WorkAmount {
+  work.material.fee + portion(work.agreed_value, 5)
+}
+
+// The lost value grows as the square of the harm: light harm can mostly be restored, and a
+// destroyed work has lost everything.
+pub fn estimate(work: Work, scenario: Scenario) -> Damage {
+  claim if harm(work, scenario) == 0 { result.restoration == 0 and result.lost_value == 0 }
+  claim if harm(work, scenario) == 100 { result.lost_value == work.agreed_value }
+
+  share = harm(work, scenario)
+  Damage {
+    restoration: portion(full_restoration(work), share),
+    lost_value: portion(work.agreed_value, Percent.units(share.units * share.units / whole)),
+  }
+}
