@@ -17,6 +17,9 @@ pub data Scenario {
 
 pub data Damage { restoration: WorkAmount, lost_value: WorkAmount }
 
+// This may be more than the work is worth.
+pub fn Damage.total(self) -> Francs { @restoration + @lost_value }
+
 // Smoke and heat rise. Half of them reaches the floor, and all of them a shelf at 250 cm.
 pub fn fire_reach(shelf_cm: Height) -> WholePercent { 50 + min(shelf_cm, 250) / 5 }
 

@@ -1,0 +1,54 @@
+// The plain version of the rules that turn one work's damage into a loss and a claim.
+import ./damage { Damage, Scenario }
+import ./money { WorkAmount, portion }
+import ./works { Work }
+
+// `claim_amount` is what the insurer pays the owner, before any reinsurance.
+pub data Settlement {
+  damage: Damage,
+  is_written_off: Bool,
+  loss: WorkAmount,
+  claim_amount: WorkAmount,
+} where claim_amount <= loss
+
+fn reaches_threshold(work: Work, damage: Damage) -> Bool {
+  damage.total().units * money.whole >= work.agreed_value.units * work.write_off_percent.units
+}
+
+// The deductible comes off first, then the owner's percentage, and the limit caps what's left.
+fn claim_for(work: Work, loss: WorkAmount) -> WorkAmount {
+  if loss <= work.deductible { return 0 }
+  excess = loss - work.deductible
+  covered = excess - portion(excess, work.owner_percent)
+  if work.limit is some(limit) { min(covered, limit) } else { covered }
+}
+
+pub fn settle(work: Work, scenario: Scenario) -> Settlement {
+  claim never panics
+  claim result.damage == damage.estimate(work, scenario)
+
+  // A work is written off exactly when its damage reaches the threshold, with no rounding.
+  spec damaged = result.damage.restoration + result.damage.lost_value
+  claim result.is_written_off
+    == (damaged.units * 10_000 >= work.agreed_value.units * work.write_off_percent.units)
+  claim result.loss == if result.is_written_off { work.agreed_value } else { damaged }
+  claim result.loss <= work.agreed_value
+
+  // The insurer never pays the deductible, or more than the limit.
+  claim result.claim_amount == 0 or result.claim_amount <= result.loss - work.deductible
+  claim if work.limit is some(limit) { result.claim_amount <= limit }
+
+  // Short of the limit, it pays its percentage of the rest, rounded up to the centime.
+  spec due = max(result.loss.units - work.deductible.units, 0) * (10_000 - work.owner_percent.units)
+  claim result.claim_amount.units * 10_000 < due + 10_000
+  claim result.claim_amount.units * 10_000 >= due or work.limit == result.claim_amount
+
+  // An untouched work costs nobody anything, and a destroyed one is always written off.
+  claim if damage.harm(work, scenario) == 0 { result.loss == 0 and not result.is_written_off }
+  claim if damage.harm(work, scenario) == 100 { result.is_written_off }
+
+  estimate = damage.estimate(work, scenario)
+  is_written_off = reaches_threshold(work, estimate)
+  loss = if is_written_off { work.agreed_value } else { estimate.total() }
+  Settlement { damage: estimate, is_written_off, loss, claim_amount: claim_for(work, loss) }
+}
