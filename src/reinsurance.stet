@@ -1,0 +1,101 @@
+// What the reinsurers pay toward the total of one night's claims.
+import ./money { Amount, Francs, Percent, max_amount, whole }
+
+pub type LayerLimit = Amount where it > 0
+
+// The reinsurer pays its share of the claims above `attachment`, of which it counts at most
+// `limit`.
+pub data Treaty { reinsurer: Text, attachment: Amount, limit: LayerLimit?, share_percent: Percent }
+
+pub data Recovery { treaty: Treaty, amount: Amount }
+
+// The treaties that share one band of the claims.
+type Layer { bottom: Amount, top: Francs, treaties: List<Treaty> } where bottom < top
+  claim every treaty in @treaties { treaty.attachment == @bottom and treaty.top() == @top }
+  claim @treaties.sum(treaty => treaty.share_percent.units) <= whole
+
+// All of the insurer's treaties. No franc of the claims is covered more than once.
+pub type Cover { layers: List<Layer> = [] }
+  claim every j in 0..@layers.size {
+    every i in 0..j { @layers[i].top <= @layers[j].bottom }
+  }
+
+pub table Conflict | message: Str {
+  overlap          | "this layer overlaps another"
+  oversubscribed   | "the shares of this layer add up to more than 100%"
+}
+
+// No night's claims are more than `max_amount`, so that stands for no limit.
+fn Treaty.top(self) -> Francs { @attachment + (@limit else max_amount) }
+
+fn Treaty.recovery(self, claims: Amount) -> Amount {
+  counted = min(claims, @top()) - min(claims, @attachment)
+  counted.mul_div(@share_percent.units, whole, :floor) else panic("a share is at most the whole")
+}
+
+pub fn Cover.new() -> Cover { Cover {} }
+
+pub fn Cover.add(edit self, treaty: Treaty) fails Conflict {
+  (bottom, top) = (treaty.attachment, treaty.top())
+  at = @layers.find_where(layer => layer.top > bottom) else @layers.size
+  if at == @layers.size or top <= @layers[at].bottom {
+    @layers.insert(at, Layer { bottom, top, treaties: [treaty] })
+    return
+  }
+
+  @layers[at].add(treaty)
+}
+
+fn Layer.add(edit self, treaty: Treaty) fails Conflict {
+  if treaty.attachment != @bottom or treaty.top() != @top { fail Conflict.overlap }
+  taken = @treaties.sum(other => other.share_percent.units)
+  if taken + treaty.share_percent.units > whole { fail Conflict.oversubscribed }
+  @treaties.push(treaty)
+}
+
+// The part of the claims that falls in the treaty's layer, times its share, in 1/10,000 centimes.
+pub spec fn owed(treaty: Treaty, claims: Amount) -> Int {
+  excess = max(claims.units - treaty.attachment.units, 0)
+  counted = if treaty.limit is some(limit) { min(excess, limit.units) } else { excess }
+  counted * treaty.share_percent.units
+}
+
+// Lists what each treaty pays, from the lowest layer up.
+pub fn Cover.recoveries(self, claims: Amount) -> List<Recovery> {
+  claim result.sum(recovery => recovery.amount.units) <= claims.units
+  claim every recovery in result {
+    recovery.amount.units == owed(recovery.treaty, claims) / 10_000
+  }
+
+  claim result.size == @layers.sum(layer => layer.treaties.size)
+
+  var recoveries = List<Recovery>()
+  for i, layer in @layers {
+    invariant recoveries.sum(recovery => recovery.amount.units)
+      <= if i == 0 { 0 } else { min(claims.units, @layers[i - 1].top.units) }
+
+    recoveries.append(layer.recoveries(claims))
+  }
+
+  recoveries
+}
+
+fn Layer.recoveries(self, claims: Amount) -> List<Recovery> {
+  spec counted = min(claims.units, @top.units) - min(claims.units, @bottom.units)
+  claim result.sum(recovery => recovery.amount.units) <= counted
+  claim every recovery in result {
+    recovery.amount.units == owed(recovery.treaty, claims) / 10_000
+  }
+
+  claim result.size == @treaties.size
+
+  var recoveries = List<Recovery>()
+  for i, treaty in @treaties {
+    invariant recoveries.sum(recovery => recovery.amount.units) * whole
+      <= counted * @treaties[..i].sum(done => done.share_percent.units)
+
+    recoveries.push(Recovery { treaty, amount: treaty.recovery(claims) })
+  }
+
+  recoveries
+}
