@@ -1,0 +1,71 @@
+// Divides each loss among the owner, the insurer and the reinsurers.
+import ./money { Amount, Francs }
+import ./policy { Settlement }
+import ./reinsurance { Cover }
+
+pub data Shares { owner: Amount, insurer: Amount, reinsurers: Amount }
+
+// The total of one night's claims, and how much of it the reinsurers pay.
+pub data Cession { claims: Amount, ceded: Amount } where ceded <= claims
+
+pub fn Cession.new(cover: Cover, claims: Amount) -> Cession {
+  claim result.claims == claims
+  claim result.ceded.units == cover.recoveries(claims).sum(recovery => recovery.amount.units)
+
+  ceded = cover.recoveries(claims).sum(recovery => recovery.amount.units)
+  Cession { claims, ceded: Francs.units(ceded) }
+}
+
+// The reinsurers' part of the first `running_total` of the claims. Rounding this, and not each
+// claim's part, makes the parts add up to `ceded`.
+fn Cession.ceded_up_to(self, running_total: Amount) -> Amount {
+  require running_total <= @claims
+
+  if @claims == 0 { return 0 }
+  running_total.mul_div(@ceded.units, @claims.units, :floor)
+    else panic("a share is at most the whole")
+}
+
+// `claims_before` is the total of the claims that come before this one in the file.
+pub fn Cession.divide(self, loss: Amount, claim_amount: Amount, claims_before: Amount) -> Shares {
+  require claim_amount <= loss, claims_before + claim_amount <= @claims
+
+  claim never panics
+  claim result.owner + result.insurer + result.reinsurers == loss
+  claim result.insurer + result.reinsurers == claim_amount
+  claim result.reinsurers
+    == @ceded_up_to(claims_before + claim_amount) - @ceded_up_to(claims_before)
+
+  // The reinsurers' part is in proportion to the claim, to within a centime.
+  claim @claims == 0
+    or (result.reinsurers.units - 1) * @claims.units
+      < claim_amount.units * @ceded.units
+      < (result.reinsurers.units + 1) * @claims.units
+
+  reinsurers = @ceded_up_to(claims_before + claim_amount) - @ceded_up_to(claims_before)
+  Shares { owner: loss - claim_amount, insurer: claim_amount - reinsurers, reinsurers }
+}
+
+// Divides every loss of the night.
+pub fn Cession.divide_all(self, settlements: [Settlement]) -> List<Shares> {
+  require settlements.sum(settled => settled.claim_amount.units) == @claims.units
+
+  claim result.size == settlements.size
+  claim every i, shares in result {
+    shares.owner + shares.insurer + shares.reinsurers == settlements[i].loss
+  }
+
+  claim result.sum(shares => shares.reinsurers.units) == @ceded.units
+
+  var divided = List<Shares>(), claims_before: Amount = 0
+  for i, settled in settlements {
+    invariant claims_before.units == settlements[..i].sum(done => done.claim_amount.units)
+    invariant claims_before <= @claims
+    invariant divided.sum(shares => shares.reinsurers.units) == @ceded_up_to(claims_before).units
+
+    divided.push(@divide(settled.loss, settled.claim_amount, claims_before))
+    claims_before += settled.claim_amount
+  }
+
+  divided
+}
