@@ -1,0 +1,58 @@
+// What a scenario does to all of the works together, worked out plainly.
+import ./damage { Scenario }
+import ./money { Amount }
+import ./policy { Settlement }
+import ./works { Work }
+
+// `restoration` and `lost_value` are those of the works that aren't written off, and `write_offs`
+// is the agreed value of those that are.
+pub data Totals {
+  damaged_count: Size = 0,
+  written_off_count: Size = 0,
+  restoration: Amount = 0,
+  lost_value: Amount = 0,
+  write_offs: Amount = 0,
+  claims: Amount = 0,
+}
+
+// `position` is the work's place in the file, and `claims_before` the total of the earlier works'
+// claims.
+pub data Claim { position: Size, settlement: Settlement, claims_before: Amount }
+
+// `largest` starts with the largest claim. Equal claims are in the file's order.
+pub data Outcome { totals: Totals, largest: List<Claim> }
+
+pub fn Totals.loss(self) -> Amount { @restoration + @lost_value + @write_offs }
+
+fn Totals.add(edit self, settlement: Settlement) {
+  if settlement.loss > 0 { @damaged_count += 1 }
+  if settlement.is_written_off {
+    @written_off_count += 1
+    @write_offs += settlement.loss
+  } else {
+    @restoration += settlement.damage.restoration
+    @lost_value += settlement.damage.lost_value
+  }
+
+  @claims += settlement.claim_amount
+}
+
+fn plain_outcome(works: [Work], scenario: Scenario, top: Size) -> Outcome {
+  var totals = Totals {}, claims = List<Claim>()
+  for position, work in works {
+    settlement = policy.settle(work, scenario)
+    if settlement.claim_amount > 0 {
+      claims.push(Claim { position, settlement, claims_before: totals.claims })
+    }
+
+    totals.add(settlement)
+  }
+
+  claims.sort_by_int(filed => -filed.settlement.claim_amount.units)
+  Outcome { totals, largest: claims.first_items(top) }
+}
+
+// Gives each scenario's totals and its `top` largest claims.
+pub fn plain_outcomes(works: [Work], scenarios: [Scenario], top: Size) -> List<Outcome> {
+  scenarios.map(scenario => plain_outcome(works, scenario, top))
+}
