@@ -1,4 +1,5 @@
 // What the reinsurers pay toward the total of one night's claims.
+import csv
 import ./money { Amount, Francs, Percent, max_amount, whole }
 
 pub type LayerLimit = Amount where it > 0
@@ -6,6 +7,8 @@ pub type LayerLimit = Amount where it > 0
 // The reinsurer pays its share of the claims above `attachment`, of which it counts at most
 // `limit`.
 pub data Treaty { reinsurer: Text, attachment: Amount, limit: LayerLimit?, share_percent: Percent }
+
+pub Treaty is csv.Csv
 
 pub data Recovery { treaty: Treaty, amount: Amount }
 

@@ -1,4 +1,5 @@
 // The insured works, and what they're made of and packed in.
+import csv
 import ./money { Amount, Francs, Percent, WorkAmount }
 
 pub type WholePercent = Int where 0 <= it <= 100
@@ -50,3 +51,5 @@ pub data Work {
   limit: Amount?,
   write_off_percent: Threshold,  // Of the agreed value.
 }
+
+pub Work is csv.Csv

@@ -1,0 +1,98 @@
+// Reads the works, the scenarios and the treaties from CSV. A file with a mistake is refused whole.
+import csv
+import ./damage { Scenario, room_celsius }
+import ./money { Amount, Francs }
+import ./reinsurance { Cover, Treaty }
+import ./works { Celsius, Height, WholePercent, Work }
+
+pub data Mistake { message: Text }
+
+// An empty cell leaves that peril out.
+data ScenarioRow {
+  name: Text,
+  water_cm: Height?,
+  smoke_percent: WholePercent?,
+  heat_celsius: Celsius?,
+}
+
+ScenarioRow is csv.Csv
+
+// Passes each record to `accept`, whose mistakes get the record's line number.
+fn each_record<T: csv.Csv + Owned>(text: Str, accept: fn(take T) fails Mistake) {
+  {
+    var reader = csv.named_reader(text, csv.guess_separator(text))
+    reader.rename_columns(name => name.trim().lower_ascii())
+    for column in csv.column_names<T>() {
+      if not reader.names.has(column) {
+        fail Mistake { message: "there's no column named {column}" }
+      }
+    }
+
+    while reader.next() {
+      // This is how a spreadsheet saves a blank row.
+      if reader.row.all(cell => cell.is_blank()) { continue }
+
+      record = reader.decode<T>(csv.RecordOptions { trim_cells: true })
+      accept(record) catch mistake {
+        fail Mistake { message: "{mistake.message}, on line {reader.line}" }
+      }
+    }
+  } catch e {
+    fail match e {
+      Mistake(mistake) => mistake
+      csv.ParseError(error) => Mistake { message: "{error}" }
+      csv.RecordError(error) => Mistake { message: "{error}" }
+    }
+  }
+}
+
+fn add_name(edit seen: Set<Text>, name: Str, column: Str) {
+  if name.is_empty() { fail Mistake { message: "the {column} is empty" } }
+  if seen.has(name) {
+    fail Mistake { message: "the {column} \"{name}\" is used twice" }
+  }
+
+  seen.add(name)
+}
+
+// Limiting the total of the agreed values limits every other total too.
+pub fn read_works(text: Str, max_total: Amount = money.max_amount) -> List<Work> {
+  var works = List<Work>(), ids = Set<Text>(), total: Francs = 0
+  each_record<Work>(text, (take work) => {
+    add_name(edit ids, work.id, "id")
+    total += work.agreed_value
+    if total > max_total {
+      fail Mistake { message: "the agreed values add up to more than {max_total}" }
+    }
+
+    works.push(work)
+  })
+
+  works
+}
+
+pub fn read_scenarios(text: Str) -> List<Scenario> {
+  var scenarios = List<Scenario>(), names = Set<Text>()
+  each_record<ScenarioRow>(text, (take row) => {
+    add_name(edit names, row.name, "name")
+    scenarios.push(Scenario {
+      name: row.name,
+      water_cm: row.water_cm else 0,
+      smoke_percent: row.smoke_percent else 0,
+      heat_celsius: row.heat_celsius else room_celsius,
+    })
+  })
+
+  if scenarios.is_empty() { fail Mistake { message: "there are no scenarios" } }
+  scenarios
+}
+
+pub fn read_cover(text: Str) -> Cover {
+  var cover = Cover()
+  each_record<Treaty>(text, (take treaty) => {
+    if treaty.reinsurer.is_empty() { fail Mistake { message: "the reinsurer is empty" } }
+    cover.add(treaty) catch conflict { fail Mistake { message: conflict.message } }
+  })
+
+  cover
+}

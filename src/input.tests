@@ -1,0 +1,99 @@
+import ./fixtures { painting }
+
+const header =
+  "id,agreed_value,material,packing,shelf_cm,deductible,owner_percent,limit,write_off_percent"
+
+const good_row = "painting,1000000,painting,unpacked,0,0,0,,60"
+
+// The message for a file whose only work has `cell` in the given column.
+fn refusal(column: Size, cell: Str) -> Text {
+  var cells = good_row.split(',').list()
+  cells[column] = cell
+  _ = read_works("{header}\n{cells.join(",")}\n") catch mistake { return mistake.message }
+  "accepted"
+}
+
+test "a work is read" {
+  expect read_works("{header}\n{good_row}\n") == [painting()]
+  expect read_works(header) == []
+}
+
+test "a spreadsheet's semicolons, headings, extra columns and blank rows are accepted" {
+  text = "\u{feff}Artist;{header.replace(",", ";").upper_ascii()}\r\n;;;;;;;;;\r\n"
+    + "Hodler;\"Lake; dawn\"; 1200.50 ;paper;crate;80;100;2.5;900;75\r\n"
+  expect read_works(text) == [
+    Work {
+      id: "Lake; dawn",
+      agreed_value: 1200.50,
+      material: :paper,
+      packing: :crate,
+      shelf_cm: 80,
+      deductible: 100,
+      owner_percent: 2.5,
+      limit: 900,
+      write_off_percent: 75,
+    },
+  ]
+}
+
+test "a cell that's out of range is refused, with its column and line" {
+  expect refusal(0, " ") == "the id is empty, on line 2"
+  expect refusal(1, "0") == "agreed_value: must be more than 0, on line 2"
+  expect refusal(1, "2000000000") == "accepted"
+  expect refusal(1, "2000000000.01") == "agreed_value: must be 0 to 2000000000, on line 2"
+  expect refusal(1, "1.005").starts_with("agreed_value: must be a number with at most 2 decimal")
+  expect refusal(2, "cheese").starts_with("material: must be one of the allowed values (painting,")
+  expect refusal(3, "").starts_with("packing: is empty")
+  expect refusal(4, "-1") == "shelf_cm: must be 0 to 10000, on line 2"
+  expect refusal(5, "-1") == "deductible: must be 0 to 10000000000000000, on line 2"
+  expect refusal(6, "100.01") == "owner_percent: must be 0 to 100, on line 2"
+  expect refusal(7, "-1") == "limit: must be 0 to 10000000000000000, on line 2"
+  expect refusal(8, "0") == "write_off_percent: must be more than 0, on line 2"
+  expect refusal(8, "60,5") == "a row has a different number of cells than the header, on line 2"
+}
+
+test "a misspelled column isn't taken for an empty one" {
+  expect read_works(header.replace("limit", "limt")) fails Mistake {
+    message: "there's no column named limit",
+  }
+
+  expect read_works("") fails Mistake { message: "there's no column named id" }
+}
+
+test "a work can't be counted twice" {
+  expect read_works("{header}\n{good_row}\n {good_row}\n") fails Mistake {
+    message: "the id \"painting\" is used twice, on line 3",
+  }
+}
+
+test "the agreed values can't add up to more than the totals hold" {
+  text = "{header}\n{good_row}\nanother {good_row}\n"
+  expect read_works(text, 2_000_000).size == 2
+  expect read_works(text, 1_999_999.99) fails Mistake {
+    message: "the agreed values add up to more than 1999999.99, on line 3",
+  }
+}
+
+test "a scenario's empty cells leave those perils out" {
+  columns = "name,water_cm,smoke_percent,heat_celsius\n"
+  expect read_scenarios(columns + "flood,80,,\nfire,,70,300\n") == [
+    Scenario { name: "flood", water_cm: 80 },
+    Scenario { name: "fire", smoke_percent: 70, heat_celsius: 300 },
+  ]
+  expect read_scenarios(columns) fails Mistake { message: "there are no scenarios" }
+  expect read_scenarios(columns + "a,1,,\na,2,,\n") fails Mistake {
+    message: "the name \"a\" is used twice, on line 3",
+  }
+}
+
+test "treaties are read, and a conflict names its line" {
+  text = "reinsurer,attachment,limit,share_percent\nA,100,,60\n"
+  expect read_cover(text).recoveries(200).map(recovery => recovery.amount) == [60]
+  expect read_cover(text + "B,100,,50\n") fails Mistake {
+    message: "the shares of this layer add up to more than 100%, on line 3",
+  }
+
+  expect read_cover(text + ",100,,10\n") fails Mistake {
+    message: "the reinsurer is empty, on line 3",
+  }
+}
