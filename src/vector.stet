@@ -1,0 +1,166 @@
+// Settles works side by side, one in each vector lane. policy.stet is the plain version of this.
+//
+// The lanes are floats, which x86-64 can multiply in a vector where it can't multiply 64-bit
+// integers. Every lane holds a whole number below 2^53, such as centimes or hundredths of a
+// percent, so sums and products are exact. Only `per_whole` has to take care.
+import ./damage { Damage, Scenario, room_celsius, soaking_cm }
+import ./money { Francs, whole }
+import ./outcome { Totals }
+import ./policy { Settlement }
+import ./works { Work }
+
+// A block and its results fit in the fastest cache together.
+pub const block_size = 256
+const lanes = 8
+
+type Column = [F64; block_size]
+type Row = [F64; lanes]
+pub type Slot = Int where 0 <= it < block_size
+
+// Up to `block_size` works, with all that doesn't depend on the scenario worked out. No scenario
+// harms a spare slot, and its threshold is never reached.
+pub type Block {
+  shelf_cm: Column = [0.0; block_size],
+  harm_per_water_cm: Column = [0.0; block_size],
+  harm_per_smoke_percent: Column = [0.0; block_size],
+  harm_per_degree: Column = [0.0; block_size],
+  tolerated_heat: Column = [0.0; block_size],
+  agreed_value: Column = [0.0; block_size],
+  full_restoration: Column = [0.0; block_size],
+  threshold: Column = [1.0; block_size],
+  deductible: Column = [0.0; block_size],
+  owner_percent: Column = [0.0; block_size],
+  limit: Column = [0.0; block_size],
+}
+
+// The amounts for each slot of a block, in one scenario.
+pub type Results {
+  restoration: Column = [0.0; block_size],
+  lost_value: Column = [0.0; block_size],
+  is_written_off: Column = [0.0; block_size],
+  loss: Column = [0.0; block_size],
+  claim_amount: Column = [0.0; block_size],
+}
+
+pub data BlockSummary { totals: Totals, largest_claim: Francs }
+
+pub fn Block.new(works: [Work]) -> Block {
+  require works.size <= block_size
+
+  var block = Block {}
+  for slot, work in works {
+    (material, packing, value) = (work.material, work.packing, work.agreed_value)
+    reach = damage.fire_reach(work.shelf_cm)
+    block.shelf_cm[slot] = F64(work.shelf_cm)
+    block.harm_per_water_cm[slot] = F64(whole / soaking_cm * packing.water * material.water)
+    block.harm_per_smoke_percent[slot] = F64(reach * packing.smoke * material.smoke)
+    block.harm_per_degree[slot] = F64(reach * packing.heat * material.per_degree.units)
+    block.tolerated_heat[slot] =
+      F64((material.safe - room_celsius) * whole * material.per_degree.units)
+    block.agreed_value[slot] = F64(value.units)
+    block.full_restoration[slot] = F64(damage.full_restoration(work).units)
+
+    // Damage is in whole centimes, so it reaches the threshold just when it reaches this.
+    block.threshold[slot] = F64((value.units * work.write_off_percent.units).ceil_div(whole))
+
+    // No loss is above the value, so a higher deductible or limit has the same effect as this.
+    block.deductible[slot] = F64(min(work.deductible, value).units)
+    block.limit[slot] = F64(min(work.limit else value, value).units)
+    block.owner_percent[slot] = F64(work.owner_percent.units)
+  }
+
+  block
+}
+
+pub fn Results.new() -> Results { Results {} }
+
+// Divides a whole number by 10,000 and rounds down, without the slow division instruction.
+//
+// Adding 0.00005 leaves the true quotient at least that far from any whole number. A quotient is at
+// most 2e11, the centimes in `max_work_amount`. There the error in the constant 0.0001 adds less
+// than 0.00001 and the one rounding less than 0.00002, which can't carry it past a whole number.
+inline fn per_whole(n: F64) -> F64 { n.mul_add(0.0001, 0.00005).floor() }
+
+// Each of these is one instruction, while `min` and `max` take several to handle NaN and -0.
+inline fn lesser(a: F64, b: F64) -> F64 {
+  if a < b { a } else { b }
+}
+
+inline fn greater(a: F64, b: F64) -> F64 {
+  if a > b { a } else { b }
+}
+
+inline fn to_whole_number(n: F64) -> Int { n.to_int() else panic("a lane holds a whole number") }
+inline fn to_francs(centimes: F64) -> Francs { Francs.units(to_whole_number(centimes)) }
+
+inline fn row_sum(row: Row) -> F64 {
+  ((row[0] + row[4]) + (row[2] + row[6])) + ((row[1] + row[5]) + (row[3] + row[7]))
+}
+
+pub simd fn Block.settle(self, scenario: Scenario, edit results: Results) -> BlockSummary {
+  water_cm = F64(scenario.water_cm)
+  smoke_percent = F64(scenario.smoke_percent)
+  warming = F64(max(scenario.heat_celsius - room_celsius, 0))
+
+  var damaged: Row = [0.0; lanes], written_off: Row = [0.0; lanes]
+  var restorations: Row = [0.0; lanes], lost_values: Row = [0.0; lanes], losses: Row = [0.0; lanes]
+  var claims: Row = [0.0; lanes], largest: Row = [0.0; lanes]
+  for row in 0..block_size / lanes {
+    for lane in 0..lanes {
+      slot = row * lanes + lane
+      depth = lesser(greater(water_cm - @shelf_cm[slot], 0.0), F64(soaking_cm))
+      heat = greater(warming.mul_add(@harm_per_degree[slot], -@tolerated_heat[slot]), 0.0)
+      fire = smoke_percent.mul_add(@harm_per_smoke_percent[slot], heat)
+      harm = lesser(per_whole(depth.mul_add(@harm_per_water_cm[slot], fire)), F64(whole))
+
+      restoration = per_whole(@full_restoration[slot] * harm)
+      lost_value = per_whole(@agreed_value[slot] * per_whole(harm * harm))
+      is_written_off = restoration + lost_value >= @threshold[slot]
+      loss = if is_written_off { @agreed_value[slot] } else { restoration + lost_value }
+
+      excess = greater(loss - @deductible[slot], 0.0)
+      claim_amount = lesser(excess - per_whole(excess * @owner_percent[slot]), @limit[slot])
+
+      results.restoration[slot] = restoration
+      results.lost_value[slot] = lost_value
+      results.is_written_off[slot] = if is_written_off { 1.0 } else { 0.0 }
+      results.loss[slot] = loss
+      results.claim_amount[slot] = claim_amount
+
+      damaged[lane] += lesser(loss, 1.0)
+      written_off[lane] += if is_written_off { 1.0 } else { 0.0 }
+      restorations[lane] += if is_written_off { 0.0 } else { restoration }
+      lost_values[lane] += if is_written_off { 0.0 } else { lost_value }
+      losses[lane] += loss
+      claims[lane] += claim_amount
+      largest[lane] = greater(largest[lane], claim_amount)
+    }
+  }
+
+  var largest_claim = 0.0
+  for lane in 0..lanes { largest_claim = greater(largest_claim, largest[lane]) }
+  totals = Totals {
+    damaged_count: to_whole_number(row_sum(damaged)),
+    written_off_count: to_whole_number(row_sum(written_off)),
+    restoration: to_francs(row_sum(restorations)),
+    lost_value: to_francs(row_sum(lost_values)),
+    write_offs: to_francs(row_sum(losses) - row_sum(restorations) - row_sum(lost_values)),
+    claims: to_francs(row_sum(claims)),
+  }
+
+  BlockSummary { totals, largest_claim: to_francs(largest_claim) }
+}
+
+pub fn Results.claim_at(self, slot: Slot) -> Francs { to_francs(@claim_amount[slot]) }
+
+pub fn Results.settlement_at(self, slot: Slot) -> Settlement {
+  Settlement {
+    damage: Damage {
+      restoration: to_francs(@restoration[slot]),
+      lost_value: to_francs(@lost_value[slot]),
+    },
+    is_written_off: @is_written_off[slot] == 1.0,
+    loss: to_francs(@loss[slot]),
+    claim_amount: @claim_at(slot),
+  }
+}
