@@ -6,6 +6,7 @@ import ./input { Mistake }
 import ./outcome
 import ./reinsurance { Cover }
 import ./report
+import ./sweep
 
 // Applies each fire or flood scenario to every insured artwork, and divides the loss among the
 // owners, the insurer and its reinsurers. All of the files are CSV.
@@ -14,6 +15,7 @@ data Options {
   scenarios: cli.File,  // the water, smoke and heat of each bad night
   treaties: cli.File?,  // the reinsurance; without it, the insurer keeps every claim
   top: Size = 10,       // how many of each scenario's largest claims to show
+  plain: Bool,          // use the slower plain code in place of SIMD, as a cross-check
 }
 
 Options is cli.Cli {
@@ -33,7 +35,12 @@ fn run(options: Options) {
   cover = if options.treaties is some(file) { load(file, input.read_cover) } else { Cover() }
   works = load(options.works, text => input.read_works(text))
 
-  outcomes = outcome.plain_outcomes(works, scenarios, options.top)
+  outcomes = if options.plain {
+    outcome.plain_outcomes(works, scenarios, options.top)
+  } else {
+    sweep.outcomes(works, scenarios, options.top)
+  }
+
   io.with_stdout(add => add(report.render(works, scenarios, outcomes, cover))) catch e {
     fail Failure.unwritable("the report is incomplete: {e.text()}")
   }

@@ -19,6 +19,8 @@ test "the sample's report" with scenarios {
   with_sample(() => {
     expect run_command("works.csv scenarios.csv --treaties treaties.csv --top 3")
       == CommandResult { stdout: sample_report.utf8_lossy() }
+    expect run_command("works.csv scenarios.csv --treaties treaties.csv --top 3 --plain")
+      == CommandResult { stdout: sample_report.utf8_lossy() }
   })
 }
 

@@ -37,6 +37,15 @@ fn Totals.add(edit self, settlement: Settlement) {
   @claims += settlement.claim_amount
 }
 
+pub fn Totals.add_all(edit self, other: Totals) {
+  @damaged_count += other.damaged_count
+  @written_off_count += other.written_off_count
+  @restoration += other.restoration
+  @lost_value += other.lost_value
+  @write_offs += other.write_offs
+  @claims += other.claims
+}
+
 fn plain_outcome(works: [Work], scenario: Scenario, top: Size) -> Outcome {
   var totals = Totals {}, claims = List<Claim>()
   for position, work in works {
