@@ -35,9 +35,10 @@ pub type Block {
 
 // The amounts for each slot of a block, in one scenario.
 pub type Results {
+  harm: Column = [0.0; block_size],
   restoration: Column = [0.0; block_size],
   lost_value: Column = [0.0; block_size],
-  is_written_off: Column = [0.0; block_size],
+  is_written_off: Column = [0.0; block_size],  // 1 or 0
   loss: Column = [0.0; block_size],
   claim_amount: Column = [0.0; block_size],
 }
@@ -97,43 +98,55 @@ inline fn row_sum(row: Row) -> F64 {
   ((row[0] + row[4]) + (row[2] + row[6])) + ((row[1] + row[5]) + (row[3] + row[7]))
 }
 
-pub simd fn Block.settle(self, scenario: Scenario, edit results: Results) -> BlockSummary {
+inline fn Block.find_harm(self, scenario: Scenario, edit results: Results) {
   water_cm = F64(scenario.water_cm)
   smoke_percent = F64(scenario.smoke_percent)
   warming = F64(max(scenario.heat_celsius - room_celsius, 0))
+  for slot in 0..block_size {
+    depth = lesser(greater(water_cm - @shelf_cm[slot], 0.0), F64(soaking_cm))
+    heat = greater(warming.mul_add(@harm_per_degree[slot], -@tolerated_heat[slot]), 0.0)
+    fire = smoke_percent.mul_add(@harm_per_smoke_percent[slot], heat)
+    total = depth.mul_add(@harm_per_water_cm[slot], fire)
+    results.harm[slot] = lesser(per_whole(total), F64(whole))
+  }
+}
 
+inline fn Block.find_losses(self, edit results: Results) {
+  for slot in 0..block_size {
+    harm = results.harm[slot]
+    restoration = per_whole(@full_restoration[slot] * harm)
+    lost_value = per_whole(@agreed_value[slot] * per_whole(harm * harm))
+    is_written_off = restoration + lost_value >= @threshold[slot]
+    results.restoration[slot] = restoration
+    results.lost_value[slot] = lost_value
+    results.is_written_off[slot] = if is_written_off { 1.0 } else { 0.0 }
+    results.loss[slot] = if is_written_off { @agreed_value[slot] } else { restoration + lost_value }
+  }
+}
+
+inline fn Block.find_claims(self, edit results: Results) {
+  for slot in 0..block_size {
+    excess = greater(results.loss[slot] - @deductible[slot], 0.0)
+    covered = excess - per_whole(excess * @owner_percent[slot])
+    results.claim_amount[slot] = lesser(covered, @limit[slot])
+  }
+}
+
+inline fn Results.summarize(self) -> BlockSummary {
   var damaged: Row = [0.0; lanes], written_off: Row = [0.0; lanes]
-  var restorations: Row = [0.0; lanes], lost_values: Row = [0.0; lanes], losses: Row = [0.0; lanes]
-  var claims: Row = [0.0; lanes], largest: Row = [0.0; lanes]
+  var restorations: Row = [0.0; lanes], lost_values: Row = [0.0; lanes]
+  var write_offs: Row = [0.0; lanes], claims: Row = [0.0; lanes], largest: Row = [0.0; lanes]
   for row in 0..block_size / lanes {
     for lane in 0..lanes {
       slot = row * lanes + lane
-      depth = lesser(greater(water_cm - @shelf_cm[slot], 0.0), F64(soaking_cm))
-      heat = greater(warming.mul_add(@harm_per_degree[slot], -@tolerated_heat[slot]), 0.0)
-      fire = smoke_percent.mul_add(@harm_per_smoke_percent[slot], heat)
-      harm = lesser(per_whole(depth.mul_add(@harm_per_water_cm[slot], fire)), F64(whole))
-
-      restoration = per_whole(@full_restoration[slot] * harm)
-      lost_value = per_whole(@agreed_value[slot] * per_whole(harm * harm))
-      is_written_off = restoration + lost_value >= @threshold[slot]
-      loss = if is_written_off { @agreed_value[slot] } else { restoration + lost_value }
-
-      excess = greater(loss - @deductible[slot], 0.0)
-      claim_amount = lesser(excess - per_whole(excess * @owner_percent[slot]), @limit[slot])
-
-      results.restoration[slot] = restoration
-      results.lost_value[slot] = lost_value
-      results.is_written_off[slot] = if is_written_off { 1.0 } else { 0.0 }
-      results.loss[slot] = loss
-      results.claim_amount[slot] = claim_amount
-
-      damaged[lane] += lesser(loss, 1.0)
-      written_off[lane] += if is_written_off { 1.0 } else { 0.0 }
-      restorations[lane] += if is_written_off { 0.0 } else { restoration }
-      lost_values[lane] += if is_written_off { 0.0 } else { lost_value }
-      losses[lane] += loss
-      claims[lane] += claim_amount
-      largest[lane] = greater(largest[lane], claim_amount)
+      is_restored = 1.0 - @is_written_off[slot]
+      damaged[lane] += lesser(@loss[slot], 1.0)
+      written_off[lane] += @is_written_off[slot]
+      restorations[lane] = is_restored.mul_add(@restoration[slot], restorations[lane])
+      lost_values[lane] = is_restored.mul_add(@lost_value[slot], lost_values[lane])
+      write_offs[lane] = @is_written_off[slot].mul_add(@loss[slot], write_offs[lane])
+      claims[lane] += @claim_amount[slot]
+      largest[lane] = greater(largest[lane], @claim_amount[slot])
     }
   }
 
@@ -144,11 +157,19 @@ pub simd fn Block.settle(self, scenario: Scenario, edit results: Results) -> Blo
     written_off_count: to_whole_number(row_sum(written_off)),
     restoration: to_francs(row_sum(restorations)),
     lost_value: to_francs(row_sum(lost_values)),
-    write_offs: to_francs(row_sum(losses) - row_sum(restorations) - row_sum(lost_values)),
+    write_offs: to_francs(row_sum(write_offs)),
     claims: to_francs(row_sum(claims)),
   }
 
   BlockSummary { totals, largest_claim: to_francs(largest_claim) }
+}
+
+// The stages are separate loops because in one loop, each step would wait for the one before it.
+pub simd fn Block.settle(self, scenario: Scenario, edit results: Results) -> BlockSummary {
+  @find_harm(scenario, edit results)
+  @find_losses(edit results)
+  @find_claims(edit results)
+  results.summarize()
 }
 
 pub fn Results.claim_at(self, slot: Slot) -> Francs { to_francs(@claim_amount[slot]) }
