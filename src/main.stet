@@ -3,6 +3,7 @@ import cli
 import io
 import system
 import ./input { Mistake }
+import ./ledger
 import ./outcome
 import ./reinsurance { Cover }
 import ./report
@@ -14,6 +15,7 @@ data Options {
   works: cli.File,      // the insured works and their policy terms
   scenarios: cli.File,  // the water, smoke and heat of each bad night
   treaties: cli.File?,  // the reinsurance; without it, the insurer keeps every claim
+  ledger: cli.File?,    // also save every loss and its shares in this file
   top: Size = 10,       // how many of each scenario's largest claims to show
   plain: Bool,          // use the slower plain code in place of SIMD, as a cross-check
 }
@@ -22,18 +24,37 @@ Options is cli.Cli {
   works as "WORKS", scenarios as "SCENARIOS", treaties as "--treaties FILE", top as "--top N"
 }
 
-// Each case holds the message for the user.
-type Failure = bad_input(Text) | unreadable(Text) | unwritable(Text)
+// A Text is the message for the user.
+type Failure = bad_input(Text) | unreadable(Text) | unwritable(Text) | ledger_is_input
 
 fn load<T: Owned>(file: cli.File, parse: fn(Str) -> T fails Mistake) -> T {
   text = io.read_text(file.path()) catch e { fail Failure.unreadable("{e.unquoted()}") }
   parse(text) catch mistake { fail Failure.bad_input("{file.text()}: {mistake.message}") }
 }
 
+fn Options.is_input(self, file: cli.File) -> Bool {
+  io.is_same_file(file.path(), @works.path())
+    or io.is_same_file(file.path(), @scenarios.path())
+    or (@treaties is some(treaties) and io.is_same_file(file.path(), treaties.path()))
+}
+
+fn save_ledger(options: Options, file: cli.File, fill: fn(fn([u8]) fails io.Error) fails io.Error) {
+  {
+    if options.is_input(file) { fail Failure.ledger_is_input }
+    io.save_or_print(file.path(), fill)
+  } catch io.Error(e) {
+    fail Failure.unwritable("the ledger wasn't saved: {e.unquoted()}")
+  }
+}
+
 fn run(options: Options) {
   scenarios = load(options.scenarios, input.read_scenarios)
   cover = if options.treaties is some(file) { load(file, input.read_cover) } else { Cover() }
   works = load(options.works, text => input.read_works(text))
+
+  if options.ledger is some(file) {
+    save_ledger(options, file, add => ledger.write(works, scenarios, cover, add))
+  }
 
   outcomes = if options.plain {
     outcome.plain_outcomes(works, scenarios, options.top)
@@ -56,6 +77,7 @@ fn main() -> u8 {
     return match failure {
       :bad_input(message) => report_error(1, message)
       :unreadable(message) => report_error(2, message)
+      :ledger_is_input => report_error(2, "--ledger would overwrite an input")
       :unwritable(message) => report_error(3, message)
     }
   }

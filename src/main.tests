@@ -1,5 +1,7 @@
 // These tests run the real main on a simulated machine.
-import server/scenarios { CommandResult, run_command, start_command, write_file }
+import server/scenarios {
+  CommandResult, check_all_or_nothing, read_file, run_command, start_command, write_file,
+}
 
 const sample_works: [u8] = embed "../sample/works.csv"
 const sample_scenarios: [u8] = embed "../sample/scenarios.csv"
@@ -29,6 +31,36 @@ test "without treaties, the insurer keeps every claim" with scenarios {
     printed = run_command("works.csv scenarios.csv").stdout
     expect printed.contains("8'081'286.36  2'083'908.21  5'997'378.15        0.00\n")
     expect not printed.contains("Attachment")
+  })
+}
+
+test "the ledger lists each loss, and can't make a spreadsheet run a name" with scenarios {
+  with_sample(() => {
+    write_file("leak.csv", "name,water_cm,smoke_percent,heat_celsius\nleak,6,,\n=1+1,1,,\n")
+    expect run_command("works.csv leak.csv --ledger out.csv").exit_code == 0
+    expect read_file("out.csv") == """
+      \u{feff}scenario,id,agreed_value,restoration,lost_value,written_off,loss,owner,insurer,reinsurers
+      leak,Walking Figure,28000000.00,33840.00,14000.00,false,47840.00,47840.00,0.00,0.00
+      leak,Madonna of Chur,2300000.00,780.00,0.00,false,780.00,780.00,0.00,0.00
+      "'=1+1","Walking Figure","28000000.00","5640.00","0.00","false","5640.00","5640.00","0.00","0.00"
+
+      """
+  })
+}
+
+test "the ledger can't replace an input" with scenarios {
+  with_sample(() => {
+    for name in ["works.csv", "./scenarios.csv", "treaties.csv"] {
+      expect run_command("works.csv scenarios.csv --treaties treaties.csv --ledger {name}")
+        == CommandResult { exit_code: 2, stderr: "artloss: --ledger would overwrite an input\n" }
+    }
+  })
+}
+
+test "whatever fails, the ledger is the old one or the new one" with scenarios {
+  with_sample(() => {
+    write_file("out.csv", "last year's")
+    check_all_or_nothing("works.csv scenarios.csv --ledger out.csv")
   })
 }
 

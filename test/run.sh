@@ -24,6 +24,12 @@ cp "$sample"/*.csv .
 expect_exit 0 "$PROGRAM" works.csv scenarios.csv --treaties treaties.csv --top 3
 diff "$sample/report.txt" out
 
+expect_exit 0 "$PROGRAM" works.csv scenarios.csv --treaties treaties.csv --ledger ledger.csv
+expect_text ledger.csv 'true,4200000.00,1200000.00,550109.29,2449890.71'
+
+expect_exit 3 "$PROGRAM" works.csv scenarios.csv --ledger missing/ledger.csv
+expect_text err "the ledger wasn't saved"
+
 expect_exit 1 "$PROGRAM" treaties.csv scenarios.csv
 expect_text err 'no column named id'
 
