@@ -97,3 +97,11 @@ test "treaties are read, and a conflict names its line" {
     message: "the reinsurer is empty, on line 3",
   }
 }
+
+test "a damaged file is read or refused, and never panics" (position: u8, new_byte: u8?) {
+  var bytes = copy "{header}\n{good_row}\n".bytes
+  at = Int(position) % bytes.size
+  if new_byte is some(byte) { bytes[at] = byte } else { bytes.truncate(at) }
+  works = read_works(bytes.utf8_lossy()) catch _ { return }
+  expect works.size <= 1
+}

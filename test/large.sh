@@ -1,0 +1,26 @@
+#!/bin/sh
+# Runs a million works through the built program, with SIMD and without.
+set -eu
+
+awk 'BEGIN {
+  srand(1)
+  split("painting paper photograph textile wood plastic glass ceramic metal stone", materials)
+  split("unpacked wrapped crate climate_crate", packings)
+  print "id,agreed_value,material,packing,shelf_cm,deductible,owner_percent,limit,write_off_percent"
+  for (i = 0; i < 1000000; i++) {
+    printf "W%d,%.2f,%s,%s,%d,1000,%.2f,%s,%d\n", i, 2 * 10 ^ (9 * rand()),
+      materials[1 + i % 10], packings[1 + int(i / 10) % 4], 300 * rand(), 30 * rand(),
+      i % 7 ? "" : "5000000", 40 + 60 * rand()
+  }
+}' > works.csv
+
+awk 'BEGIN {
+  print "name,water_cm,smoke_percent,heat_celsius"
+  for (i = 0; i < 20; i++) printf "S%d,%d,%d,%d\n", i, i * 37 % 200, i * 13 % 101, i * 71 % 500
+}' > scenarios.csv
+
+treaties=$(dirname "$0")/../sample/treaties.csv
+"$PROGRAM" works.csv scenarios.csv --treaties "$treaties" --top 100 > simd
+"$PROGRAM" works.csv scenarios.csv --treaties "$treaties" --top 100 --plain > plain
+cmp simd plain
+grep -q "^1'000'000 works" simd

@@ -1,0 +1,178 @@
+#!/usr/bin/env python3
+# Checks the built program, and so the real vector instructions, against README.md's rules worked
+# out in exact fractions. Amounts are in centimes.
+import csv
+import os
+import random
+import re
+import subprocess
+from fractions import Fraction
+from math import floor
+
+# water %, smoke %, safe degrees, % for each degree above that, fee in francs
+MATERIALS = {
+    "painting": (70, 50, 50, "0.5", 25000),
+    "paper": (90, 60, 60, "0.6", 6000),
+    "photograph": (100, 45, 40, "1", 4000),
+    "textile": (65, 75, 60, "0.55", 12000),
+    "wood": (50, 35, 70, "0.4", 15000),
+    "plastic": (15, 40, 50, "0.8", 10000),
+    "glass": (5, 10, 120, "0.2", 5000),
+    "ceramic": (10, 15, 200, "0.15", 5000),
+    "metal": (20, 15, 250, "0.1", 10000),
+    "stone": (15, 30, 300, "0.15", 12000),
+}
+PACKINGS = {
+    "unpacked": (100, 100, 100),
+    "wrapped": (80, 40, 95),
+    "crate": (60, 20, 70),
+    "climate_crate": (15, 5, 50),
+}
+SCENARIOS = [
+    ("quiet", 0, 0, 0),
+    ("flood", 97, 0, 20),
+    ("smoke", 0, 63, 20),
+    ("heat", 0, 0, 287),
+    ("fire", 33, 71, 411),
+    ("worst", 10000, 100, 2000),
+]
+# reinsurer, attachment, limit, share in hundredths of a percent
+TREATIES = [
+    ("A", 10**9, 10**12, 3333),
+    ("B", 10**9, 10**12, 6667),
+    ("C", 2 * 10**12, None, 8750),
+]
+
+
+def percent(number):
+    return Fraction(number) / 100
+
+
+def to_hundredth_percent(fraction):
+    return Fraction(floor(fraction * 10000), 10000)
+
+
+def decimal(hundredths):
+    return "" if hundredths is None else f"{hundredths // 100}.{hundredths % 100:02}"
+
+
+def random_work(rng, number):
+    def amount():
+        return rng.choice([rng.randint(1, 2 * 10 ** rng.randrange(12)), 2 * 10**11 - rng.randrange(9)])
+
+    return (
+        f"W{number}",
+        amount(),
+        rng.choice(list(MATERIALS)),
+        rng.choice(list(PACKINGS)),
+        rng.randrange(300),
+        rng.choice([0, 100000, amount()]),
+        rng.choice([0, 10000, rng.randrange(10001), rng.randrange(10001)]),
+        rng.choice([None, None, 500000, amount(), 10**18]),
+        rng.choice([1, 10000, rng.randint(1, 10000)]),
+    )
+
+
+def settle(work, scenario):
+    _, value, material, packing, shelf, deductible, owner_share, limit, threshold = work
+    _, water, smoke, heat = scenario
+    by_water, by_smoke, safe, per_degree, fee = MATERIALS[material]
+    lets_water, lets_smoke, lets_heat = map(percent, PACKINGS[packing])
+
+    reach = percent(min(100, 50 + shelf // 5))
+    soaked = min(1, Fraction(max(0, water - shelf), 50))
+    temperature = 20 + (heat - 20) * reach * lets_heat
+    harm = to_hundredth_percent(min(1, sum([
+        soaked * lets_water * percent(by_water),
+        percent(smoke) * reach * lets_smoke * percent(by_smoke),
+        max(0, temperature - safe) * percent(per_degree),
+    ])))
+
+    restoration = floor(harm * (fee * 100 + value // 20))
+    lost_value = floor(to_hundredth_percent(harm**2) * value)
+    written_off = Fraction(restoration + lost_value, value) >= Fraction(threshold, 10000)
+    loss = value if written_off else restoration + lost_value
+    borne = min(loss, deductible)
+    borne += (loss - borne) * owner_share // 10000
+    claim = loss - borne if limit is None else min(loss - borne, limit)
+    return restoration, lost_value, written_off, loss, claim
+
+
+def recoveries(claims):
+    return [
+        min(max(0, claims - attachment), limit or claims) * share // 10000
+        for _, attachment, limit, share in TREATIES
+    ]
+
+
+def expected(works):
+    """Returns the ledger's rows, and the rows of the report's overview and of its other tables."""
+    ledger, overview, details = [], [], []
+    for scenario in SCENARIOS:
+        settled = [settle(work, scenario) for work in works]
+        claims = sum(row[4] for row in settled)
+        ceded = sum(recoveries(claims))
+        so_far, ranked, totals, parts = 0, [], [0] * 4, [0] * 3
+        for work, (restoration, lost_value, written_off, loss, claim) in zip(works, settled):
+            reinsurers = claim and (so_far + claim) * ceded // claims - so_far * ceded // claims
+            so_far += claim
+            shares = [loss - claim, claim - reinsurers, reinsurers]
+            totals = [a + b for a, b in zip(totals, [loss, *shares])]
+            added = [0, 0, loss] if written_off else [restoration, lost_value, 0]
+            parts = [a + b for a, b in zip(parts, added)]
+            if loss:
+                ledger.append([
+                    scenario[0], work[0], *map(decimal, [work[1], restoration, lost_value]),
+                    str(written_off).lower(), *map(decimal, [loss, *shares]),
+                ])
+            if claim:
+                verdict = "write off" if written_off else "restore"
+                ranked.append((claim, [work[0], verdict, *map(decimal, [loss, claim, *shares])]))
+
+        counts = [sum(row[3] > 0 for row in settled), sum(row[2] for row in settled)]
+        overview.append([scenario[0], *map(str, counts), *map(decimal, totals)])
+        labels = ["Restoration", "Lost value", "Write-offs", "Loss", "Claims"]
+        details += [[label, decimal(n)] for label, n in zip(labels, [*parts, totals[0], claims])]
+        details += [row for _, row in sorted(ranked, key=lambda pair: -pair[0])]
+        for (name, attachment, limit, share), paid in zip(TREATIES, recoveries(claims)):
+            details.append(
+                [name, decimal(attachment), decimal(limit) or "none", f"{share / 100:g}%", decimal(paid)]
+            )
+
+    return ledger, overview + details
+
+
+def save(name, header, rows):
+    with open(name, "w", newline="") as file:
+        csv.writer(file).writerows([header.split(), *rows])
+
+
+def expect_rows(what, actual, wanted):
+    for got, want in zip(actual, wanted):
+        assert got == want, f"{what}: got {got}, but expected {want}"
+    assert len(actual) == len(wanted), f"{what}: got {len(actual)} rows, not {len(wanted)}"
+
+
+rng = random.Random(1)
+works = [random_work(rng, number) for number in range(5000)]
+save(
+    "works.csv",
+    "id agreed_value material packing shelf_cm deductible owner_percent limit write_off_percent",
+    [[w[0], decimal(w[1]), *w[2:5], *map(decimal, w[5:])] for w in works],
+)
+save("scenarios.csv", "name water_cm smoke_percent heat_celsius", SCENARIOS)
+save(
+    "treaties.csv",
+    "reinsurer attachment limit share_percent",
+    [[treaty[0], *map(decimal, treaty[1:])] for treaty in TREATIES],
+)
+wanted_ledger, wanted_report = expected(works)
+
+command = "works.csv scenarios.csv --treaties treaties.csv --top 5000 --ledger ledger.csv".split()
+for options in [[], ["--plain"]]:
+    report = subprocess.check_output([os.environ["PROGRAM"], *command, *options], encoding="utf-8")
+    rows = [re.split("  +", line.replace("'", "")) for line in report.splitlines()]
+    figures = [row for row in rows if len(row) > 1 and row[-1][0].isdigit()]
+    expect_rows(f"the report {options}", figures, wanted_report)
+    with open("ledger.csv", encoding="utf-8-sig", newline="") as file:
+        expect_rows("the ledger", list(csv.reader(file))[1:], wanted_ledger)
