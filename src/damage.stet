@@ -72,3 +72,11 @@ pub fn estimate(work: Work, scenario: Scenario) -> Damage {
     lost_value: portion(work.agreed_value, Percent.units(share.units * share.units / whole)),
   }
 }
+
+// A worse night never does less harm.
+pub proof fn harm_grows(work: Work, mild: Scenario, severe: Scenario) {
+  require mild.water_cm <= severe.water_cm, mild.smoke_percent <= severe.smoke_percent
+  require mild.heat_celsius <= severe.heat_celsius
+
+  claim harm(work, mild) <= harm(work, severe)
+}
