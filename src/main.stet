@@ -21,7 +21,11 @@ data Options {
 }
 
 Options is cli.Cli {
-  works as "WORKS", scenarios as "SCENARIOS", treaties as "--treaties FILE", top as "--top N"
+  works as "WORKS",
+  scenarios as "SCENARIOS",
+  treaties as "--treaties FILE",
+  ledger as "--ledger FILE",
+  top as "--top N"
 }
 
 // A Text is the message for the user.
