@@ -19,3 +19,22 @@
 5. Reinsurers never pay more than the night's claims, or more than their treaties say.
 6. SIMD and plain amounts match exactly.
 7. No work is left out or counted twice: a file with a mistake is refused whole.
+
+## Other rules that a user would notice
+- Every work in the file is in the one building, and heights and water are measured from one floor.
+- Cells may be separated by commas, semicolons, tabs or bars. Headings may be in any order and case.
+  Other columns and blank rows are ignored, and so are spaces around a cell.
+- Every column in README.md has to be there, even if its cells are empty, so that a misspelled
+  heading isn't read as "no limit" or "no water".
+- A file of no works gives a report of zeros. A file of no scenarios is refused.
+- The agreed values may add up to CHF 10^16, and no other amount may be more than that.
+- Treaties with the same attachment and limit share a layer, up to 100% in all. Layers that overlap
+  in any other way are refused. The report lists them from the lowest up.
+- Claims are ranked by what the owner is paid. Equal ones keep the file's order, and a work with no
+  claim isn't listed.
+- The reinsurers' share of one work can move by a centime if the file is put in another order. No
+  total does.
+- In the report, restoration and lost value are those of the works that aren't written off. The
+  ledger gives both estimates for every work that has a loss, and leaves out the others.
+- The ledger is saved whole or not at all, never over an input, and always from the plain code. A
+  name that a spreadsheet would run or change gets a ' before it.
