@@ -6,7 +6,6 @@ import ./works { Material, Packing, Work }
 // An unpacked painting on the floor, insured in full.
 pub fn painting() -> Work {
   Work {
-    id: "painting",
     agreed_value: 1_000_000,
     material: :painting,
     packing: :unpacked,
@@ -26,8 +25,7 @@ fn random_amount(edit rng: random.Rng) -> Francs {
 // Generated values lean to the ends of their ranges, where a work is untouched or destroyed. These
 // are mostly in between, and the round limits make equal claims.
 pub fn random_works(edit rng: random.Rng, count: Size) -> List<Work> {
-  List.filled_by(count, i => Work {
-    id: "work {i}",
+  List.filled_by(count, _ => Work {
     agreed_value: random_amount(edit rng),
     material: Material.all[rng.below(Material.all.size)],
     packing: Packing.all[rng.below(Packing.all.size)],

@@ -1,11 +1,40 @@
 // Reads the works, the scenarios and the treaties from CSV. A file with a mistake is refused whole.
 import csv
 import ./damage { Scenario, room_celsius }
-import ./money { Amount, Francs }
+import ./money { Amount, Francs, Percent }
 import ./reinsurance { Cover, Treaty }
-import ./works { Celsius, Height, WholePercent, Work }
+import ./works {
+  AgreedValue, Celsius, Height, Listing, Material, Packing, Threshold, WholePercent, Work,
+}
 
 pub data Mistake { message: Text }
+
+data WorkRow {
+  id: Text,
+  agreed_value: AgreedValue,
+  material: Material,
+  packing: Packing,
+  shelf_cm: Height,
+  deductible: Amount,
+  owner_percent: Percent,
+  limit: Amount?,
+  write_off_percent: Threshold,
+}
+
+WorkRow is csv.Csv
+
+fn WorkRow.work(self) -> Work {
+  Work {
+    agreed_value: @agreed_value,
+    material: @material,
+    packing: @packing,
+    shelf_cm: @shelf_cm,
+    deductible: @deductible,
+    owner_percent: @owner_percent,
+    limit: @limit,
+    write_off_percent: @write_off_percent,
+  }
+}
 
 // An empty cell leaves that peril out.
 data ScenarioRow {
@@ -56,19 +85,20 @@ fn add_name(edit seen: Set<Text>, name: Str, column: Str) {
 }
 
 // Limiting the total of the agreed values limits every other total too.
-pub fn read_works(text: Str, max_total: Amount = money.max_amount) -> List<Work> {
-  var works = List<Work>(), ids = Set<Text>(), total: Francs = 0
-  each_record<Work>(text, (take work) => {
-    add_name(edit ids, work.id, "id")
-    total += work.agreed_value
+pub fn read_works(text: Str, max_total: Amount = money.max_amount) -> Listing {
+  var listing = Listing {}, ids = Set<Text>(), total: Francs = 0
+  each_record<WorkRow>(text, (take row) => {
+    add_name(edit ids, row.id, "id")
+    total += row.agreed_value
     if total > max_total {
       fail Mistake { message: "the agreed values add up to more than {max_total}" }
     }
 
-    works.push(work)
+    listing.works.push(row.work())
+    listing.ids.push(take row.id)
   })
 
-  works
+  listing
 }
 
 pub fn read_scenarios(text: Str) -> List<Scenario> {

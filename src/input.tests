@@ -14,16 +14,16 @@ fn refusal(column: Size, cell: Str) -> Text {
 }
 
 test "a work is read" {
-  expect read_works("{header}\n{good_row}\n") == [painting()]
-  expect read_works(header) == []
+  expect read_works("{header}\n{good_row}\n") == Listing { ids: ["painting"], works: [painting()] }
+  expect read_works(header) == Listing {}
 }
 
 test "a spreadsheet's semicolons, headings, extra columns and blank rows are accepted" {
   text = "\u{feff}Artist;{header.replace(",", ";").upper_ascii()}\r\n;;;;;;;;;\r\n"
     + "Hodler;\"Lake; dawn\"; 1200.50 ;paper;crate;80;100;2.5;900;75\r\n"
-  expect read_works(text) == [
+  expect read_works(text).ids == ["Lake; dawn"]
+  expect read_works(text).works == [
     Work {
-      id: "Lake; dawn",
       agreed_value: 1200.50,
       material: :paper,
       packing: :crate,
@@ -68,7 +68,7 @@ test "a work can't be counted twice" {
 
 test "the agreed values can't add up to more than the totals hold" {
   text = "{header}\n{good_row}\nanother {good_row}\n"
-  expect read_works(text, 2_000_000).size == 2
+  expect read_works(text, 2_000_000).works.size == 2
   expect read_works(text, 1_999_999.99) fails Mistake {
     message: "the agreed values add up to more than 1999999.99, on line 3",
   }
@@ -102,6 +102,6 @@ test "a damaged file is read or refused, and never panics" (position: u8, new_by
   var bytes = copy "{header}\n{good_row}\n".bytes
   at = Int(position) % bytes.size
   if new_byte is some(byte) { bytes[at] = byte } else { bytes.truncate(at) }
-  works = read_works(bytes.utf8_lossy()) catch _ { return }
-  expect works.size <= 1
+  listing = read_works(bytes.utf8_lossy()) catch _ { return }
+  expect listing.works.size <= 1
 }

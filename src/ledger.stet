@@ -2,11 +2,11 @@
 import csv
 import io
 import ./damage { Scenario }
+import ./inventory { Inventory }
 import ./money { Francs }
 import ./policy
 import ./reinsurance { Cover }
 import ./shares { Cession }
-import ./works { Work }
 
 data Row {
   scenario: Text,
@@ -24,14 +24,19 @@ data Row {
 Row is csv.Csv
 
 // Writing the rows takes far longer than settling the works, so this uses the plain code.
-pub fn write(works: [Work], scenarios: [Scenario], cover: Cover, add: fn([u8]) fails io.Error) {
+pub fn write(
+  inventory: Inventory,
+  scenarios: [Scenario],
+  cover: Cover,
+  add: fn([u8]) fails io.Error,
+) {
   var sheet = csv.Writer.for_people(',', line_ending: :lf)
   add("\u{feff}")  // Without a byte-order mark, Excel garbles names such as Zürich.
   sheet.write_header<Row>()
   add(sheet.take_text())
 
   for scenario in scenarios {
-    settlements = works.map(work => policy.settle(work, scenario))
+    settlements = inventory.works.map(packed => policy.settle(packed.work(), scenario))
     claims = Francs.units(settlements.sum(settled => settled.claim_amount.units))
     for i, divided in Cession(cover, claims).divide_all(settlements) {
       settled = settlements[i]
@@ -39,8 +44,8 @@ pub fn write(works: [Work], scenarios: [Scenario], cover: Cover, add: fn([u8]) f
 
       sheet.write_record(Row {
         scenario: scenario.name,
-        id: works[i].id,
-        agreed_value: works[i].agreed_value,
+        id: inventory.ids.at(i),
+        agreed_value: inventory.works[i].agreed_value(),
         restoration: settled.damage.restoration,
         lost_value: settled.damage.lost_value,
         written_off: settled.is_written_off,

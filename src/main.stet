@@ -3,6 +3,7 @@ import cli
 import io
 import system
 import ./input { Mistake }
+import ./inventory { Inventory }
 import ./ledger
 import ./outcome
 import ./reinsurance { Cover }
@@ -54,19 +55,20 @@ fn save_ledger(options: Options, file: cli.File, fill: fn(fn([u8]) fails io.Erro
 fn run(options: Options) {
   scenarios = load(options.scenarios, input.read_scenarios)
   cover = if options.treaties is some(file) { load(file, input.read_cover) } else { Cover() }
-  works = load(options.works, text => input.read_works(text))
+  listing = load(options.works, text => input.read_works(text))
+  inventory = Inventory.of(listing)
 
   if options.ledger is some(file) {
-    save_ledger(options, file, add => ledger.write(works, scenarios, cover, add))
+    save_ledger(options, file, add => ledger.write(inventory, scenarios, cover, add))
   }
 
   outcomes = if options.plain {
-    outcome.plain_outcomes(works, scenarios, options.top)
+    outcome.plain_outcomes(listing.works, scenarios, options.top)
   } else {
-    sweep.outcomes(works, scenarios, options.top)
+    sweep.outcomes(inventory.works, scenarios, options.top)
   }
 
-  io.with_stdout(add => add(report.render(works, scenarios, outcomes, cover))) catch e {
+  io.with_stdout(add => add(report.render(inventory, scenarios, outcomes, cover))) catch e {
     fail Failure.unwritable("the report is incomplete: {e.text()}")
   }
 }

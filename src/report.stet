@@ -2,11 +2,12 @@
 import printf
 import unicode
 import ./damage { Scenario, room_celsius }
+import ./ids { Ids }
+import ./inventory { Inventory }
 import ./money { Francs }
 import ./outcome { Claim, Outcome, Totals }
 import ./reinsurance { Cover, Recovery, Treaty }
 import ./shares { Cession, Shares }
-import ./works { Work }
 
 // Marks thousands the Swiss way, as in 1'250'000.50.
 fn grouped(number: Str) -> Text { number.with_commas().replace(",", "'") }
@@ -67,7 +68,7 @@ fn loss_table(totals: Totals) -> Text {
   layout(rows, 1)
 }
 
-fn claim_table(works: [Work], largest: [Claim], cession: Cession) -> Text {
+fn claim_table(ids: Ids, largest: [Claim], cession: Cession) -> Text {
   var rows: List<List<Text>> = [
     ["Largest claims", "Verdict", "Loss", "Claim", "Owner", "Insurer", "Reinsurers"],
   ]
@@ -75,7 +76,7 @@ fn claim_table(works: [Work], largest: [Claim], cession: Cession) -> Text {
     settled = filed.settlement
     divided = cession.divide(settled.loss, settled.claim_amount, filed.claims_before)
     cells: List<Text> = [
-      works[filed.position].id,
+      ids.at(filed.position),
       if settled.is_written_off { "write off" } else { "restore" },
       francs(settled.loss),
       francs(settled.claim_amount),
@@ -102,19 +103,24 @@ fn treaty_table(recoveries: [Recovery]) -> Text {
   layout(rows, 1)
 }
 
-pub fn render(works: [Work], scenarios: [Scenario], outcomes: [Outcome], cover: Cover) -> Text {
+pub fn render(
+  inventory: Inventory,
+  scenarios: [Scenario],
+  outcomes: [Outcome],
+  cover: Cover,
+) -> Text {
   require outcomes.size == scenarios.size
 
-  value = Francs.units(works.sum(work => work.agreed_value.units))
+  count = grouped(inventory.works.size.with_noun("work", "works"))
   var sections: List<Text> = [
-    "{grouped(works.size.with_noun("work", "works"))}, agreed value CHF {francs(value)}\n",
+    "{count}, agreed value CHF {francs(inventory.total_value)}\n",
     overview(scenarios, outcomes, cover),
   ]
   for i, scenario in scenarios {
     Outcome { totals, largest } = outcomes[i]
     sections.push(heading(scenario) + loss_table(totals))
     if not largest.is_empty() {
-      sections.push(claim_table(works, largest, Cession(cover, totals.claims)))
+      sections.push(claim_table(inventory.ids, largest, Cession(cover, totals.claims)))
     }
 
     recoveries = cover.recoveries(totals.claims)

@@ -1,75 +1,91 @@
 // Runs every scenario over every work with the vector code, on all cores.
 import parallel
 import ./damage { Scenario }
+import ./inventory { Packed }
 import ./money { Francs }
 import ./outcome { Claim, Outcome, Totals }
 import ./vector { Block, Results, block_size }
-import ./works { Work }
 
-// A block is read from memory once for this many scenarios.
-const scenarios_per_pass = 16
+// A block is unpacked once for this many scenarios.
+const scenarios_per_pass = 64
 
-// One scenario's outcome over the blocks so far. The heap starts with the claim that would be the
-// next to drop out.
-type Tally { top: Size, totals: Totals = Totals {}, largest: Heap<Claim> = Heap() }
+// The cores share out this many stretches of the file.
+const stretch_count = 8
 
-fn ranks_below(a: Claim, b: Claim) -> Bool {
-  (a.settlement.claim_amount, b.position) < (b.settlement.claim_amount, a.position)
+// One scenario's outcome over some consecutive works. A later claim has to be more than `cutoff` to
+// be among the largest. Equal claims in `contenders` are in the file's order.
+type Tally { top: Size, cutoff: Francs, totals: Totals = Totals {}, contenders: List<Claim> = [] }
+
+fn Tally.new(top: Size) -> Tally {
+  Tally { top, cutoff: if top == 0 { money.max_amount } else { 0 } }
 }
 
-// A later claim has to be more than this to be among the largest.
-fn Tally.cutoff(self) -> Francs {
-  if @largest.size < @top { return 0 }
-  if @largest.peek() is some(least) { least.settlement.claim_amount } else { money.max_amount }
+fn Tally.keep_largest(edit self) {
+  @contenders.sort_by_int(filed => -filed.settlement.claim_amount.units)
+  @contenders.truncate(@top)
+  if @contenders.size == @top and @contenders.last() is some(least) {
+    @cutoff = least.settlement.claim_amount
+  }
+}
+
+fn Tally.enter(edit self, filed: Claim) {
+  @contenders.push(filed)
+  if @contenders.size >= 2 * @top { @keep_largest() }
 }
 
 fn Tally.rank(edit self, results: Results, first_position: Size) {
-  var claims_before = @totals.claims, cutoff = @cutoff()
+  var claims_before = @totals.claims
   for slot in 0..block_size {
     amount = results.claim_at(slot)
-    if amount > cutoff {
-      if @largest.size == @top { @largest.pop(ranks_below) }
+    if amount > @cutoff {
       settlement = results.settlement_at(slot)
-      @largest.push(
-        Claim { position: first_position + slot, settlement, claims_before },
-        ranks_below,
-      )
-      cutoff = @cutoff()
+      @enter(Claim { position: first_position + slot, settlement, claims_before })
     }
 
     claims_before += amount
   }
 }
 
+fn Tally.append(edit self, later: Tally) {
+  for filed in later.contenders {
+    if filed.settlement.claim_amount > @cutoff {
+      @enter(Claim { ..filed, claims_before: @totals.claims + filed.claims_before })
+    }
+  }
+
+  @totals.add_all(later.totals)
+}
+
 fn Tally.finish(take self) -> Outcome {
-  var largest = (take @largest).into_list()
-  largest.sort_with((a, b) => ranks_below(b, a))
-  Outcome { totals: @totals, largest }
+  @keep_largest()
+  Outcome { totals: @totals, largest: take @contenders }
+}
+
+fn add_block(edit tallies: [Tally], scenarios: [Scenario], works: [Packed], first_position: Size) {
+  block = Block(works[first_position..].first_items(block_size))
+  var results = Results()
+  for i, edit tally in tallies {
+    summary = block.settle(scenarios[i], edit results)
+
+    // Few blocks hold one of the largest claims, so most are never read a lane at a time.
+    if summary.largest_claim > tally.cutoff { tally.rank(results, first_position) }
+    tally.totals.add_all(summary.totals)
+  }
 }
 
 // Gives each scenario's totals and its `top` largest claims.
-pub fn outcomes(works: [Work], scenarios: [Scenario], top: Size) -> List<Outcome> {
-  tested claim same as outcome.plain_outcomes
-
-  blocks = parallel.filled_by(
-    works.size.ceil_div(block_size),
-    i => Block(works[i * block_size..].first_items(block_size)),
-  )
-  var tallies = List.filled_by(scenarios.size, _ => Tally { top })
-  tallies.parallel_chunks(scenarios_per_pass, (first, edit group) => {
-    var results = Results()
-    for number, block in blocks {
-      for i, edit tally in group {
-        summary = block.settle(scenarios[first + i], edit results)
-
-        // Few blocks hold one of the largest claims, so most are never read a lane at a time.
-        if summary.largest_claim > tally.cutoff() { tally.rank(results, number * block_size) }
-        tally.totals.add_all(summary.totals)
-      }
-    }
-  })
-
+pub fn outcomes(works: [Packed], scenarios: [Scenario], top: Size) -> List<Outcome> {
   var finished = List<Outcome>()
-  for tally in take tallies { finished.push(tally.finish()) }
+  for pass in scenarios.chunks(scenarios_per_pass) {
+    tallies = parallel.fold(
+      works.size.ceil_div(block_size),
+      stretch_count,
+      List.filled(pass.size, Tally(top)),
+      (edit tallies, number) => add_block(edit tallies, pass, works, number * block_size),
+      (edit tallies, take later) => for i, edit tally in tallies { tally.append(later[i]) },
+    )
+    for tally in take tallies { finished.push(tally.finish()) }
+  }
+
   finished
 }

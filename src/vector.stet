@@ -4,10 +4,10 @@
 // integers. Every lane holds a whole number below 2^53, such as centimes or hundredths of a
 // percent, so sums and products are exact. Only `per_whole` has to take care.
 import ./damage { Damage, Scenario, room_celsius, soaking_cm }
+import ./inventory { Packed }
 import ./money { Francs, whole }
 import ./outcome { Totals }
 import ./policy { Settlement }
-import ./works { Work }
 
 // A block and its results fit in the fastest cache together.
 pub const block_size = 256
@@ -45,11 +45,12 @@ pub type Results {
 
 pub data BlockSummary { totals: Totals, largest_claim: Francs }
 
-pub fn Block.new(works: [Work]) -> Block {
+pub fn Block.new(works: [Packed]) -> Block {
   require works.size <= block_size
 
   var block = Block {}
-  for slot, work in works {
+  for slot, packed in works {
+    work = packed.work()
     (material, packing, value) = (work.material, work.packing, work.agreed_value)
     reach = damage.fire_reach(work.shelf_cm)
     block.shelf_cm[slot] = F64(work.shelf_cm)
@@ -63,10 +64,8 @@ pub fn Block.new(works: [Work]) -> Block {
 
     // Damage is in whole centimes, so it reaches the threshold just when it reaches this.
     block.threshold[slot] = F64((value.units * work.write_off_percent.units).ceil_div(whole))
-
-    // No loss is above the value, so a higher deductible or limit has the same effect as this.
-    block.deductible[slot] = F64(min(work.deductible, value).units)
-    block.limit[slot] = F64(min(work.limit else value, value).units)
+    block.deductible[slot] = F64(work.deductible.units)
+    block.limit[slot] = F64((work.limit else value).units)
     block.owner_percent[slot] = F64(work.owner_percent.units)
   }
 

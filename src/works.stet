@@ -1,5 +1,4 @@
 // The insured works, and what they're made of and packed in.
-import csv
 import ./money { Amount, Francs, Percent, WorkAmount }
 
 pub type WholePercent = Int where 0 <= it <= 100
@@ -41,7 +40,6 @@ pub type AgreedValue = WorkAmount where it > 0
 pub type Threshold = Percent where it > 0
 
 pub data Work {
-  id: Text,
   agreed_value: AgreedValue,
   material: Material,
   packing: Packing,
@@ -52,4 +50,5 @@ pub data Work {
   write_off_percent: Threshold,  // Of the agreed value.
 }
 
-pub Work is csv.Csv
+// Each work has the id at the same position.
+pub data Listing { ids: List<Text> = [], works: List<Work> = [] }

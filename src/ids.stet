@@ -1,0 +1,46 @@
+// The works' ids in the file's order, end to end in one list.
+
+// UTF-8 never uses this byte.
+const terminator: u8 = 0xff
+
+// To find an id, at most this many are passed over.
+const ids_per_mark = 32
+
+// The id at `position` starts at `offset` in the bytes.
+data Mark { position: Size, offset: Size }
+
+pub type Ids { bytes: List<u8> = [], marks: List<Mark> = [], pub readonly size: Size = 0 }
+
+// Gives one id after another.
+pub type IdReader { rest: [u8] }
+
+pub fn Ids.new() -> Ids { Ids {} }
+
+pub inline fn Ids.push(edit self, id: Str) {
+  if @size % ids_per_mark == 0 { @marks.push(Mark { position: @size, offset: @bytes.size }) }
+  @bytes.extend(id)
+  @bytes.push(terminator)
+  @size += 1
+}
+
+pub fn Ids.starting_at(self, position: Size) -> IdReader {
+  require position < @size
+
+  mark = @marks[@marks.partition_point(mark => mark.position <= position) - 1]
+  var reader = IdReader { rest: @bytes[mark.offset..] }
+  for _ in mark.position..position { _ = reader.next() }
+  reader
+}
+
+pub fn Ids.at(self, position: Size) -> Str {
+  require position < @size
+
+  var reader = @starting_at(position)
+  reader.next().utf8() else panic("an id is text")
+}
+
+pub inline fn IdReader.next(edit self) -> [u8] {
+  id = @rest[..@rest.find_or_end(terminator)]
+  @rest = @rest[id.size + 1..]
+  id
+}

@@ -1,0 +1,87 @@
+// All of the works, packed so that a million of them take little memory.
+import ./ids { Ids }
+import ./money { Amount, Francs, Percent }
+import ./works { Height, Listing, Material, Packing, Work }
+
+// A work in three fields of seven bytes. Each starts with an amount, followed by:
+// - after the agreed value, the shelf and the material
+// - after the deductible, the owner's percentage and the packing
+// - after the limit, the write-off percentage
+pub type Packed { bytes: [u8; 21] }
+
+const amount_bits = 38
+const number_bits = 14
+const case_bits = 4
+
+expect money.max_work_amount.units < 1 << amount_bits
+expect Material.all.size <= 1 << case_bits and Packing.all.size <= 1 << case_bits
+
+type FieldNumber = Int where 0 <= it < 1 << number_bits
+type FieldCase = Int where 0 <= it < 1 << case_bits
+
+inline fn field(amount: money.WorkAmount, number: FieldNumber, case: FieldCase) -> u64 {
+  u64(amount.units) | (u64(number) << amount_bits) | (u64(case) << (amount_bits + number_bits))
+}
+
+inline fn bits_at(word: u64, start: Int, count: Int) -> Int {
+  Int((word >> start) & ((u64(1) << count) - 1))
+}
+
+inline fn amount_in(word: u64) -> Francs { Francs.units(bits_at(word, 0, amount_bits)) }
+inline fn number_in(word: u64) -> Int { bits_at(word, amount_bits, number_bits) }
+inline fn case_in(word: u64) -> Int { bits_at(word, amount_bits + number_bits, case_bits) }
+
+// No loss is above the agreed value, so a higher deductible or limit is stored as that.
+pub inline fn Packed.new(work: Work) -> Packed {
+  value = work.agreed_value
+  first = field(value, work.shelf_cm, Int(work.material))
+  second = field(min(work.deductible, value), work.owner_percent.units, Int(work.packing))
+  third = field(min(work.limit else value, value), work.write_off_percent.units, 0)
+
+  var bytes = [u8(0); 21]
+  bytes.store_le64(0, first)
+  bytes.store_le64(7, second)
+  bytes.store_le64(13, (second >> 48) | (third << 8))
+  Packed { bytes }
+}
+
+pub inline fn Packed.agreed_value(self) -> Francs { amount_in(@bytes.load_le64(0)) }
+pub inline fn Packed.shelf_cm(self) -> Height { number_in(@bytes.load_le64(0)) }
+pub inline fn Packed.material(self) -> Material { Material.all[case_in(@bytes.load_le64(0))] }
+pub inline fn Packed.packing(self) -> Packing { Packing.all[case_in(@bytes.load_le64(7))] }
+
+// Every scenario settles this work as it would the one that was packed.
+pub inline fn Packed.work(self) -> Work {
+  (second, third) = (@bytes.load_le64(7), @bytes.load_le64(13) >> 8)
+  Work {
+    agreed_value: @agreed_value(),
+    material: @material(),
+    packing: @packing(),
+    shelf_cm: @shelf_cm(),
+    deductible: amount_in(second),
+    owner_percent: Percent.units(number_in(second)),
+    limit: amount_in(third),
+    write_off_percent: Percent.units(number_in(third)),
+  }
+}
+
+// The works and their ids are in the file's order.
+pub type Inventory {
+  pub readonly ids: Ids = Ids(),
+  pub readonly works: List<Packed> = [],
+  pub readonly total_value: Amount = 0,
+}
+
+pub fn Inventory.new() -> Inventory { Inventory {} }
+
+pub fn Inventory.of(listing: Listing) -> Inventory {
+  var inventory = Inventory()
+  for i, work in listing.works { inventory.push(listing.ids[i], work) }
+  inventory
+}
+
+pub inline fn Inventory.push(edit self, id: Str, work: Work) {
+  @ids.push(id)
+  @works.push(Packed(work))
+  @total_value += work.agreed_value
+}

@@ -1,0 +1,28 @@
+import ./damage { Scenario }
+import ./fixtures { painting }
+import ./money { max_amount, max_work_amount }
+import ./policy
+
+test "a packed work is settled like the original" (work: Work, scenario: Scenario) {
+  expect policy.settle(Packed(work).work(), scenario) == policy.settle(work, scenario)
+}
+
+test "the largest terms don't spill into one another" {
+  work = Work {
+    agreed_value: max_work_amount,
+    material: each(Material.all),
+    packing: each(Packing.all),
+    shelf_cm: each(0, 10_000),
+    deductible: max_work_amount - 0.01,
+    owner_percent: each(0, 100),
+    limit: max_work_amount - 0.02,
+    write_off_percent: 100,
+  }
+
+  expect Packed(work).work() == work
+}
+
+test "a deductible or a limit above the agreed value becomes that value" {
+  expect Packed(Work { ..painting(), deductible: max_amount, limit: each(none, max_amount) }).work()
+    == Work { ..painting(), deductible: 1_000_000, limit: 1_000_000 }
+}
