@@ -10,9 +10,15 @@ pub const batch_size = 64
 
 pub type Numbers = [Int; batch_size]
 
-// `ends` has the offset of the byte before the first row, and then that of the separator or the LF
-// after each cell.
-pub type Grid { text: Str, column_count: Size, pub readonly row_count: Size, ends: List<u32> }
+// `bytes` is the margin and then `text`. `ends` has the offset in `bytes` of the LF before the
+// first row, and then that of the separator or the LF after each cell.
+pub type Grid {
+  bytes: [u8],
+  text: Str,
+  column_count: Size,
+  pub readonly row_count: Size,
+  ends: List<u32>,
+}
 
 // What a search has to remember from one block of 64 bytes to the next. Each is a mask.
 type Search {
@@ -67,23 +73,24 @@ inline fn put_offsets(edit offsets: [u32], block_start: u32, mask: u64) {
   }
 }
 
-// The rows start at `margin`. Returns none unless they're well formed, each ends with a line
+// The rows start at `margin`. Returns none unless they're well formed UTF-8, each ends with a line
 // ending, and each has `column_count` cells.
-pub simd fn Grid.find(text: Str, separator: u8, column_count: Size) -> Grid? {
-  require text.size >= margin, column_count > 0
+pub simd fn Grid.find(bytes: [u8], separator: u8, column_count: Size) -> Grid? {
+  require bytes.size >= margin, bytes[margin - 1] == '\n', column_count > 0
 
-  if text.size > u32.max_value() - 64 or not text.ends_with("\n") { return none }
+  if bytes.size > u32.max_value() - 64 or not bytes.ends_with("\n") { return none }
+  text = try bytes[margin..].utf8()
   var ends: List<u32> = [margin - 1], end_count: Size = 1, row_count: Size = 0
   var search = Search {}, last_block = [u8(0); 64]
-  for at in margin..text.size by 64 {
-    (cell_ends, row_ends) = if at + 64 <= text.size {
-      search.next(text.bytes[at..at + 64], separator)
+  for at in margin..bytes.size by 64 {
+    (cell_ends, row_ends) = if at + 64 <= bytes.size {
+      search.next(bytes[at..at + 64], separator)
     } else {
-      last_block[..text.size - at].copy_from(text.bytes[at..])
+      last_block[..bytes.size - at].copy_from(bytes[at..])
       search.next(last_block, separator)
     }
 
-    if ends.size < end_count + 72 { ends.grow_by(max(text.size / 6, 72), 0) }
+    if ends.size < end_count + 72 { ends.grow_by(max(bytes.size / 6, 72), 0) }
     put_offsets(edit ends[end_count..end_count + 72], u32(at), cell_ends)
     end_count += cell_ends.count_ones()
     row_count += row_ends.count_ones()
@@ -92,30 +99,39 @@ pub simd fn Grid.find(text: Str, separator: u8, column_count: Size) -> Grid? {
   if search.misplaced != 0 or search.quoted != 0 { return none }
   if end_count - 1 != row_count * column_count { return none }
   for row in 1..=row_count {
-    if text[ends[row * column_count]] != '\n' { return none }
+    if bytes[ends[row * column_count]] != '\n' { return none }
   }
 
-  Grid { text, column_count, row_count, ends }
+  Grid { bytes, text, column_count, row_count, ends }
 }
 
 // The text of the rows from `first` up to `end`.
 pub fn Grid.rows(self, first: Size, end: Size) -> Str {
-  @text[Int(@ends[first * @column_count]) + 1..Int(@ends[end * @column_count]) + 1]
+  (from, to) = (Int(@ends[first * @column_count]), Int(@ends[end * @column_count]))
+  @text[from + 1 - margin..to + 1 - margin]
 }
 
 // Where a cell starts and ends, without the quotes around it or a CR after it.
 inline fn Grid.bounds(self, row: Size, column: Size) -> (Int, Int) {
   number = row * @column_count + column
   var start = Int(@ends[number]) + 1, end = Int(@ends[number + 1])
-  if @text[end - 1] == '\r' { end -= 1 }
-  if @text[end - 1] == '"' { (start, end) = (start + 1, end - 1) }
+  if @bytes[end - 1] == '\r' { end -= 1 }
+  if @bytes[end - 1] == '"' { (start, end) = (start + 1, end - 1) }
   (start, end)
 }
 
-// Any quotes inside the cell are still doubled.
-pub inline fn Grid.cell(self, row: Size, column: Size) -> Str {
+const blanks = ascii_set(" \t")
+
+// Passes on a cell's text, without the spaces and tabs around it.
+pub inline fn Grid.with_text<E>(self, row: Size, column: Size, use: fn(Str) fails E) {
   (start, end) = @bounds(row, column)
-  @text[start..end]
+  var cell = @text[start - margin..end - margin]
+  if @bytes[start] <= ' ' or @bytes[end - 1] <= ' ' { cell = cell.trim_chars(blanks) }
+  if @bytes[start - 1] == '"' and cell.has('"') {
+    use(cell.replace("\"\"", "\""))
+  } else {
+    use(cell)
+  }
 }
 
 // The size and the last 16 bytes of each cell in a batch. The cell's last byte is the highest of
@@ -140,7 +156,7 @@ pub simd fn Tails.load(edit self, grid: Grid, first_row: Size, column: Size) {
   count = min(grid.row_count - first_row, batch_size)
   for k in 0..count {
     (start, end) = grid.bounds(first_row + k, column)
-    tail = grid.text.bytes[end - margin..end]
+    tail = grid.bytes[end - margin..end]
     (@size[k], @earlier[k], @last[k]) = (u64(end - start), tail.load_le64(0), tail.load_le64(8))
   }
 

@@ -8,7 +8,9 @@ fn found_rows(rows: Str, column_count: Size) -> List<List<Text>>? {
   text = after_margin(rows)
   grid = try Grid.find(text, ',', column_count)
   List.filled_by(grid.row_count, row => {
-    List.filled_by(column_count, column => grid.cell(row, column).replace("\"\"", "\""))
+    var cells = List<Text>()
+    for column in 0..column_count { grid.with_text(row, column, cell => cells.push(cell)) }
+    cells
   })
 }
 

@@ -49,3 +49,110 @@ pub fn random_scenario(edit rng: random.Rng) -> Scenario {
     heat_celsius: rng.below(2) * rng.below(700),
   }
 }
+
+// Cells as they're written in a file: valid, wrong, and at the edge of each column's range.
+pub const odd_cells: List<Text> = [
+  "",
+  " ",
+  "0",
+  "00",
+  "007",
+  "0.00",
+  "0.01",
+  "00.5",
+  "5.0",
+  "5.00",
+  "5.000",
+  "1.500",
+  ".5",
+  "5.",
+  "+5",
+  "-0",
+  "-1",
+  "1e2",
+  " 5",
+  "5 ",
+  "\t5",
+  "100",
+  "100.01",
+  "10000",
+  "10001",
+  "2000000000",
+  "2000000000.01",
+  "9999999999999999",
+  "10000000000000000",
+  "10000000000000001",
+  "\"5\"",
+  "\" 5\"",
+  "\"\"",
+  "\" \"",
+  "\"\"\"\"",
+  "\"a\"\"b\"",
+  "\"a,b\"",
+  "\"a\nb\"",
+  "\"a\r\"",
+  "\"\na\"",
+  "a\"b",
+  "\"a\"b",
+  "\"a",
+  " \"a\"",
+  "a\rb",
+  "\u{feff}a",
+  "\u{a0}a",
+  "\u{c}",
+  "\u{0}",
+  "é",
+  "paper",
+  "Paper",
+  " paper",
+  "\"paper\"",
+  "papers",
+  "crate",
+  "climate_crate",
+  "climate crate",
+]
+
+// A file in any of the accepted styles. Some have a few odd cells or rows, which may be mistakes.
+pub fn random_works_file(edit rng: random.Rng, count: Size) -> Text {
+  var rows: List<List<Text>> = [
+    [
+      "ID", "title", "agreed_value", "material", "packing", "shelf_cm", "deductible",
+      "owner_percent",
+      " limit", "write_off_percent",
+    ],
+  ]
+  titles: List<Text> = ["", "Zürich", "\"Lake, \"\"dawn\"\"; 1|2\"", "\"two\nlines\""]
+  title_count = 1 + rng.below(titles.size)
+  for i, work in random_works(edit rng, count) {
+    rows.push([
+      "INV-{i}",
+      titles[rng.below(title_count)],
+      work.agreed_value.text(),
+      work.material.name,
+      work.packing.name,
+      "{work.shelf_cm}",
+      work.deductible.text().without_trailing_zeros(),
+      work.owner_percent.text().without_trailing_zeros(),
+      work.limit?.text() else "",
+      work.write_off_percent.text(),
+    ])
+  }
+
+  for _ in 0..min(count, rng.below(2) * rng.below(3)) {
+    edit row = rows[1 + rng.below(count)]
+    if rng.below(4) == 0 {
+      row.fill("")
+    } else {
+      row[rng.below(row.size)] = odd_cells[rng.below(odd_cells.size)]
+    }
+  }
+
+  var order = List.filled_by(rows[0].size, column => column)
+  rng.shuffle(edit order)
+  separator = ",;\t|"[rng.below(4)..].first_bytes(1)
+  ending = if rng.below(2) == 0 { "\n" } else { "\r\n" }
+  lines = rows.map(row => order.map(column => row[column]).join(separator))
+  "\u{feff}".repeat(rng.below(2))
+    + lines.join(ending)
+    + ending.repeat(1 + rng.below(2) * rng.below(2))
+}

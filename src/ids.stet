@@ -3,7 +3,7 @@
 // UTF-8 never uses this byte.
 const terminator: u8 = 0xff
 
-// To find an id, at most this many are passed over.
+// To find an id, about this many are passed over at most.
 const ids_per_mark = 32
 
 // The id at `position` starts at `offset` in the bytes.
@@ -21,6 +21,15 @@ pub inline fn Ids.push(edit self, id: Str) {
   @bytes.extend(id)
   @bytes.push(terminator)
   @size += 1
+}
+
+pub fn Ids.append(edit self, later: Ids) {
+  for mark in later.marks {
+    @marks.push(Mark { position: @size + mark.position, offset: @bytes.size + mark.offset })
+  }
+
+  @bytes.extend(later.bytes)
+  @size += later.size
 }
 
 pub fn Ids.starting_at(self, position: Size) -> IdReader {

@@ -14,3 +14,12 @@ test "ids are found on both sides of a mark" {
   ids = ids_of(names)
   for position, name in names { expect ids.at(position) == name }
 }
+
+test "appended ids follow the earlier ones" {
+  names = List.filled_by(3 * ids_per_mark, i => "{i}")
+  (cut, resume) = (each(0, 1, ids_per_mark), 2 * ids_per_mark + 3)
+  var ids = ids_of(names[..cut])
+  ids.append(ids_of(names[cut..resume]))
+  for name in names[resume..] { ids.push(name) }
+  for position, name in names { expect ids.at(position) == name }
+}

@@ -46,11 +46,17 @@ data ScenarioRow {
 
 ScenarioRow is csv.Csv
 
+pub fn heading(written: Str) -> Text { written.trim().lower_ascii() }
+
 // Passes each record to `accept`, whose mistakes get the record's line number.
-fn each_record<T: csv.Csv + Owned>(text: Str, accept: fn(take T) fails Mistake) {
+fn each_record<T: csv.Csv + Owned>(
+  text: Str,
+  separator: csv.Separator,
+  accept: fn(take T) fails Mistake,
+) {
   {
-    var reader = csv.named_reader(text, csv.guess_separator(text))
-    reader.rename_columns(name => name.trim().lower_ascii())
+    var reader = csv.named_reader(text, separator)
+    reader.rename_columns(heading)
     for column in csv.column_names<T>() {
       if not reader.names.has(column) {
         fail Mistake { message: "there's no column named {column}" }
@@ -84,10 +90,18 @@ fn add_name(edit seen: Set<Text>, name: Str, column: Str) {
   seen.add(name)
 }
 
-// Limiting the total of the agreed values limits every other total too.
 pub fn read_works(text: Str, max_total: Amount = money.max_amount) -> Listing {
+  read_works_separated_by(text, csv.guess_separator(text), max_total)
+}
+
+// Limiting the total of the agreed values limits every other total too.
+pub fn read_works_separated_by(
+  text: Str,
+  separator: csv.Separator,
+  max_total: Amount = money.max_amount,
+) -> Listing {
   var listing = Listing {}, ids = Set<Text>(), total: Francs = 0
-  each_record<WorkRow>(text, (take row) => {
+  each_record<WorkRow>(text, separator, (take row) => {
     add_name(edit ids, row.id, "id")
     total += row.agreed_value
     if total > max_total {
@@ -103,7 +117,7 @@ pub fn read_works(text: Str, max_total: Amount = money.max_amount) -> Listing {
 
 pub fn read_scenarios(text: Str) -> List<Scenario> {
   var scenarios = List<Scenario>(), names = Set<Text>()
-  each_record<ScenarioRow>(text, (take row) => {
+  each_record<ScenarioRow>(text, csv.guess_separator(text), (take row) => {
     add_name(edit names, row.name, "name")
     scenarios.push(Scenario {
       name: row.name,
@@ -119,7 +133,7 @@ pub fn read_scenarios(text: Str) -> List<Scenario> {
 
 pub fn read_cover(text: Str) -> Cover {
   var cover = Cover()
-  each_record<Treaty>(text, (take treaty) => {
+  each_record<Treaty>(text, csv.guess_separator(text), (take treaty) => {
     if treaty.reinsurer.is_empty() { fail Mistake { message: "the reinsurer is empty" } }
     cover.add(treaty) catch conflict { fail Mistake { message: conflict.message } }
   })

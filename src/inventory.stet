@@ -85,3 +85,11 @@ pub inline fn Inventory.push(edit self, id: Str, work: Work) {
   @works.push(Packed(work))
   @total_value += work.agreed_value
 }
+
+pub fn Inventory.reserve(edit self, work_count: Size) { @works.reserve(work_count) }
+
+pub fn Inventory.append(edit self, later: Inventory) {
+  @ids.append(later.ids)
+  @works.extend(later.works)
+  @total_value += later.total_value
+}

@@ -4,8 +4,10 @@ import ./money { Amount, Francs, Percent, WorkAmount }
 pub type WholePercent = Int where 0 <= it <= 100
 pub type Celsius = Int where 0 <= it <= 2000
 
+pub const max_height_cm = 10_000
+
 // Centimeters above the floor.
-pub type Height = Int where 0 <= it <= 10_000
+pub type Height = Int where 0 <= it <= max_height_cm
 
 pub type Fee = Francs where 0 <= it <= 1_000_000
 pub type DegreeRate = Decimal(2) where 0 <= it <= 1

@@ -1,0 +1,130 @@
+// Reads works from a piece of the file with vector code. input.stet is the plain version. It reads
+// any rows that are written unusually, and it alone says what's wrong with a file.
+import csv
+import ./cells { Grid, NumberRule, Numbers, Tails, Word, batch_size, margin }
+import ./input
+import ./inventory { Inventory }
+import ./money { Francs, Percent, max_amount, max_work_amount, whole }
+import ./works { Material, Packing, Work, max_height_cm }
+
+// The file has a mistake, or wasn't cut between its rows.
+pub data NotScanned {}
+
+// `header` is the file's first line, and `names` are its headings as input.stet spells them.
+pub type Layout { header: Text, separator: csv.Separator, names: List<Text> }
+
+pub fn Layout.new(text: Str, separator: csv.Separator) -> Layout {
+  header = text[..(text.find('\n') else fail NotScanned {}) + 1]
+  _ = input.read_works_separated_by(header, separator) catch _ { fail NotScanned {} }
+  reader = csv.named_reader(header, separator) catch _ { fail NotScanned {} }
+  Layout { header, separator, names: reader.names.map(input.heading) }
+}
+
+fn Layout.column(self, name: Str) -> Size {
+  @names.find_where(heading => heading == name) else panic("the header was checked")
+}
+
+table Figure        | rule: NumberRule {
+  agreed_value      | NumberRule { low: 1, high: max_work_amount.units }
+  shelf_cm          | NumberRule { low: 0, high: 100 * max_height_cm, allows_point: false }
+  deductible        | NumberRule { low: 0, high: max_amount.units }
+  owner_percent     | NumberRule { low: 0, high: whole }
+  limit             | NumberRule { low: 0, high: max_amount.units, if_empty: max_amount.units }
+  write_off_percent | NumberRule { low: 1, high: whole }
+}
+
+const figure_count = Figure.all.size
+const material_words: List<Word> = Material.all.map(material => Word(material.name))
+const packing_words: List<Word> = Packing.all.map(packing => Word(packing.name))
+
+// Where each column is, and its values in the current batch of rows.
+type Batch {
+  id_column: Size,
+  material_column: Size,
+  packing_column: Size,
+  figure_columns: List<Size>,
+  tails: Tails = Tails(),
+  materials: Numbers = [0; batch_size],
+  packings: Numbers = [0; batch_size],
+  figures: [Numbers; figure_count] = [[0; batch_size]; figure_count],
+}
+
+fn Batch.new(layout: Layout) -> Batch {
+  Batch {
+    id_column: layout.column("id"),
+    material_column: layout.column("material"),
+    packing_column: layout.column("packing"),
+    figure_columns: Figure.all.map(figure => layout.column(figure.name)),
+  }
+}
+
+// Returns false if any cell but an id is unusual or wrong.
+fn Batch.read(edit self, grid: Grid, first_row: Size) -> Bool {
+  for i, figure in Figure.all {
+    @tails.load(grid, first_row, @figure_columns[i])
+    if not @tails.read_numbers(figure.rule, edit @figures[i]) { return false }
+  }
+
+  @tails.load(grid, first_row, @material_column)
+  if not @tails.read_words(material_words, edit @materials) { return false }
+  @tails.load(grid, first_row, @packing_column)
+  @tails.read_words(packing_words, edit @packings)
+}
+
+inline fn Batch.hundredths(self, figure: Figure, row: Size) -> Int { @figures[Int(figure)][row] }
+
+inline fn Batch.work(self, row: Size) -> Work {
+  Work {
+    agreed_value: Francs.units(@hundredths(:agreed_value, row)),
+    material: Material.all[@materials[row]],
+    packing: Packing.all[@packings[row]],
+    shelf_cm: @hundredths(:shelf_cm, row) / 100,
+    deductible: Francs.units(@hundredths(:deductible, row)),
+    owner_percent: Percent.units(@hundredths(:owner_percent, row)),
+    limit: Francs.units(@hundredths(:limit, row)),
+    write_off_percent: Percent.units(@hundredths(:write_off_percent, row)),
+  }
+}
+
+fn Batch.add_to(self, edit inventory: Inventory, grid: Grid, first_row: Size, end_row: Size) {
+  for row in first_row..end_row {
+    grid.with_text(row, @id_column, id => {
+      if id.is_empty() { fail NotScanned {} }
+      inventory.push(id, @work(row - first_row))
+    })
+  }
+}
+
+fn Layout.read_plainly(self, rows: Str) -> Inventory {
+  listing = input.read_works_separated_by(@header + rows, @separator) catch _ { fail NotScanned {} }
+  Inventory.of(listing)
+}
+
+// Adds a later piece's works.
+pub fn join(edit inventory: Inventory, later: Inventory) {
+  if later.total_value > max_amount - inventory.total_value { fail NotScanned {} }
+  inventory.append(later)
+}
+
+// Reads the rows that follow the margin, which ends with an LF. Ids may be repeated.
+pub fn Layout.read(self, piece: [u8]) -> Inventory {
+  require piece.size >= margin, piece[margin - 1] == '\n'
+
+  // A file's last row may lack its LF. After a CR, adding one would hide a mistake.
+  if not piece.ends_with("\n") and not piece.ends_with("\r") { return @read(concat([piece, "\n"])) }
+  grid = Grid.find(piece, @separator, @names.size)
+    else return @read_plainly(piece[margin..].utf8() else fail NotScanned {})
+
+  var inventory = Inventory(), batch = Batch(self)
+  inventory.reserve(grid.row_count)
+  for first_row in 0..grid.row_count by batch_size {
+    end_row = min(first_row + batch_size, grid.row_count)
+    if batch.read(grid, first_row) {
+      batch.add_to(edit inventory, grid, first_row, end_row)
+    } else {
+      join(edit inventory, @read_plainly(grid.rows(first_row, end_row)))
+    }
+  }
+
+  inventory
+}

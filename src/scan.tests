@@ -1,0 +1,54 @@
+import random
+import ./fixtures { odd_cells, random_works_file }
+
+const header =
+  "id,agreed_value,material,packing,shelf_cm,deductible,owner_percent,limit,write_off_percent\n"
+
+const good_row = "A1,1000000,painting,unpacked,0,0,0,,60"
+
+fn contents(inventory: Inventory) -> (List<Text>, List<Work>, Francs) {
+  ids = List.filled_by(inventory.ids.size, position => "{inventory.ids.at(position)}")
+  (ids, inventory.works.map(packed => packed.work()), inventory.total_value)
+}
+
+// Reads the whole file as one piece, and expects the plain reader's works or a refusal like its.
+fn expect_same_as_plain(text: Str) {
+  layout = Layout(text, csv.guess_separator(text))
+  scanned = some(contents(layout.read(text.bytes[layout.header.size - margin..]))) catch _ { none }
+  plain = some(contents(Inventory.of(input.read_works(text)))) catch _ { none }
+  expect scanned == plain
+}
+
+test "any cell in any column is read or refused as the plain reader does" {
+  var row = good_row.split(',').list()
+  column = each(0..row.size)
+  for cell in odd_cells {
+    row[column] = cell
+    for ending in ["\n", "\r\n", "", "\r"] { expect_same_as_plain(header + row.join(",") + ending) }
+  }
+}
+
+test "generated files are read or refused as the plain reader does" (seed: u32) {
+  var rng = random.new(seed)
+  expect_same_as_plain(random_works_file(edit rng, rng.below(3 * batch_size)))
+}
+
+test "the vector code reads ordinary rows by itself" {
+  text =
+    header + "{good_row}\r\n\"B, 2\",\"2000000000.00\",\"stone\",climate_crate,10000,5,2.5,9,100\n"
+  layout = Layout(text, ',')
+  grid = Grid.find(text.bytes[header.size - margin..], ',', 9) else panic("it's well formed")
+  var batch = Batch(layout)
+  expect batch.read(grid, 0)
+}
+
+test "bytes that aren't UTF-8 are refused, even in an unused column" {
+  layout = Layout("title,{header}", ',')
+  piece = concat(["\n".repeat(margin), [u8(0xe9)], ",{good_row}\n"])
+  expect layout.read(piece) fails NotScanned {}
+}
+
+test "a header that's wrong, or isn't the first line, is left to the plain reader" {
+  text = each("id\n", "\n{header}", "\"a\nb\",{header}", "ID,{header}", "{header.trim()}")
+  expect Layout(text, ',') fails NotScanned {}
+}
