@@ -1,5 +1,6 @@
 import random
 import ./damage { Scenario }
+import ./inventory { Inventory }
 import ./money { Francs, Percent }
 import ./works { Material, Packing, Work }
 
@@ -155,4 +156,9 @@ pub fn random_works_file(edit rng: random.Rng, count: Size) -> Text {
   "\u{feff}".repeat(rng.below(2))
     + lines.join(ending)
     + ending.repeat(1 + rng.below(2) * rng.below(2))
+}
+
+pub fn contents(inventory: Inventory) -> (List<Text>, List<Work>, Francs) {
+  ids = List.filled_by(inventory.ids.size, position => "{inventory.ids.at(position)}")
+  (ids, inventory.works.map(packed => packed.work()), inventory.total_value)
 }

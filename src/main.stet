@@ -1,10 +1,11 @@
-// The artloss command. This is the only module that reads or writes anything.
+// The artloss command. Only this module and loading.stet read or write anything.
 import cli
 import io
 import system
 import ./input { Mistake }
 import ./inventory { Inventory }
 import ./ledger
+import ./loading
 import ./outcome
 import ./reinsurance { Cover }
 import ./report
@@ -52,20 +53,25 @@ fn save_ledger(options: Options, file: cli.File, fill: fn(fn([u8]) fails io.Erro
   }
 }
 
+fn load_works(file: cli.File) -> Inventory {
+  if loading.from_file(file.path()) is some(inventory) { return inventory }
+  load(file, text => loading.from_text(text) else Inventory.of(input.read_works(text)))
+}
+
 fn run(options: Options) {
   scenarios = load(options.scenarios, input.read_scenarios)
   cover = if options.treaties is some(file) { load(file, input.read_cover) } else { Cover() }
-  listing = load(options.works, text => input.read_works(text))
-  inventory = Inventory.of(listing)
+  (inventory, outcomes) = if options.plain {
+    listing = load(options.works, text => input.read_works(text))
+    (Inventory.of(listing), outcome.plain_outcomes(listing.works, scenarios, options.top))
+  } else {
+    loaded = load_works(options.works)
+    swept = sweep.outcomes(loaded.works, scenarios, options.top)
+    (loaded, swept)
+  }
 
   if options.ledger is some(file) {
     save_ledger(options, file, add => ledger.write(inventory, scenarios, cover, add))
-  }
-
-  outcomes = if options.plain {
-    outcome.plain_outcomes(listing.works, scenarios, options.top)
-  } else {
-    sweep.outcomes(inventory.works, scenarios, options.top)
   }
 
   io.with_stdout(add => add(report.render(inventory, scenarios, outcomes, cover))) catch e {

@@ -11,7 +11,7 @@ import ./works { Material, Packing, Work, max_height_cm }
 pub data NotScanned {}
 
 // `header` is the file's first line, and `names` are its headings as input.stet spells them.
-pub type Layout { header: Text, separator: csv.Separator, names: List<Text> }
+pub type Layout { pub readonly header: Text, separator: csv.Separator, names: List<Text> }
 
 pub fn Layout.new(text: Str, separator: csv.Separator) -> Layout {
   header = text[..(text.find('\n') else fail NotScanned {}) + 1]

@@ -1,15 +1,10 @@
 import random
-import ./fixtures { odd_cells, random_works_file }
+import ./fixtures { contents, odd_cells, random_works_file }
 
 const header =
   "id,agreed_value,material,packing,shelf_cm,deductible,owner_percent,limit,write_off_percent\n"
 
 const good_row = "A1,1000000,painting,unpacked,0,0,0,,60"
-
-fn contents(inventory: Inventory) -> (List<Text>, List<Work>, Francs) {
-  ids = List.filled_by(inventory.ids.size, position => "{inventory.ids.at(position)}")
-  (ids, inventory.works.map(packed => packed.work()), inventory.total_value)
-}
 
 // Reads the whole file as one piece, and expects the plain reader's works or a refusal like its.
 fn expect_same_as_plain(text: Str) {

@@ -1,0 +1,102 @@
+// Reads the works file in pieces, on all cores. Nothing here says what's wrong with a file, since
+// the caller can then give it to input.stet.
+import cores
+import csv
+import io
+import csv/split
+import ./cells { margin }
+import ./inventory { Inventory }
+import ./repeats
+import ./scan { Layout, NotScanned }
+
+// A piece and what's made of it stay in one core's cache.
+const usual_piece_size = 256 * 1024
+
+// This much more is read with a piece, for the row that crosses its end.
+const overlap = 4096
+
+// The separator is guessed from the first 20 rows, which nearly always fit in this many bytes.
+const head_size = 64 * 1024
+const rows_for_guess = 22
+
+fn gather(
+  piece_count: Size,
+  read_piece: concurrent fn(Size) -> Inventory fails NotScanned | io.Error,
+) -> Inventory {
+  inventory = cores.fold(
+    List.filled_by(piece_count, number => Size(number)),
+    :in_order,
+    Inventory(),
+    read_piece,
+    (edit inventory, take piece) => scan.join(edit inventory, piece),
+  )
+
+  if repeats.has_repeat(inventory.ids) { fail NotScanned {} }
+  inventory
+}
+
+fn layout_of(file: io.File, size: Size) -> Layout {
+  bytes = file.read_exact(0, min(size, head_size)) else fail NotScanned {}
+  head = bytes.trim_partial_char().utf8() else fail NotScanned {}
+  separator = csv.guess_separator(head)
+  if size > head_size {
+    var reader = csv.reader(head, separator)
+    for _ in 0..rows_for_guess {
+      if not (reader.next() catch _ { false }) { fail NotScanned {} }
+    }
+  }
+
+  Layout(head, separator)
+}
+
+// Reads the rows that follow the LFs from `start` up to `end`. The file's first LF ends the header.
+//
+// If an LF is inside quotes, the piece before it ends with an open quote, and is refused.
+fn read_between(file: io.File, size: Size, layout: Layout, start: Size, end: Size) -> Inventory {
+  (from, to) = (max(start - margin, 0), min(end + overlap, size))
+  window = file.read_exact(from, to - from) else fail NotScanned {}
+  first = row_start(window, start - from, to == size)
+  last = row_start(window, end - from, to == size)
+  if first == last { Inventory() } else { layout.read(window[first - margin..last]) }
+}
+
+fn row_start(window: [u8], at: Size, is_end_of_file: Bool) -> Size {
+  if window[at..].find('\n') is some(distance) { return at + distance + 1 }
+  if not is_end_of_file { fail NotScanned {} }
+  window.size
+}
+
+// Never holds the whole file. It gives up on a pipe, and often on cells with line breaks.
+pub fn from_file(path: Path, piece_size: Size = usual_piece_size) -> Inventory? {
+  {
+    if io.stat(path)?.kind != :file { return none }
+    file = io.open(path)
+    file.fail_if_changed(() => {
+      size = file.size()
+      layout = layout_of(file, size)
+      gather(size.ceil_div(piece_size), number => {
+        start = number * piece_size
+        read_between(file, size, layout, start, min(start + piece_size, size))
+      })
+    })
+  } catch _ {
+    return none
+  }
+}
+
+// Follows the quotes to find where the rows end.
+pub fn from_text(text: Str, piece_size: Size = usual_piece_size) -> Inventory? {
+  {
+    layout = Layout(text, csv.guess_separator(text))
+    first = layout.header.size
+    var cuts: List<Size> = [first]
+    for offset in split.split_offsets(text.bytes[first..], piece_size) { cuts.push(first + offset) }
+    cuts.push(text.size)
+    gather(
+      cuts.size - 1,
+      number => layout.read(text.bytes[cuts[number] - margin..cuts[number + 1]]),
+    )
+  } catch _ {
+    return none
+  }
+}

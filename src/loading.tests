@@ -1,0 +1,58 @@
+import random
+import system { FakeDisk }
+import ./fixtures { contents, random_works_file }
+import ./input
+
+with Fs, Disk, FileInfo, FileControl = FakeDisk.new()
+
+const header =
+  "id,agreed_value,material,packing,shelf_cm,deductible,owner_percent,limit,write_off_percent\n"
+
+fn rows_with(ids: [Text]) -> Text { ids.map(id => "{id},1000,paper,crate,0,0,0,,60").join("\n") }
+
+fn from_saved(text: Str, piece_size: Size) -> Inventory? {
+  io.save("works.csv", text)
+  from_file("works.csv", piece_size)
+}
+
+fn plainly(text: Str) -> Inventory? {
+  some(Inventory.of(input.read_works(text))) catch _ { none }
+}
+
+test "generated files give the plain reader's works, however they're cut" (seed: u32) {
+  var rng = random.new(seed)
+  text = random_works_file(edit rng, rng.below(100))
+  piece_size = 50 + rng.below(3000)
+  plain = plainly(text).map(contents)
+  expect from_text(text, piece_size).map(contents) == plain
+
+  loaded = from_saved(text, piece_size).map(contents)
+  has_quoted_line_break = ["two\nlines", "\"\na\"", "a\nb"].any(cell => text.contains(cell))
+  expect loaded == plain or (loaded is none and has_quoted_line_break)
+}
+
+test "no row is lost or read twice, wherever the cuts fall" {
+  text = header + rows_with(["a", "é", "c"]) + each("", "\n")
+  piece_size: Size = each(1..=200)
+  expect from_saved(text, piece_size).map(contents) == plainly(text).map(contents)
+  expect from_text(text, piece_size).map(contents) == plainly(text).map(contents)
+}
+
+test "a row that's hidden inside quotes is never read as a work" {
+  text = header + rows_with(["\"a\n{rows_with(["b", "c"])}\nd\"", "e"])
+  piece_size: Size = each(1..=220)
+  expect from_text(text, piece_size)?.works.size == 2
+  if from_saved(text, piece_size) is some(inventory) { expect inventory.works.size == 2 }
+}
+
+test "an id that's repeated in another piece is noticed" {
+  text = header + rows_with(["a", "b", "c", "d", " a"])
+  expect from_saved(text, 40) is none
+  expect from_text(text, 40) is none
+}
+
+test "a file whose rows are too long to cut blindly can be read as a text" {
+  text = header + rows_with(["a".repeat(each(2 * overlap, head_size)), "b"])
+  expect from_saved(text, 1000) is none
+  expect from_text(text, 1000).map(contents) == plainly(text).map(contents)
+}
