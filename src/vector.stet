@@ -82,16 +82,16 @@ pub fn Results.new() -> Results { Results {} }
 inline fn per_whole(n: F64) -> F64 { n.mul_add(0.0001, 0.00005).floor() }
 
 // Each of these is one instruction, while `min` and `max` take several to handle NaN and -0.
-inline fn lesser(a: F64, b: F64) -> F64 {
+pub inline fn lesser(a: F64, b: F64) -> F64 {
   if a < b { a } else { b }
 }
 
-inline fn greater(a: F64, b: F64) -> F64 {
+pub inline fn greater(a: F64, b: F64) -> F64 {
   if a > b { a } else { b }
 }
 
-inline fn to_whole_number(n: F64) -> Int { n.to_int() else panic("a lane holds a whole number") }
-inline fn to_francs(centimes: F64) -> Francs { Francs.units(to_whole_number(centimes)) }
+pub inline fn to_whole_number(n: F64) -> Int { n.to_int() else panic("a lane holds a whole number") }
+pub inline fn to_francs(centimes: F64) -> Francs { Francs.units(to_whole_number(centimes)) }
 
 inline fn row_sum(row: Row) -> F64 {
   ((row[0] + row[4]) + (row[2] + row[6])) + ((row[1] + row[5]) + (row[3] + row[7]))
