@@ -2,6 +2,7 @@
 import cli
 import io
 import system
+import ./banded
 import ./input { Mistake }
 import ./inventory { Inventory }
 import ./ledger
@@ -9,7 +10,6 @@ import ./loading
 import ./outcome
 import ./reinsurance { Cover }
 import ./report
-import ./sweep
 
 // Applies each fire or flood scenario to every insured artwork, and divides the loss among the
 // owners, the insurer and its reinsurers. All of the files are CSV.
@@ -66,8 +66,8 @@ fn run(options: Options) {
     (Inventory.of(listing), outcome.plain_outcomes(listing.works, scenarios, options.top))
   } else {
     loaded = load_works(options.works)
-    swept = sweep.outcomes(loaded.works, scenarios, options.top)
-    (loaded, swept)
+    found = banded.outcomes(loaded, scenarios, options.top)
+    (loaded, found)
   }
 
   if options.ledger is some(file) {

@@ -8,6 +8,7 @@ import ./inventory { Packed }
 import ./money { Francs, whole }
 import ./outcome { Totals }
 import ./policy { Settlement }
+import ./works { Work }
 
 // A block and its results fit in the fastest cache together.
 pub const block_size = 256
@@ -16,6 +17,37 @@ const lanes = 8
 type Column = [F64; block_size]
 type Row = [F64; lanes]
 pub type Slot = Int where 0 <= it < block_size
+
+// `warming` is the heat above the room's temperature.
+pub data Perils { water_cm: F64, smoke_percent: F64, warming: F64 }
+
+pub inline fn Perils.new(scenario: Scenario) -> Perils {
+  Perils {
+    water_cm: F64(scenario.water_cm),
+    smoke_percent: F64(scenario.smoke_percent),
+    warming: F64(max(scenario.heat_celsius - room_celsius, 0)),
+  }
+}
+
+// The harm that each peril does to a work, in millionths of a percent.
+pub data Exposure {
+  shelf_cm: F64,
+  per_water_cm: F64,
+  per_smoke_percent: F64,
+  per_degree: F64,
+  tolerated_heat: F64,
+}
+
+pub inline fn Exposure.new(work: Work) -> Exposure {
+  (material, packing, reach) = (work.material, work.packing, damage.fire_reach(work.shelf_cm))
+  Exposure {
+    shelf_cm: F64(work.shelf_cm),
+    per_water_cm: F64(whole / soaking_cm * packing.water * material.water),
+    per_smoke_percent: F64(reach * packing.smoke * material.smoke),
+    per_degree: F64(reach * packing.heat * material.per_degree.units),
+    tolerated_heat: F64((material.safe - room_celsius) * whole * material.per_degree.units),
+  }
+}
 
 // Up to `block_size` works, with all that doesn't depend on the scenario worked out. No scenario
 // harms a spare slot, and its threshold is never reached.
@@ -51,14 +83,12 @@ pub fn Block.new(works: [Packed]) -> Block {
   var block = Block {}
   for slot, packed in works {
     work = packed.work()
-    (material, packing, value) = (work.material, work.packing, work.agreed_value)
-    reach = damage.fire_reach(work.shelf_cm)
-    block.shelf_cm[slot] = F64(work.shelf_cm)
-    block.harm_per_water_cm[slot] = F64(whole / soaking_cm * packing.water * material.water)
-    block.harm_per_smoke_percent[slot] = F64(reach * packing.smoke * material.smoke)
-    block.harm_per_degree[slot] = F64(reach * packing.heat * material.per_degree.units)
-    block.tolerated_heat[slot] =
-      F64((material.safe - room_celsius) * whole * material.per_degree.units)
+    (exposure, value) = (Exposure(work), work.agreed_value)
+    block.shelf_cm[slot] = exposure.shelf_cm
+    block.harm_per_water_cm[slot] = exposure.per_water_cm
+    block.harm_per_smoke_percent[slot] = exposure.per_smoke_percent
+    block.harm_per_degree[slot] = exposure.per_degree
+    block.tolerated_heat[slot] = exposure.tolerated_heat
     block.agreed_value[slot] = F64(value.units)
     block.full_restoration[slot] = F64(damage.full_restoration(work).units)
 
@@ -90,23 +120,36 @@ pub inline fn greater(a: F64, b: F64) -> F64 {
   if a > b { a } else { b }
 }
 
-pub inline fn to_whole_number(n: F64) -> Int { n.to_int() else panic("a lane holds a whole number") }
+pub inline fn to_whole_number(n: F64) -> Int {
+  n.to_int() else panic("a lane holds a whole number")
+}
+
 pub inline fn to_francs(centimes: F64) -> Francs { Francs.units(to_whole_number(centimes)) }
 
 inline fn row_sum(row: Row) -> F64 {
   ((row[0] + row[4]) + (row[2] + row[6])) + ((row[1] + row[5]) + (row[3] + row[7]))
 }
 
+// In hundredths of a percent.
+pub inline fn Exposure.harm(self, perils: Perils) -> F64 {
+  depth = lesser(greater(perils.water_cm - @shelf_cm, 0.0), F64(soaking_cm))
+  heat = greater(perils.warming.mul_add(@per_degree, -@tolerated_heat), 0.0)
+  fire = perils.smoke_percent.mul_add(@per_smoke_percent, heat)
+  lesser(per_whole(depth.mul_add(@per_water_cm, fire)), F64(whole))
+}
+
 inline fn Block.find_harm(self, scenario: Scenario, edit results: Results) {
-  water_cm = F64(scenario.water_cm)
-  smoke_percent = F64(scenario.smoke_percent)
-  warming = F64(max(scenario.heat_celsius - room_celsius, 0))
+  perils = Perils(scenario)
   for slot in 0..block_size {
-    depth = lesser(greater(water_cm - @shelf_cm[slot], 0.0), F64(soaking_cm))
-    heat = greater(warming.mul_add(@harm_per_degree[slot], -@tolerated_heat[slot]), 0.0)
-    fire = smoke_percent.mul_add(@harm_per_smoke_percent[slot], heat)
-    total = depth.mul_add(@harm_per_water_cm[slot], fire)
-    results.harm[slot] = lesser(per_whole(total), F64(whole))
+    exposure = Exposure {
+      shelf_cm: @shelf_cm[slot],
+      per_water_cm: @harm_per_water_cm[slot],
+      per_smoke_percent: @harm_per_smoke_percent[slot],
+      per_degree: @harm_per_degree[slot],
+      tolerated_heat: @tolerated_heat[slot],
+    }
+
+    results.harm[slot] = exposure.harm(perils)
   }
 }
 

@@ -1,7 +1,7 @@
 import random
 import ./fixtures { painting, random_scenario, random_works }
 import ./money { max_amount, max_work_amount }
-import ./works { Material, Packing, Work }
+import ./works { Material, Packing }
 import ./outcome
 import ./policy
 

@@ -1,0 +1,62 @@
+import random
+import ./fixtures { painting, random_scenario, random_works }
+import ./works { Listing, Work }
+
+fn banded(
+  works: [Work],
+  scenarios: [Scenario],
+  top: Size,
+  dear_count: u8,
+  budget: u8,
+  cohort_size: u8,
+) -> List<Outcome> {
+  require top <= 1000
+
+  tested claim result == outcome.plain_outcomes(works, scenarios, top)
+
+  (packed, nights) = (works.map(work => Packed(work)), Nights(scenarios))
+  effort = Effort { dear_count, budget, cohort_size: Int(cohort_size) + 1 }
+  by_bands(packed, Bands(packed, Levels(nights.highest_water_cm())), nights, top, effort)
+}
+
+test "crowded bands get the plain outcomes" (seed: u32) {
+  var rng = random.new(seed)
+  var works = random_works(edit rng, rng.below(150))
+  lowest = rng.below(300)
+  for edit work in works {
+    (work.material, work.packing) = (Material.all[rng.below(2)], :unpacked)
+    work.shelf_cm = lowest + rng.below(30)
+  }
+
+  var scenarios = List.filled_by(rng.below(50), _ => random_scenario(edit rng))
+  for edit scenario in scenarios {
+    if rng.below(2) == 0 { scenario.water_cm = lowest + rng.below(90) }
+  }
+
+  top = rng.below(12)
+  expect banded(works, scenarios, top, u8(rng.below(40)), u8(rng.below(256)), u8(rng.below(30)))
+    == outcome.plain_outcomes(works, scenarios, top)
+}
+
+test "every depth of water gets the plain outcome, on each shelf of a band" {
+  lowest = each(0, 245, 250)
+  works = List.filled_by(26, i => Work { ..painting(), shelf_cm: lowest + i * 7 % 26 })
+  floods = List.filled_by(80, i => Scenario { name: "flood", water_cm: lowest + i })
+  expect banded(works, floods, 3, 5, 255, 255) == outcome.plain_outcomes(works, floods, 3)
+}
+
+test "a store that's large enough for bands gets the plain outcomes, and so does a smaller one" {
+  set_time_limit(120s)
+  var rng = random.new(1)
+  works = random_works(edit rng, each(10, 9 * Levels(0).band_count)).map(work => {
+    Work { ..work, agreed_value: min(work.agreed_value, 50_000_000) }
+  })
+
+  fires = List.filled_by(fewest_nights + 1, i => Scenario {
+    name: "fire",
+    heat_celsius: 100 + 30 * (i % fewest_nights),
+  })
+
+  inventory = Inventory.of(Listing { ids: List.filled(works.size, "id"), works })
+  expect outcomes(inventory, fires, 1) == outcome.plain_outcomes(works, fires, 1)
+}

@@ -1,0 +1,69 @@
+// The different scenarios, from the driest up, and the harm that each does to a work.
+import ./damage { Scenario, soaking_cm }
+import ./money
+import ./vector { Exposure, Perils }
+import ./works { Height }
+
+// Scenarios that differ only by name are one night. `numbers` has each scenario's night.
+pub type Nights {
+  pub readonly scenarios: List<Scenario>,
+  pub readonly numbers: List<Size>,
+  water_cm: List<F64>,
+  smoke_percent: List<F64>,
+  warming: List<F64>,
+}
+
+fn key(scenario: Scenario) -> Int {
+  (scenario.water_cm << 32) + (scenario.heat_celsius << 16) + scenario.smoke_percent
+}
+
+pub fn Nights.new(all: [Scenario]) -> Nights {
+  var order = List.filled_by(all.size, i => i)
+  order.sort_by_int(i => key(all[i]))
+
+  var scenarios = List<Scenario>(), numbers = List<Size>.filled(all.size, 0)
+  for i in order {
+    if scenarios.last().map(key) != key(all[i]) { scenarios.push(all[i]) }
+    numbers[i] = scenarios.size - 1
+  }
+
+  perils = scenarios.map(scenario => Perils(scenario))
+  Nights {
+    scenarios,
+    numbers,
+    water_cm: perils.map(night => night.water_cm),
+    smoke_percent: perils.map(night => night.smoke_percent),
+    warming: perils.map(night => night.warming),
+  }
+}
+
+pub fn Nights.size(self) -> Size { @scenarios.size }
+
+pub fn Nights.highest_water_cm(self) -> Height { @scenarios.last()?.water_cm else 0 }
+
+// The range of nights whose water doesn't harm works on these two shelves equally.
+pub fn Nights.with_water_between(self, lowest: Height, highest: Height) -> (Size, Size) {
+  if lowest == highest { return (0, 0) }
+  (
+    @scenarios.partition_point(night => night.water_cm <= lowest),
+    @scenarios.partition_point(night => night.water_cm < highest + soaking_cm),
+  )
+}
+
+// Gives the harm of each night from `from` up to `to`, in hundredths of a percent.
+pub simd fn Nights.find_harms(
+  self,
+  exposure: Exposure,
+  from: Size,
+  to: Size,
+  edit harms: List<u16>,
+) {
+  harms.truncate(to - from)
+  harms.grow_to(to - from, 0)
+  (water_cm, smoke_percent, warming) =
+    (@water_cm[from..to], @smoke_percent[from..to], @warming[from..to])
+  for i in 0..to - from {
+    perils = Perils { water_cm: water_cm[i], smoke_percent: smoke_percent[i], warming: warming[i] }
+    harms[i] = u16(exposure.harm(perils).to_int_clamped(0, money.whole))
+  }
+}
