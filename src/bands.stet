@@ -3,12 +3,12 @@
 import parallel
 import ./damage
 import ./inventory { Packed }
-import ./works { Height, Material, Packing, max_height_cm }
+import ./works { Height, max_height_cm }
 
 // Where a fire's reach no longer grows, a level of shelves is this tall.
 const upper_level_cm = 25
 
-const kind_count = Material.all.size * Packing.all.size
+const kind_count = inventory.kinds.size
 
 // A position in a section fits in two bytes.
 const section_size = 32_768
@@ -32,8 +32,7 @@ pub fn Levels.new(highest_water_cm: Height) -> Levels {
 }
 
 pub inline fn Levels.band_of(self, work: Packed) -> Size {
-  kind = Int(work.material()) * Packing.all.size + Int(work.packing())
-  Int(@level_of_shelf[work.shelf_cm()]) * kind_count + kind
+  Int(@level_of_shelf[work.shelf_cm()]) * kind_count + work.kind()
 }
 
 // The positions of some consecutive works, from the first of them, in order of their bands.

@@ -216,7 +216,7 @@ pub fn Bench.add_to(
   }
 
   // The nights whose water is deeper over some of these shelves than others are left for later.
-  exposure = Exposure(first)
+  exposure = Exposure(works[positions[0]])
   (from, to) = nights.with_water_between(lowest, highest)
   nights.find_harms(exposure, 0, nights.size(), edit @degrees.harms)
   @degrees.harms[from..to].fill(0)

@@ -55,9 +55,11 @@ pub fn harm(work: Work, scenario: Scenario) -> Percent {
   Percent.units(min(total / whole, whole))
 }
 
-// A precious work takes more care, so 5% of its value is added to the material's fee.
+// A precious work takes more care, so this much of its value is added to the material's fee.
+pub const care_percent: Percent = 5
+
 pub fn full_restoration(work: Work) -> WorkAmount {
-  work.material.fee + portion(work.agreed_value, 5)
+  work.material.fee + portion(work.agreed_value, care_percent)
 }
 
 // The lost value grows as the square of the harm: light harm can mostly be restored, and a

@@ -1,4 +1,5 @@
 // The works' ids in the file's order, end to end in one list.
+import masks
 
 // UTF-8 never uses this byte.
 const terminator: u8 = 0xff
@@ -11,8 +12,8 @@ data Mark { position: Size, offset: Size }
 
 pub type Ids { bytes: List<u8> = [], marks: List<Mark> = [], pub readonly size: Size = 0 }
 
-// Gives one id after another.
-pub type IdReader { rest: [u8] }
+// Gives one id after another. `rest` starts with the next.
+pub type IdReader { pub readonly rest: [u8] }
 
 pub fn Ids.new() -> Ids { Ids {} }
 
@@ -49,7 +50,9 @@ pub fn Ids.at(self, position: Size) -> Str {
 }
 
 pub inline fn IdReader.next(edit self) -> [u8] {
-  id = @rest[..@rest.find_or_end(terminator)]
+  // Most ids end within one vector.
+  ends = if @rest.size >= 16 { masks.bitmask_x16(k => @rest[k] == terminator) } else { 0 }
+  id = @rest[..if ends != 0 { ends.trailing_zeros() } else { @rest.find_or_end(terminator) }]
   @rest = @rest[id.size + 1..]
   id
 }

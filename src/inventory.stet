@@ -45,23 +45,46 @@ pub inline fn Packed.new(work: Work) -> Packed {
   Packed { bytes }
 }
 
-pub inline fn Packed.agreed_value(self) -> Francs { amount_in(@bytes.load_le64(0)) }
-pub inline fn Packed.shelf_cm(self) -> Height { number_in(@bytes.load_le64(0)) }
-pub inline fn Packed.material(self) -> Material { Material.all[case_in(@bytes.load_le64(0))] }
-pub inline fn Packed.packing(self) -> Packing { Packing.all[case_in(@bytes.load_le64(7))] }
+// The three fields, which vector code can take apart for many works at once.
+pub data Fields { first: u64, second: u64, third: u64 }
+
+pub inline fn Fields.agreed_value(self) -> Francs { amount_in(@first) }
+pub inline fn Fields.deductible(self) -> Francs { amount_in(@second) }
+pub inline fn Fields.limit(self) -> Francs { amount_in(@third) }
+pub inline fn Fields.owner_hundredths(self) -> Int { number_in(@second) }
+pub inline fn Fields.write_off_hundredths(self) -> Int { number_in(@third) }
+
+pub inline fn Packed.fields(self) -> Fields {
+  Fields {
+    first: @bytes.load_le64(0),
+    second: @bytes.load_le64(7),
+    third: @bytes.load_le64(13) >> 8,
+  }
+}
+
+pub inline fn Packed.agreed_value(self) -> Francs { @fields().agreed_value() }
+pub inline fn Packed.shelf_cm(self) -> Height { number_in(@fields().first) }
+
+// Numbers each pair of a material and a packing.
+pub inline fn Packed.kind(self) -> Size {
+  case_in(@fields().first) * Packing.all.size + case_in(@fields().second)
+}
+
+pub const kinds: List<(Material, Packing)> =
+  Material.all.flat_map(material => Packing.all.map(packing => (material, packing)))
 
 // Every scenario settles this work as it would the one that was packed.
 pub inline fn Packed.work(self) -> Work {
-  (second, third) = (@bytes.load_le64(7), @bytes.load_le64(13) >> 8)
+  fields = @fields()
   Work {
-    agreed_value: @agreed_value(),
-    material: @material(),
-    packing: @packing(),
+    agreed_value: fields.agreed_value(),
+    material: Material.all[case_in(fields.first)],
+    packing: Packing.all[case_in(fields.second)],
     shelf_cm: @shelf_cm(),
-    deductible: amount_in(second),
-    owner_percent: Percent.units(number_in(second)),
-    limit: amount_in(third),
-    write_off_percent: Percent.units(number_in(third)),
+    deductible: fields.deductible(),
+    owner_percent: Percent.units(fields.owner_hundredths()),
+    limit: fields.limit(),
+    write_off_percent: Percent.units(fields.write_off_hundredths()),
   }
 }
 

@@ -1,8 +1,10 @@
-// The artloss command. Only this module and loading.stet read or write anything.
+// The artloss command. Only this module, loading.stet and ledger.stet use files.
 import cli
+import file_details
 import io
 import system
 import ./banded
+import ./damage { Scenario }
 import ./input { Mistake }
 import ./inventory { Inventory }
 import ./ledger
@@ -44,10 +46,20 @@ fn Options.is_input(self, file: cli.File) -> Bool {
     or (@treaties is some(treaties) and io.is_same_file(file.path(), treaties.path()))
 }
 
-fn save_ledger(options: Options, file: cli.File, fill: fn(fn([u8]) fails io.Error) fails io.Error) {
+fn save_ledger(
+  options: Options,
+  file: cli.File,
+  inventory: Inventory,
+  scenarios: [Scenario],
+  cover: Cover,
+) {
   {
     if options.is_input(file) { fail Failure.ledger_is_input }
-    io.save_or_print(file.path(), fill)
+    if file_details.metadata(file.path(), follow: false)?.kind is none | some(:file) {
+      ledger.save(inventory, scenarios, cover, file.path())
+    } else {
+      io.save_or_print(file.path(), add => ledger.write(inventory, scenarios, cover, add))
+    }
   } catch io.Error(e) {
     fail Failure.unwritable("the ledger wasn't saved: {e.unquoted()}")
   }
@@ -70,9 +82,7 @@ fn run(options: Options) {
     (loaded, found)
   }
 
-  if options.ledger is some(file) {
-    save_ledger(options, file, add => ledger.write(inventory, scenarios, cover, add))
-  }
+  if options.ledger is some(file) { save_ledger(options, file, inventory, scenarios, cover) }
 
   io.with_stdout(add => add(report.render(inventory, scenarios, outcomes, cover))) catch e {
     fail Failure.unwritable("the report is incomplete: {e.text()}")

@@ -122,7 +122,7 @@ pub fn Ranking.new(works: [Packed], bands: Bands, dear_count: Size) -> Ranking {
   var survey = Survey(works, bands, boundary)
   survey.dear.sort_by_int(rank => -rank.amount.units)
   blocks =
-    survey.dear.chunks(block_size).map(ranks => Block(ranks.map(rank => works[rank.position])))
+    survey.dear.chunks(block_size).map(ranks => Block.of(ranks.map(rank => works[rank.position])))
   Ranking { boundary, dear: take survey.dear, blocks, envelopes: take survey.envelopes }
 }
 

@@ -5,6 +5,10 @@ import ./reinsurance { Cover }
 
 pub data Shares { owner: Amount, insurer: Amount, reinsurers: Amount }
 
+inline fn Shares.new(loss: Amount, claim_amount: Amount, reinsurers: Amount) -> Shares {
+  Shares { owner: loss - claim_amount, insurer: claim_amount - reinsurers, reinsurers }
+}
+
 // The total of one night's claims, and how much of it the reinsurers pay.
 pub data Cession { claims: Amount, ceded: Amount } where ceded <= claims
 
@@ -18,12 +22,13 @@ pub fn Cession.new(cover: Cover, claims: Amount) -> Cession {
 
 // The reinsurers' part of the first `running_total` of the claims. Rounding this, and not each
 // claim's part, makes the parts add up to `ceded`.
-fn Cession.ceded_up_to(self, running_total: Amount) -> Amount {
+inline fn Cession.ceded_up_to(self, running_total: Amount) -> Amount {
   require running_total <= @claims
 
   if @claims == 0 { return 0 }
-  running_total.mul_div(@ceded.units, @claims.units, :floor)
-    else panic("a share is at most the whole")
+  (total, ceded) = (u64(running_total.units), u64(@ceded.units))
+  (quotient, _) = total.mul_high(ceded).div_wide(total *% ceded, u64(@claims.units))
+  Francs.units(Int(quotient))
 }
 
 // `claims_before` is the total of the claims that come before this one in the file.
@@ -42,29 +47,41 @@ pub fn Cession.divide(self, loss: Amount, claim_amount: Amount, claims_before: A
       < claim_amount.units * @ceded.units
       < (result.reinsurers.units + 1) * @claims.units
 
-  reinsurers = @ceded_up_to(claims_before + claim_amount) - @ceded_up_to(claims_before)
-  Shares { owner: loss - claim_amount, insurer: claim_amount - reinsurers, reinsurers }
+  Shares(
+    loss,
+    claim_amount,
+    @ceded_up_to(claims_before + claim_amount) - @ceded_up_to(claims_before),
+  )
 }
 
-// Divides every loss of the night.
-pub fn Cession.divide_all(self, settlements: [Settlement]) -> List<Shares> {
-  require settlements.sum(settled => settled.claim_amount.units) == @claims.units
+// Divides the losses of consecutive works, after earlier ones whose claims add up to `start`.
+pub fn Cession.divide_all(self, settlements: [Settlement], start: Amount = 0) -> List<Shares> {
+  require start.units + settlements.sum(settled => settled.claim_amount.units) <= @claims.units
 
   claim result.size == settlements.size
   claim every i, shares in result {
     shares.owner + shares.insurer + shares.reinsurers == settlements[i].loss
   }
 
-  claim result.sum(shares => shares.reinsurers.units) == @ceded.units
+  // One run's part begins where the last one's ended, and a whole night's is all that's ceded.
+  spec end = Francs.units(start.units + settlements.sum(settled => settled.claim_amount.units))
+  spec reinsured = result.sum(shares => shares.reinsurers.units)
+  claim reinsured == @ceded_up_to(end).units - @ceded_up_to(start).units
+  claim if start == 0 and end == @claims { reinsured == @ceded.units }
 
-  var divided = List<Shares>(), claims_before: Amount = 0
+  var divided = List<Shares>(), claims_before: Amount = start, ceded_before = @ceded_up_to(start)
+  divided.reserve(settlements.size)
   for i, settled in settlements {
-    invariant claims_before.units == settlements[..i].sum(done => done.claim_amount.units)
-    invariant claims_before <= @claims
-    invariant divided.sum(shares => shares.reinsurers.units) == @ceded_up_to(claims_before).units
+    invariant claims_before.units
+      == start.units + settlements[..i].sum(done => done.claim_amount.units)
+    invariant claims_before <= @claims, ceded_before == @ceded_up_to(claims_before)
+    invariant divided.sum(shares => shares.reinsurers.units)
+      == @ceded_up_to(claims_before).units - @ceded_up_to(start).units
 
-    divided.push(@divide(settled.loss, settled.claim_amount, claims_before))
     claims_before += settled.claim_amount
+    ceded = @ceded_up_to(claims_before)
+    divided.push(Shares(settled.loss, settled.claim_amount, ceded - ceded_before))
+    ceded_before = ceded
   }
 
   divided

@@ -30,3 +30,10 @@ test "the largest amounts fit" {
   expect cession.divide(max_amount, max_amount, 0)
     == Shares { owner: 0, insurer: 0.01, reinsurers: max_amount - 0.01 }
 }
+
+test "a night's losses can be divided a run at a time" {
+  cession = Cession { claims: 3, ceded: 1 }
+  settlements = [1, 1, 0, 1].map(n => paid_in_full(Francs(n)))
+  expect cession.divide_all(settlements[..1]) + cession.divide_all(settlements[1..], 1)
+    == cession.divide_all(settlements)
+}

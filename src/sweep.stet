@@ -2,12 +2,12 @@
 import parallel
 import ./damage { Scenario }
 import ./inventory { Packed }
-import ./money { Francs }
+import ./money { Amount, Francs }
 import ./outcome { Claim, Outcome, Totals }
 import ./vector { Block, Results, block_size }
 
 // A block is unpacked once for this many scenarios.
-const scenarios_per_pass = 64
+pub const scenarios_per_pass = 64
 
 // The cores share out this many stretches of the file.
 const stretch_count = 8
@@ -62,8 +62,8 @@ fn Tally.finish(take self) -> Outcome {
 }
 
 fn add_block(edit tallies: [Tally], scenarios: [Scenario], works: [Packed], first_position: Size) {
-  block = Block(works[first_position..].first_items(block_size))
-  var results = Results()
+  var block = Block(), results = Results()
+  block.load(works[first_position..].first_items(block_size))
   for i, edit tally in tallies {
     summary = block.settle(scenarios[i], edit results)
 
@@ -88,4 +88,17 @@ pub fn outcomes(works: [Packed], scenarios: [Scenario], top: Size) -> List<Outco
   }
 
   finished
+}
+
+// Gives just the total of each scenario's claims, on one core.
+pub fn total_claims(works: [Packed], scenarios: [Scenario]) -> List<Amount> {
+  var block = Block(), results = Results(), claims = List<Amount>.filled(scenarios.size, 0)
+  for some_works in works.chunks(block_size) {
+    block.load(some_works)
+    for i, scenario in scenarios {
+      claims[i] += block.settle(scenario, edit results).totals.claims
+    }
+  }
+
+  claims
 }

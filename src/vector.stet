@@ -4,11 +4,10 @@
 // integers. Every lane holds a whole number below 2^53, such as centimes or hundredths of a
 // percent, so sums and products are exact. Only `per_whole` has to take care.
 import ./damage { Damage, Scenario, room_celsius, soaking_cm }
-import ./inventory { Packed }
+import ./inventory { Fields, Packed }
 import ./money { Francs, whole }
 import ./outcome { Totals }
 import ./policy { Settlement }
-import ./works { Work }
 
 // A block and its results fit in the fastest cache together.
 pub const block_size = 256
@@ -38,14 +37,27 @@ pub data Exposure {
   tolerated_heat: F64,
 }
 
-pub inline fn Exposure.new(work: Work) -> Exposure {
-  (material, packing, reach) = (work.material, work.packing, damage.fire_reach(work.shelf_cm))
-  Exposure {
-    shelf_cm: F64(work.shelf_cm),
+// What a material and a packing give a work, if 1% of a fire reaches it.
+data Rates { exposure: Exposure, fee: F64 }
+
+const rates_by_kind: List<Rates> = inventory.kinds.map(((material, packing)) => Rates {
+  exposure: Exposure {
+    shelf_cm: 0.0,
     per_water_cm: F64(whole / soaking_cm * packing.water * material.water),
-    per_smoke_percent: F64(reach * packing.smoke * material.smoke),
-    per_degree: F64(reach * packing.heat * material.per_degree.units),
+    per_smoke_percent: F64(packing.smoke * material.smoke),
+    per_degree: F64(packing.heat * material.per_degree.units),
     tolerated_heat: F64((material.safe - room_celsius) * whole * material.per_degree.units),
+  },
+  fee: F64(material.fee.units),
+})
+
+pub inline fn Exposure.new(work: Packed) -> Exposure {
+  (base, reach) = (rates_by_kind[work.kind()].exposure, F64(damage.fire_reach(work.shelf_cm())))
+  Exposure {
+    ..base,
+    shelf_cm: F64(work.shelf_cm()),
+    per_smoke_percent: reach * base.per_smoke_percent,
+    per_degree: reach * base.per_degree,
   }
 }
 
@@ -77,29 +89,43 @@ pub type Results {
 
 pub data BlockSummary { totals: Totals, largest_claim: Francs }
 
-pub fn Block.new(works: [Packed]) -> Block {
+pub fn Block.new() -> Block { Block {} }
+
+pub fn Block.of(works: [Packed]) -> Block {
+  var block = Block()
+  block.load(works)
+  block
+}
+
+pub simd fn Block.load(edit self, works: [Packed]) {
   require works.size <= block_size
 
-  var block = Block {}
-  for slot, packed in works {
-    work = packed.work()
-    (exposure, value) = (Exposure(work), work.agreed_value)
-    block.shelf_cm[slot] = exposure.shelf_cm
-    block.harm_per_water_cm[slot] = exposure.per_water_cm
-    block.harm_per_smoke_percent[slot] = exposure.per_smoke_percent
-    block.harm_per_degree[slot] = exposure.per_degree
-    block.tolerated_heat[slot] = exposure.tolerated_heat
-    block.agreed_value[slot] = F64(value.units)
-    block.full_restoration[slot] = F64(damage.full_restoration(work).units)
-
-    // Damage is in whole centimes, so it reaches the threshold just when it reaches this.
-    block.threshold[slot] = F64((value.units * work.write_off_percent.units).ceil_div(whole))
-    block.deductible[slot] = F64(work.deductible.units)
-    block.limit[slot] = F64((work.limit else value).units)
-    block.owner_percent[slot] = F64(work.owner_percent.units)
+  if works.size < block_size { self = Block {} }
+  var firsts = [u64(0); block_size], seconds = [u64(0); block_size], thirds = [u64(0); block_size]
+  for slot, work in works {
+    (fields, exposure) = (work.fields(), Exposure(work))
+    (firsts[slot], seconds[slot], thirds[slot]) = (fields.first, fields.second, fields.third)
+    @shelf_cm[slot] = exposure.shelf_cm
+    @harm_per_water_cm[slot] = exposure.per_water_cm
+    @harm_per_smoke_percent[slot] = exposure.per_smoke_percent
+    @harm_per_degree[slot] = exposure.per_degree
+    @tolerated_heat[slot] = exposure.tolerated_heat
+    @full_restoration[slot] = rates_by_kind[work.kind()].fee
   }
 
-  block
+  for slot in 0..block_size {
+    fields = Fields { first: firsts[slot], second: seconds[slot], third: thirds[slot] }
+    value = F64(fields.agreed_value().units)
+    @agreed_value[slot] = value
+    @full_restoration[slot] += per_whole(value * F64(damage.care_percent.units))
+
+    // Damage is in whole centimes, so it reaches the threshold just when it reaches this.
+    rounded_up = per_whole(value.mul_add(F64(fields.write_off_hundredths()), F64(whole - 1)))
+    @threshold[slot] = greater(rounded_up, 1.0)
+    @deductible[slot] = F64(fields.deductible().units)
+    @limit[slot] = F64(fields.limit().units)
+    @owner_percent[slot] = F64(fields.owner_hundredths())
+  }
 }
 
 pub fn Results.new() -> Results { Results {} }

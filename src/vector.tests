@@ -1,13 +1,13 @@
 import random
 import ./fixtures { painting, random_scenario, random_works }
 import ./money { max_amount, max_work_amount }
-import ./works { Material, Packing }
+import ./works { Material, Packing, Work }
 import ./outcome
 import ./policy
 
 fn expect_same_as_plain(works: [Work], scenario: Scenario) {
   var results = Results()
-  summary = Block(works.map(work => Packed(work))).settle(scenario, edit results)
+  summary = Block.of(works.map(work => Packed(work))).settle(scenario, edit results)
   plain = works.map(work => policy.settle(work, scenario))
   for slot, settlement in plain { expect results.settlement_at(slot) == settlement }
   expect summary.totals == outcome.plain_outcomes(works, [scenario], 0)[0].totals

@@ -27,6 +27,10 @@ diff "$sample/report.txt" out
 expect_exit 0 "$PROGRAM" works.csv scenarios.csv --treaties treaties.csv --ledger ledger.csv
 expect_text ledger.csv 'true,4200000.00,1200000.00,550109.29,2449890.71'
 
+# A pipe gets the same ledger, and the works may come from one.
+cat works.csv | "$PROGRAM" /dev/stdin scenarios.csv --treaties treaties.csv --ledger /dev/stdout | cat > both
+cat ledger.csv out | cmp - both
+
 expect_exit 3 "$PROGRAM" works.csv scenarios.csv --ledger missing/ledger.csv
 expect_text err "the ledger wasn't saved"
 

@@ -1,0 +1,84 @@
+// A ledger row's label is what comes before its first figure: the scenario's name and the work's
+// id, as the csv library writes them for a spreadsheet. It ends with a quote if the figures get
+// quotes.
+//
+// The library is too slow to ask for every row.
+import csv
+import masks
+import ./money { Francs }
+
+data RowStart { scenario: Text, id: Text, figure: Francs }
+
+RowStart is csv.Csv
+
+// A usual id is shorter than this.
+pub const window_size = 32
+
+// Whether the library leaves an id as it is, as it does a whole number or a code such as INV-12.3.
+// The id is the first `size` bytes of the window.
+pub inline fn is_usual_id(window: [u8], size: Size) -> Bool {
+  require window.size == window_size, size > 0
+
+  if size >= window_size { return false }
+  id = (u32(1) << size) - 1
+  digits = masks.bitmask_x32(k => window[k] -% '0' < 10) & id
+  if digits == id { return size <= 11 and window[0] != '0' }
+
+  letters = masks.bitmask_x32(k => (window[k] | 0x20) -% 'a' < 26)
+  marks = masks.bitmask_x32(k => (window[k] -% '.' < 2) | (window[k] == '_'))
+  dashes = masks.bitmask_x32(k => window[k] == '-') & ((letters | digits) <<% 1)
+
+  // A spreadsheet could take E5 for a number, and a file that starts with ID for another format.
+  starts_well = (letters & 1) != 0 and (window[0] | 0x20) != 'e' and not window.starts_with("ID")
+  starts_well and digits != 0 and ((letters | digits | marks | dashes) & id) == id
+}
+
+// One scenario's labels. That of a usual id is `usual_start`, the id and a comma, unless the
+// scenario's name rules that out.
+pub type Labels {
+  pub readonly usual_start: Text? = none,
+  scenario: Text,
+  sheet: csv.Writer,
+  by_shape: Map<List<u8>, List<u8>> = Map(),
+  shape: List<u8> = [],
+}
+
+pub fn Labels.new(scenario: Str) -> Labels {
+  var labels = Labels { scenario, sheet: csv.Writer.for_people(',', line_ending: :lf) }
+  labels.sheet.use_header(csv.column_names<RowStart>())
+  label = ask_library(edit labels.sheet, scenario, "A1")
+  labels.usual_start = label.strip_suffix("A1,").map(start => "{start}")
+  labels
+}
+
+fn ask_library(edit sheet: csv.Writer, scenario: Str, id: [u8]) -> Text {
+  row = RowStart { scenario, id: id.utf8() else panic("an id is text"), figure: 0 }
+  sheet.write_record(row) catch _ { panic("every row has the header's columns") }
+  var text = sheet.take_text()
+  text.truncate(text.size - if text.ends_with("\"\n") { "0.00\"\n".size } else { "0.00\n".size })
+  text
+}
+
+// The library treats all digits alike, apart from a leading 0. So ids that differ only in their
+// digits, such as 1987.15 and 2004.31, have labels that differ only in those.
+pub fn Labels.for_id(edit self, id: [u8]) -> edit [u8] {
+  @shape.clear()
+  for i, byte in id {
+    @shape.push(if i > 0 and byte == '0' or byte is '1'..='9' { '1' } else { byte })
+  }
+
+  edit label = @by_shape.get_or_insert_by(
+    @shape[..],
+    () => ask_library(edit @sheet, @scenario, id).into_bytes(),
+  )
+
+  var at = label.size
+  for byte in reverse id {
+    if not byte.is_digit() { continue }
+    at -= 1
+    while not label[at].is_digit() { at -= 1 }
+    label[at] = byte
+  }
+
+  label
+}

@@ -1,0 +1,90 @@
+import csv
+import random
+import system { FakeDisk }
+import ./fixtures { odd_cells, painting, random_scenario, random_works }
+import ./money { Francs }
+import ./reinsurance { Treaty }
+import ./works { Listing }
+
+with Fs, Disk, FileInfo, FileControl = FakeDisk.new()
+
+data Row {
+  scenario: Text,
+  id: Text,
+  agreed_value: Francs,
+  restoration: Francs,
+  lost_value: Francs,
+  written_off: Bool,
+  loss: Francs,
+  owner: Francs,
+  insurer: Francs,
+  reinsurers: Francs,
+}
+
+Row is csv.Csv
+
+// The plain version divides one loss at a time, and has the csv library write every cell.
+fn plain_ledger(listing: Listing, scenarios: [Scenario], cover: Cover) -> Text {
+  var sheet = csv.Writer.for_people(',', line_ending: :lf)
+  sheet.write_header<Row>()
+  for scenario in scenarios {
+    settlements = listing.works.map(work => policy.settle(work, scenario))
+    cession = Cession(cover, settlements.sum(settled => settled.claim_amount))
+    var claims_before: Amount = 0
+    for i, settled in settlements {
+      divided = cession.divide(settled.loss, settled.claim_amount, claims_before)
+      claims_before += settled.claim_amount
+      if settled.loss == 0 { continue }
+
+      sheet.write_record(Row {
+        scenario: scenario.name,
+        id: listing.ids[i],
+        agreed_value: listing.works[i].agreed_value,
+        restoration: settled.damage.restoration,
+        lost_value: settled.damage.lost_value,
+        written_off: settled.is_written_off,
+        loss: settled.loss,
+        owner: divided.owner,
+        insurer: divided.insurer,
+        reinsurers: divided.reinsurers,
+      })
+    }
+  }
+
+  "\u{feff}{sheet.take_text()}"
+}
+
+fn expect_same_as_plain(listing: Listing, scenarios: [Scenario], batch_size: Size) {
+  var cover = Cover()
+  cover.add(Treaty { reinsurer: "Re", attachment: 1000, limit: none, share_percent: 33.33 })
+  (inventory, plain) = (Inventory.of(listing), plain_ledger(listing, scenarios, cover))
+
+  var written = List<u8>()
+  write(inventory, scenarios, cover, bytes => written.extend(bytes), batch_size)
+  expect written.utf8() == plain
+  save(inventory, scenarios, cover, "ledger.csv", batch_size)
+  expect io.read_text("ledger.csv") == plain
+}
+
+fn expect_names_as_plain(scenario: Str, take ids: List<Text>) {
+  ids.retain(id => not id.is_empty())
+  works = List.filled(ids.size, painting())
+  expect_same_as_plain(Listing { ids, works }, [Scenario { name: scenario, water_cm: 25 }], 100)
+}
+
+test "lifelike works get the plain ledger, in batches of any size" (seed: u32) {
+  var rng = random.new(seed)
+  works = random_works(edit rng, rng.below(60))
+  ids = List.filled_by(works.size, i => if rng.below(4) == 0 { "00{i}" } else { "INV-{i}" })
+  scenarios = List.filled_by(rng.below(3), _ => random_scenario(edit rng))
+  expect_same_as_plain(Listing { ids, works }, scenarios, 1 + rng.below(20))
+}
+
+test "any names are protected as the library would" (scenario: Text, ids: List<Text>) {
+  expect_names_as_plain(scenario, ids)
+}
+
+test "so are names that a spreadsheet would change, and long ones" {
+  ids = odd_cells + ["12345678901", "123456789012", "TRUE", "ID", "2019.45.3", "A1".repeat(5000)]
+  expect_names_as_plain(each("flood", "=1+1", "wet, then hot", "007", "ID", "a\"A1,"), ids)
+}
