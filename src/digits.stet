@@ -1,5 +1,5 @@
-// Writes numbers straight into a buffer, eight digits at a time.
-import ./money { WorkAmount }
+// Writes numbers straight into a buffer, several digits at a time.
+import ./money { Amount, WorkAmount }
 
 // Writing a number may change this many bytes.
 pub const room = 24
@@ -38,4 +38,30 @@ pub inline fn put_francs(edit out: [u8], amount: WorkAmount) -> Int {
 
   out.store_le32(size - 2, (u32(low >> 48) << 8) | '.')
   size + 1
+}
+
+// The largest amount takes this many bytes with its marks, or fewer.
+pub const grouped_room = 32
+
+// Marks thousands the Swiss way, as in 1'250'000. It writes backward from `end`, and returns the
+// start.
+pub inline fn put_grouped(edit out: [u8; grouped_room], end: Size, number: Int) -> Size {
+  require number >= 0
+
+  var rest = number, at = end
+  while rest >= 1000 {
+    out.store_le32(at - 4, fours[rest % 1000])
+    out[at - 4] = '\''
+    (rest, at) = (rest / 1000, at - 4)
+  }
+
+  out.store_le32(at - 4, fours[rest])
+  at - 1 - Int(rest >= 10) - Int(rest >= 100)
+}
+
+// The same for an amount, which ends where `out` does.
+pub inline fn put_grouped_francs(edit out: [u8; grouped_room], amount: Amount) -> Size {
+  out.store_le32(grouped_room - 4, fours[amount.units % 100])
+  out[grouped_room - 3] = '.'
+  put_grouped(edit out, grouped_room - 3, amount.units / 100)
 }

@@ -84,7 +84,8 @@ fn run(options: Options) {
 
   if options.ledger is some(file) { save_ledger(options, file, inventory, scenarios, cover) }
 
-  io.with_stdout(add => add(report.render(inventory, scenarios, outcomes, cover))) catch e {
+  pieces = report.render(inventory, scenarios, outcomes, cover)
+  io.with_stdout(add => for piece in pieces { add(piece) }) catch e {
     fail Failure.unwritable("the report is incomplete: {e.text()}")
   }
 }

@@ -34,6 +34,18 @@ test "without treaties, the insurer keeps every claim" with scenarios {
   })
 }
 
+test "each of many scenarios has its section, in the file's order" with scenarios {
+  with_sample(() => {
+    names = List.filled_by(130, i => "night {i}")
+    rows = names.map(name => "{name},,,\n").join("")
+    write_file("many.csv", "name,water_cm,smoke_percent,heat_celsius\n{rows}")
+    printed = run_command("works.csv many.csv").stdout
+    expect printed.lines()
+        .filter_map(line => line.strip_prefix("== ").map(rest => "{rest.cut(':').0}"))
+      == names
+  })
+}
+
 test "the ledger lists each loss, and can't make a spreadsheet run a name" with scenarios {
   with_sample(() => {
     write_file("leak.csv", "name,water_cm,smoke_percent,heat_celsius\nleak,6,,\n=1+1,1,,\n")

@@ -1,51 +1,39 @@
 // The report that people read.
+import parallel
 import printf
-import unicode
 import ./damage { Scenario, room_celsius }
 import ./ids { Ids }
 import ./inventory { Inventory }
-import ./money { Francs }
 import ./outcome { Claim, Outcome, Totals }
-import ./reinsurance { Cover, Recovery, Treaty }
+import ./reinsurance { Cover, Recovery }
 import ./shares { Cession, Shares }
+import ./tables { Table }
+
+// One core writes this many scenarios' sections at a time.
+const sections_per_piece = 64
 
 // Marks thousands the Swiss way, as in 1'250'000.50.
 fn grouped(number: Str) -> Text { number.with_commas().replace(",", "'") }
 
-fn francs(amount: Francs) -> Text { grouped(amount.text()) }
-
-fn share_cells(divided: Shares) -> List<Text> {
-  [francs(divided.owner), francs(divided.insurer), francs(divided.reinsurers)]
+fn add_shares(edit table: Table, divided: Shares) {
+  for share in [divided.owner, divided.insurer, divided.reinsurers] { table.add_francs(share) }
 }
 
-// The first `text_columns` are aligned left, and the figures after them right.
-fn layout(rows: [List<Text>], text_columns: Size) -> Text {
-  alignments = List.filled_by(rows[0].size, column => if column < text_columns {
-    unicode.Align.left
-  } else {
-    unicode.Align.right
-  })
-
-  unicode.format_table(rows, alignments)
-}
-
-fn overview(scenarios: [Scenario], outcomes: [Outcome], cover: Cover) -> Text {
-  var rows: List<List<Text>> = [
+fn overview(scenarios: [Scenario], outcomes: [Outcome], cover: Cover) -> Table {
+  var table = Table.headed(
     ["Scenario", "Damaged", "Written off", "Loss", "Owners", "Insurer", "Reinsurers"],
-  ]
+    1,
+  )
   for i, scenario in scenarios {
     totals = outcomes[i].totals
-    divided = Cession(cover, totals.claims).divide(totals.loss(), totals.claims, 0)
-    cells: List<Text> = [
-      scenario.name,
-      grouped("{totals.damaged_count}"),
-      grouped("{totals.written_off_count}"),
-      francs(totals.loss()),
-    ]
-    rows.push(cells + share_cells(divided))
+    table.add_text(scenario.name)
+    table.add_count(totals.damaged_count)
+    table.add_count(totals.written_off_count)
+    table.add_francs(totals.loss())
+    add_shares(edit table, Cession(cover, totals.claims).divide(totals.loss(), totals.claims, 0))
   }
 
-  layout(rows, 1)
+  table
 }
 
 fn heading(scenario: Scenario) -> Text {
@@ -57,75 +45,101 @@ fn heading(scenario: Scenario) -> Text {
   "== {printf.replace_control_chars(scenario.name)}: {perils.join(", ")} ==\n"
 }
 
-fn loss_table(totals: Totals) -> Text {
-  rows: List<List<Text>> = [
-    ["Restoration", francs(totals.restoration)],
-    ["Lost value", francs(totals.lost_value)],
-    ["Write-offs", francs(totals.write_offs)],
-    ["Loss", francs(totals.loss())],
-    ["Claims", francs(totals.claims)],
-  ]
-  layout(rows, 1)
+fn loss_table(totals: Totals) -> Table {
+  var table = Table(2, 1)
+  for (label, amount) in [
+    ("Restoration", totals.restoration),
+    ("Lost value", totals.lost_value),
+    ("Write-offs", totals.write_offs),
+    ("Loss", totals.loss()),
+    ("Claims", totals.claims),
+  ] {
+    table.add_text(label)
+    table.add_francs(amount)
+  }
+
+  table
 }
 
-fn claim_table(ids: Ids, largest: [Claim], cession: Cession) -> Text {
-  var rows: List<List<Text>> = [
+fn claim_table(ids: Ids, largest: [Claim], cession: Cession) -> Table {
+  var table = Table.headed(
     ["Largest claims", "Verdict", "Loss", "Claim", "Owner", "Insurer", "Reinsurers"],
-  ]
+    2,
+  )
   for filed in largest {
     settled = filed.settlement
-    divided = cession.divide(settled.loss, settled.claim_amount, filed.claims_before)
-    cells: List<Text> = [
-      ids.at(filed.position),
-      if settled.is_written_off { "write off" } else { "restore" },
-      francs(settled.loss),
-      francs(settled.claim_amount),
-    ]
-    rows.push(cells + share_cells(divided))
+    table.add_text(ids.at(filed.position))
+    table.add_text(if settled.is_written_off { "write off" } else { "restore" })
+    table.add_francs(settled.loss)
+    table.add_francs(settled.claim_amount)
+    add_shares(edit table, cession.divide(settled.loss, settled.claim_amount, filed.claims_before))
   }
 
-  layout(rows, 2)
+  table
 }
 
-fn treaty_table(recoveries: [Recovery]) -> Text {
-  var rows: List<List<Text>> = [["Reinsurer", "Attachment", "Limit", "Share", "Pays"]]
+fn treaty_table(recoveries: [Recovery]) -> Table {
+  var table = Table.headed(["Reinsurer", "Attachment", "Limit", "Share", "Pays"], 1)
   for recovery in recoveries {
     treaty = recovery.treaty
-    rows.push([
-      treaty.reinsurer,
-      francs(treaty.attachment),
-      if treaty.limit is some(limit) { francs(limit) } else { "none" },
-      "{treaty.share_percent.text().without_trailing_zeros()}%",
-      francs(recovery.amount),
-    ])
+    table.add_text(treaty.reinsurer)
+    table.add_francs(treaty.attachment)
+    if treaty.limit is some(limit) { table.add_francs(limit) } else { table.add_text("none") }
+    table.add_text("{treaty.share_percent.text().without_trailing_zeros()}%")
+    table.add_francs(recovery.amount)
   }
 
-  layout(rows, 1)
+  table
 }
 
+fn write_opening(
+  edit out: List<u8>,
+  inventory: Inventory,
+  scenarios: [Scenario],
+  outcomes: [Outcome],
+  cover: Cover,
+) {
+  count = grouped(inventory.works.size.with_noun("work", "works"))
+  out.extend("{count}, agreed value CHF {grouped(inventory.total_value.text())}\n\n")
+  overview(scenarios, outcomes, cover).write_to(edit out)
+}
+
+fn write_section(edit out: List<u8>, ids: Ids, scenario: Scenario, outcome: Outcome, cover: Cover) {
+  Outcome { totals, largest } = outcome
+  out.push('\n')
+  out.extend(heading(scenario))
+  loss_table(totals).write_to(edit out)
+  if not largest.is_empty() {
+    out.push('\n')
+    claim_table(ids, largest, Cession(cover, totals.claims)).write_to(edit out)
+  }
+
+  recoveries = cover.recoveries(totals.claims)
+  if not recoveries.is_empty() {
+    out.push('\n')
+    treaty_table(recoveries).write_to(edit out)
+  }
+}
+
+// Gives the report in pieces. The first is the overview.
 pub fn render(
   inventory: Inventory,
   scenarios: [Scenario],
   outcomes: [Outcome],
   cover: Cover,
-) -> Text {
+) -> List<List<u8>> {
   require outcomes.size == scenarios.size
 
-  count = grouped(inventory.works.size.with_noun("work", "works"))
-  var sections: List<Text> = [
-    "{count}, agreed value CHF {francs(inventory.total_value)}\n",
-    overview(scenarios, outcomes, cover),
-  ]
-  for i, scenario in scenarios {
-    Outcome { totals, largest } = outcomes[i]
-    sections.push(heading(scenario) + loss_table(totals))
-    if not largest.is_empty() {
-      sections.push(claim_table(inventory.ids, largest, Cession(cover, totals.claims)))
+  parallel.filled_by(1 + scenarios.size.ceil_div(sections_per_piece), piece => {
+    var out = List<u8>()
+    if piece == 0 {
+      write_opening(edit out, inventory, scenarios, outcomes, cover)
+    } else {
+      for i in (piece - 1) * sections_per_piece..min(piece * sections_per_piece, scenarios.size) {
+        write_section(edit out, inventory.ids, scenarios[i], outcomes[i], cover)
+      }
     }
 
-    recoveries = cover.recoveries(totals.claims)
-    if not recoveries.is_empty() { sections.push(treaty_table(recoveries)) }
-  }
-
-  sections.join("\n")
+    out
+  })
 }
