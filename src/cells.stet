@@ -135,11 +135,12 @@ pub inline fn Grid.with_text<E>(self, row: Size, column: Size, use: fn(Str) fail
 }
 
 // The size and the last 16 bytes of each cell in a batch. The cell's last byte is the highest of
-// `last`, and the bytes before its start are zero.
+// `last`, and the bytes before its start may be anything.
 pub type Tails {
   size: [u64; batch_size] = [0; batch_size],
   last: [u64; batch_size] = [0; batch_size],
   earlier: [u64; batch_size] = [0; batch_size],
+  has_long: Bool = false,  // whether any cell reaches into `earlier`
 }
 
 pub fn Tails.new() -> Tails { Tails {} }
@@ -151,22 +152,47 @@ inline fn high_bytes(count: u64) -> u64 {
 
 inline fn earlier_size(size: u64) -> u64 { max(size, 8) - 8 }
 
-// Past the grid's last row, the batch repeats its first cell.
+// Cuts `last_byte` off each cell that ends with it, and `size` off its size. An empty cell ends
+// with the separator or the LF before it.
+inline fn Tails.strip(edit self, last_byte: u8, size: u64) {
+  for k in 0..batch_size {
+    (last, earlier, has_it) = (@last[k], @earlier[k], (@last[k] >> 56) == u64(last_byte))
+    @last[k] = if has_it { (last <<% 8) | (earlier >> 56) } else { last }
+    @earlier[k] = if has_it { (earlier <<% 8) | 0xff } else { earlier }
+    @size[k] = if has_it { @size[k] -% size } else { @size[k] }
+  }
+}
+
+// Past the grid's last row, the batch repeats its first cell. Taking off a CR or a quote leaves
+// 0xff for the byte that wasn't read, which is in no number or word.
 pub simd fn Tails.load(edit self, grid: Grid, first_row: Size, column: Size) {
+  (bytes, stride) = (grid.bytes, grid.column_count)
   count = min(grid.row_count - first_row, batch_size)
+  ends = grid.ends[first_row * stride + column..]
+  var at = 0
   for k in 0..count {
-    (start, end) = grid.bounds(first_row + k, column)
-    tail = grid.bytes[end - margin..end]
-    (@size[k], @earlier[k], @last[k]) = (u64(end - start), tail.load_le64(0), tail.load_le64(8))
+    (before, end) = (ends[at], ends[at + 1])
+    tail = bytes[Int(end) - margin..Int(end)]
+    (@size[k], @earlier[k], @last[k]) =
+      (u64(end -% before -% 1), tail.load_le64(0), tail.load_le64(8))
+    at += stride
   }
 
   for k in count..batch_size {
     (@size[k], @earlier[k], @last[k]) = (@size[0], @earlier[0], @last[0])
   }
 
+  // These subtractions go below 0 for a size over 8, and for a last byte such as a CR or a quote.
+  var room = 0, above_quote = 0
   for k in 0..batch_size {
-    @last[k] &= high_bytes(@size[k])
-    @earlier[k] &= high_bytes(earlier_size(@size[k]))
+    room |= 8 -% Int.wrap(@size[k])
+    above_quote |= Int(@last[k] >> 56) - Int('#')
+  }
+
+  @has_long = room < 0
+  if above_quote < 0 {
+    @strip('\r', 1)
+    @strip('"', 2)
   }
 }
 
@@ -182,10 +208,13 @@ inline fn non_digits(word: u64) -> u64 {
 
 // The number whose eight digits are the word's bytes, with the lowest byte first.
 inline fn value_of(digits: u64) -> u64 {
-  pairs = ((digits *% 10) +% (digits >> 8)) & 0x00ff_00ff_00ff_00ff
-  fours = ((pairs *% 100) +% (pairs >> 16)) & 0x0000_ffff_0000_ffff
-  (fours & 0xffff) * 10_000 + (fours >> 32)
+  pairs = (times_ten(digits) +% (digits >> 8)) & 0x00ff_00ff_00ff_00ff
+  fours = times_ten(times_ten(pairs)) +% (pairs >> 16)
+  (fours & 0xffff) * 10_000 + ((fours >> 32) & 0xffff)
 }
+
+// A multiplication in lanes of 64 bits takes longer.
+inline fn times_ten(n: u64) -> u64 { (n +% (n <<% 2)) <<% 1 }
 
 // What a column may hold, in hundredths. `if_empty` is outside the range if it needs a number.
 pub data NumberRule { low: Int, high: Int, if_empty: Int = -1, allows_point: Bool = true }
@@ -193,13 +222,21 @@ pub data NumberRule { low: Int, high: Int, if_empty: Int = -1, allows_point: Boo
 // Reads numbers such as 12, 12.5 and 12.50 as hundredths. Returns false if a cell holds anything
 // else, or breaks the rule.
 pub simd fn Tails.read_numbers(self, rule: NumberRule, edit numbers: Numbers) -> Bool {
+  if not @has_long {
+    @convert(rule, false, edit numbers)
+  } else {
+    @convert(rule, true, edit numbers)
+  }
+}
+
+inline fn Tails.convert(self, rule: NumberRule, has_long: Bool, edit numbers: Numbers) -> Bool {
   NumberRule { low, high, if_empty, allows_point } = rule
   most_cut: u64 = if allows_point { 3 } else { 0 }
-  var faults: u64 = 0
+  var faults: u64 = 0, room = 0
   for k in 0..batch_size {
     size = @size[k]
     last = (@last[k] ^ zeros) & high_bytes(size)
-    earlier = (@earlier[k] ^ zeros) & high_bytes(earlier_size(size))
+    earlier = if has_long { (@earlier[k] ^ zeros) & high_bytes(earlier_size(size)) } else { 0 }
 
     // This cuts off the point and the fraction, and leaves the whole number at the words' end.
     has_two = ((last >> 40) & 0xff) == point
@@ -210,20 +247,22 @@ pub simd fn Tails.read_numbers(self, rule: NumberRule, edit numbers: Numbers) ->
     units = (last <<% shift) | ((earlier >> 1) >> (63 - shift))
     hundred_millions = earlier <<% shift
 
-    whole = value_of(hundred_millions) *% 100_000_000 +% value_of(units)
-    written = Int.wrap(whole *% 100 +% (fraction & 0xff) * 10 +% (fraction >> 8))
+    whole = u64(u32.wrap(value_of(hundred_millions))) * 100_000_000 +% value_of(units)
+    written = Int.wrap(times_ten(times_ten(whole) +% (fraction & 0xff)) +% (fraction >> 8))
     number = if size == 0 { if_empty } else { written }
     numbers[k] = number
 
-    is_misshapen = (size > 16) | (cut > most_cut) | ((size == cut) & (size != 0))
     faults |= non_digits(units) | non_digits(hundred_millions) | non_digits(fraction)
-    faults |= if is_misshapen | (number < low) | (number > high) { 1 } else { 0 }
+    faults |= if size == cut { size } else { 0 }
+
+    // Each of these goes below 0 if a limit is broken.
+    room |= (16 -% Int.wrap(size)) | Int.wrap(most_cut -% cut) | (number -% low) | (high -% number)
   }
 
-  faults == 0
+  faults == 0 and room >= 0
 }
 
-// A word as `Tails` would hold it.
+// A word as `Tails` would hold it, with zeros before it.
 pub type Word { size: u64, last: u64, earlier: u64 }
 
 pub fn Word.new(text: Str) -> Word {
@@ -238,8 +277,11 @@ pub fn Word.new(text: Str) -> Word {
 pub simd fn Tails.read_words(self, words: [Word], edit positions: Numbers) -> Bool {
   positions = [-1; batch_size]
   for position, word in words {
+    (last_mask, earlier_mask) = (high_bytes(word.size), high_bytes(earlier_size(word.size)))
     for k in 0..batch_size {
-      difference = (@size[k] ^ word.size) | (@last[k] ^ word.last) | (@earlier[k] ^ word.earlier)
+      difference = (@size[k] ^ word.size)
+        | ((@last[k] ^ word.last) & last_mask)
+        | ((@earlier[k] ^ word.earlier) & earlier_mask)
       positions[k] = if difference == 0 { position } else { positions[k] }
     }
   }

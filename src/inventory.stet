@@ -9,6 +9,8 @@ import ./works { Height, Listing, Material, Packing, Work }
 // - after the limit, the write-off percentage
 pub type Packed { bytes: [u8; 21] }
 
+const blank = Packed { bytes: [0; 21] }
+
 const amount_bits = 38
 const number_bits = 14
 const case_bits = 4
@@ -32,17 +34,21 @@ inline fn number_in(word: u64) -> Int { bits_at(word, amount_bits, number_bits) 
 inline fn case_in(word: u64) -> Int { bits_at(word, amount_bits + number_bits, case_bits) }
 
 // No loss is above the agreed value, so a higher deductible or limit is stored as that.
-pub inline fn Packed.new(work: Work) -> Packed {
+inline fn Packed.store(edit self, work: Work) {
   value = work.agreed_value
   first = field(value, work.shelf_cm, Int(work.material))
   second = field(min(work.deductible, value), work.owner_percent.units, Int(work.packing))
   third = field(min(work.limit else value, value), work.write_off_percent.units, 0)
 
-  var bytes = [u8(0); 21]
-  bytes.store_le64(0, first)
-  bytes.store_le64(7, second)
-  bytes.store_le64(13, (second >> 48) | (third << 8))
-  Packed { bytes }
+  @bytes.store_le64(0, first)
+  @bytes.store_le64(7, second)
+  @bytes.store_le64(13, (second >> 48) | (third << 8))
+}
+
+pub fn Packed.new(work: Work) -> Packed {
+  var packed = copy blank
+  packed.store(work)
+  packed
 }
 
 // The three fields, which vector code can take apart for many works at once.
@@ -99,14 +105,33 @@ pub fn Inventory.new() -> Inventory { Inventory {} }
 
 pub fn Inventory.of(listing: Listing) -> Inventory {
   var inventory = Inventory()
-  for i, work in listing.works { inventory.push(listing.ids[i], work) }
+  inventory.extend(
+    listing.works.size,
+    (i, edit ids) => ids.push(listing.ids[i]),
+    i => listing.works[i],
+  )
   inventory
 }
 
-pub inline fn Inventory.push(edit self, id: Str, work: Work) {
-  @ids.push(id)
-  @works.push(Packed(work))
-  @total_value += work.agreed_value
+// Adds `count` works. `push_id` has to push one id.
+pub inline fn Inventory.extend<E>(
+  edit self,
+  count: Size,
+  push_id: fn(Size, edit Ids) fails E,
+  work_at: fn(Size) -> Work,
+) {
+  for i in 0..count { push_id(i, edit @ids) }
+
+  // They're packed in place, since copying one that was just packed would wait for its stores.
+  var total_value: Francs = @total_value
+  @works.grow_by(count, blank)
+  for i, edit packed in @works.last_items(count) {
+    work = work_at(i)
+    packed.store(work)
+    total_value += work.agreed_value
+  }
+
+  @total_value = total_value
 }
 
 pub fn Inventory.reserve(edit self, work_count: Size) { @works.reserve(work_count) }

@@ -87,12 +87,14 @@ inline fn Batch.work(self, row: Size) -> Work {
 }
 
 fn Batch.add_to(self, edit inventory: Inventory, grid: Grid, first_row: Size, end_row: Size) {
-  for row in first_row..end_row {
-    grid.with_text(row, @id_column, id => {
+  inventory.extend(
+    end_row - first_row,
+    (row, edit ids) => grid.with_text(first_row + row, @id_column, id => {
       if id.is_empty() { fail NotScanned {} }
-      inventory.push(id, @work(row - first_row))
-    })
-  }
+      ids.push(id)
+    }),
+    row => @work(row),
+  )
 }
 
 fn Layout.read_plainly(self, rows: Str) -> Inventory {
