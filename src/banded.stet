@@ -2,6 +2,7 @@
 //
 // It first finds each night's largest claims, since their reinsurers' shares depend on the total of
 // the claims before them in the file. One pass over the bands then adds up those and the totals.
+import cores
 import parallel
 import ./bands { Bands, Levels }
 import ./cohorts { Bench, Books, Cuts }
@@ -17,8 +18,7 @@ import ./tiles
 import ./vector
 import ./works { Material }
 
-// The bands are dealt out in this many hands, for the cores to share.
-const hand_count = 12
+const bands_per_job = 4
 
 // With fewer nights than this, sorting the works takes longer than it saves.
 const fewest_nights = 16
@@ -26,7 +26,7 @@ const fewest_nights = 16
 // The books are floats.
 const max_total_value: Francs = Francs.units(1 << 53)
 
-// The tiles count every harmed work as damaged, which needs its restoration to cost a centime.
+// The cohorts count every harmed work as damaged, which needs its restoration to cost a centime.
 const does_all_harm_cost = Material.all.all(material => material.fee.units >= whole)
 
 // These only affect the speed. ranking.stet explains the first two.
@@ -74,7 +74,7 @@ fn by_bands(
   books = add_up(works, bands, nights, cuts, effort.cohort_size)
 
   var by_night = parallel.filled_by(nights.size(), night => Outcome {
-    totals: tiles.to_totals(books.sums[night]),
+    totals: books.totals(night),
     largest: claims_at(
       largest[night] else [],
       works,
@@ -102,19 +102,39 @@ fn claims_at(
   })
 }
 
+// One core's books and scratch space, and the bands that it's to add next.
+type Clerk { books: Books, bench: Bench, first_band: Size }
+
+type Office { idle: List<Clerk> = [], next_band: Size = 0 }
+
+// Whole centimes add up exactly in any order, so it doesn't matter which clerk gets which bands.
 fn add_up(works: [Packed], bands: Bands, nights: Nights, cuts: Cuts, cohort_size: Size) -> Books {
-  parallel.fold(
-    hand_count,
-    hand_count,
-    Books(nights, cuts),
-    (edit books, hand) => {
-      var bench = Bench()
-      for band in hand..bands.levels.band_count by hand_count {
-        for positions in bands.positions(band).chunks(cohort_size) {
-          bench.add_to(edit books, works, positions, nights, cuts)
+  band_count = bands.levels.band_count
+  office = parallel.work_through(
+    Office {},
+    at_once: cores.count(),
+    next: (edit office) => {
+      if office.next_band >= band_count { return none }
+      var clerk = office.idle.pop()
+        else Clerk { books: Books(nights, cuts), bench: Bench(), first_band: 0 }
+      clerk.first_band = office.next_band
+      office.next_band += bands_per_job
+      clerk
+    },
+    run: (take clerk) => {
+      for job in clerk.first_band..min(clerk.first_band + bands_per_job, band_count) {
+        // The high bands have the most works, so they go first.
+        for positions in bands.positions(band_count - 1 - job).chunks(cohort_size) {
+          clerk.bench.add_to(edit clerk.books, works, positions, nights, cuts)
         }
       }
+
+      clerk
     },
-    (edit books, take other) => books.add(other),
+    finish: (edit office, take clerk) => office.idle.push(clerk),
   )
+
+  var books = Books(nights, cuts)
+  for clerk in office.idle { books.add(clerk.books) }
+  books
 }

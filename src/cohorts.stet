@@ -2,12 +2,13 @@
 //
 // A night harms all of a cohort equally, unless its water is near their shelves, and many nights do
 // the same harm. So the works are settled once for each degree of harm, and not for each night.
+import ./degrees { Degrees }
 import ./inventory { Packed }
-import ./money { whole }
 import ./nights { Nights }
-import ./tiles { Lanes, Sums, Terms, anchor, tile_size }
-import ./vector { Exposure }
-import ./works { Height }
+import ./outcome { Totals }
+import ./tiles { Row, Running, Terms, anchor, tile_size }
+import ./vector { Exposure, to_francs, to_whole_number }
+import ./works { max_height_cm }
 
 // The places in the file before which the claims have to be added up. Those that night n needs are
 // `wanted[n * per_night..]`, as numbers in the order of their positions.
@@ -55,12 +56,18 @@ inline fn Cuts.up_to(self, position: Size) -> u32 {
   u32(stretch.cuts_before + (stretch.is_cut <<% (63 - position % 64)).count_ones())
 }
 
+// One night's totals. The amounts are in centimes.
+type Sums = [F64; sum_count]
+type Sum = damaged_count | written_off_count | restoration | lost_value | write_offs | claims
+
+const sum_count = Sum.all.size
+
 // Each night's totals, and the claims before each of its cuts. They're exact below 2^53 centimes.
-pub data Books { sums: List<Sums>, claims_before: List<F64> }
+pub type Books { sums: List<Sums>, pub readonly claims_before: List<F64> }
 
 pub fn Books.new(nights: Nights, cuts: Cuts) -> Books {
   Books {
-    sums: List.filled(nights.size(), [0.0; 8]),
+    sums: List.filled(nights.size(), [0.0; sum_count]),
     claims_before: List.filled(cuts.wanted.size, 0.0),
   }
 }
@@ -73,124 +80,108 @@ pub fn Books.add(edit self, other: Books) {
   for i, claims in other.claims_before { @claims_before[i] += claims }
 }
 
-// Works in the file's order, each with the first cut that counts it.
-type Cohort { terms: List<Terms> = [], first_cuts: List<u32> = [] }
-
-// The different degrees of harm that some nights do, and the nights in each tile of them.
-type Degrees {
-  harms: List<u16> = [],       // for each night
-  distinct: List<u16> = [],    // from the least, after a tile that stands for no harm
-  numbers: List<u16> = [],     // each night's place in `distinct`
-  last_night: List<i32> = [],  // for each tile, or -1
-  previous: List<i32> = [],    // each night's previous one in its tile, or -1
-}
-
-const harm_words = whole / 64 + 1
-
-simd fn Degrees.sort_out(edit self) {
-  var is_done = [u64(0); harm_words], done_before = [0; harm_words], count = tile_size - 1
-  is_done[0] = 1
-  for harm in @harms { is_done[harm / 64] |= u64(1) << Int(harm % 64) }
-  for i, word in is_done {
-    done_before[i] = count
-    count += word.count_ones()
-  }
-
-  tile_count = count.ceil_div(tile_size)
-  reset(edit @distinct, tile_count * tile_size, whole)
-  reset(edit @last_night, tile_count, -1)
-  @numbers.grow_to(@harms.size, 0)
-  @previous.grow_to(@harms.size, 0)
-  for night, harm in @harms {
-    lesser = is_done[harm / 64] & ((u64(1) << Int(harm % 64)) - 1)
-    number = done_before[harm / 64] + lesser.count_ones()
-    @distinct[number] = harm
-    @numbers[night] = u16(number)
-    @previous[night] = replace(edit @last_night[number / tile_size], i32(night))
+pub fn Books.totals(self, night: Size) -> Totals {
+  sums = @sums[night]
+  Totals {
+    damaged_count: to_whole_number(sums[Int(Sum.damaged_count)]),
+    written_off_count: to_whole_number(sums[Int(Sum.written_off_count)]),
+    restoration: to_francs(sums[Int(Sum.restoration)]),
+    lost_value: to_francs(sums[Int(Sum.lost_value)]),
+    write_offs: to_francs(sums[Int(Sum.write_offs)]),
+    claims: to_francs(sums[Int(Sum.claims)]),
   }
 }
 
-inline fn reset<T: Copy>(edit items: List<T>, size: Size, value: T) {
-  from value
+data WriteOffs { count: F64 = 0.0, value: F64 = 0.0 }
 
-  items.clear()
-  items.grow_by(size, value)
+// Space for settling one cohort at some nights' degrees of harm.
+type Desk {
+  degrees: Degrees = Degrees(),
+  write_offs: List<WriteOffs> = [],  // at each degree, by its number
+  row_of_cut: List<Row> = [],        // the row of the last work before each cut
+  running: Box<Running> = Box.of([[anchor; tile_size]; tiles.max_works + 1]),
+}
+
+inline fn Desk.count_write_offs(edit self, cohort: [Terms]) {
+  @write_offs.clear()
+  @write_offs.grow_by(@degrees.tile_count() * tile_size + 1, WriteOffs {})
+  for work in cohort {
+    edit first = @write_offs[@degrees.number_of(work.write_off_harm)]
+    first.count += 1.0
+    first.value += work.agreed_value
+  }
+
+  var so_far = WriteOffs {}
+  for edit at_degree in @write_offs {
+    so_far = WriteOffs {
+      count: so_far.count + at_degree.count,
+      value: so_far.value + at_degree.value,
+    }
+
+    at_degree = so_far
+  }
+}
+
+// Works with no cut between them share a row. Row 0 has no claims.
+inline fn Desk.number_rows(edit self, edit cohort: [Terms], cuts: Cuts) {
+  @row_of_cut.clear()
+  @row_of_cut.grow_by(cuts.count + 1, 0)
+  var row: Row = 0, previous = -1
+  for edit work in cohort {
+    row += u16(Int(work.first_cut != previous))
+    (work.row, @row_of_cut[work.first_cut], previous) = (row, row, work.first_cut)
+  }
+
+  var latest: Row = 0
+  for edit cut_row in @row_of_cut {
+    latest = max(latest, cut_row)
+    cut_row = latest
+  }
+}
+
+// Adds the cohort to the books of the nights from `first_night` on, whose harms are in `degrees`.
+simd fn Desk.add_to(
+  edit self,
+  edit books: Books,
+  edit cohort: [Terms],
+  cuts: Cuts,
+  first_night: Size,
+) {
+  @degrees.sort_out()
+  if @degrees.tile_count() == 1 { return }
+  @count_write_offs(cohort)
+  @number_rows(edit cohort, cuts)
+  var settled = tiles.Tile {}
+  for tile in 1..@degrees.tile_count() {
+    tiles.settle(cohort, @degrees.in_tile(tile), edit @running.value, edit settled)
+    (row_of_cut, running) = (@row_of_cut[..], @running.value)
+    @degrees.each_night(tile, (later, number) => {
+      (night, lane, write_offs) = (first_night + later, number % tile_size, @write_offs[number])
+      edit sums = books.sums[night]
+      sums[Int(Sum.damaged_count)] += F64(cohort.size)
+      sums[Int(Sum.written_off_count)] += write_offs.count
+      sums[Int(Sum.restoration)] += settled.restorations[lane]
+      sums[Int(Sum.lost_value)] += settled.lost_values[lane]
+      sums[Int(Sum.write_offs)] += write_offs.value
+      sums[Int(Sum.claims)] += settled.claims[lane]
+
+      edit claims_before = books.claims_before.chunk(night, cuts.per_night)
+      for k, cut in cuts.wanted.chunk(night, cuts.per_night) {
+        claims_before[k] += running[row_of_cut[cut]][lane] - anchor
+      }
+    })
+  }
 }
 
 // Space that's used again for one cohort after another.
 pub type Bench {
-  band: Cohort = Cohort {},
-  shelves: List<Cohort> = [],
-  degrees: Degrees = Degrees {},
-  rows: List<u16> = [],        // for each work, its row of `running`
-  row_of_cut: List<u16> = [],  // the row of the last work before each cut
-  running: List<Lanes> = [[anchor; tile_size]],
+  desk: Desk = Desk {},
+  packed: List<Packed> = [],
+  cohort: List<Terms> = [],
+  shelves: List<List<Terms>> = [],
 }
 
 pub fn Bench.new() -> Bench { Bench {} }
-
-// Works with no cut between them share a row. Row 0 has no claims.
-fn number_rows(
-  cohort: Cohort,
-  cuts: Cuts,
-  edit rows: List<u16>,
-  edit row_of_cut: List<u16>,
-) -> u16 {
-  reset(edit row_of_cut, cuts.count + 1, 0)
-  reset(edit rows, cohort.first_cuts.size, 0)
-  var row: u16 = 0, previous = -1
-  for i, cut in cohort.first_cuts {
-    row += u16(Int(cut != previous))
-    (rows[i], row_of_cut[cut], previous) = (row, row, cut)
-  }
-
-  var latest: u16 = 0
-  for edit cut_row in row_of_cut {
-    latest = max(latest, cut_row)
-    cut_row = latest
-  }
-
-  row
-}
-
-// Adds the cohort to the books of the nights from `first_night` on, whose harms are in `degrees`.
-simd fn add_cohort(
-  edit books: Books,
-  cohort: Cohort,
-  cuts: Cuts,
-  first_night: Size,
-  edit degrees: Degrees,
-  edit rows: List<u16>,
-  edit row_of_cut: List<u16>,
-  edit running: List<Lanes>,
-) {
-  degrees.sort_out()
-  if degrees.last_night.size == 1 { return }
-  last_row = number_rows(cohort, cuts, edit rows, edit row_of_cut)
-  running.grow_to(Int(last_row) + 1, [0.0; tile_size])
-
-  var sums: [Sums; tile_size] = [[0.0; 8]; tile_size]
-  for tile in 1..degrees.last_night.size {
-    tiles.settle(
-      cohort.terms,
-      rows,
-      degrees.distinct.chunk(tile, tile_size),
-      edit running,
-      edit sums,
-    )
-    var next = degrees.last_night[tile]
-    while next >= 0 {
-      (night, lane) = (first_night + Int(next), Int(degrees.numbers[next] % tile_size))
-      edit night_sums = books.sums[night]
-      for k in 0..8 { night_sums[k] += sums[lane][k] }
-
-      wanted = cuts.wanted.chunk(night, cuts.per_night)
-      edit claims_before = books.claims_before.chunk(night, cuts.per_night)
-      for k, cut in wanted { claims_before[k] += running[row_of_cut[cut]][lane] - anchor }
-      next = degrees.previous[next]
-    }
-  }
-}
 
 // The works at these positions have to be in one band, and in order.
 pub fn Bench.add_to(
@@ -203,52 +194,35 @@ pub fn Bench.add_to(
 ) {
   require 0 < positions.size <= tiles.max_works
 
-  for position in positions { works.prefetch(position) }
-  first = works[positions[0]].work()
-  var lowest: Height = first.shelf_cm, highest: Height = first.shelf_cm
-  @band.terms.clear()
-  @band.first_cuts.clear()
+  @packed.clear()
   for position in positions {
-    work = works[position].work()
-    (lowest, highest) = (min(lowest, work.shelf_cm), max(highest, work.shelf_cm))
-    @band.terms.push(Terms(work))
-    @band.first_cuts.push(cuts.up_to(position))
+    @packed.push(works[position])
+    cuts.stretches.prefetch(position / 64)
+  }
+
+  @cohort.clear()
+  tiles.add_terms(edit @cohort, @packed)
+  var lowest = max_height_cm, highest = 0
+  for i, work in @packed {
+    (lowest, highest) = (min(lowest, work.shelf_cm()), max(highest, work.shelf_cm()))
+    @cohort[i].first_cut = cuts.up_to(positions[i])
   }
 
   // The nights whose water is deeper over some of these shelves than others are left for later.
-  exposure = Exposure(works[positions[0]])
+  exposure = Exposure(@packed[0])
   (from, to) = nights.with_water_between(lowest, highest)
-  nights.find_harms(exposure, 0, nights.size(), edit @degrees.harms)
-  @degrees.harms[from..to].fill(0)
-  add_cohort(edit books, @band, cuts, 0, edit @degrees, edit @rows, edit @row_of_cut, edit @running)
+  nights.find_harms(exposure, 0, nights.size(), edit @desk.degrees.harms)
+  @desk.degrees.harms[from..to].fill(0)
+  @desk.add_to(edit books, edit @cohort, cuts, 0)
   if from == to { return }
 
-  @shelves.grow_to(highest - lowest + 1, Cohort {})
-  for i, position in positions {
-    edit shelf = @shelves[works[position].shelf_cm() - lowest]
-    shelf.terms.push(@band.terms[i])
-    shelf.first_cuts.push(@band.first_cuts[i])
-  }
-
+  @shelves.grow_to(highest - lowest + 1, [])
+  for i, work in @packed { @shelves[work.shelf_cm() - lowest].push(@cohort[i]) }
   for height, edit shelf in @shelves {
-    if shelf.terms.is_empty() { continue }
-    nights.find_harms(
-      Exposure { ..exposure, shelf_cm: F64(lowest + height) },
-      from,
-      to,
-      edit @degrees.harms,
-    )
-    add_cohort(
-      edit books,
-      shelf,
-      cuts,
-      from,
-      edit @degrees,
-      edit @rows,
-      edit @row_of_cut,
-      edit @running,
-    )
-    shelf.terms.clear()
-    shelf.first_cuts.clear()
+    if shelf.is_empty() { continue }
+    on_shelf = Exposure { ..exposure, shelf_cm: F64(lowest + height) }
+    nights.find_harms(on_shelf, from, to, edit @desk.degrees.harms)
+    @desk.add_to(edit books, edit shelf, cuts, from)
+    shelf.clear()
   }
 }

@@ -1,9 +1,11 @@
 import random
+import ./damage
 import ./fixtures { painting, random_works }
 import ./money { Francs, max_work_amount }
 import ./outcome
 import ./policy
-import ./works { Celsius }
+import ./vector { to_francs }
+import ./works { Celsius, Work }
 
 // Compares the totals and the running claims with the plain code's. The works are made to stand on
 // one shelf, so that each night harms them equally.
@@ -15,17 +17,23 @@ fn expect_same_as_plain(mixed: [Work], nights: [damage.Scenario]) {
 
   var harms = List.filled(tile_size, u16(1))
   for k, night in nights { harms[k] = u16(damage.harm(first, night).units) }
-  var running = List.filled(works.size, [0.0; tile_size]), sums = [[0.0; 8]; tile_size]
-  rows = List.filled_by(works.size, i => u16(i))
-  settle(works.map(work => Terms(work)), rows, harms, edit running, edit sums)
+  var terms = List<Terms>(), running = Box.of([[0.0; tile_size]; max_works + 1])
+  add_terms(edit terms, works.map(work => Packed(work)))
+  for i, edit work in terms { work.row = u16(i) }
+  var tile = Tile {}
+  settle(terms, harms, edit running.value, edit tile)
 
   for k, night in nights {
-    if harms[k] == 0 { continue }
-    expect to_totals(sums[k]) == outcome.plain_outcomes(works, [night], 0)[0].totals
+    totals = outcome.plain_outcomes(works, [night], 0)[0].totals
+    expect to_francs(tile.restorations[k]) == totals.restoration
+    expect to_francs(tile.lost_values[k]) == totals.lost_value
+    expect to_francs(tile.claims[k]) == totals.claims
     var claims: Francs = 0
     for i, work in works {
-      claims += policy.settle(work, night).claim_amount
-      expect vector.to_francs(running[i][k] - anchor) == claims
+      settled = policy.settle(work, night)
+      claims += settled.claim_amount
+      expect to_francs(running.value[i][k] - anchor) == claims
+      expect (harms[k] >= terms[i].write_off_harm) == settled.is_written_off
     }
   }
 }
@@ -71,8 +79,26 @@ test "the anchor rounds exactly, for every share" {
       (1 << 37) - less,
     ]) {
       expect (anchor + F64(amount).mul_add(share, down)) - anchor == F64(amount * units / whole)
-      expect (anchor + F64(amount).mul_add(share, up)) - anchor
-        == F64((amount * units).ceil_div(whole))
+      for deductible in [0, 1, amount - 9999, amount - 1, amount] {
+        covered = F64(amount).mul_add(share, F64(-deductible).mul_add(share, up))
+        expect (anchor + covered) - anchor == F64(((amount - deductible) * units).ceil_div(whole))
+      }
     }
   }
+}
+
+test "the write-off harm is the least whose damage reaches the threshold" (seed: u32, odd: Work) {
+  var rng = random.new(seed), terms = List<Terms>()
+  works = random_works(edit rng, rng.below(20)) + [odd]
+  add_terms(edit terms, works.map(work => Packed(work)))
+  for i, work in works {
+    expect is_written_off_at(work, terms[i].write_off_harm)
+    expect not is_written_off_at(work, Int(terms[i].write_off_harm) - 1)
+  }
+}
+
+fn is_written_off_at(work: Work, harm: Int) -> Bool {
+  value = work.agreed_value.units
+  total = damage.full_restoration(work).units * harm / whole + value * (harm * harm / whole) / whole
+  total * whole >= value * work.write_off_percent.units
 }

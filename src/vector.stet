@@ -69,12 +69,12 @@ pub type Block {
   harm_per_smoke_percent: Column = [0.0; block_size],
   harm_per_degree: Column = [0.0; block_size],
   tolerated_heat: Column = [0.0; block_size],
-  agreed_value: Column = [0.0; block_size],
-  full_restoration: Column = [0.0; block_size],
+  pub readonly agreed_value: Column = [0.0; block_size],
+  pub readonly full_restoration: Column = [0.0; block_size],
   threshold: Column = [1.0; block_size],
-  deductible: Column = [0.0; block_size],
-  owner_percent: Column = [0.0; block_size],
-  limit: Column = [0.0; block_size],
+  pub readonly deductible: Column = [0.0; block_size],
+  pub readonly owner_percent: Column = [0.0; block_size],
+  pub readonly limit: Column = [0.0; block_size],
 }
 
 // The amounts for each slot of a block, in one scenario.
@@ -135,7 +135,7 @@ pub fn Results.new() -> Results { Results {} }
 // Adding 0.00005 leaves the true quotient at least that far from any whole number. A quotient is at
 // most 2e11, the centimes in `max_work_amount`. There the error in the constant 0.0001 adds less
 // than 0.00001 and the one rounding less than 0.00002, which can't carry it past a whole number.
-inline fn per_whole(n: F64) -> F64 { n.mul_add(0.0001, 0.00005).floor() }
+pub inline fn per_whole(n: F64) -> F64 { n.mul_add(0.0001, 0.00005).floor() }
 
 // Each of these is one instruction, while `min` and `max` take several to handle NaN and -0.
 pub inline fn lesser(a: F64, b: F64) -> F64 {
@@ -179,11 +179,33 @@ inline fn Block.find_harm(self, scenario: Scenario, edit results: Results) {
   }
 }
 
+// The restoration and the lost value.
+inline fn Block.damage(self, slot: Slot, harm: F64) -> (F64, F64) {
+  (
+    per_whole(@full_restoration[slot] * harm),
+    per_whole(@agreed_value[slot] * per_whole(harm * harm)),
+  )
+}
+
+// Finds the least harm that writes off each of the first `count` works, by a binary search.
+pub inline fn Block.find_write_off_harms(self, count: Size, edit harms: Column) {
+  require count <= block_size
+
+  // A work is always written off at 100%. Each step keeps the lower harm, if that's still enough.
+  harms = [F64(whole); block_size]
+  for bit in reverse 0..whole.bit_width() {
+    step = F64(1 << bit)
+    for slot in 0..count.round_up(lanes) {
+      harm = greater(harms[slot] - step, 0.0)
+      (restoration, lost_value) = @damage(slot, harm)
+      harms[slot] = if restoration + lost_value >= @threshold[slot] { harm } else { harms[slot] }
+    }
+  }
+}
+
 inline fn Block.find_losses(self, edit results: Results) {
   for slot in 0..block_size {
-    harm = results.harm[slot]
-    restoration = per_whole(@full_restoration[slot] * harm)
-    lost_value = per_whole(@agreed_value[slot] * per_whole(harm * harm))
+    (restoration, lost_value) = @damage(slot, results.harm[slot])
     is_written_off = restoration + lost_value >= @threshold[slot]
     results.restoration[slot] = restoration
     results.lost_value[slot] = lost_value
