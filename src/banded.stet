@@ -54,8 +54,22 @@ pub fn outcomes(inventory: Inventory, scenarios: [Scenario], top: Size) -> List<
   by_scenario(nights, sweep.outcomes(works, nights.scenarios, top))
 }
 
-fn by_scenario(nights: Nights, by_night: [Outcome]) -> List<Outcome> {
-  nights.numbers.map(night => copy by_night[night])
+// An outcome is only copied for a scenario that repeats an earlier one.
+fn by_scenario(nights: Nights, take by_night: List<Outcome>) -> List<Outcome> {
+  var found = List<Outcome>(), first_use = List<Size?>.filled(by_night.size, none)
+  for i, night in nights.numbers {
+    if first_use[night] is some(earlier) {
+      found.push(copy found[earlier])
+    } else {
+      first_use[night] = i
+      found.push(Outcome {
+        totals: by_night[night].totals,
+        largest: by_night[night].largest.take(),
+      })
+    }
+  }
+
+  found
 }
 
 fn by_bands(

@@ -6,7 +6,7 @@ import ./degrees { Degrees }
 import ./inventory { Packed }
 import ./nights { Nights }
 import ./outcome { Totals }
-import ./tiles { Row, Running, Terms, anchor, tile_size }
+import ./tiles { Lanes, Terms, anchor, tile_size }
 import ./vector { Exposure, to_francs, to_whole_number }
 import ./works { max_height_cm }
 
@@ -98,8 +98,8 @@ data WriteOffs { count: F64 = 0.0, value: F64 = 0.0 }
 type Desk {
   degrees: Degrees = Degrees(),
   write_offs: List<WriteOffs> = [],  // at each degree, by its number
-  row_of_cut: List<Row> = [],        // the row of the last work before each cut
-  running: Box<Running> = Box.of([[anchor; tile_size]; tiles.max_works + 1]),
+  row_of_cut: List<u16> = [],        // the row of the last work before each cut
+  running: List<Lanes> = [[anchor; tile_size]],
 }
 
 inline fn Desk.count_write_offs(edit self, cohort: [Terms]) {
@@ -126,13 +126,14 @@ inline fn Desk.count_write_offs(edit self, cohort: [Terms]) {
 inline fn Desk.number_rows(edit self, edit cohort: [Terms], cuts: Cuts) {
   @row_of_cut.clear()
   @row_of_cut.grow_by(cuts.count + 1, 0)
-  var row: Row = 0, previous = -1
+  var row: u16 = 0, previous = -1
   for edit work in cohort {
     row += u16(Int(work.first_cut != previous))
     (work.row, @row_of_cut[work.first_cut], previous) = (row, row, work.first_cut)
   }
 
-  var latest: Row = 0
+  @running.grow_to(Int(row) + 1, [0.0; tile_size])
+  var latest: u16 = 0
   for edit cut_row in @row_of_cut {
     latest = max(latest, cut_row)
     cut_row = latest
@@ -153,8 +154,8 @@ simd fn Desk.add_to(
   @number_rows(edit cohort, cuts)
   var settled = tiles.Tile {}
   for tile in 1..@degrees.tile_count() {
-    tiles.settle(cohort, @degrees.in_tile(tile), edit @running.value, edit settled)
-    (row_of_cut, running) = (@row_of_cut[..], @running.value)
+    tiles.settle(cohort, @degrees.in_tile(tile), edit @running, edit settled)
+    (row_of_cut, running) = (@row_of_cut[..], @running[..])
     @degrees.each_night(tile, (later, number) => {
       (night, lane, write_offs) = (first_night + later, number % tile_size, @write_offs[number])
       edit sums = books.sums[night]

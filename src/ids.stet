@@ -24,6 +24,8 @@ pub inline fn Ids.push(edit self, id: Str) {
   @size += 1
 }
 
+pub fn Ids.reserve(edit self, byte_count: Size) { @bytes.reserve(byte_count) }
+
 pub fn Ids.append(edit self, later: Ids) {
   for mark in later.marks {
     @marks.push(Mark { position: @size + mark.position, offset: @bytes.size + mark.offset })

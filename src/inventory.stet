@@ -134,7 +134,10 @@ pub inline fn Inventory.extend<E>(
   @total_value = total_value
 }
 
-pub fn Inventory.reserve(edit self, work_count: Size) { @works.reserve(work_count) }
+pub fn Inventory.reserve(edit self, work_count: Size, id_bytes: Size) {
+  @works.reserve(work_count)
+  @ids.reserve(id_bytes)
+}
 
 pub fn Inventory.append(edit self, later: Inventory) {
   @ids.append(later.ids)

@@ -10,7 +10,7 @@ import ./repeats
 import ./scan { Layout, NotScanned }
 
 // A piece and what's made of it stay in one core's cache.
-const usual_piece_size = 256 * 1024
+const usual_piece_size = 128 * 1024
 
 // This much more is read with a piece, for the row that crosses its end.
 const overlap = 4096
@@ -20,6 +20,7 @@ const head_size = 64 * 1024
 const rows_for_guess = 22
 
 fn gather(
+  file_size: Size,
   piece_count: Size,
   read_piece: concurrent fn(Size) -> Inventory fails NotScanned | io.Error,
 ) -> Inventory {
@@ -28,7 +29,14 @@ fn gather(
     :in_order,
     Inventory(),
     read_piece,
-    (edit inventory, take piece) => scan.join(edit inventory, piece),
+    (edit inventory, take piece) => {
+      // Room that's asked for at once comes in huge pages, and costs nothing until it's used.
+      if inventory.works.is_empty() and not piece.works.is_empty() {
+        inventory.reserve(piece.works.size * (piece_count + piece_count / 8), file_size)
+      }
+
+      scan.join(edit inventory, piece)
+    },
   )
 
   if repeats.has_repeat(inventory.ids) { fail NotScanned {} }
@@ -74,7 +82,7 @@ pub fn from_file(path: Path, piece_size: Size = usual_piece_size) -> Inventory? 
     file.fail_if_changed(() => {
       size = file.size()
       layout = layout_of(file, size)
-      gather(size.ceil_div(piece_size), number => {
+      gather(size, size.ceil_div(piece_size), number => {
         start = number * piece_size
         read_between(file, size, layout, start, min(start + piece_size, size))
       })
@@ -93,6 +101,7 @@ pub fn from_text(text: Str, piece_size: Size = usual_piece_size) -> Inventory? {
     for offset in split.split_offsets(text.bytes[first..], piece_size) { cuts.push(first + offset) }
     cuts.push(text.size)
     gather(
+      text.size,
       cuts.size - 1,
       number => layout.read(text.bytes[cuts[number] - margin..cuts[number + 1]]),
     )

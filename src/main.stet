@@ -84,8 +84,7 @@ fn run(options: Options) {
 
   if options.ledger is some(file) { save_ledger(options, file, inventory, scenarios, cover) }
 
-  pieces = report.render(inventory, scenarios, outcomes, cover)
-  io.with_stdout(add => for piece in pieces { add(piece) }) catch e {
+  io.with_stdout(add => report.write(inventory, scenarios, outcomes, cover, add)) catch e {
     fail Failure.unwritable("the report is incomplete: {e.text()}")
   }
 }

@@ -36,7 +36,7 @@ test "without treaties, the insurer keeps every claim" with scenarios {
 
 test "each of many scenarios has its section, in the file's order" with scenarios {
   with_sample(() => {
-    names = List.filled_by(130, i => "night {i}")
+    names = List.filled_by(530, i => "night {i}")
     rows = names.map(name => "{name},,,\n").join("")
     write_file("many.csv", "name,water_cm,smoke_percent,heat_celsius\n{rows}")
     printed = run_command("works.csv many.csv").stdout

@@ -1,4 +1,5 @@
 // The report that people read.
+import io
 import parallel
 import printf
 import ./damage { Scenario, room_celsius }
@@ -10,7 +11,8 @@ import ./shares { Cession, Shares }
 import ./tables { Table }
 
 // One core writes this many scenarios' sections at a time.
-const sections_per_piece = 64
+const sections_per_piece = 32
+const pieces_per_round = 16
 
 // Marks thousands the Swiss way, as in 1'250'000.50.
 fn grouped(number: Str) -> Text { number.with_commas().replace(",", "'") }
@@ -121,25 +123,32 @@ fn write_section(edit out: List<u8>, ids: Ids, scenario: Scenario, outcome: Outc
   }
 }
 
-// Gives the report in pieces. The first is the overview.
-pub fn render(
+// Writes it in pieces, of which the first is the overview.
+pub fn write(
   inventory: Inventory,
   scenarios: [Scenario],
   outcomes: [Outcome],
   cover: Cover,
-) -> List<List<u8>> {
+  add: fn([u8]) fails io.Error,
+) {
   require outcomes.size == scenarios.size
 
-  parallel.filled_by(1 + scenarios.size.ceil_div(sections_per_piece), piece => {
-    var out = List<u8>()
-    if piece == 0 {
-      write_opening(edit out, inventory, scenarios, outcomes, cover)
-    } else {
-      for i in (piece - 1) * sections_per_piece..min(piece * sections_per_piece, scenarios.size) {
-        write_section(edit out, inventory.ids, scenarios[i], outcomes[i], cover)
+  piece_count = 1 + scenarios.size.ceil_div(sections_per_piece)
+  for first in 0..piece_count by pieces_per_round {
+    pieces = parallel.filled_by(min(piece_count - first, pieces_per_round), k => {
+      var out = List<u8>()
+      if first + k == 0 {
+        write_opening(edit out, inventory, scenarios, outcomes, cover)
+      } else {
+        start = (first + k - 1) * sections_per_piece
+        for i in start..min(start + sections_per_piece, scenarios.size) {
+          write_section(edit out, inventory.ids, scenarios[i], outcomes[i], cover)
+        }
       }
-    }
 
-    out
-  })
+      out
+    })
+
+    for piece in pieces { add(piece) }
+  }
 }

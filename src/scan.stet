@@ -118,7 +118,7 @@ pub fn Layout.read(self, piece: [u8]) -> Inventory {
     else return @read_plainly(piece[margin..].utf8() else fail NotScanned {})
 
   var inventory = Inventory(), batch = Batch(self)
-  inventory.reserve(grid.row_count)
+  inventory.reserve(grid.row_count, 16 * grid.row_count)
   for first_row in 0..grid.row_count by batch_size {
     end_row = min(first_row + batch_size, grid.row_count)
     if batch.read(grid, first_row) {

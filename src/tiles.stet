@@ -22,8 +22,6 @@ const down = -0.49995
 const up = 0.49995
 
 pub type Lanes = [F64; tile_size]
-pub type Running = [Lanes; max_works + 1]
-pub type Row = u16 where it <= max_works
 
 // A work's terms, in centimes.
 pub type Terms {
@@ -34,7 +32,7 @@ pub type Terms {
   claim_at_no_loss: F64,  // negative, if there's a deductible
   limit: F64,
   pub readonly write_off_harm: u16,  // the least that writes it off
-  pub row: Row = 0,
+  pub row: u16 = 0,
   pub first_cut: u32 = 0,  // for cohorts.stet
 }
 
@@ -69,7 +67,7 @@ pub data Tile {
 }
 
 // After each work, it writes the claims so far, plus the anchor, in that work's row of `running`.
-pub simd fn settle(works: [Terms], harms: [u16], edit running: Running, edit tile: Tile) {
+pub simd fn settle(works: [Terms], harms: [u16], edit running: [Lanes], edit tile: Tile) {
   require works.size <= max_works, harms.size == tile_size
 
   hint.no_inline()

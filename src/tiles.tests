@@ -17,11 +17,11 @@ fn expect_same_as_plain(mixed: [Work], nights: [damage.Scenario]) {
 
   var harms = List.filled(tile_size, u16(1))
   for k, night in nights { harms[k] = u16(damage.harm(first, night).units) }
-  var terms = List<Terms>(), running = Box.of([[0.0; tile_size]; max_works + 1])
+  var terms = List<Terms>(), running = List.filled(works.size, [0.0; tile_size])
   add_terms(edit terms, works.map(work => Packed(work)))
   for i, edit work in terms { work.row = u16(i) }
   var tile = Tile {}
-  settle(terms, harms, edit running.value, edit tile)
+  settle(terms, harms, edit running, edit tile)
 
   for k, night in nights {
     totals = outcome.plain_outcomes(works, [night], 0)[0].totals
@@ -32,7 +32,7 @@ fn expect_same_as_plain(mixed: [Work], nights: [damage.Scenario]) {
     for i, work in works {
       settled = policy.settle(work, night)
       claims += settled.claim_amount
-      expect to_francs(running.value[i][k] - anchor) == claims
+      expect to_francs(running[i][k] - anchor) == claims
       expect (harms[k] >= terms[i].write_off_harm) == settled.is_written_off
     }
   }
