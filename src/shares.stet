@@ -22,8 +22,17 @@ pub fn Cession.new(cover: Cover, claims: Amount) -> Cession {
 
 // The reinsurers' part of the first `running_total` of the claims. Rounding this, and not each
 // claim's part, makes the parts add up to `ceded`.
-inline fn Cession.ceded_up_to(self, running_total: Amount) -> Amount {
+fn Cession.ceded_up_to(self, running_total: Amount) -> Amount {
   require running_total <= @claims
+
+  claim never panics
+  claim if @claims == 0 {
+    result == 0
+  } else {
+    result.units * @claims.units
+      <= running_total.units * @ceded.units
+      < (result.units + 1) * @claims.units
+  }
 
   if @claims == 0 { return 0 }
   (total, ceded) = (u64(running_total.units), u64(@ceded.units))
