@@ -32,8 +32,15 @@ const does_all_harm_cost = Material.all.all(material => material.fee.units >= wh
 // These only affect the speed. ranking.stet explains the first two.
 data Effort { dear_count: Size, budget: Size, cohort_size: Size }
 
+// The plain version of `outcomes`.
+pub fn plain_outcomes(inventory: Inventory, scenarios: [Scenario], top: Size) -> List<Outcome> {
+  sweep.plain_outcomes(inventory.works, scenarios, top)
+}
+
 // Gives each scenario's totals and its `top` largest claims, by whichever way is quicker.
 pub fn outcomes(inventory: Inventory, scenarios: [Scenario], top: Size) -> List<Outcome> {
+  tested claim same as plain_outcomes
+
   (works, nights) = (inventory.works, Nights(scenarios))
   if nights.size() >= fewest_nights
       and inventory.total_value <= max_total_value

@@ -2,6 +2,7 @@ import ./damage { Scenario }
 import ./fixtures { painting }
 import ./money { max_amount, max_work_amount }
 import ./policy
+import ./scan
 
 test "a packed work is settled like the original" (work: Work, scenario: Scenario) {
   expect policy.settle(Packed(work).work(), scenario) == policy.settle(work, scenario)
@@ -25,4 +26,12 @@ test "the largest terms don't spill into one another" {
 test "a deductible or a limit above the agreed value becomes that value" {
   expect Packed(Work { ..painting(), deductible: max_amount, limit: each(none, max_amount) }).work()
     == Work { ..painting(), deductible: 1_000_000, limit: 1_000_000 }
+}
+
+test "pieces aren't joined if their agreed values add up to more than the totals hold" {
+  piece = Inventory.of(Listing { ids: ["a"], works: [painting()] })
+  var full = Inventory { total_value: max_amount - 1_000_000 }
+  scan.join(edit full, piece)
+  expect full.total_value == max_amount
+  expect scan.join(edit full, piece) fails scan.NotScanned {}
 }

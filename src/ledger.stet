@@ -18,7 +18,8 @@ const usual_batch_size = 2048
 const batches_per_round = 12
 
 // Without a byte-order mark, Excel garbles names such as Zürich.
-const header = "\u{feff}scenario,id,agreed_value,restoration,lost_value,written_off,loss,owner,insurer,reinsurers\n"
+const header: Text = "\u{feff}scenario,id,agreed_value,restoration,lost_value,written_off,"
+  + "loss,owner,insurer,reinsurers\n"
 
 // The most that the cells after the id can take, with room to write the last.
 const figures_size = 8 * digits.room

@@ -73,8 +73,15 @@ fn add_block(edit tallies: [Tally], scenarios: [Scenario], works: [Packed], firs
   }
 }
 
+// The plain version of `outcomes`.
+pub fn plain_outcomes(works: [Packed], scenarios: [Scenario], top: Size) -> List<Outcome> {
+  outcome.plain_outcomes(works.map(packed => packed.work()), scenarios, top)
+}
+
 // Gives each scenario's totals and its `top` largest claims.
 pub fn outcomes(works: [Packed], scenarios: [Scenario], top: Size) -> List<Outcome> {
+  tested claim same as plain_outcomes
+
   var finished = List<Outcome>()
   for pass in scenarios.chunks(scenarios_per_pass) {
     tallies = parallel.fold(

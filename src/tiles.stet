@@ -6,7 +6,6 @@
 // ceiling. An exact amount is a multiple of 0.0001 and at most 2e11, so the nudge leaves it at
 // least 0.00005 from a tie. The error in a share adds less than 0.000012, and each of at most two
 // roundings less than 0.000016, which can't carry it past one.
-import hint
 import ./inventory { Packed }
 import ./money { whole }
 import ./vector { Block, block_size, greater, lesser }
@@ -70,7 +69,6 @@ pub data Tile {
 pub simd fn settle(works: [Terms], harms: [u16], edit running: [Lanes], edit tile: Tile) {
   require works.size <= max_works, harms.size == tile_size
 
-  hint.no_inline()
   var shares: Lanes = [0.0; tile_size], squares: Lanes = [0.0; tile_size]
   for k in 0..tile_size {
     harm = F64(harms[k])
