@@ -24,3 +24,9 @@ treaties=$(dirname "$0")/../sample/treaties.csv
 "$PROGRAM" works.csv scenarios.csv --treaties "$treaties" --top 100 --plain > plain
 cmp simd plain
 grep -q "^1'000'000 works" simd
+
+# Those are worth too much in all to be added up by bands, but a fifth of them aren't.
+head -n 200001 works.csv > fewer.csv
+"$PROGRAM" fewer.csv scenarios.csv --treaties "$treaties" --top 20 > simd
+"$PROGRAM" fewer.csv scenarios.csv --treaties "$treaties" --top 20 --plain > plain
+cmp simd plain
