@@ -70,18 +70,33 @@ Proved of the plain code, for every work and scenario:
 
 Proved of the code that both versions use:
 - The owner's, the insurer's and the reinsurers' shares add up exactly to each loss, and none is
-  negative. Over all the works, the reinsurers' shares add up to what the treaties pay.
+  negative. Over all the works, the reinsurers' shares add up to what the treaties pay. The ledger
+  divides a batch of works at a time, and that its batches follow on from each other is only tested.
 - A treaty pays its share of its layer, and together they never pay more than the claims.
 
 **That SIMD and plain amounts match exactly is tested, not proved,** so the first list is only tested
-for a default run. The tests compare the two on generated works and on a million at once, and compare
-both with a separate model in exact fractions. The damage formulas, reading the files, the totals,
-the ranking and the printing are also only tested. Ranges are checked as the files are read.
+for a default run's report. The tests compare the two on generated works, on a lifelike store and on a
+million at once. They also compare both with a separate model in exact fractions, which has too few
+scenarios to reach the code that shares work among many.
+
+The ledger's amounts come from the plain code, but packing the works that it's given is only tested.
+So are the damage formulas, reading the files, finding a repeated id, the totals, the ranking and the
+printing. Ranges are checked as the files are read.
 
 ## Speed
-On four cores of a Xeon with AVX-512, a million works take 200 MB and:
+`python3 bench/load.py` writes a store of a million works (67 MB), with scenarios and treaties. On
+four cores of a Xeon with AVX-512:
 
-| Scenarios | SIMD | `--plain` |
-|-:|-:|-:|
-| 20 | 0.7 s, nearly all of it reading the file | 2.9 s, on one core |
-| 2,000 | 1.8 s | |
+| Scenarios | Time | Memory | With AVX2 only |
+|-|-:|-:|-:|
+| 3 | 0.055 s | 42 MB | 0.06 s |
+| 3, with a ledger of 2.4 million rows | 0.19 s | 46 MB | 0.20 s |
+| 2,000 | 0.20 s | 47 MB | 0.34 s |
+
+Some runs take longer:
+- Cells with spaces around them take 0.3 s to read. A file with a mistake takes 0.9 s and 220 MB,
+  since it's read again to find the line.
+- A pipe is held in memory whole, and so are most files with line breaks inside their cells.
+- The 2,000 scenarios take 0.5 s with `--top 100`, and 3 s with `--top 500`. They can take 2 s if
+  they're mild and every work has a low limit, which makes the largest claims hard to pick out.
+- `--plain` also reads the file plainly, and then takes about 0.1 s for each scenario.
