@@ -59,12 +59,14 @@ fn ask_library(edit sheet: csv.Writer, scenario: Str, id: [u8]) -> Text {
   text
 }
 
-// The library treats all digits alike, apart from a leading 0. So ids that differ only in their
-// digits, such as 1987.15 and 2004.31, have labels that differ only in those.
+// The library treats all digits alike, apart from a 0 that starts a number, which needn't start the
+// id, as in '007. So ids that differ only in their other digits, such as 1987.15 and 2004.31, have
+// labels that differ only in those.
 pub fn Labels.for_id(edit self, id: [u8]) -> edit [u8] {
   @shape.clear()
   for i, byte in id {
-    @shape.push(if i > 0 and byte == '0' or byte is '1'..='9' { '1' } else { byte })
+    is_leading_zero = byte == '0' and (i == 0 or not id[i - 1].is_digit())
+    @shape.push(if byte.is_digit() and not is_leading_zero { '1' } else { byte })
   }
 
   edit label = @by_shape.get_or_insert_by(

@@ -32,12 +32,32 @@ test "so does every short id that might pass for a usual one" {
   expect_library_labels("flood 1", ids)
 }
 
+test "a leading 0 counts after an apostrophe too" {
+  expect_library_labels("flood 1", ["007", "'123", "'007", "''123", "''007"])
+}
+
+// The first id of a shape decides the label of the others, so each comes first once.
+test "so does every short id of signs and digits, in either order" {
+  set_time_limit(120s)
+  chars = "'01-+=., e\""
+  var ids = List<Text>()
+  for size in 1..=4 {
+    for number in 0..chars.size.pow(size) {
+      ids.push(
+        List.filled_by(size, i => "{Char(chars[number / chars.size.pow(i) % chars.size])}").join("")
+      )
+    }
+  }
+
+  expect_library_labels("flood 1", if each(false, true) { ids.reversed() } else { ids })
+}
+
 test "so do longer ids that differ in their digits" (seed: u32) {
   var rng = random.new(seed)
   parts: List<Text> = [
     "#", "#", "##", "####", "####-##-##", "###########", "-", "-", ".", "/", "_", " ", ":", ",",
     "+", "%", "\"", "=", "e", "E", "x", "é", "ID", "id", "INV", "true", "Jan", "CHF", "sep", "inf",
-    "am",
+    "am", "'", "'", "\t", "\n", ";", "@", "(", "'#",
   ]
   for _ in 0..20 {
     shape = List.filled_by(1 + rng.below(5), _ => copy parts[rng.below(parts.size)]).join("")

@@ -88,3 +88,24 @@ test "so are names that a spreadsheet would change, and long ones" {
   ids = odd_cells + ["12345678901", "123456789012", "TRUE", "ID", "2019.45.3", "A1".repeat(5000)]
   expect_names_as_plain(each("flood", "=1+1", "wet, then hot", "007", "ID", "a\"A1,"), ids)
 }
+
+fn expect_ids_read_back(ids: [Text]) {
+  inventory = Inventory.of(Listing { ids, works: List.filled(ids.size, painting()) })
+  var written = List<u8>()
+  write(
+    inventory,
+    [Scenario { name: "flood", water_cm: 25 }],
+    Cover(),
+    bytes => written.extend(bytes),
+  )
+  var reader = csv.named_reader(written.utf8() else panic("the ledger is text"), ',')
+  expect reader.read_all().map(row => csv.unescape_formula(row[1])) == ids
+}
+
+test "two works never get the same id in the ledger" {
+  expect_ids_read_back(["007", "'123", "'007", "''007", "123", "=1", "'=1", "'", "''"])
+}
+
+test "any id can be read back from the ledger" (ids: List<Text>) {
+  expect_ids_read_back(ids.filter(id => not id.is_empty()))
+}
