@@ -1,7 +1,7 @@
 // What a scenario does to all of the works together, worked out plainly.
 import ./damage { Scenario }
 import ./money { Amount }
-import ./policy { Settlement }
+import ./policy { Settlement, claims_of, loss_of, settle_all }
 import ./works { Work }
 
 // `restoration` and `lost_value` are those of the works that aren't written off, and `write_offs`
@@ -22,7 +22,33 @@ pub data Claim { position: Size, settlement: Settlement, claims_before: Amount }
 // `largest` starts with the largest claim. Equal claims are in the file's order.
 pub data Outcome { totals: Totals, largest: List<Claim> }
 
+// The totals count each of these works once.
+pub spec fn Totals.adds_up(self, settled: [Settlement]) -> Bool {
+  @damaged_count == settled.count(one => one.loss > 0)
+    and @written_off_count == settled.count(one => one.is_written_off)
+    and @restoration.units
+      == settled.sum(one => if one.is_written_off { 0 } else { one.damage.restoration.units })
+    and @lost_value.units
+      == settled.sum(one => if one.is_written_off { 0 } else { one.damage.lost_value.units })
+    and @write_offs.units == settled.sum(one => if one.is_written_off { one.loss.units } else { 0 })
+    and @claims.units == claims_of(settled)
+}
+
 pub fn Totals.loss(self) -> Amount { @restoration + @lost_value + @write_offs }
+
+// The report's loss is the sum of the works' losses, and covers their claims.
+pub proof fn loss_adds_up(totals: Totals, settled: [Settlement]) {
+  require totals.adds_up(settled)
+
+  claim totals.loss().units == loss_of(settled)
+  claim totals.claims <= totals.loss()
+}
+
+pub proof fn totals_are_unique(first: Totals, second: Totals, settled: [Settlement]) {
+  require first.adds_up(settled), second.adds_up(settled)
+
+  claim first == second
+}
 
 fn Totals.add(edit self, settlement: Settlement) {
   if settlement.loss > 0 { @damaged_count += 1 }
@@ -47,8 +73,13 @@ pub fn Totals.add_all(edit self, other: Totals) {
 }
 
 fn plain_outcome(works: [Work], scenario: Scenario, top: Size) -> Outcome {
+  spec settled = settle_all(works, scenario)
+  claim result.totals.adds_up(settled)
+
   var totals = Totals {}, claims = List<Claim>()
   for position, work in works {
+    invariant totals.adds_up(settled[..position])
+
     settlement = policy.settle(work, scenario)
     if settlement.claim_amount > 0 {
       claims.push(Claim { position, settlement, claims_before: totals.claims })
@@ -63,5 +94,8 @@ fn plain_outcome(works: [Work], scenario: Scenario, top: Size) -> Outcome {
 
 // Gives each scenario's totals and its `top` largest claims.
 pub fn plain_outcomes(works: [Work], scenarios: [Scenario], top: Size) -> List<Outcome> {
+  claim result.size == scenarios.size
+  claim every i, scenario in scenarios { result[i].totals.adds_up(settle_all(works, scenario)) }
+
   scenarios.map(scenario => plain_outcome(works, scenario, top))
 }

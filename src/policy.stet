@@ -9,7 +9,7 @@ pub data Settlement {
   is_written_off: Bool,
   loss: WorkAmount,
   claim_amount: WorkAmount,
-} where claim_amount <= loss
+} where claim_amount <= loss, is_written_off or loss == damage.restoration + damage.lost_value
 
 fn reaches_threshold(work: Work, damage: Damage) -> Bool {
   damage.total().units * money.whole >= work.agreed_value.units * work.write_off_percent.units
@@ -52,3 +52,11 @@ pub fn settle(work: Work, scenario: Scenario) -> Settlement {
   loss = if is_written_off { work.agreed_value } else { estimate.total() }
   Settlement { damage: estimate, is_written_off, loss, claim_amount: claim_for(work, loss) }
 }
+
+// Each work's settlement, in the file's order.
+pub spec fn settle_all(works: [Work], scenario: Scenario) -> [Settlement] {
+  works.map(work => settle(work, scenario))
+}
+
+pub spec fn claims_of(settled: [Settlement]) -> Int { settled.sum(one => one.claim_amount.units) }
+pub spec fn loss_of(settled: [Settlement]) -> Int { settled.sum(one => one.loss.units) }
