@@ -10,7 +10,8 @@ import ./damage { Scenario }
 import ./inventory { Inventory, Packed }
 import ./money { Francs, whole }
 import ./nights { Nights }
-import ./outcome { Claim, Outcome }
+import ./largest { Claim }
+import ./outcome { Outcome }
 import ./policy
 import ./ranking { Ranking }
 import ./sweep

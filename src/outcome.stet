@@ -1,5 +1,6 @@
 // What a scenario does to all of the works together, worked out plainly.
 import ./damage { Scenario }
+import ./largest { Claim, are_largest, has_ties_in_order }
 import ./money { Amount }
 import ./policy { Settlement, claims_of, loss_of, settle_all }
 import ./works { Work }
@@ -14,10 +15,6 @@ pub data Totals {
   write_offs: Amount = 0,
   claims: Amount = 0,
 }
-
-// `position` is the work's place in the file, and `claims_before` the total of the earlier works'
-// claims.
-pub data Claim { position: Size, settlement: Settlement, claims_before: Amount }
 
 // `largest` starts with the largest claim. Equal claims are in the file's order.
 pub data Outcome { totals: Totals, largest: List<Claim> }
@@ -72,13 +69,34 @@ pub fn Totals.add_all(edit self, other: Totals) {
   @claims += other.claims
 }
 
+// It has the totals of these works, and their `top` largest claims.
+pub spec fn Outcome.is_right(self, top: Int, settled: [Settlement]) -> Bool {
+  @totals.adds_up(settled) and are_largest(@largest, top, settled)
+}
+
+// Any two ways that give a right outcome give the same one.
+pub proof fn outcome_is_unique(first: Outcome, second: Outcome, top: Int, settled: [Settlement]) {
+  require first.is_right(top, settled), second.is_right(top, settled)
+
+  claim first == second
+
+  largest.largest_are_unique(first.largest, second.largest, top, settled)
+}
+
 fn plain_outcome(works: [Work], scenario: Scenario, top: Size) -> Outcome {
   spec settled = settle_all(works, scenario)
-  claim result.totals.adds_up(settled)
+  claim result.is_right(top, settled)
 
   var totals = Totals {}, claims = List<Claim>()
   for position, work in works {
     invariant totals.adds_up(settled[..position])
+    invariant every filed in claims { filed.is_among(settled) and filed.position < position }
+    invariant has_ties_in_order(claims)
+    invariant every earlier in 0..position {
+      if settled[earlier].claim_amount > 0 {
+        any filed in claims { filed.position == earlier }
+      }
+    }
 
     settlement = policy.settle(work, scenario)
     if settlement.claim_amount > 0 {
@@ -88,14 +106,16 @@ fn plain_outcome(works: [Work], scenario: Scenario, top: Size) -> Outcome {
     totals.add(settlement)
   }
 
-  claims.sort_by_int(filed => -filed.settlement.claim_amount.units)
-  Outcome { totals, largest: claims.first_items(top) }
+  largest.keep_largest(edit claims, top)
+
+  // A copy doesn't hold on to the room that all of the claims took.
+  Outcome { totals, largest: copy claims[..] }
 }
 
 // Gives each scenario's totals and its `top` largest claims.
 pub fn plain_outcomes(works: [Work], scenarios: [Scenario], top: Size) -> List<Outcome> {
   claim result.size == scenarios.size
-  claim every i, scenario in scenarios { result[i].totals.adds_up(settle_all(works, scenario)) }
+  claim every i, scenario in scenarios { result[i].is_right(top, settle_all(works, scenario)) }
 
   scenarios.map(scenario => plain_outcome(works, scenario, top))
 }

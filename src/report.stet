@@ -5,7 +5,8 @@ import printf
 import ./damage { Scenario, room_celsius }
 import ./ids { Ids }
 import ./inventory { Inventory }
-import ./outcome { Claim, Outcome, Totals }
+import ./largest { Claim }
+import ./outcome { Outcome, Totals }
 import ./reinsurance { Cover, Recovery }
 import ./shares { Cession, Shares }
 import ./tables { Table }

@@ -3,7 +3,8 @@ import parallel
 import ./damage { Scenario }
 import ./inventory { Packed }
 import ./money { Amount, Francs }
-import ./outcome { Claim, Outcome, Totals }
+import ./largest { Claim }
+import ./outcome { Outcome, Totals }
 import ./vector { Block, Results, block_size }
 
 // A block is unpacked once for this many scenarios.

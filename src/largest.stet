@@ -1,0 +1,165 @@
+// What it means for claims to be a night's largest.
+import ./money { Amount }
+import ./policy { Settlement, claims_of }
+
+// `position` is the work's place in the file, and `claims_before` the total of the earlier works'
+// claims.
+pub data Claim { position: Size, settlement: Settlement, claims_before: Amount }
+
+pub spec fn Claim.amount(self) -> Int { @settlement.claim_amount.units }
+
+// Of two equal amounts, the earlier work's is ahead.
+pub spec fn Claim.is_ahead_of(self, amount: Int, position: Int) -> Bool {
+  @amount() > amount or (@amount() == amount and @position < position)
+}
+
+// It's the claim of one of these works, and isn't for nothing.
+pub spec fn Claim.is_among(self, settled: [Settlement]) -> Bool {
+  @position < settled.size
+    and @settlement == settled[@position]
+    and @amount() > 0
+    and @claims_before.units == claims_of(settled[..@position])
+}
+
+pub spec fn is_in_order(claims: [Claim]) -> Bool {
+  every j in 0..claims.size {
+    every i in 0..j {
+      claims[i].is_ahead_of(claims[j].amount(), claims[j].position)
+    }
+  }
+}
+
+pub spec fn count_ahead(claims: [Claim], amount: Int, position: Int) -> Int {
+  claims.count(filed => filed.is_ahead_of(amount, position))
+}
+
+// This work's claim is listed, or else `top` others that are ahead of it.
+pub spec fn accounts_for(claims: [Claim], top: Int, amount: Int, position: Int) -> Bool {
+  (any filed in claims { filed.position == position })
+    or count_ahead(claims, amount, position) >= top
+}
+
+// All of these claims are real, and none that's among the `top` largest is missing.
+pub spec fn include_largest(claims: [Claim], top: Int, settled: [Settlement]) -> Bool {
+  (every filed in claims { filed.is_among(settled) }) and every position, one in settled {
+    if one.claim_amount > 0 { accounts_for(claims, top, one.claim_amount.units, position) }
+  }
+}
+
+pub spec fn are_largest(claims: [Claim], top: Int, settled: [Settlement]) -> Bool {
+  claims.size <= top and is_in_order(claims) and include_largest(claims, top, settled)
+}
+
+pub spec fn has_ties_in_order(claims: [Claim]) -> Bool {
+  every j in 0..claims.size {
+    every i in 0..j {
+      if claims[i].amount() == claims[j].amount() { claims[i].position < claims[j].position }
+    }
+  }
+}
+
+// Sorts the claims, and drops all but the first `top`.
+pub fn keep_largest(edit claims: List<Claim>, top: Size) {
+  proved require has_ties_in_order(claims)
+
+  claim claims.size == min(top, old claims.size), is_in_order(claims)
+  claim every filed in claims { (old claims).has(filed) }
+  claim every amount: Int {
+    every position: Int {
+      count_ahead(claims, amount, position) == min(top, count_ahead(old claims, amount, position))
+    }
+  }
+
+  claim every filed in old claims { accounts_for(claims, top, filed.amount(), filed.position) }
+
+  claims.sort_by_int(filed => -filed.settlement.claim_amount.units)
+  spec sorted = claims
+  prove is_in_order(sorted)
+  claims.truncate(top)
+  prove every amount: Int {
+    every position: Int {
+      count_ahead(claims, amount, position) == min(top, count_ahead(old claims, amount, position))
+    }
+  } by {
+    prove count_ahead(sorted, amount, position) == count_ahead(old claims, amount, position)
+    first_are_ahead(sorted, claims.size, amount, position)
+  }
+
+  prove every i, filed in sorted { accounts_for(claims, top, filed.amount(), filed.position) } by {
+    if i >= top {
+      prove every other in claims { other.is_ahead_of(filed.amount(), filed.position) }
+    } else {
+      prove claims[i] == filed
+    }
+  }
+}
+
+proof fn first_are_ahead(claims: [Claim], size: Int, amount: Int, position: Int) {
+  require is_in_order(claims), 0 <= size <= claims.size
+
+  claim count_ahead(claims[..size], amount, position)
+    == min(size, count_ahead(claims, amount, position))
+
+  prove count_ahead(claims, amount, position)
+    == count_ahead(claims[..size], amount, position) + count_ahead(claims[size..], amount, position)
+
+  if size < claims.size and claims[size].is_ahead_of(amount, position) {
+    prove every filed in claims[..size] { filed.is_ahead_of(amount, position) }
+  } else {
+    prove every filed in claims[size..] { not filed.is_ahead_of(amount, position) }
+  }
+}
+
+// A claim that's left out of the largest is behind every one of them, and they're `top` in all.
+pub proof fn none_is_passed_over(claims: [Claim], top: Int, settled: [Settlement], position: Int) {
+  require are_largest(claims, top, settled), 0 <= position < settled.size
+  require settled[position].claim_amount > 0, every filed in claims { filed.position != position }
+
+  claim claims.size == top
+  claim every filed in claims {
+    filed.is_ahead_of(settled[position].claim_amount.units, position)
+  }
+
+  prove count_ahead(claims, settled[position].claim_amount.units, position) >= top
+}
+
+pub proof fn largest_are_unique(first: [Claim], second: [Claim], top: Int, settled: [Settlement]) {
+  require are_largest(first, top, settled), are_largest(second, top, settled)
+
+  claim first == second
+
+  agree_up_to(first, second, top, settled, min(first.size, second.size))
+  if first.size > second.size { has_next(first, second, top, settled, second.size) }
+  if second.size > first.size { has_next(second, first, top, settled, first.size) }
+}
+
+proof fn agree_up_to(first: [Claim], second: [Claim], top: Int, settled: [Settlement], size: Int) {
+  require are_largest(first, top, settled), are_largest(second, top, settled)
+  require 0 <= size <= min(first.size, second.size)
+
+  claim every i in 0..size { first[i] == second[i] }
+
+  if size > 0 {
+    agree_up_to(first, second, top, settled, size - 1)
+    has_next(first, second, top, settled, size - 1)
+    has_next(second, first, top, settled, size - 1)
+    prove first[size - 1].position == second[size - 1].position
+  }
+}
+
+// If the lists agree before `at`, the second has a claim there that isn't behind the first's.
+proof fn has_next(first: [Claim], second: [Claim], top: Int, settled: [Settlement], at: Int) {
+  require are_largest(first, top, settled), are_largest(second, top, settled)
+  require 0 <= at < first.size, at <= second.size, every i in 0..at { first[i] == second[i] }
+
+  claim at < second.size and not first[at].is_ahead_of(second[at].amount(), second[at].position)
+
+  prove first[at].is_among(settled)
+
+  if second.find_where(filed => filed.position == first[at].position) is some(found) {
+    prove second[found].is_among(settled)
+    prove found >= at
+  } else {
+    none_is_passed_over(second, top, settled, first[at].position)
+  }
+}
