@@ -1,6 +1,8 @@
 // All of the works, packed so that a million of them take little memory.
+import ./damage { Scenario }
 import ./ids { Ids }
 import ./money { Amount, Francs, Percent }
+import ./policy { Settlement }
 import ./works { Height, Listing, Material, Packing, Work }
 
 // A work in three fields of seven bytes. Each starts with an amount, followed by:
@@ -8,8 +10,10 @@ import ./works { Height, Listing, Material, Packing, Work }
 // - after the deductible, the owner's percentage and the packing
 // - after the limit, the write-off percentage
 pub type Packed { bytes: [u8; 21] }
+  claim fields_in(@bytes).are_valid()
 
-const blank = Packed { bytes: [0; 21] }
+// The least that can be packed: a centime's worth, with a threshold of 0.01%.
+const blank = Packed { bytes: [1, 0, 0, 0, 0, 0, 0, 0, 0, 0, 0, 0, 0, 0, 0, 0, 0, 0, 0x40, 0, 0] }
 
 const amount_bits = 38
 const number_bits = 14
@@ -34,18 +38,72 @@ inline fn number_in(word: u64) -> Int { bits_at(word, amount_bits, number_bits) 
 inline fn case_in(word: u64) -> Int { bits_at(word, amount_bits + number_bits, case_bits) }
 
 // No loss is above the agreed value, so a higher deductible or limit is stored as that.
+pub spec fn capped(work: Work) -> Work {
+  value = work.agreed_value
+  Work { ..work, deductible: min(work.deductible, value), limit: min(work.limit else value, value) }
+}
+
+// Every scenario settles a packed work as it would the one in the file.
+pub proof fn packing_changes_nothing(work: Work, scenario: Scenario) {
+  claim policy.settle(capped(work), scenario) == policy.settle(work, scenario)
+}
+
 inline fn Packed.store(edit self, work: Work) {
+  claim @work() == capped(work)
+
   value = work.agreed_value
   first = field(value, work.shelf_cm, Int(work.material))
   second = field(min(work.deductible, value), work.owner_percent.units, Int(work.packing))
   third = field(min(work.limit else value, value), work.write_off_percent.units, 0)
 
-  @bytes.store_le64(0, first)
-  @bytes.store_le64(7, second)
-  @bytes.store_le64(13, (second >> 48) | (third << 8))
+  store_fields(edit @bytes, Fields { first, second, third })
+  proof {
+    stored = fields_in(@bytes)
+    field_reads_back(stored.first, value, work.shelf_cm, Int(work.material))
+    field_reads_back(
+      stored.second,
+      min(work.deductible, value),
+      work.owner_percent.units,
+      Int(work.packing),
+    )
+    field_reads_back(
+      stored.third,
+      min(work.limit else value, value),
+      work.write_off_percent.units,
+      0,
+    )
+  }
+}
+
+inline fn store_fields(edit bytes: [u8; 21], fields: Fields) {
+  proved require fields.first < 1 << 56, fields.second < 1 << 56, fields.third < 1 << 56
+
+  claim holds_field(fields_in(bytes).first, fields.first)
+  claim holds_field(fields_in(bytes).second, fields.second)
+  claim holds_field(fields_in(bytes).third, fields.third)
+
+  bytes.store_le64(0, fields.first)
+  bytes.store_le64(7, fields.second)
+  bytes.store_le64(13, (fields.second >> 48) | (fields.third << 8))
+}
+
+// A word that's read has the start of the next field in its last byte.
+spec fn holds_field(word: u64, stored: u64) -> Bool { word & 0xff_ffff_ffff_ffff == stored }
+
+proof fn field_reads_back(
+  word: u64,
+  amount: money.WorkAmount,
+  number: FieldNumber,
+  case: FieldCase,
+) {
+  require holds_field(word, field(amount, number, case))
+
+  claim amount_in(word) == amount, number_in(word) == number, case_in(word) == case
 }
 
 pub fn Packed.new(work: Work) -> Packed {
+  claim result.work() == capped(work)
+
   var packed = copy blank
   packed.store(work)
   packed
@@ -60,13 +118,22 @@ pub inline fn Fields.limit(self) -> Francs { amount_in(@third) }
 pub inline fn Fields.owner_hundredths(self) -> Int { number_in(@second) }
 pub inline fn Fields.write_off_hundredths(self) -> Int { number_in(@third) }
 
-pub inline fn Packed.fields(self) -> Fields {
-  Fields {
-    first: @bytes.load_le64(0),
-    second: @bytes.load_le64(7),
-    third: @bytes.load_le64(13) >> 8,
-  }
+spec fn Fields.are_valid(self) -> Bool {
+  0 < @agreed_value() <= money.max_work_amount
+    and @deductible() <= @agreed_value()
+    and @limit() <= @agreed_value()
+    and @owner_hundredths() <= money.whole
+    and 0 < @write_off_hundredths() <= money.whole
+    and number_in(@first) <= works.max_height_cm
+    and case_in(@first) < Material.all.size
+    and case_in(@second) < Packing.all.size
 }
+
+inline fn fields_in(bytes: [u8; 21]) -> Fields {
+  Fields { first: bytes.load_le64(0), second: bytes.load_le64(7), third: bytes.load_le64(13) >> 8 }
+}
+
+pub inline fn Packed.fields(self) -> Fields { fields_in(@bytes) }
 
 pub inline fn Packed.agreed_value(self) -> Francs { @fields().agreed_value() }
 pub inline fn Packed.shelf_cm(self) -> Height { number_in(@fields().first) }
@@ -79,8 +146,9 @@ pub inline fn Packed.kind(self) -> Size {
 pub const kinds: List<(Material, Packing)> =
   Material.all.flat_map(material => Packing.all.map(packing => (material, packing)))
 
-// Every scenario settles this work as it would the one that was packed.
 pub inline fn Packed.work(self) -> Work {
+  claim never panics
+
   fields = @fields()
   Work {
     agreed_value: fields.agreed_value(),
@@ -94,16 +162,25 @@ pub inline fn Packed.work(self) -> Work {
   }
 }
 
+// Each work's settlement by the plain code, in the file's order.
+pub spec fn settle_packed(packed: [Packed], scenario: Scenario) -> [Settlement] {
+  packed.map(one => policy.settle(one.work(), scenario))
+}
+
 // The works and their ids are in the file's order.
 pub type Inventory {
   pub readonly ids: Ids = Ids(),
   pub readonly works: List<Packed> = [],
   pub readonly total_value: Amount = 0,
 }
+  claim @total_value.units == @works.sum(packed => packed.agreed_value().units)
 
 pub fn Inventory.new() -> Inventory { Inventory {} }
 
 pub fn Inventory.of(listing: Listing) -> Inventory {
+  claim result.works.size == listing.works.size
+  claim every i, work in listing.works { result.works[i].work() == capped(work) }
+
   var inventory = Inventory()
   inventory.extend(
     listing.works.size,
@@ -124,10 +201,16 @@ pub inline fn Inventory.extend<E>(
 
   // They're packed in place, since copying one that was just packed would wait for its stores.
   var total_value: Francs = @total_value
+  spec earlier = @works
+  start = @works.size
   @works.grow_by(count, blank)
-  for i, edit packed in @works.last_items(count) {
+  for i in 0..count {
+    invariant @works.size == start + count and @works[..start] == earlier
+    invariant total_value.units == @works[..start + i].sum(packed => packed.agreed_value().units)
+    invariant every done in 0..i { @works[start + done].work() == capped(work_at(done)) }
+
     work = work_at(i)
-    packed.store(work)
+    @works[start + i].store(work)
     total_value += work.agreed_value
   }
 
@@ -140,7 +223,22 @@ pub fn Inventory.reserve(edit self, work_count: Size, id_bytes: Size) {
 }
 
 pub fn Inventory.append(edit self, later: Inventory) {
+  claim @works == old @works + later.works
+
   @ids.append(later.ids)
   @works.extend(later.works)
   @total_value += later.total_value
+}
+
+// An inventory is settled like the listing that it was made of.
+pub proof fn settled_as_listed(listing: Listing, scenario: Scenario) {
+  claim if Inventory.of(listing) returns inventory {
+    settle_packed(inventory.works, scenario) == policy.settle_all(listing.works, scenario)
+  } by {
+    prove every i, work in listing.works {
+      policy.settle(capped(work), scenario) == policy.settle(work, scenario)
+    } by {
+      packing_changes_nothing(work, scenario)
+    }
+  }
 }

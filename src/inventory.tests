@@ -1,7 +1,5 @@
-import ./damage { Scenario }
 import ./fixtures { painting }
 import ./money { max_amount, max_work_amount }
-import ./policy
 import ./scan
 
 test "a packed work is settled like the original" (work: Work, scenario: Scenario) {
