@@ -7,6 +7,7 @@ import parallel
 import ./bands { Bands, Levels }
 import ./cohorts { Bench, Books, Cuts }
 import ./damage { Scenario }
+import ./floats
 import ./inventory { Inventory, Packed }
 import ./money { Francs, whole }
 import ./nights { Nights }
@@ -16,7 +17,6 @@ import ./policy
 import ./ranking { Ranking }
 import ./sweep
 import ./tiles
-import ./vector
 import ./works { Material }
 
 const bands_per_job = 4
@@ -120,7 +120,7 @@ fn claims_at(
   List.filled_by(positions.size, k => Claim {
     position: positions[k],
     settlement: policy.settle(works[positions[k]].work(), scenario),
-    claims_before: vector.to_francs(claims_before[k]),
+    claims_before: floats.to_francs(claims_before[k]),
   })
 }
 

@@ -6,9 +6,10 @@
 // ceiling. An exact amount is a multiple of 0.0001 and at most 2e11, so the nudge leaves it at
 // least 0.00005 from a tie. The error in a share adds less than 0.000012, and each of at most two
 // roundings less than 0.000016, which can't carry it past one.
+import ./floats { greater, lesser, per_whole, to_whole_number }
 import ./inventory { Packed }
 import ./money { whole }
-import ./vector { Block, block_size, greater, lesser }
+import ./vector { Block, block_size }
 
 pub const tile_size = 32
 
@@ -52,7 +53,7 @@ pub simd fn add_terms(edit terms: List<Terms>, works: [Packed]) {
         insured_share: shares[slot],
         claim_at_no_loss: (-block.deductible[slot]).mul_add(shares[slot], up),
         limit: block.limit[slot],
-        write_off_harm: u16(vector.to_whole_number(harms[slot])),
+        write_off_harm: u16(to_whole_number(harms[slot])),
       })
     }
   }
@@ -73,7 +74,7 @@ pub simd fn settle(works: [Terms], harms: [u16], edit running: [Lanes], edit til
   for k in 0..tile_size {
     harm = F64(harms[k])
     shares[k] = harm / F64(whole)
-    squares[k] = vector.per_whole(harm * harm) / F64(whole)
+    squares[k] = per_whole(harm * harm) / F64(whole)
   }
 
   var restorations: Lanes = [anchor; tile_size], damages: Lanes = [anchor; tile_size]

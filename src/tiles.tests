@@ -1,10 +1,10 @@
 import random
 import ./damage
 import ./fixtures { painting, random_works }
+import ./floats { to_francs }
 import ./money { Francs, max_work_amount }
 import ./outcome
 import ./policy
-import ./vector { to_francs }
 import ./works { Celsius, Work }
 
 // Compares the totals and the running claims with the plain code's. The works are made to stand on

@@ -1,9 +1,8 @@
 // Settles works side by side, one in each vector lane. policy.stet is the plain version of this.
 //
-// The lanes are floats, which x86-64 can multiply in a vector where it can't multiply 64-bit
-// integers. Every lane holds a whole number below 2^53, such as centimes or hundredths of a
-// percent, so sums and products are exact. Only `per_whole` has to take care.
+// The lanes are floats that hold whole numbers, such as centimes or hundredths of a percent.
 import ./damage { Damage, Scenario, room_celsius, soaking_cm }
+import ./floats { greater, lesser, per_whole, to_francs, to_whole_number }
 import ./inventory { Fields, Packed }
 import ./money { Francs, whole }
 import ./outcome { Totals }
@@ -129,28 +128,6 @@ pub simd fn Block.load(edit self, works: [Packed]) {
 }
 
 pub fn Results.new() -> Results { Results {} }
-
-// Divides a whole number by 10,000 and rounds down, without the slow division instruction.
-//
-// Adding 0.00005 leaves the true quotient at least that far from any whole number. A quotient is at
-// most 2e11, the centimes in `max_work_amount`. There the error in the constant 0.0001 adds less
-// than 0.00001 and the one rounding less than 0.00002, which can't carry it past a whole number.
-pub inline fn per_whole(n: F64) -> F64 { n.mul_add(0.0001, 0.00005).floor() }
-
-// Each of these is one instruction, while `min` and `max` take several to handle NaN and -0.
-pub inline fn lesser(a: F64, b: F64) -> F64 {
-  if a < b { a } else { b }
-}
-
-pub inline fn greater(a: F64, b: F64) -> F64 {
-  if a > b { a } else { b }
-}
-
-pub inline fn to_whole_number(n: F64) -> Int {
-  n.to_int() else panic("a lane holds a whole number")
-}
-
-pub inline fn to_francs(centimes: F64) -> Francs { Francs.units(to_whole_number(centimes)) }
 
 inline fn row_sum(row: Row) -> F64 {
   ((row[0] + row[4]) + (row[2] + row[6])) + ((row[1] + row[5]) + (row[3] + row[7]))
