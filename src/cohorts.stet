@@ -3,12 +3,12 @@
 // A night harms all of a cohort equally, unless its water is near their shelves, and many nights do
 // the same harm. So the works are settled once for each degree of harm, and not for each night.
 import ./degrees { Degrees }
+import ./exposure { Exposure }
 import ./floats { to_francs, to_whole_number }
 import ./inventory { Packed }
 import ./nights { Nights }
 import ./outcome { Totals }
 import ./tiles { Lanes, Terms, anchor, tile_size }
-import ./vector { Exposure }
 import ./works { max_height_cm }
 
 // The places in the file before which the claims have to be added up. Those that night n needs are

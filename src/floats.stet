@@ -80,6 +80,14 @@ pub proof fn floor_is_exact(x: F64, a: Int) {
   prove F64(Int(x)) == x.floor()
 }
 
+pub proof fn quotient_is_exact(x: F64, a: Int) {
+  require 0 <= a <= 10_000_000_000, (x - F64(a)).abs() <= 0.1
+
+  claim holds(per_whole(x), a / whole)
+
+  floor_is_exact(x.mul_add(0.0001, 0.00004), a / whole)
+}
+
 // An amount times a percentage, rounded down and rounded up.
 pub proof fn portion_is_exact(x: F64, y: F64, centimes: Int, hundredths: Int) {
   require holds(x, centimes), holds(y, hundredths), centimes <= max_centimes, hundredths <= whole

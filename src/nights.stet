@@ -1,7 +1,7 @@
 // The different scenarios, from the driest up, and the harm that each does to a work.
 import ./damage { Scenario, soaking_cm }
+import ./exposure { Exposure, Perils }
 import ./money
-import ./vector { Exposure, Perils }
 import ./works { Height }
 
 // Scenarios that differ only by name are one night. `numbers` has each scenario's night.

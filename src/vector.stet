@@ -1,7 +1,8 @@
 // Settles works side by side, one in each vector lane. policy.stet is the plain version of this.
 //
 // The lanes are floats that hold whole numbers, such as centimes or hundredths of a percent.
-import ./damage { Damage, Scenario, room_celsius, soaking_cm }
+import ./damage { Damage, Scenario }
+import ./exposure { Exposure, Perils, fee_of }
 import ./floats { greater, lesser, per_whole, to_francs, to_whole_number }
 import ./inventory { Fields, Packed }
 import ./money { Francs, whole }
@@ -15,50 +16,6 @@ const lanes = 8
 type Column = [F64; block_size]
 type Row = [F64; lanes]
 pub type Slot = Int where 0 <= it < block_size
-
-// `warming` is the heat above the room's temperature.
-pub data Perils { water_cm: F64, smoke_percent: F64, warming: F64 }
-
-pub inline fn Perils.new(scenario: Scenario) -> Perils {
-  Perils {
-    water_cm: F64(scenario.water_cm),
-    smoke_percent: F64(scenario.smoke_percent),
-    warming: F64(max(scenario.heat_celsius - room_celsius, 0)),
-  }
-}
-
-// The harm that each peril does to a work, in millionths of a percent.
-pub data Exposure {
-  shelf_cm: F64,
-  per_water_cm: F64,
-  per_smoke_percent: F64,
-  per_degree: F64,
-  tolerated_heat: F64,
-}
-
-// What a material and a packing give a work, if 1% of a fire reaches it.
-data Rates { exposure: Exposure, fee: F64 }
-
-const rates_by_kind: List<Rates> = inventory.kinds.map(((material, packing)) => Rates {
-  exposure: Exposure {
-    shelf_cm: 0.0,
-    per_water_cm: F64(whole / soaking_cm * packing.water * material.water),
-    per_smoke_percent: F64(packing.smoke * material.smoke),
-    per_degree: F64(packing.heat * material.per_degree.units),
-    tolerated_heat: F64((material.safe - room_celsius) * whole * material.per_degree.units),
-  },
-  fee: F64(material.fee.units),
-})
-
-pub inline fn Exposure.new(work: Packed) -> Exposure {
-  (base, reach) = (rates_by_kind[work.kind()].exposure, F64(damage.fire_reach(work.shelf_cm())))
-  Exposure {
-    ..base,
-    shelf_cm: F64(work.shelf_cm()),
-    per_smoke_percent: reach * base.per_smoke_percent,
-    per_degree: reach * base.per_degree,
-  }
-}
 
 // Up to `block_size` works, with all that doesn't depend on the scenario worked out. No scenario
 // harms a spare slot, and its threshold is never reached.
@@ -109,7 +66,7 @@ pub simd fn Block.load(edit self, works: [Packed]) {
     @harm_per_smoke_percent[slot] = exposure.per_smoke_percent
     @harm_per_degree[slot] = exposure.per_degree
     @tolerated_heat[slot] = exposure.tolerated_heat
-    @full_restoration[slot] = rates_by_kind[work.kind()].fee
+    @full_restoration[slot] = fee_of(work)
   }
 
   for slot in 0..block_size {
@@ -131,14 +88,6 @@ pub fn Results.new() -> Results { Results {} }
 
 inline fn row_sum(row: Row) -> F64 {
   ((row[0] + row[4]) + (row[2] + row[6])) + ((row[1] + row[5]) + (row[3] + row[7]))
-}
-
-// In hundredths of a percent.
-pub inline fn Exposure.harm(self, perils: Perils) -> F64 {
-  depth = lesser(greater(perils.water_cm - @shelf_cm, 0.0), F64(soaking_cm))
-  heat = greater(perils.warming.mul_add(@per_degree, -@tolerated_heat), 0.0)
-  fire = perils.smoke_percent.mul_add(@per_smoke_percent, heat)
-  lesser(per_whole(depth.mul_add(@per_water_cm, fire)), F64(whole))
 }
 
 inline fn Block.find_harm(self, scenario: Scenario, edit results: Results) {
