@@ -66,6 +66,24 @@ pub spec fn Exposure.is_of(self, work: Work) -> Bool {
   }
 }
 
+pub spec fn Exposure.is_zero(self) -> Bool {
+  self == Exposure {
+    shelf_cm: 0.0,
+    per_water_cm: 0.0,
+    per_smoke_percent: 0.0,
+    per_degree: 0.0,
+    tolerated_heat: 0.0,
+  }
+}
+
+pub proof fn zero_is_unharmed(exposure: Exposure, scenario: Scenario) {
+  require exposure.is_zero()
+
+  claim holds(exposure.harm(Perils(scenario)), 0)
+
+  floats.quotient_is_exact(exposure.sum_of_harms(Perils(scenario)), 0)
+}
+
 pub inline fn Exposure.new(work: Packed) -> Exposure {
   claim result.is_of(work.work())
 

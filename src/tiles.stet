@@ -42,17 +42,17 @@ pub simd fn add_terms(edit terms: List<Terms>, works: [Packed]) {
     block.load(some_works)
     block.find_write_off_harms(some_works.size, edit harms)
     for slot in 0..block_size {
-      shares[slot] = (F64(whole) - block.owner_percent[slot]) / F64(whole)
+      shares[slot] = (F64(whole) - block.terms(slot).owner_percent) / F64(whole)
     }
 
     for slot in 0..some_works.size {
       terms.push(Terms {
-        full_restoration: block.full_restoration[slot],
-        agreed_value: block.agreed_value[slot],
+        full_restoration: block.terms(slot).full_restoration,
+        agreed_value: block.terms(slot).agreed_value,
         write_off_share: (harms[slot] - 0.5) * (1.0 / F64(whole)),
         insured_share: shares[slot],
-        claim_at_no_loss: (-block.deductible[slot]).mul_add(shares[slot], up),
-        limit: block.limit[slot],
+        claim_at_no_loss: (-block.terms(slot).deductible).mul_add(shares[slot], up),
+        limit: block.terms(slot).limit,
         write_off_harm: u16(to_whole_number(harms[slot])),
       })
     }

@@ -3,34 +3,72 @@
 // The lanes are floats that hold whole numbers, such as centimes or hundredths of a percent.
 import ./damage { Damage, Scenario }
 import ./exposure { Exposure, Perils, fee_of }
-import ./floats { greater, lesser, per_whole, to_francs, to_whole_number }
-import ./inventory { Fields, Packed }
+import ./floats { greater, holds, lesser, to_francs }
+import ./inventory { Fields, Packed, settle_packed }
+import ./lane { Amounts, Terms }
 import ./money { Francs, whole }
 import ./outcome { Totals }
 import ./policy { Settlement }
+import ./rows { Largest, Sum, lanes }
 
 // A block and its results fit in the fastest cache together.
 pub const block_size = 256
-const lanes = 8
 
 type Column = [F64; block_size]
-type Row = [F64; lanes]
 pub type Slot = Int where 0 <= it < block_size
 
-// Up to `block_size` works, with all that doesn't depend on the scenario worked out. No scenario
-// harms a spare slot, and its threshold is never reached.
-pub type Block {
+// Each slot's exposure and terms.
+type Columns {
   shelf_cm: Column = [0.0; block_size],
   harm_per_water_cm: Column = [0.0; block_size],
   harm_per_smoke_percent: Column = [0.0; block_size],
   harm_per_degree: Column = [0.0; block_size],
   tolerated_heat: Column = [0.0; block_size],
-  pub readonly agreed_value: Column = [0.0; block_size],
-  pub readonly full_restoration: Column = [0.0; block_size],
+  agreed_value: Column = [0.0; block_size],
+  full_restoration: Column = [0.0; block_size],
   threshold: Column = [1.0; block_size],
-  pub readonly deductible: Column = [0.0; block_size],
-  pub readonly owner_percent: Column = [0.0; block_size],
-  pub readonly limit: Column = [0.0; block_size],
+  deductible: Column = [0.0; block_size],
+  owner_percent: Column = [0.0; block_size],
+  limit: Column = [0.0; block_size],
+}
+
+spec fn Columns.hold(self, works: [Packed]) -> Bool {
+  works.size <= block_size
+    and (every slot, work in works {
+      @exposure(slot).is_of(work.work()) and @terms(slot).are_of(work.work())
+    })
+    and every slot in works.size..block_size {
+      @exposure(slot).is_zero() and @terms(slot).are_spare()
+    }
+}
+
+// Up to `block_size` works, with all that doesn't depend on the scenario worked out. No scenario
+// harms a spare slot, and its threshold is never reached.
+pub type Block {
+  columns: Columns = Columns {},
+  pub readonly works: ProofOnly<List<Packed>> = proof_only([]),
+}
+  claim @columns.hold(@works)
+
+inline fn Columns.terms(self, slot: Slot) -> Terms {
+  Terms {
+    agreed_value: @agreed_value[slot],
+    full_restoration: @full_restoration[slot],
+    threshold: @threshold[slot],
+    deductible: @deductible[slot],
+    owner_percent: @owner_percent[slot],
+    limit: @limit[slot],
+  }
+}
+
+inline fn Columns.exposure(self, slot: Slot) -> Exposure {
+  Exposure {
+    shelf_cm: @shelf_cm[slot],
+    per_water_cm: @harm_per_water_cm[slot],
+    per_smoke_percent: @harm_per_smoke_percent[slot],
+    per_degree: @harm_per_degree[slot],
+    tolerated_heat: @tolerated_heat[slot],
+  }
 }
 
 // The amounts for each slot of a block, in one scenario.
@@ -43,22 +81,72 @@ pub type Results {
   claim_amount: Column = [0.0; block_size],
 }
 
+// They're these settlements, and then nothing in each spare slot.
+pub spec fn Results.are(self, settled: [Settlement]) -> Bool {
+  settled.size <= block_size and every slot in 0..block_size {
+    @slot_is(slot, if slot < settled.size { settled[slot] } else { lane.untouched })
+  }
+}
+
+pub spec fn Results.slot_is(self, slot: Slot, settled: Settlement) -> Bool {
+  @amounts(slot).are(settled) and holds(@claim_amount[slot], settled.claim_amount.units)
+}
+
+spec fn Results.amounts(self, slot: Slot) -> Amounts {
+  Amounts {
+    restoration: @restoration[slot],
+    lost_value: @lost_value[slot],
+    is_written_off: @is_written_off[slot],
+    loss: @loss[slot],
+  }
+}
+
 pub data BlockSummary { totals: Totals, largest_claim: Francs }
 
 pub fn Block.new() -> Block { Block {} }
 
 pub fn Block.of(works: [Packed]) -> Block {
+  claim result.works == works
+
   var block = Block()
   block.load(works)
   block
 }
 
-pub simd fn Block.load(edit self, works: [Packed]) {
+pub inline fn Block.load(edit self, works: [Packed]) {
   require works.size <= block_size
 
-  if works.size < block_size { self = Block {} }
+  claim @works == works
+
+  @columns.load(works)
+  @works = proof_only(works)
+}
+
+pub inline fn Block.terms(self, slot: Slot) -> Terms { @columns.terms(slot) }
+
+simd fn Columns.load(edit self, works: [Packed]) {
+  require works.size <= block_size
+
+  claim @hold(works)
+
+  if works.size < block_size { self = Columns {} }
   var firsts = [u64(0); block_size], seconds = [u64(0); block_size], thirds = [u64(0); block_size]
   for slot, work in works {
+    invariant every done in 0..slot {
+      Fields { first: firsts[done], second: seconds[done], third: thirds[done] }
+          == works[done].fields()
+        and @exposure(done).is_of(works[done].work())
+        and holds(@full_restoration[done], works[done].work().material.fee.units)
+    }
+
+    invariant every spare in works.size..block_size {
+      firsts[spare] == 0
+        and seconds[spare] == 0
+        and thirds[spare] == 0
+        and @exposure(spare).is_zero()
+        and @full_restoration[spare] == 0.0
+    }
+
     (fields, exposure) = (work.fields(), Exposure(work))
     (firsts[slot], seconds[slot], thirds[slot]) = (fields.first, fields.second, fields.third)
     @shelf_cm[slot] = exposure.shelf_cm
@@ -69,48 +157,47 @@ pub simd fn Block.load(edit self, works: [Packed]) {
     @full_restoration[slot] = fee_of(work)
   }
 
+  spec fees = @full_restoration
   for slot in 0..block_size {
-    fields = Fields { first: firsts[slot], second: seconds[slot], third: thirds[slot] }
-    value = F64(fields.agreed_value().units)
-    @agreed_value[slot] = value
-    @full_restoration[slot] += per_whole(value * F64(damage.care_percent.units))
+    invariant every later in slot..block_size { identical(@full_restoration[later], fees[later]) }
+    invariant every done in 0..slot {
+      identical(
+        @terms(done),
+        Terms(
+          Fields { first: firsts[done], second: seconds[done], third: thirds[done] },
+          fees[done],
+        ),
+      )
+    }
 
-    // Damage is in whole centimes, so it reaches the threshold just when it reaches this.
-    rounded_up = per_whole(value.mul_add(F64(fields.write_off_hundredths()), F64(whole - 1)))
-    @threshold[slot] = greater(rounded_up, 1.0)
-    @deductible[slot] = F64(fields.deductible().units)
-    @limit[slot] = F64(fields.limit().units)
-    @owner_percent[slot] = F64(fields.owner_hundredths())
+    fields = Fields { first: firsts[slot], second: seconds[slot], third: thirds[slot] }
+    terms = Terms(fields, @full_restoration[slot])
+    @agreed_value[slot] = terms.agreed_value
+    @full_restoration[slot] = terms.full_restoration
+    @threshold[slot] = terms.threshold
+    @deductible[slot] = terms.deductible
+    @limit[slot] = terms.limit
+    @owner_percent[slot] = terms.owner_percent
+  }
+
+  prove every slot, work in works { @terms(slot).are_of(work.work()) } by {
+    lane.terms_are_exact(work, fees[slot])
+  }
+
+  prove every slot in works.size..block_size { @terms(slot).are_spare() } by {
+    lane.no_fields_are_spare(fees[slot])
   }
 }
 
 pub fn Results.new() -> Results { Results {} }
 
-inline fn row_sum(row: Row) -> F64 {
-  ((row[0] + row[4]) + (row[2] + row[6])) + ((row[1] + row[5]) + (row[3] + row[7]))
-}
-
-inline fn Block.find_harm(self, scenario: Scenario, edit results: Results) {
-  perils = Perils(scenario)
-  for slot in 0..block_size {
-    exposure = Exposure {
-      shelf_cm: @shelf_cm[slot],
-      per_water_cm: @harm_per_water_cm[slot],
-      per_smoke_percent: @harm_per_smoke_percent[slot],
-      per_degree: @harm_per_degree[slot],
-      tolerated_heat: @tolerated_heat[slot],
-    }
-
-    results.harm[slot] = exposure.harm(perils)
+inline fn Columns.find_harm(self, scenario: Scenario, edit results: Results) {
+  claim every slot in 0..block_size {
+    identical(results.harm[slot], @exposure(slot).harm(Perils(scenario)))
   }
-}
 
-// The restoration and the lost value.
-inline fn Block.damage(self, slot: Slot, harm: F64) -> (F64, F64) {
-  (
-    per_whole(@full_restoration[slot] * harm),
-    per_whole(@agreed_value[slot] * per_whole(harm * harm)),
-  )
+  perils = Perils(scenario)
+  for slot in 0..block_size { results.harm[slot] = @exposure(slot).harm(perils) }
 }
 
 // Finds the least harm that writes off each of the first `count` works, by a binary search.
@@ -123,74 +210,168 @@ pub inline fn Block.find_write_off_harms(self, count: Size, edit harms: Column) 
     step = F64(1 << bit)
     for slot in 0..count.round_up(lanes) {
       harm = greater(harms[slot] - step, 0.0)
-      (restoration, lost_value) = @damage(slot, harm)
-      harms[slot] = if restoration + lost_value >= @threshold[slot] { harm } else { harms[slot] }
+      harms[slot] = if @terms(slot).amounts(harm).is_written_off == 1.0 {
+        harm
+      } else {
+        harms[slot]
+      }
     }
   }
 }
 
-inline fn Block.find_losses(self, edit results: Results) {
+inline fn Columns.find_losses(self, edit results: Results) {
+  claim every slot in 0..block_size {
+    identical(results.amounts(slot), @terms(slot).amounts((old results).harm[slot]))
+  }
+
   for slot in 0..block_size {
-    (restoration, lost_value) = @damage(slot, results.harm[slot])
-    is_written_off = restoration + lost_value >= @threshold[slot]
-    results.restoration[slot] = restoration
-    results.lost_value[slot] = lost_value
-    results.is_written_off[slot] = if is_written_off { 1.0 } else { 0.0 }
-    results.loss[slot] = if is_written_off { @agreed_value[slot] } else { restoration + lost_value }
+    amounts = @terms(slot).amounts(results.harm[slot])
+    results.restoration[slot] = amounts.restoration
+    results.lost_value[slot] = amounts.lost_value
+    results.is_written_off[slot] = amounts.is_written_off
+    results.loss[slot] = amounts.loss
   }
 }
 
-inline fn Block.find_claims(self, edit results: Results) {
+inline fn Columns.find_claims(self, edit results: Results) {
+  claim identical(results, Results { ..old results, claim_amount: results.claim_amount })
+  claim every slot in 0..block_size {
+    identical(results.claim_amount[slot], @terms(slot).claim_for(results.loss[slot]))
+  }
+
   for slot in 0..block_size {
-    excess = greater(results.loss[slot] - @deductible[slot], 0.0)
-    covered = excess - per_whole(excess * @owner_percent[slot])
-    results.claim_amount[slot] = lesser(covered, @limit[slot])
+    results.claim_amount[slot] = @terms(slot).claim_for(results.loss[slot])
   }
 }
 
-inline fn Results.summarize(self) -> BlockSummary {
-  var damaged: Row = [0.0; lanes], written_off: Row = [0.0; lanes]
-  var restorations: Row = [0.0; lanes], lost_values: Row = [0.0; lanes]
-  var write_offs: Row = [0.0; lanes], claims: Row = [0.0; lanes], largest: Row = [0.0; lanes]
+// The totals of some slots, as a proof sees them.
+spec data Sums {
+  damaged: Int,
+  written_off: Int,
+  restorations: Int,
+  lost_values: Int,
+  write_offs: Int,
+  claims: Int,
+  largest: Int,
+}
+
+// Each is at most what `slots` of the dearest works could add up to.
+spec fn Sums.add_up(self, settled: [Settlement], slots: Int) -> Bool {
+  (done, most) = (settled[..slots.clamp(0, settled.size)], slots * money.max_work_amount.units)
+  @damaged <= most
+    and @damaged == done.count(one => one.loss > 0)
+    and @written_off <= most
+    and @written_off == done.count(one => one.is_written_off)
+    and @restorations <= most
+    and @restorations
+      == done.sum(one => if one.is_written_off { 0 } else { one.damage.restoration.units })
+    and @lost_values <= most
+    and @lost_values
+      == done.sum(one => if one.is_written_off { 0 } else { one.damage.lost_value.units })
+    and @write_offs <= most
+    and @write_offs == done.sum(one => if one.is_written_off { one.loss.units } else { 0 })
+    and @claims <= most
+    and @claims == policy.claims_of(done)
+    and every one in done { one.claim_amount.units <= @largest }
+}
+
+inline fn Results.summarize(self, settled: ProofOnly<List<Settlement>>) -> BlockSummary {
+  proved require @are(settled)
+
+  claim result.totals.adds_up(settled)
+  claim every one in settled { one.claim_amount <= result.largest_claim }
+
+  // In one record, these wouldn't stay in vector registers.
+  var damaged = Sum(), written_off = Sum(), restorations = Sum(), lost_values = Sum()
+  var write_offs = Sum(), claims = Sum(), largest = Largest()
   for row in 0..block_size / lanes {
-    for lane in 0..lanes {
-      slot = row * lanes + lane
-      is_restored = 1.0 - @is_written_off[slot]
-      damaged[lane] += lesser(@loss[slot], 1.0)
-      written_off[lane] += @is_written_off[slot]
-      restorations[lane] = is_restored.mul_add(@restoration[slot], restorations[lane])
-      lost_values[lane] = is_restored.mul_add(@lost_value[slot], lost_values[lane])
-      write_offs[lane] = @is_written_off[slot].mul_add(@loss[slot], write_offs[lane])
-      claims[lane] += @claim_amount[slot]
-      largest[lane] = greater(largest[lane], @claim_amount[slot])
+    invariant Sums {
+      damaged: damaged.total,
+      written_off: written_off.total,
+      restorations: restorations.total,
+      lost_values: lost_values.total,
+      write_offs: write_offs.total,
+      claims: claims.total,
+      largest: largest.bound,
+    }.add_up(settled, row * lanes)
+
+    for k in 0..lanes {
+      invariant Sums {
+        damaged: damaged.total,
+        written_off: written_off.total,
+        restorations: restorations.total,
+        lost_values: lost_values.total,
+        write_offs: write_offs.total,
+        claims: claims.total,
+        largest: largest.bound,
+      }.add_up(settled, row * lanes + k)
+
+      slot = row * lanes + k
+      (restoration, lost_value, loss) = (@restoration[slot], @lost_value[slot], @loss[slot])
+      is_written_off = @is_written_off[slot] == 1.0
+      spec one = if slot < settled.size { settled[slot] } else { lane.untouched }
+      prove @slot_is(slot, one), is_written_off == one.is_written_off
+      proof floats.compares_exactly(loss, 1.0, one.loss.units, 1)
+
+      damaged.add(k, lesser(loss, 1.0))
+      written_off.add(k, @is_written_off[slot])
+      restorations.add(k, if is_written_off { 0.0 } else { restoration })
+      lost_values.add(k, if is_written_off { 0.0 } else { lost_value })
+      write_offs.add(k, if is_written_off { loss } else { 0.0 })
+      claims.add(k, @claim_amount[slot])
+      largest.add(k, @claim_amount[slot])
     }
   }
 
-  var largest_claim = 0.0
-  for lane in 0..lanes { largest_claim = greater(largest_claim, largest[lane]) }
   totals = Totals {
-    damaged_count: to_whole_number(row_sum(damaged)),
-    written_off_count: to_whole_number(row_sum(written_off)),
-    restoration: to_francs(row_sum(restorations)),
-    lost_value: to_francs(row_sum(lost_values)),
-    write_offs: to_francs(row_sum(write_offs)),
-    claims: to_francs(row_sum(claims)),
+    damaged_count: damaged.finish(),
+    written_off_count: written_off.finish(),
+    restoration: Francs.units(restorations.finish()),
+    lost_value: Francs.units(lost_values.finish()),
+    write_offs: Francs.units(write_offs.finish()),
+    claims: Francs.units(claims.finish()),
   }
 
-  BlockSummary { totals, largest_claim: to_francs(largest_claim) }
+  BlockSummary { totals, largest_claim: Francs.units(largest.finish()) }
 }
 
 // The stages are separate loops because in one loop, each step would wait for the one before it.
 pub simd fn Block.settle(self, scenario: Scenario, edit results: Results) -> BlockSummary {
-  @find_harm(scenario, edit results)
-  @find_losses(edit results)
-  @find_claims(edit results)
-  results.summarize()
+  // Each lane has the plain code's settlement.
+  spec settled = settle_packed(@works, scenario)
+  claim results.are(settled)
+  claim result.totals.adds_up(settled)
+  claim every one in settled { one.claim_amount <= result.largest_claim }
+
+  @columns.find_harm(scenario, edit results)
+  spec harms = results.harm
+  @columns.find_losses(edit results)
+  @columns.find_claims(edit results)
+  prove every slot, work in @works { results.slot_is(slot, settled[slot]) } by {
+    lane.settles_exactly(@columns.terms(slot), harms[slot], work.work(), scenario)
+  }
+
+  prove every slot in @works.size..block_size { results.slot_is(slot, lane.untouched) } by {
+    exposure.zero_is_unharmed(@columns.exposure(slot), scenario)
+    lane.spare_is_untouched(@columns.terms(slot), harms[slot])
+  }
+
+  results.summarize(proof_only(settled))
 }
 
-pub fn Results.claim_at(self, slot: Slot) -> Francs { to_francs(@claim_amount[slot]) }
+pub fn Results.claim_at(self, slot: Slot) -> Francs {
+  claim every settled: Settlement {
+    if @slot_is(slot, settled) { result == settled.claim_amount }
+  }
+
+  to_francs(@claim_amount[slot])
+}
 
 pub fn Results.settlement_at(self, slot: Slot) -> Settlement {
+  claim every settled: Settlement {
+    if @slot_is(slot, settled) { result == settled }
+  }
+
   Settlement {
     damage: Damage {
       restoration: to_francs(@restoration[slot]),

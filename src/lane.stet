@@ -1,0 +1,200 @@
+// What one vector lane does to one work, given its harm. policy.stet is the plain version of this.
+import ./damage { Scenario }
+import ./floats { greater, holds, lesser, per_whole }
+import ./inventory { Fields, Packed }
+import ./money { whole }
+import ./policy { Settlement }
+import ./works { Work }
+
+// All that doesn't depend on the scenario, in centimes or hundredths of a percent.
+pub data Terms {
+  agreed_value: F64,
+  full_restoration: F64,
+  threshold: F64,
+  deductible: F64,
+  owner_percent: F64,
+  limit: F64,
+}
+
+// `is_written_off` is 1 or 0.
+pub data Amounts { restoration: F64, lost_value: F64, is_written_off: F64, loss: F64 }
+
+pub inline fn Terms.new(fields: Fields, fee: F64) -> Terms {
+  value = F64(fields.agreed_value().units)
+
+  // Damage is in whole centimes, so it reaches the threshold just when it reaches this.
+  rounded_up = per_whole(value.mul_add(F64(fields.write_off_hundredths()), F64(whole - 1)))
+  Terms {
+    agreed_value: value,
+    full_restoration: fee + per_whole(value * F64(damage.care_percent.units)),
+    threshold: greater(rounded_up, 1.0),
+    deductible: F64(fields.deductible().units),
+    owner_percent: F64(fields.owner_hundredths()),
+    limit: F64(fields.limit().units),
+  }
+}
+
+pub inline fn Terms.amounts(self, harm: F64) -> Amounts {
+  restoration = per_whole(@full_restoration * harm)
+  lost_value = per_whole(@agreed_value * per_whole(harm * harm))
+  is_written_off = restoration + lost_value >= @threshold
+  Amounts {
+    restoration,
+    lost_value,
+    is_written_off: if is_written_off { 1.0 } else { 0.0 },
+    loss: if is_written_off { @agreed_value } else { restoration + lost_value },
+  }
+}
+
+pub inline fn Terms.claim_for(self, loss: F64) -> F64 {
+  excess = greater(loss - @deductible, 0.0)
+  lesser(excess - per_whole(excess * @owner_percent), @limit)
+}
+
+pub spec fn Terms.are_of(self, work: Work) -> Bool {
+  opaque
+  value = work.agreed_value.units
+  holds(@agreed_value, value)
+    and holds(@full_restoration, damage.full_restoration(work).units)
+    and holds(@threshold, (value * work.write_off_percent.units + whole - 1) / whole)
+    and holds(@deductible, work.deductible.units)
+    and holds(@owner_percent, work.owner_percent.units)
+    and holds(@limit, (work.limit else work.agreed_value).units)
+}
+
+// A lane with no work has these terms, whose threshold is never reached.
+pub spec fn Terms.are_spare(self) -> Bool {
+  opaque
+  holds(@agreed_value, 0)
+    and holds(@full_restoration, 0)
+    and holds(@threshold, 1)
+    and holds(@deductible, 0)
+    and holds(@owner_percent, 0)
+    and holds(@limit, 0)
+}
+
+pub spec fn Amounts.are(self, settled: Settlement) -> Bool {
+  holds(@restoration, settled.damage.restoration.units)
+    and holds(@lost_value, settled.damage.lost_value.units)
+    and holds(@is_written_off, Int(settled.is_written_off))
+    and holds(@loss, settled.loss.units)
+}
+
+pub const untouched = Settlement {
+  damage: damage.Damage { restoration: 0, lost_value: 0 },
+  is_written_off: false,
+  loss: 0,
+  claim_amount: 0,
+}
+
+pub proof fn terms_are_exact(packed: Packed, fee: F64) {
+  require holds(fee, packed.work().material.fee.units)
+
+  claim Terms(packed.fields(), fee).are_of(packed.work())
+
+  work = packed.work()
+  (value, percent, care) =
+    (work.agreed_value.units, work.write_off_percent.units, damage.care_percent.units)
+  floats.portion_is_exact(F64(value), F64(care), value, care)
+  floats.adds_exactly(
+    fee,
+    per_whole(F64(value) * F64(care)),
+    work.material.fee.units,
+    value * care / whole,
+  )
+  floats.portion_is_exact(F64(value), F64(percent), value, percent)
+  prove value * percent >= 1
+  floats.compares_exactly(
+    per_whole(F64(value).mul_add(F64(percent), F64(whole - 1))),
+    1.0,
+    (value * percent + whole - 1) / whole,
+    1,
+  )
+}
+
+pub proof fn no_fields_are_spare(fee: F64) {
+  require fee == 0.0
+
+  claim Terms(Fields { first: 0, second: 0, third: 0 }, fee).are_spare()
+}
+
+// A lane gives the plain code's amounts, for every work and scenario.
+pub proof fn settles_exactly(terms: Terms, harm: F64, work: Work, scenario: Scenario) {
+  require terms.are_of(work), holds(harm, damage.harm(work, scenario).units)
+
+  spec settled = policy.settle(work, scenario)
+  claim terms.amounts(harm).are(settled)
+  claim holds(terms.claim_for(terms.amounts(harm).loss), settled.claim_amount.units)
+
+  (amounts, degree, value) =
+    (terms.amounts(harm), damage.harm(work, scenario).units, work.agreed_value.units)
+  (restoration, lost_value) = (settled.damage.restoration.units, settled.damage.lost_value.units)
+  floats.portion_is_exact(terms.full_restoration, harm, damage.full_restoration(work).units, degree)
+  floats.portion_is_exact(harm, harm, degree, degree)
+  floats.portion_is_exact(
+    terms.agreed_value,
+    per_whole(harm * harm),
+    value,
+    degree * degree / whole,
+  )
+  prove holds(amounts.restoration, restoration), holds(amounts.lost_value, lost_value)
+  floats.adds_exactly(amounts.restoration, amounts.lost_value, restoration, lost_value)
+  floats.compares_exactly(
+    amounts.restoration + amounts.lost_value,
+    terms.threshold,
+    restoration + lost_value,
+    (value * work.write_off_percent.units + whole - 1) / whole,
+  )
+  prove amounts.are(settled)
+  claim_is_exact(
+    terms,
+    amounts.loss,
+    settled.loss.units,
+    work.deductible.units,
+    work.owner_percent.units,
+    (work.limit else work.agreed_value).units,
+  )
+}
+
+proof fn claim_is_exact(
+  terms: Terms,
+  lane: F64,
+  loss: Int,
+  deductible: Int,
+  percent: Int,
+  limit: Int,
+) {
+  require holds(lane, loss),
+    holds(terms.deductible, deductible),
+    holds(terms.owner_percent, percent)
+  require holds(terms.limit, limit), loss <= money.max_work_amount.units, percent <= whole
+
+  spec excess = max(loss - deductible, 0)
+  claim holds(terms.claim_for(lane), min(excess - excess * percent / whole, limit))
+
+  lane_excess = greater(lane - terms.deductible, 0.0)
+  borne = per_whole(lane_excess * terms.owner_percent)
+  floats.subtracts_exactly(lane, terms.deductible, loss, deductible)
+  floats.portion_is_exact(lane_excess, terms.owner_percent, excess, percent)
+  floats.subtracts_exactly(lane_excess, borne, excess, excess * percent / whole)
+  floats.compares_exactly(
+    lane_excess - borne,
+    terms.limit,
+    excess - excess * percent / whole,
+    limit,
+  )
+}
+
+pub proof fn spare_is_untouched(terms: Terms, harm: F64) {
+  require terms.are_spare(), holds(harm, 0)
+
+  claim terms.amounts(harm).are(untouched), holds(terms.claim_for(terms.amounts(harm).loss), 0)
+
+  amounts = terms.amounts(harm)
+  floats.portion_is_exact(terms.full_restoration, harm, 0, 0)
+  floats.portion_is_exact(harm, harm, 0, 0)
+  floats.portion_is_exact(terms.agreed_value, per_whole(harm * harm), 0, 0)
+  floats.adds_exactly(amounts.restoration, amounts.lost_value, 0, 0)
+  floats.compares_exactly(amounts.restoration + amounts.lost_value, terms.threshold, 0, 1)
+  claim_is_exact(terms, amounts.loss, 0, 0, 0, 0)
+}
