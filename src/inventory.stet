@@ -167,6 +167,12 @@ pub spec fn settle_packed(packed: [Packed], scenario: Scenario) -> [Settlement] 
   packed.map(one => policy.settle(one.work(), scenario))
 }
 
+pub proof fn settled_in_parts(packed: [Packed], scenario: Scenario, start: Int, end: Int) {
+  require 0 <= start <= end <= packed.size
+
+  claim settle_packed(packed[start..end], scenario) == settle_packed(packed, scenario)[start..end]
+}
+
 // The works and their ids are in the file's order.
 pub type Inventory {
   pub readonly ids: Ids = Ids(),

@@ -94,6 +94,32 @@ pub fn keep_largest(edit claims: List<Claim>, top: Size) {
   }
 }
 
+pub proof fn stays_accounted_for(
+  all: [Claim],
+  kept: [Claim],
+  top: Int,
+  settled: [Settlement],
+  position: Int,
+) {
+  require 0 <= position < settled.size, every filed in all { filed.is_among(settled) }
+
+  spec amount = settled[position].claim_amount.units
+
+  require count_ahead(kept, amount, position) == min(top, count_ahead(all, amount, position))
+  require every filed in all { accounts_for(kept, top, filed.amount(), filed.position) }
+
+  claim if accounts_for(all, top, amount, position) { accounts_for(kept, top, amount, position) }
+}
+
+// Leaves just the largest claims, in order.
+pub fn finish(edit claims: List<Claim>, top: Size, settled: ProofOnly<List<Settlement>>) {
+  proved require has_ties_in_order(claims), include_largest(claims, top, settled)
+
+  claim are_largest(claims, top, settled)
+
+  keep_largest(edit claims, top)
+}
+
 proof fn first_are_ahead(claims: [Claim], size: Int, amount: Int, position: Int) {
   require is_in_order(claims), 0 <= size <= claims.size
 
@@ -161,5 +187,61 @@ proof fn has_next(first: [Claim], second: [Claim], top: Int, settled: [Settlemen
     prove found >= at
   } else {
     none_is_passed_over(second, top, settled, first[at].position)
+  }
+}
+
+// The largest claims of two runs of works include those of both together. `moved` has the later
+// run's, with their positions and earlier claims counted from the start of the first run.
+pub proof fn joins(
+  earlier: [Claim],
+  later: [Claim],
+  moved: [Claim],
+  top: Int,
+  first: [Settlement],
+  second: [Settlement],
+) {
+  require include_largest(earlier, top, first), has_ties_in_order(earlier)
+  require are_largest(later, top, second), moved.size == later.size
+  require every k, filed in later {
+    moved[k].settlement == filed.settlement
+      and moved[k].position == first.size + filed.position
+      and moved[k].claims_before.units == claims_of(first) + filed.claims_before.units
+  }
+
+  claim include_largest(earlier + moved, top, first + second), has_ties_in_order(earlier + moved)
+
+  (both, settled) = (earlier + moved, first + second)
+  prove every filed in earlier { filed.is_among(settled) } by {
+    prove filed.is_among(first)
+    prove settled[..filed.position] == first[..filed.position]
+  }
+
+  prove every k, filed in moved { filed.is_among(settled) } by {
+    prove later[k].is_among(second)
+    prove settled[..filed.position] == first + second[..later[k].position]
+  }
+
+  prove every position, one in first {
+    if one.claim_amount > 0 { accounts_for(both, top, one.claim_amount.units, position) }
+  }
+
+  prove every position in first.size..settled.size {
+    if settled[position].claim_amount > 0 {
+      accounts_for(both, top, settled[position].claim_amount.units, position)
+    }
+  } by {
+    amount = settled[position].claim_amount.units
+    if later.find_where(filed => filed.position == position - first.size) is some(k) {
+      prove both[earlier.size + k].position == position
+    } else {
+      if amount > 0 {
+        none_is_passed_over(later, top, second, position - first.size)
+        prove every k, filed in moved { filed.is_ahead_of(amount, position) } by {
+          prove later[k].is_ahead_of(amount, position - first.size)
+        }
+
+        prove count_ahead(moved, amount, position) == top
+      }
+    }
   }
 }
