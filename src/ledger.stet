@@ -1,16 +1,15 @@
 // Lists every loss and its shares as CSV, for a spreadsheet. The amounts come from the plain code.
 import file_changes
 import io
-import parallel
+import ./chapters { BatchSize, Chapter, Entries, each_chapter }
 import ./damage { Scenario }
 import ./digits
-import ./inventory { Inventory, Packed }
+import ./inventory { Inventory }
 import ./labels { Labels, is_usual_id, window_size }
-import ./money { Amount, WorkAmount }
+import ./money { WorkAmount }
 import ./policy { Settlement }
 import ./reinsurance { Cover }
-import ./shares { Cession, Shares }
-import ./sweep
+import ./shares { Shares }
 
 // One core writes the rows of this many works at a time.
 const usual_batch_size = 2048
@@ -74,44 +73,11 @@ inline fn Rows.put_figures(
   @size += at + end.size
 }
 
-// The works from position `start` up to `end`, their claims' total, and the earlier works'.
-data Batch { start: Size, end: Size, claims_before: Amount, claims: Amount }
-
-// One scenario's part of the ledger.
-type Chapter { scenario: Scenario, cession: Cession, batches: List<Batch> }
-
-// The vector code adds up the batches' claims beforehand, so that they can be written in any order.
-fn each_chapter(
-  works: [Packed],
-  scenarios: [Scenario],
-  cover: Cover,
-  batch_size: Size,
-  visit: fn(Chapter) fails io.Error,
-) {
-  for pass in scenarios.chunks(sweep.scenarios_per_pass) {
-    totals = parallel.map(works.chunks(batch_size).list(), batch => sweep.total_claims(batch, pass))
-    for i, scenario in pass {
-      var claims: Amount = 0, batches = List<Batch>()
-      for number, total in totals {
-        (start, end) = (number * batch_size, min((number + 1) * batch_size, works.size))
-        batches.push(Batch { start, end, claims_before: claims, claims: total[i] })
-        claims += total[i]
-      }
-
-      visit(Chapter { scenario, cession: Cession(cover, claims), batches })
-    }
-  }
-}
-
-simd fn Chapter.write_batch(self, edit rows: Rows, inventory: Inventory, batch: Batch) {
-  works = inventory.works[batch.start..batch.end]
-  settlements = works.map(work => policy.settle(work.work(), @scenario))
-  if settlements.sum(settled => settled.claim_amount) != batch.claims {
-    panic("the vector code's totals are the plain code's")
-  }
-
-  var ids = inventory.ids.starting_at(batch.start), labels = Labels(@scenario.name)
-  for i, divided in @cession.divide_all(settlements, batch.claims_before) {
+simd fn write_batch(edit rows: Rows, inventory: Inventory, chapter: Chapter, number: Size) {
+  Entries { start: first, settlements, divided: all_shares } = chapter.entries(number)
+  works = inventory.works[first..]
+  var ids = inventory.ids.starting_at(first), labels = Labels(chapter.scenario.name)
+  for i, divided in all_shares {
     window = ids.rest.first_items(window_size)
     (id, settled) = (ids.next(), settlements[i])
     if settled.loss == 0 { continue }
@@ -139,19 +105,17 @@ simd fn Chapter.write_batch(self, edit rows: Rows, inventory: Inventory, batch: 
 // The rows of the batches that the cores write side by side.
 type Round = List<Rows>
 
-fn Chapter.write_round(self, edit round: Round, inventory: Inventory, number: Size) {
+fn write_round(edit round: Round, inventory: Inventory, chapter: Chapter, number: Size) {
   round.parallel_each((k, edit slot) => {
     // The slots share cache lines, so a core doesn't count its bytes in one.
     var rows = Rows { bytes: slot.bytes.take() }
-    if @batches.get(number * batches_per_round + k) is some(batch) {
-      @write_batch(edit rows, inventory, batch)
-    }
-
+    batch = number * batches_per_round + k
+    if batch < chapter.batch_count() { write_batch(edit rows, inventory, chapter, batch) }
     slot = rows
   })
 }
 
-fn Chapter.round_count(self) -> Size { @batches.size.ceil_div(batches_per_round) }
+fn round_count(chapter: Chapter) -> Size { chapter.batch_count().ceil_div(batches_per_round) }
 
 // For a pipe or a device, where `add` may have to wait.
 pub fn write(
@@ -159,13 +123,13 @@ pub fn write(
   scenarios: [Scenario],
   cover: Cover,
   add: fn([u8]) fails io.Error,
-  batch_size: Size = usual_batch_size,
+  batch_size: BatchSize = usual_batch_size,
 ) {
   add(header)
   var round: Round = List.filled(batches_per_round, Rows {})
   each_chapter(inventory.works, scenarios, cover, batch_size, chapter => {
-    for number in 0..chapter.round_count() {
-      chapter.write_round(edit round, inventory, number)
+    for number in 0..round_count(chapter) {
+      write_round(edit round, inventory, chapter, number)
       for rows in round { add(rows.bytes[..rows.size]) }
     }
   })
@@ -179,16 +143,16 @@ pub fn save(
   scenarios: [Scenario],
   cover: Cover,
   path: Path,
-  batch_size: Size = usual_batch_size,
+  batch_size: BatchSize = usual_batch_size,
 ) {
   var rounds: List<Round> = List.filled(2, List.filled(batches_per_round, Rows {}))
   file_changes.save_by_writer(path, (edit file) => {
     file.add(header)
     each_chapter(inventory.works, scenarios, cover, batch_size, chapter => {
       _ = rounds.pipeline(
-        chapter.round_count(),
+        round_count(chapter),
         (number, edit round) => {
-          chapter.write_round(edit round, inventory, number)
+          write_round(edit round, inventory, chapter, number)
           true
         },
         (_, edit round) => for rows in round { file.add(rows.bytes[..rows.size]) },

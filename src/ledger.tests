@@ -2,8 +2,9 @@ import csv
 import random
 import system { FakeDisk }
 import ./fixtures { odd_cells, painting, random_scenario, random_works }
-import ./money { Francs }
+import ./money { Amount, Francs }
 import ./reinsurance { Treaty }
+import ./shares { Cession }
 import ./works { Listing }
 
 with Fs, Disk, FileInfo, FileControl = FakeDisk.new()

@@ -3,7 +3,6 @@ import parallel
 import ./contenders { Contenders }
 import ./damage { Scenario }
 import ./inventory { Packed, settle_packed }
-import ./money { Amount }
 import ./largest { Claim, accounts_for, count_ahead, has_ties_in_order, include_largest }
 import ./outcome { Outcome, Totals }
 import ./policy { Settlement, claims_of }
@@ -277,15 +276,10 @@ pub fn outcomes(works: [Packed], scenarios: [Scenario], top: Size) -> List<Outco
   found
 }
 
-// Gives just the total of each scenario's claims, on one core.
-pub fn total_claims(works: [Packed], scenarios: [Scenario]) -> List<Amount> {
-  var block = Block(), results = Results(), claims = List<Amount>.filled(scenarios.size, 0)
-  for some_works in works.chunks(block_size) {
-    block.load(some_works)
-    for i, scenario in scenarios {
-      claims[i] += block.settle(scenario, edit results).totals.claims
-    }
-  }
+// Gives just each scenario's totals, on one core.
+pub fn add_up(works: [Packed], scenarios: [Scenario]) -> List<Totals> {
+  claim result.size == scenarios.size
+  claim every i, scenario in scenarios { result[i].adds_up(settle_packed(works, scenario)) }
 
-  claims
+  sweep_stretch(works, scenarios, 0).map(found => found.totals)
 }
