@@ -8,7 +8,7 @@ import ./bands { Bands, Levels }
 import ./cohorts { Bench, Books, Cuts }
 import ./damage { Scenario }
 import ./floats
-import ./inventory { Inventory, Packed }
+import ./inventory { Inventory, Packed, names_are_ignored, settle_packed }
 import ./money { Francs, whole }
 import ./nights { Nights }
 import ./largest { Claim }
@@ -40,9 +40,34 @@ pub fn plain_outcomes(inventory: Inventory, scenarios: [Scenario], top: Size) ->
 
 // Gives each scenario's totals and its `top` largest claims, by whichever way is quicker.
 pub fn outcomes(inventory: Inventory, scenarios: [Scenario], top: Size) -> List<Outcome> {
+  claim result.size == scenarios.size
+  claim every i, scenario in scenarios {
+    result[i].lists_truly(settle_packed(inventory.works, scenario))
+  }
+
+  claim if scenarios.size < fewest_nights {
+    sweep.are_right(result, inventory.works, scenarios, top)
+  }
+
   tested claim same as plain_outcomes
 
   (works, nights) = (inventory.works, Nights(scenarios))
+  prove every i, night in nights.numbers {
+    settle_packed(works, nights.scenarios[night]) == settle_packed(works, scenarios[i])
+  } by {
+    names_are_ignored(works, nights.scenarios[night], scenarios[i])
+  }
+
+  by_scenario(nights, by_quicker_way(inventory, nights, top))
+}
+
+fn by_quicker_way(inventory: Inventory, nights: Nights, top: Size) -> List<Outcome> {
+  claim list_truly(result, inventory.works, nights.scenarios)
+  claim if nights.size() < fewest_nights {
+    sweep.are_right(result, inventory.works, nights.scenarios, top)
+  }
+
+  works = inventory.works
   if nights.size() >= fewest_nights
       and inventory.total_value <= max_total_value
       and does_all_harm_cost {
@@ -59,13 +84,34 @@ pub fn outcomes(inventory: Inventory, scenarios: [Scenario], top: Size) -> List<
     }
   }
 
-  by_scenario(nights, sweep.outcomes(works, nights.scenarios, top))
+  sweep.outcomes(works, nights.scenarios, top)
+}
+
+spec fn list_truly(found: [Outcome], works: [Packed], scenarios: [Scenario]) -> Bool {
+  found.size == scenarios.size
+    and every i, scenario in scenarios { found[i].lists_truly(settle_packed(works, scenario)) }
 }
 
 // An outcome is only copied for a scenario that repeats an earlier one.
 fn by_scenario(nights: Nights, take by_night: List<Outcome>) -> List<Outcome> {
+  proved require every night in nights.numbers { night < by_night.size }
+
+  claim result.size == nights.numbers.size
+  claim every i, night in nights.numbers { result[i] == by_night[night] }
+
+  spec given = by_night
   var found = List<Outcome>(), first_use = List<Size?>.filled(by_night.size, none)
   for i, night in nights.numbers {
+    invariant found.size == i, by_night.size == given.size, first_use.size == given.size
+    invariant every done in 0..i { found[done] == given[nights.numbers[done]] }
+    invariant every other, used in first_use {
+      if used is some(earlier) {
+        earlier < i and found[earlier] == given[other]
+      } else {
+        by_night[other] == given[other]
+      }
+    }
+
     if first_use[night] is some(earlier) {
       found.push(copy found[earlier])
     } else {
@@ -87,6 +133,8 @@ fn by_bands(
   top: Size,
   effort: Effort,
 ) -> List<Outcome> {
+  claim list_truly(result, works, nights.scenarios)
+
   ranking = Ranking(works, bands, effort.dear_count)
   largest = parallel.map(
     nights.scenarios,
@@ -107,8 +155,13 @@ fn by_bands(
 
   unranked = List.filled_by(nights.size(), night => night).filter(night => largest[night] is none)
   swept = sweep.outcomes(works, unranked.map(night => copy nights.scenarios[night]), top)
-  for i, night in unranked { by_night[night] = swept[i] }
-  by_scenario(nights, by_night)
+  for i, night in unranked {
+    invariant list_truly(by_night, works, nights.scenarios)
+
+    by_night[night] = swept[i]
+  }
+
+  by_night
 }
 
 fn claims_at(
@@ -117,6 +170,11 @@ fn claims_at(
   scenario: Scenario,
   claims_before: [F64],
 ) -> List<Claim> {
+  claim every filed in result {
+    filed.position < works.size
+      and filed.settlement == settle_packed(works, scenario)[filed.position]
+  }
+
   List.filled_by(positions.size, k => Claim {
     position: positions[k],
     settlement: policy.settle(works[positions[k]].work(), scenario),

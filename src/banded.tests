@@ -16,7 +16,8 @@ fn banded(
 
   (packed, nights) = (works.map(work => Packed(work)), Nights(scenarios))
   effort = Effort { dear_count, budget, cohort_size: Int(cohort_size) + 1 }
-  by_bands(packed, Bands(packed, Levels(nights.highest_water_cm())), nights, top, effort)
+  bands = Bands(packed, Levels(nights.highest_water_cm()))
+  by_scenario(nights, by_bands(packed, bands, nights, top, effort))
 }
 
 test "crowded bands get the plain outcomes" (seed: u32) {

@@ -15,6 +15,12 @@ pub data Scenario {
   heat_celsius: Celsius = room_celsius,
 }
 
+pub spec fn Scenario.is_like(self, other: Scenario) -> Bool {
+  @water_cm == other.water_cm
+    and @smoke_percent == other.smoke_percent
+    and @heat_celsius == other.heat_celsius
+}
+
 pub data Damage { restoration: WorkAmount, lost_value: WorkAmount }
 
 // This may be more than the work is worth.

@@ -167,6 +167,23 @@ pub spec fn settle_packed(packed: [Packed], scenario: Scenario) -> [Settlement] 
   packed.map(one => policy.settle(one.work(), scenario))
 }
 
+pub proof fn names_are_ignored(packed: [Packed], first: Scenario, second: Scenario) {
+  require first.is_like(second)
+
+  claim settle_packed(packed, first) == settle_packed(packed, second)
+
+  prove every one in packed {
+    policy.settle(one.work(), first) == policy.settle(one.work(), second)
+  } by {
+    prove damage.estimate(one.work(), first) == damage.estimate(one.work(), second) by {
+      unfold damage.estimate
+      unfold damage.harm
+    }
+
+    unfold policy.settle
+  }
+}
+
 pub proof fn settled_in_parts(packed: [Packed], scenario: Scenario, start: Int, end: Int) {
   require 0 <= start <= end <= packed.size
 

@@ -6,12 +6,15 @@ import system
 import ./banded
 import ./damage { Scenario }
 import ./input { Mistake }
-import ./inventory { Inventory }
+import ./inventory { Inventory, settle_packed, settled_as_listed }
 import ./ledger
 import ./loading
-import ./outcome
+import ./outcome { Outcome }
+import ./policy { settle_all }
 import ./reinsurance { Cover }
 import ./report
+import ./sweep
+import ./works { Listing }
 
 // Applies each fire or flood scenario to every insured artwork, and divides the loss among the
 // owners, the insurer and its reinsurers. All of the files are CSV.
@@ -70,12 +73,28 @@ fn load_works(file: cli.File) -> Inventory {
   load(file, text => loading.from_text(text) else Inventory.of(input.read_works(text)))
 }
 
+fn work_out_plainly(
+  listing: Listing,
+  scenarios: [Scenario],
+  top: Size,
+) -> (Inventory, List<Outcome>) {
+  claim sweep.are_right(result.1, result.0.works, scenarios, top)
+
+  packed = Inventory.of(listing)
+  prove every scenario in scenarios {
+    settle_packed(packed.works, scenario) == settle_all(listing.works, scenario)
+  } by {
+    settled_as_listed(listing, scenario)
+  }
+
+  (packed, outcome.plain_outcomes(listing.works, scenarios, top))
+}
+
 fn run(options: Options) {
   scenarios = load(options.scenarios, input.read_scenarios)
   cover = if options.treaties is some(file) { load(file, input.read_cover) } else { Cover() }
   (inventory, outcomes) = if options.plain {
-    listing = load(options.works, text => input.read_works(text))
-    (Inventory.of(listing), outcome.plain_outcomes(listing.works, scenarios, options.top))
+    work_out_plainly(load(options.works, text => input.read_works(text)), scenarios, options.top)
   } else {
     loaded = load_works(options.works)
     found = banded.outcomes(loaded, scenarios, options.top)

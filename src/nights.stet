@@ -13,16 +13,31 @@ pub type Nights {
   warming: List<F64>,
 }
 
+pub spec fn Nights.stand_for(self, all: [Scenario]) -> Bool {
+  @numbers.size == all.size and every i, night in @numbers {
+    night < @scenarios.size and @scenarios[night].is_like(all[i])
+  }
+}
+
 fn key(scenario: Scenario) -> Int {
   (scenario.water_cm << 32) + (scenario.heat_celsius << 16) + scenario.smoke_percent
 }
 
 pub fn Nights.new(all: [Scenario]) -> Nights {
+  claim result.stand_for(all), result.size() <= all.size
+
   var order = List.filled_by(all.size, i => i)
+  spec unsorted = order
   order.sort_by_int(i => key(all[i]))
+  prove every i in 0..all.size { order.has(i) } by { prove unsorted[i] == i }
 
   var scenarios = List<Scenario>(), numbers = List<Size>.filled(all.size, 0)
-  for i in order {
+  for at, i in order {
+    invariant scenarios.size <= at, numbers.size == all.size
+    invariant every done in order[..at] {
+      numbers[done] < scenarios.size and scenarios[numbers[done]].is_like(all[done])
+    }
+
     if scenarios.last().map(key) != key(all[i]) { scenarios.push(all[i]) }
     numbers[i] = scenarios.size - 1
   }

@@ -74,6 +74,13 @@ pub spec fn Outcome.is_right(self, top: Int, settled: [Settlement]) -> Bool {
   @totals.adds_up(settled) and are_largest(@largest, top, settled)
 }
 
+// Each claim that it lists is the plain code's settlement of that work.
+pub spec fn Outcome.lists_truly(self, settled: [Settlement]) -> Bool {
+  every filed in @largest {
+    filed.position < settled.size and filed.settlement == settled[filed.position]
+  }
+}
+
 // Any two ways that give a right outcome give the same one.
 pub proof fn outcome_is_unique(first: Outcome, second: Outcome, top: Int, settled: [Settlement]) {
   require first.is_right(top, settled), second.is_right(top, settled)

@@ -4,7 +4,7 @@ import parallel
 import printf
 import ./damage { Scenario, room_celsius }
 import ./ids { Ids }
-import ./inventory { Inventory }
+import ./inventory { Inventory, settle_packed }
 import ./largest { Claim }
 import ./outcome { Outcome, Totals }
 import ./reinsurance { Cover, Recovery }
@@ -133,6 +133,11 @@ pub fn write(
   add: fn([u8]) fails io.Error,
 ) {
   require outcomes.size == scenarios.size
+
+  // Whichever code found a claim that's printed, it keeps every rule that `policy.settle` does.
+  proved require every i, scenario in scenarios {
+    outcomes[i].lists_truly(settle_packed(inventory.works, scenario))
+  }
 
   piece_count = 1 + scenarios.size.ceil_div(sections_per_piece)
   for first in 0..piece_count by pieces_per_round {
