@@ -29,10 +29,15 @@ pub fn Damage.total(self) -> Francs { @restoration + @lost_value }
 // Smoke and heat rise. Half of them reaches the floor, and all of them a shelf at 250 cm.
 pub fn fire_reach(shelf_cm: Height) -> WholePercent { 50 + min(shelf_cm, 250) / 5 }
 
+// Deeper water than `soaking_cm` does no more harm.
+pub fn water_depth(shelf_cm: Height, water_cm: Height) -> Int {
+  (water_cm - shelf_cm).clamp(0, soaking_cm)
+}
+
 // Each peril's harm is exact in millionths of a percent, so that their sum is rounded only once.
 fn water_harm(work: Work, water_cm: Height) -> Int {
-  depth = (water_cm - work.shelf_cm).clamp(0, soaking_cm)
-  depth * (whole / soaking_cm) * work.packing.water * work.material.water
+  water_depth(work.shelf_cm, water_cm) * (whole / soaking_cm) * work.packing.water
+    * work.material.water
 }
 
 fn smoke_harm(work: Work, smoke_percent: WholePercent) -> Int {
@@ -70,15 +75,20 @@ pub fn full_restoration(work: Work) -> WorkAmount {
 
 // The lost value grows as the square of the harm: light harm can mostly be restored, and a
 // destroyed work has lost everything.
-pub fn estimate(work: Work, scenario: Scenario) -> Damage {
-  claim if harm(work, scenario) == 0 { result.restoration == 0 and result.lost_value == 0 }
-  claim if harm(work, scenario) == 100 { result.lost_value == work.agreed_value }
-
-  share = harm(work, scenario)
+pub inline fn at_harm(work: Work, share: Percent) -> Damage {
   Damage {
     restoration: portion(full_restoration(work), share),
     lost_value: portion(work.agreed_value, Percent.units(share.units * share.units / whole)),
   }
+}
+
+pub fn estimate(work: Work, scenario: Scenario) -> Damage {
+  // A scenario matters only by its harm.
+  claim result == at_harm(work, harm(work, scenario))
+  claim if harm(work, scenario) == 0 { result.restoration == 0 and result.lost_value == 0 }
+  claim if harm(work, scenario) == 100 { result.lost_value == work.agreed_value }
+
+  at_harm(work, harm(work, scenario))
 }
 
 // A worse night never does less harm.
@@ -87,4 +97,47 @@ pub proof fn harm_grows(work: Work, mild: Scenario, severe: Scenario) {
   require mild.heat_celsius <= severe.heat_celsius
 
   claim harm(work, mild) <= harm(work, severe)
+}
+
+// The bands rely on the rest of this file. If a new formula breaks one of these, they can't be
+// used.
+
+pub spec fn share_a_fire(first: Work, second: Work) -> Bool {
+  first.material == second.material
+    and first.packing == second.packing
+    and fire_reach(first.shelf_cm) == fire_reach(second.shelf_cm)
+}
+
+// Harm depends only on the material, the packing, the fire's reach and the water's depth.
+pub proof fn harm_is_shared(first: Work, second: Work, scenario: Scenario) {
+  require share_a_fire(first, second)
+  require water_depth(first.shelf_cm, scenario.water_cm)
+    == water_depth(second.shelf_cm, scenario.water_cm)
+
+  claim harm(first, scenario) == harm(second, scenario)
+}
+
+// Where a fire's reach is the same, a lower shelf is never safer.
+pub proof fn lower_is_worse(high: Work, low: Work, scenario: Scenario) {
+  require share_a_fire(high, low), low.shelf_cm <= high.shelf_cm
+
+  claim harm(high, scenario) <= harm(low, scenario)
+}
+
+// Damage never falls as the harm or the agreed value rises.
+pub proof fn damage_grows(cheap: Work, dear: Work, less: Percent, more: Percent) {
+  require cheap.material == dear.material, cheap.agreed_value <= dear.agreed_value, less <= more
+
+  claim at_harm(cheap, less).restoration <= at_harm(dear, more).restoration
+  claim at_harm(cheap, less).lost_value <= at_harm(dear, more).lost_value
+
+  prove full_restoration(cheap) <= full_restoration(dear)
+  prove less.units * less.units / whole <= more.units * more.units / whole
+}
+
+// If a fee is at least CHF 100, the least harm costs a centime.
+pub proof fn harm_costs(work: Work, share: Percent) {
+  require work.material.fee.units >= whole, share > 0
+
+  claim at_harm(work, share).restoration > 0
 }

@@ -1,8 +1,8 @@
 // The different scenarios, from the driest up, and the harm that each does to a work.
-import ./damage { Scenario, soaking_cm }
+import ./damage { Scenario, soaking_cm, water_depth }
 import ./exposure { Exposure, Perils }
 import ./money
-import ./works { Height }
+import ./works { Height, Work }
 
 // Scenarios that differ only by name are one night. `numbers` has each scenario's night.
 pub type Nights {
@@ -12,6 +12,18 @@ pub type Nights {
   smoke_percent: List<F64>,
   warming: List<F64>,
 }
+  claim every j in 0..@scenarios.size {
+    every i in 0..j { @scenarios[i].water_cm <= @scenarios[j].water_cm }
+  }
+  claim @water_cm.size == @scenarios.size,
+    @smoke_percent.size == @scenarios.size,
+    @warming.size == @scenarios.size
+  claim every i, night in @scenarios {
+    identical(
+      Perils { water_cm: @water_cm[i], smoke_percent: @smoke_percent[i], warming: @warming[i] },
+      Perils(night),
+    )
+  }
 
 pub spec fn Nights.stand_for(self, all: [Scenario]) -> Bool {
   @numbers.size == all.size and every i, night in @numbers {
@@ -34,6 +46,14 @@ pub fn Nights.new(all: [Scenario]) -> Nights {
   var scenarios = List<Scenario>(), numbers = List<Size>.filled(all.size, 0)
   for at, i in order {
     invariant scenarios.size <= at, numbers.size == all.size
+    invariant every j in 0..scenarios.size {
+      every k in 0..j { scenarios[k].water_cm <= scenarios[j].water_cm }
+    }
+
+    invariant every night in scenarios {
+      every later in order[at..] { key(night) <= key(all[later]) }
+    }
+
     invariant every done in order[..at] {
       numbers[done] < scenarios.size and scenarios[numbers[done]].is_like(all[done])
     }
@@ -58,6 +78,13 @@ pub fn Nights.highest_water_cm(self) -> Height { @scenarios.last()?.water_cm els
 
 // The range of nights whose water doesn't harm works on these two shelves equally.
 pub fn Nights.with_water_between(self, lowest: Height, highest: Height) -> (Size, Size) {
+  claim every i, night in @scenarios {
+    every shelf_cm in lowest..=highest {
+      result.0 <= i < result.1
+        or water_depth(shelf_cm, night.water_cm) == water_depth(lowest, night.water_cm)
+    }
+  }
+
   if lowest == highest { return (0, 0) }
   (
     @scenarios.partition_point(night => night.water_cm <= lowest),
@@ -73,11 +100,23 @@ pub simd fn Nights.find_harms(
   to: Size,
   edit harms: List<u16>,
 ) {
+  claim harms.size == to - from
+  claim every work: Work {
+    if exposure.is_of(work) {
+      every i, harm in harms { harm == damage.harm(work, @scenarios[from + i]).units }
+    }
+  }
+
   harms.truncate(to - from)
   harms.grow_to(to - from, 0)
   (water_cm, smoke_percent, warming) =
     (@water_cm[from..to], @smoke_percent[from..to], @warming[from..to])
   for i in 0..to - from {
+    invariant harms.size == to - from
+    invariant every done in 0..i {
+      harms[done] == exposure.harm(Perils(@scenarios[from + done])).to_int_clamped(0, money.whole)
+    }
+
     perils = Perils { water_cm: water_cm[i], smoke_percent: smoke_percent[i], warming: warming[i] }
     harms[i] = u16(exposure.harm(perils).to_int_clamped(0, money.whole))
   }

@@ -1,6 +1,6 @@
 // The plain version of the rules that turn one work's damage into a loss and a claim.
 import ./damage { Damage, Scenario }
-import ./money { WorkAmount, portion }
+import ./money { Percent, WorkAmount, portion }
 import ./works { Work }
 
 // `claim_amount` is what the insurer pays the owner, before any reinsurance.
@@ -11,7 +11,7 @@ pub data Settlement {
   claim_amount: WorkAmount,
 } where claim_amount <= loss, is_written_off or loss == damage.restoration + damage.lost_value
 
-fn reaches_threshold(work: Work, damage: Damage) -> Bool {
+pub fn reaches_threshold(work: Work, damage: Damage) -> Bool {
   damage.total().units * money.whole >= work.agreed_value.units * work.write_off_percent.units
 }
 
@@ -60,3 +60,13 @@ pub spec fn settle_all(works: [Work], scenario: Scenario) -> [Settlement] {
 
 pub spec fn claims_of(settled: [Settlement]) -> Int { settled.sum(one => one.claim_amount.units) }
 pub spec fn loss_of(settled: [Settlement]) -> Int { settled.sum(one => one.loss.units) }
+
+// A work that some harm writes off is written off by any more, so the bands can search for the
+// least.
+pub proof fn write_off_is_final(work: Work, less: Percent, more: Percent) {
+  require less <= more, reaches_threshold(work, damage.at_harm(work, less))
+
+  claim reaches_threshold(work, damage.at_harm(work, more))
+
+  damage.damage_grows(work, work, less, more)
+}

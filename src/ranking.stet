@@ -29,6 +29,11 @@ inline fn Rank.is_ahead_of(self, other: Rank) -> Bool {
 
 // No claim for the work is ahead of this.
 inline fn ceiling(work: Work, position: Size) -> Rank {
+  claim result.position == position
+  claim if work.deductible <= work.agreed_value {
+    every scenario: Scenario { policy.settle(work, scenario).claim_amount <= result.amount }
+  }
+
   Rank {
     amount: min(work.agreed_value - work.deductible, work.limit else work.agreed_value),
     position,
@@ -48,6 +53,41 @@ inline fn Leaders.offer(edit self, rank: Rank) {
 // What's known of a band's works, apart from the dear ones. `worst` is a made-up work with their
 // highest value, their lowest shelf and their lowest threshold.
 data Envelope { worst: Work, ceiling: Rank }
+
+spec fn Envelope.holds(self, work: Work, position: Size) -> Bool {
+  work.deductible <= work.agreed_value
+    and damage.share_a_fire(work, @worst)
+    and work.agreed_value <= @worst.agreed_value
+    and work.shelf_cm >= @worst.shelf_cm
+    and work.write_off_percent >= @worst.write_off_percent
+    and not ceiling(work, position).is_ahead_of(@ceiling)
+}
+
+// No claim in the envelope can beat a cutoff that it's passed over for.
+pub proof fn passed_over_rightly(
+  envelope: Envelope,
+  cutoff: Rank,
+  scenario: Scenario,
+  work: Work,
+  position: Size,
+) {
+  require envelope.holds(work, position), not envelope.may_beat(cutoff, scenario)
+  require 0 <= cutoff.amount <= money.max_work_amount, cutoff.amount > 0 or cutoff.position == 0
+
+  spec settled = policy.settle(work, scenario)
+  claim not Rank { amount: settled.claim_amount, position }.is_ahead_of(cutoff)
+
+  damage.lower_is_worse(work, envelope.worst, scenario)
+  damage.damage_grows(
+    work,
+    envelope.worst,
+    damage.harm(work, scenario),
+    damage.harm(envelope.worst, scenario),
+  )
+  prove settled.loss.units * work.write_off_percent.units <= settled.damage.total().units * whole
+  prove settled.loss.units * envelope.worst.write_off_percent.units
+    <= settled.damage.total().units * whole
+}
 
 inline fn widen(edit envelope: Envelope?, other: Envelope) {
   if edit envelope is some(known) {
