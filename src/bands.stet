@@ -2,6 +2,7 @@
 // so close together that a fire harms them equally. So does water, unless it's near those shelves.
 import parallel
 import ./damage
+import ./grouping { Groups }
 import ./inventory { Packed }
 import ./works { Height, max_height_cm }
 
@@ -10,12 +11,12 @@ const upper_level_cm = 25
 
 const kind_count = inventory.kinds.size
 
-// A position in a section fits in two bytes.
-const section_size = 32_768
+// The works are sorted a section of the file at a time.
+const section_size = grouping.max_items
 
 // Numbers the bands from 0 up to `band_count`.
 pub type Levels { level_of_shelf: List<u16>, pub readonly band_count: Size }
-  claim @level_of_shelf.size == max_height_cm + 1
+  claim @level_of_shelf.size == max_height_cm + 1, @band_count <= u32.max_value()
   claim every level in @level_of_shelf { (level + 1) * kind_count <= @band_count }
   claim share_reaches(@level_of_shelf)
 
@@ -63,38 +64,82 @@ pub proof fn band_shares_a_fire(levels: Levels, first: Packed, second: Packed) {
   claim damage.share_a_fire(first.work(), second.work())
 }
 
-// The positions of some consecutive works, from the first of them, in order of their bands.
-type Section { starts: List<u16>, offsets: List<u16> }
+// The band of each work in a section.
+spec fn bands_in(works: [Packed], levels: Levels, number: Int) -> [u32] {
+  require 0 <= number * section_size <= works.size
 
-fn Section.new(works: [Packed], levels: Levels) -> Section {
-  bands = works.map(work => u32(levels.band_of(work)))
-  var starts = List.filled(levels.band_count + 1, u16(0))
-  for band in bands { starts[band] += 1 }
-  for band in 1..starts.size { starts[band] += starts[band - 1] }
-
-  // Each band is filled from its end, which leaves `starts` at its beginning.
-  var offsets = List.filled(works.size, u16(0))
-  for offset, band in reverse bands {
-    starts[band] -= 1
-    offsets[starts[band]] = u16(offset)
-  }
-
-  Section { starts, offsets }
+  works[number * section_size..min((number + 1) * section_size, works.size)].map(
+    work => u32(levels.band_of(work))
+  )
 }
 
-pub type Bands { pub readonly levels: Levels, sections: List<Section> }
+pub type Bands {
+  pub readonly levels: Levels,
+  sections: List<Groups>,
+  pub readonly works: ProofOnly<List<Packed>>,
+}
+  claim @sections.size == @works.size.ceil_div(section_size)
+  claim every number, section in @sections { section.keys == bands_in(@works, @levels, number) }
 
 pub fn Bands.new(works: [Packed], take levels: Levels) -> Bands {
-  sections = parallel.map(works.chunks(section_size).list(), chunk => Section(chunk, levels))
-  Bands { levels, sections }
+  claim result.works == works
+
+  sections = parallel.filled_by(works.size.ceil_div(section_size), number => {
+    section = works[number * section_size..min((number + 1) * section_size, works.size)]
+    Groups(section.map(work => u32(levels.band_of(work))), levels.band_count)
+  })
+
+  Bands { levels, sections, works: proof_only(works) }
 }
 
-// The positions of a band's works, in the file's order.
+// They're the positions before `end` of the band's works, each once and in the file's order.
+pub spec fn Bands.has_at(self, band: Int, positions: [Size], end: Int) -> Bool {
+  end <= @works.size
+    and (every position in positions {
+      position < end and @levels.band_of(@works[position]) == band
+    })
+    and (every position in 0..end {
+      if @levels.band_of(@works[position]) == band { positions.has(position) }
+    })
+    and every j in 0..positions.size {
+      every i in 0..j { positions[i] < positions[j] }
+    }
+}
+
 pub fn Bands.positions(self, band: Size) -> List<Size> {
+  claim @has_at(band, result, @works.size)
+
   var positions = List<Size>()
   for number, section in @sections {
-    for offset in section.offsets[section.starts[band]..section.starts[band + 1]] {
+    invariant @has_at(band, positions, min(number * section_size, @works.size))
+
+    spec earlier = positions
+    offsets = section.of(band)
+    for k, offset in offsets {
+      invariant positions.size == earlier.size + k, positions[..earlier.size] == earlier
+      invariant every done in 0..k {
+        positions[earlier.size + done] == number * section_size + offsets[done]
+      }
+
       positions.push(number * section_size + Int(offset))
+    }
+
+    spec (start, end) = (number * section_size, min((number + 1) * section_size, @works.size))
+    prove section.keys.size == end - start
+    prove every position in start..end {
+      section.keys[position - start] == @levels.band_of(@works[position])
+    }
+
+    prove every k in earlier.size..positions.size {
+      positions[k] == start + offsets[k - earlier.size]
+    }
+
+    prove every position in start..end {
+      if @levels.band_of(@works[position]) == band { positions.has(position) }
+    } by {
+      if offsets.find_where(offset => offset == position - start) is some(k) {
+        prove positions[earlier.size + k] == position
+      }
     }
   }
 
