@@ -40,11 +40,7 @@ pub fn plain_outcomes(inventory: Inventory, scenarios: [Scenario], top: Size) ->
 
 // Gives each scenario's totals and its `top` largest claims, by whichever way is quicker.
 pub fn outcomes(inventory: Inventory, scenarios: [Scenario], top: Size) -> List<Outcome> {
-  claim result.size == scenarios.size
-  claim every i, scenario in scenarios {
-    result[i].lists_truly(settle_packed(inventory.works, scenario))
-  }
-
+  claim list_the_largest(result, inventory.works, scenarios, top)
   claim if scenarios.size < fewest_nights {
     sweep.are_right(result, inventory.works, scenarios, top)
   }
@@ -62,7 +58,7 @@ pub fn outcomes(inventory: Inventory, scenarios: [Scenario], top: Size) -> List<
 }
 
 fn by_quicker_way(inventory: Inventory, nights: Nights, top: Size) -> List<Outcome> {
-  claim list_truly(result, inventory.works, nights.scenarios)
+  claim list_the_largest(result, inventory.works, nights.scenarios, top)
   claim if nights.size() < fewest_nights {
     sweep.are_right(result, inventory.works, nights.scenarios, top)
   }
@@ -87,9 +83,17 @@ fn by_quicker_way(inventory: Inventory, nights: Nights, top: Size) -> List<Outco
   sweep.outcomes(works, nights.scenarios, top)
 }
 
-spec fn list_truly(found: [Outcome], works: [Packed], scenarios: [Scenario]) -> Bool {
-  found.size == scenarios.size
-    and every i, scenario in scenarios { found[i].lists_truly(settle_packed(works, scenario)) }
+// Each scenario has its `top` largest claims, and each of those is the plain code's settlement.
+pub spec fn list_the_largest(
+  found: [Outcome],
+  works: [Packed],
+  scenarios: [Scenario],
+  top: Int,
+) -> Bool {
+  found.size == scenarios.size and every i, scenario in scenarios {
+    settled = settle_packed(works, scenario)
+    found[i].lists_truly(settled) and found[i].ranks_truly(top, settled)
+  }
 }
 
 // An outcome is only copied for a scenario that repeats an earlier one.
@@ -133,7 +137,9 @@ fn by_bands(
   top: Size,
   effort: Effort,
 ) -> List<Outcome> {
-  claim list_truly(result, works, nights.scenarios)
+  proved require bands.works == works
+
+  claim list_the_largest(result, works, nights.scenarios, top)
 
   ranking = Ranking(works, bands, effort.dear_count)
   largest = parallel.map(
@@ -154,9 +160,20 @@ fn by_bands(
   })
 
   unranked = List.filled_by(nights.size(), night => night).filter(night => largest[night] is none)
+  prove every night, found in by_night {
+    if largest[night] is not none {
+      found.ranks_truly(top, settle_packed(works, nights.scenarios[night]))
+    } else {
+      unranked.has(night)
+    }
+  }
+
   swept = sweep.outcomes(works, unranked.map(night => copy nights.scenarios[night]), top)
   for i, night in unranked {
-    invariant list_truly(by_night, works, nights.scenarios)
+    invariant by_night.size == nights.size() and every other, found in by_night {
+      settled = settle_packed(works, nights.scenarios[other])
+      found.lists_truly(settled) and (found.ranks_truly(top, settled) or unranked[i..].has(other))
+    }
 
     by_night[night] = swept[i]
   }
@@ -170,6 +187,7 @@ fn claims_at(
   scenario: Scenario,
   claims_before: [F64],
 ) -> List<Claim> {
+  claim result.map(filed => filed.position) == positions
   claim every filed in result {
     filed.position < works.size
       and filed.settlement == settle_packed(works, scenario)[filed.position]

@@ -4,7 +4,7 @@ import parallel
 import ./damage
 import ./grouping { Groups }
 import ./inventory { Packed }
-import ./works { Height, max_height_cm }
+import ./works { Height, Packing, Work, max_height_cm }
 
 // Where a fire's reach no longer grows, a level of shelves is this tall.
 const upper_level_cm = 25
@@ -51,17 +51,25 @@ pub fn Levels.new(highest_water_cm: Height) -> Levels {
   Levels { level_of_shelf, band_count: (Int(level) + 1) * kind_count }
 }
 
+pub spec fn Levels.band_for(self, work: Work) -> Int {
+  claim 0 <= result < @band_count
+
+  @level_of_shelf[work.shelf_cm] * kind_count
+    + Int(work.material) * Packing.all.size
+    + Int(work.packing)
+}
+
 pub inline fn Levels.band_of(self, work: Packed) -> Size {
-  claim result < @band_count
+  claim result < @band_count, result == @band_for(work.work())
 
   Int(@level_of_shelf[work.shelf_cm()]) * kind_count + work.kind()
 }
 
 // The works of a band have the same material and packing, and a fire reaches them equally.
-pub proof fn band_shares_a_fire(levels: Levels, first: Packed, second: Packed) {
-  require levels.band_of(first) == levels.band_of(second)
+pub proof fn band_shares_a_fire(levels: Levels, first: Work, second: Work) {
+  require levels.band_for(first) == levels.band_for(second)
 
-  claim damage.share_a_fire(first.work(), second.work())
+  claim damage.share_a_fire(first, second)
 }
 
 // The band of each work in a section.

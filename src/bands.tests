@@ -1,6 +1,6 @@
 import random
 import ./fixtures { painting, random_works }
-import ./works { Material, Packing, Work }
+import ./works { Material }
 
 test "each work is in its band once, in the file's order" {
   var rng = random.new(1)

@@ -148,6 +148,7 @@ pub const kinds: List<(Material, Packing)> =
 
 pub inline fn Packed.work(self) -> Work {
   claim never panics
+  claim result.deductible <= result.agreed_value
 
   fields = @fields()
   Work {

@@ -1,6 +1,7 @@
 // What a scenario does to all of the works together, worked out plainly.
 import ./damage { Scenario }
 import ./largest { Claim, are_largest, has_ties_in_order }
+import ./leaders
 import ./money { Amount }
 import ./policy { Settlement, claims_of, loss_of, settle_all }
 import ./works { Work }
@@ -78,6 +79,37 @@ pub spec fn Outcome.is_right(self, top: Int, settled: [Settlement]) -> Bool {
 pub spec fn Outcome.lists_truly(self, settled: [Settlement]) -> Bool {
   every filed in @largest {
     filed.position < settled.size and filed.settlement == settled[filed.position]
+  }
+}
+
+// It lists the `top` largest claims, starting with the largest.
+pub spec fn Outcome.ranks_truly(self, top: Int, settled: [Settlement]) -> Bool {
+  opaque
+  leaders.lead(@largest.map(filed => filed.position), top, settled)
+}
+
+pub proof fn right_ranks_truly(found: Outcome, top: Int, settled: [Settlement]) {
+  about found.is_right(top, settled)
+
+  require found.is_right(top, settled), settled.size <= 1 << 48
+
+  claim found.ranks_truly(top, settled)
+
+  positions = found.largest.map(filed => filed.position)
+  prove every k, filed in found.largest {
+    positions[k] == filed.position and filed.is_among(settled)
+  }
+
+  prove every other in 0..settled.size {
+    if settled[other].claim_amount > 0 and not positions.has(other) {
+      positions.size == top and every filed in found.largest {
+        filed.is_ahead_of(settled[other].claim_amount.units, other)
+      }
+    }
+  } by {
+    if settled[other].claim_amount > 0 and not positions.has(other) {
+      largest.none_is_passed_over(found.largest, top, settled, other)
+    }
   }
 }
 

@@ -1,5 +1,4 @@
 import random
-import ./bands { Levels }
 import ./fixtures { painting, random_scenario, random_works }
 import ./outcome
 
