@@ -10,51 +10,139 @@ const ids_per_mark = 32
 // The id at `position` starts at `offset` in the bytes.
 data Mark { position: Size, offset: Size }
 
-pub type Ids { bytes: List<u8> = [], marks: List<Mark> = [], pub readonly size: Size = 0 }
+spec fn joined(names: [List<u8>]) -> [u8] { names.flat_map(name => name + [terminator]) }
+
+spec fn can_be_joined(names: [List<u8>]) -> Bool {
+  every name in names { not name.has(terminator) }
+}
+
+pub type Ids {
+  bytes: List<u8> = [],
+  marks: List<Mark> = [],
+  pub readonly size: Size = 0,
+  pub readonly names: ProofOnly<List<List<u8>>> = proof_only([]),
+}
+  claim @size == @names.size, @bytes == joined(@names), can_be_joined(@names)
+  claim every mark in @marks {
+    mark.position <= @names.size and mark.offset == joined(@names[..mark.position]).size
+  }
 
 // Gives one id after another. `rest` starts with the next.
-pub type IdReader { pub readonly rest: [u8] }
+pub type IdReader { pub readonly rest: [u8], pub readonly names: ProofOnly<List<List<u8>>> }
+  claim @rest == joined(@names), can_be_joined(@names)
 
-pub fn Ids.new() -> Ids { Ids {} }
+pub fn Ids.new() -> Ids {
+  claim result.names.is_empty()
+
+  Ids {}
+}
 
 pub inline fn Ids.push(edit self, id: Str) {
+  claim @names == old @names + [id.bytes]
+
+  proof text_has_no_terminator(id)
   if @size % ids_per_mark == 0 { @marks.push(Mark { position: @size, offset: @bytes.size }) }
   @bytes.extend(id)
   @bytes.push(terminator)
   @size += 1
+  spec before = @names
+  @names = proof_only(@names + [id.bytes])
+  prove every mark in @marks { @names[..mark.position] == before[..mark.position] }
 }
 
-pub fn Ids.reserve(edit self, byte_count: Size) { @bytes.reserve(byte_count) }
+pub fn Ids.reserve(edit self, byte_count: Size) {
+  claim @names == old @names
+
+  @bytes.reserve(byte_count)
+}
 
 pub fn Ids.append(edit self, later: Ids) {
+  claim @names == old @names + later.names
+
+  spec all = @names + later.names
+  prove every mark in @marks { all[..mark.position] == @names[..mark.position] }
   for mark in later.marks {
+    invariant every kept in @marks {
+      kept.position <= all.size and kept.offset == joined(all[..kept.position]).size
+    }
+
+    prove all[..@size + mark.position] == @names + later.names[..mark.position]
     @marks.push(Mark { position: @size + mark.position, offset: @bytes.size + mark.offset })
   }
 
   @bytes.extend(later.bytes)
   @size += later.size
+  @names = proof_only(all)
 }
 
 pub fn Ids.starting_at(self, position: Size) -> IdReader {
   require position < @size
 
+  claim result.names == @names[position..]
+
   mark = @marks[@marks.partition_point(mark => mark.position <= position) - 1]
-  var reader = IdReader { rest: @bytes[mark.offset..] }
-  for _ in mark.position..position { _ = reader.next() }
+  prove @bytes == joined(@names[..mark.position]) + joined(@names[mark.position..]) by {
+    prove @names == @names[..mark.position] + @names[mark.position..]
+  }
+
+  var reader = IdReader { rest: @bytes[mark.offset..], names: proof_only(@names[mark.position..]) }
+  for next in mark.position..position {
+    invariant reader.names == @names[next..]
+
+    _ = reader.next()
+  }
+
   reader
 }
 
 pub fn Ids.at(self, position: Size) -> Str {
   require position < @size
 
+  claim result.bytes == @names[position]
+
   var reader = @starting_at(position)
   reader.next().utf8() else panic("an id is text")
 }
 
 pub inline fn IdReader.next(edit self) -> [u8] {
+  claim old @names.size > 0 and result == (old @names)[0] and @names == (old @names)[1..]
+
   // Most ids end within one vector.
   ends = if @rest.size >= 16 { masks.bitmask_x16(k => @rest[k] == terminator) } else { 0 }
   id = @rest[..if ends != 0 { ends.trailing_zeros() } else { @rest.find_or_end(terminator) }]
+  prove not id.has(terminator), id.size == @rest.size or @rest[id.size] == terminator
+  proof first_id_ends(@names, id.size)
   @rest = @rest[id.size + 1..]
+  @names = proof_only(@names[1..])
   id
+}
+
+proof fn first_id_ends(names: [List<u8>], end: Int) {
+  spec bytes = joined(names)
+
+  require can_be_joined(names), 0 <= end <= bytes.size, not bytes[..end].has(terminator)
+  require end == bytes.size or bytes[end] == terminator
+
+  claim if bytes.size > 0 {
+    names.size > 0
+      and end < bytes.size
+      and bytes[..end] == names[0]
+      and bytes[end + 1..] == joined(names[1..])
+  }
+
+  if names.size > 0 {
+    prove names == [names[0]] + names[1..]
+    prove bytes == names[0] + [terminator] + joined(names[1..])
+    prove bytes[names[0].size] == terminator
+    prove end == names[0].size
+  }
+}
+
+proof fn text_has_no_terminator(text: Str) {
+  claim every byte in text.bytes { byte != terminator }
+
+  prove is_utf8(text.bytes)
+  prove every i in 0..text.size { text.bytes[i] != terminator } by {
+    if not is_continuation_byte(text.bytes, i) { prove utf8_whole(text.bytes, i) }
+  }
 }
