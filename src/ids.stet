@@ -13,7 +13,7 @@ data Mark { position: Size, offset: Size }
 spec fn joined(names: [List<u8>]) -> [u8] { names.flat_map(name => name + [terminator]) }
 
 spec fn can_be_joined(names: [List<u8>]) -> Bool {
-  every name in names { not name.has(terminator) }
+  every name in names { not name.has(terminator) and name.size <= Size.max_items() }
 }
 
 pub type Ids {
@@ -30,6 +30,10 @@ pub type Ids {
 // Gives one id after another. `rest` starts with the next.
 pub type IdReader { pub readonly rest: [u8], pub readonly names: ProofOnly<List<List<u8>>> }
   claim @rest == joined(@names), can_be_joined(@names)
+
+pub spec fn Ids.are_distinct(self) -> Bool {
+  every id: List<u8> { @names.count_of(id) <= 1 }
+}
 
 pub fn Ids.new() -> Ids {
   claim result.names.is_empty()

@@ -91,6 +91,8 @@ fn add_name(edit seen: Set<Text>, name: Str, column: Str) {
 }
 
 pub fn read_works(text: Str, max_total: Amount = money.max_amount) -> Listing {
+  claim if succeeds { result.has_distinct_ids() }
+
   read_works_separated_by(text, csv.guess_separator(text), max_total)
 }
 
@@ -100,8 +102,12 @@ pub fn read_works_separated_by(
   separator: csv.Separator,
   max_total: Amount = money.max_amount,
 ) -> Listing {
+  claim if succeeds { result.has_distinct_ids() }
+
   var listing = Listing {}, ids = Set<Text>(), total: Francs = 0
   each_record<WorkRow>(text, separator, (take row) => {
+    invariant listing.has_distinct_ids(), every id in listing.ids { ids.has(id) }
+
     add_name(edit ids, row.id, "id")
     total += row.agreed_value
     if total > max_total {

@@ -24,6 +24,8 @@ fn gather(
   piece_count: Size,
   read_piece: concurrent fn(Size) -> Inventory fails NotScanned | io.Error,
 ) -> Inventory {
+  claim if succeeds { result.ids.are_distinct() }
+
   inventory = cores.fold(
     List.filled_by(piece_count, number => Size(number)),
     :in_order,
@@ -76,6 +78,8 @@ fn row_start(window: [u8], at: Size, is_end_of_file: Bool) -> Size {
 
 // Never holds the whole file. It gives up on a pipe, and often on cells with line breaks.
 pub fn from_file(path: Path, piece_size: Size = usual_piece_size) -> Inventory? {
+  claim if result is some(inventory) { inventory.ids.are_distinct() }
+
   {
     if io.stat(path)?.kind != :file { return none }
     file = io.open(path)
@@ -94,6 +98,8 @@ pub fn from_file(path: Path, piece_size: Size = usual_piece_size) -> Inventory? 
 
 // Follows the quotes to find where the rows end.
 pub fn from_text(text: Str, piece_size: Size = usual_piece_size) -> Inventory? {
+  claim if result is some(inventory) { inventory.ids.are_distinct() }
+
   {
     layout = Layout(text, csv.guess_separator(text))
     first = layout.header.size

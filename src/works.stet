@@ -54,3 +54,9 @@ pub data Work {
 
 // Each work has the id at the same position.
 pub data Listing { ids: List<Text> = [], works: List<Work> = [] }
+
+pub spec fn Listing.has_distinct_ids(self) -> Bool {
+  @ids.size == @works.size and every j in 0..@ids.size {
+    every i in 0..j { @ids[i] != @ids[j] }
+  }
+}
