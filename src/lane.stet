@@ -2,8 +2,8 @@
 import ./damage { Scenario }
 import ./floats { greater, holds, lesser, per_whole }
 import ./inventory { Fields, Packed }
-import ./money { whole }
-import ./policy { Settlement }
+import ./money { Percent, whole }
+import ./policy { Settlement, writes_off }
 import ./works { Work }
 
 // All that doesn't depend on the scenario, in centimes or hundredths of a percent.
@@ -49,6 +49,52 @@ pub inline fn Terms.amounts(self, harm: F64) -> Amounts {
 pub inline fn Terms.claim_for(self, loss: F64) -> F64 {
   excess = greater(loss - @deductible, 0.0)
   lesser(excess - per_whole(excess * @owner_percent), @limit)
+}
+
+// One step of a binary search for the least harm that writes the work off.
+pub inline fn Terms.lower_harm(self, harm: F64, step: F64) -> F64 {
+  lower = greater(harm - step, 0.0)
+  if @amounts(lower).is_written_off == 1.0 { lower } else { harm }
+}
+
+// This harm writes the work off, and one that's `gap` lower doesn't.
+pub spec fn is_within(harm: F64, gap: Int, work: Work) -> Bool {
+  opaque
+  degree = harm.to_int() else 0
+  holds(harm, degree) and writes_off(degree, work) and not writes_off(max(degree - gap, 0), work)
+}
+
+pub proof fn search_starts(work: Work, gap: Int) {
+  require gap >= whole
+
+  claim is_within(F64(whole), gap, work)
+}
+
+pub proof fn search_narrows(terms: Terms, harm: F64, gap: Int, work: Work) {
+  require terms.are_of(work), 0 < gap <= whole, is_within(harm, 2 * gap, work)
+
+  claim is_within(terms.lower_harm(harm, F64(gap)), gap, work)
+
+  degree = harm.to_int() else 0
+  floats.subtracts_exactly(harm, F64(gap), degree, gap)
+  damage_is_exact(terms, greater(harm - F64(gap), 0.0), work, Percent.units(max(degree - gap, 0)))
+}
+
+pub proof fn search_ends(harm: F64, work: Work) {
+  require is_within(harm, 1, work)
+
+  claim harm.to_int() is some(degree) and policy.is_least_write_off(degree, work)
+
+  degree = harm.to_int() else 0
+  prove every other in 0..=whole { writes_off(other, work) == (other >= degree) } by {
+    if other >= degree and writes_off(degree, work) {
+      policy.write_off_is_final(work, Percent.units(degree), Percent.units(other))
+    }
+
+    if other < degree and writes_off(other, work) {
+      policy.write_off_is_final(work, Percent.units(other), Percent.units(degree - 1))
+    }
+  }
 }
 
 pub spec fn Terms.are_of(self, work: Work) -> Bool {
@@ -118,17 +164,18 @@ pub proof fn no_fields_are_spare(fee: F64) {
   claim Terms(Fields { first: 0, second: 0, third: 0 }, fee).are_spare()
 }
 
-// A lane gives the plain code's amounts, for every work and scenario.
-pub proof fn settles_exactly(terms: Terms, harm: F64, work: Work, scenario: Scenario) {
-  require terms.are_of(work), holds(harm, damage.harm(work, scenario).units)
+pub proof fn damage_is_exact(terms: Terms, harm: F64, work: Work, share: Percent) {
+  require terms.are_of(work), holds(harm, share.units)
 
-  spec settled = policy.settle(work, scenario)
-  claim terms.amounts(harm).are(settled)
-  claim holds(terms.claim_for(terms.amounts(harm).loss), settled.claim_amount.units)
+  spec amounts = terms.amounts(harm)
+  spec plain = damage.at_harm(work, share)
+  claim holds(amounts.restoration, plain.restoration.units)
+  claim holds(amounts.lost_value, plain.lost_value.units)
+  claim holds(amounts.restoration + amounts.lost_value, plain.total().units)
+  claim (amounts.restoration + amounts.lost_value >= terms.threshold)
+    == policy.reaches_threshold(work, plain)
 
-  (amounts, degree, value) =
-    (terms.amounts(harm), damage.harm(work, scenario).units, work.agreed_value.units)
-  (restoration, lost_value) = (settled.damage.restoration.units, settled.damage.lost_value.units)
+  (degree, value) = (share.units, work.agreed_value.units)
   floats.portion_is_exact(terms.full_restoration, harm, damage.full_restoration(work).units, degree)
   floats.portion_is_exact(harm, harm, degree, degree)
   floats.portion_is_exact(
@@ -137,14 +184,27 @@ pub proof fn settles_exactly(terms: Terms, harm: F64, work: Work, scenario: Scen
     value,
     degree * degree / whole,
   )
-  prove holds(amounts.restoration, restoration), holds(amounts.lost_value, lost_value)
-  floats.adds_exactly(amounts.restoration, amounts.lost_value, restoration, lost_value)
+  floats.adds_exactly(
+    amounts.restoration, amounts.lost_value, plain.restoration.units, plain.lost_value.units,
+  )
   floats.compares_exactly(
     amounts.restoration + amounts.lost_value,
     terms.threshold,
-    restoration + lost_value,
+    plain.total().units,
     (value * work.write_off_percent.units + whole - 1) / whole,
   )
+}
+
+// A lane gives the plain code's amounts, for every work and scenario.
+pub proof fn settles_exactly(terms: Terms, harm: F64, work: Work, scenario: Scenario) {
+  require terms.are_of(work), holds(harm, damage.harm(work, scenario).units)
+
+  spec settled = policy.settle(work, scenario)
+  spec amounts = terms.amounts(harm)
+  claim amounts.are(settled)
+  claim holds(terms.claim_for(amounts.loss), settled.claim_amount.units)
+
+  damage_is_exact(terms, harm, work, damage.harm(work, scenario))
   prove amounts.are(settled)
   claim_is_exact(
     terms,

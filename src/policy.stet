@@ -61,6 +61,16 @@ pub spec fn settle_all(works: [Work], scenario: Scenario) -> [Settlement] {
 pub spec fn claims_of(settled: [Settlement]) -> Int { settled.sum(one => one.claim_amount.units) }
 pub spec fn loss_of(settled: [Settlement]) -> Int { settled.sum(one => one.loss.units) }
 
+// Whether this harm, in hundredths of a percent, takes the work's damage to its threshold.
+pub spec fn writes_off(degree: Int, work: Work) -> Bool {
+  0 <= degree <= money.whole
+    and reaches_threshold(work, damage.at_harm(work, Percent.units(degree)))
+}
+
+pub spec fn is_least_write_off(least: Int, work: Work) -> Bool {
+  every degree in 0..=money.whole { writes_off(degree, work) == (degree >= least) }
+}
+
 // A work that some harm writes off is written off by any more, so the bands can search for the
 // least.
 pub proof fn write_off_is_final(work: Work, less: Percent, more: Percent) {

@@ -9,6 +9,7 @@
 import ./floats { greater, lesser, per_whole, to_whole_number }
 import ./inventory { Packed }
 import ./money { whole }
+import ./policy { is_least_write_off }
 import ./vector { Block, block_size }
 
 pub const tile_size = 32
@@ -37,8 +38,21 @@ pub type Terms {
 }
 
 pub simd fn add_terms(edit terms: List<Terms>, works: [Packed]) {
+  // A harm writes a work off exactly when it's the work's `write_off_harm` or more.
+  claim terms.size == old terms.size + works.size
+  claim every i, work in works {
+    is_least_write_off(terms[old terms.size + i].write_off_harm, work.work())
+  }
+
+  spec first = terms.size
   var block = Block(), harms = [0.0; block_size], shares = [0.0; block_size]
-  for some_works in works.chunks(block_size) {
+  for number in 0..works.size.ceil_div(block_size) {
+    invariant terms.size == first + min(number * block_size, works.size)
+    invariant every i in 0..terms.size - first {
+      is_least_write_off(terms[first + i].write_off_harm, works[i].work())
+    }
+
+    some_works = works[number * block_size..].first_items(block_size)
     block.load(some_works)
     block.find_write_off_harms(some_works.size, edit harms)
     for slot in 0..block_size {
@@ -46,6 +60,11 @@ pub simd fn add_terms(edit terms: List<Terms>, works: [Packed]) {
     }
 
     for slot in 0..some_works.size {
+      invariant terms.size == first + number * block_size + slot
+      invariant every i in 0..terms.size - first {
+        is_least_write_off(terms[first + i].write_off_harm, works[i].work())
+      }
+
       terms.push(Terms {
         full_restoration: block.terms(slot).full_restoration,
         agreed_value: block.terms(slot).agreed_value,

@@ -4,7 +4,6 @@ import ./fixtures { painting, random_works }
 import ./floats { to_francs }
 import ./money { Francs, max_work_amount }
 import ./outcome
-import ./policy
 import ./works { Celsius, Work }
 
 // Compares the totals and the running claims with the plain code's. The works are made to stand on

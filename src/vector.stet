@@ -204,18 +204,45 @@ inline fn Columns.find_harm(self, scenario: Scenario, edit results: Results) {
 pub inline fn Block.find_write_off_harms(self, count: Size, edit harms: Column) {
   require count <= block_size
 
+  claim every slot, work in @works {
+    if slot < count {
+      harms[slot].to_int() is some(least) and policy.is_least_write_off(least, work.work())
+    }
+  }
+
   // A work is always written off at 100%. Each step keeps the lower harm, if that's still enough.
   harms = [F64(whole); block_size]
+  spec used = min(count, @works.size)
+  prove every slot in 0..used {
+    lane.is_within(harms[slot], 1 << whole.bit_width(), @works[slot].work())
+  } by {
+    lane.search_starts(@works[slot].work(), 1 << whole.bit_width())
+  }
+
   for bit in reverse 0..whole.bit_width() {
+    invariant every slot in 0..used { lane.is_within(harms[slot], 1 << bit, @works[slot].work()) }
+
     step = F64(1 << bit)
+    spec before = harms
     for slot in 0..count.round_up(lanes) {
-      harm = greater(harms[slot] - step, 0.0)
-      harms[slot] = if @terms(slot).amounts(harm).is_written_off == 1.0 {
-        harm
-      } else {
-        harms[slot]
+      invariant every done in 0..slot {
+        identical(harms[done], @terms(done).lower_harm(before[done], step))
       }
+
+      invariant every later in slot..block_size { identical(harms[later], before[later]) }
+
+      harms[slot] = @terms(slot).lower_harm(harms[slot], step)
     }
+
+    prove every slot in 0..used { lane.is_within(harms[slot], 1 << bit, @works[slot].work()) } by {
+      lane.search_narrows(@terms(slot), before[slot], 1 << bit, @works[slot].work())
+    }
+  }
+
+  prove every slot in 0..used {
+    harms[slot].to_int() is some(least) and policy.is_least_write_off(least, @works[slot].work())
+  } by {
+    lane.search_ends(harms[slot], @works[slot].work())
   }
 }
 
