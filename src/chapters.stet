@@ -3,7 +3,7 @@ import parallel
 import ./damage { Scenario }
 import ./inventory { Packed, settle_packed }
 import ./money { Amount }
-import ./outcome { Totals }
+import ./outcome { Outcome, Totals }
 import ./policy { Settlement, claims_of }
 import ./reinsurance { Cover }
 import ./shares { Cession, Shares }
@@ -35,21 +35,31 @@ inline fn batch_of(works: [Packed], batch_size: BatchSize, number: Size) -> [Pac
   works[number * batch_size..min((number + 1) * batch_size, works.size)]
 }
 
-// The vector code adds up each batch beforehand, for some scenarios at a time.
+// The vector code adds up each batch beforehand, for some scenarios at a time. `reported` has the
+// report's outcomes, whose totals are only tested if they came from the bands.
 pub fn each_chapter<E>(
   works: [Packed],
   scenarios: [Scenario],
+  reported: [Outcome],
   cover: Cover,
   batch_size: BatchSize,
   visit: fn(Chapter) fails E,
 ) {
-  for pass in scenarios.chunks(sweep.scenarios_per_pass) {
+  require reported.size == scenarios.size
+
+  for first in 0..scenarios.size by sweep.scenarios_per_pass {
+    pass = scenarios[first..].first_items(sweep.scenarios_per_pass)
     by_batch = parallel.filled_by(works.size.ceil_div(batch_size), number => {
       sweep.add_up(batch_of(works, batch_size, number), pass)
     })
 
     for i, scenario in pass {
-      visit(Chapter(works, scenario, cover, batch_size, by_batch.map(totals => totals[i])))
+      chapter = Chapter(works, scenario, cover, batch_size, by_batch.map(totals => totals[i]))
+      if chapter.totals != reported[first + i].totals {
+        panic("the ledger's totals are the report's")
+      }
+
+      visit(chapter)
     }
   }
 }

@@ -7,6 +7,7 @@ import ./digits
 import ./inventory { Inventory }
 import ./labels { Labels, is_usual_id, window_size }
 import ./money { WorkAmount }
+import ./outcome { Outcome }
 import ./policy { Settlement }
 import ./reinsurance { Cover }
 import ./shares { Shares }
@@ -121,13 +122,14 @@ fn round_count(chapter: Chapter) -> Size { chapter.batch_count().ceil_div(batche
 pub fn write(
   inventory: Inventory,
   scenarios: [Scenario],
+  outcomes: [Outcome],
   cover: Cover,
   add: fn([u8]) fails io.Error,
   batch_size: BatchSize = usual_batch_size,
 ) {
   add(header)
   var round: Round = List.filled(batches_per_round, Rows {})
-  each_chapter(inventory.works, scenarios, cover, batch_size, chapter => {
+  each_chapter(inventory.works, scenarios, outcomes, cover, batch_size, chapter => {
     for number in 0..round_count(chapter) {
       write_round(edit round, inventory, chapter, number)
       for rows in round { add(rows.bytes[..rows.size]) }
@@ -141,6 +143,7 @@ pub fn write(
 pub fn save(
   inventory: Inventory,
   scenarios: [Scenario],
+  outcomes: [Outcome],
   cover: Cover,
   path: Path,
   batch_size: BatchSize = usual_batch_size,
@@ -148,7 +151,7 @@ pub fn save(
   var rounds: List<Round> = List.filled(2, List.filled(batches_per_round, Rows {}))
   file_changes.save_by_writer(path, (edit file) => {
     file.add(header)
-    each_chapter(inventory.works, scenarios, cover, batch_size, chapter => {
+    each_chapter(inventory.works, scenarios, outcomes, cover, batch_size, chapter => {
       _ = rounds.pipeline(
         round_count(chapter),
         (number, edit round) => {

@@ -1,10 +1,13 @@
 import csv
 import random
+import sim
 import system { FakeDisk }
+import tasks
 import ./fixtures { odd_cells, painting, random_scenario, random_works }
 import ./money { Amount, Francs }
 import ./reinsurance { Treaty }
 import ./shares { Cession }
+import ./sweep
 import ./works { Listing }
 
 with Fs, Disk, FileInfo, FileControl = FakeDisk.new()
@@ -60,10 +63,11 @@ fn expect_same_as_plain(listing: Listing, scenarios: [Scenario], batch_size: Siz
   cover.add(Treaty { reinsurer: "Re", attachment: 1000, limit: none, share_percent: 33.33 })
   (inventory, plain) = (Inventory.of(listing), plain_ledger(listing, scenarios, cover))
 
+  outcomes = outcome.plain_outcomes(listing.works, scenarios, 0)
   var written = List<u8>()
-  write(inventory, scenarios, cover, bytes => written.extend(bytes), batch_size)
+  write(inventory, scenarios, outcomes, cover, bytes => written.extend(bytes), batch_size)
   expect written.utf8() == plain
-  save(inventory, scenarios, cover, "ledger.csv", batch_size)
+  save(inventory, scenarios, outcomes, cover, "ledger.csv", batch_size)
   expect io.read_text("ledger.csv") == plain
 }
 
@@ -81,6 +85,27 @@ test "lifelike works get the plain ledger, in batches of any size" (seed: u32) {
   expect_same_as_plain(Listing { ids, works }, scenarios, 1 + rng.below(20))
 }
 
+test "each scenario has its own totals, in a later pass too" {
+  floods =
+    List.filled_by(sweep.scenarios_per_pass + 2, i => Scenario { name: "flood", water_cm: i })
+  expect_same_as_plain(
+    Listing { ids: ["a", "b", "c"], works: List.filled(3, painting()) },
+    floods,
+    2,
+  )
+}
+
+test "no ledger is written that disagrees with the report by a centime" {
+  listing = Listing { ids: ["a"], works: [painting()] }
+  flood = [Scenario { name: "flood", water_cm: 25 }]
+  var outcomes = outcome.plain_outcomes(listing.works, flood, 0)
+  outcomes[0].totals.lost_value += 0.01
+  sim.allow_panics(1)
+  expect tasks.isolated(
+    () => write(Inventory.of(listing), flood, outcomes, Cover(), _ => {})
+  ) fails tasks.StopReport { .. }
+}
+
 test "any names are protected as the library would" (scenario: Text, ids: List<Text>) {
   expect_names_as_plain(scenario, ids)
 }
@@ -91,14 +116,11 @@ test "so are names that a spreadsheet would change, and long ones" {
 }
 
 fn expect_ids_read_back(ids: [Text]) {
-  inventory = Inventory.of(Listing { ids, works: List.filled(ids.size, painting()) })
+  listing = Listing { ids, works: List.filled(ids.size, painting()) }
+  flood = [Scenario { name: "flood", water_cm: 25 }]
+  outcomes = outcome.plain_outcomes(listing.works, flood, 0)
   var written = List<u8>()
-  write(
-    inventory,
-    [Scenario { name: "flood", water_cm: 25 }],
-    Cover(),
-    bytes => written.extend(bytes),
-  )
+  write(Inventory.of(listing), flood, outcomes, Cover(), bytes => written.extend(bytes))
   var reader = csv.named_reader(written.utf8() else panic("the ledger is text"), ',')
   expect reader.read_all().map(row => csv.unescape_formula(row[1])) == ids
 }

@@ -54,14 +54,15 @@ fn save_ledger(
   file: cli.File,
   inventory: Inventory,
   scenarios: [Scenario],
+  outcomes: [Outcome],
   cover: Cover,
 ) {
   {
     if options.is_input(file) { fail Failure.ledger_is_input }
     if file_details.metadata(file.path(), follow: false)?.kind is none | some(:file) {
-      ledger.save(inventory, scenarios, cover, file.path())
+      ledger.save(inventory, scenarios, outcomes, cover, file.path())
     } else {
-      io.save_or_print(file.path(), add => ledger.write(inventory, scenarios, cover, add))
+      io.save_or_print(file.path(), add => ledger.write(inventory, scenarios, outcomes, cover, add))
     }
   } catch io.Error(e) {
     fail Failure.unwritable("the ledger wasn't saved: {e.unquoted()}")
@@ -101,7 +102,9 @@ fn run(options: Options) {
     (loaded, found)
   }
 
-  if options.ledger is some(file) { save_ledger(options, file, inventory, scenarios, cover) }
+  if options.ledger is some(file) {
+    save_ledger(options, file, inventory, scenarios, outcomes, cover)
+  }
 
   io.with_stdout(add => report.write(inventory, scenarios, outcomes, cover, add)) catch e {
     fail Failure.unwritable("the report is incomplete: {e.text()}")
