@@ -64,23 +64,32 @@ fn by_quicker_way(inventory: Inventory, nights: Nights, top: Size) -> List<Outco
   }
 
   works = inventory.works
-  if nights.size() >= fewest_nights
-      and inventory.total_value <= max_total_value
-      and does_all_harm_cost {
-    // A band costs about as much for each night as settling 8 works, and one more for each claim.
-    levels = Levels(nights.highest_water_cm())
-    if works.size / levels.band_count >= top + 8 {
-      effort = Effort {
-        dear_count: 2048 + 16 * top,
-        budget: works.size / 16,
-        cohort_size: tiles.max_works,
-      }
+  levels = levels_if_worthwhile(works.size, inventory.total_value, nights, top)
+    else return sweep.outcomes(works, nights.scenarios, top)
 
-      return by_bands(works, Bands(works, levels), nights, top, effort)
-    }
+  effort = Effort {
+    dear_count: 2048 + 16 * top,
+    budget: works.size / 16,
+    cohort_size: tiles.max_works,
   }
 
-  sweep.outcomes(works, nights.scenarios, top)
+  by_bands(works, Bands(works, levels), nights, top, effort)
+}
+
+// Returns none if bands would be slower than the sweep, or wouldn't be exact.
+fn levels_if_worthwhile(
+  work_count: Size,
+  total_value: Francs,
+  nights: Nights,
+  top: Size,
+) -> Levels? {
+  if nights.size() < fewest_nights or total_value > max_total_value or not does_all_harm_cost {
+    return none
+  }
+
+  // A band costs about as much for each night as settling 8 works, and one more for each claim.
+  levels = Levels(nights.highest_water_cm())
+  if work_count / levels.band_count >= top + 8 { levels } else { none }
 }
 
 // Each scenario has its `top` largest claims, and each of those is the plain code's settlement.

@@ -1,6 +1,6 @@
 import random
 import ./fixtures { painting, random_scenario, random_works }
-import ./works { Listing, Work }
+import ./works { Height, Listing, Work }
 
 fn banded(
   works: [Work],
@@ -60,4 +60,20 @@ test "a store that's large enough for bands gets the plain outcomes, and so does
 
   inventory = Inventory.of(Listing { ids: List.filled(works.size, "id"), works })
   expect outcomes(inventory, fires, 1) == outcome.plain_outcomes(works, fires, 1)
+}
+
+fn floods_up_to(water_cm: Height, count: Size) -> Nights {
+  Nights(List.filled_by(count, i => Scenario { name: "flood", water_cm: water_cm - i }))
+}
+
+// If this fails, that script has to grow, or it would quietly test just the sweep.
+test "the large store in test/model.py is worked out by bands" {
+  expect levels_if_worthwhile(30_000, 30_000 * money.max_work_amount, floods_up_to(300, 20), 5)
+    is not none
+}
+
+test "bands are left out where their books couldn't hold the total exactly" {
+  nights = floods_up_to(300, 20)
+  expect levels_if_worthwhile(1_000_000, Francs.units(1 << 53), nights, 5) is not none
+  expect levels_if_worthwhile(1_000_000, Francs.units((1 << 53) + 1), nights, 5) is none
 }

@@ -7,6 +7,7 @@ import random
 import re
 import subprocess
 from fractions import Fraction
+from functools import cache
 from math import floor
 
 # water %, smoke %, safe degrees, % for each degree above that, fee in francs
@@ -36,6 +37,18 @@ SCENARIOS = [
     ("fire", 33, 71, 411),
     ("worst", 10000, 100, 2000),
 ]
+# With LARGE_STORE works and --top 5, these go through the bands, as banded.tests makes sure. The
+# last two repeat others under new names.
+MANY_SCENARIOS = [
+    *SCENARIOS[:5],
+    *[(f"water {cm}", cm, 0, 20) for cm in [1, 3, 52, 148, 251, 263, 300]],
+    *[(f"fire {n}", n * 37 % 90, n * 29 % 101, 30 + n * 83) for n in range(1, 7)],
+    ("whiff", 0, 1, 20),
+    ("inferno", 300, 100, 2000),
+    ("flood again", 97, 0, 20),
+    ("quiet again", 0, 0, 0),
+]
+LARGE_STORE = 30_000
 # reinsurer, attachment, limit, share in hundredths of a percent
 TREATIES = [
     ("A", 10**9, 10**12, 3333),
@@ -73,10 +86,10 @@ def random_work(rng, number):
     )
 
 
-def settle(work, scenario):
-    _, value, material, packing, shelf, deductible, owner_share, limit, threshold = work
-    _, water, smoke, heat = scenario
-    by_water, by_smoke, safe, per_degree, fee = MATERIALS[material]
+@cache
+def harm_to(material, packing, shelf, water, smoke, heat):
+    """Returns the harm and its square."""
+    by_water, by_smoke, safe, per_degree, _ = MATERIALS[material]
     lets_water, lets_smoke, lets_heat = map(percent, PACKINGS[packing])
 
     reach = percent(min(100, 50 + shelf // 5))
@@ -88,8 +101,14 @@ def settle(work, scenario):
         max(0, temperature - safe) * percent(per_degree),
     ])))
 
-    restoration = floor(harm * (fee * 100 + value // 20))
-    lost_value = floor(to_hundredth_percent(harm**2) * value)
+    return harm, to_hundredth_percent(harm**2)
+
+
+def settle(work, scenario):
+    _, value, material, packing, shelf, deductible, owner_share, limit, threshold = work
+    harm, square = harm_to(material, packing, shelf, *scenario[1:])
+    restoration = floor(harm * (MATERIALS[material][-1] * 100 + value // 20))
+    lost_value = floor(square * value)
     written_off = Fraction(restoration + lost_value, value) >= Fraction(threshold, 10000)
     loss = value if written_off else restoration + lost_value
     borne = min(loss, deductible)
@@ -105,10 +124,10 @@ def recoveries(claims):
     ]
 
 
-def expected(works):
+def expected(works, scenarios, top):
     """Returns the ledger's rows, and the rows of the report's overview and of its other tables."""
     ledger, overview, details = [], [], []
-    for scenario in SCENARIOS:
+    for scenario in scenarios:
         settled = [settle(work, scenario) for work in works]
         claims = sum(row[4] for row in settled)
         ceded = sum(recoveries(claims))
@@ -133,7 +152,7 @@ def expected(works):
         overview.append([scenario[0], *map(str, counts), *map(decimal, totals)])
         labels = ["Restoration", "Lost value", "Write-offs", "Loss", "Claims"]
         details += [[label, decimal(n)] for label, n in zip(labels, [*parts, totals[0], claims])]
-        details += [row for _, row in sorted(ranked, key=lambda pair: -pair[0])]
+        details += [row for _, row in sorted(ranked, key=lambda pair: -pair[0])[:top]]
         for (name, attachment, limit, share), paid in zip(TREATIES, recoveries(claims)):
             details.append(
                 [name, decimal(attachment), decimal(limit) or "none", f"{share / 100:g}%", decimal(paid)]
@@ -153,26 +172,36 @@ def expect_rows(what, actual, wanted):
     assert len(actual) == len(wanted), f"{what}: got {len(actual)} rows, not {len(wanted)}"
 
 
-rng = random.Random(1)
-works = [random_work(rng, number) for number in range(5000)]
-save(
-    "works.csv",
-    "id agreed_value material packing shelf_cm deductible owner_percent limit write_off_percent",
-    [[w[0], decimal(w[1]), *w[2:5], *map(decimal, w[5:])] for w in works],
-)
-save("scenarios.csv", "name water_cm smoke_percent heat_celsius", SCENARIOS)
+def check(works, scenarios, top):
+    save(
+        "works.csv",
+        "id agreed_value material packing shelf_cm deductible owner_percent limit write_off_percent",
+        [[w[0], decimal(w[1]), *w[2:5], *map(decimal, w[5:])] for w in works],
+    )
+    save("scenarios.csv", "name water_cm smoke_percent heat_celsius", scenarios)
+    wanted_ledger, wanted_report = expected(works, scenarios, top)
+
+    command = f"works.csv scenarios.csv --treaties treaties.csv --top {top}".split()
+    for options in [[], ["--ledger", "ledger.csv"], ["--ledger", "ledger.csv", "--plain"]]:
+        report = subprocess.check_output([os.environ["PROGRAM"], *command, *options], encoding="utf-8")
+        rows = [re.split("  +", line.replace("'", "")) for line in report.splitlines()]
+        figures = [row for row in rows if len(row) > 1 and row[-1][0].isdigit()]
+        expect_rows(f"the report {options}", figures, wanted_report)
+        if options:
+            with open("ledger.csv", encoding="utf-8-sig", newline="") as file:
+                expect_rows(f"the ledger {options}", list(csv.reader(file))[1:], wanted_ledger)
+            os.remove("ledger.csv")
+
+
 save(
     "treaties.csv",
     "reinsurer attachment limit share_percent",
     [[treaty[0], *map(decimal, treaty[1:])] for treaty in TREATIES],
 )
-wanted_ledger, wanted_report = expected(works)
+rng = random.Random(1)
+check([random_work(rng, number) for number in range(5000)], SCENARIOS, 5000)
 
-command = "works.csv scenarios.csv --treaties treaties.csv --top 5000 --ledger ledger.csv".split()
-for options in [[], ["--plain"]]:
-    report = subprocess.check_output([os.environ["PROGRAM"], *command, *options], encoding="utf-8")
-    rows = [re.split("  +", line.replace("'", "")) for line in report.splitlines()]
-    figures = [row for row in rows if len(row) > 1 and row[-1][0].isdigit()]
-    expect_rows(f"the report {options}", figures, wanted_report)
-    with open("ledger.csv", encoding="utf-8-sig", newline="") as file:
-        expect_rows("the ledger", list(csv.reader(file))[1:], wanted_ledger)
+# A third of these are crowded onto a few shelves, so that a band has more than one cohort.
+store = [random_work(rng, number) for number in range(LARGE_STORE)]
+store[::3] = [(*w[:2], "paper", "wrapped", 245 + w[4] % 20, *w[5:]) for w in store[::3]]
+check(store, MANY_SCENARIOS, 5)
