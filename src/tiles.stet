@@ -19,6 +19,10 @@ pub const max_works = 2048
 
 // 1.5 * 2^52
 pub const anchor = 6_755_399_441_055_744.0
+
+// From 2^52 up to 2^53, the floats are just the whole numbers.
+expect anchor + F64(max_works * money.max_work_amount.units) < F64(1 << 53)
+
 const down = -0.49995
 const up = 0.49995
 

@@ -52,7 +52,12 @@ fn fire(heat_celsius: Celsius) -> damage.Scenario {
 }
 
 test "the most of the dearest works get the plain amounts" {
-  work = Work { ..painting(), agreed_value: max_work_amount, write_off_percent: 100 }
+  work = Work {
+    ..painting(),
+    agreed_value: max_work_amount - each(0, 0.01),
+    write_off_percent: 100,
+  }
+
   expect_same_as_plain(List.filled(max_works, work), [fire(450), fire(2000)])
 }
 
