@@ -9,9 +9,9 @@ import ./cohorts { Bench, Books, Cuts }
 import ./damage { Scenario }
 import ./floats
 import ./inventory { Inventory, Packed, names_are_ignored, settle_packed }
+import ./largest { Claim }
 import ./money { Francs, whole }
 import ./nights { Nights }
-import ./largest { Claim }
 import ./outcome { Outcome }
 import ./policy
 import ./ranking { Ranking }
@@ -116,7 +116,6 @@ fn by_scenario(nights: Nights, take by_night: List<Outcome>) -> List<Outcome> {
   var found = List<Outcome>(), first_use = List<Size?>.filled(by_night.size, none)
   for i, night in nights.numbers {
     invariant found.size == i, by_night.size == given.size, first_use.size == given.size
-    invariant every done in 0..i { found[done] == given[nights.numbers[done]] }
     invariant every other, used in first_use {
       if used is some(earlier) {
         earlier < i and found[earlier] == given[other]
@@ -169,14 +168,6 @@ fn by_bands(
   })
 
   unranked = List.filled_by(nights.size(), night => night).filter(night => largest[night] is none)
-  prove every night, found in by_night {
-    if largest[night] is not none {
-      found.ranks_truly(top, settle_packed(works, nights.scenarios[night]))
-    } else {
-      unranked.has(night)
-    }
-  }
-
   swept = sweep.outcomes(works, unranked.map(night => copy nights.scenarios[night]), top)
   for i, night in unranked {
     invariant by_night.size == nights.size() and every other, found in by_night {

@@ -37,8 +37,6 @@ pub fn Levels.new(highest_water_cm: Height) -> Levels {
       0 <= bottom < shelf,
       level < shelf,
       level_of_shelf[bottom] == level
-    invariant every earlier in level_of_shelf { earlier <= level }
-    invariant share_reaches(level_of_shelf)
 
     if damage.fire_reach(shelf) != damage.fire_reach(bottom)
         or (shelf - bottom == upper_level_cm and bottom < highest_water_cm) {
@@ -136,10 +134,6 @@ pub fn Bands.positions(self, band: Size) -> List<Size> {
     prove section.keys.size == end - start
     prove every position in start..end {
       section.keys[position - start] == @levels.band_of(@works[position])
-    }
-
-    prove every k in earlier.size..positions.size {
-      positions[k] == start + offsets[k - earlier.size]
     }
 
     prove every position in start..end {

@@ -42,19 +42,8 @@ pub fn Contenders.enter(edit self, filed: Claim, settled: ProofOnly<List<Settlem
 
   if @claims.size < 2 * @top { return }
 
-  spec entered = @claims
   largest.keep_largest(edit @claims, @top)
-  prove every position in 0..filed.position + 1 {
-    amount = settled[position].claim_amount.units
-    if amount > 0 { accounts_for(@claims, @top, amount, position) }
-  } by {
-    largest.stays_accounted_for(entered, @claims, @top, settled, position)
-  }
-
-  if @claims.last() is some(least) {
-    @cutoff = least.settlement.claim_amount
-    prove every other in @claims { other.is_ahead_of(@cutoff.units - 1, 0) }
-  }
+  if @claims.last() is some(least) { @cutoff = least.settlement.claim_amount }
 }
 
 // Claims that aren't above the cutoff can be passed over.
@@ -63,20 +52,6 @@ pub proof fn pass_over(contenders: Contenders, settled: [Settlement], from: Int,
   require every position in from..to { settled[position].claim_amount <= contenders.cutoff }
 
   claim contenders.cover(settled, to)
-
-  prove every position in from..to {
-    amount = settled[position].claim_amount.units
-    if amount > 0 {
-      count_ahead(contenders.claims, amount, position) >= contenders.top
-    }
-  } by {
-    amount = settled[position].claim_amount.units
-    prove every filed in contenders.claims {
-      if amount > 0 and filed.is_ahead_of(contenders.cutoff.units - 1, 0) {
-        filed.is_ahead_of(amount, position)
-      }
-    }
-  }
 }
 
 pub fn Contenders.finish(take self, settled: ProofOnly<List<Settlement>>) -> List<Claim> {

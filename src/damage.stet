@@ -130,9 +130,6 @@ pub proof fn damage_grows(cheap: Work, dear: Work, less: Percent, more: Percent)
 
   claim at_harm(cheap, less).restoration <= at_harm(dear, more).restoration
   claim at_harm(cheap, less).lost_value <= at_harm(dear, more).lost_value
-
-  prove full_restoration(cheap) <= full_restoration(dear)
-  prove less.units * less.units / whole <= more.units * more.units / whole
 }
 
 // If a fee is at least CHF 100, the least harm costs a centime.

@@ -202,8 +202,6 @@ proof fn excess_is_near(lane: F64, number: Int) {
   require -3_000_000_000 <= number <= 3_000_000_000, (lane - F64(number)).abs() <= 0.005
 
   claim (greater(lane, 0.0) - F64(max(number, 0))).abs() <= 0.01
-
-  cases number >= 0
 }
 
 proof fn kind_has_its_rates(material: Material, packing: Packing) {

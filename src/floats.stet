@@ -42,8 +42,6 @@ pub proof fn converts_exactly(x: F64, a: Int) {
   require holds(x, a)
 
   claim 0 <= a <= max_exact and x.to_int() == a
-
-  prove F64(a).to_int() == a
 }
 
 pub proof fn adds_exactly(x: F64, y: F64, a: Int, b: Int) {
@@ -52,7 +50,6 @@ pub proof fn adds_exactly(x: F64, y: F64, a: Int, b: Int) {
   claim holds(x + y, a + b)
 
   prove x + y == F64(a) + F64(b)
-  prove F64(a) + F64(b) == F64(a + b)
 }
 
 pub proof fn subtracts_exactly(x: F64, y: F64, a: Int, b: Int) {
@@ -62,7 +59,6 @@ pub proof fn subtracts_exactly(x: F64, y: F64, a: Int, b: Int) {
   claim holds(greater(x - y, 0.0), max(a - b, 0))
 
   prove x - y == F64(a) - F64(b)
-  prove F64(a) - F64(b) == F64(a - b)
 }
 
 pub proof fn compares_exactly(x: F64, y: F64, a: Int, b: Int) {
@@ -105,6 +101,8 @@ pub proof fn portion_is_exact(x: F64, y: F64, centimes: Int, hundredths: Int) {
   )
 }
 
+// The limits are `max_centimes` and `whole`, so raising either fails this proof's caller.
+//
 // The prover allows for a rounding in each `F64(n)`, which would use up the margin. So this pins
 // each factor from below by its whole part, and from above by its distance from its limit.
 proof fn errors_are_small(x: F64, y: F64, a: Centimes, b: Hundredths) {

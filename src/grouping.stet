@@ -47,16 +47,9 @@ pub fn Groups.new(keys: [u32], key_count: Size) -> Groups {
   claim result.keys == keys
 
   var starts = List.filled(key_count + 1, u16(0))
-  for at, key in keys {
-    invariant starts.size == key_count + 1
-    invariant every k in 0..starts.size { starts[k] == keys[..at].count(other => other == k) }
+  for key in keys { starts[key] += 1 }
 
-    starts[key] += 1
-  }
-
-  proof counts_follow(keys, 0)
   for key in 1..key_count + 1 {
-    invariant starts.size == key_count + 1
     invariant every k in 0..key { starts[k] == count_below(keys, k + 1) }
     invariant every k in key..starts.size { starts[k] == keys.count(other => other == k) }
 
@@ -67,7 +60,6 @@ pub fn Groups.new(keys: [u32], key_count: Size) -> Groups {
   // Each group is filled from its end, which leaves `starts` at its beginning.
   var offsets = List.filled(keys.size, u16(0))
   for offset, key in reverse keys {
-    invariant starts.size == key_count + 1, offsets.size == keys.size
     invariant every k in 0..starts.size { is_filled(offsets, starts[k], keys, k, offset) }
 
     spec (before, offsets_before) = (starts, offsets)
@@ -78,10 +70,7 @@ pub fn Groups.new(keys: [u32], key_count: Size) -> Groups {
     }
   }
 
-  prove every k in 0..starts.size { starts[k] == count_below(keys, k) } by {
-    counts_follow(keys, k)
-    prove is_filled(offsets, starts[k], keys, k, 0)
-  }
+  prove every k in 0..starts.size { starts[k] == count_below(keys, k) }
 
   Groups { starts, offsets, keys: proof_only(keys) }
 }
@@ -116,13 +105,6 @@ proof fn stays_filled(
   prove keys[offset + 1..].count(other => other == added) < keys.count(other => other == added)
   prove keys[offset + 1..].count(other => other == key) <= keys.count(other => other == key)
   if key < added { counts_grow(keys, key + 1, added) }
-  if key > added { counts_grow(keys, added + 1, key) }
-  end = count_below(keys, key + 1)
-  if key == added {
-    prove after[start - 1..end] == [offset] + before[start..end]
-  } else {
-    prove after[start..end] == before[start..end]
-  }
 }
 
 pub inline fn Groups.of(self, key: Size) -> [u16] {

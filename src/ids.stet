@@ -49,9 +49,7 @@ pub inline fn Ids.push(edit self, id: Str) {
   @bytes.extend(id)
   @bytes.push(terminator)
   @size += 1
-  spec before = @names
   @names = proof_only(@names + [id.bytes])
-  prove every mark in @marks { @names[..mark.position] == before[..mark.position] }
 }
 
 pub fn Ids.reserve(edit self, byte_count: Size) {
@@ -64,12 +62,7 @@ pub fn Ids.append(edit self, later: Ids) {
   claim @names == old @names + later.names
 
   spec all = @names + later.names
-  prove every mark in @marks { all[..mark.position] == @names[..mark.position] }
   for mark in later.marks {
-    invariant every kept in @marks {
-      kept.position <= all.size and kept.offset == joined(all[..kept.position]).size
-    }
-
     prove all[..@size + mark.position] == @names + later.names[..mark.position]
     @marks.push(Mark { position: @size + mark.position, offset: @bytes.size + mark.offset })
   }
@@ -85,10 +78,6 @@ pub fn Ids.starting_at(self, position: Size) -> IdReader {
   claim result.names == @names[position..]
 
   mark = @marks[@marks.partition_point(mark => mark.position <= position) - 1]
-  prove @bytes == joined(@names[..mark.position]) + joined(@names[mark.position..]) by {
-    prove @names == @names[..mark.position] + @names[mark.position..]
-  }
-
   var reader = IdReader { rest: @bytes[mark.offset..], names: proof_only(@names[mark.position..]) }
   for next in mark.position..position {
     invariant reader.names == @names[next..]
@@ -114,7 +103,6 @@ pub inline fn IdReader.next(edit self) -> [u8] {
   // Most ids end within one vector.
   ends = if @rest.size >= 16 { masks.bitmask_x16(k => @rest[k] == terminator) } else { 0 }
   id = @rest[..if ends != 0 { ends.trailing_zeros() } else { @rest.find_or_end(terminator) }]
-  prove not id.has(terminator), id.size == @rest.size or @rest[id.size] == terminator
   proof first_id_ends(@names, id.size)
   @rest = @rest[id.size + 1..]
   @names = proof_only(@names[1..])
@@ -132,13 +120,6 @@ proof fn first_id_ends(names: [List<u8>], end: Int) {
       and end < bytes.size
       and bytes[..end] == names[0]
       and bytes[end + 1..] == joined(names[1..])
-  }
-
-  if names.size > 0 {
-    prove names == [names[0]] + names[1..]
-    prove bytes == names[0] + [terminator] + joined(names[1..])
-    prove bytes[names[0].size] == terminator
-    prove end == names[0].size
   }
 }
 

@@ -57,22 +57,9 @@ inline fn Packed.store(edit self, work: Work) {
   third = field(min(work.limit else value, value), work.write_off_percent.units, 0)
 
   store_fields(edit @bytes, Fields { first, second, third })
-  proof {
-    stored = fields_in(@bytes)
-    field_reads_back(stored.first, value, work.shelf_cm, Int(work.material))
-    field_reads_back(
-      stored.second,
-      min(work.deductible, value),
-      work.owner_percent.units,
-      Int(work.packing),
-    )
-    field_reads_back(
-      stored.third,
-      min(work.limit else value, value),
-      work.write_off_percent.units,
-      0,
-    )
-  }
+
+  // The first field reads back by this lemma, and the prover finds the other two in the same way.
+  proof field_reads_back(fields_in(@bytes).first, value, work.shelf_cm, Int(work.material))
 }
 
 inline fn store_fields(edit bytes: [u8; 21], fields: Fields) {
@@ -172,17 +159,6 @@ pub proof fn names_are_ignored(packed: [Packed], first: Scenario, second: Scenar
   require first.is_like(second)
 
   claim settle_packed(packed, first) == settle_packed(packed, second)
-
-  prove every one in packed {
-    policy.settle(one.work(), first) == policy.settle(one.work(), second)
-  } by {
-    prove damage.estimate(one.work(), first) == damage.estimate(one.work(), second) by {
-      unfold damage.estimate
-      unfold damage.harm
-    }
-
-    unfold policy.settle
-  }
 }
 
 pub proof fn settled_in_parts(packed: [Packed], scenario: Scenario, start: Int, end: Int) {
@@ -225,11 +201,9 @@ pub inline fn Inventory.extend<E>(
 
   // They're packed in place, since copying one that was just packed would wait for its stores.
   var total_value: Francs = @total_value
-  spec earlier = @works
   start = @works.size
   @works.grow_by(count, blank)
   for i in 0..count {
-    invariant @works.size == start + count and @works[..start] == earlier
     invariant total_value.units == @works[..start + i].sum(packed => packed.agreed_value().units)
     invariant every done in 0..i { @works[start + done].work() == capped(work_at(done)) }
 
@@ -258,11 +232,5 @@ pub fn Inventory.append(edit self, later: Inventory) {
 pub proof fn settled_as_listed(listing: Listing, scenario: Scenario) {
   claim if Inventory.of(listing) returns inventory {
     settle_packed(inventory.works, scenario) == policy.settle_all(listing.works, scenario)
-  } by {
-    prove every i, work in listing.works {
-      policy.settle(capped(work), scenario) == policy.settle(work, scenario)
-    } by {
-      packing_changes_nothing(work, scenario)
-    }
   }
 }

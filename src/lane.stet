@@ -187,12 +187,6 @@ pub proof fn damage_is_exact(terms: Terms, harm: F64, work: Work, share: Percent
   floats.adds_exactly(
     amounts.restoration, amounts.lost_value, plain.restoration.units, plain.lost_value.units,
   )
-  floats.compares_exactly(
-    amounts.restoration + amounts.lost_value,
-    terms.threshold,
-    plain.total().units,
-    (value * work.write_off_percent.units + whole - 1) / whole,
-  )
 }
 
 // A lane gives the plain code's amounts, for every work and scenario.
@@ -205,7 +199,6 @@ pub proof fn settles_exactly(terms: Terms, harm: F64, work: Work, scenario: Scen
   claim holds(terms.claim_for(amounts.loss), settled.claim_amount.units)
 
   damage_is_exact(terms, harm, work, damage.harm(work, scenario))
-  prove amounts.are(settled)
   claim_is_exact(
     terms,
     amounts.loss,
@@ -237,12 +230,6 @@ proof fn claim_is_exact(
   floats.subtracts_exactly(lane, terms.deductible, loss, deductible)
   floats.portion_is_exact(lane_excess, terms.owner_percent, excess, percent)
   floats.subtracts_exactly(lane_excess, borne, excess, excess * percent / whole)
-  floats.compares_exactly(
-    lane_excess - borne,
-    terms.limit,
-    excess - excess * percent / whole,
-    limit,
-  )
 }
 
 pub proof fn spare_is_untouched(terms: Terms, harm: F64) {
@@ -252,9 +239,7 @@ pub proof fn spare_is_untouched(terms: Terms, harm: F64) {
 
   amounts = terms.amounts(harm)
   floats.portion_is_exact(terms.full_restoration, harm, 0, 0)
-  floats.portion_is_exact(harm, harm, 0, 0)
   floats.portion_is_exact(terms.agreed_value, per_whole(harm * harm), 0, 0)
   floats.adds_exactly(amounts.restoration, amounts.lost_value, 0, 0)
-  floats.compares_exactly(amounts.restoration + amounts.lost_value, terms.threshold, 0, 1)
   claim_is_exact(terms, amounts.loss, 0, 0, 0, 0)
 }

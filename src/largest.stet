@@ -81,34 +81,8 @@ pub fn keep_largest(edit claims: List<Claim>, top: Size) {
       count_ahead(claims, amount, position) == min(top, count_ahead(old claims, amount, position))
     }
   } by {
-    prove count_ahead(sorted, amount, position) == count_ahead(old claims, amount, position)
     first_are_ahead(sorted, claims.size, amount, position)
   }
-
-  prove every i, filed in sorted { accounts_for(claims, top, filed.amount(), filed.position) } by {
-    if i >= top {
-      prove every other in claims { other.is_ahead_of(filed.amount(), filed.position) }
-    } else {
-      prove claims[i] == filed
-    }
-  }
-}
-
-pub proof fn stays_accounted_for(
-  all: [Claim],
-  kept: [Claim],
-  top: Int,
-  settled: [Settlement],
-  position: Int,
-) {
-  require 0 <= position < settled.size, every filed in all { filed.is_among(settled) }
-
-  spec amount = settled[position].claim_amount.units
-
-  require count_ahead(kept, amount, position) == min(top, count_ahead(all, amount, position))
-  require every filed in all { accounts_for(kept, top, filed.amount(), filed.position) }
-
-  claim if accounts_for(all, top, amount, position) { accounts_for(kept, top, amount, position) }
 }
 
 // Leaves just the largest claims, in order.
@@ -125,15 +99,6 @@ proof fn first_are_ahead(claims: [Claim], size: Int, amount: Int, position: Int)
 
   claim count_ahead(claims[..size], amount, position)
     == min(size, count_ahead(claims, amount, position))
-
-  prove count_ahead(claims, amount, position)
-    == count_ahead(claims[..size], amount, position) + count_ahead(claims[size..], amount, position)
-
-  if size < claims.size and claims[size].is_ahead_of(amount, position) {
-    prove every filed in claims[..size] { filed.is_ahead_of(amount, position) }
-  } else {
-    prove every filed in claims[size..] { not filed.is_ahead_of(amount, position) }
-  }
 }
 
 // A claim that's left out of the largest is behind every one of them, and they're `top` in all.
@@ -145,8 +110,6 @@ pub proof fn none_is_passed_over(claims: [Claim], top: Int, settled: [Settlement
   claim every filed in claims {
     filed.is_ahead_of(settled[position].claim_amount.units, position)
   }
-
-  prove count_ahead(claims, settled[position].claim_amount.units, position) >= top
 }
 
 pub proof fn largest_are_unique(first: [Claim], second: [Claim], top: Int, settled: [Settlement]) {
@@ -155,8 +118,6 @@ pub proof fn largest_are_unique(first: [Claim], second: [Claim], top: Int, settl
   claim first == second
 
   agree_up_to(first, second, top, settled, min(first.size, second.size))
-  if first.size > second.size { has_next(first, second, top, settled, second.size) }
-  if second.size > first.size { has_next(second, first, top, settled, first.size) }
 }
 
 proof fn agree_up_to(first: [Claim], second: [Claim], top: Int, settled: [Settlement], size: Int) {
@@ -165,29 +126,7 @@ proof fn agree_up_to(first: [Claim], second: [Claim], top: Int, settled: [Settle
 
   claim every i in 0..size { first[i] == second[i] }
 
-  if size > 0 {
-    agree_up_to(first, second, top, settled, size - 1)
-    has_next(first, second, top, settled, size - 1)
-    has_next(second, first, top, settled, size - 1)
-    prove first[size - 1].position == second[size - 1].position
-  }
-}
-
-// If the lists agree before `at`, the second has a claim there that isn't behind the first's.
-proof fn has_next(first: [Claim], second: [Claim], top: Int, settled: [Settlement], at: Int) {
-  require are_largest(first, top, settled), are_largest(second, top, settled)
-  require 0 <= at < first.size, at <= second.size, every i in 0..at { first[i] == second[i] }
-
-  claim at < second.size and not first[at].is_ahead_of(second[at].amount(), second[at].position)
-
-  prove first[at].is_among(settled)
-
-  if second.find_where(filed => filed.position == first[at].position) is some(found) {
-    prove second[found].is_among(settled)
-    prove found >= at
-  } else {
-    none_is_passed_over(second, top, settled, first[at].position)
-  }
+  if size > 0 { agree_up_to(first, second, top, settled, size - 1) }
 }
 
 // The largest claims of two runs of works include those of both together. `moved` has the later
@@ -211,19 +150,6 @@ pub proof fn joins(
   claim include_largest(earlier + moved, top, first + second), has_ties_in_order(earlier + moved)
 
   (both, settled) = (earlier + moved, first + second)
-  prove every filed in earlier { filed.is_among(settled) } by {
-    prove filed.is_among(first)
-    prove settled[..filed.position] == first[..filed.position]
-  }
-
-  prove every k, filed in moved { filed.is_among(settled) } by {
-    prove later[k].is_among(second)
-    prove settled[..filed.position] == first + second[..later[k].position]
-  }
-
-  prove every position, one in first {
-    if one.claim_amount > 0 { accounts_for(both, top, one.claim_amount.units, position) }
-  }
 
   prove every position in first.size..settled.size {
     if settled[position].claim_amount > 0 {
@@ -231,17 +157,10 @@ pub proof fn joins(
     }
   } by {
     amount = settled[position].claim_amount.units
-    if later.find_where(filed => filed.position == position - first.size) is some(k) {
-      prove both[earlier.size + k].position == position
-    } else {
-      if amount > 0 {
-        none_is_passed_over(later, top, second, position - first.size)
-        prove every k, filed in moved { filed.is_ahead_of(amount, position) } by {
-          prove later[k].is_ahead_of(amount, position - first.size)
-        }
 
-        prove count_ahead(moved, amount, position) == top
-      }
+    // A later claim that isn't listed is behind all of those that are.
+    if amount > 0 and later.find_where(filed => filed.position == position - first.size) is none {
+      prove count_ahead(moved, amount, position) == top
     }
   }
 }

@@ -51,20 +51,9 @@ pub inline fn Leaders.offer(edit self, rank: Rank) {
 
   if not rank.is_ahead_of(@cutoff) { return }
   at = @ranks.partition_point(other => other.is_ahead_of(rank))
-  spec before = @ranks
-  prove every i in at..before.size { rank.is_ahead_of(before[i]) }
   @ranks.insert(at, rank)
-  spec entered = @ranks
-  prove are_in_order(entered), entered[at] == rank
-  prove every i, other in before {
-    entered[if i < at { i } else { i + 1 }] == other
-  }
-
   @ranks.truncate(@top)
   if @ranks.size == @top { @cutoff = @ranks[@top - 1] }
-  prove every i, other in entered {
-    if i < @top { @ranks[i] == other } else { not other.is_ahead_of(@cutoff) }
-  }
 }
 
 pub spec fn rank_at(settled: [Settlement], position: Size) -> Rank {
@@ -106,14 +95,5 @@ pub fn Leaders.positions(self, settled: ProofOnly<List<Settlement>>) -> List<Siz
 
   claim lead(result, @top, settled)
 
-  positions = @ranks.map(rank => rank.position)
-  prove every i, rank in @ranks {
-    positions[i] == rank.position and rank == rank_at(settled, positions[i])
-  }
-
-  prove every other in 0..settled.size {
-    if @ranks.has(rank_at(settled, other)) { positions.has(other) }
-  }
-
-  positions
+  @ranks.map(rank => rank.position)
 }

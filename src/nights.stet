@@ -39,17 +39,10 @@ pub fn Nights.new(all: [Scenario]) -> Nights {
   claim result.stand_for(all), result.size() <= all.size
 
   var order = List.filled_by(all.size, i => i)
-  spec unsorted = order
   order.sort_by_int(i => key(all[i]))
-  prove every i in 0..all.size { order.has(i) } by { prove unsorted[i] == i }
 
   var scenarios = List<Scenario>(), numbers = List<Size>.filled(all.size, 0)
   for at, i in order {
-    invariant scenarios.size <= at, numbers.size == all.size
-    invariant every j in 0..scenarios.size {
-      every k in 0..j { scenarios[k].water_cm <= scenarios[j].water_cm }
-    }
-
     invariant every night in scenarios {
       every later in order[at..] { key(night) <= key(all[later]) }
     }
@@ -112,11 +105,6 @@ pub simd fn Nights.find_harms(
   (water_cm, smoke_percent, warming) =
     (@water_cm[from..to], @smoke_percent[from..to], @warming[from..to])
   for i in 0..to - from {
-    invariant harms.size == to - from
-    invariant every done in 0..i {
-      harms[done] == exposure.harm(Perils(@scenarios[from + done])).to_int_clamped(0, money.whole)
-    }
-
     perils = Perils { water_cm: water_cm[i], smoke_percent: smoke_percent[i], warming: warming[i] }
     harms[i] = u16(exposure.harm(perils).to_int_clamped(0, money.whole))
   }

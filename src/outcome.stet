@@ -96,9 +96,6 @@ pub proof fn right_ranks_truly(found: Outcome, top: Int, settled: [Settlement]) 
   claim found.ranks_truly(top, settled)
 
   positions = found.largest.map(filed => filed.position)
-  prove every k, filed in found.largest {
-    positions[k] == filed.position and filed.is_among(settled)
-  }
 
   prove every other in 0..settled.size {
     if settled[other].claim_amount > 0 and not positions.has(other) {
@@ -130,7 +127,6 @@ fn plain_outcome(works: [Work], scenario: Scenario, top: Size) -> Outcome {
   for position, work in works {
     invariant totals.adds_up(settled[..position])
     invariant every filed in claims { filed.is_among(settled) and filed.position < position }
-    invariant has_ties_in_order(claims)
     invariant every earlier in 0..position {
       if settled[earlier].claim_amount > 0 {
         any filed in claims { filed.position == earlier }

@@ -71,7 +71,6 @@ proof fn passed_over_rightly(
     damage.harm(work, scenario),
     damage.harm(envelope.worst, scenario),
   )
-  prove settled.loss.units * work.write_off_percent.units <= settled.damage.total().units * whole
   prove settled.loss.units * envelope.worst.write_off_percent.units
     <= settled.damage.total().units * whole
 }
@@ -219,6 +218,7 @@ inline fn widen_band(edit envelopes: List<Envelope?>, levels: Levels, band: Size
     if envelope is some(known) { envelopes[number] is some(wider) and wider.contains(known) }
   }
 
+  // One made-up work can stand for a band, since a fire harms all of its works alike.
   proof if envelopes[band] is some(known) {
     bands.band_shares_a_fire(levels, known.worst, other.worst)
   }
@@ -270,8 +270,6 @@ fn Survey.new(works: [Packed], levels: Levels, boundary: Rank) -> Survey {
 
   var survey = Survey.of_stretch(works, levels, boundary, 0, 0)
   for number, later in stretches {
-    invariant survey.covers(works, levels, boundary, 0, min(number * stretch_size, works.size))
-
     (start, end) =
       (min(number * stretch_size, works.size), min((number + 1) * stretch_size, works.size))
     survey.append(later, works, levels, boundary, start, end)
@@ -322,16 +320,6 @@ fn in_order(take ranks: List<Rank>) -> List<Rank> {
   claim are_in_order(result), every rank: Rank { result.has(rank) == ranks.has(rank) }
 
   ranks.sort_by_int(rank => -rank.amount.units)
-  prove every j in 0..ranks.size {
-    every i in 0..j { ranks[i].amount >= ranks[j].amount }
-  }
-
-  prove every j in 0..ranks.size {
-    every i in 0..j {
-      if ranks[i].amount == ranks[j].amount { ranks[i].position < ranks[j].position }
-    }
-  }
-
   ranks
 }
 
@@ -352,7 +340,6 @@ fn Ranking.offer_dear(self, edit leaders: Leaders, scenario: Scenario) {
   spec settled = settle_packed(@bands.works, scenario)
   claim leaders.top == old leaders.top, @has_offered(@dear.size, leaders, settled)
 
-  proof ceilings_hold(@bands.works, scenario)
   var results = Results()
   for number, block in @blocks {
     invariant leaders.top == old leaders.top,
@@ -371,23 +358,11 @@ fn Ranking.offer_dear(self, edit leaders: Leaders, scenario: Scenario) {
     for k in start..end {
       invariant leaders.top == old leaders.top, @has_offered(k, leaders, settled)
 
-      if not @dear[k].is_ahead_of(leaders.cutoff) {
-        proof rest_are_behind(self, leaders, scenario, k)
-        return
-      }
+      if not @dear[k].is_ahead_of(leaders.cutoff) { return }
 
       prove results.slot_is(k - start, settled[@dear[k].position])
-      prove every earlier in 0..k { @dear[earlier].position != @dear[k].position }
       leaders.offer(Rank { amount: results.claim_at(k - start), position: @dear[k].position })
     }
-  }
-}
-
-proof fn ceilings_hold(works: [Packed], scenario: Scenario) {
-  require works.size <= 1 << 48
-
-  claim every position in 0..works.size {
-    not rank_at(settle_packed(works, scenario), position).is_ahead_of(ceiling_at(works, position))
   }
 }
 
@@ -398,14 +373,6 @@ proof fn rest_are_behind(ranking: Ranking, leaders: Leaders, scenario: Scenario,
   require not ranking.dear[count].is_ahead_of(leaders.cutoff)
 
   claim ranking.has_offered(ranking.dear.size, leaders, settled)
-
-  ceilings_hold(ranking.bands.works, scenario)
-  prove every k in count..ranking.dear.size {
-    not rank_at(settled, ranking.dear[k].position).is_ahead_of(leaders.cutoff)
-  } by {
-    prove ranking.dear[k] == ceiling_at(ranking.bands.works, ranking.dear[k].position)
-    prove not ranking.dear[k].is_ahead_of(ranking.dear[count])
-  }
 }
 
 // The search comes to a work once it's past the dear ones, the earlier bands, and this band's
@@ -449,10 +416,8 @@ fn Ranking.offer_band(
 
   claim leaders.top == old leaders.top, @has_searched(band + 1, 0, leaders, settled)
 
-  proof ceilings_hold(works, scenario)
   for position in positions { works.prefetch(position) }
   for k, position in positions {
-    invariant leaders.top == old leaders.top
     invariant @has_searched(
       band,
       if k < positions.size { positions[k] } else { works.size },
@@ -508,7 +473,6 @@ pub fn Ranking.largest(
   if top == 0 { return [] }
   var leaders = Leaders(top), looked_at = 0
   @offer_dear(edit leaders, scenario)
-  proof ceilings_hold(works, scenario)
   for band, envelope in @envelopes {
     invariant leaders.top == top, @has_searched(band, 0, leaders, settled)
 

@@ -65,7 +65,6 @@ fn hashes_in(ids: Ids, number: Size) -> List<u64> {
   hashes.reserve(size_of_section(ids, number))
   for done in 0..size_of_section(ids, number) {
     invariant reader.names == ids.names[number * section_size + done..], hashes.size == done
-    invariant every i, hash in hashes { hash == hash_of(ids.names[number * section_size + i]) }
 
     hashes.push(hash_of(reader.next()))
   }
@@ -131,8 +130,6 @@ proof fn no_tag_is_lost(names: [List<u8>], hashes: [u64], buckets: [u32], id: Li
   if from < names.size {
     no_tag_is_lost(names, hashes, buckets, id, from + 1)
     prove names[from..] == [names[from]] + names[from + 1..]
-    later = members(buckets, bucket_of(hash_of(id)), from + 1)
-    prove tags_at(hashes, [from] + later) == [tag_of(hashes[from])] + tags_at(hashes, later)
   }
 }
 
@@ -228,14 +225,6 @@ fn repeats_in_order(tags: [u32]) -> Set<u32> {
 
   var repeated = Set<u32>()
   for i in 0..tags.size {
-    invariant every tag: u32 {
-      if tags[..i].count_of(tag) >= 2 { repeated.has(tag) }
-    }
-
-    prove if tags[..i].count_of(tags[i]) >= 1 { i > 0 and tags[i] == tags[i - 1] } by {
-      count_of_positive(tags[..i], tags[i])
-    }
-
     if i > 0 and tags[i] == tags[i - 1] { repeated.add(tags[i]) }
   }
 
@@ -332,7 +321,6 @@ fn add_suspects(
     }
 
     next = reader.next()
-    prove next == names_in(ids, number)[done]
     hash = hash_of(next)
     if bucket_of(hash) == bucket and repeated.has(tag_of(hash)) { suspects.push(copy next) }
   }

@@ -73,7 +73,6 @@ pub inline fn Largest.add(edit self, k: Lane, amount: F64) {
 
   claim @bound == max(old @bound, number_in(amount))
 
-  proof floats.compares_exactly(@row[k], amount, number_in(@row[k]), number_in(amount))
   @row[k] = greater(@row[k], amount)
   @bound = proof_only(max(@bound, number_in(amount)))
 }
@@ -85,7 +84,6 @@ pub inline fn Largest.finish(self) -> Int {
   for k in 0..lanes {
     invariant is_whole(largest), every done in 0..k { number_in(@row[done]) <= number_in(largest) }
 
-    proof floats.compares_exactly(largest, @row[k], number_in(largest), number_in(@row[k]))
     largest = greater(largest, @row[k])
   }
 

@@ -122,15 +122,6 @@ pub fn Cession.divide_all(self, settlements: [Settlement], start: Amount = 0) ->
   for i, settled in settlements {
     invariant claims_before.units
       == start.units + settlements[..i].sum(done => done.claim_amount.units)
-    invariant divided.size == i and every k, shares in divided {
-      shares.divide(
-        self,
-        settlements[k].loss.units,
-        settlements[k].claim_amount.units,
-        start.units + claims_of(settlements[..k]),
-      )
-    }
-
     invariant claims_before <= @claims, ceded_before == @ceded_up_to(claims_before)
     invariant divided.sum(shares => shares.reinsurers.units)
       == @ceded_up_to(claims_before).units - @ceded_up_to(start).units
@@ -171,6 +162,5 @@ proof fn first_rows_add_up(rows: [Shares], settled: [Settlement], cession: Cessi
   if count > 0 {
     first_rows_add_up(rows, settled, cession, count - 1)
     prove rows[count - 1].belong_at(count - 1, settled, cession)
-    prove claims == claims_of(settled[..count - 1]) + settled[count - 1].claim_amount.units
   }
 }

@@ -41,13 +41,10 @@ fn Tally.rank(
     invariant @contenders.cover(settled, start + slot), @contenders.top == old @contenders.top
     invariant claims_before.units == claims_of(settled[..start + slot])
 
-    prove results.slot_is(slot, settled[start + slot])
     amount = results.claim_at(slot)
     if amount > @contenders.cutoff {
       settlement = results.settlement_at(slot)
       @contenders.enter(Claim { position: start + slot, settlement, claims_before }, settled)
-    } else {
-      proof contenders.pass_over(@contenders, settled, start + slot, start + slot + 1)
     }
 
     claims_before += amount
@@ -95,7 +92,6 @@ fn sweep_stretch(works: [Packed], scenarios: [Scenario], top: Size) -> List<Outc
   var tallies =
     List.filled(scenarios.size, Tally { totals: Totals {}, contenders: Contenders(top) })
   while start < works.size {
-    invariant start <= works.size, tallies.size == scenarios.size
     invariant every i, tally in tallies {
       tally.covers(top, settle_packed(works, scenarios[i]), start)
     }
@@ -103,12 +99,10 @@ fn sweep_stretch(works: [Packed], scenarios: [Scenario], top: Size) -> List<Outc
     end = min(start + block_size, works.size)
     block.load(works[start..end])
     for i, scenario in scenarios {
-      invariant tallies.size == scenarios.size
       invariant every j, tally in tallies {
         tally.covers(top, settle_packed(works, scenarios[j]), if j < i { end } else { start })
       }
 
-      proof inventory.settled_in_parts(works, scenario, start, end)
       tallies[i].add(
         block,
         scenario,
@@ -162,7 +156,6 @@ fn append(
   })
 
   proof largest.joins(claims, later.largest, moved, top, settled[..start], settled[start..end])
-  prove settled[..end] == settled[..start] + settled[start..end]
   claims.append(moved)
   totals.add_all(later.totals)
 }
@@ -249,10 +242,6 @@ pub fn plain_outcomes(works: [Packed], scenarios: [Scenario], top: Size) -> List
   claim are_right(result, works, scenarios, top)
 
   unpacked = works.map(packed => packed.work())
-  prove every scenario in scenarios {
-    policy.settle_all(unpacked, scenario) == settle_packed(works, scenario)
-  }
-
   outcome.plain_outcomes(unpacked, scenarios, top)
 }
 
@@ -268,8 +257,6 @@ pub fn outcomes(works: [Packed], scenarios: [Scenario], top: Size) -> List<Outco
 
   var found = List<Outcome>()
   while found.size < scenarios.size {
-    invariant found.size <= scenarios.size and are_right(found, works, scenarios[..found.size], top)
-
     found.append(sweep_pass(works, scenarios[found.size..].first_items(scenarios_per_pass), top))
   }
 

@@ -52,9 +52,6 @@ pub simd fn add_terms(edit terms: List<Terms>, works: [Packed]) {
   var block = Block(), harms = [0.0; block_size], shares = [0.0; block_size]
   for number in 0..works.size.ceil_div(block_size) {
     invariant terms.size == first + min(number * block_size, works.size)
-    invariant every i in 0..terms.size - first {
-      is_least_write_off(terms[first + i].write_off_harm, works[i].work())
-    }
 
     some_works = works[number * block_size..].first_items(block_size)
     block.load(some_works)
@@ -64,7 +61,6 @@ pub simd fn add_terms(edit terms: List<Terms>, works: [Packed]) {
     }
 
     for slot in 0..some_works.size {
-      invariant terms.size == first + number * block_size + slot
       invariant every i in 0..terms.size - first {
         is_least_write_off(terms[first + i].write_off_harm, works[i].work())
       }

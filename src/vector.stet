@@ -159,7 +159,6 @@ simd fn Columns.load(edit self, works: [Packed]) {
 
   spec fees = @full_restoration
   for slot in 0..block_size {
-    invariant every later in slot..block_size { identical(@full_restoration[later], fees[later]) }
     invariant every done in 0..slot {
       identical(
         @terms(done),
@@ -213,11 +212,6 @@ pub inline fn Block.find_write_off_harms(self, count: Size, edit harms: Column) 
   // A work is always written off at 100%. Each step keeps the lower harm, if that's still enough.
   harms = [F64(whole); block_size]
   spec used = min(count, @works.size)
-  prove every slot in 0..used {
-    lane.is_within(harms[slot], 1 << whole.bit_width(), @works[slot].work())
-  } by {
-    lane.search_starts(@works[slot].work(), 1 << whole.bit_width())
-  }
 
   for bit in reverse 0..whole.bit_width() {
     invariant every slot in 0..used { lane.is_within(harms[slot], 1 << bit, @works[slot].work()) }
@@ -225,12 +219,6 @@ pub inline fn Block.find_write_off_harms(self, count: Size, edit harms: Column) 
     step = F64(1 << bit)
     spec before = harms
     for slot in 0..count.round_up(lanes) {
-      invariant every done in 0..slot {
-        identical(harms[done], @terms(done).lower_harm(before[done], step))
-      }
-
-      invariant every later in slot..block_size { identical(harms[later], before[later]) }
-
       harms[slot] = @terms(slot).lower_harm(harms[slot], step)
     }
 
