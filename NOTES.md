@@ -37,4 +37,4 @@
 - In the report, restoration and lost value are those of the works that aren't written off. The
   ledger gives both estimates for every work that has a loss, and leaves out the others.
 - The ledger is saved whole or not at all, never over an input, and always from the plain code. A
-  name that a spreadsheet would run or change gets a ' before it.
+  name that a spreadsheet would run or change gets a ' before it, and two ids never come out the same.

@@ -62,26 +62,52 @@ policy and treaty percentages have up to two decimals, and the other numbers are
 Harm and its square are rounded down to 0.01%, and amounts down to the centime.
 
 ## What's proved, and what's tested
-Proved of the plain code, for every work and scenario:
+The proofs are about calls that return, and start from the works as they were read.
+
+**Each work.** Proved for every work and scenario:
 - A loss never exceeds the agreed value.
 - A work is written off exactly when its damage reaches its threshold.
 - A claim is what step 4 says, so it never includes the deductible or exceeds the limit.
 - A work that stays dry, clean and cool loses nothing, and a worse night never does less harm.
+- Packing a work in memory changes none of its amounts.
 
-Proved of the code that both versions use:
+The first three hold for each claim that the report lists and each loss that's worked out for the
+ledger, with or without `--plain`. That the damage follows steps 1 and 2 is only tested.
+
+**The shares.** Proved:
 - The owner's, the insurer's and the reinsurers' shares add up exactly to each loss, and none is
-  negative. Over all the works, the reinsurers' shares add up to what the treaties pay. The ledger
-  divides a batch of works at a time, and that its batches follow on from each other is only tested.
+  negative.
 - A treaty pays its share of its layer, and together they never pay more than the claims.
+- The ledger divides a batch of works at a time. A work's shares don't depend on the batches, and
+  over all the works they add up to the night's shares, so the reinsurers' add up to what the
+  treaties pay.
 
-**That SIMD and plain amounts match exactly is tested, not proved,** so the first list is only tested
-for a default run's report. The tests compare the two on generated works, on a lifelike store and on a
-million at once. They also compare both with a separate model in exact fractions, which has too few
-scenarios to reach the code that shares work among many.
+**The report.** It's proved that the claims that it lists are the largest, in order, on every run.
+What's proved of its totals depends on how they're worked out:
 
-The ledger's amounts come from the plain code, but packing the works that it's given is only tested.
-So are the damage formulas, reading the files, finding a repeated id, the totals, the ranking and the
-printing. Ranges are checked as the files are read.
+| Way | When | Totals, and a listed claim's split between insurer and reinsurers |
+|-|-|-|
+| Plain | `--plain` | Proved to count each work once, so the loss is the sum of the works' losses |
+| SIMD sweep | Under 16 different scenarios, a small store or a large `--top` | Proved to match the plain code exactly |
+| SIMD bands | Otherwise, from about 37,000 works at `--top 10` | **Only tested** to match the plain code |
+
+The bands round by a trick with floats that the prover can't follow. So it isn't proved that their
+totals count each work once, or keep to the rules for each work. What they rely on is proved:
+- Each work is in one band. A night harms a band's works equally, unless its water is near their
+  shelves.
+- Damage never falls as the harm or the agreed value rises, and the bands find the least harm that
+  writes each work off.
+
+With `--ledger`, each scenario's totals are also checked against the ledger's as the program runs,
+and it stops with no report if they differ.
+
+**The files.** It's proved that the works are never accepted with a repeated id. The rest of reading
+them is only tested, and ranges are checked as they're read. Printing the report and writing the
+ledger's rows, each once and under its own id, are only tested. So is that SIMD never panics where the
+plain code wouldn't.
+
+The tests compare SIMD with the plain code on generated works, on a lifelike store and on a million
+at once. They also compare all three ways with a separate model in exact fractions.
 
 ## Speed
 `python3 bench/load.py` writes a store of a million works (67 MB), with scenarios and treaties. On
