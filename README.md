@@ -89,7 +89,7 @@ What's proved of its totals depends on how they're worked out:
 |-|-|-|
 | Plain | `--plain` | Proved to count each work once, so the loss is the sum of the works' losses |
 | SIMD sweep | Under 16 different scenarios, a small store or a large `--top` | Proved to match the plain code exactly |
-| SIMD bands | Otherwise, from about 37,000 works at `--top 10` | **Only tested** to match the plain code |
+| SIMD bands | Otherwise, which takes over 36,000 works at `--top 10` | **Only tested** to match the plain code |
 
 The bands round by a trick with floats that the prover can't follow. So it isn't proved that their
 totals count each work once, or keep to the rules for each work. What they rely on is proved:

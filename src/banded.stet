@@ -22,7 +22,7 @@ import ./works { Material }
 const bands_per_job = 4
 
 // With fewer nights than this, sorting the works takes longer than it saves.
-const fewest_nights = 16
+pub const fewest_nights = 16
 
 // The books are floats.
 const max_total_value: Francs = Francs.units(1 << 53)
@@ -45,6 +45,14 @@ pub fn outcomes(inventory: Inventory, scenarios: [Scenario], top: Size) -> List<
     sweep.are_right(result, inventory.works, scenarios, top)
   }
 
+  // Only the bands' totals are left to tests.
+  claim if Nights(scenarios) returns different
+      and levels_if_worthwhile(
+        inventory.works.size, inventory.total_value, different, top,
+      ) returns none {
+    sweep.are_right(result, inventory.works, scenarios, top)
+  }
+
   tested claim same as plain_outcomes
 
   (works, nights) = (inventory.works, Nights(scenarios))
@@ -59,7 +67,8 @@ pub fn outcomes(inventory: Inventory, scenarios: [Scenario], top: Size) -> List<
 
 fn by_quicker_way(inventory: Inventory, nights: Nights, top: Size) -> List<Outcome> {
   claim list_the_largest(result, inventory.works, nights.scenarios, top)
-  claim if nights.size() < fewest_nights {
+  claim if nights.size() < fewest_nights
+      or levels_if_worthwhile(inventory.works.size, inventory.total_value, nights, top) is none {
     sweep.are_right(result, inventory.works, nights.scenarios, top)
   }
 

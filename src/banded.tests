@@ -77,3 +77,14 @@ test "bands are left out where their books couldn't hold the total exactly" {
   expect levels_if_worthwhile(1_000_000, Francs.units(1 << 53), nights, 5) is not none
   expect levels_if_worthwhile(1_000_000, Francs.units((1 << 53) + 1), nights, 5) is none
 }
+
+// An Inventory can't be generated, so the tested claim on `outcomes` needs these calls.
+test "any store gets the plain outcomes, with scenarios that repeat" (
+  works: List<Work>,
+  scenarios: List<Scenario>,
+  top: u8,
+) {
+  inventory = Inventory.of(Listing { ids: List.filled(works.size, "id"), works })
+  twice = scenarios + scenarios.reversed()
+  expect outcomes(inventory, twice, top) == outcome.plain_outcomes(works, twice, top)
+}

@@ -14,7 +14,6 @@ import ./policy { settle_all }
 import ./reinsurance { Cover }
 import ./report
 import ./sweep
-import ./works { Listing }
 
 // Applies each fire or flood scenario to every insured artwork, and divides the loss among the
 // owners, the insurer and its reinsurers. All of the files are CSV.
@@ -74,13 +73,22 @@ fn load_works(file: cli.File) -> Inventory {
   load(file, text => loading.from_text(text) else Inventory.of(input.read_works(text)))
 }
 
-fn work_out_plainly(
-  listing: Listing,
-  scenarios: [Scenario],
-  top: Size,
-) -> (Inventory, List<Outcome>) {
-  claim sweep.are_right(result.1, result.0.works, scenarios, top)
+fn work_out(options: Options, scenarios: [Scenario]) -> (Inventory, List<Outcome>) {
+  claim if succeeds {
+    banded.list_the_largest(result.1, result.0.works, scenarios, options.top)
+  }
 
+  claim if succeeds and (options.plain or scenarios.size < banded.fewest_nights) {
+    sweep.are_right(result.1, result.0.works, scenarios, options.top)
+  }
+
+  if not options.plain {
+    loaded = load_works(options.works)
+    found = banded.outcomes(loaded, scenarios, options.top)
+    return (loaded, found)
+  }
+
+  listing = load(options.works, text => input.read_works(text))
   packed = Inventory.of(listing)
   prove every scenario in scenarios {
     settle_packed(packed.works, scenario) == settle_all(listing.works, scenario)
@@ -88,20 +96,13 @@ fn work_out_plainly(
     settled_as_listed(listing, scenario)
   }
 
-  (packed, outcome.plain_outcomes(listing.works, scenarios, top))
+  (packed, outcome.plain_outcomes(listing.works, scenarios, options.top))
 }
 
 fn run(options: Options) {
   scenarios = load(options.scenarios, input.read_scenarios)
   cover = if options.treaties is some(file) { load(file, input.read_cover) } else { Cover() }
-  (inventory, outcomes) = if options.plain {
-    work_out_plainly(load(options.works, text => input.read_works(text)), scenarios, options.top)
-  } else {
-    loaded = load_works(options.works)
-    found = banded.outcomes(loaded, scenarios, options.top)
-    (loaded, found)
-  }
-
+  (inventory, outcomes) = work_out(options, scenarios)
   if options.ledger is some(file) {
     save_ledger(options, file, inventory, scenarios, outcomes, cover)
   }
