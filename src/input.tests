@@ -105,3 +105,8 @@ test "a damaged file is read or refused, and never panics" (position: u8, new_by
   listing = read_works(bytes.utf8_lossy()) catch _ { return }
   expect listing.works.size <= 1
 }
+
+test "a value of 250.000 isn't taken for 250 francs" {
+  expect refusal(1, "250.000")
+    == "agreed_value: the point in 250.000 could mark thousands or decimals, on line 2"
+}
