@@ -110,3 +110,48 @@ test "a value of 250.000 isn't taken for 250 francs" {
   expect refusal(1, "250.000")
     == "agreed_value: the point in 250.000 could mark thousands or decimals, on line 2"
 }
+
+// What each column of amounts makes of this cell, which is none if it's refused.
+fn amounts_read(cell: Str, separator: Str) -> List<Francs?> {
+  works = List.filled_by(3, i => {
+    var cells = good_row.split(',').list()
+    cells[[1, 5, 7][i]] = "#"
+    text = with_cell("{header}\n{cells.join(",")}\n", separator, cell)
+    some(read_works(text).works[0]) catch _ { none }
+  })
+
+  treaties = ["Re,#,,50", "Re,0,#,50"].map(row => {
+    text = with_cell("reinsurer,attachment,limit,share_percent\n{row}\n", separator, cell)
+    some(read_cover(text).recoveries(0)[0].treaty) catch _ { none }
+  })
+
+  [
+    works[0]?.agreed_value,
+    works[1]?.deductible,
+    works[2].map(work => work.limit else 0),
+    treaties[0]?.attachment,
+    treaties[1].map(treaty => treaty.limit else 0),
+  ]
+}
+
+fn with_cell(file: Str, separator: Str, cell: Str) -> Text {
+  file.replace(",", separator).replace("#", "\"{cell}\"")
+}
+
+type WholeFrancs = Int where 1 <= it <= 999
+
+test "however its thousands are marked, an amount is read rightly or refused" (start: WholeFrancs) {
+  francs = start * 10.pow(each(0..=6))
+  amount = Francs.units(100 * francs)
+  separator = each(",", ";", "\t", "|")
+  for cell in ["{francs}", "{francs}.00", " +{francs}.0000 "] {
+    expect amounts_read(cell, separator).all(found => found == amount)
+  }
+
+  for mark in [".", ",", "'", " "] {
+    marked = francs.with_commas().replace(",", mark)
+    for cell in [marked, " +{marked} ", "{marked},00"] {
+      expect amounts_read(cell, separator).all(found => found is none or found == amount)
+    }
+  }
+}
