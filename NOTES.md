@@ -26,6 +26,8 @@
   Other columns and blank rows are ignored, and so are spaces around a cell.
 - Every column in README.md has to be there, even if its cells are empty, so that a misspelled
   heading isn't read as "no limit" or "no water".
+- A number whose point could mark thousands, such as 250.000, is refused. Other zeros after the
+  second decimal are ignored, as in 250.0000.
 - A file of no works gives a report of zeros. A file of no scenarios is refused.
 - The agreed values may add up to CHF 10^16, and no other amount may be more than that.
 - Treaties with the same attachment and limit share a layer, up to 100% in all. Layers that overlap

@@ -48,7 +48,18 @@ ScenarioRow is csv.Csv
 
 pub fn heading(written: Str) -> Text { written.trim().lower_ascii() }
 
-// Passes each record to `accept`, whose mistakes get the record's line number.
+const signs = ascii_set("+-")
+
+// The csv library reads 250.000 as 250, though it may mean 250000.
+fn could_mark_thousands(figure: Str) -> Bool {
+  (before, some(after)) = figure.trim_chars(signs).cut('.') else return false
+  after.size == 3
+    and after.parse_digits(10) is not none
+    and before.parse_digits(10) is some(1..=999)
+}
+
+// Passes each record to `accept`, whose mistakes get the record's line number. A record's first
+// field is its name.
 fn each_record<T: csv.Csv + Owned>(
   text: Str,
   separator: csv.Separator,
@@ -57,17 +68,23 @@ fn each_record<T: csv.Csv + Owned>(
   {
     var reader = csv.named_reader(text, separator)
     reader.rename_columns(heading)
-    for column in csv.column_names<T>() {
-      if not reader.names.has(column) {
-        fail Mistake { message: "there's no column named {column}" }
-      }
-    }
+    columns = csv.column_names<T>().map(name => {
+      reader.names.find(name) else fail Mistake { message: "there's no column named {name}" }
+    })
 
     while reader.next() {
       // This is how a spreadsheet saves a blank row.
       if reader.row.all(cell => cell.is_blank()) { continue }
 
-      record = reader.decode<T>(csv.RecordOptions { trim_cells: true })
+      record = reader.decode<T>(csv.RecordOptions { trim_cells: true, decimal_mark: :point })
+      for column in columns[1..] {
+        cell = reader.row[column].trim()
+        if could_mark_thousands(cell) {
+          doubt = "the point in {cell} could mark thousands or decimals"
+          fail Mistake { message: "{reader.names[column]}: {doubt}, on line {reader.line}" }
+        }
+      }
+
       accept(record) catch mistake {
         fail Mistake { message: "{mistake.message}, on line {reader.line}" }
       }

@@ -111,6 +111,11 @@ test "a value of 250.000 isn't taken for 250 francs" {
     == "agreed_value: the point in 250.000 could mark thousands or decimals, on line 2"
 }
 
+test "an id may look like that, and so may a number whose point can't mark thousands" {
+  expect refusal(0, "250.000") == "accepted"
+  expect refusal(1, each("0.500", "1250.000")) == "accepted"
+}
+
 // What each column of amounts makes of this cell, which is none if it's refused.
 fn amounts_read(cell: Str, separator: Str) -> List<Francs?> {
   works = List.filled_by(3, i => {
