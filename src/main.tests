@@ -111,3 +111,16 @@ test "a reader that goes away ends the tool with 141" with scenarios {
     expect process.wait_for_exit(1m) == 141
   })
 }
+
+test "a no-break space after its id doesn't let a work count twice" with scenarios {
+  with_sample(() => {
+    write_file("twice.csv", concat([
+      sample_works,
+      "Blue Vase\u{a0},64000.50,ceramic,crate,120,500,0,,75\n",
+    ]))
+    expect run_command("twice.csv scenarios.csv" + each("", " --plain")) == CommandResult {
+      exit_code: 1,
+      stderr: "artloss: twice.csv: the id \"Blue Vase\" is used twice, on line 10\n",
+    }
+  })
+}
