@@ -162,3 +162,9 @@ pub fn contents(inventory: Inventory) -> (List<Text>, List<Work>, Francs) {
   ids = List.filled_by(inventory.ids.size, position => "{inventory.ids.at(position)}")
   (ids, inventory.works.map(packed => packed.work()), inventory.total_value)
 }
+
+// Every kind of space, including line breaks and those with no width.
+pub const blanks: List<Text> = List
+  .filled_by(0x10000, code => u32(code))
+  .filter_map(code => Char.of(code).map(char => "{char}"))
+  .filter(text => text.is_blank())

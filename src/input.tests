@@ -1,4 +1,4 @@
-import ./fixtures { painting }
+import ./fixtures { blanks, painting }
 
 const header =
   "id,agreed_value,material,packing,shelf_cm,deductible,owner_percent,limit,write_off_percent"
@@ -158,5 +158,14 @@ test "however its thousands are marked, an amount is read rightly or refused" (s
     for cell in [marked, " +{marked} ", "{marked},00"] {
       expect amounts_read(cell, separator).all(found => found is none or found == amount)
     }
+  }
+}
+
+test "no kind of space around a scenario's or a reinsurer's name is part of it" {
+  for blank in blanks {
+    cell = "\"{blank}a{blank}\""
+    expect read_scenarios("name,water_cm,smoke_percent,heat_celsius\n{cell},,,")[0].name == "a"
+    cover = read_cover("reinsurer,attachment,limit,share_percent\n{cell},0,,50")
+    expect cover.recoveries(0)[0].treaty.reinsurer == "a"
   }
 }

@@ -1,6 +1,6 @@
 import random
 import system { FakeDisk }
-import ./fixtures { contents, random_works_file }
+import ./fixtures { blanks, contents, random_works_file }
 import ./input
 
 with Fs, Disk, FileInfo, FileControl = FakeDisk.new()
@@ -55,4 +55,22 @@ test "a file whose rows are too long to cut blindly can be read as a text" {
   text = header + rows_with(["a".repeat(each(2 * overlap, head_size)), "b"])
   expect from_saved(text, 1000) is none
   expect from_text(text, 1000).map(contents) == plainly(text).map(contents)
+}
+
+// The ids that each of the three readers finds, or none if it refuses the file.
+fn ids_read(cells: [Text]) -> List<List<Text>?> {
+  text = header + rows_with(cells.map(cell => "\"{cell}\""))
+  [plainly(text), from_text(text, 1000), from_saved(text, 1000)].map(
+    found => found.map(inventory => contents(inventory).0)
+  )
+}
+
+test "no kind of space around an id is part of it, and any inside it is" {
+  for blank in blanks {
+    id = "é{blank}1"
+    expect ids_read(["{blank} {id}{blank}", "{blank}a", "b{blank}"])
+      .all(ids => ids == [id, "a", "b"])
+    expect ids_read([id, id + blank]).all(ids => ids is none)
+    expect ids_read([blank]).all(ids => ids is none)
+  }
 }
