@@ -120,13 +120,10 @@ inline fn Grid.bounds(self, row: Size, column: Size) -> (Int, Int) {
   (start, end)
 }
 
-const blanks = ascii_set(" \t")
-
-// Passes on a cell's text, without the spaces and tabs around it.
+// Passes on a cell's text, with any doubled quotes made single.
 pub inline fn Grid.with_text<E>(self, row: Size, column: Size, use: fn(Str) fails E) {
   (start, end) = @bounds(row, column)
-  var cell = @text[start - margin..end - margin]
-  if @bytes[start] <= ' ' or @bytes[end - 1] <= ' ' { cell = cell.trim_chars(blanks) }
+  cell = @text[start - margin..end - margin]
   if @bytes[start - 1] == '"' and cell.has('"') {
     use(cell.replace("\"\"", "\""))
   } else {

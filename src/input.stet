@@ -1,5 +1,6 @@
 // Reads the works, the scenarios and the treaties from CSV. A file with a mistake is refused whole.
 import csv
+import unicode
 import ./damage { Scenario, room_celsius }
 import ./money { Amount, Francs, Percent }
 import ./reinsurance { Cover, Treaty }
@@ -48,6 +49,16 @@ ScenarioRow is csv.Csv
 
 pub fn heading(written: Str) -> Text { written.trim().lower_ascii() }
 
+fn is_blank(char: Char) -> Bool {
+  char.is_space() or char is '\u{200b}'..='\u{200d}' | '\u{2060}' | '\u{feff}'
+}
+
+// An id or a name, without the spaces around it. Pasted text often has no-break or zero-width ones.
+pub inline fn name_in(cell: Str) -> Str {
+  if cell.bytes.first() is some('!'..='~') and cell.bytes.last() is some('!'..='~') { return cell }
+  unicode.trim_where(cell, is_blank)
+}
+
 const signs = ascii_set("+-")
 
 // The csv library reads 250.000 as 250, though it may mean 250000.
@@ -63,7 +74,7 @@ fn could_mark_thousands(figure: Str) -> Bool {
 fn each_record<T: csv.Csv + Owned>(
   text: Str,
   separator: csv.Separator,
-  accept: fn(take T) fails Mistake,
+  accept: fn(T) fails Mistake,
 ) {
   {
     var reader = csv.named_reader(text, separator)
@@ -122,17 +133,18 @@ pub fn read_works_separated_by(
   claim if succeeds { result.has_distinct_ids() }
 
   var listing = Listing {}, ids = Set<Text>(), total: Francs = 0
-  each_record<WorkRow>(text, separator, (take row) => {
-    invariant listing.has_distinct_ids(), every id in listing.ids { ids.has(id) }
+  each_record<WorkRow>(text, separator, row => {
+    invariant listing.has_distinct_ids(), every known in listing.ids { ids.has(known) }
 
-    add_name(edit ids, row.id, "id")
+    id = name_in(row.id)
+    add_name(edit ids, id, "id")
     total += row.agreed_value
     if total > max_total {
       fail Mistake { message: "the agreed values add up to more than {max_total}" }
     }
 
     listing.works.push(row.work())
-    listing.ids.push(take row.id)
+    listing.ids.push(id)
   })
 
   listing
@@ -140,10 +152,11 @@ pub fn read_works_separated_by(
 
 pub fn read_scenarios(text: Str) -> List<Scenario> {
   var scenarios = List<Scenario>(), names = Set<Text>()
-  each_record<ScenarioRow>(text, csv.guess_separator(text), (take row) => {
-    add_name(edit names, row.name, "name")
+  each_record<ScenarioRow>(text, csv.guess_separator(text), row => {
+    name = name_in(row.name)
+    add_name(edit names, name, "name")
     scenarios.push(Scenario {
-      name: row.name,
+      name,
       water_cm: row.water_cm else 0,
       smoke_percent: row.smoke_percent else 0,
       heat_celsius: row.heat_celsius else room_celsius,
@@ -156,9 +169,12 @@ pub fn read_scenarios(text: Str) -> List<Scenario> {
 
 pub fn read_cover(text: Str) -> Cover {
   var cover = Cover()
-  each_record<Treaty>(text, csv.guess_separator(text), (take treaty) => {
-    if treaty.reinsurer.is_empty() { fail Mistake { message: "the reinsurer is empty" } }
-    cover.add(treaty) catch conflict { fail Mistake { message: conflict.message } }
+  each_record<Treaty>(text, csv.guess_separator(text), treaty => {
+    reinsurer = name_in(treaty.reinsurer)
+    if reinsurer.is_empty() { fail Mistake { message: "the reinsurer is empty" } }
+    cover.add(Treaty { ..treaty, reinsurer }) catch conflict {
+      fail Mistake { message: conflict.message }
+    }
   })
 
   cover

@@ -89,7 +89,8 @@ inline fn Batch.work(self, row: Size) -> Work {
 fn Batch.add_to(self, edit inventory: Inventory, grid: Grid, first_row: Size, end_row: Size) {
   inventory.extend(
     end_row - first_row,
-    (row, edit ids) => grid.with_text(first_row + row, @id_column, id => {
+    (row, edit ids) => grid.with_text(first_row + row, @id_column, cell => {
+      id = input.name_in(cell)
       if id.is_empty() { fail NotScanned {} }
       ids.push(id)
     }),
