@@ -124,3 +124,11 @@ test "a no-break space after its id doesn't let a work count twice" with scenari
     }
   })
 }
+
+test "the ledger keeps a spreadsheet from taking August 2005 for a date" with scenarios {
+  with_sample(() => {
+    write_file("past.csv", "name,water_cm,smoke_percent,heat_celsius\nAugust 2005,1,,\n")
+    expect run_command("works.csv past.csv --ledger out.csv").exit_code == 0
+    expect (read_file("out.csv") else "").contains("\n\"'August 2005\",")
+  })
+}
