@@ -115,14 +115,18 @@ test "so are names that a spreadsheet would change, and long ones" {
   expect_names_as_plain(each("flood", "=1+1", "wet, then hot", "007", "ID", "a\"A1,"), ids)
 }
 
-fn expect_ids_read_back(ids: [Text]) {
+fn ledger_rows(scenario: Str, ids: [Text]) -> List<List<Text>> {
   listing = Listing { ids, works: List.filled(ids.size, painting()) }
-  flood = [Scenario { name: "flood", water_cm: 25 }]
+  flood = [Scenario { name: scenario, water_cm: 25 }]
   outcomes = outcome.plain_outcomes(listing.works, flood, 0)
   var written = List<u8>()
   write(Inventory.of(listing), flood, outcomes, Cover(), bytes => written.extend(bytes))
   var reader = csv.named_reader(written.utf8() else panic("the ledger is text"), ',')
-  expect reader.read_all().map(row => csv.unescape_formula(row[1])) == ids
+  reader.read_all()
+}
+
+fn expect_ids_read_back(ids: [Text]) {
+  expect ledger_rows("flood", ids).map(row => csv.unescape_formula(row[1])) == ids
 }
 
 test "two works never get the same id in the ledger" {
@@ -131,4 +135,35 @@ test "two works never get the same id in the ledger" {
 
 test "any id can be read back from the ledger" (ids: List<Text>) {
   expect_ids_read_back(ids.filter(id => not id.is_empty()))
+}
+
+// The cells that the ledger has for this name as a scenario, and as an id.
+fn cells_for(name: Str) -> List<Text> {
+  // The first id may take the short way, but the last has too few bytes after it.
+  ids: List<Text> = [name, "x".repeat(window_size), name]
+  rows = ledger_rows(name, ids)
+  [rows[0][0], rows[0][1], rows[2][1]]
+}
+
+test "a name that reads as a date or a time is marked, in any of four languages" {
+  months = """
+    January Feb MAR april May June Jul August Sept October Nov Dec
+    Januar März MÄR Mrz Mai Juni Juli Okt Dezember
+    janv Févr mars avr juin juil août octobre déc
+    gen febbraio marzo aprile mag giu lug ago set ott dic
+    """
+  for month in months.words() {
+    for form in ["#12", "#-01", "# 2005", "1. # 2020", "3/#/99", "#. 5, 2020", "5 # 3:15 pm"] {
+      name = form.replace("#", month)
+      expect cells_for(name) == List.filled(3, "'{name}")
+      expect_ids_read_back([name, "'{name}", "''{name}"])
+    }
+  }
+
+  for name in ["3 am", "3PM", "3:15 pm"] { expect cells_for(name) == List.filled(3, "'{name}") }
+}
+
+test "a name that only resembles one is left as it is" {
+  name = each("INV-0012", "flood 1", "May", "Marina 3", "flood of May 1999", "AM-1987.3", "3 dam")
+  expect cells_for(name) == List.filled(3, "{name}")
 }
