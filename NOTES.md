@@ -39,5 +39,7 @@
   total does.
 - In the report, restoration and lost value are those of the works that aren't written off. The
   ledger gives both estimates for every work that has a loss, and leaves out the others.
-- The ledger is saved whole or not at all, never over an input, and always from the plain code. A
-  name that a spreadsheet would run or change gets a ' before it, and two ids never come out the same.
+- The ledger is saved whole or not at all, never over an input, and always from the plain code.
+- In the ledger, a name gets a ' before it if a spreadsheet could take it for a formula, a plain
+  number, a date or a time. Months are known in English, German, French and Italian. Two ids never
+  come out the same.

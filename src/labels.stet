@@ -5,11 +5,17 @@
 // The library is too slow to ask for every row.
 import csv
 import masks
+import ./dates
 import ./money { Francs }
 
 data RowStart { scenario: Text, id: Text, figure: Francs }
 
 RowStart is csv.Csv
+
+// The library only marks a date such as MAR12 among codes, where it marks every name with a digit.
+pub fn format_for(name: Str) -> csv.ColumnFormat {
+  if dates.could_be_date(name) { :codes } else { :words }
+}
 
 // A usual id is shorter than this.
 pub const window_size = 32
@@ -23,6 +29,7 @@ pub inline fn is_usual_id(window: [u8], size: Size) -> Bool {
   id = (u32(1) << size) - 1
   digits = masks.bitmask_x32(k => window[k] -% '0' < 10) & id
   if digits == id { return size <= 11 and window[0] != '0' }
+  if dates.may_start_with_month(window) { return false }
 
   letters = masks.bitmask_x32(k => (window[k] | 0x20) -% 'a' < 26)
   marks = masks.bitmask_x32(k => (window[k] -% '.' < 2) | (window[k] == '_'))
@@ -38,21 +45,32 @@ pub inline fn is_usual_id(window: [u8], size: Size) -> Bool {
 pub type Labels {
   pub readonly usual_start: Text? = none,
   scenario: Text,
-  sheet: csv.Writer,
+  for_words: csv.Writer,
+  for_codes: csv.Writer,
   by_shape: Map<List<u8>, List<u8>> = Map(),
   shape: List<u8> = [],
 }
 
 pub fn Labels.new(scenario: Str) -> Labels {
-  var labels = Labels { scenario, sheet: csv.Writer.for_people(',', line_ending: :lf) }
-  labels.sheet.use_header(csv.column_names<RowStart>())
-  label = ask_library(edit labels.sheet, scenario, "A1")
+  var labels = Labels {
+    scenario,
+    for_words: sheet_for(scenario, :words),
+    for_codes: sheet_for(scenario, :codes),
+  }
+
+  label = ask_library(edit labels.for_words, scenario, "A1")
   labels.usual_start = label.strip_suffix("A1,").map(start => "{start}")
   labels
 }
 
-fn ask_library(edit sheet: csv.Writer, scenario: Str, id: [u8]) -> Text {
-  row = RowStart { scenario, id: id.utf8() else panic("an id is text"), figure: 0 }
+fn sheet_for(scenario: Str, id_format: csv.ColumnFormat) -> csv.Writer {
+  var sheet = csv.Writer.for_people(',', [format_for(scenario), id_format], :lf)
+  sheet.use_header(csv.column_names<RowStart>())
+  sheet
+}
+
+fn ask_library(edit sheet: csv.Writer, scenario: Str, id: Str) -> Text {
+  row = RowStart { scenario, id, figure: 0 }
   sheet.write_record(row) catch _ { panic("every row has the header's columns") }
   var text = sheet.take_text()
   text.truncate(text.size - if text.ends_with("\"\n") { "0.00\"\n".size } else { "0.00\n".size })
@@ -69,10 +87,11 @@ pub fn Labels.for_id(edit self, id: [u8]) -> edit [u8] {
     @shape.push(if byte.is_digit() and not is_leading_zero { '1' } else { byte })
   }
 
-  edit label = @by_shape.get_or_insert_by(
-    @shape[..],
-    () => ask_library(edit @sheet, @scenario, id).into_bytes(),
-  )
+  edit label = @by_shape.get_or_insert_by(@shape[..], () => {
+    text = id.utf8() else panic("an id is text")
+    edit sheet = if format_for(text) is :codes { @for_codes } else { @for_words }
+    ask_library(edit sheet, @scenario, text).into_bytes()
+  })
 
   var at = label.size
   for byte in reverse id {

@@ -5,9 +5,10 @@ fn is_usual(id: Str) -> Bool {
 }
 
 fn expect_library_labels(scenario: Str, ids: [Text]) {
-  var labels = Labels(scenario), sheet = copy labels.sheet
+  var labels = Labels(scenario)
   for id in ids {
     if id.is_empty() { continue }
+    var sheet = sheet_for(scenario, format_for(id))
     wanted = ask_library(edit sheet, scenario, id)
     expect labels.for_id(id).utf8() == wanted
     if labels.usual_start is some(start) and is_usual(id) { expect "{start}{id}," == wanted }

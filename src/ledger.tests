@@ -4,6 +4,7 @@ import sim
 import system { FakeDisk }
 import tasks
 import ./fixtures { odd_cells, painting, random_scenario, random_works }
+import ./labels { format_for }
 import ./money { Amount, Francs }
 import ./reinsurance { Treaty }
 import ./shares { Cession }
@@ -29,8 +30,8 @@ Row is csv.Csv
 
 // The plain version divides one loss at a time, and has the csv library write every cell.
 fn plain_ledger(listing: Listing, scenarios: [Scenario], cover: Cover) -> Text {
-  var sheet = csv.Writer.for_people(',', line_ending: :lf)
-  sheet.write_header<Row>()
+  columns = csv.column_names<Row>()
+  var text = "\u{feff}{columns.join(",")}\n"
   for scenario in scenarios {
     settlements = listing.works.map(work => policy.settle(work, scenario))
     cession = Cession(cover, settlements.sum(settled => settled.claim_amount))
@@ -40,6 +41,9 @@ fn plain_ledger(listing: Listing, scenarios: [Scenario], cover: Cover) -> Text {
       claims_before += settled.claim_amount
       if settled.loss == 0 { continue }
 
+      formats = [format_for(scenario.name), format_for(listing.ids[i])]
+      var sheet = csv.Writer.for_people(',', formats, :lf)
+      sheet.use_header(columns)
       sheet.write_record(Row {
         scenario: scenario.name,
         id: listing.ids[i],
@@ -52,10 +56,12 @@ fn plain_ledger(listing: Listing, scenarios: [Scenario], cover: Cover) -> Text {
         insurer: divided.insurer,
         reinsurers: divided.reinsurers,
       })
+
+      text.add(sheet.take_text())
     }
   }
 
-  "\u{feff}{sheet.take_text()}"
+  text
 }
 
 fn expect_same_as_plain(listing: Listing, scenarios: [Scenario], batch_size: Size) {
