@@ -36,9 +36,22 @@ fn Treaty.recovery(self, claims: Amount) -> Amount {
   counted.mul_div(@share_percent.units, whole, :floor) else panic("a share is at most the whole")
 }
 
-pub fn Cover.new() -> Cover { Cover {} }
+// How many times the cover has this treaty.
+pub spec fn Cover.count_of(self, treaty: Treaty) -> Int {
+  @layers.sum(layer => layer.treaties.count(held => held == treaty))
+}
+
+pub fn Cover.new() -> Cover {
+  claim every treaty: Treaty { result.count_of(treaty) == 0 }
+
+  Cover {}
+}
 
 pub fn Cover.add(edit self, treaty: Treaty) fails Conflict {
+  claim every other: Treaty {
+    @count_of(other) == (old self).count_of(other) + Int(succeeds and other == treaty)
+  }
+
   (bottom, top) = (treaty.attachment, treaty.top())
   at = @layers.find_where(layer => layer.top > bottom) else @layers.size
   if at == @layers.size or top <= @layers[at].bottom {
@@ -50,6 +63,8 @@ pub fn Cover.add(edit self, treaty: Treaty) fails Conflict {
 }
 
 fn Layer.add(edit self, treaty: Treaty) fails Conflict {
+  claim @treaties == if succeeds { old @treaties + [treaty] } else { old @treaties }
+
   if treaty.attachment != @bottom or treaty.top() != @top { fail Conflict.overlap }
   taken = @treaties.sum(other => other.share_percent.units)
   if taken + treaty.share_percent.units > whole { fail Conflict.oversubscribed }
@@ -70,7 +85,11 @@ pub fn Cover.recoveries(self, claims: Amount) -> List<Recovery> {
     recovery.amount.units == owed(recovery.treaty, claims) / 10_000
   }
 
+  // No treaty is left out, or pays twice.
   claim result.size == @layers.sum(layer => layer.treaties.size)
+  claim every treaty: Treaty {
+    result.count(recovery => recovery.treaty == treaty) == @count_of(treaty)
+  }
 
   var recoveries = List<Recovery>()
   for i, layer in @layers {
@@ -91,6 +110,9 @@ fn Layer.recoveries(self, claims: Amount) -> List<Recovery> {
   }
 
   claim result.size == @treaties.size
+  claim every treaty: Treaty {
+    result.count(recovery => recovery.treaty == treaty) == @treaties.count(held => held == treaty)
+  }
 
   var recoveries = List<Recovery>()
   for i, treaty in @treaties {
