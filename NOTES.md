@@ -9,6 +9,16 @@
 - **What kind of reinsurance is it?** We assume layers of excess-of-loss cover on the total of one
   night's claims. There are no per-work treaties, reinstatement premiums or yearly limits.
 - **Does the insurer recover anything from a written-off work?** We assume no salvage.
+- **Is it enough that large runs are only tested to match the plain code?** README.md says which.
+  The proved SIMD code could run them all, but 2,000 scenarios on a million works would take seconds.
+- **Are ids that look alike the same work?** We compare them exactly. So a work counts twice if it's
+  listed as both inv-1 and INV-1, or with an ü typed as one character and as two.
+- **Can a reinsurer have two equal treaties?** We assume so, and a repeated row pays twice, up to
+  100% of its layer. Refusing it would catch a row that was pasted twice.
+- **Should the insurer supply a count or a total to check the works against?** Some damaged files are
+  still valid CSV, and are accepted: one whose last cell was cut from 60 to 6, or one in which lone
+  " marks in two rows join those rows into one. A total would catch lost rows. To catch the cut
+  cell, we'd have to refuse any file whose last row has no line ending.
 
 ## Rules that must always hold
 1. The owner's, the insurer's and the reinsurers' shares add up to each loss, to the centime, and
@@ -40,6 +50,8 @@
 - In the report, restoration and lost value are those of the works that aren't written off. The
   ledger gives both estimates for every work that has a loss, and leaves out the others.
 - The ledger is saved whole or not at all, never over an input, and always from the plain code.
+  If the report is redirected to the ledger's own file, the ledger replaces it. To get both in one
+  file, use `--ledger /dev/stdout`.
 - In the ledger, a name gets a ' before it if a spreadsheet could take it for a formula, a plain
   number, a date or a time. Months are known in English, German, French and Italian. Two ids never
   come out the same.

@@ -69,7 +69,7 @@ The proofs are about calls that return, and start from the works as they were re
 - A work is written off exactly when its damage reaches its threshold.
 - A claim is what step 4 says, so it never includes the deductible or exceeds the limit.
 - A work that stays dry, clean and cool loses nothing, and a worse night never does less harm.
-- Packing a work in memory changes none of its amounts.
+- Storing a work compactly in memory changes neither its loss nor its claim.
 
 The first three hold for each claim that the report lists and each loss that's worked out for the
 ledger, with or without `--plain`. That the damage follows steps 1 and 2 is only tested.
@@ -77,7 +77,8 @@ ledger, with or without `--plain`. That the damage follows steps 1 and 2 is only
 **The shares.** Proved:
 - The owner's, the insurer's and the reinsurers' shares add up exactly to each loss, and none is
   negative.
-- A treaty pays its share of its layer, and together they never pay more than the claims.
+- Each treaty that's accepted pays its share of its layer once, and together they never pay more
+  than the claims.
 - The ledger divides a batch of works at a time. A work's shares don't depend on the batches, and
   over all the works they add up to the night's shares, so the reinsurers' add up to what the
   treaties pay.
@@ -88,7 +89,7 @@ What's proved of its totals depends on how they're worked out:
 | Way | When | Totals, and a listed claim's split between insurer and reinsurers |
 |-|-|-|
 | Plain | `--plain` | Proved to count each work once, so the loss is the sum of the works' losses |
-| SIMD sweep | Under 16 different scenarios, a small store or a large `--top` | Proved to match the plain code exactly |
+| SIMD sweep | Under 16 different scenarios, a small store, a large `--top`, or works worth over about CHF 90 trillion in all | Proved to match the plain code exactly |
 | SIMD bands | Otherwise, which takes over 36,000 works at `--top 10` | **Only tested** to match the plain code |
 
 The bands round by a trick with floats that the prover can't follow. So it isn't proved that their
@@ -99,12 +100,14 @@ totals count each work once, or keep to the rules for each work. What they rely 
   writes each work off.
 
 With `--ledger`, each scenario's totals are also checked against the ledger's as the program runs,
-and it stops with no report if they differ.
+and it stops with no report if they differ. That check leaves out a listed claim's split.
 
-**The files.** It's proved that the works are never accepted with a repeated id. The rest of reading
-them is only tested, and ranges are checked as they're read. Printing the report and writing the
-ledger's rows, each once and under its own id, are only tested. So is that SIMD never panics where the
-plain code wouldn't.
+**The files.** It's proved that the works are never accepted with a repeated id. Ids are
+compared exactly, so `inv-1` and `INV-1` count as two works. Ranges are checked as the files are
+read. These are only tested:
+- The rest of reading, such as dropping the spaces around an id.
+- Printing the report and writing the ledger's rows, with each work under its own id.
+- That SIMD never panics where the plain code wouldn't.
 
 The tests compare SIMD with the plain code on generated works, on a lifelike store and on a million
 at once. They also compare all three ways with a separate model in exact fractions.
