@@ -132,3 +132,91 @@ test "the ledger keeps a spreadsheet from taking August 2005 for a date" with sc
     expect (read_file("out.csv") else "").contains("\n\"'August 2005\",")
   })
 }
+
+const works_header =
+  "id,agreed_value,material,packing,shelf_cm,deductible,owner_percent,limit,write_off_percent"
+
+const scenarios_header = "name,water_cm,smoke_percent,heat_celsius"
+
+// Runs the sample with one of its files replaced, and expects no report and no new ledger.
+fn expect_refusal(file: Str, contents: Str, message: Str) {
+  with_sample(() => {
+    write_file(file, contents)
+    write_file("out.csv", "last year's")
+    for mode in ["", " --plain"] {
+      expect run_command("works.csv scenarios.csv --treaties treaties.csv --ledger out.csv{mode}")
+        == CommandResult { exit_code: 1, stderr: "artloss: {file}: {message}\n" }
+      expect read_file("out.csv") == "last year's"
+    }
+  })
+}
+
+test "ditto marks don't lose a work" with scenarios {
+  works = """
+    {works_header.replace("id,", "id,artist,")}
+    A1,Hodler,100000,paper,unpacked,0,0,0,,50
+    A2,",4000000,paper,unpacked,0,0,0,,50
+    A3,",200000,paper,unpacked,0,0,0,,50
+
+    """
+  expect_refusal("works.csv", works, "quotes may have joined rows, on line 3")
+}
+
+test "stray quotes don't lose a scenario" with scenarios {
+  rows = "pipe,10,,,\"cellar\nflood,140,,,river\nfire,,80,300,rack 19\"\n"
+  message = "quotes may have joined rows, on line 2"
+  expect_refusal("scenarios.csv", "{scenarios_header},note\n{rows}", message)
+}
+
+test "ditto marks don't lose a treaty" with scenarios {
+  treaties = """
+    reinsurer;attachment;limit;share_percent
+    Aare Re;0;1000000;40
+    ";1000000;4000000;35
+    ";5000000;4000000;90
+
+    """
+  expect_refusal("treaties.csv", treaties, "quotes may have joined rows, on line 3")
+}
+
+// Expects this report for a flood of 140 cm, with SIMD and without.
+fn expect_flood_report(works: Str, report: Str, treaties: Str = "") {
+  with_sample(() => {
+    write_file("works.csv", works)
+    write_file("scenarios.csv", "{scenarios_header}\nflood,140,,\n")
+    write_file("treaties.csv", "reinsurer,attachment,limit,share_percent\n{treaties}")
+    for mode in ["", " --plain"] {
+      expect run_command("works.csv scenarios.csv --treaties treaties.csv{mode}")
+        == CommandResult { stdout: report }
+    }
+  })
+}
+
+test "provenance notes of several lines are accepted" with scenarios {
+  works = """
+    {works_header},provenance
+    A1,100000,paper,unpacked,0,0,0,,50,"Geneva, 1921, Basel, 1930, Bern, 1939
+    Chur, 1952, Sion, 1960, Zug, 1974, Biel, 1988, Thun"
+    A2,200000,paper,unpacked,0,0,0,,50,"framed
+    glazed"
+
+    """
+  expect_flood_report(works, """
+    2 works, agreed value CHF 300'000.00
+
+    Scenario  Damaged  Written off        Loss  Owners     Insurer  Reinsurers
+    flood           2            2  300'000.00    0.00  300'000.00        0.00
+
+    == flood: 140 cm of water ==
+    Restoration        0.00
+    Lost value         0.00
+    Write-offs   300'000.00
+    Loss         300'000.00
+    Claims       300'000.00
+
+    Largest claims  Verdict          Loss       Claim  Owner     Insurer  Reinsurers
+    A2              write off  200'000.00  200'000.00   0.00  200'000.00        0.00
+    A1              write off  100'000.00  100'000.00   0.00  100'000.00        0.00
+
+    """)
+}
