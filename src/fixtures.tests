@@ -148,6 +148,10 @@ pub fn random_works_file(edit rng: random.Rng, count: Size) -> Text {
     }
   }
 
+  in_any_style(edit rng, rows)
+}
+
+fn in_any_style(edit rng: random.Rng, rows: [List<Text>]) -> Text {
   var order = List.filled_by(rows[0].size, column => column)
   rng.shuffle(edit order)
   separator = ",;\t|"[rng.below(4)..].first_bytes(1)
@@ -156,6 +160,28 @@ pub fn random_works_file(edit rng: random.Rng, count: Size) -> Text {
   "\u{feff}".repeat(rng.below(2))
     + lines.join(ending)
     + ending.repeat(1 + rng.below(2) * rng.below(2))
+}
+
+// A file with a column of notes, and a row like `row` for each number up to `count`, which takes
+// the place of its #. Two of its lines have a stray quote in the same column, and the first one's
+// number is returned too.
+pub fn file_with_stray_quotes(
+  edit rng: random.Rng,
+  header: Str,
+  row: Str,
+  count: Size,
+) -> (Text, Int) {
+  var rows = List.filled_by(count + 1, i => {
+    line = if i == 0 { "{header},note" } else { "{row.replace("#", "{i}")},Zürich" }
+    line.split(',').map(cell => "{cell}")
+  })
+
+  opening = rng.below(count)
+  (closing, column) = (opening + 1 + rng.below(min(count - opening, 3)), rng.below(rows[0].size))
+  are_dittos = rng.below(2) == 0
+  rows[opening][column] = if are_dittos { "\"" } else { "\"{rows[opening][column]}" }
+  rows[closing][column] = if are_dittos { "\"" } else { "{rows[closing][column]}\"" }
+  (in_any_style(edit rng, rows), opening + 1)
 }
 
 pub fn contents(inventory: Inventory) -> (List<Text>, List<Work>, Francs) {

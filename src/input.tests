@@ -1,4 +1,5 @@
-import ./fixtures { blanks, painting }
+import random
+import ./fixtures { blanks, file_with_stray_quotes, painting }
 
 const header =
   "id,agreed_value,material,packing,shelf_cm,deductible,owner_percent,limit,write_off_percent"
@@ -168,4 +169,28 @@ test "no kind of space around a scenario's or a reinsurer's name is part of it" 
     cover = read_cover("reinsurer,attachment,limit,share_percent\n{cell},0,,50")
     expect cover.recoveries(0)[0].treaty.reinsurer == "a"
   }
+}
+
+fn expect_joined_rows(edit rng: random.Rng, columns: Str, row: Str, read: fn(Str) fails Mistake) {
+  (text, line) = file_with_stray_quotes(edit rng, columns, row, 1 + rng.below(6))
+  message = {
+    read(text)
+    "accepted"
+  } catch mistake {
+    mistake.message
+  }
+
+  expect message == "quotes may have joined rows, on line {line}"
+}
+
+test "no row of any file is lost to stray quotes, in any column or in the header" (seed: u32) {
+  var rng = random.new(seed)
+  expect_joined_rows(edit rng, header, "#{good_row}", text => { _ = read_works(text) })
+  expect_joined_rows(edit rng, "name,water_cm,smoke_percent,heat_celsius", "night #,5,,", text => {
+    _ = read_scenarios(text)
+  })
+
+  expect_joined_rows(edit rng, "reinsurer,attachment,limit,share_percent", "Re #,0,,5", text => {
+    _ = read_cover(text)
+  })
 }

@@ -1,6 +1,6 @@
 import random
 import system { FakeDisk }
-import ./fixtures { blanks, contents, random_works_file }
+import ./fixtures { blanks, contents, file_with_stray_quotes, random_works_file }
 import ./input
 
 with Fs, Disk, FileInfo, FileControl = FakeDisk.new()
@@ -72,5 +72,36 @@ test "no kind of space around an id is part of it, and any inside it is" {
       .all(ids => ids == [id, "a", "b"])
     expect ids_read([id, id + blank]).all(ids => ids is none)
     expect ids_read([blank]).all(ids => ids is none)
+  }
+}
+
+test "no work is lost to stray quotes, however the file is cut" (seed: u32) {
+  var rng = random.new(seed)
+  (text, _) = file_with_stray_quotes(edit rng, header.trim(), rows_with(["#"]), 1 + rng.below(150))
+  piece_size = 50 + rng.below(3000)
+  expect from_text(text, piece_size) is none
+  expect from_saved(text, piece_size) is none
+}
+
+test "a note of several lines is refused only if both of its ends could be parts of rows" {
+  (separator, before) = (each(",", ";", "\t", "|"), each(0, 1, 4, 9))
+  after = 9 - before
+  var names = header.trim().split(',').list()
+  names.insert(before, "note")
+
+  // The other separators and the middle line don't count.
+  others = ",;\t|".replace(separator, "").repeat(9)
+  for in_first in max(after - 1, 0)..=after + 1 {
+    for in_last in max(before - 1, 0)..=before + 1 {
+      lines = [separator.repeat(in_first) + others, separator.repeat(9), separator.repeat(in_last)]
+      note = "\"{lines.join("\r\n")}{others}\""
+      var cells = "a,1000,paper,crate,0,0,0,,60".split(',').list()
+      cells.insert(before, note)
+      text = "{names.join(separator)}\n{cells.join(separator)}\n"
+      wanted = if in_first >= after and in_last >= before { none } else { some(1) }
+      expect [plainly(text), from_text(text, 1000), from_saved(text, 1000)].all(
+        found => found?.works.size == wanted
+      )
+    }
   }
 }
