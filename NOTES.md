@@ -29,6 +29,8 @@
 5. Reinsurers never pay more than the night's claims, or more than their treaties say.
 6. SIMD and plain amounts match exactly.
 7. No work is left out or counted twice: a file with a mistake is refused whole.
+8. No work, scenario or treaty is lost to stray quotes, within the limit that README.md gives, with
+   or without `--plain`.
 
 ## Other rules that a user would notice
 - Every work in the file is in the one building, and heights and water are measured from one floor.
@@ -37,6 +39,8 @@
   or a name, so is any other kind of space, such as a no-break space or a line break.
 - Every column in README.md has to be there, even if its cells are empty, so that a misspelled
   heading isn't read as "no limit" or "no water".
+- Quotes can join the header to a row too, and that's refused in the same way. Stray quotes that
+  leave a row with the wrong number of cells, or are never closed, get a message that says that.
 - A number whose point could mark thousands, such as 250.000, is refused. Other zeros after the
   second decimal are ignored, as in 250.0000.
 - A file of no works gives a report of zeros. A file of no scenarios is refused.

@@ -45,6 +45,12 @@ policy and treaty percentages have up to two decimals, and the other numbers are
 | treaties | `reinsurer`, `share_percent` | Who pays, and what share of the layer |
 | | `attachment`, `limit` | Where the layer starts, and its size, or empty for no limit |
 
+A cell in quotes may have several lines, unless it could be the end of one row and the start of
+another, as when `"` is used for "as above". That means that its first line has at least as many of
+the file's separators as there are columns after it, and its last line at least as many as there are
+columns before it. Such a file is refused, even if the cell is a real note. Any other cell of
+several lines is accepted, whatever it holds.
+
 ## How a loss is worked out
 1. **Harm** runs from 0 to 100%, and is the sum of the three perils, by the rates for the material
    and the packing in [src/works.stet](src/works.stet). Water counts by its depth over the shelf, up

@@ -11,13 +11,15 @@ pub const batch_size = 64
 pub type Numbers = [Int; batch_size]
 
 // `bytes` is the margin and then `text`. `ends` has the offset in `bytes` of the LF before the
-// first row, and then that of the separator or the LF after each cell.
+// first row, and then that of the separator or the LF after each cell. `multiline_cells` has the
+// number of each cell with an LF in it, counting row by row.
 pub type Grid {
   bytes: [u8],
   text: Str,
   column_count: Size,
   pub readonly row_count: Size,
   ends: List<u32>,
+  pub readonly multiline_cells: List<Size>,
 }
 
 // What a search has to remember from one block of 64 bytes to the next. Each is a mask.
@@ -36,13 +38,14 @@ inline fn running_parity(mask: u64) -> u64 {
   parity
 }
 
-// Returns masks of the bytes that end a cell, and of those that end a row.
-inline fn Search.next(edit self, block: [u8], separator: u8) -> (u64, u64) {
+// Returns masks of the bytes that end a cell, of those that end a row, and of the LFs in quotes.
+inline fn Search.next(edit self, block: [u8], separator: u8) -> (u64, u64, u64) {
   require block.size == 64
 
   quotes = masks.bitmask_x64(k => block[k] == '"')
   quoted = running_parity(quotes) ^ @quoted
-  row_ends = masks.bitmask_x64(k => block[k] == '\n') & ~quoted
+  line_ends = masks.bitmask_x64(k => block[k] == '\n')
+  row_ends = line_ends & ~quoted
   returns = masks.bitmask_x64(k => block[k] == '\r') & ~quoted
   cell_ends = (masks.bitmask_x64(k => block[k] == separator) & ~quoted) | row_ends
 
@@ -55,7 +58,7 @@ inline fn Search.next(edit self, block: [u8], separator: u8) -> (u64, u64) {
 
   @quoted = u64(0) -% (quoted >> 63)
   (@may_open, @after_closing, @after_return) = (may_open >> 63, closing >> 63, returns >> 63)
-  (cell_ends, row_ends)
+  (cell_ends, row_ends, line_ends & quoted)
 }
 
 // Writes the offsets of the mask's bits in groups, so that no branch depends on their exact number.
@@ -73,6 +76,16 @@ inline fn put_offsets(edit offsets: [u32], block_start: u32, mask: u64) {
   }
 }
 
+// Adds the number of each cell that has one of the block's `breaks`, unless it's there already.
+fn add_multiline_cells(edit numbers: List<Size>, first_cell: Size, cell_ends: u64, breaks: u64) {
+  var rest = breaks
+  while rest != 0 {
+    number = first_cell + (cell_ends & ((u64(1) << masks.first_set_bit(rest)) - 1)).count_ones()
+    if numbers.last() != number { numbers.push(number) }
+    rest = masks.clear_first_set_bit(rest)
+  }
+}
+
 // The rows start at `margin`. Returns none unless they're well formed UTF-8, each ends with a line
 // ending, and each has `column_count` cells.
 pub simd fn Grid.find(bytes: [u8], separator: u8, column_count: Size) -> Grid? {
@@ -81,13 +94,17 @@ pub simd fn Grid.find(bytes: [u8], separator: u8, column_count: Size) -> Grid? {
   if bytes.size > u32.max_value() - 64 or not bytes.ends_with("\n") { return none }
   text = try bytes[margin..].utf8()
   var ends: List<u32> = [margin - 1], end_count: Size = 1, row_count: Size = 0
-  var search = Search {}, last_block = [u8(0); 64]
+  var search = Search {}, last_block = [u8(0); 64], multiline_cells = List<Size>()
   for at in margin..bytes.size by 64 {
-    (cell_ends, row_ends) = if at + 64 <= bytes.size {
+    (cell_ends, row_ends, breaks) = if at + 64 <= bytes.size {
       search.next(bytes[at..at + 64], separator)
     } else {
       last_block[..bytes.size - at].copy_from(bytes[at..])
       search.next(last_block, separator)
+    }
+
+    if breaks != 0 {
+      add_multiline_cells(edit multiline_cells, end_count - 1, cell_ends, breaks)
     }
 
     if ends.size < end_count + 72 { ends.grow_by(max(bytes.size / 6, 72), 0) }
@@ -102,7 +119,7 @@ pub simd fn Grid.find(bytes: [u8], separator: u8, column_count: Size) -> Grid? {
     if bytes[ends[row * column_count]] != '\n' { return none }
   }
 
-  Grid { bytes, text, column_count, row_count, ends }
+  Grid { bytes, text, column_count, row_count, ends, multiline_cells }
 }
 
 // The text of the rows from `first` up to `end`.

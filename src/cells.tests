@@ -30,6 +30,11 @@ test "quotes and line endings are read wherever a block ends" {
     == [[filler, "a,\"b\"\r\n"], ["", ""]]
 }
 
+test "each cell of several lines is listed once, wherever a block ends" {
+  text = after_margin("{"x".repeat(each(40..66))},\"\n,\n\",b\n\"\n\",\"c\",\"d\r\n\"\n")
+  expect Grid.find(text, ',', 3)?.multiline_cells == [1, 3, 5]
+}
+
 test "a block may be all separators" {
   expect found_rows(",".repeat(199) + "\n", 200) == [List.filled(200, "")]
 }

@@ -69,6 +69,28 @@ fn could_mark_thousands(figure: Str) -> Bool {
     and before.parse_digits(10) is some(1..=999)
 }
 
+// Whether a cell could be the end of one row and the start of another, which two stray quotes have
+// made one. Ditto marks do that.
+pub fn could_join_rows(
+  cell: Str,
+  separator: csv.Separator,
+  column: Size,
+  column_count: Size,
+) -> Bool {
+  (first_line, some(rest)) = cell.bytes.cut('\n') else return false
+  last_line = rest.cut_last('\n').1 else rest
+  first_line.count(byte => byte == separator) >= column_count - column - 1
+    and last_line.count(byte => byte == separator) >= column
+}
+
+fn refuse_joined_rows(reader: csv.Reader, separator: csv.Separator) {
+  for column, cell in reader.row {
+    if could_join_rows(cell, separator, column, reader.row.size) {
+      fail Mistake { message: "quotes may have joined rows, on line {reader.line}" }
+    }
+  }
+}
+
 // Passes each record to `accept`, whose mistakes get the record's line number. A record's first
 // field is its name.
 fn each_record<T: csv.Csv + Owned>(
@@ -77,6 +99,10 @@ fn each_record<T: csv.Csv + Owned>(
   accept: fn(T) fails Mistake,
 ) {
   {
+    // The header can be joined to a row too, and then its names would only mislead.
+    var header = csv.reader(text, separator)
+    if header.next() { refuse_joined_rows(header, separator) }
+
     var reader = csv.named_reader(text, separator)
     reader.rename_columns(heading)
     columns = csv.column_names<T>().map(name => {
@@ -84,6 +110,8 @@ fn each_record<T: csv.Csv + Owned>(
     })
 
     while reader.next() {
+      refuse_joined_rows(reader, separator)
+
       // This is how a spreadsheet saves a blank row.
       if reader.row.all(cell => cell.is_blank()) { continue }
 

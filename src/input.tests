@@ -194,3 +194,9 @@ test "no row of any file is lost to stray quotes, in any column or in the header
     _ = read_cover(text)
   })
 }
+
+test "a header that has swallowed a row is named by its own line" {
+  expect read_works("\n\n{header},\"\n{good_row},\"\n") fails Mistake {
+    message: "quotes may have joined rows, on line 3",
+  }
+}

@@ -103,6 +103,15 @@ fn Layout.read_plainly(self, rows: Str) -> Inventory {
   Inventory.of(listing)
 }
 
+fn Layout.refuse_joined_rows(self, grid: Grid) {
+  for number in grid.multiline_cells {
+    (row, column) = (number / @names.size, number % @names.size)
+    grid.with_text(row, column, cell => {
+      if input.could_join_rows(cell, @separator, column, @names.size) { fail NotScanned {} }
+    })
+  }
+}
+
 // Adds a later piece's works.
 pub fn join(edit inventory: Inventory, later: Inventory) {
   if later.total_value > max_amount - inventory.total_value { fail NotScanned {} }
@@ -118,6 +127,7 @@ pub fn Layout.read(self, piece: [u8]) -> Inventory {
   grid = Grid.find(piece, @separator, @names.size)
     else return @read_plainly(piece[margin..].utf8() else fail NotScanned {})
 
+  @refuse_joined_rows(grid)
   var inventory = Inventory(), batch = Batch(self)
   inventory.reserve(grid.row_count, 16 * grid.row_count)
   for first_row in 0..grid.row_count by batch_size {
