@@ -137,6 +137,7 @@ const works_header =
   "id,agreed_value,material,packing,shelf_cm,deductible,owner_percent,limit,write_off_percent"
 
 const scenarios_header = "name,water_cm,smoke_percent,heat_celsius"
+const treaties_header = "reinsurer,attachment,limit,share_percent"
 
 // Runs the sample with one of its files replaced, and expects no report and no new ledger.
 fn expect_refusal(file: Str, contents: Str, message: Str) {
@@ -184,7 +185,7 @@ fn expect_flood_report(works: Str, report: Str, treaties: Str = "") {
   with_sample(() => {
     write_file("works.csv", works)
     write_file("scenarios.csv", "{scenarios_header}\nflood,140,,\n")
-    write_file("treaties.csv", "reinsurer,attachment,limit,share_percent\n{treaties}")
+    write_file("treaties.csv", "{treaties_header}\n{treaties}")
     for mode in ["", " --plain"] {
       expect run_command("works.csv scenarios.csv --treaties treaties.csv{mode}")
         == CommandResult { stdout: report }
@@ -219,4 +220,49 @@ test "provenance notes of several lines are accepted" with scenarios {
     A1              write off  100'000.00  100'000.00   0.00  100'000.00        0.00
 
     """)
+}
+
+test "a treaty that's pasted twice doesn't pay twice" with scenarios {
+  treaties = """
+    {treaties_header}
+    Aare Re,1000000,4000000,40
+    Rhone Re,1000000,4000000,10
+    Aare Re,1000000.00,4000000,40.00
+
+    """
+  expect_refusal("treaties.csv", treaties, "this treaty is listed twice, on line 4")
+}
+
+test "treaties that differ in any way all pay" with scenarios {
+  treaties = """
+    Aare Re,0.00,1000000.00,40.00
+    Aare Re,1000000.00,4000000.00,40.00
+    Aare Re,1000000.00,4000000.00,10.00
+    Rhone Re,1000000.00,4000000.00,40.00
+
+    """
+  report = """
+    1 work, agreed value CHF 3'000'000.00
+
+    Scenario  Damaged  Written off          Loss  Owners     Insurer    Reinsurers
+    flood           1            1  3'000'000.00    0.00  800'000.00  2'200'000.00
+
+    == flood: 140 cm of water ==
+    Restoration          0.00
+    Lost value           0.00
+    Write-offs   3'000'000.00
+    Loss         3'000'000.00
+    Claims       3'000'000.00
+
+    Largest claims  Verdict            Loss         Claim  Owner     Insurer    Reinsurers
+    A1              write off  3'000'000.00  3'000'000.00   0.00  800'000.00  2'200'000.00
+
+    Reinsurer    Attachment         Limit  Share        Pays
+    Aare Re            0.00  1'000'000.00    40%  400'000.00
+    Aare Re    1'000'000.00  4'000'000.00    40%  800'000.00
+    Aare Re    1'000'000.00  4'000'000.00    10%  200'000.00
+    Rhone Re   1'000'000.00  4'000'000.00    40%  800'000.00
+
+    """
+  expect_flood_report("{works_header}\nA1,3000000,paper,unpacked,0,0,0,,50\n", report, treaties)
 }
