@@ -171,16 +171,14 @@ test "no kind of space around a scenario's or a reinsurer's name is part of it" 
   }
 }
 
+fn message_of(read: fn() fails Mistake) -> Text {
+  read() catch mistake { return mistake.message }
+  "accepted"
+}
+
 fn expect_joined_rows(edit rng: random.Rng, columns: Str, row: Str, read: fn(Str) fails Mistake) {
   (text, line) = file_with_stray_quotes(edit rng, columns, row, 1 + rng.below(6))
-  message = {
-    read(text)
-    "accepted"
-  } catch mistake {
-    mistake.message
-  }
-
-  expect message == "quotes may have joined rows, on line {line}"
+  expect message_of(() => read(text)) == "quotes may have joined rows, on line {line}"
 }
 
 test "no row of any file is lost to stray quotes, in any column or in the header" (seed: u32) {
@@ -199,4 +197,27 @@ test "a header that has swallowed a row is named by its own line" {
   expect read_works("\n\n{header},\"\n{good_row},\"\n") fails Mistake {
     message: "quotes may have joined rows, on line 3",
   }
+}
+
+test "treaties are refused at the first that repeats another, and otherwise all pay" (seed: u32) {
+  var rng = random.new(seed)
+  var text = "reinsurer,attachment,limit,share_percent\n", listed = List<(Int, Int, Int)>()
+  loop {
+    (reinsurer, layer, share) = (rng.below(2), rng.below(3), 1 + rng.below(2))
+    limit = if layer == 2 { "" } else { in_any_form(edit rng, 100) }
+    figures = [in_any_form(edit rng, 100 * layer), limit, in_any_form(edit rng, share)]
+    text.add("{" ".repeat(rng.below(2))}Re {reinsurer},{figures.join(",")}\n")
+    if listed.has((reinsurer, layer, share)) { break }
+
+    listed.push((reinsurer, layer, share))
+    expect read_cover(text).recoveries(0).size == listed.size
+  }
+
+  expect message_of(() => { _ = read_cover(text) })
+    == "this treaty is listed twice, on line {listed.size + 2}"
+}
+
+fn in_any_form(edit rng: random.Rng, number: Int) -> Text {
+  forms: List<Text> = ["#", "#.0", "#.00", "#.0000", "0#", " +# ", "\"#\""]
+  forms[rng.below(forms.size)].replace("#", "{number}")
 }

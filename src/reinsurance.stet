@@ -86,6 +86,7 @@ pub fn Cover.recoveries(self, claims: Amount) -> List<Recovery> {
   }
 
   // No treaty is left out, or pays twice.
+  claim every treaty: Treaty { result.count(recovery => recovery.treaty == treaty) <= 1 }
   claim result.size == @layers.sum(layer => layer.treaties.size)
   claim every treaty: Treaty {
     result.count(recovery => recovery.treaty == treaty) == @count_of(treaty)
