@@ -13,8 +13,6 @@
   The proved SIMD code could run them all, but 2,000 scenarios on a million works would take seconds.
 - **Are ids that look alike the same work?** We compare them exactly. So a work counts twice if it's
   listed as both inv-1 and INV-1, or with an ü typed as one character and as two.
-- **Can a reinsurer have two equal treaties?** We assume so, and a repeated row pays twice, up to
-  100% of its layer. Refusing it would catch a row that was pasted twice.
 - **Should the insurer supply a count or a total to check the works against?** Some damaged files are
   still valid CSV, and are accepted: one whose last cell was cut from 60 to 6, or one in which lone
   " marks in two rows join those rows into one. A total would catch lost rows. To catch the cut
@@ -31,6 +29,8 @@
 7. No work is left out or counted twice: a file with a mistake is refused whole.
 8. No work, scenario or treaty is lost to stray quotes, within the limit that README.md gives, with
    or without `--plain`.
+9. No work, scenario or treaty counts twice by a repeat that README.md describes, with or without
+   `--plain`.
 
 ## Other rules that a user would notice
 - Every work in the file is in the one building, and heights and water are measured from one floor.

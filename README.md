@@ -45,6 +45,9 @@ policy and treaty percentages have up to two decimals, and the other numbers are
 | treaties | `reinsurer`, `share_percent` | Who pays, and what share of the layer |
 | | `attachment`, `limit` | Where the layer starts, and its size, or empty for no limit |
 
+A treaty with the same reinsurer, attachment, limit and share as an earlier one is refused. Numbers
+are compared by value, so 40 is the same as 40.00.
+
 A cell in quotes may have several lines, unless it could be the end of one row and the start of
 another, as when `"` is used for "as above". That means that its first line has at least as many of
 the file's separators as there are columns after it, and its last line at least as many as there are
@@ -84,7 +87,7 @@ ledger, with or without `--plain`. That the damage follows steps 1 and 2 is only
 - The owner's, the insurer's and the reinsurers' shares add up exactly to each loss, and none is
   negative.
 - Each treaty that's accepted pays its share of its layer once, and together they never pay more
-  than the claims.
+  than the claims. No two of them have the same reinsurer, attachment, limit and share.
 - The ledger divides a batch of works at a time. A work's shares don't depend on the batches, and
   over all the works they add up to the night's shares, so the reinsurers' add up to what the
   treaties pay.

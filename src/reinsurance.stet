@@ -16,6 +16,7 @@ pub data Recovery { treaty: Treaty, amount: Amount }
 type Layer { bottom: Amount, top: Francs, treaties: List<Treaty> } where bottom < top
   claim every treaty in @treaties { treaty.attachment == @bottom and treaty.top() == @top }
   claim @treaties.sum(treaty => treaty.share_percent.units) <= whole
+  claim every treaty: Treaty { @treaties.count(held => held == treaty) <= 1 }
 
 // All of the insurer's treaties. No franc of the claims is covered more than once.
 pub type Cover { layers: List<Layer> = [] }
@@ -25,6 +26,7 @@ pub type Cover { layers: List<Layer> = [] }
 
 pub table Conflict | message: Str {
   overlap          | "this layer overlaps another"
+  repeated         | "this treaty is listed twice"
   oversubscribed   | "the shares of this layer add up to more than 100%"
 }
 
@@ -66,6 +68,7 @@ fn Layer.add(edit self, treaty: Treaty) fails Conflict {
   claim @treaties == if succeeds { old @treaties + [treaty] } else { old @treaties }
 
   if treaty.attachment != @bottom or treaty.top() != @top { fail Conflict.overlap }
+  if @treaties.has(treaty) { fail Conflict.repeated }
   taken = @treaties.sum(other => other.share_percent.units)
   if taken + treaty.share_percent.units > whole { fail Conflict.oversubscribed }
   @treaties.push(treaty)
@@ -96,6 +99,10 @@ pub fn Cover.recoveries(self, claims: Amount) -> List<Recovery> {
   for i, layer in @layers {
     invariant recoveries.sum(recovery => recovery.amount.units)
       <= if i == 0 { 0 } else { min(claims.units, @layers[i - 1].top.units) }
+    invariant every treaty: Treaty {
+      recoveries.count(recovery => recovery.treaty == treaty)
+        <= Int(i > 0 and treaty.attachment < @layers[i - 1].top)
+    }
 
     recoveries.append(layer.recoveries(claims))
   }

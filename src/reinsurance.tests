@@ -26,7 +26,8 @@ test "layers stack in any order, and reinsurers can share one" {
 }
 
 test "the insurer keeps an odd centime" {
-  expect paid([treaty(0, none, 50), treaty(0, none, 50)], 0.03) == [0.01, 0.01]
+  half = treaty(0, none, 50)
+  expect paid([half, Treaty { ..half, reinsurer: "Other Re" }], 0.03) == [0.01, 0.01]
 }
 
 test "the largest amounts fit" {
@@ -40,4 +41,9 @@ test "a franc can't be covered twice" {
   expect cover_of([treaty(100, 50, 10), treaty(50, 50.01, 10)]) fails :overlap
   expect cover_of([treaty(100, 50, 10), treaty(100, 60, 10)]) fails :overlap
   expect cover_of([treaty(100, none, 10), treaty(5000, 1, 10)]) fails :overlap
+}
+
+test "a repeated treaty is called that, whatever its share" {
+  repeated = treaty(100, 50, each(0, 40, 100))
+  expect cover_of([repeated, treaty(0, 10, 5), repeated]) fails :repeated
 }
