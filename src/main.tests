@@ -266,3 +266,41 @@ test "treaties that differ in any way all pay" with scenarios {
     """
   expect_flood_report("{works_header}\nA1,3000000,paper,unpacked,0,0,0,,50\n", report, treaties)
 }
+
+test "a work doesn't count twice if its accent was typed two ways" with scenarios {
+  rows =
+    ["Z\u{fc}rich", "Bern", "Zu\u{308}rich"].map(id => "{id},100000,paper,unpacked,0,0,0,,50\n")
+  message = "the id \"Zu\u{308}rich\" is used twice, on line 4"
+  expect_refusal("works.csv", "{works_header}\n{rows.join("")}", message)
+}
+
+test "accents and case tell ids apart, and they're printed as written" with scenarios {
+  works = """
+    {works_header}
+    Zu\u{308}rich,400000.00,paper,unpacked,0,0.00,0.00,,50.00
+    Zurich,300000.00,paper,unpacked,0,0.00,0.00,,50.00
+    1998.12a,200000.00,paper,unpacked,0,0.00,0.00,,50.00
+    1998.12A,100000.00,paper,unpacked,0,0.00,0.00,,50.00
+
+    """
+  expect_flood_report(works, """
+    4 works, agreed value CHF 1'000'000.00
+
+    Scenario  Damaged  Written off          Loss  Owners       Insurer  Reinsurers
+    flood           4            4  1'000'000.00    0.00  1'000'000.00        0.00
+
+    == flood: 140 cm of water ==
+    Restoration          0.00
+    Lost value           0.00
+    Write-offs   1'000'000.00
+    Loss         1'000'000.00
+    Claims       1'000'000.00
+
+    Largest claims  Verdict          Loss       Claim  Owner     Insurer  Reinsurers
+    Zu\u{308}rich          write off  400'000.00  400'000.00   0.00  400'000.00        0.00
+    Zurich          write off  300'000.00  300'000.00   0.00  300'000.00        0.00
+    1998.12a        write off  200'000.00  200'000.00   0.00  200'000.00        0.00
+    1998.12A        write off  100'000.00  100'000.00   0.00  100'000.00        0.00
+
+    """)
+}
