@@ -194,3 +194,32 @@ pub const blanks: List<Text> = List
   .filled_by(0x10000, code => u32(code))
   .filter_map(code => Char.of(code).map(char => "{char}"))
   .filter(text => text.is_blank())
+
+// The texts in each list are canonically equivalent, and those in different lists aren't, though
+// some differ only in case, in the order of two accents, or as a ligature or a superscript.
+const spellings: List<List<Text>> = [
+  ["\u{fc}", "u\u{308}"],
+  ["\u{dc}", "U\u{308}"],
+  ["u"],
+  ["\u{e0}", "a\u{300}", "a\u{340}"],
+  ["\u{c5}", "A\u{30a}", "\u{212b}"],
+  ["K", "\u{212a}"],
+  [";", "\u{37e}"],
+  ["\u{1ec7}", "\u{ea}\u{323}", "e\u{323}\u{302}", "e\u{302}\u{323}"],
+  ["\u{1d8}", "u\u{308}\u{301}", "\u{fc}\u{301}"],
+  ["\u{fa}\u{308}", "u\u{301}\u{308}"],
+  ["\u{d55c}", "\u{1112}\u{1161}\u{11ab}"],
+  ["\u{4e3d}", "\u{2f800}"],
+  ["\u{fb01}"],
+  ["fi"],
+  ["\u{b2}"],
+  ["2"],
+]
+
+// Every pair of those, and whether they're the same name.
+pub fn pairs_of_spellings() -> List<(Text, Text, Bool)> {
+  all = spellings.flat_map(group => group)
+  all.flat_map(first => all.map(second => {
+    (copy first, copy second, spellings.any(group => group.has(first) and group.has(second)))
+  }))
+}

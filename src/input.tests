@@ -1,5 +1,5 @@
 import random
-import ./fixtures { blanks, file_with_stray_quotes, painting }
+import ./fixtures { blanks, file_with_stray_quotes, painting, pairs_of_spellings }
 
 const header =
   "id,agreed_value,material,packing,shelf_cm,deductible,owner_percent,limit,write_off_percent"
@@ -220,4 +220,21 @@ test "treaties are refused at the first that repeats another, and otherwise all 
 fn in_any_form(edit rng: random.Rng, number: Int) -> Text {
   forms: List<Text> = ["#", "#.0", "#.00", "#.0000", "0#", " +# ", "\"#\""]
   forms[rng.below(forms.size)].replace("#", "{number}")
+}
+
+test "two scenarios or reinsurers are one exactly when their names are equivalent" {
+  for (first, second, are_same) in pairs_of_spellings() {
+    nights = "name,water_cm,smoke_percent,heat_celsius\n{first},1,,\n{second},2,,\n"
+    treaties = "reinsurer,attachment,limit,share_percent\n{first},0,,5\n{second},0,,5\n"
+    if are_same {
+      expect message_of(() => { _ = read_scenarios(nights) })
+        == "the name \"{second}\" is used twice, on line 3"
+      expect message_of(() => { _ = read_cover(treaties) })
+        == "this treaty is listed twice, on line 3"
+    } else {
+      expect read_scenarios(nights).map(night => night.name) == [first, second]
+      expect read_cover(treaties).recoveries(0).map(paid => paid.treaty.reinsurer)
+        == [first, second]
+    }
+  }
 }

@@ -1,6 +1,8 @@
 import random
 import system { FakeDisk }
-import ./fixtures { blanks, contents, file_with_stray_quotes, random_works_file }
+import ./fixtures {
+  blanks, contents, file_with_stray_quotes, pairs_of_spellings, random_works_file,
+}
 import ./input
 
 with Fs, Disk, FileInfo, FileControl = FakeDisk.new()
@@ -103,5 +105,13 @@ test "a note of several lines is refused only if both of its ends could be parts
         found => found?.works.size == wanted
       )
     }
+  }
+}
+
+test "two ids are one work exactly when they're equivalent, and are kept as written" {
+  form = each("#", "#-12345678", "1234567#", "12345678-#-12345678", "1234567812345678#")
+  for (first, second, are_same) in pairs_of_spellings() {
+    ids: List<Text> = [form.replace("#", first), "other", form.replace("#", second)]
+    expect ids_read(ids).all(found => found == if are_same { none } else { some(ids) })
   }
 }

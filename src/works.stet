@@ -1,4 +1,5 @@
 // The insured works, and what they're made of and packed in.
+import unicode
 import ./money { Amount, Francs, Percent, WorkAmount }
 
 pub type WholePercent = Int where 0 <= it <= 100
@@ -55,8 +56,9 @@ pub data Work {
 // Each work has the id at the same position.
 pub data Listing { ids: List<Text> = [], works: List<Work> = [] }
 
+// No two ids are canonically equivalent, as they'd be if they differed only in how ü was typed.
 pub spec fn Listing.has_distinct_ids(self) -> Bool {
   @ids.size == @works.size and every j in 0..@ids.size {
-    every i in 0..j { @ids[i] != @ids[j] }
+    every i in 0..j { unicode.nfc_spec(@ids[i]) != unicode.nfc_spec(@ids[j]) }
   }
 }
