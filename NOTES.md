@@ -11,8 +11,6 @@
 - **Does the insurer recover anything from a written-off work?** We assume no salvage.
 - **Is it enough that large runs are only tested to match the plain code?** README.md says which.
   The proved SIMD code could run them all, but 2,000 scenarios on a million works would take seconds.
-- **Are ids that look alike the same work?** We compare them exactly. So a work counts twice if it's
-  listed as both inv-1 and INV-1, or with an ü typed as one character and as two.
 - **Should the insurer supply a count or a total to check the works against?** Some damaged files are
   still valid CSV, and are accepted: one whose last cell was cut from 60 to 6, or one in which lone
   " marks in two rows join those rows into one. A total would catch lost rows. To catch the cut

@@ -45,8 +45,11 @@ policy and treaty percentages have up to two decimals, and the other numbers are
 | treaties | `reinsurer`, `share_percent` | Who pays, and what share of the layer |
 | | `attachment`, `limit` | Where the layer starts, and its size, or empty for no limit |
 
-A treaty with the same reinsurer, attachment, limit and share as an earlier one is refused. Numbers
-are compared by value, so 40 is the same as 40.00.
+A repeated id or scenario name is refused, and so is a treaty with the same reinsurer, attachment,
+limit and share as an earlier one. Numbers are compared by value, so 40 is the same as 40.00. Names
+are the same if Unicode calls them canonically equivalent, so it doesn't matter whether ü was typed
+as one character or as two. Case does matter: 1998.12a and 1998.12A are two works. Names are printed
+as they were written.
 
 A cell in quotes may have several lines, unless it could be the end of one row and the start of
 another, as when `"` is used for "as above". That means that its first line has at least as many of
@@ -111,9 +114,8 @@ totals count each work once, or keep to the rules for each work. What they rely 
 With `--ledger`, each scenario's totals are also checked against the ledger's as the program runs,
 and it stops with no report if they differ. That check leaves out a listed claim's split.
 
-**The files.** It's proved that the works are never accepted with a repeated id. Ids are
-compared exactly, so `inv-1` and `INV-1` count as two works. Ranges are checked as the files are
-read. These are only tested:
+**The files.** It's proved that the works are never accepted with a repeated id, however its
+accents were typed. Ranges are checked as the files are read. These are only tested:
 - The rest of reading, such as dropping the spaces around an id.
 - Printing the report and writing the ledger's rows, with each work under its own id.
 - That SIMD never panics where the plain code wouldn't.

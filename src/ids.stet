@@ -5,6 +5,9 @@ import unicode
 // UTF-8 never uses this byte.
 const terminator: u8 = 0xff
 
+// The combining marks start with this byte. Text whose bytes are all lower is in normal form.
+const first_combining: u8 = 0xcc
+
 // To find an id, about this many are passed over at most.
 const ids_per_mark = 32
 
@@ -106,7 +109,27 @@ pub inline fn IdReader.next(edit self) -> [u8] {
 
   // Most ids end within one vector.
   ends = if @rest.size >= 16 { masks.bitmask_x16(k => @rest[k] == terminator) } else { 0 }
-  id = @rest[..if ends != 0 { ends.trailing_zeros() } else { @rest.find_or_end(terminator) }]
+  @next_of_size(if ends != 0 { ends.trailing_zeros() } else { @rest.find_or_end(terminator) })
+}
+
+// Passes on the next id's key.
+pub inline fn IdReader.with_next_key(edit self, use: fn([u8])) {
+  // Most ids are their own keys, and then the first byte that's this high is the terminator.
+  high = if @rest.size >= 64 { masks.bitmask_x64(k => @rest[k] >= first_combining) } else { 0 }
+  if high != 0 and @rest[high.trailing_zeros()] == terminator {
+    use(@next_of_size(high.trailing_zeros()))
+  } else {
+    use(unicode.nfc(@next().utf8() else panic("an id is text")))
+  }
+}
+
+inline fn IdReader.next_of_size(edit self, size: Size) -> [u8] {
+  proved require size <= @rest.size, not @rest[..size].has(terminator)
+  proved require size == @rest.size or @rest[size] == terminator
+
+  claim old @names.size > 0 and result == (old @names)[0] and @names == (old @names)[1..]
+
+  id = @rest[..size]
   proof first_id_ends(@names, id.size)
   @rest = @rest[id.size + 1..]
   @names = proof_only(@names[1..])

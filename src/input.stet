@@ -137,13 +137,18 @@ fn each_record<T: csv.Csv + Owned>(
   }
 }
 
-fn add_name(edit seen: Set<Text>, name: Str, column: Str) {
-  if name.is_empty() { fail Mistake { message: "the {column} is empty" } }
-  if seen.has(name) {
-    fail Mistake { message: "the {column} \"{name}\" is used twice" }
+// `seen` has the names' normal forms, so it doesn't matter how an accent was typed.
+fn add_name(edit seen: Set<List<u8>>, name: Str, column: Str) {
+  claim if succeeds {
+    not (old seen).has(unicode.nfc_spec(name)) and seen.has(unicode.nfc_spec(name))
   }
 
-  seen.add(name)
+  claim every key in old seen { seen.has(key) }
+
+  if name.is_empty() { fail Mistake { message: "the {column} is empty" } }
+  if not seen.add(unicode.nfc(name).bytes) {
+    fail Mistake { message: "the {column} \"{name}\" is used twice" }
+  }
 }
 
 pub fn read_works(text: Str, max_total: Amount = money.max_amount) -> Listing {
@@ -160,9 +165,10 @@ pub fn read_works_separated_by(
 ) -> Listing {
   claim if succeeds { result.has_distinct_ids() }
 
-  var listing = Listing {}, ids = Set<Text>(), total: Francs = 0
+  var listing = Listing {}, ids = Set<List<u8>>(), total: Francs = 0
   each_record<WorkRow>(text, separator, row => {
-    invariant listing.has_distinct_ids(), every known in listing.ids { ids.has(known) }
+    invariant listing.has_distinct_ids()
+    invariant every known in listing.ids { ids.has(unicode.nfc_spec(known)) }
 
     id = name_in(row.id)
     add_name(edit ids, id, "id")
@@ -179,7 +185,7 @@ pub fn read_works_separated_by(
 }
 
 pub fn read_scenarios(text: Str) -> List<Scenario> {
-  var scenarios = List<Scenario>(), names = Set<Text>()
+  var scenarios = List<Scenario>(), names = Set<List<u8>>()
   each_record<ScenarioRow>(text, csv.guess_separator(text), row => {
     name = name_in(row.name)
     add_name(edit names, name, "name")

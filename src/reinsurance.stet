@@ -1,5 +1,6 @@
 // What the reinsurers pay toward the total of one night's claims.
 import csv
+import unicode
 import ./money { Amount, Francs, Percent, max_amount, whole }
 
 pub type LayerLimit = Amount where it > 0
@@ -10,13 +11,28 @@ pub data Treaty { reinsurer: Text, attachment: Amount, limit: LayerLimit?, share
 
 pub Treaty is csv.Csv
 
+// It doesn't matter how the reinsurer's accents were typed.
+pub spec fn Treaty.is_same_as(self, other: Treaty) -> Bool {
+  unicode.nfc_spec(@reinsurer) == unicode.nfc_spec(other.reinsurer)
+    and @attachment == other.attachment
+    and @limit == other.limit
+    and @share_percent == other.share_percent
+}
+
+// What tells a layer's treaties apart: the reinsurer in normal form, the limit and the share.
+type TreatyKey = (List<u8>, LayerLimit?, Percent)
+
 pub data Recovery { treaty: Treaty, amount: Amount }
 
 // The treaties that share one band of the claims.
-type Layer { bottom: Amount, top: Francs, treaties: List<Treaty> } where bottom < top
+type Layer { bottom: Amount, top: Francs, treaties: List<Treaty>, keys: Set<TreatyKey> }
+  where bottom < top
   claim every treaty in @treaties { treaty.attachment == @bottom and treaty.top() == @top }
   claim @treaties.sum(treaty => treaty.share_percent.units) <= whole
-  claim every treaty: Treaty { @treaties.count(held => held == treaty) <= 1 }
+  claim every treaty: Treaty { @treaties.count(held => held.is_same_as(treaty)) <= 1 }
+  claim every treaty in @treaties {
+    @keys.has((unicode.nfc_spec(treaty.reinsurer), treaty.limit, treaty.share_percent))
+  }
 
 // All of the insurer's treaties. No franc of the claims is covered more than once.
 pub type Cover { layers: List<Layer> = [] }
@@ -32,6 +48,10 @@ pub table Conflict | message: Str {
 
 // No night's claims are more than `max_amount`, so that stands for no limit.
 fn Treaty.top(self) -> Francs { @attachment + (@limit else max_amount) }
+
+fn Treaty.key(self) -> TreatyKey {
+  (unicode.nfc(@reinsurer).into_bytes(), @limit, @share_percent)
+}
 
 fn Treaty.recovery(self, claims: Amount) -> Amount {
   counted = min(claims, @top()) - min(claims, @attachment)
@@ -57,7 +77,7 @@ pub fn Cover.add(edit self, treaty: Treaty) fails Conflict {
   (bottom, top) = (treaty.attachment, treaty.top())
   at = @layers.find_where(layer => layer.top > bottom) else @layers.size
   if at == @layers.size or top <= @layers[at].bottom {
-    @layers.insert(at, Layer { bottom, top, treaties: [treaty] })
+    @layers.insert(at, Layer { bottom, top, treaties: [treaty], keys: Set.of([treaty.key()]) })
     return
   }
 
@@ -68,10 +88,12 @@ fn Layer.add(edit self, treaty: Treaty) fails Conflict {
   claim @treaties == if succeeds { old @treaties + [treaty] } else { old @treaties }
 
   if treaty.attachment != @bottom or treaty.top() != @top { fail Conflict.overlap }
-  if @treaties.has(treaty) { fail Conflict.repeated }
+  key = treaty.key()
+  if @keys.has(key) { fail Conflict.repeated }
   taken = @treaties.sum(other => other.share_percent.units)
   if taken + treaty.share_percent.units > whole { fail Conflict.oversubscribed }
   @treaties.push(treaty)
+  @keys.add(key)
 }
 
 // The part of the claims that falls in the treaty's layer, times its share, in 1/10,000 centimes.
@@ -89,7 +111,10 @@ pub fn Cover.recoveries(self, claims: Amount) -> List<Recovery> {
   }
 
   // No treaty is left out, or pays twice.
-  claim every treaty: Treaty { result.count(recovery => recovery.treaty == treaty) <= 1 }
+  claim every treaty: Treaty {
+    result.count(recovery => recovery.treaty.is_same_as(treaty)) <= 1
+  }
+
   claim result.size == @layers.sum(layer => layer.treaties.size)
   claim every treaty: Treaty {
     result.count(recovery => recovery.treaty == treaty) == @count_of(treaty)
@@ -100,7 +125,7 @@ pub fn Cover.recoveries(self, claims: Amount) -> List<Recovery> {
     invariant recoveries.sum(recovery => recovery.amount.units)
       <= if i == 0 { 0 } else { min(claims.units, @layers[i - 1].top.units) }
     invariant every treaty: Treaty {
-      recoveries.count(recovery => recovery.treaty == treaty)
+      recoveries.count(recovery => recovery.treaty.is_same_as(treaty))
         <= Int(i > 0 and treaty.attachment < @layers[i - 1].top)
     }
 
@@ -117,6 +142,7 @@ fn Layer.recoveries(self, claims: Amount) -> List<Recovery> {
     recovery.amount.units == owed(recovery.treaty, claims) / 10_000
   }
 
+  claim result.map(recovery => recovery.treaty) == @treaties
   claim result.size == @treaties.size
   claim every treaty: Treaty {
     result.count(recovery => recovery.treaty == treaty) == @treaties.count(held => held == treaty)

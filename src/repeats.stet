@@ -1,8 +1,10 @@
 // Finds whether two works have the same id, on all cores and in four bytes for each.
 //
 // An id's hash gives it a bucket and a tag. Each bucket is small enough to search in the cache, and
-// ids are only compared if they share both.
+// ids are only compared if they share both. An id is always taken by its key, which is the same for
+// every way of typing it.
 import parallel
+import unicode
 import ./grouping { Groups, members }
 import ./ids { Ids }
 
@@ -25,10 +27,10 @@ inline fn hash_of(id: [u8]) -> u64 {
 inline fn bucket_of(hash: u64) -> Int { Int(hash >> 56) }
 inline fn tag_of(hash: u64) -> u32 { u32.wrap(hash) }
 
-spec fn names_in(ids: Ids, number: Int) -> [List<u8>] {
+spec fn keys_in(ids: Ids, number: Int) -> [List<u8>] {
   require 0 <= number * section_size <= ids.size
 
-  ids.names[number * section_size..min((number + 1) * section_size, ids.size)]
+  ids.keys()[number * section_size..min((number + 1) * section_size, ids.size)]
 }
 
 inline fn size_of_section(ids: Ids, number: Size) -> Int {
@@ -56,8 +58,8 @@ spec fn Section.tags_in(self, bucket: Int) -> [u32] {
 fn hashes_in(ids: Ids, number: Size) -> List<u64> {
   require number * section_size < ids.size
 
-  claim result.size == names_in(ids, number).size
-  claim every i, id in names_in(ids, number) {
+  claim result.size == keys_in(ids, number).size
+  claim every i, id in keys_in(ids, number) {
     id.size <= Size.max_items() and result[i] == hash_of(id)
   }
 
@@ -65,8 +67,13 @@ fn hashes_in(ids: Ids, number: Size) -> List<u64> {
   hashes.reserve(size_of_section(ids, number))
   for done in 0..size_of_section(ids, number) {
     invariant reader.names == ids.names[number * section_size + done..], hashes.size == done
+    invariant every i in 0..done {
+      keys_in(ids, number)[i].size <= Size.max_items()
+        and hashes[i] == hash_of(keys_in(ids, number)[i])
+    }
 
-    hashes.push(hash_of(reader.next()))
+    prove keys_in(ids, number)[done] == unicode.nfc_spec(reader.names[0])
+    reader.with_next_key(key => hashes.push(hash_of(key)))
   }
 
   hashes
@@ -75,7 +82,7 @@ fn hashes_in(ids: Ids, number: Size) -> List<u64> {
 fn Section.new(ids: Ids, number: Size) -> Section {
   require number * section_size < ids.size
 
-  claim result.has_tags_of(names_in(ids, number))
+  claim result.has_tags_of(keys_in(ids, number))
 
   hashes = hashes_in(ids, number)
   groups = Groups(hashes.map(hash => u32(bucket_of(hash))), bucket_count)
@@ -95,9 +102,9 @@ fn Section.new(ids: Ids, number: Size) -> Section {
 
   prove every id: List<u8> {
     section.tags_in(bucket_of(hash_of(id))).count_of(tag_of(hash_of(id)))
-      >= names_in(ids, number).count_of(id)
+      >= keys_in(ids, number).count_of(id)
   } by {
-    no_tag_is_lost(names_in(ids, number), hashes, groups.keys, id, 0)
+    no_tag_is_lost(keys_in(ids, number), hashes, groups.keys, id, 0)
   }
 
   section
@@ -233,11 +240,11 @@ fn repeats_in_order(tags: [u32]) -> Set<u32> {
 
 spec fn are_of(sections: [Section], ids: Ids) -> Bool {
   sections.size == ids.size.ceil_div(section_size)
-    and every number, section in sections { section.has_tags_of(names_in(ids, number)) }
+    and every number, section in sections { section.has_tags_of(keys_in(ids, number)) }
 }
 
-spec fn names_before(ids: Ids, number: Int) -> [List<u8>] {
-  ids.names[..(number * section_size).clamp(0, ids.size)]
+spec fn keys_before(ids: Ids, number: Int) -> [List<u8>] {
+  ids.keys()[..(number * section_size).clamp(0, ids.size)]
 }
 
 spec fn is_suspect(id: List<u8>, bucket: Int, repeated: Set<u32>) -> Bool {
@@ -248,24 +255,24 @@ fn has_repeat_in(ids: Ids, sections: [Section], bucket: Size) -> Bool {
   proved require are_of(sections, ids)
 
   claim every id: List<u8> {
-    if bucket_of(hash_of(id)) == bucket and ids.names.count_of(id) >= 2 { result }
+    if bucket_of(hash_of(id)) == bucket and ids.keys().count_of(id) >= 2 { result }
   }
 
   var tags = List<u32>()
   for number, section in sections {
     invariant every id: List<u8> {
       if bucket_of(hash_of(id)) == bucket {
-        tags.count_of(tag_of(hash_of(id))) >= names_before(ids, number).count_of(id)
+        tags.count_of(tag_of(hash_of(id))) >= keys_before(ids, number).count_of(id)
       }
     }
 
-    prove names_before(ids, number + 1) == names_before(ids, number) + names_in(ids, number)
+    prove keys_before(ids, number + 1) == keys_before(ids, number) + keys_in(ids, number)
     tags.extend(section.bucket(bucket))
   }
 
   repeated = repeated_tags(tags)
   prove every id: List<u8> {
-    if bucket_of(hash_of(id)) == bucket and ids.names.count_of(id) >= 2 {
+    if bucket_of(hash_of(id)) == bucket and ids.keys().count_of(id) >= 2 {
       is_suspect(id, bucket, repeated)
     }
   }
@@ -276,16 +283,16 @@ fn has_repeat_in(ids: Ids, sections: [Section], bucket: Size) -> Bool {
   for number, section in sections {
     invariant every id: List<u8> {
       if is_suspect(id, bucket, repeated) {
-        suspects.count_of(id) >= names_before(ids, number).count_of(id)
+        suspects.count_of(id) >= keys_before(ids, number).count_of(id)
       }
     }
 
-    prove names_before(ids, number + 1) == names_before(ids, number) + names_in(ids, number)
+    prove keys_before(ids, number + 1) == keys_before(ids, number) + keys_in(ids, number)
     if section.bucket(bucket).any(tag => repeated.has(tag)) {
       add_suspects(edit suspects, ids, number, bucket, repeated)
     } else {
       prove every id: List<u8> {
-        if is_suspect(id, bucket, repeated) { names_in(ids, number).count_of(id) == 0 }
+        if is_suspect(id, bucket, repeated) { keys_in(ids, number).count_of(id) == 0 }
       } by {
         count_of_positive(section.tags_in(bucket), tag_of(hash_of(id)))
       }
@@ -306,7 +313,7 @@ fn add_suspects(
 
   claim every id: List<u8> {
     if is_suspect(id, bucket, repeated) {
-      suspects.count_of(id) >= (old suspects).count_of(id) + names_in(ids, number).count_of(id)
+      suspects.count_of(id) >= (old suspects).count_of(id) + keys_in(ids, number).count_of(id)
     }
   }
 
@@ -316,13 +323,16 @@ fn add_suspects(
     invariant every id: List<u8> {
       if is_suspect(id, bucket, repeated) {
         suspects.count_of(id)
-          >= (old suspects).count_of(id) + names_in(ids, number)[..done].count_of(id)
+          >= (old suspects).count_of(id) + keys_in(ids, number)[..done].count_of(id)
       }
     }
 
-    next = reader.next()
-    hash = hash_of(next)
-    if bucket_of(hash) == bucket and repeated.has(tag_of(hash)) { suspects.push(copy next) }
+    prove keys_in(ids, number)[done] == unicode.nfc_spec(reader.names[0])
+    reader.with_next_key(key => {
+      prove key == keys_in(ids, number)[done]
+      hash = hash_of(key)
+      if bucket_of(hash) == bucket and repeated.has(tag_of(hash)) { suspects.push(copy key) }
+    })
   }
 }
 
@@ -356,7 +366,7 @@ pub fn has_repeat(ids: Ids) -> Bool {
   }
 
   prove every id: List<u8> {
-    if ids.names.count_of(id) >= 2 { by_bucket[bucket_of(hash_of(id))] }
+    if ids.keys().count_of(id) >= 2 { by_bucket[bucket_of(hash_of(id))] }
   }
 
   by_bucket.has(true)

@@ -5,7 +5,7 @@ fn has_repeat_among(names: [Text]) -> Bool {
 }
 
 test "a repeat is found exactly when a set would find one" (names: List<Text>) {
-  expect has_repeat_among(names) == (Set.of(names).size < names.size)
+  expect has_repeat_among(names) == (Set.of(names.map(unicode.nfd)).size < names.size)
 }
 
 test "an id of any length is compared in full" {
@@ -27,4 +27,10 @@ test "a repeat is found across sections" {
   expect not has_repeat_among(names)
   names[section_size + 1] = "INV-7"
   expect has_repeat_among(names)
+}
+
+test "an accent that's typed two ways is a repeat, wherever a vector ends" {
+  (stem, filler) = ("x".repeat(each(0, 30, 60, 61, 62, 63, 64, 100)), "y".repeat(70))
+  expect has_repeat_among(["{stem}\u{e0}", "{stem}a\u{300}", filler])
+  expect not has_repeat_among(["{stem}a", "{stem}a\u{300}", "{stem}a\u{301}", filler])
 }
