@@ -31,6 +31,11 @@ expect_text ledger.csv 'true,4200000.00,1200000.00,550109.29,2449890.71'
 cat works.csv | "$PROGRAM" /dev/stdin scenarios.csv --treaties treaties.csv --ledger /dev/stdout | cat > both
 cat ledger.csv out | cmp - both
 
+# The report is going to the file out.
+expect_exit 2 "$PROGRAM" works.csv scenarios.csv --ledger out
+expect_text err '--ledger would replace the file that the report is going to'
+[ ! -s out ]
+
 expect_exit 3 "$PROGRAM" works.csv scenarios.csv --ledger missing/ledger.csv
 expect_text err "the ledger wasn't saved"
 
