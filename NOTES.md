@@ -29,6 +29,7 @@
    or without `--plain`.
 9. No work, scenario or treaty counts twice by a repeat that README.md describes, with or without
    `--plain`.
+10. The ledger never replaces the report, and two ids never come out the same in it.
 
 ## Other rules that a user would notice
 - Every work in the file is in the one building, and heights and water are measured from one floor.
@@ -52,8 +53,8 @@
 - In the report, restoration and lost value are those of the works that aren't written off. The
   ledger gives both estimates for every work that has a loss, and leaves out the others.
 - The ledger is saved whole or not at all, never over an input, and always from the plain code.
-  If the report is redirected to the ledger's own file, the ledger replaces it. To get both in one
-  file, use `--ledger /dev/stdout`.
+- A hard link to the report's file counts as that file, and is refused as the ledger. A symbolic
+  link to it gets both, as /dev/stdout does.
 - In the ledger, a name gets a ' before it if a spreadsheet could take it for a formula, a plain
   number, a date or a time. Months are known in English, German, French and Italian. Two ids never
   come out the same.

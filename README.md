@@ -26,6 +26,10 @@ each reinsurer pays, after this overview:
 It exits with 1 for a mistake in a file, 2 for a wrong option or a file that can't be read, and 3 if
 the output can't be written.
 
+If the ledger would replace the file that the report is going to, as in `--ledger x > x`, it exits
+with 2 and writes neither. It can't see past a pipe, as in `--ledger x | tee x`. To get both in one
+file, use `--ledger /dev/stdout`.
+
 ## The files
 They're CSV in UTF-8, with a header row. Amounts are in francs, written as `1250000.50`. Amounts and
 policy and treaty percentages have up to two decimals, and the other numbers are whole.

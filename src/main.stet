@@ -35,7 +35,12 @@ Options is cli.Cli {
 }
 
 // A Text is the message for the user.
-type Failure = bad_input(Text) | unreadable(Text) | unwritable(Text) | ledger_is_input
+type Failure =
+  | bad_input(Text)
+  | unreadable(Text)
+  | unwritable(Text)
+  | ledger_is_input
+  | ledger_is_report
 
 fn load<T: Owned>(file: cli.File, parse: fn(Str) -> T fails Mistake) -> T {
   text = io.read_text(file.path()) catch e { fail Failure.unreadable("{e.unquoted()}") }
@@ -59,6 +64,8 @@ fn save_ledger(
   {
     if options.is_input(file) { fail Failure.ledger_is_input }
     if file_details.metadata(file.path(), follow: false)?.kind is none | some(:file) {
+      // Only this way replaces the report's file. A link to it, such as /dev/stdout, gets both.
+      if io.is_same_file(file.path(), "/dev/stdout") { fail Failure.ledger_is_report }
       ledger.save(inventory, scenarios, outcomes, cover, file.path())
     } else {
       io.save_or_print(file.path(), add => ledger.write(inventory, scenarios, outcomes, cover, add))
@@ -123,6 +130,8 @@ fn main() -> u8 {
       :bad_input(message) => report_error(1, message)
       :unreadable(message) => report_error(2, message)
       :ledger_is_input => report_error(2, "--ledger would overwrite an input")
+      :ledger_is_report =>
+        report_error(2, "--ledger would replace the file that the report is going to")
       :unwritable(message) => report_error(3, message)
     }
   }
