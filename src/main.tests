@@ -304,3 +304,14 @@ test "accents and case tell ids apart, and they're printed as written" with scen
 
     """)
 }
+
+test "the ledger keeps a spreadsheet from changing WAHR, CHF 5, €5 or 1'000" with scenarios {
+  with_sample(() => {
+    for name in ["WAHR", "CHF 5", "€5", "1'000"] {
+      write_file("one.csv", "{works_header}\n{name},100,paper,unpacked,0,0,0,,50\n")
+      write_file("night.csv", "{scenarios_header}\n{name},140,,\n")
+      expect run_command("one.csv night.csv --ledger out.csv").exit_code == 0
+      expect (read_file("out.csv") else "").contains("\n\"'{name}\",\"'{name}\",\"100.00\",")
+    }
+  })
+}
