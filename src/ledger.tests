@@ -173,3 +173,80 @@ test "a name that only resembles one is left as it is" {
   name = each("INV-0012", "flood 1", "May", "Marina 3", "flood of May 1999", "AM-1987.3", "3 dam")
   expect cells_for(name) == List.filled(3, "{name}")
 }
+
+// The name is marked, and isn't confused with the same name after any number of marks.
+fn expect_marked(name: Str) {
+  expect cells_for(name) == List.filled(3, "'{name}")
+  ids = List.filled_by(4, count => "'".repeat(count) + name)
+  expect ledger_rows("flood", ids).map(row => row[1]) == ids.map(id => "'{id}")
+}
+
+test "a word for true or false is marked, in any of four languages and in any case" {
+  word = each("true", "false", "wahr", "falsch", "vrai", "faux", "vero", "falso")
+  for capitals in 0..1 << word.size {
+    letters = List.filled_by(word.size, i => {
+      if (capitals >> i) % 2 == 1 { word[i..i + 1].upper_ascii() } else { "{word[i..i + 1]}" }
+    })
+
+    expect_marked(letters.join(""))
+  }
+}
+
+test "a number with apostrophes between its thousands is marked" {
+  grouped = (987_654_321_000 / 10.pow(each(0..=8))).with_commas().replace(",", each("'", "’"))
+  for form in ["#", "#.50", "#,5", "#.-", "-#", "+#.05"] {
+    expect_marked(form.replace("#", grouped))
+  }
+}
+
+test "a number with a currency on either side is marked, with or without a space" {
+  (currency, gap) = (each("CHF", "Fr.", "EUR", "€"), each("", " ", "\u{a0}", "\u{202f}"))
+  numbers = [
+    "5",
+    "0",
+    "007",
+    "1250000",
+    "12.50",
+    "12,50",
+    ".5",
+    "5.",
+    "5.-",
+    "5.–",
+    "-5",
+    "+5",
+    "1'000",
+    "1’250’000.50",
+    "1,000.50",
+    "1.000,50",
+    "1 000",
+    "1\u{202f}000,50",
+    "9".repeat(40),
+  ]
+  for number in numbers {
+    expect_marked("{currency}{gap}{number}")
+    expect_marked("{number}{gap}{currency}")
+  }
+
+  expect_marked("-{currency}{gap}5")
+}
+
+test "the marking goes no further" {
+  names: List<Text> = [
+    "Vero Beach", "Wahrheit", "faux 1", "unwahr", "'Vero Beach", "WAHR'", "CHF", "Fr.", "€",
+    "CHF .", "CHF -", "CHF 5 note", "CHF5a", "Fr 5", "Fr. Meier 5", "chf 5", "USD 5", "£5",
+    "EURO 5", "EUR-2020-01", "CHF 1.2.3", "CHF 5 €", "CHF-INV-5", "1'2", "12'34", "1'0000",
+    "1''000", "5'", "1'000 Years", "l'000",
+  ]
+  for name in names { expect cells_for(name) == List.filled(3, name) }
+}
+
+test "two ids never come out the same, whatever they're made of" {
+  parts = ["", "'", "-", " ", "1", "000", "’", "€", "CHF", "Wahr", "true"]
+  var ids = Set<Text>()
+  for number in 1..parts.size.pow(3) {
+    ids.add(List.filled_by(3, i => "{parts[number / parts.size.pow(i) % parts.size]}").join(""))
+  }
+
+  for id in ids.keys() { ids.extend(["'{id}", "''{id}"]) }
+  expect Set.of(ledger_rows("flood", ids.keys()).map(row => row[1])).size == ids.size
+}
