@@ -55,6 +55,7 @@
 - The ledger is saved whole or not at all, never over an input, and always from the plain code.
 - A hard link to the report's file counts as that file, and is refused as the ledger. A symbolic
   link to it gets both, as /dev/stdout does.
-- In the ledger, a name gets a ' before it if a spreadsheet could take it for a formula, a plain
-  number, a date or a time. Months are known in English, German, French and Italian. Two ids never
-  come out the same.
+- In the ledger, a currency has to be written as README.md gives it, so chf 5 and Fr 5 aren't
+  marked. Its number may have a sign, a decimal point or comma, thousands in groups of three, and
+  the Swiss .- for no centimes. So CHF-0012 is marked, and EUR-2020-01 isn't. A no-break space counts
+  as a space.

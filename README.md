@@ -61,6 +61,19 @@ the file's separators as there are columns after it, and its last line at least 
 columns before it. Such a file is refused, even if the cell is a real note. Any other cell of
 several lines is accepted, whatever it holds.
 
+## Names in the ledger
+A name that a spreadsheet would run or change gets a ' before it. These are marked:
+- A formula, or a plain number that would change, such as `007` or `1E5`.
+- A date or a time, such as `August 2005` or `3 am`, with months in English, German, French or
+  Italian.
+- The words for true and false in those four languages, in any case.
+- A number with ' or ’ between its thousands.
+- A number with CHF, Fr., EUR or € before or after it, with or without a space.
+
+**The marking goes no further,** so `INV-0012`, `Vero Beach` and `USD 5` are left as they are. But
+two ids never come out the same, so a name that starts with a ' of its own may get another: `WAHR`
+becomes `'WAHR`, and `'WAHR` becomes `''WAHR`.
+
 ## How a loss is worked out
 1. **Harm** runs from 0 to 100%, and is the sum of the three perils, by the rates for the material
    and the packing in [src/works.stet](src/works.stet). Water counts by its depth over the shelf, up
@@ -121,7 +134,8 @@ and it stops with no report if they differ. That check leaves out a listed claim
 **The files.** It's proved that the works are never accepted with a repeated id, however its
 accents were typed. Ranges are checked as the files are read. These are only tested:
 - The rest of reading, such as dropping the spaces around an id.
-- Printing the report and writing the ledger's rows, with each work under its own id.
+- Printing the report and writing the ledger's rows, with each work under its own id, and the
+  marks before names. The tests open no spreadsheet.
 - That SIMD never panics where the plain code wouldn't.
 
 The tests compare SIMD with the plain code on generated works, on a lifelike store and on a million

@@ -7,14 +7,21 @@ import csv
 import masks
 import ./dates
 import ./money { Francs }
+import ./values
 
 data RowStart { scenario: Text, id: Text, figure: Francs }
 
 RowStart is csv.Csv
 
-// The library only marks a date such as MAR12 among codes, where it marks every name with a digit.
+// The library only marks a date such as MAR12, or an amount such as CHF 5, among codes, where it
+// marks every name with a digit.
 pub fn format_for(name: Str) -> csv.ColumnFormat {
-  if dates.could_be_date(name) { :codes } else { :words }
+  if dates.could_be_date(name) or values.could_be_amount(name) { :codes } else { :words }
+}
+
+// No format of the library's marks WAHR. 'WAHR gets a mark too, to keep the two apart.
+pub fn with_own_mark(name: Str) -> Text {
+  if values.is_truth_word(name[name.skip(0, "'")..]) { "'{name}" } else { name }
 }
 
 // A usual id is shorter than this.
@@ -29,7 +36,7 @@ pub inline fn is_usual_id(window: [u8], size: Size) -> Bool {
   id = (u32(1) << size) - 1
   digits = masks.bitmask_x32(k => window[k] -% '0' < 10) & id
   if digits == id { return size <= 11 and window[0] != '0' }
-  if dates.may_start_with_month(window) { return false }
+  if dates.may_start_with_month(window) or values.may_start_with_currency(window) { return false }
 
   letters = masks.bitmask_x32(k => (window[k] | 0x20) -% 'a' < 26)
   marks = masks.bitmask_x32(k => (window[k] -% '.' < 2) | (window[k] == '_'))
@@ -70,7 +77,7 @@ fn sheet_for(scenario: Str, id_format: csv.ColumnFormat) -> csv.Writer {
 }
 
 fn ask_library(edit sheet: csv.Writer, scenario: Str, id: Str) -> Text {
-  row = RowStart { scenario, id, figure: 0 }
+  row = RowStart { scenario: with_own_mark(scenario), id: with_own_mark(id), figure: 0 }
   sheet.write_record(row) catch _ { panic("every row has the header's columns") }
   var text = sheet.take_text()
   text.truncate(text.size - if text.ends_with("\"\n") { "0.00\"\n".size } else { "0.00\n".size })

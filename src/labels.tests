@@ -58,7 +58,7 @@ test "so do longer ids that differ in their digits" (seed: u32) {
   parts: List<Text> = [
     "#", "#", "##", "####", "####-##-##", "###########", "-", "-", ".", "/", "_", " ", ":", ",",
     "+", "%", "\"", "=", "e", "E", "x", "é", "ID", "id", "INV", "true", "Jan", "CHF", "sep", "inf",
-    "am", "'", "'", "\t", "\n", ";", "@", "(", "'#",
+    "am", "'", "'", "\t", "\n", ";", "@", "(", "'#", "'###", "’###", "Fr.", "EUR", "€", "Wahr",
   ]
   for _ in 0..20 {
     shape = List.filled_by(1 + rng.below(5), _ => copy parts[rng.below(parts.size)]).join("")

@@ -4,7 +4,7 @@ import sim
 import system { FakeDisk }
 import tasks
 import ./fixtures { odd_cells, painting, random_scenario, random_works }
-import ./labels { format_for }
+import ./labels { format_for, with_own_mark }
 import ./money { Amount, Francs }
 import ./reinsurance { Treaty }
 import ./shares { Cession }
@@ -45,8 +45,8 @@ fn plain_ledger(listing: Listing, scenarios: [Scenario], cover: Cover) -> Text {
       var sheet = csv.Writer.for_people(',', formats, :lf)
       sheet.use_header(columns)
       sheet.write_record(Row {
-        scenario: scenario.name,
-        id: listing.ids[i],
+        scenario: with_own_mark(scenario.name),
+        id: with_own_mark(listing.ids[i]),
         agreed_value: listing.works[i].agreed_value,
         restoration: settled.damage.restoration,
         lost_value: settled.damage.lost_value,
@@ -131,12 +131,20 @@ fn ledger_rows(scenario: Str, ids: [Text]) -> List<List<Text>> {
   reader.read_all()
 }
 
+// The library takes off its own marks, and doesn't know these words.
+fn without_mark(cell: Str) -> Text {
+  word = cell[cell.skip(0, "'")..].lower_ascii()
+  if word is "wahr" | "falsch" | "vrai" | "faux" | "vero" | "falso" { return cell[1..] }
+  csv.unescape_formula(cell)
+}
+
 fn expect_ids_read_back(ids: [Text]) {
-  expect ledger_rows("flood", ids).map(row => csv.unescape_formula(row[1])) == ids
+  expect ledger_rows("flood", ids).map(row => without_mark(row[1])) == ids
 }
 
 test "two works never get the same id in the ledger" {
   expect_ids_read_back(["007", "'123", "'007", "''007", "123", "=1", "'=1", "'", "''"])
+  expect_ids_read_back(["faux", "'faux", "''faux"])
 }
 
 test "any id can be read back from the ledger" (ids: List<Text>) {
