@@ -62,16 +62,17 @@ pub inline fn name_in(cell: Str) -> Str {
 const signs = ascii_set("+-")
 
 // The csv library reads 250.000 as 250, though it may mean 250000.
-fn could_mark_thousands(figure: Str) -> Bool {
-  (before, some(after)) = figure.trim_chars(signs).cut('.') else return false
-  after.size == 3
-    and after.parse_digits(10) is not none
-    and before.parse_digits(10) is some(1..=999)
+inline fn could_mark_thousands(figure: Str) -> Bool {
+  digits = figure.bytes.trim_chars(signs)
+  point = digits.size - 4
+  digits.get(point) == '.'
+    and digits[point + 1..].parse_digits(10) is not none
+    and digits[..point].parse_digits(10) is some(1..=999)
 }
 
 // Whether a cell could be the end of one row and the start of another, which two stray quotes have
 // made one. Ditto marks do that.
-pub fn could_join_rows(
+pub inline fn could_join_rows(
   cell: Str,
   separator: csv.Separator,
   column: Size,

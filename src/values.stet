@@ -33,13 +33,14 @@ fn is_number(text: Str) -> Bool {
 
 // Such a name is a number with a currency on one side, or with apostrophes between its thousands.
 pub fn could_be_amount(name: Str) -> Bool {
+  unsigned = without_sign(name)
   for currency in currencies {
-    if (without_sign(name).strip_prefix(currency) else name.strip_suffix(currency)) is some(rest) {
+    if (unsigned.strip_prefix(currency) else name.strip_suffix(currency)) is some(rest) {
       return is_number(unicode.trim_where(rest, is_gap))
     }
   }
 
-  (name.has('\'') or name.contains("’")) and is_number(name)
+  unsigned.get(0) is some('0'..='9') and (name.has('\'') or name.contains("’")) and is_number(name)
 }
 
 // A quick test, which every ASCII name that starts with a currency passes.
