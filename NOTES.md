@@ -1,20 +1,16 @@
 # Notes
 
 ## Open questions about the spec
-- **Where do the damage rates come from?** SPEC.md gives none. The formulas and the tables in
-  src/damage.stet and src/works.stet are plausible placeholders, not claims data. The insurer should
-  replace them before it relies on a figure.
-- **Does a policy cover one work or many?** SPEC.md gives terms for each work, so the deductible and
-  the limit apply to each work alone. A limit shared by a whole collection would pay less.
-- **What kind of reinsurance is it?** We assume layers of excess-of-loss cover on the total of one
-  night's claims. There are no per-work treaties, reinstatement premiums or yearly limits.
-- **Does the insurer recover anything from a written-off work?** We assume no salvage.
-- **Is it enough that large runs are only tested to match the plain code?** README.md says which.
-  The proved SIMD code could run them all, but 2,000 scenarios on a million works would take seconds.
-- **Should the insurer supply a count or a total to check the works against?** Some damaged files are
-  still valid CSV, and are accepted: one whose last cell was cut from 60 to 6, or one in which lone
-  " marks in two rows join those rows into one. A total would catch lost rows. To catch the cut
-  cell, we'd have to refuse any file whose last row has no line ending.
+- **Should ditto marks in neighboring columns be refused too?** The limit that the owner gave lets
+  some through. `",",` is a valid cell that holds a comma, so it shifts the columns after it. With
+  columns for the artist, the place and the year, these two rows are read as one, and A2 gets A3's
+  value:
+
+      A2,",",",4000000,paper,unpacked,0,0,0,,50
+      A3,Klee,",1920,200000,paper,unpacked,0,0,0,,50
+
+  We could refuse a row that has both a cell of several lines and a cell of just one separator. We
+  don't, because the owner asked for all other cells of several lines to be accepted.
 
 ## Rules that must always hold
 1. The owner's, the insurer's and the reinsurers' shares add up to each loss, to the centime, and

@@ -59,7 +59,11 @@ A cell in quotes may have several lines, unless it could be the end of one row a
 another, as when `"` is used for "as above". That means that its first line has at least as many of
 the file's separators as there are columns after it, and its last line at least as many as there are
 columns before it. Such a file is refused, even if the cell is a real note. Any other cell of
-several lines is accepted, whatever it holds.
+several lines is accepted, whatever it holds. So ditto marks in neighboring columns, which read as
+a cell with a separator in it, can still hide a row.
+
+**A file that was cut short may be accepted,** since its last row needs no line ending. Check the
+report's first line, with the number of works and their agreed value, against your own books.
 
 ## Names in the ledger
 A name that a spreadsheet would run or change gets a ' before it. These are marked:
@@ -88,6 +92,7 @@ becomes `'WAHR`, and `'WAHR` becomes `''WAHR`.
 5. Each **reinsurer** pays its share of the night's total claims that fall in its layer. That's
    spread over the works in proportion to their claims, and the insurer keeps the rest.
 
+Policy terms apply to each work alone, and nothing is salvaged from a work that's written off.
 Harm and its square are rounded down to 0.01%, and amounts down to the centime.
 
 ## What's proved, and what's tested
@@ -133,7 +138,9 @@ and it stops with no report if they differ. That check leaves out a listed claim
 
 **The files.** It's proved that the works are never accepted with a repeated id, however its
 accents were typed. Ranges are checked as the files are read. These are only tested:
-- The rest of reading, such as dropping the spaces around an id.
+- The rest of reading, such as dropping the spaces around an id, and refusing joined rows or a
+  repeated scenario.
+- That the ledger never replaces an input or the report.
 - Printing the report and writing the ledger's rows, with each work under its own id, and the
   marks before names. The tests open no spreadsheet.
 - That SIMD never panics where the plain code wouldn't.
@@ -154,6 +161,8 @@ four cores of a Xeon with AVX-512:
 Some runs take longer:
 - Cells with spaces around them take 0.3 s to read. A file with a mistake takes 0.9 s and 220 MB,
   since it's read again to find the line.
+- Ids with combining marks, or with other characters above U+02FF such as –, take about a fifth
+  longer, since they have to be put in Unicode's normal form to be compared.
 - A pipe is held in memory whole, and so are most files with line breaks inside their cells.
 - The 2,000 scenarios take 0.5 s with `--top 100`, and 3 s with `--top 500`. They can take 2 s if
   they're mild and every work has a low limit, which makes the largest claims hard to pick out.
