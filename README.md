@@ -140,6 +140,7 @@ and it stops with no report if they differ. That check leaves out a listed claim
 accents were typed. Ranges are checked as the files are read. These are only tested:
 - The rest of reading, such as dropping the spaces around an id, and refusing joined rows or a
   repeated scenario.
+- That ids and treaties that differ are never taken for repeats.
 - That the ledger never replaces an input or the report.
 - Printing the report and writing the ledger's rows, with each work under its own id, and the
   marks before names. The tests open no spreadsheet.
