@@ -168,6 +168,7 @@ pub fn read_works_separated_by(
 
   var listing = Listing {}, ids = Set<List<u8>>(), total: Francs = 0
   each_record<WorkRow>(text, separator, row => {
+    // The ids stay distinct because a new one has to be missing from `ids`, which has them all.
     invariant listing.has_distinct_ids()
     invariant every known in listing.ids { ids.has(unicode.nfc_spec(known)) }
 

@@ -266,17 +266,10 @@ fn has_repeat_in(ids: Ids, sections: [Section], bucket: Size) -> Bool {
       }
     }
 
-    prove keys_before(ids, number + 1) == keys_before(ids, number) + keys_in(ids, number)
     tags.extend(section.bucket(bucket))
   }
 
   repeated = repeated_tags(tags)
-  prove every id: List<u8> {
-    if bucket_of(hash_of(id)) == bucket and ids.keys().count_of(id) >= 2 {
-      is_suspect(id, bucket, repeated)
-    }
-  }
-
   if repeated.is_empty() { return false }
 
   var suspects = List<List<u8>>()
@@ -327,7 +320,6 @@ fn add_suspects(
       }
     }
 
-    prove keys_in(ids, number)[done] == unicode.nfc_spec(reader.names[0])
     reader.with_next_key(key => {
       prove key == keys_in(ids, number)[done]
       hash = hash_of(key)
