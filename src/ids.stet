@@ -115,7 +115,12 @@ pub inline fn IdReader.next(edit self) -> [u8] {
 // Passes on the next id's key.
 pub inline fn IdReader.with_next_key(edit self, use: fn([u8])) {
   // Most ids are their own keys, and then the first byte that's this high is the terminator.
-  high = if @rest.size >= 64 { masks.bitmask_x64(k => @rest[k] >= first_combining) } else { 0 }
+  var high: u64 = 0
+  if @rest.size >= 64 {
+    high = masks.bitmask_x16(k => @rest[k] >= first_combining)
+    if high == 0 { high = masks.bitmask_x64(k => @rest[k] >= first_combining) }
+  }
+
   if high != 0 and @rest[high.trailing_zeros()] == terminator {
     use(@next_of_size(high.trailing_zeros()))
   } else {

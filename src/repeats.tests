@@ -30,7 +30,8 @@ test "a repeat is found across sections" {
 }
 
 test "an accent that's typed two ways is a repeat, wherever a vector ends" {
-  (stem, filler) = ("x".repeat(each(0, 30, 60, 61, 62, 63, 64, 100)), "y".repeat(70))
+  (stem, filler) =
+    ("x".repeat(each(0, 13, 14, 15, 16, 30, 60, 61, 62, 63, 64, 100)), "y".repeat(70))
   expect has_repeat_among(["{stem}\u{e0}", "{stem}a\u{300}", filler])
   expect not has_repeat_among(["{stem}a", "{stem}a\u{300}", "{stem}a\u{301}", filler])
 }
