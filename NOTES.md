@@ -53,5 +53,5 @@
   link to it gets both, as /dev/stdout does.
 - In the ledger, a currency has to be written as README.md gives it, so chf 5 and Fr 5 aren't
   marked. Its number may have a sign, a decimal point or comma, thousands in groups of three, and
-  the Swiss .- for no centimes. So CHF-0012 is marked, and EUR-2020-01 isn't. A no-break space counts
-  as a space.
+  the Swiss .- for no centimes. So CHF-0012 is marked, and EUR-2020-01 isn't. A no-break space
+  counts as a space.
