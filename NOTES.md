@@ -1,31 +1,26 @@
 # Notes
 
 ## Open questions about the spec
-- **Should ditto marks in neighboring columns be refused too?** The limit that the owner gave lets
-  some through. `",",` is a valid cell that holds a comma, so it shifts the columns after it. With
-  columns for the artist, the place and the year, these two rows are read as one, and A2 gets A3's
-  value:
-
-      A2,",",",4000000,paper,unpacked,0,0,0,,50
-      A3,Klee,",1920,200000,paper,unpacked,0,0,0,,50
-
-  We could refuse a row that has both a cell of several lines and a cell of just one separator. We
-  don't, because the owner asked for all other cells of several lines to be accepted.
+None.
 
 ## Rules that must always hold
 1. The owner's, the insurer's and the reinsurers' shares add up to each loss, to the centime, and
    none is negative.
 2. A loss never exceeds the work's agreed value.
 3. A work is written off only when its damage reaches its policy's threshold.
-4. A claim never exceeds the policy's limit, and the owner always bears the deductible.
+4. A claim never exceeds its limit, and the owner always bears the deductible. That goes for a
+   work's own terms, and for a policy that covers a collection.
 5. Reinsurers never pay more than the night's claims, or more than their treaties say.
 6. SIMD and plain amounts match exactly.
 7. No work is left out or counted twice: a file with a mistake is refused whole.
-8. No work, scenario or treaty is lost to stray quotes, within the limit that README.md gives, with
-   or without `--plain`.
-9. No work, scenario or treaty counts twice by a repeat that README.md describes, with or without
-   `--plain`.
+8. No work, scenario, treaty or policy is lost to stray quotes, within the limit that README.md
+   gives, with or without `--plain`.
+9. No work, scenario, treaty or policy counts twice by a repeat that README.md describes, with or
+   without `--plain`.
 10. The ledger never replaces the report, and two ids never come out the same in it.
+11. A policy's works' claims add up exactly to its claim, and no work's claim exceeds its due.
+12. Reordering the works changes no policy's figures and no total.
+13. The dues, less the policy deductibles and what's over the policy limits, are the claims.
 
 ## Other rules that a user would notice
 - Every work in the file is in the one building, and heights and water are measured from one floor.
@@ -44,8 +39,12 @@
   in any other way are refused. The report lists them from the lowest up.
 - Claims are ranked by what the owner is paid. Equal ones keep the file's order, and a work with no
   claim isn't listed.
-- The reinsurers' share of one work can move by a centime if the file is put in another order. No
-  total does.
+- The reinsurers' share of one work can move by a centime if the file is put in another order.
+  Under a policy its claim can too, and then its insurer's and reinsurers' shares by two.
+- A policy's name is never read as a number, so it may be 250.000. Its deductible can't be empty,
+  and a file of no policies still needs its header.
+- A policy's `Damaged` and `Loss` count all of its works that have a loss, even those with no due.
+  Its `Owner` is that loss less its claim.
 - In the report, restoration and lost value are those of the works that aren't written off. The
   ledger gives both estimates for every work that has a loss, and leaves out the others.
 - The ledger is saved whole or not at all, never over an input, and always from the plain code.
