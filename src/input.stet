@@ -1,8 +1,10 @@
-// Reads the works, the scenarios and the treaties from CSV. A file with a mistake is refused whole.
+// Reads the works, scenarios, treaties and policies from CSV. A file with a mistake is refused
+// whole.
 import csv
 import unicode
 import ./damage { Scenario, room_celsius }
 import ./money { Amount, Francs, Percent }
+import ./policies { Policies, Policy }
 import ./reinsurance { Cover, Treaty }
 import ./works {
   AgreedValue, Celsius, Height, Listing, Material, Packing, Threshold, WholePercent, Work,
@@ -46,6 +48,10 @@ data ScenarioRow {
 }
 
 ScenarioRow is csv.Csv
+
+data PolicyRow { policy: Text, deductible: Amount, limit: Amount? }
+
+PolicyRow is csv.Csv
 
 pub fn heading(written: Str) -> Text { written.trim().lower_ascii() }
 
@@ -214,4 +220,15 @@ pub fn read_cover(text: Str) -> Cover {
   })
 
   cover
+}
+
+pub fn read_policies(text: Str) -> Policies {
+  var list = List<Policy>(), names = Set<List<u8>>()
+  each_record<PolicyRow>(text, csv.guess_separator(text), row => {
+    name = name_in(row.policy)
+    add_name(edit names, name, "policy")
+    list.push(Policy { name, deductible: row.deductible, limit: row.limit })
+  })
+
+  Policies(list)
 }

@@ -4,6 +4,8 @@ import ./fixtures { blanks, file_with_stray_quotes, painting, pairs_of_spellings
 const header =
   "id,agreed_value,material,packing,shelf_cm,deductible,owner_percent,limit,write_off_percent"
 
+const policies_header = "policy,deductible,limit"
+
 const good_row = "painting,1000000,painting,unpacked,0,0,0,,60"
 
 // The message for a file whose only work has `cell` in the given column.
@@ -191,6 +193,8 @@ test "no row of any file is lost to stray quotes, in any column or in the header
   expect_joined_rows(edit rng, "reinsurer,attachment,limit,share_percent", "Re #,0,,5", text => {
     _ = read_cover(text)
   })
+
+  expect_joined_rows(edit rng, policies_header, "P#,0,", text => { _ = read_policies(text) })
 }
 
 test "a header that has swallowed a row is named by its own line" {
@@ -235,6 +239,40 @@ test "two scenarios or reinsurers are one exactly when their names are equivalen
       expect read_scenarios(nights).map(night => night.name) == [first, second]
       expect read_cover(treaties).recoveries(0).map(paid => paid.treaty.reinsurer)
         == [first, second]
+    }
+  }
+}
+
+test "policies are read, and there may be none" {
+  expect read_policies("Limit;broker;Policy;Deductible\n;direct;250.000;10.50\n;;;\n0;;Nil;0").list
+    == [Policy { name: "250.000", deductible: 10.50 }, Policy { name: "Nil", limit: 0 }]
+  expect read_policies(policies_header).list.is_empty()
+}
+
+fn policies_refusal(text: Str) -> Text {
+  message_of(() => { _ = read_policies(text) })
+}
+
+test "a mistake in the policies is refused, with its line" {
+  start = "{policies_header}\nKeller,0,\n"
+  expect policies_refusal("{start}\u{a0},0,") == "the policy is empty, on line 3"
+  expect policies_refusal("{start}Keller ,5,") == "the policy \"Keller\" is used twice, on line 3"
+  expect policies_refusal("{start}Meier,,").starts_with("deductible: is empty")
+  expect policies_refusal("{start}Meier,0,-1") == "limit: must be 0 to 10000000000000000, on line 3"
+  expect policies_refusal("{start}Meier,0,250.000")
+    == "limit: the point in 250.000 could mark thousands or decimals, on line 3"
+  expect policies_refusal("policy,deductible\n") == "there's no column named limit"
+}
+
+test "two policies are one exactly when their names are equivalent" {
+  for (first, second, are_same) in pairs_of_spellings() {
+    one = "{policies_header}\n{first},0,\n"
+    expect read_policies(one).number_of(second) == if are_same { some(0) } else { none }
+    both = "{one}{second},0,\n"
+    if are_same {
+      expect policies_refusal(both) == "the policy \"{second}\" is used twice, on line 3"
+    } else {
+      expect read_policies(both).list.map(policy => policy.name) == [first, second]
     }
   }
 }

@@ -1,0 +1,42 @@
+// Policies that cover a whole collection. A work's own terms are in policy.stet, and apply first.
+import unicode
+import ./money { Amount }
+
+pub data Policy { name: Text, deductible: Amount = 0, limit: Amount? = none }
+
+// What becomes of a policy's due in one night.
+pub data Payout { deducted: Amount, over_limit: Amount, claim_amount: Amount }
+
+// The deductible comes off once, and the limit caps the rest.
+pub fn Policy.pay(self, due: Amount) -> Payout {
+  claim never panics
+  claim result.deducted + result.over_limit + result.claim_amount == due
+  claim result.deducted == min(due, @deductible)
+  claim result.over_limit == 0 or @limit == result.claim_amount
+
+  // The insurer never pays the deductible, or more than the limit.
+  claim result.claim_amount == 0 or result.claim_amount <= due - @deductible
+  claim if @limit is some(limit) { result.claim_amount <= limit }
+
+  deducted = min(due, @deductible)
+  rest = due - deducted
+  claim_amount = min(rest, @limit else rest)
+  Payout { deducted, over_limit: rest - claim_amount, claim_amount }
+}
+
+// A policy's number is its place in `list`, which is in the file's order. The keys of `numbers` are
+// the names' normal forms.
+pub type Policies { pub readonly list: List<Policy>, numbers: Map<List<u8>, Size> }
+
+pub fn Policies.new(take list: List<Policy>) -> Policies {
+  var numbers = Map<List<u8>, Size>()
+  for number, policy in list { numbers[unicode.nfc(policy.name).into_bytes()] = number }
+  Policies { list, numbers }
+}
+
+// It doesn't matter how the name's accents were typed.
+pub fn Policies.number_of(self, name: Str) -> Size? {
+  // Most names are in normal form already.
+  if @numbers.get(name.bytes) is some(number) { return number }
+  @numbers.get(unicode.nfc(name).bytes)
+}
