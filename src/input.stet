@@ -98,12 +98,17 @@ fn refuse_joined_rows(reader: csv.Reader, separator: csv.Separator) {
   }
 }
 
-// Passes each record to `accept`, whose mistakes get the record's line number. A record's first
-// field is its name.
+fn column_named(reader: csv.Reader, name: Str) -> Size {
+  reader.names.find(name) else fail Mistake { message: "there's no column named {name}" }
+}
+
+// Passes each record and its row to `accept`, whose mistakes get the record's line number. A
+// record's first field is its name. The file needs the record's columns, and any `extra_column`.
 fn each_record<T: csv.Csv + Owned>(
   text: Str,
   separator: csv.Separator,
-  accept: fn(T) fails Mistake,
+  accept: fn(T, csv.Reader) fails Mistake,
+  extra_column: Str? = none,
 ) {
   {
     // The header can be joined to a row too, and then its names would only mislead.
@@ -112,9 +117,8 @@ fn each_record<T: csv.Csv + Owned>(
 
     var reader = csv.named_reader(text, separator)
     reader.rename_columns(heading)
-    columns = csv.column_names<T>().map(name => {
-      reader.names.find(name) else fail Mistake { message: "there's no column named {name}" }
-    })
+    columns = csv.column_names<T>().map(name => column_named(reader, name))
+    if extra_column is some(name) { _ = column_named(reader, name) }
 
     while reader.next() {
       refuse_joined_rows(reader, separator)
@@ -131,7 +135,7 @@ fn each_record<T: csv.Csv + Owned>(
         }
       }
 
-      accept(record) catch mistake {
+      accept(record, reader) catch mistake {
         fail Mistake { message: "{mistake.message}, on line {reader.line}" }
       }
     }
@@ -158,10 +162,25 @@ fn add_name(edit seen: Set<List<u8>>, name: Str, column: Str) {
   }
 }
 
-pub fn read_works(text: Str, max_total: Amount = money.max_amount) -> Listing {
+pub const policy_column = "policy"
+
+// The number of the policy that a work's cell names, or none if the work is insured alone.
+pub fn policy_in(cell: Str, policies: Policies) -> Size? {
+  name = name_in(cell)
+  if name.is_empty() { return none }
+  number = policies.number_of(name)
+    else fail Mistake { message: "the policy \"{name}\" isn't listed" }
+  number
+}
+
+pub fn read_works(
+  text: Str,
+  max_total: Amount = money.max_amount,
+  policies: Policies? = none,
+) -> Listing {
   claim if succeeds { result.has_distinct_ids() }
 
-  read_works_separated_by(text, csv.guess_separator(text), max_total)
+  read_works_separated_by(text, csv.guess_separator(text), max_total, policies)
 }
 
 // Limiting the total of the agreed values limits every other total too.
@@ -169,32 +188,42 @@ pub fn read_works_separated_by(
   text: Str,
   separator: csv.Separator,
   max_total: Amount = money.max_amount,
+  policies: Policies? = none,
 ) -> Listing {
   claim if succeeds { result.has_distinct_ids() }
 
   var listing = Listing {}, ids = Set<List<u8>>(), total: Francs = 0
-  each_record<WorkRow>(text, separator, row => {
-    // The ids stay distinct because a new one has to be missing from `ids`, which has them all.
-    invariant listing.has_distinct_ids()
-    invariant every known in listing.ids { ids.has(unicode.nfc_spec(known)) }
+  each_record<WorkRow>(
+    text,
+    separator,
+    (row, reader) => {
+      // The ids stay distinct because a new one has to be missing from `ids`, which has them all.
+      invariant listing.has_distinct_ids()
+      invariant every known in listing.ids { ids.has(unicode.nfc_spec(known)) }
 
-    id = name_in(row.id)
-    add_name(edit ids, id, "id")
-    total += row.agreed_value
-    if total > max_total {
-      fail Mistake { message: "the agreed values add up to more than {max_total}" }
-    }
+      id = name_in(row.id)
+      add_name(edit ids, id, "id")
+      total += row.agreed_value
+      if total > max_total {
+        fail Mistake { message: "the agreed values add up to more than {max_total}" }
+      }
 
-    listing.works.push(row.work())
-    listing.ids.push(id)
-  })
+      listing.works.push(row.work())
+      listing.ids.push(id)
+      if policies is some(listed) {
+        cell = reader.get(policy_column) else panic("the header was checked")
+        listing.policy_numbers.push(policy_in(cell, listed))
+      }
+    },
+    if policies is none { none } else { policy_column },
+  )
 
   listing
 }
 
 pub fn read_scenarios(text: Str) -> List<Scenario> {
   var scenarios = List<Scenario>(), names = Set<List<u8>>()
-  each_record<ScenarioRow>(text, csv.guess_separator(text), row => {
+  each_record<ScenarioRow>(text, csv.guess_separator(text), (row, _) => {
     name = name_in(row.name)
     add_name(edit names, name, "name")
     scenarios.push(Scenario {
@@ -211,7 +240,7 @@ pub fn read_scenarios(text: Str) -> List<Scenario> {
 
 pub fn read_cover(text: Str) -> Cover {
   var cover = Cover()
-  each_record<Treaty>(text, csv.guess_separator(text), treaty => {
+  each_record<Treaty>(text, csv.guess_separator(text), (treaty, _) => {
     reinsurer = name_in(treaty.reinsurer)
     if reinsurer.is_empty() { fail Mistake { message: "the reinsurer is empty" } }
     cover.add(Treaty { ..treaty, reinsurer }) catch conflict {
@@ -224,7 +253,7 @@ pub fn read_cover(text: Str) -> Cover {
 
 pub fn read_policies(text: Str) -> Policies {
   var list = List<Policy>(), names = Set<List<u8>>()
-  each_record<PolicyRow>(text, csv.guess_separator(text), row => {
+  each_record<PolicyRow>(text, csv.guess_separator(text), (row, _) => {
     name = name_in(row.policy)
     add_name(edit names, name, "policy")
     list.push(Policy { name, deductible: row.deductible, limit: row.limit })

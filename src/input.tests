@@ -276,3 +276,29 @@ test "two policies are one exactly when their names are equivalent" {
     }
   }
 }
+
+// A file with a work for each of these cells in its policy column.
+fn works_under(cells: [Str]) -> Text {
+  "{header}, Policy\n" + List.filled_by(cells.size, i => "{i}{good_row},{cells[i]}\n").join("")
+}
+
+test "a work has the policy that it names, or none if its cell is empty" {
+  policies = read_policies("{policies_header}\nMu\u{308}ller,0,\nm\u{fc}ller,0,\n250.000,0,\n")
+  text = works_under(["m\u{fc}ller", "", "\u{a0}M\u{fc}ller ", "250.000", "\u{a0}"])
+  expect read_works(text, policies: policies).policy_numbers == [1, none, 0, 2, none]
+}
+
+test "with policies, the works need that column, and can only name those that are listed" {
+  policies = read_policies("{policies_header}\nKeller,0,\n")
+  expect read_works(works_under(["Keller", "keller"]), policies: policies) fails Mistake {
+    message: "the policy \"keller\" isn't listed, on line 3",
+  }
+
+  expect read_works(header, policies: policies) fails Mistake {
+    message: "there's no column named policy",
+  }
+}
+
+test "without policies, that column is ignored" {
+  expect read_works(works_under(["250.000"])) == read_works("{header}\n0{good_row}\n")
+}

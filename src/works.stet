@@ -53,8 +53,9 @@ pub data Work {
   write_off_percent: Threshold,  // Of the agreed value.
 }
 
-// Each work has the id at the same position.
-pub data Listing { ids: List<Text> = [], works: List<Work> = [] }
+// Each work has the id at the same position. If they were read with policies, it also has the
+// number of its policy there, or none if it's insured alone.
+pub data Listing { ids: List<Text> = [], works: List<Work> = [], policy_numbers: List<Size?> = [] }
 
 // No two ids are canonically equivalent, as they'd be if they differed only in how ü was typed.
 pub spec fn Listing.has_distinct_ids(self) -> Bool {
