@@ -167,11 +167,12 @@ pub proof fn settled_in_parts(packed: [Packed], scenario: Scenario, start: Int, 
   claim settle_packed(packed[start..end], scenario) == settle_packed(packed, scenario)[start..end]
 }
 
-// The works and their ids are in the file's order.
+// The works, their ids and any numbers of their policies are in the file's order, as in a Listing.
 pub type Inventory {
   pub readonly ids: Ids = Ids(),
   pub readonly works: List<Packed> = [],
   pub readonly total_value: Amount = 0,
+  pub policy_numbers: List<Size?> = [],
 }
   claim @total_value.units == @works.sum(packed => packed.agreed_value().units)
 
@@ -181,7 +182,7 @@ pub fn Inventory.of(listing: Listing) -> Inventory {
   claim result.works.size == listing.works.size
   claim every i, work in listing.works { result.works[i].work() == capped(work) }
 
-  var inventory = Inventory()
+  var inventory = Inventory { policy_numbers: listing.policy_numbers }
   inventory.extend(
     listing.works.size,
     (i, edit ids) => ids.push(listing.ids[i]),
@@ -225,6 +226,7 @@ pub fn Inventory.append(edit self, later: Inventory) {
 
   @ids.append(later.ids)
   @works.extend(later.works)
+  @policy_numbers.extend(later.policy_numbers)
   @total_value += later.total_value
 }
 

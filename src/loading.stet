@@ -6,6 +6,7 @@ import io
 import csv/split
 import ./cells { margin }
 import ./inventory { Inventory }
+import ./policies { Policies }
 import ./repeats
 import ./scan { Layout, NotScanned }
 
@@ -45,7 +46,9 @@ fn gather(
   inventory
 }
 
-fn layout_of(file: io.File, size: Size) -> Layout {
+fn layout_of(file: io.File, size: Size, policies: Policies?) -> Layout {
+  from policies
+
   bytes = file.read_exact(0, min(size, head_size)) else fail NotScanned {}
   head = bytes.trim_partial_char().utf8() else fail NotScanned {}
   separator = csv.guess_separator(head)
@@ -56,7 +59,7 @@ fn layout_of(file: io.File, size: Size) -> Layout {
     }
   }
 
-  Layout(head, separator)
+  Layout(head, separator, policies)
 }
 
 // Reads the rows that follow the LFs from `start` up to `end`. The file's first LF ends the header.
@@ -77,7 +80,11 @@ fn row_start(window: [u8], at: Size, is_end_of_file: Bool) -> Size {
 }
 
 // Never holds the whole file. It gives up on a pipe, and often on cells with line breaks.
-pub fn from_file(path: Path, piece_size: Size = usual_piece_size) -> Inventory? {
+pub fn from_file(
+  path: Path,
+  piece_size: Size = usual_piece_size,
+  policies: Policies? = none,
+) -> Inventory? {
   claim if result is some(inventory) { inventory.ids.are_distinct() }
 
   {
@@ -85,7 +92,7 @@ pub fn from_file(path: Path, piece_size: Size = usual_piece_size) -> Inventory? 
     file = io.open(path)
     file.fail_if_changed(() => {
       size = file.size()
-      layout = layout_of(file, size)
+      layout = layout_of(file, size, policies)
       gather(size, size.ceil_div(piece_size), number => {
         start = number * piece_size
         read_between(file, size, layout, start, min(start + piece_size, size))
@@ -97,11 +104,15 @@ pub fn from_file(path: Path, piece_size: Size = usual_piece_size) -> Inventory? 
 }
 
 // Follows the quotes to find where the rows end.
-pub fn from_text(text: Str, piece_size: Size = usual_piece_size) -> Inventory? {
+pub fn from_text(
+  text: Str,
+  piece_size: Size = usual_piece_size,
+  policies: Policies? = none,
+) -> Inventory? {
   claim if result is some(inventory) { inventory.ids.are_distinct() }
 
   {
-    layout = Layout(text, csv.guess_separator(text))
+    layout = Layout(text, csv.guess_separator(text), policies)
     first = layout.header.size
     var cuts: List<Size> = [first]
     for offset in split.split_offsets(text.bytes[first..], piece_size) { cuts.push(first + offset) }

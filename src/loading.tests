@@ -4,6 +4,7 @@ import ./fixtures {
   blanks, contents, file_with_stray_quotes, pairs_of_spellings, random_works_file,
 }
 import ./input
+import ./policies { Policy }
 
 with Fs, Disk, FileInfo, FileControl = FakeDisk.new()
 
@@ -21,6 +22,10 @@ fn plainly(text: Str) -> Inventory? {
   some(Inventory.of(input.read_works(text))) catch _ { none }
 }
 
+fn has_quoted_line_break(text: Str) -> Bool {
+  ["two\nlines", "\"\na\"", "a\nb"].any(cell => text.contains(cell))
+}
+
 test "generated files give the plain reader's works, however they're cut" (seed: u32) {
   var rng = random.new(seed)
   text = random_works_file(edit rng, rng.below(100))
@@ -29,8 +34,7 @@ test "generated files give the plain reader's works, however they're cut" (seed:
   expect from_text(text, piece_size).map(contents) == plain
 
   loaded = from_saved(text, piece_size).map(contents)
-  has_quoted_line_break = ["two\nlines", "\"\na\"", "a\nb"].any(cell => text.contains(cell))
-  expect loaded == plain or (loaded is none and has_quoted_line_break)
+  expect loaded == plain or (loaded is none and has_quoted_line_break(text))
 }
 
 test "no row is lost or read twice, wherever the cuts fall" {
@@ -114,4 +118,24 @@ test "two ids are one work exactly when they're equivalent, and are kept as writ
     ids: List<Text> = [form.replace("#", first), "other", form.replace("#", second)]
     expect ids_read(ids).all(found => found == if are_same { none } else { some(ids) })
   }
+}
+
+test "each work gets the plain reader's policy, however the file is cut" (seed: u32) {
+  var rng = random.new(seed)
+
+  // The titles serve as policies, and now and then one isn't listed.
+  text = random_works_file(edit rng, rng.below(150)).replace("title", "Policy")
+  names: List<Text> = ["Zu\u{308}rich", "two\nlines", "Lake, \"dawn\"; 1|2"]
+  policies = some(Policies(names.first_items(2 + rng.below(5)).map(name => Policy { name })))
+  piece_size = 50 + rng.below(9000)
+  plain = some(input.read_works(text, policies: policies).policy_numbers) catch _ { none }
+  expect from_text(text, piece_size, policies)?.policy_numbers == plain
+
+  io.save("works.csv", text)
+  loaded = from_file("works.csv", piece_size, policies)?.policy_numbers
+  expect loaded == plain or (loaded is none and has_quoted_line_break(text))
+}
+
+test "with policies, even a file of no works needs their column" {
+  expect from_text(header, policies: Policies([])) is none
 }

@@ -5,19 +5,30 @@ import ./cells { Grid, NumberRule, Numbers, Tails, Word, batch_size, margin }
 import ./input
 import ./inventory { Inventory }
 import ./money { Francs, Percent, max_amount, max_work_amount, whole }
+import ./policies { Policies }
 import ./works { Material, Packing, Work, max_height_cm }
 
 // The file has a mistake, or wasn't cut between its rows.
 pub data NotScanned {}
 
 // `header` is the file's first line, and `names` are its headings as input.stet spells them.
-pub type Layout { pub readonly header: Text, separator: csv.Separator, names: List<Text> }
+pub type Layout {
+  pub readonly header: Text,
+  separator: csv.Separator,
+  names: List<Text>,
+  policies: read Policies?,
+}
 
-pub fn Layout.new(text: Str, separator: csv.Separator) -> Layout {
+pub fn Layout.new(text: Str, separator: csv.Separator, policies: Policies? = none) -> Layout {
+  from policies
+
   header = text[..(text.find('\n') else fail NotScanned {}) + 1]
-  _ = input.read_works_separated_by(header, separator) catch _ { fail NotScanned {} }
+  _ = input.read_works_separated_by(header, separator, policies: policies) catch _ {
+    fail NotScanned {}
+  }
+
   reader = csv.named_reader(header, separator) catch _ { fail NotScanned {} }
-  Layout { header, separator, names: reader.names.map(input.heading) }
+  Layout { header, separator, names: reader.names.map(input.heading), policies }
 }
 
 fn Layout.column(self, name: Str) -> Size {
@@ -98,8 +109,27 @@ fn Batch.add_to(self, edit inventory: Inventory, grid: Grid, first_row: Size, en
   )
 }
 
+fn Layout.add_policies(
+  self,
+  edit numbers: List<Size?>,
+  grid: Grid,
+  first_row: Size,
+  end_row: Size,
+) {
+  policies = @policies else return
+  column = @column(input.policy_column)
+  for row in first_row..end_row {
+    grid.with_text(row, column, cell => {
+      numbers.push(input.policy_in(cell, policies) catch _ { fail NotScanned {} })
+    })
+  }
+}
+
 fn Layout.read_plainly(self, rows: Str) -> Inventory {
-  listing = input.read_works_separated_by(@header + rows, @separator) catch _ { fail NotScanned {} }
+  listing = input.read_works_separated_by(@header + rows, @separator, policies: @policies) catch _ {
+    fail NotScanned {}
+  }
+
   Inventory.of(listing)
 }
 
@@ -134,6 +164,7 @@ pub fn Layout.read(self, piece: [u8]) -> Inventory {
     end_row = min(first_row + batch_size, grid.row_count)
     if batch.read(grid, first_row) {
       batch.add_to(edit inventory, grid, first_row, end_row)
+      @add_policies(edit inventory.policy_numbers, grid, first_row, end_row)
     } else {
       join(edit inventory, @read_plainly(grid.rows(first_row, end_row)))
     }
