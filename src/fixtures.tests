@@ -1,7 +1,8 @@
 import random
-import ./damage { Scenario }
+import ./damage { Damage, Scenario }
 import ./inventory { Inventory }
-import ./money { Francs, Percent }
+import ./money { Francs, Percent, WorkAmount }
+import ./policy { Settlement }
 import ./works { Material, Packing, Work }
 
 // An unpacked painting on the floor, insured in full.
@@ -16,6 +17,11 @@ pub fn painting() -> Work {
     limit: none,
     write_off_percent: 60,
   }
+}
+
+pub fn paid_in_full(loss: WorkAmount) -> Settlement {
+  damage = Damage { restoration: loss, lost_value: 0 }
+  Settlement { damage, is_written_off: false, loss, claim_amount: loss }
 }
 
 // Amounts of every size are equally likely, from a centime to the largest value.

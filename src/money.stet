@@ -28,3 +28,18 @@ pub fn portion(amount: WorkAmount, percent: Percent) -> WorkAmount {
 expect portion(1000, 12.5) == 125
 expect portion(0.99, 50) == 0.49
 expect portion(max_work_amount, 100) == max_work_amount
+
+// The amount times `part` over `total`, rounded down to the centime.
+pub inline fn pro_rata(amount: Amount, part: Amount, total: Amount) -> Amount {
+  require part <= total
+
+  claim never panics
+  claim result.units == if total == 0 { 0 } else { part.units * amount.units / total.units }
+
+  if total == 0 { return 0 }
+  (factor, centimes) = (u64(part.units), u64(amount.units))
+  (quotient, _) = factor.mul_high(centimes).div_wide(factor *% centimes, u64(total.units))
+  Francs.units(Int(quotient))
+}
+
+expect pro_rata(100, 2, 3) == 66.66

@@ -1,5 +1,5 @@
 // Divides each loss among the owner, the insurer and the reinsurers.
-import ./money { Amount, Francs }
+import ./money { Amount, Francs, pro_rata }
 import ./policy { Settlement, claims_of, loss_of }
 import ./reinsurance { Cover }
 
@@ -63,10 +63,7 @@ fn Cession.ceded_up_to(self, running_total: Amount) -> Amount {
       < (result.units + 1) * @claims.units
   }
 
-  if @claims == 0 { return 0 }
-  (total, ceded) = (u64(running_total.units), u64(@ceded.units))
-  (quotient, _) = total.mul_high(ceded).div_wide(total *% ceded, u64(@claims.units))
-  Francs.units(Int(quotient))
+  pro_rata(@ceded, running_total, @claims)
 }
 
 // `claims_before` is the total of the claims that come before this one in the file.

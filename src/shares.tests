@@ -1,11 +1,6 @@
-import ./damage { Damage }
-import ./money { WorkAmount, max_amount }
+import ./fixtures { paid_in_full }
+import ./money { max_amount }
 import ./reinsurance { Treaty }
-
-fn paid_in_full(loss: WorkAmount) -> Settlement {
-  damage = Damage { restoration: loss, lost_value: 0 }
-  Settlement { damage, is_written_off: false, loss, claim_amount: loss }
-}
 
 test "the reinsurers pay the same part of every claim" {
   var cover = Cover()
