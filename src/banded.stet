@@ -140,6 +140,7 @@ fn by_scenario(nights: Nights, take by_night: List<Outcome>) -> List<Outcome> {
       found.push(Outcome {
         totals: by_night[night].totals,
         largest: by_night[night].largest.take(),
+        statement: by_night[night].statement.take(),
       })
     }
   }

@@ -2,6 +2,7 @@ import random
 import ./damage { Damage, Scenario }
 import ./inventory { Inventory }
 import ./money { Francs, Percent, WorkAmount }
+import ./policies { Policy }
 import ./policy { Settlement }
 import ./works { Material, Packing, Work }
 
@@ -46,6 +47,22 @@ pub fn random_works(edit rng: random.Rng, count: Size) -> List<Work> {
     },
     write_off_percent: Percent.units(1 + rng.below(10_000)),
   })
+}
+
+// A few policies, and the number of each work's. Some works are insured alone.
+pub fn random_policies(edit rng: random.Rng, work_count: Size) -> (List<Policy>, List<Size?>) {
+  policies = List.filled_by(rng.below(8), number => Policy {
+    name: "P{number}",
+    deductible: if rng.below(2) == 0 { 0 } else { random_amount(edit rng) },
+    limit: match rng.below(4) {
+      0 => none
+      1 => Francs(5000 * rng.below(2))
+      else => random_amount(edit rng)
+    },
+  })
+
+  numbers = List.filled_by(work_count, _ => Size.of(rng.below(policies.size + 1) - 1))
+  (policies, numbers)
 }
 
 pub fn random_scenario(edit rng: random.Rng) -> Scenario {

@@ -4,6 +4,7 @@ import ./largest { Claim, are_largest, has_ties_in_order }
 import ./leaders
 import ./money { Amount }
 import ./policy { Settlement, claims_of, loss_of, settle_all }
+import ./statement { Statement }
 import ./works { Work }
 
 // `restoration` and `lost_value` are those of the works that aren't written off, and `write_offs`
@@ -17,8 +18,9 @@ pub data Totals {
   claims: Amount = 0,
 }
 
-// `largest` starts with the largest claim. Equal claims are in the file's order.
-pub data Outcome { totals: Totals, largest: List<Claim> }
+// `largest` starts with the largest claim. Equal claims are in the file's order. There's a
+// `statement` only in a run with policies.
+pub data Outcome { totals: Totals, largest: List<Claim>, statement: Statement? = none }
 
 // The totals count each of these works once.
 pub spec fn Totals.adds_up(self, settled: [Settlement]) -> Bool {
@@ -119,8 +121,8 @@ pub proof fn outcome_is_unique(first: Outcome, second: Outcome, top: Int, settle
   largest.largest_are_unique(first.largest, second.largest, top, settled)
 }
 
-fn plain_outcome(works: [Work], scenario: Scenario, top: Size) -> Outcome {
-  spec settled = settle_all(works, scenario)
+pub fn Outcome.of<T>(works: [T], settle: pure fn(T) -> Settlement, top: Size) -> Outcome {
+  spec settled = works.map(work => settle(work))
   claim result.is_right(top, settled)
 
   var totals = Totals {}, claims = List<Claim>()
@@ -133,7 +135,7 @@ fn plain_outcome(works: [Work], scenario: Scenario, top: Size) -> Outcome {
       }
     }
 
-    settlement = policy.settle(work, scenario)
+    settlement = settle(work)
     if settlement.claim_amount > 0 {
       claims.push(Claim { position, settlement, claims_before: totals.claims })
     }
@@ -152,5 +154,5 @@ pub fn plain_outcomes(works: [Work], scenarios: [Scenario], top: Size) -> List<O
   claim result.size == scenarios.size
   claim every i, scenario in scenarios { result[i].is_right(top, settle_all(works, scenario)) }
 
-  scenarios.map(scenario => plain_outcome(works, scenario, top))
+  scenarios.map(scenario => Outcome.of(works, work => policy.settle(work, scenario), top))
 }

@@ -108,7 +108,7 @@ fn write_opening(
 }
 
 fn write_section(edit out: List<u8>, ids: Ids, scenario: Scenario, outcome: Outcome, cover: Cover) {
-  Outcome { totals, largest } = outcome
+  Outcome { totals, largest, statement: _ } = outcome
   out.push('\n')
   out.extend(heading(scenario))
   loss_table(totals).write_to(edit out)
