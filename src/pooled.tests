@@ -37,3 +37,26 @@ test "reordering the works changes no policy's figures and no total" (seed: u32)
   expect second.totals == first.totals
   expect second.statement == first.statement
 }
+
+fn expect_same_as_plain(edit rng: random.Rng, work_count: Size, top: Size) {
+  works = random_works(edit rng, work_count)
+  (policies, numbers) = random_policies(edit rng, work_count)
+  (schedule, nights) = (Schedule { policies, numbers }, [random_scenario(edit rng), inferno])
+  expect outcomes(works.map(work => Packed(work)), schedule, nights, top)
+    == plain_outcomes(works, schedule, nights, top)
+}
+
+test "lifelike buildings get the plain outcomes" (seed: u32, top: u8) {
+  var rng = random.new(seed)
+  work_count = rng.below(3 * block_size)
+  expect_same_as_plain(edit rng, work_count, top)
+}
+
+test "no work is lost at the edge of a block" {
+  var rng = random.new(1)
+  expect_same_as_plain(
+    edit rng,
+    each(0, 1, block_size - 1, block_size, block_size + 1),
+    each(0, 1, 1000),
+  )
+}

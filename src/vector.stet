@@ -382,6 +382,14 @@ pub fn Results.claim_at(self, slot: Slot) -> Francs {
   to_francs(@claim_amount[slot])
 }
 
+pub fn Results.loss_at(self, slot: Slot) -> Francs {
+  claim every settled: Settlement {
+    if @slot_is(slot, settled) { result == settled.loss }
+  }
+
+  to_francs(@loss[slot])
+}
+
 pub fn Results.settlement_at(self, slot: Slot) -> Settlement {
   claim every settled: Settlement {
     if @slot_is(slot, settled) { result == settled }
