@@ -6,6 +6,7 @@ import ./money { Amount }
 import ./outcome { Outcome, Totals }
 import ./policy { Settlement, claims_of }
 import ./reinsurance { Cover }
+import ./schedule { Schedule }
 import ./shares { Cession, Shares }
 import ./sweep
 
@@ -14,31 +15,37 @@ pub type BatchSize = Size where it > 0
 // A batch's claims' total, and the earlier works'.
 data Batch { claims_before: Amount, claims: Amount }
 
+// Under policies, a claim depends on other batches' works, so `pooled` has the whole night's
+// settlements.
 pub type Chapter {
   works: [Packed],
+  pooled: List<Settlement>?,
   pub readonly scenario: Scenario,
   pub readonly totals: Totals,
   pub readonly cession: Cession,
   pub readonly batch_size: BatchSize,
   batches: List<Batch>,
 }
-  claim @totals.adds_up(settle_packed(@works, @scenario)), @cession.claims == @totals.claims
+  claim @settled().size == @works.size,
+    @totals.adds_up(@settled()),
+    @cession.claims == @totals.claims
   claim @batches.size == @works.size.ceil_div(@batch_size)
   claim every number, batch in @batches {
-    batch.claims_before.units
-      == claims_of(settle_packed(@works, @scenario)[..min(number * @batch_size, @works.size)])
+    batch.claims_before.units == claims_of(@settled()[..min(number * @batch_size, @works.size)])
   }
 
-pub spec fn Chapter.settled(self) -> [Settlement] { settle_packed(@works, @scenario) }
+pub spec fn Chapter.settled(self) -> [Settlement] {
+  if @pooled is some(all) { all } else { settle_packed(@works, @scenario) }
+}
 
-inline fn batch_of(works: [Packed], batch_size: BatchSize, number: Size) -> [Packed] {
+inline fn batch_of<T>(works: [T], batch_size: BatchSize, number: Size) -> [T] {
   works[number * batch_size..min((number + 1) * batch_size, works.size)]
 }
 
-// The vector code adds up each batch beforehand, for some scenarios at a time. `reported` has the
-// report's outcomes, whose totals are only tested if they came from the bands.
+// `reported` has the report's outcomes, whose totals are only tested if they came from the bands.
 pub fn each_chapter<E>(
   works: [Packed],
+  schedule: Schedule?,
   scenarios: [Scenario],
   reported: [Outcome],
   cover: Cover,
@@ -47,6 +54,17 @@ pub fn each_chapter<E>(
 ) {
   require reported.size == scenarios.size
 
+  if schedule is some(scheduled) {
+    for i, scenario in scenarios {
+      chapter = Chapter.under(scheduled, works, scenario, cover, batch_size)
+      chapter.check_against(reported[i])
+      visit(chapter)
+    }
+
+    return
+  }
+
+  // The vector code adds up each batch beforehand, for some scenarios at a time.
   for first in 0..scenarios.size by sweep.scenarios_per_pass {
     pass = scenarios[first..].first_items(sweep.scenarios_per_pass)
     by_batch = parallel.filled_by(works.size.ceil_div(batch_size), number => {
@@ -54,37 +72,51 @@ pub fn each_chapter<E>(
     })
 
     for i, scenario in pass {
-      chapter = Chapter(works, scenario, cover, batch_size, by_batch.map(totals => totals[i]))
-      if chapter.totals != reported[first + i].totals {
-        panic("the ledger's totals are the report's")
-      }
-
+      chapter = Chapter(works, scenario, none, cover, batch_size, by_batch.map(totals => totals[i]))
+      chapter.check_against(reported[first + i])
       visit(chapter)
     }
   }
 }
 
-fn Chapter.new(
+fn Chapter.check_against(self, reported: Outcome) {
+  if @totals != reported.totals { panic("the ledger's totals are the report's") }
+}
+
+fn Chapter.under(
+  schedule: Schedule,
   works: [Packed],
   scenario: Scenario,
   cover: Cover,
   batch_size: BatchSize,
+) -> Chapter {
+  pooled = schedule.apply(parallel.map(works, work => policy.settle(work.work(), scenario)))
+  by_batch = parallel.filled_by(works.size.ceil_div(batch_size), number => {
+    Totals.of(batch_of(pooled, batch_size, number))
+  })
+
+  Chapter(works, scenario, pooled, cover, batch_size, by_batch)
+}
+
+fn Chapter.new(
+  works: [Packed],
+  scenario: Scenario,
+  take pooled: List<Settlement>?,
+  cover: Cover,
+  batch_size: BatchSize,
   by_batch: [Totals],
 ) -> Chapter {
-  proved require by_batch.size == works.size.ceil_div(batch_size)
+  from works
+
+  spec settled = if (old pooled) is some(all) { all[..] } else { settle_packed(works, scenario) }
+  proved require settled.size == works.size, by_batch.size == works.size.ceil_div(batch_size)
   proved require every number, totals in by_batch {
-    totals.adds_up(
-      settle_packed(
-        works[number * batch_size..min((number + 1) * batch_size, works.size)],
-        scenario,
-      )
-    )
+    totals.adds_up(settled[number * batch_size..min((number + 1) * batch_size, works.size)])
   }
 
-  claim result.settled() == settle_packed(works, scenario)
+  claim result.settled() == settled
   claim result.cession == Cession(cover, result.totals.claims)
 
-  spec settled = settle_packed(works, scenario)
   var totals = Totals {}, batches = List<Batch>()
   for number, of_batch in by_batch {
     invariant totals.adds_up(settled[..min(number * batch_size, works.size)]),
@@ -94,13 +126,20 @@ fn Chapter.new(
     }
 
     spec (start, end) = (number * batch_size, min((number + 1) * batch_size, works.size))
-    proof inventory.settled_in_parts(works, scenario, start, end)
     prove settled[..end] == settled[..start] + settled[start..end]
     batches.push(Batch { claims_before: totals.claims, claims: of_batch.claims })
     totals.add_all(of_batch)
   }
 
-  Chapter { works, scenario, totals, cession: Cession(cover, totals.claims), batch_size, batches }
+  Chapter {
+    works,
+    pooled,
+    scenario,
+    totals,
+    cession: Cession(cover, totals.claims),
+    batch_size,
+    batches,
+  }
 }
 
 // Each work is in one batch.
@@ -124,8 +163,12 @@ pub inline fn Chapter.entries(self, number: Size) -> Entries {
   claim result.divided.size == result.settlements.size
   claim every i, shares in result.divided { shares.belong_at(start + i, settled, @cession) }
 
-  settlements =
+  settlements = if @pooled is some(all) {
+    copy batch_of(all, @batch_size, number)
+  } else {
     batch_of(@works, @batch_size, number).map(work => policy.settle(work.work(), @scenario))
+  }
+
   if settlements.sum(one => one.claim_amount) != @batches[number].claims {
     panic("the vector code's totals are the plain code's")
   }

@@ -10,6 +10,7 @@ import ./money { WorkAmount }
 import ./outcome { Outcome }
 import ./policy { Settlement }
 import ./reinsurance { Cover }
+import ./schedule { Schedule }
 import ./shares { Shares }
 
 // One core writes the rows of this many works at a time.
@@ -126,10 +127,11 @@ pub fn write(
   cover: Cover,
   add: fn([u8]) fails io.Error,
   batch_size: BatchSize = usual_batch_size,
+  schedule: Schedule? = none,
 ) {
   add(header)
   var round: Round = List.filled(batches_per_round, Rows {})
-  each_chapter(inventory.works, scenarios, outcomes, cover, batch_size, chapter => {
+  each_chapter(inventory.works, schedule, scenarios, outcomes, cover, batch_size, chapter => {
     for number in 0..round_count(chapter) {
       write_round(edit round, inventory, chapter, number)
       for rows in round { add(rows.bytes[..rows.size]) }
@@ -147,11 +149,12 @@ pub fn save(
   cover: Cover,
   path: Path,
   batch_size: BatchSize = usual_batch_size,
+  schedule: Schedule? = none,
 ) {
   var rounds: List<Round> = List.filled(2, List.filled(batches_per_round, Rows {}))
   file_changes.save_by_writer(path, (edit file) => {
     file.add(header)
-    each_chapter(inventory.works, scenarios, outcomes, cover, batch_size, chapter => {
+    each_chapter(inventory.works, schedule, scenarios, outcomes, cover, batch_size, chapter => {
       _ = rounds.pipeline(
         round_count(chapter),
         (number, edit round) => {

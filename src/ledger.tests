@@ -3,9 +3,10 @@ import random
 import sim
 import system { FakeDisk }
 import tasks
-import ./fixtures { odd_cells, painting, random_scenario, random_works }
+import ./fixtures { odd_cells, painting, random_policies, random_scenario, random_works }
 import ./labels { format_for, with_own_mark }
 import ./money { Amount, Francs }
+import ./pooled
 import ./reinsurance { Treaty }
 import ./shares { Cession }
 import ./sweep
@@ -29,11 +30,17 @@ data Row {
 Row is csv.Csv
 
 // The plain version divides one loss at a time, and has the csv library write every cell.
-fn plain_ledger(listing: Listing, scenarios: [Scenario], cover: Cover) -> Text {
+fn plain_ledger(
+  listing: Listing,
+  scenarios: [Scenario],
+  cover: Cover,
+  schedule: Schedule?,
+) -> Text {
   columns = csv.column_names<Row>()
   var text = "\u{feff}{columns.join(",")}\n"
   for scenario in scenarios {
-    settlements = listing.works.map(work => policy.settle(work, scenario))
+    alone = listing.works.map(work => policy.settle(work, scenario))
+    settlements = schedule?.apply(alone) else alone
     cession = Cession(cover, settlements.sum(settled => settled.claim_amount))
     var claims_before: Amount = 0
     for i, settled in settlements {
@@ -64,16 +71,25 @@ fn plain_ledger(listing: Listing, scenarios: [Scenario], cover: Cover) -> Text {
   text
 }
 
-fn expect_same_as_plain(listing: Listing, scenarios: [Scenario], batch_size: Size) {
+fn expect_same_as_plain(
+  listing: Listing,
+  scenarios: [Scenario],
+  batch_size: Size,
+  schedule: Schedule? = none,
+) {
   var cover = Cover()
   cover.add(Treaty { reinsurer: "Re", attachment: 1000, limit: none, share_percent: 33.33 })
-  (inventory, plain) = (Inventory.of(listing), plain_ledger(listing, scenarios, cover))
+  (inventory, plain) = (Inventory.of(listing), plain_ledger(listing, scenarios, cover, schedule))
 
-  outcomes = outcome.plain_outcomes(listing.works, scenarios, 0)
+  outcomes = match schedule {
+    some(scheduled) => pooled.outcomes(inventory.works, scheduled, scenarios, 0)
+    none => outcome.plain_outcomes(listing.works, scenarios, 0)
+  }
+
   var written = List<u8>()
-  write(inventory, scenarios, outcomes, cover, bytes => written.extend(bytes), batch_size)
+  write(inventory, scenarios, outcomes, cover, bytes => written.extend(bytes), batch_size, schedule)
   expect written.utf8() == plain
-  save(inventory, scenarios, outcomes, cover, "ledger.csv", batch_size)
+  save(inventory, scenarios, outcomes, cover, "ledger.csv", batch_size, schedule)
   expect io.read_text("ledger.csv") == plain
 }
 
@@ -89,6 +105,16 @@ test "lifelike works get the plain ledger, in batches of any size" (seed: u32) {
   ids = List.filled_by(works.size, i => if rng.below(4) == 0 { "00{i}" } else { "INV-{i}" })
   scenarios = List.filled_by(rng.below(3), _ => random_scenario(edit rng))
   expect_same_as_plain(Listing { ids, works }, scenarios, 1 + rng.below(20))
+}
+
+test "so do works under policies, which reach across the batches" (seed: u32) {
+  var rng = random.new(seed)
+  works = random_works(edit rng, rng.below(60))
+  (policies, numbers) = random_policies(edit rng, works.size)
+  ids = List.filled_by(works.size, i => if rng.below(4) == 0 { "00{i}" } else { "INV-{i}" })
+  scenarios = List.filled_by(rng.below(3), _ => random_scenario(edit rng))
+  schedule = Schedule { policies, numbers }
+  expect_same_as_plain(Listing { ids, works }, scenarios, 1 + rng.below(20), schedule)
 }
 
 test "each scenario has its own totals, in a later pass too" {

@@ -63,6 +63,14 @@ fn Totals.add(edit self, settlement: Settlement) {
   @claims += settlement.claim_amount
 }
 
+pub fn Totals.of(settled: [Settlement]) -> Totals {
+  claim result.adds_up(settled)
+
+  var totals = Totals {}
+  for settlement in settled { totals.add(settlement) }
+  totals
+}
+
 pub fn Totals.add_all(edit self, other: Totals) {
   @damaged_count += other.damaged_count
   @written_off_count += other.written_off_count
