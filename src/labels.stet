@@ -48,24 +48,27 @@ pub inline fn is_usual_id(window: [u8], size: Size) -> Bool {
 }
 
 // One scenario's labels. That of a usual id is `usual_start`, the id and a comma, unless the
-// scenario's name rules that out.
+// scenario's name rules that out. With `in_quotes`, they're for rows that a later cell puts in
+// quotes.
 pub type Labels {
   pub readonly usual_start: Text? = none,
   scenario: Text,
+  in_quotes: Bool,
   for_words: csv.Writer,
   for_codes: csv.Writer,
   by_shape: Map<List<u8>, List<u8>> = Map(),
   shape: List<u8> = [],
 }
 
-pub fn Labels.new(scenario: Str) -> Labels {
+pub fn Labels.new(scenario: Str, in_quotes: Bool = false) -> Labels {
   var labels = Labels {
     scenario,
+    in_quotes,
     for_words: sheet_for(scenario, :words),
     for_codes: sheet_for(scenario, :codes),
   }
 
-  label = ask_library(edit labels.for_words, scenario, "A1")
+  label = ask_library(edit labels.for_words, scenario, "A1", in_quotes)
   labels.usual_start = label.strip_suffix("A1,").map(start => "{start}")
   labels
 }
@@ -76,7 +79,15 @@ fn sheet_for(scenario: Str, id_format: csv.ColumnFormat) -> csv.Writer {
   sheet
 }
 
-fn ask_library(edit sheet: csv.Writer, scenario: Str, id: Str) -> Text {
+// The library puts any row with this cell in quotes.
+pub const formula = "="
+
+fn ask_library(edit sheet: csv.Writer, scenario: Str, id: Str, in_quotes: Bool = false) -> Text {
+  if in_quotes {
+    sheet.write_row([with_own_mark(scenario), with_own_mark(id), formula])
+    return sheet.take_text().strip_suffix("'{formula}\"\n") else panic("a formula is quoted")
+  }
+
   row = RowStart { scenario: with_own_mark(scenario), id: with_own_mark(id), figure: 0 }
   sheet.write_record(row) catch _ { panic("every row has the header's columns") }
   var text = sheet.take_text()
@@ -97,7 +108,7 @@ pub fn Labels.for_id(edit self, id: [u8]) -> edit [u8] {
   edit label = @by_shape.get_or_insert_by(@shape[..], () => {
     text = id.utf8() else panic("an id is text")
     edit sheet = if format_for(text) is :codes { @for_codes } else { @for_words }
-    ask_library(edit sheet, @scenario, text).into_bytes()
+    ask_library(edit sheet, @scenario, text, @in_quotes).into_bytes()
   })
 
   var at = label.size

@@ -4,6 +4,7 @@ import io
 import ./chapters { BatchSize, Chapter, Entries, each_chapter }
 import ./damage { Scenario }
 import ./digits
+import ./endings { Ending, Endings }
 import ./inventory { Inventory }
 import ./labels { Labels, is_usual_id, window_size }
 import ./money { WorkAmount }
@@ -19,8 +20,12 @@ const usual_batch_size = 2048
 const batches_per_round = 12
 
 // Without a byte-order mark, Excel garbles names such as Zürich.
-const header: Text = "\u{feff}scenario,id,agreed_value,restoration,lost_value,written_off,"
-  + "loss,owner,insurer,reinsurers\n"
+const headings: Text = "\u{feff}scenario,id,agreed_value,restoration,lost_value,written_off,"
+  + "loss,owner,insurer,reinsurers"
+
+fn header(schedule: Schedule?) -> Text {
+  headings + if schedule is none { "\n" } else { ",policy\n" }
+}
 
 // The most that the cells after the id can take, with room to write the last.
 const figures_size = 8 * digits.room
@@ -75,44 +80,82 @@ inline fn Rows.put_figures(
   @size += at + end.size
 }
 
-simd fn write_batch(edit rows: Rows, inventory: Inventory, chapter: Chapter, number: Size) {
+// Puts it in place of the last row's line ending.
+fn Rows.put_ending(edit self, ending: Ending) {
+  @size -= 1
+  is_in_quotes = @bytes[@size - 1] == '"'
+  text: Str = if ending.bare is some(bare) and not is_in_quotes { bare } else { ending.in_quotes }
+  @make_room(text.size)
+  @put(text)
+}
+
+// The window starts with the id.
+inline fn Rows.put_row(
+  edit self,
+  edit labels: Labels,
+  id: [u8],
+  window: [u8],
+  value: WorkAmount,
+  settled: Settlement,
+  divided: Shares,
+) {
+  if labels.usual_start is some(start)
+      and window.size == window_size
+      and is_usual_id(window, id.size) {
+    @make_room(start.size + window_size + figures_size)
+    @put(start)
+    @put_id(window, id.size)
+  } else {
+    label = labels.for_id(id)
+    @make_room(label.size + figures_size)
+    @put(label)
+    if label.ends_with("\"") {
+      return @put_figures(value, settled, divided, "\",\"", "\"\n")
+    }
+  }
+
+  @put_figures(value, settled, divided, ",", "\n")
+}
+
+simd fn write_batch(
+  edit rows: Rows,
+  inventory: Inventory,
+  endings: Endings?,
+  chapter: Chapter,
+  number: Size,
+) {
   Entries { start: first, settlements, divided: all_shares } = chapter.entries(number)
   works = inventory.works[first..]
   var ids = inventory.ids.starting_at(first), labels = Labels(chapter.scenario.name)
+  var quoted_labels = Labels(chapter.scenario.name, in_quotes: true)
   for i, divided in all_shares {
     window = ids.rest.first_items(window_size)
     (id, settled) = (ids.next(), settlements[i])
     if settled.loss == 0 { continue }
 
-    if labels.usual_start is some(start)
-        and window.size == window_size
-        and is_usual_id(window, id.size) {
-      rows.make_room(start.size + window_size + figures_size)
-      rows.put(start)
-      rows.put_id(window, id.size)
-    } else {
-      label = labels.for_id(id)
-      rows.make_room(label.size + figures_size)
-      rows.put(label)
-      if label.ends_with("\"") {
-        rows.put_figures(works[i].agreed_value(), settled, divided, "\",\"", "\"\n")
-        continue
-      }
-    }
-
-    rows.put_figures(works[i].agreed_value(), settled, divided, ",", "\n")
+    ending = endings?.at(first + i)
+    needs_quotes = ending is some(found) and found.bare is none
+    edit chosen = if needs_quotes { quoted_labels } else { labels }
+    rows.put_row(edit chosen, id, window, works[i].agreed_value(), settled, divided)
+    if ending is some(found) { rows.put_ending(found) }
   }
 }
 
 // The rows of the batches that the cores write side by side.
 type Round = List<Rows>
 
-fn write_round(edit round: Round, inventory: Inventory, chapter: Chapter, number: Size) {
+fn write_round(
+  edit round: Round,
+  inventory: Inventory,
+  endings: Endings?,
+  chapter: Chapter,
+  number: Size,
+) {
   round.parallel_each((k, edit slot) => {
     // The slots share cache lines, so a core doesn't count its bytes in one.
     var rows = Rows { bytes: slot.bytes.take() }
     batch = number * batches_per_round + k
-    if batch < chapter.batch_count() { write_batch(edit rows, inventory, chapter, batch) }
+    if batch < chapter.batch_count() { write_batch(edit rows, inventory, endings, chapter, batch) }
     slot = rows
   })
 }
@@ -129,11 +172,12 @@ pub fn write(
   batch_size: BatchSize = usual_batch_size,
   schedule: Schedule? = none,
 ) {
-  add(header)
+  add(header(schedule))
+  endings = schedule.map(Endings.new)
   var round: Round = List.filled(batches_per_round, Rows {})
   each_chapter(inventory.works, schedule, scenarios, outcomes, cover, batch_size, chapter => {
     for number in 0..round_count(chapter) {
-      write_round(edit round, inventory, chapter, number)
+      write_round(edit round, inventory, endings, chapter, number)
       for rows in round { add(rows.bytes[..rows.size]) }
     }
   })
@@ -151,14 +195,15 @@ pub fn save(
   batch_size: BatchSize = usual_batch_size,
   schedule: Schedule? = none,
 ) {
+  endings = schedule.map(Endings.new)
   var rounds: List<Round> = List.filled(2, List.filled(batches_per_round, Rows {}))
   file_changes.save_by_writer(path, (edit file) => {
-    file.add(header)
+    file.add(header(schedule))
     each_chapter(inventory.works, schedule, scenarios, outcomes, cover, batch_size, chapter => {
       _ = rounds.pipeline(
         round_count(chapter),
         (number, edit round) => {
-          write_round(edit round, inventory, chapter, number)
+          write_round(edit round, inventory, endings, chapter, number)
           true
         },
         (_, edit round) => for rows in round { file.add(rows.bytes[..rows.size]) },

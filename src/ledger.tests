@@ -6,6 +6,7 @@ import tasks
 import ./fixtures { odd_cells, painting, random_policies, random_scenario, random_works }
 import ./labels { format_for, with_own_mark }
 import ./money { Amount, Francs }
+import ./policies { Policy }
 import ./pooled
 import ./reinsurance { Treaty }
 import ./shares { Cession }
@@ -29,6 +30,26 @@ data Row {
 
 Row is csv.Csv
 
+fn row_with_policy(row: Row, name_formats: [csv.ColumnFormat], name: Str) -> Text {
+  cells: List<Text> = [
+    row.scenario,
+    row.id,
+    "{row.agreed_value}",
+    "{row.restoration}",
+    "{row.lost_value}",
+    "{row.written_off}",
+    "{row.loss}",
+    "{row.owner}",
+    "{row.insurer}",
+    "{row.reinsurers}",
+  ]
+  var formats = copy name_formats
+  formats.grow_to(cells.size, :general)
+  var sheet = csv.Writer.for_people(',', formats + [format_for(name)], :lf)
+  sheet.write_row(cells + [with_own_mark(name)])
+  sheet.take_text()
+}
+
 // The plain version divides one loss at a time, and has the csv library write every cell.
 fn plain_ledger(
   listing: Listing,
@@ -37,7 +58,7 @@ fn plain_ledger(
   schedule: Schedule?,
 ) -> Text {
   columns = csv.column_names<Row>()
-  var text = "\u{feff}{columns.join(",")}\n"
+  var text = "\u{feff}{columns.join(",")}{if schedule is none { "" } else { ",policy" }}\n"
   for scenario in scenarios {
     alone = listing.works.map(work => policy.settle(work, scenario))
     settlements = schedule?.apply(alone) else alone
@@ -49,9 +70,7 @@ fn plain_ledger(
       if settled.loss == 0 { continue }
 
       formats = [format_for(scenario.name), format_for(listing.ids[i])]
-      var sheet = csv.Writer.for_people(',', formats, :lf)
-      sheet.use_header(columns)
-      sheet.write_record(Row {
+      row = Row {
         scenario: with_own_mark(scenario.name),
         id: with_own_mark(listing.ids[i]),
         agreed_value: listing.works[i].agreed_value,
@@ -62,8 +81,22 @@ fn plain_ledger(
         owner: divided.owner,
         insurer: divided.insurer,
         reinsurers: divided.reinsurers,
-      })
+      }
 
+      if schedule is some(scheduled) {
+        name = if scheduled.numbers[i] is some(number) {
+          scheduled.policies[number].name
+        } else {
+          ""
+        }
+
+        text.add(row_with_policy(row, formats, name))
+        continue
+      }
+
+      var sheet = csv.Writer.for_people(',', formats, :lf)
+      sheet.use_header(columns)
+      sheet.write_record(row)
       text.add(sheet.take_text())
     }
   }
@@ -145,6 +178,32 @@ test "any names are protected as the library would" (scenario: Text, ids: List<T
 test "so are names that a spreadsheet would change, and long ones" {
   ids = odd_cells + ["12345678901", "123456789012", "TRUE", "ID", "2019.45.3", "A1".repeat(5000)]
   expect_names_as_plain(each("flood", "=1+1", "wet, then hot", "007", "ID", "a\"A1,"), ids)
+}
+
+// Each id has a work under each policy, and one that's insured alone.
+fn expect_policies_as_plain(scenario: Str, ids: [Text], names: [Text]) {
+  policies = names.map(name => Policy { name })
+  numbers = List.filled_by(ids.size * (names.size + 1), i => Size.of(i / ids.size - 1))
+  listing = Listing {
+    ids: List.filled_by(numbers.size, i => copy ids[i % ids.size]),
+    works: List.filled(numbers.size, painting()),
+  }
+
+  flood = Scenario { name: scenario, water_cm: 25 }
+  expect_same_as_plain(listing, [flood], 100, Schedule { policies, numbers })
+}
+
+test "any policy's name is protected as the library would" (id: Text, name: Text) {
+  expect_policies_as_plain("flood", ["INV-1", "{id}1"], [name])
+}
+
+test "a policy's name is marked and quoted, whether or not its row's other names are" {
+  names = odd_cells + ["=1+1", "WAHR", "'WAHR", "CHF 5", "August 2005", "ID", "A1".repeat(5000)]
+  expect_policies_as_plain(
+    each("flood", "=1+1", "wet, hot"),
+    ["INV-1", "007", "a, \"b\"", "1987.3", "2004.5"],
+    names,
+  )
 }
 
 fn ledger_rows(scenario: Str, ids: [Text]) -> List<List<Text>> {
