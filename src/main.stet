@@ -10,9 +10,12 @@ import ./inventory { Inventory, settle_packed, settled_as_listed }
 import ./ledger
 import ./loading
 import ./outcome { Outcome }
+import ./policies { Policies }
 import ./policy { settle_all }
+import ./pooled
 import ./reinsurance { Cover }
 import ./report
+import ./schedule { Schedule }
 import ./sweep
 
 // Applies each fire or flood scenario to every insured artwork, and divides the loss among the
@@ -20,6 +23,7 @@ import ./sweep
 data Options {
   works: cli.File,      // the insured works and their policy terms
   scenarios: cli.File,  // the water, smoke and heat of each bad night
+  policies: cli.File?,  // the policies that cover whole collections
   treaties: cli.File?,  // the reinsurance; without it, the insurer keeps every claim
   ledger: cli.File?,    // also save every loss and its shares in this file
   top: Size = 10,       // how many of each scenario's largest claims to show
@@ -29,6 +33,7 @@ data Options {
 Options is cli.Cli {
   works as "WORKS",
   scenarios as "SCENARIOS",
+  policies as "--policies FILE",
   treaties as "--treaties FILE",
   ledger as "--ledger FILE",
   top as "--top N"
@@ -50,6 +55,7 @@ fn load<T: Owned>(file: cli.File, parse: fn(Str) -> T fails Mistake) -> T {
 fn Options.is_input(self, file: cli.File) -> Bool {
   io.is_same_file(file.path(), @works.path())
     or io.is_same_file(file.path(), @scenarios.path())
+    or (@policies is some(policies) and io.is_same_file(file.path(), policies.path()))
     or (@treaties is some(treaties) and io.is_same_file(file.path(), treaties.path()))
 }
 
@@ -57,6 +63,7 @@ fn save_ledger(
   options: Options,
   file: cli.File,
   inventory: Inventory,
+  schedule: Schedule?,
   scenarios: [Scenario],
   outcomes: [Outcome],
   cover: Cover,
@@ -66,21 +73,34 @@ fn save_ledger(
     if file_details.metadata(file.path(), follow: false)?.kind is none | some(:file) {
       // Only this way replaces the report's file. A link to it, such as /dev/stdout, gets both.
       if io.is_same_file(file.path(), "/dev/stdout") { fail Failure.ledger_is_report }
-      ledger.save(inventory, scenarios, outcomes, cover, file.path())
+      ledger.save(inventory, scenarios, outcomes, cover, file.path(), schedule: schedule)
     } else {
-      io.save_or_print(file.path(), add => ledger.write(inventory, scenarios, outcomes, cover, add))
+      io.save_or_print(file.path(), add => {
+        ledger.write(inventory, scenarios, outcomes, cover, add, schedule: schedule)
+      })
     }
   } catch io.Error(e) {
     fail Failure.unwritable("the ledger wasn't saved: {e.unquoted()}")
   }
 }
 
-fn load_works(file: cli.File) -> Inventory {
-  if loading.from_file(file.path()) is some(inventory) { return inventory }
-  load(file, text => loading.from_text(text) else Inventory.of(input.read_works(text)))
+fn load_works(file: cli.File, policies: Policies?) -> Inventory {
+  if loading.from_file(file.path(), policies: policies) is some(inventory) { return inventory }
+  load(file, text => {
+    loading.from_text(text, policies: policies)
+      else Inventory.of(input.read_works(text, policies: policies))
+  })
 }
 
-fn work_out(options: Options, scenarios: [Scenario]) -> (Inventory, List<Outcome>) {
+fn schedule_of(inventory: Inventory, policies: Policies?) -> Schedule? {
+  Schedule { policies: (try policies).list, numbers: inventory.policy_numbers }
+}
+
+fn work_out(
+  options: Options,
+  policies: Policies?,
+  scenarios: [Scenario],
+) -> (Inventory, List<Outcome>) {
   claim if succeeds {
     banded.list_the_largest(result.1, result.0.works, scenarios, options.top)
   }
@@ -90,12 +110,16 @@ fn work_out(options: Options, scenarios: [Scenario]) -> (Inventory, List<Outcome
   }
 
   if not options.plain {
-    loaded = load_works(options.works)
-    found = banded.outcomes(loaded, scenarios, options.top)
+    loaded = load_works(options.works, policies)
+    found = match schedule_of(loaded, policies) {
+      some(schedule) => pooled.outcomes(loaded.works, schedule, scenarios, options.top)
+      none => banded.outcomes(loaded, scenarios, options.top)
+    }
+
     return (loaded, found)
   }
 
-  listing = load(options.works, text => input.read_works(text))
+  listing = load(options.works, text => input.read_works(text, policies: policies))
   packed = Inventory.of(listing)
   prove every scenario in scenarios {
     settle_packed(packed.works, scenario) == settle_all(listing.works, scenario)
@@ -103,18 +127,27 @@ fn work_out(options: Options, scenarios: [Scenario]) -> (Inventory, List<Outcome
     settled_as_listed(listing, scenario)
   }
 
-  (packed, outcome.plain_outcomes(listing.works, scenarios, options.top))
+  outcomes = match schedule_of(packed, policies) {
+    some(schedule) => pooled.plain_outcomes(listing.works, schedule, scenarios, options.top)
+    none => outcome.plain_outcomes(listing.works, scenarios, options.top)
+  }
+
+  (packed, outcomes)
 }
 
 fn run(options: Options) {
   scenarios = load(options.scenarios, input.read_scenarios)
   cover = if options.treaties is some(file) { load(file, input.read_cover) } else { Cover() }
-  (inventory, outcomes) = work_out(options, scenarios)
+  policies = options.policies.map(file => load(file, input.read_policies))
+  (inventory, outcomes) = work_out(options, policies, scenarios)
+  schedule = schedule_of(inventory, policies)
   if options.ledger is some(file) {
-    save_ledger(options, file, inventory, scenarios, outcomes, cover)
+    save_ledger(options, file, inventory, schedule, scenarios, outcomes, cover)
   }
 
-  io.with_stdout(add => report.write(inventory, scenarios, outcomes, cover, add)) catch e {
+  io.with_stdout(
+    add => report.write(inventory, schedule, scenarios, outcomes, cover, add)
+  ) catch e {
     fail Failure.unwritable("the report is incomplete: {e.text()}")
   }
 }

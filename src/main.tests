@@ -6,13 +6,16 @@ import server/scenarios {
 const sample_works: [u8] = embed "../sample/works.csv"
 const sample_scenarios: [u8] = embed "../sample/scenarios.csv"
 const sample_treaties: [u8] = embed "../sample/treaties.csv"
+const sample_policies: [u8] = embed "../sample/policies.csv"
 const sample_report: [u8] = embed "../sample/report.txt"
+const policies_report: [u8] = embed "../sample/policies_report.txt"
 
 fn with_sample(scene: fn()) {
   scenarios.run(main, autostart: false, () => {
     write_file("works.csv", sample_works)
     write_file("scenarios.csv", sample_scenarios)
     write_file("treaties.csv", sample_treaties)
+    write_file("policies.csv", sample_policies)
     scene()
   })
 }
@@ -23,6 +26,14 @@ test "the sample's report" with scenarios {
       == CommandResult { stdout: sample_report.utf8_lossy() }
     expect run_command("works.csv scenarios.csv --treaties treaties.csv --top 3 --plain")
       == CommandResult { stdout: sample_report.utf8_lossy() }
+  })
+}
+
+test "the sample's report with policies" with scenarios {
+  with_sample(() => {
+    command = "works.csv scenarios.csv --policies policies.csv --treaties treaties.csv --top 3"
+    expect run_command(command + each("", " --plain"))
+      == CommandResult { stdout: policies_report.utf8_lossy() }
   })
 }
 
@@ -66,6 +77,14 @@ test "the ledger can't replace an input" with scenarios {
       expect run_command("works.csv scenarios.csv --treaties treaties.csv --ledger {name}")
         == CommandResult { exit_code: 2, stderr: "artloss: --ledger would overwrite an input\n" }
     }
+  })
+}
+
+test "nor can it replace the policies" with scenarios {
+  with_sample(() => {
+    expect run_command("works.csv scenarios.csv --policies policies.csv --ledger ./policies.csv")
+      == CommandResult { exit_code: 2, stderr: "artloss: --ledger would overwrite an input\n" }
+    expect read_file("policies.csv") == sample_policies.utf8_lossy()
   })
 }
 
@@ -116,7 +135,7 @@ test "a no-break space after its id doesn't let a work count twice" with scenari
   with_sample(() => {
     write_file("twice.csv", concat([
       sample_works,
-      "Blue Vase\u{a0},64000.50,ceramic,crate,120,500,0,,75\n",
+      "Blue Vase\u{a0},64000.50,ceramic,crate,120,500,0,,75,\n",
     ]))
     expect run_command("twice.csv scenarios.csv" + each("", " --plain")) == CommandResult {
       exit_code: 1,

@@ -6,9 +6,13 @@ import ./damage { Scenario, room_celsius }
 import ./ids { Ids }
 import ./inventory { Inventory, settle_packed }
 import ./largest { Claim }
+import ./money { Amount }
 import ./outcome { Outcome, Totals }
+import ./policies { Policy }
 import ./reinsurance { Cover, Recovery }
+import ./schedule { Schedule }
 import ./shares { Cession, Shares }
+import ./statement { PolicyClaim, Statement }
 import ./tables { Table }
 
 // One core writes this many scenarios' sections at a time.
@@ -48,15 +52,22 @@ fn heading(scenario: Scenario) -> Text {
   "== {printf.replace_control_chars(scenario.name)}: {perils.join(", ")} ==\n"
 }
 
-fn loss_table(totals: Totals) -> Table {
-  var table = Table(2, 1)
-  for (label, amount) in [
+fn loss_table(totals: Totals, statement: Statement?) -> Table {
+  var rows: List<(Str, Amount)> = [
     ("Restoration", totals.restoration),
     ("Lost value", totals.lost_value),
     ("Write-offs", totals.write_offs),
     ("Loss", totals.loss()),
-    ("Claims", totals.claims),
-  ] {
+  ]
+  if statement is some(stated) {
+    rows.push(("Due", stated.due))
+    rows.push(("Policy deductibles", stated.deducted))
+    rows.push(("Over policy limits", stated.over_limits))
+  }
+
+  rows.push(("Claims", totals.claims))
+  var table = Table(2, 1)
+  for (label, amount) in rows {
     table.add_text(label)
     table.add_francs(amount)
   }
@@ -76,6 +87,21 @@ fn claim_table(ids: Ids, largest: [Claim], cession: Cession) -> Table {
     table.add_francs(settled.loss)
     table.add_francs(settled.claim_amount)
     add_shares(edit table, cession.divide(settled.loss, settled.claim_amount, filed.claims_before))
+  }
+
+  table
+}
+
+fn policy_table(policies: [Policy], largest: [PolicyClaim]) -> Table {
+  var table = Table.headed(["Largest policies", "Damaged", "Loss", "Due", "Claim", "Owner"], 1)
+  for filed in largest {
+    PolicyClaim { number, account, claim_amount } = filed
+    table.add_text(policies[number].name)
+    table.add_count(account.damaged_count)
+    table.add_francs(account.loss)
+    table.add_francs(account.due)
+    table.add_francs(claim_amount)
+    table.add_francs(account.loss - claim_amount)
   }
 
   table
@@ -107,14 +133,26 @@ fn write_opening(
   overview(scenarios, outcomes, cover).write_to(edit out)
 }
 
-fn write_section(edit out: List<u8>, ids: Ids, scenario: Scenario, outcome: Outcome, cover: Cover) {
-  Outcome { totals, largest, statement: _ } = outcome
+fn write_section(
+  edit out: List<u8>,
+  ids: Ids,
+  scenario: Scenario,
+  outcome: Outcome,
+  cover: Cover,
+  schedule: Schedule?,
+) {
+  Outcome { totals, largest, statement } = outcome
   out.push('\n')
   out.extend(heading(scenario))
-  loss_table(totals).write_to(edit out)
+  loss_table(totals, statement).write_to(edit out)
   if not largest.is_empty() {
     out.push('\n')
     claim_table(ids, largest, Cession(cover, totals.claims)).write_to(edit out)
+  }
+
+  if schedule is some(scheduled) and statement is some(stated) and not stated.largest.is_empty() {
+    out.push('\n')
+    policy_table(scheduled.policies, stated.largest).write_to(edit out)
   }
 
   recoveries = cover.recoveries(totals.claims)
@@ -127,6 +165,7 @@ fn write_section(edit out: List<u8>, ids: Ids, scenario: Scenario, outcome: Outc
 // Writes it in pieces, of which the first is the overview.
 pub fn write(
   inventory: Inventory,
+  schedule: Schedule?,
   scenarios: [Scenario],
   outcomes: [Outcome],
   cover: Cover,
@@ -148,7 +187,7 @@ pub fn write(
       } else {
         start = (first + k - 1) * sections_per_piece
         for i in start..min(start + sections_per_piece, scenarios.size) {
-          write_section(edit out, inventory.ids, scenarios[i], outcomes[i], cover)
+          write_section(edit out, inventory.ids, scenarios[i], outcomes[i], cover, schedule)
         }
       }
 

@@ -1,0 +1,3 @@
+policy,deductible,limit
+Keller Collection,60000,3000000
+Galerie Müller,10000,
