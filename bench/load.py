@@ -40,6 +40,14 @@ def scenario(number):
     ][number % 3]
 
 
+def policy(number):
+    return [
+        f"{rng.choice(WORDS)} Collection {number}",
+        rng.choice([0, 5000, 20000, 100000]),
+        rng.choice(["", 500000, 1000000, 5000000]),
+    ]
+
+
 def save(name, header, rows):
     with open(name, "w", encoding="utf-8") as file:
         file.write(header + "\n")
@@ -47,11 +55,9 @@ def save(name, header, rows):
 
 
 count = int(sys.argv[1]) if len(sys.argv) > 1 else 1_000_000
-save(
-    "works.csv",
-    "id,title,agreed_value,material,packing,shelf_cm,deductible,owner_percent,limit,write_off_percent",
-    map(work, rng.sample(range(10 * count), count)),
-)
+COLUMNS = "id,title,agreed_value,material,packing,shelf_cm,deductible,owner_percent,limit,write_off_percent"
+works = list(map(work, rng.sample(range(10 * count), count)))
+save("works.csv", COLUMNS, works)
 
 PERILS = "name,water_cm,smoke_percent,heat_celsius"
 save("many.csv", PERILS, map(scenario, range(2000)))
@@ -64,3 +70,12 @@ save("treaties.csv", "reinsurer,attachment,limit,share_percent", [
     ["Léman Re", 10**10, "", 45],
     ["Säntis Re", 10**10, "", 30],
 ])
+
+# The same works, in no order, with a policy for every 50. One in twenty is insured alone.
+policies = list(map(policy, range(math.ceil(count / 50))))
+save("policies.csv", "policy,deductible,limit", policies)
+save(
+    "collections.csv",
+    COLUMNS + ",policy",
+    ([*row, "" if rng.random() < 0.05 else rng.choice(policies)[0]] for row in works),
+)

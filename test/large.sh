@@ -30,3 +30,17 @@ head -n 200001 works.csv > fewer.csv
 "$PROGRAM" fewer.csv scenarios.csv --treaties "$treaties" --top 20 > simd
 "$PROGRAM" fewer.csv scenarios.csv --treaties "$treaties" --top 20 --plain > plain
 cmp simd plain
+
+# The million again, in no order under 20,000 policies, of which one has half of the works.
+awk 'BEGIN { srand(2) } { print $0 "," (NR == 1 ? "policy" : "P" int(NR % 2 * 20000 * rand())) }' \
+  works.csv > collections.csv
+awk 'BEGIN {
+  print "policy,deductible,limit"
+  for (i = 0; i < 20000; i++) printf "P%d,%d.01,%s\n", i, i % 5 * 10000, i % 3 == 1 ? "3000000" : ""
+}' > policies.csv
+
+set -- collections.csv scenarios.csv --policies policies.csv --treaties "$treaties" --top 100
+"$PROGRAM" "$@" > simd
+"$PROGRAM" "$@" --plain > plain
+cmp simd plain
+grep -q '^Largest policies' simd

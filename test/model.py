@@ -6,8 +6,10 @@ import os
 import random
 import re
 import subprocess
+from collections import defaultdict
 from fractions import Fraction
 from functools import cache
+from itertools import accumulate
 from math import floor
 
 # water %, smoke %, safe degrees, % for each degree above that, fee in francs
@@ -86,6 +88,15 @@ def random_work(rng, number):
     )
 
 
+def random_policy(rng, number):
+    """Returns a name, a deductible and a limit."""
+    def amount():
+        return rng.randint(1, 10 ** rng.randrange(14))
+
+    deductible = rng.choice([0, 1, amount(), amount(), 10**18])
+    return f"Collection {number}", deductible, rng.choice([None, None, 0, 500000, amount(), 10**18])
+
+
 @cache
 def harm_to(material, packing, shelf, water, smoke, heat):
     """Returns the harm and its square."""
@@ -105,7 +116,7 @@ def harm_to(material, packing, shelf, water, smoke, heat):
 
 
 def settle(work, scenario):
-    _, value, material, packing, shelf, deductible, owner_share, limit, threshold = work
+    _, value, material, packing, shelf, deductible, owner_share, limit, threshold = work[:9]
     harm, square = harm_to(material, packing, shelf, *scenario[1:])
     restoration = floor(harm * (MATERIALS[material][-1] * 100 + value // 20))
     lost_value = floor(square * value)
@@ -117,6 +128,32 @@ def settle(work, scenario):
     return restoration, lost_value, written_off, loss, claim
 
 
+def apply_policies(works, settled, policies):
+    """Replaces each due with its claim. Returns the report's three sums, and the policies' rows."""
+    members = defaultdict(list)
+    for position, work in enumerate(works):
+        members[work[9]].append(position)
+
+    sums = {"Due": sum(row[4] for row in settled), "Policy deductibles": 0, "Over policy limits": 0}
+    ranked = []
+    for name, deductible, limit in policies:
+        losses = [settled[i][3] for i in members[name] if settled[i][3]]
+        running = list(accumulate((settled[i][4] for i in members[name]), initial=0))
+        due = running[-1]
+        rest = max(0, due - deductible)
+        claim = rest if limit is None else min(rest, limit)
+        sums["Policy deductibles"] += due - rest
+        sums["Over policy limits"] += rest - claim
+        together = [due and floor(Fraction(claim * dues, due)) for dues in running]
+        for k, i in enumerate(members[name]):
+            settled[i] = (*settled[i][:4], together[k + 1] - together[k])
+        if claim:
+            figures = [sum(losses), due, claim, sum(losses) - claim]
+            ranked.append((claim, [name, str(len(losses)), *map(decimal, figures)]))
+
+    return sums, ranked
+
+
 def recoveries(claims):
     return [
         min(max(0, claims - attachment), limit or claims) * share // 10000
@@ -124,11 +161,12 @@ def recoveries(claims):
     ]
 
 
-def expected(works, scenarios, top):
+def expected(works, scenarios, top, policies):
     """Returns the ledger's rows, and the rows of the report's overview and of its other tables."""
     ledger, overview, details = [], [], []
     for scenario in scenarios:
         settled = [settle(work, scenario) for work in works]
+        sums, ranked_policies = apply_policies(works, settled, policies) if policies else ({}, [])
         claims = sum(row[4] for row in settled)
         ceded = sum(recoveries(claims))
         so_far, ranked, totals, parts = 0, [], [0] * 4, [0] * 3
@@ -142,7 +180,7 @@ def expected(works, scenarios, top):
             if loss:
                 ledger.append([
                     scenario[0], work[0], *map(decimal, [work[1], restoration, lost_value]),
-                    str(written_off).lower(), *map(decimal, [loss, *shares]),
+                    str(written_off).lower(), *map(decimal, [loss, *shares]), *work[9:],
                 ])
             if claim:
                 verdict = "write off" if written_off else "restore"
@@ -150,9 +188,11 @@ def expected(works, scenarios, top):
 
         counts = [sum(row[3] > 0 for row in settled), sum(row[2] for row in settled)]
         overview.append([scenario[0], *map(str, counts), *map(decimal, totals)])
-        labels = ["Restoration", "Lost value", "Write-offs", "Loss", "Claims"]
-        details += [[label, decimal(n)] for label, n in zip(labels, [*parts, totals[0], claims])]
-        details += [row for _, row in sorted(ranked, key=lambda pair: -pair[0])[:top]]
+        labels = ["Restoration", "Lost value", "Write-offs", "Loss", *sums, "Claims"]
+        amounts = [*parts, totals[0], *sums.values(), claims]
+        details += [[label, decimal(n)] for label, n in zip(labels, amounts)]
+        for table in [ranked, ranked_policies]:
+            details += [row for _, row in sorted(table, key=lambda pair: -pair[0])[:top]]
         for (name, attachment, limit, share), paid in zip(TREATIES, recoveries(claims)):
             details.append(
                 [name, decimal(attachment), decimal(limit) or "none", f"{share / 100:g}%", decimal(paid)]
@@ -172,16 +212,22 @@ def expect_rows(what, actual, wanted):
     assert len(actual) == len(wanted), f"{what}: got {len(actual)} rows, not {len(wanted)}"
 
 
-def check(works, scenarios, top):
+def check(works, scenarios, top, policies=None):
+    """With policies, each work ends with the name of its own."""
     save(
         "works.csv",
-        "id agreed_value material packing shelf_cm deductible owner_percent limit write_off_percent",
-        [[w[0], decimal(w[1]), *w[2:5], *map(decimal, w[5:])] for w in works],
+        "id agreed_value material packing shelf_cm deductible owner_percent limit write_off_percent"
+        + (" policy" if policies else ""),
+        [[w[0], decimal(w[1]), *w[2:5], *map(decimal, w[5:9]), *w[9:]] for w in works],
     )
     save("scenarios.csv", "name water_cm smoke_percent heat_celsius", scenarios)
-    wanted_ledger, wanted_report = expected(works, scenarios, top)
+    wanted_ledger, wanted_report = expected(works, scenarios, top, policies)
 
     command = f"works.csv scenarios.csv --treaties treaties.csv --top {top}".split()
+    if policies:
+        save("policies.csv", "policy deductible limit", [[p[0], *map(decimal, p[1:])] for p in policies])
+        command += ["--policies", "policies.csv"]
+
     for options in [[], ["--ledger", "ledger.csv"], ["--ledger", "ledger.csv", "--plain"]]:
         report = subprocess.check_output([os.environ["PROGRAM"], *command, *options], encoding="utf-8")
         rows = [re.split("  +", line.replace("'", "")) for line in report.splitlines()]
@@ -205,3 +251,10 @@ check([random_work(rng, number) for number in range(5000)], SCENARIOS, 5000)
 store = [random_work(rng, number) for number in range(LARGE_STORE)]
 store[::3] = [(*w[:2], "paper", "wrapped", 245 + w[4] % 20, *w[5:]) for w in store[::3]]
 check(store, MANY_SCENARIOS, 5)
+
+# The first policies have hundreds of works, and the last a few or none.
+policies = [random_policy(rng, number) for number in range(300)]
+names = rng.choices(["", *(p[0] for p in policies)], [1 / (n + 1) for n in range(301)], k=3000)
+collections = [(*random_work(rng, number), name) for number, name in enumerate(names)]
+check(collections, SCENARIOS, 3000, policies)
+check(collections, MANY_SCENARIOS, 5, policies)

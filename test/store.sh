@@ -27,3 +27,16 @@ expect_refusal() {
 expect_refusal "$(sed -n 2p works.csv)" 1 'is used twice, on line 200002'
 expect_refusal 'new,,1,cheese,crate,0,0,0,,60' 1 'material: .* on line 200002'
 expect_refusal 'new,\351,1,paper,crate,0,0,0,,60' 2 'UTF-8'
+
+# The same goes for a store with policies.
+set -- three.csv --policies policies.csv --treaties treaties.csv
+"$PROGRAM" collections.csv "$@" --ledger ledger.csv > report
+cat ledger.csv report > saved
+cat collections.csv | STET_CORES=1 "$PROGRAM" /dev/stdin "$@" --ledger /dev/stdout | cmp - saved
+
+echo 'new,,1,paper,crate,10000,0,0,,60,Nobody' >> collections.csv
+code=0
+"$PROGRAM" collections.csv "$@" > out 2> err || code=$?
+[ "$code" = 1 ]
+[ ! -s out ]
+grep -q "collections.csv: the policy \"Nobody\" isn't listed, on line 200002" err
