@@ -25,7 +25,9 @@ pub type Chapter {
   pub readonly cession: Cession,
   pub readonly batch_size: BatchSize,
   batches: List<Batch>,
+  whole_night: ProofOnly<List<Settlement>>,
 }
+  claim are_from(@whole_night, @works, @scenario, @pooled)
   claim @settled().size == @works.size,
     @totals.adds_up(@settled()),
     @cession.claims == @totals.claims
@@ -34,8 +36,15 @@ pub type Chapter {
     batch.claims_before.units == claims_of(@settled()[..min(number * @batch_size, @works.size)])
   }
 
-pub spec fn Chapter.settled(self) -> [Settlement] {
-  if @pooled is some(all) { all } else { settle_packed(@works, @scenario) }
+pub spec fn Chapter.settled(self) -> [Settlement] { @whole_night }
+
+spec fn are_from(
+  settled: [Settlement],
+  works: [Packed],
+  scenario: Scenario,
+  pooled: List<Settlement>?,
+) -> Bool {
+  if pooled is some(all) { settled == all } else { settled == settle_packed(works, scenario) }
 }
 
 inline fn batch_of<T>(works: [T], batch_size: BatchSize, number: Size) -> [T] {
@@ -72,7 +81,7 @@ pub fn each_chapter<E>(
     })
 
     for i, scenario in pass {
-      chapter = Chapter(works, scenario, none, cover, batch_size, by_batch.map(totals => totals[i]))
+      chapter = Chapter.alone(works, scenario, cover, batch_size, by_batch.map(totals => totals[i]))
       chapter.check_against(reported[first + i])
       visit(chapter)
     }
@@ -83,6 +92,42 @@ fn Chapter.check_against(self, reported: Outcome) {
   if @totals != reported.totals { panic("the ledger's totals are the report's") }
 }
 
+fn Chapter.alone(
+  works: [Packed],
+  scenario: Scenario,
+  cover: Cover,
+  batch_size: BatchSize,
+  by_batch: [Totals],
+) -> Chapter {
+  from works
+
+  proved require by_batch.size == works.size.ceil_div(batch_size)
+  proved require every number, totals in by_batch {
+    totals.adds_up(
+      settle_packed(
+        works[number * batch_size..min((number + 1) * batch_size, works.size)],
+        scenario,
+      )
+    )
+  }
+
+  spec settled = settle_packed(works, scenario)
+  claim result.settled() == settled
+
+  prove every number, totals in by_batch {
+    totals.adds_up(settled[number * batch_size..min((number + 1) * batch_size, works.size)])
+  } by {
+    inventory.settled_in_parts(
+      works,
+      scenario,
+      number * batch_size,
+      min((number + 1) * batch_size, works.size),
+    )
+  }
+
+  Chapter(works, scenario, none, cover, batch_size, by_batch, proof_only(settled))
+}
+
 fn Chapter.under(
   schedule: Schedule,
   works: [Packed],
@@ -90,12 +135,15 @@ fn Chapter.under(
   cover: Cover,
   batch_size: BatchSize,
 ) -> Chapter {
+  claim result.settled() == schedule.settle(settle_packed(works, scenario))
+
   pooled = schedule.apply(parallel.map(works, work => policy.settle(work.work(), scenario)))
   by_batch = parallel.filled_by(works.size.ceil_div(batch_size), number => {
     Totals.of(batch_of(pooled, batch_size, number))
   })
 
-  Chapter(works, scenario, pooled, cover, batch_size, by_batch)
+  spec settled = pooled
+  Chapter(works, scenario, pooled, cover, batch_size, by_batch, proof_only(settled))
 }
 
 fn Chapter.new(
@@ -105,10 +153,11 @@ fn Chapter.new(
   cover: Cover,
   batch_size: BatchSize,
   by_batch: [Totals],
+  settled: ProofOnly<List<Settlement>>,
 ) -> Chapter {
   from works
 
-  spec settled = if (old pooled) is some(all) { all[..] } else { settle_packed(works, scenario) }
+  proved require are_from(settled, works, scenario, pooled)
   proved require settled.size == works.size, by_batch.size == works.size.ceil_div(batch_size)
   proved require every number, totals in by_batch {
     totals.adds_up(settled[number * batch_size..min((number + 1) * batch_size, works.size)])
@@ -139,6 +188,7 @@ fn Chapter.new(
     cession: Cession(cover, totals.claims),
     batch_size,
     batches,
+    whole_night: settled,
   }
 }
 

@@ -101,11 +101,17 @@ fn work_out(
   policies: Policies?,
   scenarios: [Scenario],
 ) -> (Inventory, List<Outcome>) {
-  claim if succeeds {
+  claim if succeeds and schedule_of(result.0, policies) is some(schedule) {
+    pooled.are_right(result.1, result.0.works, schedule, scenarios, options.top)
+  }
+
+  claim if succeeds and policies is none {
     banded.list_the_largest(result.1, result.0.works, scenarios, options.top)
   }
 
-  claim if succeeds and (options.plain or scenarios.size < banded.fewest_nights) {
+  claim if succeeds
+      and policies is none
+      and (options.plain or scenarios.size < banded.fewest_nights) {
     sweep.are_right(result.1, result.0.works, scenarios, options.top)
   }
 

@@ -80,9 +80,9 @@ pub fn Totals.add_all(edit self, other: Totals) {
   @claims += other.claims
 }
 
-// It has the totals of these works, and their `top` largest claims.
+// It has the totals of these works, and their `top` largest claims, in a run without policies.
 pub spec fn Outcome.is_right(self, top: Int, settled: [Settlement]) -> Bool {
-  @totals.adds_up(settled) and are_largest(@largest, top, settled)
+  @totals.adds_up(settled) and are_largest(@largest, top, settled) and @statement is none
 }
 
 // Each claim that it lists is the plain code's settlement of that work.

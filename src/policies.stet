@@ -7,9 +7,16 @@ pub data Policy { name: Text, deductible: Amount = 0, limit: Amount? = none }
 // What becomes of a policy's due in one night.
 pub data Payout { deducted: Amount, over_limit: Amount, claim_amount: Amount }
 
+// The policy's claim for this due, in centimes.
+pub spec fn Policy.claim_for(self, due: Int) -> Int {
+  rest = max(due - @deductible.units, 0)
+  if @limit is some(limit) and limit.units < rest { limit.units } else { rest }
+}
+
 // The deductible comes off once, and the limit caps the rest.
 pub fn Policy.pay(self, due: Amount) -> Payout {
   claim never panics
+  claim result.claim_amount.units == @claim_for(due.units)
   claim result.deducted + result.over_limit + result.claim_amount == due
   claim result.deducted == min(due, @deductible)
   claim result.over_limit == 0 or @limit == result.claim_amount

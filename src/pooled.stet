@@ -3,16 +3,36 @@ import parallel
 import ./contenders { Contenders }
 import ./damage { Scenario }
 import ./inventory { Packed, settle_packed }
-import ./largest { Claim }
+import ./largest { Claim, are_largest }
 import ./money { Amount, WorkAmount }
 import ./outcome { Outcome, Totals }
-import ./policy { Settlement }
+import ./policy { Settlement, claims_of, settle_all }
 import ./schedule { Pool, Schedule }
 import ./statement { Statement }
 import ./vector { Block, Results, block_size }
 import ./works { Work }
 
+// It has the totals of the works' final settlements, and their `top` largest claims.
+pub spec fn is_right(found: Outcome, schedule: Schedule, top: Int, alone: [Settlement]) -> Bool {
+  settled = schedule.settle(alone)
+  found.totals.adds_up(settled) and are_largest(found.largest, top, settled)
+}
+
+pub spec fn are_right(
+  found: [Outcome],
+  works: [Packed],
+  schedule: Schedule,
+  scenarios: [Scenario],
+  top: Int,
+) -> Bool {
+  found.size == scenarios.size and every i, scenario in scenarios {
+    is_right(found[i], schedule, top, settle_packed(works, scenario))
+  }
+}
+
 fn plain_outcome(works: [Work], schedule: Schedule, scenario: Scenario, top: Size) -> Outcome {
+  claim is_right(result, schedule, top, settle_all(works, scenario))
+
   alone = works.map(work => policy.settle(work, scenario))
   found = Outcome.of(schedule.apply(alone), settled => settled, top)
   Outcome { ..found, statement: Statement(Pool.of(schedule, alone), top) }
@@ -25,17 +45,43 @@ pub fn plain_outcomes(
   scenarios: [Scenario],
   top: Size,
 ) -> List<Outcome> {
+  claim result.size == scenarios.size
+  claim every i, scenario in scenarios {
+    is_right(result[i], schedule, top, settle_all(works, scenario))
+  }
+
   scenarios.map(scenario => plain_outcome(works, schedule, scenario, top))
 }
 
 // Settles each work by its own terms with the vector code, so the totals' claims are the dues.
 fn add_works(edit pool: Pool, works: [Packed], scenario: Scenario) -> Totals {
+  spec alone = settle_packed(works, scenario)
+  proved require pool.alone == alone, pool.dues.is_empty()
+
+  claim identical(pool.schedule, old pool.schedule), pool.alone == alone, pool.is_full()
+  claim result.adds_up(alone)
+
   var totals = Totals {}, block = Block(), results = Results(), start: Size = 0
   while start < works.size {
+    invariant identical(pool.schedule, old pool.schedule),
+      pool.alone == alone,
+      pool.dues.size == start
+    invariant start <= works.size, totals.adds_up(alone[..start])
+
     end = min(start + block_size, works.size)
+    proof inventory.settled_in_parts(works, scenario, start, end)
+    prove alone[..end] == alone[..start] + alone[start..end]
     block.load(works[start..end])
     totals.add_all(block.settle(scenario, edit results).totals)
-    for slot in 0..end - start { pool.add(results.loss_at(slot), results.claim_at(slot)) }
+    for slot in 0..end - start {
+      invariant identical(pool.schedule, old pool.schedule),
+        pool.alone == alone,
+        pool.dues.size == start + slot
+
+      prove results.slot_is(slot, alone[start + slot])
+      pool.add(results.loss_at(slot), results.claim_at(slot))
+    }
+
     start = end
   }
 
@@ -50,8 +96,22 @@ fn rank(
   top: Size,
   settled: ProofOnly<List<Settlement>>,
 ) -> (Amount, List<Claim>) {
+  spec alone = settle_packed(works, scenario)
+  proved require claims.size == works.size, settled.size == works.size
+  proved require every i, one in settled {
+    one.claim_amount == claims[i]
+      and one.damage == alone[i].damage
+      and one.is_written_off == alone[i].is_written_off
+      and one.loss == alone[i].loss
+  }
+
+  claim result.0.units == claims_of(settled), are_largest(result.1, top, settled)
+
   var contenders = Contenders(top), claims_before: Amount = 0
   for position, claim_amount in claims {
+    invariant contenders.cover(settled, position), contenders.top == top
+    invariant claims_before.units == claims_of(settled[..position])
+
     if claim_amount > contenders.cutoff {
       settlement = Settlement { ..policy.settle(works[position].work(), scenario), claim_amount }
       contenders.enter(Claim { position, settlement, claims_before }, settled)
@@ -64,10 +124,13 @@ fn rank(
 }
 
 fn vector_outcome(works: [Packed], schedule: Schedule, scenario: Scenario, top: Size) -> Outcome {
-  var pool = Pool(schedule)
+  spec alone = settle_packed(works, scenario)
+  claim is_right(result, schedule, top, alone)
+
+  var pool = Pool(schedule, proof_only(alone))
   totals = add_works(edit pool, works, scenario)
   statement = Statement(pool, top)
-  spec settled = schedule.apply(settle_packed(works, scenario))
+  spec settled = schedule.settle(alone)
   (claims, largest) = rank(pool.claims(), works, scenario, top, proof_only(settled))
   Outcome { totals: Totals { ..totals, claims }, largest, statement }
 }
@@ -82,5 +145,7 @@ pub fn outcomes(
   scenarios: [Scenario],
   top: Size,
 ) -> List<Outcome> {
+  claim are_right(result, works, schedule, scenarios, top)
+
   parallel.map(scenarios, scenario => vector_outcome(works, schedule, scenario, top))
 }

@@ -173,9 +173,13 @@ pub fn write(
 ) {
   require outcomes.size == scenarios.size
 
-  // Whichever code found a claim that's printed, it keeps every rule that `policy.settle` does.
+  // Whichever code found a claim that's printed, it keeps every rule that `policy.settle` and
+  // `Schedule.settle` do.
   proved require every i, scenario in scenarios {
-    outcomes[i].lists_truly(settle_packed(inventory.works, scenario))
+    alone = settle_packed(inventory.works, scenario)
+    outcomes[i].lists_truly(
+      if schedule is some(scheduled) { scheduled.settle(alone) } else { alone }
+    )
   }
 
   piece_count = 1 + scenarios.size.ceil_div(sections_per_piece)
