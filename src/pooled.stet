@@ -12,10 +12,32 @@ import ./statement { Statement }
 import ./vector { Block, Results, block_size }
 import ./works { Work }
 
-// It has the totals of the works' final settlements, and their `top` largest claims.
+// It has the totals of the works' final settlements, their `top` largest claims, and the policies'
+// figures.
 pub spec fn is_right(found: Outcome, schedule: Schedule, top: Int, alone: [Settlement]) -> Bool {
   settled = schedule.settle(alone)
-  found.totals.adds_up(settled) and are_largest(found.largest, top, settled)
+  found.totals.adds_up(settled)
+    and are_largest(found.largest, top, settled)
+    and found.statement is some(stated)
+    and stated.is_right(schedule, top, alone)
+}
+
+// SIMD and the plain code each give a right outcome, so they give the same one.
+pub proof fn only_one_is_right(
+  first: Outcome,
+  second: Outcome,
+  schedule: Schedule,
+  top: Int,
+  alone: [Settlement],
+) {
+  require is_right(first, schedule, top, alone), is_right(second, schedule, top, alone)
+
+  claim first == second
+
+  largest.largest_are_unique(first.largest, second.largest, top, schedule.settle(alone))
+  if first.statement is some(one) and second.statement is some(other) {
+    statement.statement_is_unique(one, other, schedule, top, alone)
+  }
 }
 
 pub spec fn are_right(
