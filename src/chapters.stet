@@ -114,17 +114,6 @@ fn Chapter.alone(
   spec settled = settle_packed(works, scenario)
   claim result.settled() == settled
 
-  prove every number, totals in by_batch {
-    totals.adds_up(settled[number * batch_size..min((number + 1) * batch_size, works.size)])
-  } by {
-    inventory.settled_in_parts(
-      works,
-      scenario,
-      number * batch_size,
-      min((number + 1) * batch_size, works.size),
-    )
-  }
-
   Chapter(works, scenario, none, cover, batch_size, by_batch, proof_only(settled))
 }
 

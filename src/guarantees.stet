@@ -82,6 +82,7 @@ pub proof fn statement_balances(
   claim stated.due.units - stated.deducted.units - stated.over_limits.units
     == claims_of(schedule.settle(alone))
 
+  // What's withheld is added up first by work, and then by policy.
   rest_is_claimed(schedule, alone, alone.size)
   withheld_is_stated(schedule, alone, schedule.policies.size)
 }

@@ -85,9 +85,6 @@ fn add_works(edit pool: Pool, works: [Packed], scenario: Scenario) -> Totals {
 
   var totals = Totals {}, block = Block(), results = Results(), start: Size = 0
   while start < works.size {
-    invariant identical(pool.schedule, old pool.schedule),
-      pool.alone == alone,
-      pool.dues.size == start
     invariant start <= works.size, totals.adds_up(alone[..start])
 
     end = min(start + block_size, works.size)

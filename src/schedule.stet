@@ -130,11 +130,7 @@ pub fn Pool.of(schedule: Schedule, alone: [Settlement]) -> Pool {
   claim identical(result.schedule, schedule), result.alone == alone, result.is_full()
 
   var pool = Pool(schedule, proof_only(alone))
-  for position, settled in alone {
-    invariant identical(pool.schedule, schedule), pool.alone == alone, pool.dues.size == position
-
-    pool.add(settled.loss, settled.claim_amount)
-  }
+  for settled in alone { pool.add(settled.loss, settled.claim_amount) }
 
   pool
 }
