@@ -117,28 +117,46 @@ inline fn Rows.put_row(
   @put_figures(value, settled, divided, ",", "\n")
 }
 
-simd fn write_batch(
+// Passes on the position, id, window, settlement and shares of each work in a batch that has a
+// loss.
+inline fn each_loss(
+  inventory: Inventory,
+  entries: Entries,
+  visit: fn(Size, [u8], [u8], Settlement, Shares),
+) {
+  var ids = inventory.ids.starting_at(entries.start)
+  for i, divided in entries.divided {
+    window = ids.rest.first_items(window_size)
+    (id, settled) = (ids.next(), entries.settlements[i])
+    if settled.loss > 0 { visit(entries.start + i, id, window, settled, divided) }
+  }
+}
+
+simd fn write_batch(edit rows: Rows, inventory: Inventory, chapter: Chapter, number: Size) {
+  var labels = Labels(chapter.scenario.name)
+  each_loss(inventory, chapter.entries(number), (position, id, window, settled, divided) => {
+    value = inventory.works[position].agreed_value()
+    rows.put_row(edit labels, id, window, value, settled, divided)
+  })
+}
+
+// As one function, these two took a few percent longer without policies.
+simd fn write_batch_with_policies(
   edit rows: Rows,
   inventory: Inventory,
-  endings: Endings?,
+  endings: Endings,
   chapter: Chapter,
   number: Size,
 ) {
-  Entries { start: first, settlements, divided: all_shares } = chapter.entries(number)
-  works = inventory.works[first..]
-  var ids = inventory.ids.starting_at(first), labels = Labels(chapter.scenario.name)
+  var labels = Labels(chapter.scenario.name)
   var quoted_labels = Labels(chapter.scenario.name, in_quotes: true)
-  for i, divided in all_shares {
-    window = ids.rest.first_items(window_size)
-    (id, settled) = (ids.next(), settlements[i])
-    if settled.loss == 0 { continue }
-
-    ending = endings?.at(first + i)
-    needs_quotes = ending is some(found) and found.bare is none
-    edit chosen = if needs_quotes { quoted_labels } else { labels }
-    rows.put_row(edit chosen, id, window, works[i].agreed_value(), settled, divided)
-    if ending is some(found) { rows.put_ending(found) }
-  }
+  each_loss(inventory, chapter.entries(number), (position, id, window, settled, divided) => {
+    value = inventory.works[position].agreed_value()
+    ending = endings.at(position)
+    edit chosen = if ending.bare is none { quoted_labels } else { labels }
+    rows.put_row(edit chosen, id, window, value, settled, divided)
+    rows.put_ending(ending)
+  })
 }
 
 // The rows of the batches that the cores write side by side.
@@ -155,7 +173,13 @@ fn write_round(
     // The slots share cache lines, so a core doesn't count its bytes in one.
     var rows = Rows { bytes: slot.bytes.take() }
     batch = number * batches_per_round + k
-    if batch < chapter.batch_count() { write_batch(edit rows, inventory, endings, chapter, batch) }
+    if batch < chapter.batch_count() {
+      match endings {
+        some(named) => write_batch_with_policies(edit rows, inventory, named, chapter, batch)
+        none => write_batch(edit rows, inventory, chapter, batch)
+      }
+    }
+
     slot = rows
   })
 }
