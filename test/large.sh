@@ -44,3 +44,13 @@ set -- collections.csv scenarios.csv --policies policies.csv --treaties "$treati
 "$PROGRAM" "$@" --plain > plain
 cmp simd plain
 grep -q '^Largest policies' simd
+
+# With 2,000 scenarios, the same twenty still get the plain code's sections.
+awk 'NR == 2 {
+  for (i = 20; i < 2000; i++) printf "S%d,%d,%d,%d\n", i, i * 37 % 200, i * 13 % 101, i * 71 % 500
+} { print }' scenarios.csv > many.csv
+shift 2
+"$PROGRAM" collections.csv many.csv "$@" > simd
+sed -n '/^== S0:/,$p' plain > sections
+sed -n '/^== S0:/,$p' simd | cmp - sections
+[ "$(grep -c '^== ' simd)" = 2000 ]

@@ -24,6 +24,9 @@ cp "$sample"/*.csv .
 expect_exit 0 "$PROGRAM" works.csv scenarios.csv --treaties treaties.csv --top 3
 diff "$sample/report.txt" out
 
+expect_exit 0 "$PROGRAM" works.csv scenarios.csv --treaties treaties.csv --top 3 --policies policies.csv
+diff "$sample/policies_report.txt" out
+
 expect_exit 0 "$PROGRAM" works.csv scenarios.csv --treaties treaties.csv --ledger ledger.csv
 expect_text ledger.csv 'true,4200000.00,1200000.00,550109.29,2449890.71'
 
