@@ -18,8 +18,9 @@ each reinsurer pays, after this overview:
 
 | Option | What it does |
 |-|-|
+| `--policies FILE` | Reads the policies that cover whole collections. Without it, each work is insured alone. |
 | `--treaties FILE` | Reads the reinsurance. Without it, the insurer keeps every claim. |
-| `--top N` | Shows each scenario's N largest claims, 10 by default. |
+| `--top N` | Shows each scenario's N largest claims and policies, 10 by default. |
 | `--ledger FILE` | Also saves every loss and its three shares as CSV. |
 | `--plain` | Uses plain integer code in place of SIMD, as a cross-check. |
 
@@ -44,16 +45,19 @@ policy and treaty percentages have up to two decimals, and the other numbers are
 | | `deductible`, `owner_percent` | The owner bears the deductible, and this share of the rest |
 | | `limit` | The most that's paid for the work, or empty for no limit |
 | | `write_off_percent` | The threshold, as a share of the agreed value, more than 0 |
+| | `policy` | Only with `--policies`: a listed policy, or empty for a work that's insured alone |
 | scenarios | `name` | A name that no other scenario has |
 | | `water_cm`, `smoke_percent`, `heat_celsius` | Up to 10000, 100 and 2000, or empty for none. Smoke and heat are those at the ceiling |
 | treaties | `reinsurer`, `share_percent` | Who pays, and what share of the layer |
 | | `attachment`, `limit` | Where the layer starts, and its size, or empty for no limit |
+| policies | `policy` | A name that no other policy has. It needn't have any works |
+| | `deductible`, `limit` | For all of its works in one night. An empty limit means none, and 0 that nothing is paid |
 
-A repeated id or scenario name is refused, and so is a treaty with the same reinsurer, attachment,
-limit and share as an earlier one. Numbers are compared by value, so 40 is the same as 40.00. Names
-are the same if Unicode calls them canonically equivalent, so it doesn't matter whether ü was typed
-as one character or as two. Case does matter: 1998.12a and 1998.12A are two works. Names are printed
-as they were written.
+A repeated id, scenario name or policy name is refused, and so is a treaty with the same reinsurer,
+attachment, limit and share as an earlier one. Numbers are compared by value, so 40 is the same as
+40.00. Names are the same if Unicode calls them canonically equivalent, so it doesn't matter whether
+ü was typed as one character or as two. Case does matter: 1998.12a and 1998.12A are two works. Names
+are printed as they were written, and a policy's as the policies file has it.
 
 A cell in quotes may have several lines, unless it could be the end of one row and the start of
 another, as when `"` is used for "as above". That means that its first line has at least as many of
@@ -92,8 +96,35 @@ becomes `'WAHR`, and `'WAHR` becomes `''WAHR`.
 5. Each **reinsurer** pays its share of the night's total claims that fall in its layer. That's
    spread over the works in proportion to their claims, and the insurer keeps the rest.
 
-Policy terms apply to each work alone, and nothing is salvaged from a work that's written off.
-Harm and its square are rounded down to 0.01%, and amounts down to the centime.
+The terms in step 4 apply to each work alone, and nothing is salvaged from a work that's written
+off. Harm and its square are rounded down to 0.01%, and amounts down to the centime.
+
+## Policies that cover a collection
+    tmp/artloss sample/works.csv sample/scenarios.csv --treaties sample/treaties.csv --top 3 \
+      --policies sample/policies.csv
+
+That prints [sample/policies_report.txt](sample/policies_report.txt), which has this for the fire:
+
+    Loss                8'081'286.36
+    Due                 5'997'378.15
+    Policy deductibles     70'000.00
+    Over policy limits  1'894'405.00
+    Claims              4'032'973.15
+    ...
+    Largest policies   Damaged          Loss           Due         Claim         Owner
+    Keller Collection        3  6'854'405.00  4'954'405.00  3'000'000.00  3'854'405.00
+    Galerie Müller           3    475'173.36    431'500.00    421'500.00     53'673.36
+
+What step 4 gives is now a work's **due**. Then, afresh in each scenario:
+- A policy's due is the sum of its works'. Its deductible comes off once, and its limit caps the
+  rest, which is the **policy's claim**.
+- That's spread over its works by their dues, in the works file's order. Its first k works together
+  get its claim × their dues ÷ its due, rounded down, so CHF 100 over three equal works gives 33.33,
+  33.33 and 33.34. A work that's insured alone claims its due.
+- The totals, the treaties, the largest claims and the ledger all use these final claims.
+
+Policies with equal claims are listed in their file's order, and those with none are left out. The
+ledger gains a last column, `policy`.
 
 ## What's proved, and what's tested
 The proofs are about calls that return, and start from the works as they were read.
@@ -101,14 +132,25 @@ The proofs are about calls that return, and start from the works as they were re
 **Each work.** Proved for every work and scenario:
 - A loss never exceeds the agreed value.
 - A work is written off exactly when its damage reaches its threshold.
-- A claim is what step 4 says, so it never includes the deductible or exceeds the limit.
+- A claim, or with policies a due, is what step 4 says, so it never includes the work's deductible
+  or exceeds its limit.
 - A work that stays dry, clean and cool loses nothing, and a worse night never does less harm.
 - Storing a work compactly in memory changes neither its loss nor its claim.
 
 The first three hold for each claim that the report lists and each loss that's worked out for the
 ledger, with or without `--plain`. That the damage follows steps 1 and 2 is only tested.
 
-**The shares.** Proved:
+**Policies.** Proved, with SIMD and with `--plain`:
+- Each work's claim is its part of its policy's claim, as above, and never exceeds its due. Its loss
+  and its verdict don't change.
+- A policy's works' claims add up exactly to its claim, which never includes its deductible or
+  exceeds its limit.
+- `Due`, `Policy deductibles` and `Over policy limits` count each work and policy once, and the
+  first less the other two is `Claims`.
+- The policies that are listed have the largest claims, in order, and their own works' totals.
+- Reordering the works changes no policy's figures and no total.
+
+**The shares.** Proved, with or without policies:
 - The owner's, the insurer's and the reinsurers' shares add up exactly to each loss, and none is
   negative.
 - Each treaty that's accepted pays its share of its layer once, and together they never pay more
@@ -123,6 +165,7 @@ What's proved of its totals depends on how they're worked out:
 | Way | When | Totals, and a listed claim's split between insurer and reinsurers |
 |-|-|-|
 | Plain | `--plain` | Proved to count each work once, so the loss is the sum of the works' losses |
+| SIMD with policies | `--policies` | Proved to match the plain code exactly |
 | SIMD sweep | Under 16 different scenarios, a small store, a large `--top`, or works worth over about CHF 90 trillion in all | Proved to match the plain code exactly |
 | SIMD bands | Otherwise, which takes over 36,000 works at `--top 10` | **Only tested** to match the plain code |
 
@@ -139,15 +182,16 @@ and it stops with no report if they differ. That check leaves out a listed claim
 **The files.** It's proved that the works are never accepted with a repeated id, however its
 accents were typed. Ranges are checked as the files are read. These are only tested:
 - The rest of reading, such as dropping the spaces around an id, and refusing joined rows or a
-  repeated scenario.
+  repeated scenario or policy.
+- That each work gets the policy that it names, and is refused if that isn't listed.
 - That ids and treaties that differ are never taken for repeats.
 - That the ledger never replaces an input or the report.
-- Printing the report and writing the ledger's rows, with each work under its own id, and the
-  marks before names. The tests open no spreadsheet.
+- Printing the report and writing the ledger's rows, with each work under its own id and policy,
+  and the marks before names. The tests open no spreadsheet.
 - That SIMD never panics where the plain code wouldn't.
 
 The tests compare SIMD with the plain code on generated works, on a lifelike store and on a million
-at once. They also compare all three ways with a separate model in exact fractions.
+at once. They also compare all four ways with a separate model in exact fractions.
 
 ## Speed
 `python3 bench/load.py` writes a store of a million works (67 MB), with scenarios and treaties. On
@@ -168,3 +212,16 @@ Some runs take longer:
 - The 2,000 scenarios take 0.5 s with `--top 100`, and 3 s with `--top 500`. They can take 2 s if
   they're mild and every work has a low limit, which makes the largest claims hard to pick out.
 - `--plain` also reads the file plainly, and then takes about 0.1 s for each scenario.
+
+It also writes collections.csv (89 MB), which has the same works in no order under the 20,000
+policies of policies.csv. With `--policies`, on four shared cores of an EPYC with AVX-512:
+
+| Scenarios | Time | Memory |
+|-|-:|-:|
+| 3 | 0.26 s | 85 MB |
+| 3, with a ledger of 2.4 million rows | 1.3 s | 152 MB |
+| 400 | 2.6 s | 100 MB |
+| 2,000 | 11 s | 103 MB |
+
+Every work is then settled in every scenario, and each core holds one scenario's dues at a time. The
+2,000 take 25 s if each work's claim is larger than the one before it.
