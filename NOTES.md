@@ -1,12 +1,15 @@
 # Notes
 
 ## Open questions about the spec
-None.
+Should transport be able to take a loss above the agreed value? The ticket adds the whole rate, but
+SPEC.md says that a loss never exceeds that value (rule 2), so transport is only added up to it. A
+work worth CHF 2'000 with damage of 430 and a rate of 1'800 has a loss of 2'000 and not 2'230. It's
+still restored, and `Transport` counts 1'570. The other 230 are in no figure.
 
 ## Rules that must always hold
 1. The owner's, the insurer's and the reinsurers' shares add up to each loss, to the centime, and
    none is negative.
-2. A loss never exceeds the work's agreed value.
+2. A loss never exceeds the work's agreed value, even with transport.
 3. A work is written off only when its damage reaches its policy's threshold.
 4. A claim never exceeds its limit, and the owner always bears the deductible. That goes for a
    work's own terms, and for a policy that covers a collection.
@@ -21,6 +24,9 @@ None.
 11. A policy's works' claims add up exactly to its claim, and no work's claim exceeds its due.
 12. Reordering the works changes no policy's figures and no total.
 13. The dues, less the policy deductibles and what's over the policy limits, are the claims.
+14. Transport never changes which works are damaged or written off.
+15. `Restoration`, `Lost value`, `Transport` and `Write-offs` add up exactly to `Loss`.
+16. Without `--transport`, transport changes no byte of a report or a ledger, and slows nothing.
 
 ## Other rules that a user would notice
 - Every work in the file is in the one building, and heights and water are measured from one floor.
@@ -32,7 +38,7 @@ None.
 - Quotes can join the header to a row too, and that's refused in the same way. Stray quotes that
   leave a row with the wrong number of cells, or are never closed, get a message that says that.
 - A number whose point could mark thousands, such as 250.000, is refused. Other zeros after the
-  second decimal are ignored, as in 250.0000.
+  second decimal are ignored, as in 250.0000. Both go for `--transport` too.
 - A file of no works gives a report of zeros. A file of no scenarios is refused.
 - The agreed values may add up to CHF 10^16, and no other amount may be more than that.
 - Treaties with the same attachment and limit share a layer, up to 100% in all. Layers that overlap
