@@ -96,6 +96,9 @@ fn levels_if_worthwhile(
     return none
   }
 
+  // The cohorts' books leave out transport.
+  if nights.have_transport() { return none }
+
   // A band costs about as much for each night as settling 8 works, and one more for each claim.
   levels = Levels(nights.highest_water_cm())
   if work_count / levels.band_count >= top + 8 { levels } else { none }
@@ -155,6 +158,7 @@ fn by_bands(
   top: Size,
   effort: Effort,
 ) -> List<Outcome> {
+  require not nights.have_transport()
   proved require bands.works == works
 
   claim list_the_largest(result, works, nights.scenarios, top)

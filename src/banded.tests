@@ -1,6 +1,10 @@
 import random
-import ./fixtures { painting, random_scenario, random_works }
+import ./fixtures { painting, random_perils, random_works }
 import ./works { Height, Listing, Work }
+
+fn without_transport(scenarios: [Scenario]) -> List<Scenario> {
+  scenarios.map(scenario => Scenario { ..scenario, transport_rate: 0 })
+}
 
 fn banded(
   works: [Work],
@@ -12,9 +16,9 @@ fn banded(
 ) -> List<Outcome> {
   require top <= 1000
 
-  tested claim result == outcome.plain_outcomes(works, scenarios, top)
+  tested claim result == outcome.plain_outcomes(works, without_transport(scenarios), top)
 
-  (packed, nights) = (works.map(work => Packed(work)), Nights(scenarios))
+  (packed, nights) = (works.map(work => Packed(work)), Nights(without_transport(scenarios)))
   effort = Effort { dear_count, budget, cohort_size: Int(cohort_size) + 1 }
   bands = Bands(packed, Levels(nights.highest_water_cm()))
   by_scenario(nights, by_bands(packed, bands, nights, top, effort))
@@ -29,7 +33,7 @@ test "crowded bands get the plain outcomes" (seed: u32) {
     work.shelf_cm = lowest + rng.below(30)
   }
 
-  var scenarios = List.filled_by(rng.below(50), _ => random_scenario(edit rng))
+  var scenarios = List.filled_by(rng.below(50), _ => random_perils(edit rng))
   for edit scenario in scenarios {
     if rng.below(2) == 0 { scenario.water_cm = lowest + rng.below(90) }
   }
@@ -76,6 +80,21 @@ test "bands are left out where their books couldn't hold the total exactly" {
   nights = floods_up_to(300, 20)
   expect levels_if_worthwhile(1_000_000, Francs.units(1 << 53), nights, 5) is not none
   expect levels_if_worthwhile(1_000_000, Francs.units((1 << 53) + 1), nights, 5) is none
+}
+
+test "bands are left out if a night has transport" {
+  var floods = copy floods_up_to(300, 20).scenarios
+  floods[7].transport_rate = 0.01
+  expect levels_if_worthwhile(1_000_000, 1_000_000, Nights(floods), 5) is none
+}
+
+test "scenarios that differ only in transport aren't one night" {
+  floods = [0, 1500].map(transport_rate => {
+    Scenario { name: "flood", water_cm: 25, transport_rate: Francs(transport_rate) }
+  })
+
+  inventory = Inventory.of(Listing { ids: ["id"], works: [painting()] })
+  expect outcomes(inventory, floods, 1).map(found => found.totals.transport) == [0, 1500]
 }
 
 // An Inventory can't be generated, so the tested claim on `outcomes` needs these calls.

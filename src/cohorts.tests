@@ -1,5 +1,5 @@
 import random
-import ./fixtures { random_scenario, random_works }
+import ./fixtures { random_perils, random_works }
 import ./outcome
 import ./works { Work }
 
@@ -10,7 +10,7 @@ test "the books of several clerks add up to the plain totals and earlier claims"
     Work { ..work, material: :paper, packing: :wrapped, shelf_cm: 100 + work.shelf_cm % 5 }
   })
 
-  nights = Nights(List.filled_by(1 + rng.below(5), _ => random_scenario(edit rng)))
+  nights = Nights(List.filled_by(1 + rng.below(5), _ => random_perils(edit rng)))
   plain = outcome.plain_outcomes(works, nights.scenarios, 3)
   cuts = Cuts(works.size, 3, plain.map(found => found.largest.map(filed => filed.position)))
   (packed, clerk_of) = (works.map(work => Packed(work)), works.map(_ => rng.below(3)))

@@ -7,18 +7,23 @@ pub const room_celsius = 20
 // A work is fully soaked under this much water.
 pub const soaking_cm = 50
 
+// What it costs to take one work to the restorer and back.
+pub type TransportRate = Francs where 0 <= it <= 1_000_000
+
 // The smoke and the heat are those under the ceiling.
 pub data Scenario {
   name: Text,
   water_cm: Height = 0,
   smoke_percent: WholePercent = 0,
   heat_celsius: Celsius = room_celsius,
+  transport_rate: TransportRate = 0,
 }
 
 pub spec fn Scenario.is_like(self, other: Scenario) -> Bool {
   @water_cm == other.water_cm
     and @smoke_percent == other.smoke_percent
     and @heat_celsius == other.heat_celsius
+    and @transport_rate == other.transport_rate
 }
 
 pub data Damage { restoration: WorkAmount, lost_value: WorkAmount }

@@ -65,13 +65,20 @@ pub fn random_policies(edit rng: random.Rng, work_count: Size) -> (List<Policy>,
   (policies, numbers)
 }
 
-pub fn random_scenario(edit rng: random.Rng) -> Scenario {
+// A scenario without transport, as the bands need.
+pub fn random_perils(edit rng: random.Rng) -> Scenario {
   Scenario {
     name: "night",
     water_cm: rng.below(2) * rng.below(300),
     smoke_percent: rng.below(2) * rng.below(101),
     heat_celsius: rng.below(2) * rng.below(700),
   }
+}
+
+// Half of these have transport, at rates of every size.
+pub fn random_scenario(edit rng: random.Rng) -> Scenario {
+  transport_rate = Francs.units(rng.below(2) * (1 + rng.below(10.pow(rng.below(9)))))
+  Scenario { ..random_perils(edit rng), transport_rate }
 }
 
 // Cells as they're written in a file: valid, wrong, and at the edge of each column's range.

@@ -46,6 +46,11 @@ pub inline fn Terms.amounts(self, harm: F64) -> Amounts {
   }
 }
 
+// A write-off's loss is the agreed value already, so it gets none.
+pub inline fn Terms.with_transport(self, loss: F64, rate: F64) -> F64 {
+  if loss >= 1.0 { lesser(loss + rate, @agreed_value) } else { loss }
+}
+
 pub inline fn Terms.claim_for(self, loss: F64) -> F64 {
   excess = greater(loss - @deductible, 0.0)
   lesser(excess - per_whole(excess * @owner_percent), @limit)

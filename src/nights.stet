@@ -32,7 +32,10 @@ pub spec fn Nights.stand_for(self, all: [Scenario]) -> Bool {
 }
 
 fn key(scenario: Scenario) -> Int {
-  (scenario.water_cm << 32) + (scenario.heat_celsius << 16) + scenario.smoke_percent
+  (scenario.water_cm << 48)
+    + (scenario.heat_celsius << 36)
+    + (scenario.smoke_percent << 28)
+    + scenario.transport_rate.units
 }
 
 pub fn Nights.new(all: [Scenario]) -> Nights {
@@ -68,6 +71,8 @@ pub fn Nights.new(all: [Scenario]) -> Nights {
 pub fn Nights.size(self) -> Size { @scenarios.size }
 
 pub fn Nights.highest_water_cm(self) -> Height { @scenarios.last()?.water_cm else 0 }
+
+pub fn Nights.have_transport(self) -> Bool { @scenarios.any(night => night.transport_rate > 0) }
 
 // The range of nights whose water doesn't harm works on these two shelves equally.
 pub fn Nights.with_water_between(self, lowest: Height, highest: Height) -> (Size, Size) {

@@ -3,17 +3,18 @@ import ./damage { Scenario }
 import ./largest { Claim, are_largest, has_ties_in_order }
 import ./leaders
 import ./money { Amount }
-import ./policy { Settlement, claims_of, loss_of, settle_all }
+import ./policy { Settlement, claims_of, loss_of, settle_all, transport_of }
 import ./statement { Statement }
 import ./works { Work }
 
-// `restoration` and `lost_value` are those of the works that aren't written off, and `write_offs`
-// is the agreed value of those that are.
+// `restoration`, `lost_value` and `transport` are those of the works that aren't written off, and
+// `write_offs` is the agreed value of those that are.
 pub data Totals {
   damaged_count: Size = 0,
   written_off_count: Size = 0,
   restoration: Amount = 0,
   lost_value: Amount = 0,
+  transport: Amount = 0,
   write_offs: Amount = 0,
   claims: Amount = 0,
 }
@@ -30,11 +31,12 @@ pub spec fn Totals.adds_up(self, settled: [Settlement]) -> Bool {
       == settled.sum(one => if one.is_written_off { 0 } else { one.damage.restoration.units })
     and @lost_value.units
       == settled.sum(one => if one.is_written_off { 0 } else { one.damage.lost_value.units })
+    and @transport.units == transport_of(settled)
     and @write_offs.units == settled.sum(one => if one.is_written_off { one.loss.units } else { 0 })
     and @claims.units == claims_of(settled)
 }
 
-pub fn Totals.loss(self) -> Amount { @restoration + @lost_value + @write_offs }
+pub fn Totals.loss(self) -> Amount { @restoration + @lost_value + @transport + @write_offs }
 
 // The report's loss is the sum of the works' losses, and covers their claims.
 pub proof fn loss_adds_up(totals: Totals, settled: [Settlement]) {
@@ -58,6 +60,7 @@ fn Totals.add(edit self, settlement: Settlement) {
   } else {
     @restoration += settlement.damage.restoration
     @lost_value += settlement.damage.lost_value
+    @transport += settlement.transport()
   }
 
   @claims += settlement.claim_amount
@@ -76,6 +79,7 @@ pub fn Totals.add_all(edit self, other: Totals) {
   @written_off_count += other.written_off_count
   @restoration += other.restoration
   @lost_value += other.lost_value
+  @transport += other.transport
   @write_offs += other.write_offs
   @claims += other.claims
 }

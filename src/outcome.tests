@@ -28,6 +28,13 @@ test "the totals keep write-offs apart from restorations" {
   expect totals.loss() == 1_297_500
 }
 
+test "the totals count the transport of just the works that are restored" {
+  flood = Scenario { name: "flood", water_cm: 25, transport_rate: 1500 }
+  totals = plain_outcomes(four_works(), [flood], 0)[0].totals
+  expect totals == Totals { ..flooded(four_works(), 0).totals, transport: 3000, claims: 1_201_500 }
+  expect totals.loss() == 1_300_500
+}
+
 test "the largest claims come first, and equal ones keep the file's order" {
   largest = flooded(four_works(), 9).largest
   expect largest.map(filed => filed.position) == [2, 1, 3]

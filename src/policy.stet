@@ -1,5 +1,5 @@
 // The plain version of the rules that turn one work's damage into a loss and a claim.
-import ./damage { Damage, Scenario }
+import ./damage { Damage, Scenario, TransportRate }
 import ./money { Percent, WorkAmount, portion }
 import ./works { Work }
 
@@ -9,10 +9,20 @@ pub data Settlement {
   is_written_off: Bool,
   loss: WorkAmount,
   claim_amount: WorkAmount,
-} where claim_amount <= loss, is_written_off or loss == damage.restoration + damage.lost_value
+} where claim_amount <= loss, is_written_off or loss >= damage.restoration + damage.lost_value
+
+// What transport added to the loss.
+pub inline fn Settlement.transport(self) -> WorkAmount {
+  if @is_written_off { 0 } else { @loss - @damage.total() }
+}
 
 pub fn reaches_threshold(work: Work, damage: Damage) -> Bool {
   damage.total().units * money.whole >= work.agreed_value.units * work.write_off_percent.units
+}
+
+// Even with transport, a loss never exceeds the agreed value.
+inline fn loss_if_restored(work: Work, damaged: WorkAmount, rate: TransportRate) -> WorkAmount {
+  if damaged == 0 { 0 } else { min(damaged + rate, work.agreed_value) }
 }
 
 // The deductible comes off first, then the owner's percentage, and the limit caps what's left.
@@ -31,8 +41,17 @@ pub fn settle(work: Work, scenario: Scenario) -> Settlement {
   spec damaged = result.damage.restoration + result.damage.lost_value
   claim result.is_written_off
     == (damaged.units * 10_000 >= work.agreed_value.units * work.write_off_percent.units)
-  claim result.loss == if result.is_written_off { work.agreed_value } else { damaged }
+  claim result.loss
+    == if result.is_written_off { work.agreed_value } else { damaged + result.transport() }
   claim result.loss <= work.agreed_value
+
+  // Only a work that's restored has transport. It has the whole rate, short of its agreed value.
+  claim result.transport() <= scenario.transport_rate
+  claim if damaged == 0 or result.is_written_off {
+    result.transport() == 0
+  } else {
+    result.transport() == scenario.transport_rate or result.loss == work.agreed_value
+  }
 
   // The insurer never pays the deductible, or more than the limit.
   claim result.claim_amount == 0 or result.claim_amount <= result.loss - work.deductible
@@ -49,7 +68,12 @@ pub fn settle(work: Work, scenario: Scenario) -> Settlement {
 
   estimate = damage.estimate(work, scenario)
   is_written_off = reaches_threshold(work, estimate)
-  loss = if is_written_off { work.agreed_value } else { estimate.total() }
+  loss = if is_written_off {
+    work.agreed_value
+  } else {
+    loss_if_restored(work, estimate.total(), scenario.transport_rate)
+  }
+
   Settlement { damage: estimate, is_written_off, loss, claim_amount: claim_for(work, loss) }
 }
 
@@ -60,6 +84,8 @@ pub spec fn settle_all(works: [Work], scenario: Scenario) -> [Settlement] {
 
 pub spec fn claims_of(settled: [Settlement]) -> Int { settled.sum(one => one.claim_amount.units) }
 pub spec fn loss_of(settled: [Settlement]) -> Int { settled.sum(one => one.loss.units) }
+
+pub spec fn transport_of(settled: [Settlement]) -> Int { settled.sum(one => one.transport().units) }
 
 // Whether this harm, in hundredths of a percent, takes the work's damage to its threshold.
 pub spec fn writes_off(degree: Int, work: Work) -> Bool {

@@ -40,3 +40,25 @@ test "an odd centime goes to the owner" {
   work = Work { ..painting(), deductible: 148_749.99, owner_percent: 50 }
   expect settle(work, flood()).claim_amount == 0.01
 }
+
+fn flood_with(transport_rate: TransportRate) -> Scenario { Scenario { ..flood(), transport_rate } }
+
+test "transport is added to a restored work's loss, before its terms apply" {
+  settled = settle(Work { ..painting(), deductible: 149_000 }, flood_with(1500))
+  expect settled.damage == settle(painting(), flood()).damage
+  expect settled.transport() == 1500 and settled.loss == 150_250 and settled.claim_amount == 1250
+}
+
+test "an undamaged work has no transport, and nor has a write-off" {
+  work = each(Work { ..painting(), shelf_cm: 25 }, Work { ..painting(), write_off_percent: 10 })
+  expect settle(work, flood_with(1500)) == settle(work, flood())
+  expect settle(work, flood_with(1500)).transport() == 0
+}
+
+test "transport stops at the agreed value, and doesn't write the work off" {
+  expect settle(painting(), flood_with(851_249.99)).loss == 999_999.99
+
+  settled = settle(painting(), flood_with(each(851_250, 851_250.01, 1_000_000)))
+  expect settled.loss == 1_000_000 and settled.transport() == 851_250
+  expect not settled.is_written_off
+}

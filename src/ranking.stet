@@ -94,12 +94,13 @@ inline fn widen(edit envelope: Envelope?, other: Envelope) {
 }
 
 // No work's damage is more than `worst`'s, and one that's written off is worth no more than its
-// damage divided by its threshold.
+// damage divided by its threshold. One that's restored loses at most its damage and transport.
 fn Envelope.may_beat(self, cutoff: Rank, scenario: Scenario) -> Bool {
   if not @ceiling.is_ahead_of(cutoff) { return false }
   most_damage = damage.estimate(@worst, scenario).total()
+  most_cost = most_damage + scenario.transport_rate
   most_damage > 0
-    and most_damage.units * whole >= cutoff.amount.units * @worst.write_off_percent.units
+    and most_cost.units * whole >= cutoff.amount.units * @worst.write_off_percent.units
 }
 
 // The dear works' ceilings, and each band's envelope for the others.

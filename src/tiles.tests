@@ -38,12 +38,12 @@ fn expect_same_as_plain(mixed: [Work], nights: [damage.Scenario]) {
 }
 
 test "any work gets the plain amounts" (work: Work, night: damage.Scenario) {
-  expect_same_as_plain([work], [night])
+  expect_same_as_plain([work], [damage.Scenario { ..night, transport_rate: 0 }])
 }
 
 test "lifelike works get the plain amounts" (seed: u32) {
   var rng = random.new(seed)
-  nights = List.filled_by(tile_size, _ => fixtures.random_scenario(edit rng))
+  nights = List.filled_by(tile_size, _ => fixtures.random_perils(edit rng))
   expect_same_as_plain(random_works(edit rng, 1 + rng.below(40)), nights)
 }
 

@@ -1,12 +1,12 @@
 // Settles works side by side, one in each vector lane. policy.stet is the plain version of this.
 //
 // The lanes are floats that hold whole numbers, such as centimes or hundredths of a percent.
-import ./damage { Damage, Scenario }
+import ./damage { Damage, Scenario, TransportRate }
 import ./exposure { Exposure, Perils, fee_of }
 import ./floats { greater, holds, lesser, to_francs }
 import ./inventory { Fields, Packed, settle_packed }
 import ./lane { Amounts, Terms }
-import ./money { Francs, whole }
+import ./money { Amount, Francs, whole }
 import ./outcome { Totals }
 import ./policy { Settlement }
 import ./rows { Largest, Sum, lanes }
@@ -248,6 +248,12 @@ inline fn Columns.find_losses(self, edit results: Results) {
   }
 }
 
+inline fn Columns.add_transport(self, rate: TransportRate, edit results: Results) {
+  for slot in 0..block_size {
+    results.loss[slot] = @terms(slot).with_transport(results.loss[slot], F64(rate.units))
+  }
+}
+
 inline fn Columns.find_claims(self, edit results: Results) {
   claim identical(results, Results { ..old results, claim_amount: results.claim_amount })
   claim every slot in 0..block_size {
@@ -290,7 +296,24 @@ spec fn Sums.add_up(self, settled: [Settlement], slots: Int) -> Bool {
     and every one in done { one.claim_amount.units <= @largest }
 }
 
-inline fn Results.summarize(self, settled: ProofOnly<List<Settlement>>) -> BlockSummary {
+inline fn Results.total_transport(self) -> Amount {
+  var transports = Sum()
+  for row in 0..block_size / lanes {
+    for k in 0..lanes {
+      slot = row * lanes + k
+      added = @loss[slot] - (@restoration[slot] + @lost_value[slot])
+      transports.add(k, if @is_written_off[slot] == 1.0 { 0.0 } else { added })
+    }
+  }
+
+  Francs.units(transports.finish())
+}
+
+inline fn Results.summarize(
+  self,
+  transport: Amount,
+  settled: ProofOnly<List<Settlement>>,
+) -> BlockSummary {
   proved require @are(settled)
 
   claim result.totals.adds_up(settled)
@@ -343,6 +366,7 @@ inline fn Results.summarize(self, settled: ProofOnly<List<Settlement>>) -> Block
     written_off_count: written_off.finish(),
     restoration: Francs.units(restorations.finish()),
     lost_value: Francs.units(lost_values.finish()),
+    transport,
     write_offs: Francs.units(write_offs.finish()),
     claims: Francs.units(claims.finish()),
   }
@@ -361,6 +385,11 @@ pub simd fn Block.settle(self, scenario: Scenario, edit results: Results) -> Blo
   @columns.find_harm(scenario, edit results)
   spec harms = results.harm
   @columns.find_losses(edit results)
+  has_transport = scenario.transport_rate > 0
+  if has_transport {
+    @columns.add_transport(scenario.transport_rate, edit results)
+  }
+
   @columns.find_claims(edit results)
   prove every slot, work in @works { results.slot_is(slot, settled[slot]) } by {
     lane.settles_exactly(@columns.terms(slot), harms[slot], work.work(), scenario)
@@ -371,7 +400,8 @@ pub simd fn Block.settle(self, scenario: Scenario, edit results: Results) -> Blo
     lane.spare_is_untouched(@columns.terms(slot), harms[slot])
   }
 
-  results.summarize(proof_only(settled))
+  transport = if has_transport { results.total_transport() } else { 0 }
+  results.summarize(transport, proof_only(settled))
 }
 
 pub fn Results.claim_at(self, slot: Slot) -> Francs {

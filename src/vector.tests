@@ -45,3 +45,14 @@ test "the lanes write off a work at its threshold, and not a centime below" {
   below = Work { ..at, agreed_value: 875_000.01 }
   expect_same_as_plain([at, below], Scenario { name: "flood", water_cm: 25 })
 }
+
+test "the lanes add transport up to the agreed value, and only for a work that's restored" {
+  works = [
+    painting(),
+    Work { ..painting(), deductible: 1_000_000.01 },
+    Work { ..painting(), shelf_cm: 25 },
+    Work { ..painting(), write_off_percent: 10 },
+  ]
+  transport_rate: TransportRate = each(0.01, 851_249.99, 851_250, 851_250.01, 1_000_000)
+  expect_same_as_plain(works, Scenario { name: "flood", water_cm: 25, transport_rate })
+}
