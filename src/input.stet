@@ -2,7 +2,7 @@
 // whole.
 import csv
 import unicode
-import ./damage { Scenario, room_celsius }
+import ./damage { Scenario, TransportRate, room_celsius }
 import ./money { Amount, Francs, Percent }
 import ./policies { Policies, Policy }
 import ./reinsurance { Cover, Treaty }
@@ -66,6 +66,7 @@ pub inline fn name_in(cell: Str) -> Str {
 }
 
 const signs = ascii_set("+-")
+const padding = ascii_set(" \t")
 
 // The csv library reads 250.000 as 250, though it may mean 250000.
 inline fn could_mark_thousands(figure: Str) -> Bool {
@@ -260,4 +261,11 @@ pub fn read_policies(text: Str) -> Policies {
   })
 
   Policies(list)
+}
+
+// It's written like an amount in a file, so it has no exponent, though `Francs.read` allows one.
+pub fn read_transport_rate(written: Str) -> TransportRate? {
+  figure = written.trim_chars(padding)
+  if figure.lower_ascii().has('e') or could_mark_thousands(figure) { return none }
+  TransportRate.of(try Francs.read(figure))
 }

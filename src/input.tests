@@ -1,5 +1,5 @@
 import random
-import ./fixtures { blanks, file_with_stray_quotes, painting, pairs_of_spellings }
+import ./fixtures { blanks, file_with_stray_quotes, odd_cells, painting, pairs_of_spellings }
 
 const header =
   "id,agreed_value,material,packing,shelf_cm,deductible,owner_percent,limit,write_off_percent"
@@ -301,4 +301,28 @@ test "with policies, the works need that column, and can only name those that ar
 
 test "without policies, that column is ignored" {
   expect read_works(works_under(["250.000"])) == read_works("{header}\n0{good_row}\n")
+}
+
+test "a transport rate is from 0 to a million francs, to the centime" {
+  expect read_transport_rate("0") == 0
+  expect read_transport_rate("800.55") == 800.55
+  expect read_transport_rate("1000000.00") == 1_000_000
+  expect read_transport_rate(each("-0.01", "1000000.01", "0.001", "1.500", "1'500", "")) is none
+}
+
+fn expect_read_as_in_a_file(figure: Str) {
+  file = "{policies_header}\nKeller,\"{figure.replace("\"", "\"\"")}\",\n"
+  policies = read_policies(file) catch _ {
+    expect read_transport_rate(figure) is none
+    return
+  }
+
+  expect read_transport_rate(figure) == TransportRate.of(policies.list[0].deductible)
+}
+
+test "a transport rate is written as amounts are in the files" {
+  for figure in odd_cells { expect_read_as_in_a_file(figure) }
+  for figure in ["1E2", "1,50", "250.0000", "1000.000", "0.500", "+1.500", " 1.500 ", "5\n"] {
+    expect_read_as_in_a_file(figure)
+  }
 }
