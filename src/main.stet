@@ -25,6 +25,7 @@ data Options {
   scenarios: cli.File,  // the water, smoke and heat of each bad night
   policies: cli.File?,  // the policies that cover whole collections
   treaties: cli.File?,  // the reinsurance; without it, the insurer keeps every claim
+  transport: Text?,     // the cost in francs of taking one work to the restorer and back
   ledger: cli.File?,    // also save every loss and its shares in this file
   top: Size = 10,       // how many of each scenario's largest claims to show
   plain: Bool,          // use the slower plain code in place of SIMD, as a cross-check
@@ -35,6 +36,7 @@ Options is cli.Cli {
   scenarios as "SCENARIOS",
   policies as "--policies FILE",
   treaties as "--treaties FILE",
+  transport as "--transport AMOUNT",
   ledger as "--ledger FILE",
   top as "--top N"
 }
@@ -44,6 +46,7 @@ type Failure =
   | bad_input(Text)
   | unreadable(Text)
   | unwritable(Text)
+  | bad_transport
   | ledger_is_input
   | ledger_is_report
 
@@ -82,6 +85,13 @@ fn save_ledger(
   } catch io.Error(e) {
     fail Failure.unwritable("the ledger wasn't saved: {e.unquoted()}")
   }
+}
+
+fn load_scenarios(options: Options) -> List<Scenario> {
+  rate = input.read_transport_rate(options.transport else "0") else fail Failure.bad_transport
+  var scenarios = load(options.scenarios, input.read_scenarios)
+  for edit scenario in scenarios { scenario.transport_rate = rate }
+  scenarios
 }
 
 fn load_works(file: cli.File, policies: Policies?) -> Inventory {
@@ -142,7 +152,7 @@ fn work_out(
 }
 
 fn run(options: Options) {
-  scenarios = load(options.scenarios, input.read_scenarios)
+  scenarios = load_scenarios(options)
   cover = if options.treaties is some(file) { load(file, input.read_cover) } else { Cover() }
   policies = options.policies.map(file => load(file, input.read_policies))
   (inventory, outcomes) = work_out(options, policies, scenarios)
@@ -151,8 +161,9 @@ fn run(options: Options) {
     save_ledger(options, file, inventory, schedule, scenarios, outcomes, cover)
   }
 
+  shows_transport = options.transport is not none
   io.with_stdout(
-    add => report.write(inventory, schedule, scenarios, outcomes, cover, add)
+    add => report.write(inventory, schedule, scenarios, outcomes, cover, shows_transport, add)
   ) catch e {
     fail Failure.unwritable("the report is incomplete: {e.text()}")
   }
@@ -168,6 +179,8 @@ fn main() -> u8 {
     return match failure {
       :bad_input(message) => report_error(1, message)
       :unreadable(message) => report_error(2, message)
+      :bad_transport =>
+        report_error(2, "--transport has to be from 0 to 1000000, written as 1500 or 1500.50")
       :ledger_is_input => report_error(2, "--ledger would overwrite an input")
       :ledger_is_report =>
         report_error(2, "--ledger would replace the file that the report is going to")

@@ -697,3 +697,45 @@ test "with policies, the works need a column for them" with scenarios {
     expect_with_policies("", CommandResult { exit_code: 1, stderr })
   })
 }
+
+test "transport is in the ledger's losses and shares, up to the agreed value" with scenarios {
+  with_sample(() => {
+    works = """
+      {works_header}
+      Wet,20000,photograph,unpacked,45,1000,0,,60
+      Cheap,2000,photograph,unpacked,45,0,0,,60
+      Soaked,30000,photograph,unpacked,0,0,0,,60
+      Dry,50000,photograph,unpacked,200,0,0,,60
+
+      """
+    write_file("works.csv", works)
+    write_file("scenarios.csv", "{scenarios_header}\nflood,50,,\n")
+    write_file("treaties.csv", "{treaties_header}\nAare Re,0,,50\n")
+    options = "--transport 1800 --treaties treaties.csv --ledger out.csv" + each("", " --plain")
+    expect run_command("works.csv scenarios.csv {options}").stdout.contains("""
+      Restoration     910.00
+      Lost value      220.00
+      Transport     3'370.00
+      Write-offs   30'000.00
+      Loss         34'500.00
+      """)
+    expect read_file("out.csv") == """
+      \u{feff}scenario,id,agreed_value,restoration,lost_value,written_off,loss,owner,insurer,reinsurers
+      flood,Wet,20000.00,500.00,200.00,false,2500.00,1000.00,750.00,750.00
+      flood,Cheap,2000.00,410.00,20.00,false,2000.00,0.00,1000.00,1000.00
+      flood,Soaked,30000.00,5500.00,30000.00,true,30000.00,0.00,15000.00,15000.00
+
+      """
+  })
+}
+
+test "a wrong transport rate exits with 2, and names the option" with scenarios {
+  with_sample(() => {
+    for rate in ["1.500", "1000000.01", "-1", "1e3", "free"] {
+      expect run_command("works.csv scenarios.csv --transport {rate}") == CommandResult {
+        exit_code: 2,
+        stderr: "artloss: --transport has to be from 0 to 1000000, written as 1500 or 1500.50\n",
+      }
+    }
+  })
+}

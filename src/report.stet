@@ -52,13 +52,14 @@ fn heading(scenario: Scenario) -> Text {
   "== {printf.replace_control_chars(scenario.name)}: {perils.join(", ")} ==\n"
 }
 
-fn loss_table(totals: Totals, statement: Statement?) -> Table {
+fn loss_table(totals: Totals, statement: Statement?, shows_transport: Bool) -> Table {
   var rows: List<(Str, Amount)> = [
     ("Restoration", totals.restoration),
     ("Lost value", totals.lost_value),
-    ("Write-offs", totals.write_offs),
-    ("Loss", totals.loss()),
   ]
+  if shows_transport { rows.push(("Transport", totals.transport)) }
+  rows.push(("Write-offs", totals.write_offs))
+  rows.push(("Loss", totals.loss()))
   if statement is some(stated) {
     rows.push(("Due", stated.due))
     rows.push(("Policy deductibles", stated.deducted))
@@ -140,11 +141,12 @@ fn write_section(
   outcome: Outcome,
   cover: Cover,
   schedule: Schedule?,
+  shows_transport: Bool,
 ) {
   Outcome { totals, largest, statement } = outcome
   out.push('\n')
   out.extend(heading(scenario))
-  loss_table(totals, statement).write_to(edit out)
+  loss_table(totals, statement, shows_transport).write_to(edit out)
   if not largest.is_empty() {
     out.push('\n')
     claim_table(ids, largest, Cession(cover, totals.claims)).write_to(edit out)
@@ -169,6 +171,7 @@ pub fn write(
   scenarios: [Scenario],
   outcomes: [Outcome],
   cover: Cover,
+  shows_transport: Bool,
   add: fn([u8]) fails io.Error,
 ) {
   require outcomes.size == scenarios.size
@@ -191,7 +194,15 @@ pub fn write(
       } else {
         start = (first + k - 1) * sections_per_piece
         for i in start..min(start + sections_per_piece, scenarios.size) {
-          write_section(edit out, inventory.ids, scenarios[i], outcomes[i], cover, schedule)
+          write_section(
+            edit out,
+            inventory.ids,
+            scenarios[i],
+            outcomes[i],
+            cover,
+            schedule,
+            shows_transport,
+          )
         }
       }
 
