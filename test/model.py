@@ -115,17 +115,19 @@ def harm_to(material, packing, shelf, water, smoke, heat):
     return harm, to_hundredth_percent(harm**2)
 
 
-def settle(work, scenario):
+def settle(work, scenario, rate):
     _, value, material, packing, shelf, deductible, owner_share, limit, threshold = work[:9]
     harm, square = harm_to(material, packing, shelf, *scenario[1:])
     restoration = floor(harm * (MATERIALS[material][-1] * 100 + value // 20))
     lost_value = floor(square * value)
     written_off = Fraction(restoration + lost_value, value) >= Fraction(threshold, 10000)
-    loss = value if written_off else restoration + lost_value
+    damage = restoration + lost_value
+    transport = min(rate, value - damage) if damage and not written_off else 0
+    loss = value if written_off else damage + transport
     borne = min(loss, deductible)
     borne += (loss - borne) * owner_share // 10000
     claim = loss - borne if limit is None else min(loss - borne, limit)
-    return restoration, lost_value, written_off, loss, claim
+    return restoration, lost_value, written_off, loss, claim, transport
 
 
 def apply_policies(works, settled, policies):
@@ -146,7 +148,7 @@ def apply_policies(works, settled, policies):
         sums["Over policy limits"] += rest - claim
         together = [due and floor(Fraction(claim * dues, due)) for dues in running]
         for k, i in enumerate(members[name]):
-            settled[i] = (*settled[i][:4], together[k + 1] - together[k])
+            settled[i] = (*settled[i][:4], together[k + 1] - together[k], settled[i][5])
         if claim:
             figures = [sum(losses), due, claim, sum(losses) - claim]
             ranked.append((claim, [name, str(len(losses)), *map(decimal, figures)]))
@@ -161,21 +163,21 @@ def recoveries(claims):
     ]
 
 
-def expected(works, scenarios, top, policies):
+def expected(works, scenarios, top, policies, rate):
     """Returns the ledger's rows, and the rows of the report's overview and of its other tables."""
     ledger, overview, details = [], [], []
     for scenario in scenarios:
-        settled = [settle(work, scenario) for work in works]
+        settled = [settle(work, scenario, rate or 0) for work in works]
         sums, ranked_policies = apply_policies(works, settled, policies) if policies else ({}, [])
         claims = sum(row[4] for row in settled)
         ceded = sum(recoveries(claims))
-        so_far, ranked, totals, parts = 0, [], [0] * 4, [0] * 3
-        for work, (restoration, lost_value, written_off, loss, claim) in zip(works, settled):
+        so_far, ranked, totals, parts = 0, [], [0] * 4, [0] * 4
+        for work, (restoration, lost_value, written_off, loss, claim, transport) in zip(works, settled):
             reinsurers = claim and (so_far + claim) * ceded // claims - so_far * ceded // claims
             so_far += claim
             shares = [loss - claim, claim - reinsurers, reinsurers]
             totals = [a + b for a, b in zip(totals, [loss, *shares])]
-            added = [0, 0, loss] if written_off else [restoration, lost_value, 0]
+            added = [0, 0, 0, loss] if written_off else [restoration, lost_value, transport, 0]
             parts = [a + b for a, b in zip(parts, added)]
             if loss:
                 ledger.append([
@@ -188,9 +190,10 @@ def expected(works, scenarios, top, policies):
 
         counts = [sum(row[3] > 0 for row in settled), sum(row[2] for row in settled)]
         overview.append([scenario[0], *map(str, counts), *map(decimal, totals)])
-        labels = ["Restoration", "Lost value", "Write-offs", "Loss", *sums, "Claims"]
+        labels = ["Restoration", "Lost value", "Transport", "Write-offs", "Loss", *sums, "Claims"]
         amounts = [*parts, totals[0], *sums.values(), claims]
-        details += [[label, decimal(n)] for label, n in zip(labels, amounts)]
+        lines = [[label, decimal(n)] for label, n in zip(labels, amounts)]
+        details += [line for line in lines if line[0] != "Transport" or rate is not None]
         for table in [ranked, ranked_policies]:
             details += [row for _, row in sorted(table, key=lambda pair: -pair[0])[:top]]
         for (name, attachment, limit, share), paid in zip(TREATIES, recoveries(claims)):
@@ -212,8 +215,8 @@ def expect_rows(what, actual, wanted):
     assert len(actual) == len(wanted), f"{what}: got {len(actual)} rows, not {len(wanted)}"
 
 
-def check(works, scenarios, top, policies=None):
-    """With policies, each work ends with the name of its own."""
+def check(works, scenarios, top, policies=None, rate=None):
+    """With policies, each work ends with the name of its own. The rate is for transport."""
     save(
         "works.csv",
         "id agreed_value material packing shelf_cm deductible owner_percent limit write_off_percent"
@@ -221,12 +224,14 @@ def check(works, scenarios, top, policies=None):
         [[w[0], decimal(w[1]), *w[2:5], *map(decimal, w[5:9]), *w[9:]] for w in works],
     )
     save("scenarios.csv", "name water_cm smoke_percent heat_celsius", scenarios)
-    wanted_ledger, wanted_report = expected(works, scenarios, top, policies)
+    wanted_ledger, wanted_report = expected(works, scenarios, top, policies, rate)
 
     command = f"works.csv scenarios.csv --treaties treaties.csv --top {top}".split()
     if policies:
         save("policies.csv", "policy deductible limit", [[p[0], *map(decimal, p[1:])] for p in policies])
         command += ["--policies", "policies.csv"]
+    if rate is not None:
+        command += ["--transport", decimal(rate)]
 
     for options in [[], ["--ledger", "ledger.csv"], ["--ledger", "ledger.csv", "--plain"]]:
         report = subprocess.check_output([os.environ["PROGRAM"], *command, *options], encoding="utf-8")
@@ -258,3 +263,9 @@ names = rng.choices(["", *(p[0] for p in policies)], [1 / (n + 1) for n in range
 collections = [(*random_work(rng, number), name) for number, name in enumerate(names)]
 check(collections, SCENARIOS, 3000, policies)
 check(collections, MANY_SCENARIOS, 5, policies)
+
+# Many works are worth less than these rates. Without transport, the store would go by bands.
+check(store, MANY_SCENARIOS, 5, rate=150_055)
+check(collections, SCENARIOS, 3000, policies, rate=150_055)
+for rate in [0, 1, 10**8]:
+    check(store[:2000], SCENARIOS, 2000, rate=rate)
