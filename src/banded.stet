@@ -41,7 +41,7 @@ pub fn plain_outcomes(inventory: Inventory, scenarios: [Scenario], top: Size) ->
 // Gives each scenario's totals and its `top` largest claims, by whichever way is quicker.
 pub fn outcomes(inventory: Inventory, scenarios: [Scenario], top: Size) -> List<Outcome> {
   claim list_the_largest(result, inventory.works, scenarios, top)
-  claim if scenarios.size < fewest_nights {
+  claim if scenarios.size < fewest_nights or scenarios.any(night => night.transport_rate > 0) {
     sweep.are_right(result, inventory.works, scenarios, top)
   }
 

@@ -26,6 +26,8 @@ pub spec fn Scenario.is_like(self, other: Scenario) -> Bool {
     and @transport_rate == other.transport_rate
 }
 
+pub spec fn Scenario.without_transport(self) -> Scenario { Scenario { ..self, transport_rate: 0 } }
+
 pub data Damage { restoration: WorkAmount, lost_value: WorkAmount }
 
 // This may be more than the work is worth.

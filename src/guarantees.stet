@@ -1,6 +1,6 @@
 // What follows from the way that schedule.stet spreads a policy's claim.
 import ./outcome { Totals }
-import ./policy { Settlement, claims_of, loss_of }
+import ./policy { Settlement, claims_of, loss_of, transport_of }
 import ./schedule { Schedule }
 import ./statement { Statement, deducted_by, over_limits_of }
 
@@ -153,12 +153,13 @@ proof fn sums_ignore_order(
 }
 
 // All of the totals but the claims.
-spec fn losses_of(settled: [Settlement]) -> (Int, Int, Int, Int, Int) {
+spec fn losses_of(settled: [Settlement]) -> (Int, Int, Int, Int, Int, Int) {
   (
     settled.count(one => one.loss > 0),
     settled.count(one => one.is_written_off),
     settled.sum(one => if one.is_written_off { 0 } else { one.damage.restoration.units }),
     settled.sum(one => if one.is_written_off { 0 } else { one.damage.lost_value.units }),
+    transport_of(settled),
     settled.sum(one => if one.is_written_off { one.loss.units } else { 0 }),
   )
 }

@@ -1,5 +1,5 @@
 // What one vector lane does to one work, given its harm. policy.stet is the plain version of this.
-import ./damage { Scenario }
+import ./damage { Scenario, TransportRate }
 import ./floats { greater, holds, lesser, per_whole }
 import ./inventory { Fields, Packed }
 import ./money { Percent, whole }
@@ -49,6 +49,11 @@ pub inline fn Terms.amounts(self, harm: F64) -> Amounts {
 // A write-off's loss is the agreed value already, so it gets none.
 pub inline fn Terms.with_transport(self, loss: F64, rate: F64) -> F64 {
   if loss >= 1.0 { lesser(loss + rate, @agreed_value) } else { loss }
+}
+
+// What transport added to the loss.
+pub inline fn Amounts.transport(self) -> F64 {
+  if @is_written_off == 1.0 { 0.0 } else { @loss - (@restoration + @lost_value) }
 }
 
 pub inline fn Terms.claim_for(self, loss: F64) -> F64 {
@@ -131,6 +136,16 @@ pub spec fn Amounts.are(self, settled: Settlement) -> Bool {
     and holds(@loss, settled.loss.units)
 }
 
+// A lane's amounts once any transport is added. At a rate of 0, that step is skipped.
+pub spec fn Terms.amounts_at(self, harm: F64, rate: TransportRate) -> Amounts {
+  bare = @amounts(harm)
+  if rate > 0 {
+    Amounts { ..bare, loss: @with_transport(bare.loss, F64(rate.units)) }
+  } else {
+    bare
+  }
+}
+
 pub const untouched = Settlement {
   damage: damage.Damage { restoration: 0, lost_value: 0 },
   is_written_off: false,
@@ -199,11 +214,21 @@ pub proof fn settles_exactly(terms: Terms, harm: F64, work: Work, scenario: Scen
   require terms.are_of(work), holds(harm, damage.harm(work, scenario).units)
 
   spec settled = policy.settle(work, scenario)
-  spec amounts = terms.amounts(harm)
+  spec amounts = terms.amounts_at(harm, scenario.transport_rate)
   claim amounts.are(settled)
   claim holds(terms.claim_for(amounts.loss), settled.claim_amount.units)
 
   damage_is_exact(terms, harm, work, damage.harm(work, scenario))
+  bare = policy.settle(work, scenario.without_transport())
+  policy.transport_is_not_damage(work, scenario)
+  prove terms.amounts(harm).are(bare)
+  transport_is_exact(
+    terms,
+    terms.amounts(harm).loss,
+    bare.loss.units,
+    work.agreed_value.units,
+    scenario.transport_rate,
+  )
   claim_is_exact(
     terms,
     amounts.loss,
@@ -211,6 +236,32 @@ pub proof fn settles_exactly(terms: Terms, harm: F64, work: Work, scenario: Scen
     work.deductible.units,
     work.owner_percent.units,
     (work.limit else work.agreed_value).units,
+  )
+}
+
+proof fn transport_is_exact(terms: Terms, lane: F64, loss: Int, value: Int, rate: TransportRate) {
+  require holds(lane, loss), holds(terms.agreed_value, value), loss <= money.max_work_amount.units
+
+  spec raised = if loss == 0 { 0 } else { min(loss + rate.units, value) }
+  claim holds(terms.with_transport(lane, F64(rate.units)), raised)
+
+  floats.compares_exactly(lane, 1.0, loss, 1)
+  floats.adds_exactly(lane, F64(rate.units), loss, rate.units)
+  floats.compares_exactly(lane + F64(rate.units), terms.agreed_value, loss + rate.units, value)
+}
+
+pub proof fn transport_reads_back(amounts: Amounts, settled: Settlement) {
+  require amounts.are(settled)
+
+  claim holds(amounts.transport(), settled.transport().units)
+
+  (restoration, lost_value) = (settled.damage.restoration.units, settled.damage.lost_value.units)
+  floats.adds_exactly(amounts.restoration, amounts.lost_value, restoration, lost_value)
+  floats.subtracts_exactly(
+    amounts.loss,
+    amounts.restoration + amounts.lost_value,
+    settled.loss.units,
+    restoration + lost_value,
   )
 }
 
@@ -237,14 +288,15 @@ proof fn claim_is_exact(
   floats.subtracts_exactly(lane_excess, borne, excess, excess * percent / whole)
 }
 
-pub proof fn spare_is_untouched(terms: Terms, harm: F64) {
+pub proof fn spare_is_untouched(terms: Terms, harm: F64, rate: TransportRate) {
   require terms.are_spare(), holds(harm, 0)
 
-  claim terms.amounts(harm).are(untouched), holds(terms.claim_for(terms.amounts(harm).loss), 0)
+  spec amounts = terms.amounts_at(harm, rate)
+  claim amounts.are(untouched), holds(terms.claim_for(amounts.loss), 0)
 
-  amounts = terms.amounts(harm)
   floats.portion_is_exact(terms.full_restoration, harm, 0, 0)
   floats.portion_is_exact(terms.agreed_value, per_whole(harm * harm), 0, 0)
   floats.adds_exactly(amounts.restoration, amounts.lost_value, 0, 0)
+  transport_is_exact(terms, terms.amounts(harm).loss, 0, 0, rate)
   claim_is_exact(terms, amounts.loss, 0, 0, 0, 0)
 }

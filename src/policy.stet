@@ -77,6 +77,15 @@ pub fn settle(work: Work, scenario: Scenario) -> Settlement {
   Settlement { damage: estimate, is_written_off, loss, claim_amount: claim_for(work, loss) }
 }
 
+// Transport never changes whether a work is damaged or written off, and never lowers its claim.
+pub proof fn transport_is_not_damage(work: Work, scenario: Scenario) {
+  spec settled = settle(work, scenario)
+  spec bare = settle(work, scenario.without_transport())
+  claim settled.damage == bare.damage, settled.is_written_off == bare.is_written_off
+  claim (settled.loss > 0) == (bare.loss > 0), settled.loss == bare.loss + settled.transport()
+  claim settled.claim_amount >= bare.claim_amount
+}
+
 // Each work's settlement, in the file's order.
 pub spec fn settle_all(works: [Work], scenario: Scenario) -> [Settlement] {
   works.map(work => settle(work, scenario))

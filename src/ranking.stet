@@ -72,7 +72,7 @@ proof fn passed_over_rightly(
     damage.harm(envelope.worst, scenario),
   )
   prove settled.loss.units * envelope.worst.write_off_percent.units
-    <= settled.damage.total().units * whole
+    <= (settled.damage.total() + scenario.transport_rate).units * whole
 }
 
 inline fn widen(edit envelope: Envelope?, other: Envelope) {

@@ -8,7 +8,7 @@ import ./inventory { Fields, Packed, settle_packed }
 import ./lane { Amounts, Terms }
 import ./money { Amount, Francs, whole }
 import ./outcome { Totals }
-import ./policy { Settlement }
+import ./policy { Settlement, transport_of }
 import ./rows { Largest, Sum, lanes }
 
 // A block and its results fit in the fastest cache together.
@@ -92,7 +92,7 @@ pub spec fn Results.slot_is(self, slot: Slot, settled: Settlement) -> Bool {
   @amounts(slot).are(settled) and holds(@claim_amount[slot], settled.claim_amount.units)
 }
 
-spec fn Results.amounts(self, slot: Slot) -> Amounts {
+inline fn Results.amounts(self, slot: Slot) -> Amounts {
   Amounts {
     restoration: @restoration[slot],
     lost_value: @lost_value[slot],
@@ -249,6 +249,14 @@ inline fn Columns.find_losses(self, edit results: Results) {
 }
 
 inline fn Columns.add_transport(self, rate: TransportRate, edit results: Results) {
+  claim identical(results, Results { ..old results, loss: results.loss })
+  claim every slot in 0..block_size {
+    identical(
+      results.loss[slot],
+      @terms(slot).with_transport((old results).loss[slot], F64(rate.units)),
+    )
+  }
+
   for slot in 0..block_size {
     results.loss[slot] = @terms(slot).with_transport(results.loss[slot], F64(rate.units))
   }
@@ -296,13 +304,28 @@ spec fn Sums.add_up(self, settled: [Settlement], slots: Int) -> Bool {
     and every one in done { one.claim_amount.units <= @largest }
 }
 
-inline fn Results.total_transport(self) -> Amount {
+spec fn is_transport_of(total: Int, settled: [Settlement], slots: Int) -> Bool {
+  total <= slots * money.max_work_amount.units
+    and total == transport_of(settled[..slots.clamp(0, settled.size)])
+}
+
+// It's apart from the other sums, so that it costs nothing in a run without transport.
+inline fn Results.total_transport(self, settled: ProofOnly<List<Settlement>>) -> Amount {
+  proved require @are(settled)
+
+  claim result.units == transport_of(settled)
+
   var transports = Sum()
   for row in 0..block_size / lanes {
+    invariant is_transport_of(transports.total, settled, row * lanes)
+
     for k in 0..lanes {
+      invariant is_transport_of(transports.total, settled, row * lanes + k)
+
       slot = row * lanes + k
-      added = @loss[slot] - (@restoration[slot] + @lost_value[slot])
-      transports.add(k, if @is_written_off[slot] == 1.0 { 0.0 } else { added })
+      spec one = if slot < settled.size { settled[slot] } else { lane.untouched }
+      proof lane.transport_reads_back(@amounts(slot), one)
+      transports.add(k, @amounts(slot).transport())
     }
   }
 
@@ -314,7 +337,7 @@ inline fn Results.summarize(
   transport: Amount,
   settled: ProofOnly<List<Settlement>>,
 ) -> BlockSummary {
-  proved require @are(settled)
+  proved require @are(settled), transport.units == transport_of(settled)
 
   claim result.totals.adds_up(settled)
   claim every one in settled { one.claim_amount <= result.largest_claim }
@@ -397,10 +420,10 @@ pub simd fn Block.settle(self, scenario: Scenario, edit results: Results) -> Blo
 
   prove every slot in @works.size..block_size { results.slot_is(slot, lane.untouched) } by {
     exposure.zero_is_unharmed(@columns.exposure(slot), scenario)
-    lane.spare_is_untouched(@columns.terms(slot), harms[slot])
+    lane.spare_is_untouched(@columns.terms(slot), harms[slot], scenario.transport_rate)
   }
 
-  transport = if has_transport { results.total_transport() } else { 0 }
+  transport = if has_transport { results.total_transport(proof_only(settled)) } else { 0 }
   results.summarize(transport, proof_only(settled))
 }
 
