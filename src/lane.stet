@@ -219,9 +219,10 @@ pub proof fn settles_exactly(terms: Terms, harm: F64, work: Work, scenario: Scen
   claim holds(terms.claim_for(amounts.loss), settled.claim_amount.units)
 
   damage_is_exact(terms, harm, work, damage.harm(work, scenario))
+
+  // The lane settles the work without transport first, and then raises just its loss.
   bare = policy.settle(work, scenario.without_transport())
   policy.transport_is_not_damage(work, scenario)
-  prove terms.amounts(harm).are(bare)
   transport_is_exact(
     terms,
     terms.amounts(harm).loss,
@@ -245,9 +246,7 @@ proof fn transport_is_exact(terms: Terms, lane: F64, loss: Int, value: Int, rate
   spec raised = if loss == 0 { 0 } else { min(loss + rate.units, value) }
   claim holds(terms.with_transport(lane, F64(rate.units)), raised)
 
-  floats.compares_exactly(lane, 1.0, loss, 1)
   floats.adds_exactly(lane, F64(rate.units), loss, rate.units)
-  floats.compares_exactly(lane + F64(rate.units), terms.agreed_value, loss + rate.units, value)
 }
 
 pub proof fn transport_reads_back(amounts: Amounts, settled: Settlement) {

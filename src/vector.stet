@@ -317,8 +317,6 @@ inline fn Results.total_transport(self, settled: ProofOnly<List<Settlement>>) ->
 
   var transports = Sum()
   for row in 0..block_size / lanes {
-    invariant is_transport_of(transports.total, settled, row * lanes)
-
     for k in 0..lanes {
       invariant is_transport_of(transports.total, settled, row * lanes + k)
 
