@@ -133,6 +133,9 @@ pub proof fn outcome_is_unique(first: Outcome, second: Outcome, top: Int, settle
   largest.largest_are_unique(first.largest, second.largest, top, settled)
 }
 
+// Sorting a few claims at a time keeps them in the cache.
+const spare_claims = 4096
+
 pub fn Outcome.of<T>(works: [T], settle: pure fn(T) -> Settlement, top: Size) -> Outcome {
   spec settled = works.map(work => settle(work))
   claim result.is_right(top, settled)
@@ -141,15 +144,17 @@ pub fn Outcome.of<T>(works: [T], settle: pure fn(T) -> Settlement, top: Size) ->
   for position, work in works {
     invariant totals.adds_up(settled[..position])
     invariant every filed in claims { filed.is_among(settled) and filed.position < position }
+    invariant has_ties_in_order(claims)
     invariant every earlier in 0..position {
       if settled[earlier].claim_amount > 0 {
-        any filed in claims { filed.position == earlier }
+        largest.accounts_for(claims, top, settled[earlier].claim_amount.units, earlier)
       }
     }
 
     settlement = settle(work)
     if settlement.claim_amount > 0 {
       claims.push(Claim { position, settlement, claims_before: totals.claims })
+      if claims.size > 2 * top + spare_claims { largest.keep_largest(edit claims, top) }
     }
 
     totals.add(settlement)

@@ -42,6 +42,12 @@ test "the largest claims come first, and equal ones keep the file's order" {
   expect flooded(four_works(), 2).largest == largest[..2]
 }
 
+test "dropping the smaller claims along the way keeps the largest, and their order" {
+  var works = List.filled(spare_claims + 100, painting())
+  works[spare_claims + 50].agreed_value += 1000
+  expect flooded(works, 3).largest.map(filed => filed.position) == [spare_claims + 50, 0, 1]
+}
+
 test "an empty building has no loss" {
   expect flooded([], 9) == Outcome { totals: Totals {}, largest: [] }
 }

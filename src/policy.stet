@@ -27,8 +27,7 @@ inline fn loss_if_restored(work: Work, damaged: WorkAmount, rate: TransportRate)
 
 // The deductible comes off first, then the owner's percentage, and the limit caps what's left.
 fn claim_for(work: Work, loss: WorkAmount) -> WorkAmount {
-  if loss <= work.deductible { return 0 }
-  excess = loss - work.deductible
+  excess = max(loss - work.deductible, 0)
   covered = excess - portion(excess, work.owner_percent)
   if work.limit is some(limit) { min(covered, limit) } else { covered }
 }
