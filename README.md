@@ -20,6 +20,7 @@ each reinsurer pays, after this overview:
 |-|-|
 | `--policies FILE` | Reads the policies that cover whole collections. Without it, each work is insured alone. |
 | `--treaties FILE` | Reads the reinsurance. Without it, the insurer keeps every claim. |
+| `--transport AMOUNT` | Adds this many francs, from 0 to 1000000, to the loss of each work that's restored. |
 | `--top N` | Shows each scenario's N largest claims and policies, 10 by default. |
 | `--ledger FILE` | Also saves every loss and its three shares as CSV. |
 | `--plain` | Uses plain integer code in place of SIMD, as a cross-check. |
@@ -90,7 +91,7 @@ becomes `'WAHR`, and `'WAHR` becomes `''WAHR`.
 2. **Restoration** costs harm × (the material's fee + 5% of the agreed value). **Lost value** is
    harm² × the agreed value. Together they're the damage.
 3. If the damage reaches the threshold, the work is **written off**, and the loss is its agreed
-   value. Otherwise the loss is the damage.
+   value. Otherwise the loss is the damage, plus any transport.
 4. The **claim** is the loss less the deductible and the owner's percentage, capped at the limit.
    The owner bears the rest.
 5. Each **reinsurer** pays its share of the night's total claims that fall in its layer. That's
@@ -98,6 +99,27 @@ becomes `'WAHR`, and `'WAHR` becomes `''WAHR`.
 
 The terms in step 4 apply to each work alone, and nothing is salvaged from a work that's written
 off. Harm and its square are rounded down to 0.01%, and amounts down to the centime.
+
+## Transport to the restorer
+    tmp/artloss sample/works.csv sample/scenarios.csv --transport 1500
+
+That's a flat rate for packing a work, driving it to the restorer and bringing it back, written as
+amounts are in the files. With the option, even at 0, each scenario has a line for it. The burst
+pipe damages four works:
+
+    Restoration  119'355.00
+    Lost value   164'466.00
+    Transport      6'000.00
+    Write-offs         0.00
+    Loss         289'821.00
+
+- It's added to the loss of each work that's damaged and not written off. It isn't damage, so it
+  doesn't count toward the threshold.
+- **It stops at the agreed value,** which no loss exceeds. So a cheap or badly damaged work may get
+  less than the rate, and `Transport` counts only what was added.
+- The work's terms, its policy's, the treaties and the largest claims all use the new loss. Damage
+  of CHF 700 with transport of 1'500, under a deductible of 1'000, gives a claim of 1'200.
+- The ledger has the same rows and columns. Its `loss` and the three shares include the transport.
 
 ## Policies that cover a collection
     tmp/artloss sample/works.csv sample/scenarios.csv --treaties sample/treaties.csv --top 3 \
@@ -130,7 +152,7 @@ ledger gains a last column, `policy`.
 The proofs are about calls that return, and start from the works as they were read.
 
 **Each work.** Proved for every work and scenario:
-- A loss never exceeds the agreed value.
+- A loss never exceeds the agreed value, even with transport.
 - A work is written off exactly when its damage reaches its threshold.
 - A claim, or with policies a due, is what step 4 says, so it never includes the work's deductible
   or exceeds its limit.
@@ -139,6 +161,14 @@ The proofs are about calls that return, and start from the works as they were re
 
 The first three hold for each claim that the report lists and each loss that's worked out for the
 ledger, with or without `--plain`. That the damage follows steps 1 and 2 is only tested.
+
+**Transport.** Proved, with SIMD and with `--plain`, and with or without policies:
+- It never changes a work's damage, or whether it's damaged or written off.
+- A work that's restored gets the whole rate, or as much as takes its loss to its agreed value. No
+  other work gets any.
+- With a rate above 0, `Transport` counts each work once, and `Restoration`, `Lost value`,
+  `Transport` and `Write-offs` add up exactly to `Loss`, the sum of the works' losses. A rate of 0
+  is worked out as if there were no option.
 
 **Policies.** Proved, with SIMD and with `--plain`:
 - Each work's claim is its part of its policy's claim, as above, and never exceeds its due. Its loss
@@ -166,7 +196,7 @@ What's proved of its totals depends on how they're worked out:
 |-|-|-|
 | Plain | `--plain` | Proved to count each work once, so the loss is the sum of the works' losses |
 | SIMD with policies | `--policies` | Proved to match the plain code exactly |
-| SIMD sweep | Under 16 different scenarios, a small store, a large `--top`, or works worth over about CHF 90 trillion in all | Proved to match the plain code exactly |
+| SIMD sweep | `--transport` above 0, under 16 different scenarios, a small store, a large `--top`, or works worth over about CHF 90 trillion in all | Proved to match the plain code exactly |
 | SIMD bands | Otherwise, which takes over 36,000 works at `--top 10` | **Only tested** to match the plain code |
 
 The bands round by a trick with floats that the prover can't follow. So it isn't proved that their
@@ -184,6 +214,7 @@ accents were typed. Ranges are checked as the files are read. These are only tes
 - The rest of reading, such as dropping the spaces around an id, and refusing joined rows or a
   repeated scenario or policy.
 - That each work gets the policy that it names, and is refused if that isn't listed.
+- Reading `--transport`, and giving its rate to every scenario.
 - That ids and treaties that differ are never taken for repeats.
 - That the ledger never replaces an input or the report.
 - Printing the report and writing the ledger's rows, with each work under its own id and policy,
@@ -211,7 +242,7 @@ Some runs take longer:
 - A pipe is held in memory whole, and so are most files with line breaks inside their cells.
 - The 2,000 scenarios take 0.5 s with `--top 100`, and 3 s with `--top 500`. They can take 2 s if
   they're mild and every work has a low limit, which makes the largest claims hard to pick out.
-- `--plain` also reads the file plainly, and then takes about 0.1 s for each scenario.
+- `--plain` also reads the file plainly, and then takes under 0.1 s for each scenario.
 
 It also writes collections.csv (89 MB), which has the same works in no order under the 20,000
 policies of policies.csv. With `--policies`, on four shared cores of an EPYC with AVX-512:
@@ -225,3 +256,6 @@ policies of policies.csv. With `--policies`, on four shared cores of an EPYC wit
 
 Every work is then settled in every scenario, and each core holds one scenario's dues at a time. The
 2,000 take 25 s if each work's claim is larger than the one before it.
+
+`--transport` above 0 also settles every work in every scenario. On that EPYC, the 2,000 scenarios
+take 0.4 s and 46 MB with it, and 0.08 s without. With `--policies`, it adds no time to speak of.
