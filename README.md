@@ -149,7 +149,8 @@ Policies with equal claims are listed in their file's order, and those with none
 ledger gains a last column, `policy`.
 
 ## What's proved, and what's tested
-The proofs are about calls that return, and start from the works as they were read.
+The proofs start from the files as they were read, and end with the figures before they're printed.
+They don't rule out a crash. **A large run's totals may be only tested:** see "The report" below.
 
 **Each work.** Proved for every work and scenario:
 - A loss never exceeds the agreed value, even with transport.
@@ -167,8 +168,8 @@ ledger, with or without `--plain`. That the damage follows steps 1 and 2 is only
 - A work that's restored gets the whole rate, or as much as takes its loss to its agreed value. No
   other work gets any.
 - With a rate above 0, `Transport` counts each work once, and `Restoration`, `Lost value`,
-  `Transport` and `Write-offs` add up exactly to `Loss`, the sum of the works' losses. A rate of 0
-  is worked out as if there were no option.
+  `Transport` and `Write-offs` add up exactly to `Loss`, the sum of the works' losses. With a rate
+  of 0, the totals are proved only as far as they are without the option.
 
 **Policies.** Proved, with SIMD and with `--plain`:
 - Each work's claim is its part of its policy's claim, as above, and never exceeds its due. Its loss
@@ -185,22 +186,28 @@ ledger, with or without `--plain`. That the damage follows steps 1 and 2 is only
   negative.
 - Each treaty that's accepted pays its share of its layer once, and together they never pay more
   than the claims. No two of them have the same reinsurer, attachment, limit and share.
-- The ledger divides a batch of works at a time. A work's shares don't depend on the batches, and
-  over all the works they add up to the night's shares, so the reinsurers' add up to what the
-  treaties pay.
+- The works' shares in the ledger add up to the night's shares, so the reinsurers' add up to what
+  the treaties pay.
 
-**The report.** It's proved that the claims that it lists are the largest, in order, on every run.
-What's proved of its totals depends on how they're worked out:
+**The report.** On every run, it's proved that the claims that it lists are the largest, in order.
+What's proved of its totals depends on how they're worked out. The first row that fits applies:
 
-| Way | When | Totals, and a listed claim's split between insurer and reinsurers |
+| When | Way | The totals are |
 |-|-|-|
-| Plain | `--plain` | Proved to count each work once, so the loss is the sum of the works' losses |
-| SIMD with policies | `--policies` | Proved to match the plain code exactly |
-| SIMD sweep | `--transport` above 0, under 16 different scenarios, a small store, a large `--top`, or works worth over about CHF 90 trillion in all | Proved to match the plain code exactly |
-| SIMD bands | Otherwise, which takes over 36,000 works at `--top 10` | **Only tested** to match the plain code |
+| `--plain` | Plain | Proved to count each work once, so the loss is the sum of the works' losses |
+| `--policies` | SIMD with policies | Proved to match the plain code exactly |
+| `--transport` above 0 | SIMD sweep | Proved to match the plain code exactly |
+| At least 16 different scenarios, and a large store | SIMD bands | **Only tested** to match the plain code |
+| Any other run | SIMD sweep | Proved to match the plain code exactly |
 
-The bands round by a trick with floats that the prover can't follow. So it isn't proved that their
-totals count each work once, or keep to the rules for each work. What they rely on is proved:
+At `--top 10`, a large store has at least 36,720 works. A larger `--top` or deep water raises that
+number, and a smaller `--top` lowers it. Works worth over about CHF 90 trillion in all never go to
+the bands.
+
+The bands group similar works, and round in a way that the prover can't follow. So it isn't proved
+that their totals count each work once, or keep to the rules for each work. What the treaties pay
+rests on those totals, and so does a listed claim's split between insurer and reinsurers. These
+facts behind the bands are proved:
 - Each work is in one band. A night harms a band's works equally, unless its water is near their
   shelves.
 - Damage never falls as the harm or the agreed value rises, and the bands find the least harm that
@@ -215,6 +222,7 @@ accents were typed. Ranges are checked as the files are read. These are only tes
   repeated scenario or policy.
 - That each work gets the policy that it names, and is refused if that isn't listed.
 - Reading `--transport`, and giving its rate to every scenario.
+- Giving the treaties to the report and the ledger, and the policies to the ledger.
 - That ids and treaties that differ are never taken for repeats.
 - That the ledger never replaces an input or the report.
 - Printing the report and writing the ledger's rows, with each work under its own id and policy,
