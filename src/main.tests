@@ -937,3 +937,36 @@ test "a transport rate of 0 still has its line" with scenarios {
     expect_report("--transport 0", report)
   })
 }
+
+test "a second --treaties doesn't drop the first" with scenarios {
+  with_sample(() => {
+    write_file("low.csv", "{treaties_header}\nAare Re,1000000,1000000,100\n")
+    write_file("high.csv", "{treaties_header}\nGotthard Re,2000000,,90\n")
+    expect_given_twice("--treaties", "--treaties low.csv --treaties high.csv --ledger out.csv")
+  })
+}
+
+fn expect_given_twice(option: Str, options: Str) {
+  result = run_command("works.csv scenarios.csv {options}")
+  expect result.exit_code == 2
+  expect result.stderr.starts_with("artloss: {option} was given twice")
+  expect result.stdout == "" and read_file("out.csv") is none
+}
+
+test "no option takes a second value, even the same one, but --plain may repeat" with scenarios {
+  values: List<(Text, Text)> = [
+    ("--policies", "policies.csv"),
+    ("--treaties", "treaties.csv"),
+    ("--transport", "0"),
+    ("--ledger", "out.csv"),
+    ("--top", "3"),
+  ]
+  with_sample(() => {
+    for (option, value) in values {
+      expect_given_twice(option, "{option} {value} {option} {value}")
+      expect_given_twice(option, "{option}={value} --plain {option} {value}")
+    }
+
+    expect run_command("works.csv scenarios.csv --plain --plain").exit_code == 0
+  })
+}
