@@ -27,6 +27,7 @@ still restored, and `Transport` counts 1'570. The other 230 are in no figure.
 14. Transport never changes which works are damaged or written off.
 15. `Restoration`, `Lost value`, `Transport` and `Write-offs` add up exactly to `Loss`.
 16. Without `--transport`, transport changes no byte of a report or a ledger, and slows nothing.
+17. No option that's given is silently dropped.
 
 ## Other rules that a user would notice
 - Every work in the file is in the one building, and heights and water are measured from one floor.

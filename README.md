@@ -26,7 +26,8 @@ each reinsurer pays, after this overview:
 | `--plain` | Uses plain integer code in place of SIMD, as a cross-check. |
 
 It exits with 1 for a mistake in a file, 2 for a wrong option or a file that can't be read, and 3 if
-the output can't be written.
+the output can't be written. An option that takes a value can't be given twice, even with the same
+value.
 
 If the ledger would replace the file that the report is going to, as in `--ledger x > x`, it exits
 with 2 and writes neither. It can't see past a pipe, as in `--ledger x | tee x`. To get both in one
