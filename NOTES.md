@@ -1,10 +1,7 @@
 # Notes
 
 ## Open questions about the spec
-Should transport be able to take a loss above the agreed value? The ticket adds the whole rate, but
-SPEC.md says that a loss never exceeds that value (rule 2), so transport is only added up to it. A
-work worth CHF 2'000 with damage of 430 and a rate of 1'800 has a loss of 2'000 and not 2'230. It's
-still restored, and `Transport` counts 1'570. The other 230 are in no figure.
+None.
 
 ## Rules that must always hold
 1. The owner's, the insurer's and the reinsurers' shares add up to each loss, to the centime, and
