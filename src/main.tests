@@ -970,3 +970,59 @@ test "no option takes a second value, even the same one, but --plain may repeat"
     expect run_command("works.csv scenarios.csv --plain --plain").exit_code == 0
   })
 }
+
+test "a treaty doesn't pay twice if its repeat has an invisible difference" with scenarios {
+  repeat = each("Aare\u{a0}Re", "Aare Re\u{200e}")
+  treaties = "{treaties_header}\nAare Re,1000000,4000000,40\n{repeat},1000000,4000000,40\n"
+  expect_refusal("treaties.csv", treaties, "this treaty is listed twice, on line 3")
+}
+
+test "a work doesn't count twice if its repeat has an invisible difference" with scenarios {
+  repeat = "Zu\u{308}\u{ad}rich\u{2009}1929 \u{200e}"
+  rows = ["Z\u{fc}rich 1929", "Bern", repeat].map(id => "{id},100000,paper,unpacked,0,0,0,,50\n")
+  message = "the id \"{repeat.replace("\u{200e}", `\xe2\x80\x8e`)}\" is used twice, on line 4"
+  expect_refusal("works.csv", "{works_header}\n{rows.join("")}", message)
+}
+
+test "a work finds its policy despite an invisible difference" with scenarios {
+  with_sample(() => {
+    write_file(
+      "works.csv",
+      """
+        {works_header},policy
+        K 1,4000000,paper,unpacked,0,0,0,,50,Keller\u{a0}Collection
+        K1,2000000,paper,unpacked,0,0,0,,50,Keller Col\u{ad}lection\u{200e}
+        K2,500000,paper,unpacked,0,0,0,,50,\u{200e}
+
+        """,
+    )
+    write_file("scenarios.csv", "{scenarios_header}\nflood,140,,\n")
+    write_file("policies.csv", "{policies_header}\nKeller Collection,60000,3000000\n")
+    report = """
+      3 works, agreed value CHF 6'500'000.00
+
+      Scenario  Damaged  Written off          Loss        Owners       Insurer  Reinsurers
+      flood           3            3  6'500'000.00  3'000'000.00  3'500'000.00        0.00
+
+      == flood: 140 cm of water ==
+      Restoration                 0.00
+      Lost value                  0.00
+      Write-offs          6'500'000.00
+      Loss                6'500'000.00
+      Due                 6'500'000.00
+      Policy deductibles     60'000.00
+      Over policy limits  2'940'000.00
+      Claims              3'500'000.00
+
+      Largest claims  Verdict            Loss         Claim         Owner       Insurer  Reinsurers
+      K 1             write off  4'000'000.00  2'000'000.00  2'000'000.00  2'000'000.00        0.00
+      K1              write off  2'000'000.00  1'000'000.00  1'000'000.00  1'000'000.00        0.00
+      K2              write off    500'000.00    500'000.00          0.00    500'000.00        0.00
+
+      Largest policies   Damaged          Loss           Due         Claim         Owner
+      Keller Collection        2  6'000'000.00  6'000'000.00  3'000'000.00  3'000'000.00
+
+      """
+    expect_report("--policies policies.csv", report)
+  })
+}
