@@ -1,4 +1,5 @@
 import random
+import unicode
 import ./damage { Damage, Scenario }
 import ./inventory { Inventory }
 import ./money { Francs, Percent, WorkAmount }
@@ -252,4 +253,35 @@ pub fn pairs_of_spellings() -> List<(Text, Text, Bool)> {
   all.flat_map(first => all.map(second => {
     (copy first, copy second, spellings.any(group => group.has(first) and group.has(second)))
   }))
+}
+
+// The characters that README.md says are left out of a name when it's compared.
+pub const invisibles = "\u{ad}\u{61c}\u{200b}\u{200c}\u{200d}\u{200e}\u{200f}\u{202a}\u{202b}"
+  + "\u{202c}\u{202d}\u{202e}\u{2060}\u{2066}\u{2067}\u{2068}\u{2069}\u{feff}"
+
+// README.md's rule for comparing names, step by step. It shares no code with the program.
+pub fn compared_form(name: Str) -> Text {
+  visible = name.char_list().filter(char => not invisibles.contains("{char}"))
+  spaced = visible.map(char => if unicode.category(char).label == "Zs" { ' ' } else { char })
+  unicode.nfd(unicode.trim(Text.from_chars(spaced)))
+}
+
+// Only some of these make a name a different one.
+const strays: List<Char> =
+  (invisibles + blanks.join("") + "\u{34f}\u{180e}\u{2061}\u{fe0f}°–").char_list()
+
+// One of a few names, as it may be after pasting.
+pub fn pasted_name(edit rng: random.Rng) -> Text {
+  stems: List<Text> = ["\u{fc} 1", "u\u{308} 1", "\u{fc}\u{a0}1", "u\u{308}1", ""]
+  var chars = stems[rng.below(stems.size)].char_list()
+  for _ in 0..rng.below(3) {
+    chars.insert(rng.below(chars.size + 1), strays[rng.below(strays.size)])
+  }
+
+  Text.from_chars(chars)
+}
+
+// Whether a file may list both of these names.
+pub fn are_two_names(first: Str, second: Str) -> Bool {
+  Set.of(["", first, second].map(compared_form)).size == 3
 }

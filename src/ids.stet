@@ -1,6 +1,7 @@
 // The works' ids in the file's order, end to end in one list.
 import masks
 import unicode
+import ./naming
 
 // UTF-8 never uses this byte.
 const terminator: u8 = 0xff
@@ -35,8 +36,7 @@ pub type Ids {
 pub type IdReader { pub readonly rest: [u8], pub readonly names: ProofOnly<List<List<u8>>> }
   claim @rest == joined(@names), can_be_joined(@names)
 
-// Ids that are canonically equivalent have the same key.
-pub spec fn Ids.keys(self) -> [List<u8>] { @names.map(name => unicode.nfc_spec(name)) }
+pub spec fn Ids.keys(self) -> [List<u8>] { @names.map(name => naming.key_spec(name)) }
 
 pub spec fn Ids.are_distinct(self) -> Bool {
   every key: List<u8> { @keys().count_of(key) <= 1 }

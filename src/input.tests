@@ -1,5 +1,8 @@
 import random
-import ./fixtures { blanks, file_with_stray_quotes, odd_cells, painting, pairs_of_spellings }
+import ./fixtures {
+  are_two_names, blanks, compared_form, file_with_stray_quotes, odd_cells, painting,
+  pairs_of_spellings, pasted_name,
+}
 
 const header =
   "id,agreed_value,material,packing,shelf_cm,deductible,owner_percent,limit,write_off_percent"
@@ -324,5 +327,39 @@ test "a transport rate is written as amounts are in the files" {
   for figure in odd_cells { expect_read_as_in_a_file(figure) }
   for figure in ["1E2", "1,50", "250.0000", "1000.000", "0.500", "+1.500", " 1.500 ", "5\n"] {
     expect_read_as_in_a_file(figure)
+  }
+}
+
+test "every file takes two pasted names exactly when README.md calls them two" (seed: u32) {
+  var rng = random.new(seed)
+  for _ in 0..10 {
+    (first, second) = (pasted_name(edit rng), pasted_name(edit rng))
+    rows = "\n\"{first}\",0,,5\n\"{second}\",0,,5\n"
+    messages = [
+      message_of(() => {
+        _ = read_scenarios("name,water_cm,smoke_percent,heat_celsius{rows}")
+      }),
+      message_of(() => {
+        _ = read_cover("reinsurer,attachment,limit,share_percent{rows}")
+      }),
+      message_of(() => { _ = read_policies("{policies_header},note{rows}") }),
+    ]
+    expect messages.all(message => (message == "accepted") == are_two_names(first, second))
+  }
+}
+
+test "a pasted policy is the listed one, none or unlisted, as README.md says" (seed: u32) {
+  var rng = random.new(seed)
+  for _ in 0..10 {
+    (listed, named) = (pasted_name(edit rng), pasted_name(edit rng))
+    if compared_form(listed) == "" { continue }
+    policies = read_policies("{policies_header}\n\"{listed}\",0,\n")
+    text = works_under(["\"{named}\""])
+    if are_two_names(listed, named) {
+      expect read_works(text, policies: policies) fails Mistake { .. }
+    } else {
+      expect read_works(text, policies: policies).policy_numbers
+        == [if compared_form(named) == "" { none } else { some(0) }]
+    }
   }
 }

@@ -1,7 +1,9 @@
 import random
 import system { FakeDisk }
+import unicode
 import ./fixtures {
-  blanks, contents, file_with_stray_quotes, pairs_of_spellings, random_works_file,
+  are_two_names, blanks, contents, file_with_stray_quotes, pairs_of_spellings, pasted_name,
+  random_works_file,
 }
 import ./input
 import ./policies { Policy }
@@ -138,4 +140,16 @@ test "each work gets the plain reader's policy, however the file is cut" (seed: 
 
 test "with policies, even a file of no works needs their column" {
   expect from_text(header, policies: Policies([])) is none
+}
+
+test "every reader takes two pasted ids exactly when README.md calls them two" (seed: u32) {
+  var rng = random.new(seed)
+  for _ in 0..5 {
+    // An id is looked at in vectors only if enough bytes follow its start.
+    (stem, filler) = ("x".repeat(rng.below(2) * rng.below(70)), "y".repeat(1 + 70 * rng.below(2)))
+    ids: List<Text> = [stem + pasted_name(edit rng), stem + pasted_name(edit rng), filler]
+    printed = ids.map(id => "{unicode.trim_where(id, char => "{char}".is_blank())}")
+    wanted = if are_two_names(ids[0], ids[1]) { some(printed) } else { none }
+    expect ids_read(ids).all(found => found == wanted)
+  }
 }

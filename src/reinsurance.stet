@@ -2,6 +2,7 @@
 import csv
 import unicode
 import ./money { Amount, Francs, Percent, max_amount, whole }
+import ./naming
 
 pub type LayerLimit = Amount where it > 0
 
@@ -11,9 +12,9 @@ pub data Treaty { reinsurer: Text, attachment: Amount, limit: LayerLimit?, share
 
 pub Treaty is csv.Csv
 
-// It doesn't matter how the reinsurer's accents were typed.
+// It doesn't matter how the reinsurer's name was typed.
 pub spec fn Treaty.is_same_as(self, other: Treaty) -> Bool {
-  unicode.nfc_spec(@reinsurer) == unicode.nfc_spec(other.reinsurer)
+  naming.key_spec(@reinsurer) == naming.key_spec(other.reinsurer)
     and @attachment == other.attachment
     and @limit == other.limit
     and @share_percent == other.share_percent

@@ -1,6 +1,6 @@
 // The insured works, and what they're made of and packed in.
-import unicode
 import ./money { Amount, Francs, Percent, WorkAmount }
+import ./naming
 
 pub type WholePercent = Int where 0 <= it <= 100
 pub type Celsius = Int where 0 <= it <= 2000
@@ -57,9 +57,9 @@ pub data Work {
 // number of its policy there, or none if it's insured alone.
 pub data Listing { ids: List<Text> = [], works: List<Work> = [], policy_numbers: List<Size?> = [] }
 
-// No two ids are canonically equivalent, as they'd be if they differed only in how ü was typed.
+// No two ids differ only in how an accent or a space was typed, or by invisible characters.
 pub spec fn Listing.has_distinct_ids(self) -> Bool {
   @ids.size == @works.size and every j in 0..@ids.size {
-    every i in 0..j { unicode.nfc_spec(@ids[i]) != unicode.nfc_spec(@ids[j]) }
+    every i in 0..j { naming.key_spec(@ids[i]) != naming.key_spec(@ids[j]) }
   }
 }
