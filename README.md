@@ -57,9 +57,17 @@ policy and treaty percentages have up to two decimals, and the other numbers are
 
 A repeated id, scenario name or policy name is refused, and so is a treaty with the same reinsurer,
 attachment, limit and share as an earlier one. Numbers are compared by value, so 40 is the same as
-40.00. Names are the same if Unicode calls them canonically equivalent, so it doesn't matter whether
-ü was typed as one character or as two. Case does matter: 1998.12a and 1998.12A are two works. Names
-are printed as they were written, and a policy's as the policies file has it.
+40.00. Ids and names, including the policy that a work names, are compared like this:
+1. These invisible characters are left out: U+00AD, U+061C, U+200B to U+200F, U+202A to U+202E,
+   U+2060, U+2066 to U+2069 and U+FEFF.
+2. Each of Unicode's space separators, such as a no-break or thin space, counts as one ordinary
+   space. Spaces, tabs and line breaks around a name don't count, and one with nothing left is empty.
+3. They're then the same if Unicode calls them canonically equivalent, so it doesn't matter whether
+   ü was typed as one character or as two.
+
+**Other lookalikes are different names,** such as a Latin and a Cyrillic A, or one space and two.
+Case matters too: 1998.12a and 1998.12A are two works. Names are printed as they were written, and a
+policy's as the policies file has it.
 
 A cell in quotes may have several lines, unless it could be the end of one row and the start of
 another, as when `"` is used for "as above". That means that its first line has at least as many of
@@ -217,8 +225,9 @@ facts behind the bands are proved:
 With `--ledger`, each scenario's totals are also checked against the ledger's as the program runs,
 and it stops with no report if they differ. That check leaves out a listed claim's split.
 
-**The files.** It's proved that the works are never accepted with a repeated id, however its
-accents were typed. Ranges are checked as the files are read. These are only tested:
+**The files.** It's proved that the works are never accepted with two ids that the three steps above
+call the same. Ranges are checked as the files are read. These are only tested:
+- That the program's lists of invisible characters and spaces are the ones above.
 - The rest of reading, such as dropping the spaces around an id, and refusing joined rows or a
   repeated scenario or policy.
 - That each work gets the policy that it names, and is refused if that isn't listed.

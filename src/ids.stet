@@ -1,13 +1,9 @@
 // The works' ids in the file's order, end to end in one list.
 import masks
-import unicode
 import ./naming
 
 // UTF-8 never uses this byte.
 const terminator: u8 = 0xff
-
-// The combining marks start with this byte. Text whose bytes are all lower is in normal form.
-const first_combining: u8 = 0xcc
 
 // To find an id, about this many are passed over at most.
 const ids_per_mark = 32
@@ -18,7 +14,9 @@ data Mark { position: Size, offset: Size }
 spec fn joined(names: [List<u8>]) -> [u8] { names.flat_map(name => name + [terminator]) }
 
 spec fn can_be_joined(names: [List<u8>]) -> Bool {
-  every name in names { not name.has(terminator) and name.size <= Size.max_items() }
+  every name in names {
+    is_utf8(name) and not name.has(terminator) and name.size <= Size.max_items()
+  }
 }
 
 pub type Ids {
@@ -114,18 +112,33 @@ pub inline fn IdReader.next(edit self) -> [u8] {
 
 // Passes on the next id's key.
 pub inline fn IdReader.with_next_key(edit self, use: fn([u8])) {
-  // Most ids are their own keys, and then the first byte that's this high is the terminator.
-  var high: u64 = 0
-  if @rest.size >= 64 {
-    high = masks.bitmask_x16(k => @rest[k] >= first_combining)
-    if high == 0 { high = masks.bitmask_x64(k => @rest[k] >= first_combining) }
+  if @size_if_own_key() is some(size) {
+    id = @next_of_size(size)
+    proof naming.is_own_key(id)
+    use(id)
+  } else {
+    use(naming.key_of(@next().utf8() else panic("an id is text")))
+  }
+}
+
+// Most ids are their own keys, and then the first byte that a vector finds is the terminator.
+inline fn IdReader.size_if_own_key(self) -> Size? {
+  claim if result is some(size) {
+    size < @rest.size
+      and @rest[size] == terminator
+      and not @rest[..size].has(terminator)
+      and naming.looks_like_a_key(@rest[..size])
   }
 
-  if high != 0 and @rest[high.trailing_zeros()] == terminator {
-    use(@next_of_size(high.trailing_zeros()))
-  } else {
-    use(unicode.nfc(@next().utf8() else panic("an id is text")))
-  }
+  rest = @rest
+  if rest.size <= 64 { return none }
+
+  // This is quickest, for a short id in ASCII with no spaces.
+  short = masks.bitmask_x16(k => i8.wrap(rest[k]) <= 0x20).trailing_zeros()
+  if rest[short] == terminator { return short }
+
+  size = masks.bitmask_x64(k => naming.may_change(rest[k], rest[k + 1])).trailing_zeros()
+  if rest[size] == terminator and rest[0] > ' ' and rest[size - 1] > ' ' { size } else { none }
 }
 
 inline fn IdReader.next_of_size(edit self, size: Size) -> [u8] {

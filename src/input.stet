@@ -4,6 +4,7 @@ import csv
 import unicode
 import ./damage { Scenario, TransportRate, room_celsius }
 import ./money { Amount, Francs, Percent }
+import ./naming
 import ./policies { Policies, Policy }
 import ./reinsurance { Cover, Treaty }
 import ./works {
@@ -59,10 +60,11 @@ fn is_blank(char: Char) -> Bool {
   char.is_space() or char is '\u{200b}'..='\u{200d}' | '\u{2060}' | '\u{feff}'
 }
 
-// An id or a name, without the spaces around it. Pasted text often has no-break or zero-width ones.
+// An id or a name as it's printed, without the spaces around it. Pasted text often has no-break or
+// zero-width ones. It's empty if its key is.
 pub inline fn name_in(cell: Str) -> Str {
   if cell.bytes.first() is some('!'..='~') and cell.bytes.last() is some('!'..='~') { return cell }
-  unicode.trim_where(cell, is_blank)
+  if naming.has_nothing_left(cell) { "" } else { unicode.trim_where(cell, is_blank) }
 }
 
 const signs = ascii_set("+-")
@@ -149,16 +151,16 @@ fn each_record<T: csv.Csv + Owned>(
   }
 }
 
-// `seen` has the names' normal forms, so it doesn't matter how an accent was typed.
+// `seen` has the names' keys, so it doesn't matter how a name was typed.
 fn add_name(edit seen: Set<List<u8>>, name: Str, column: Str) {
   claim if succeeds {
-    not (old seen).has(unicode.nfc_spec(name)) and seen.has(unicode.nfc_spec(name))
+    not (old seen).has(naming.key_spec(name)) and seen.has(naming.key_spec(name))
   }
 
   claim every key in old seen { seen.has(key) }
 
   if name.is_empty() { fail Mistake { message: "the {column} is empty" } }
-  if not seen.add(unicode.nfc(name).bytes) {
+  if not seen.add(naming.key_of(name).bytes) {
     fail Mistake { message: "the {column} \"{name}\" is used twice" }
   }
 }
@@ -200,7 +202,7 @@ pub fn read_works_separated_by(
     (row, reader) => {
       // The ids stay distinct because a new one has to be missing from `ids`, which has them all.
       invariant listing.has_distinct_ids()
-      invariant every known in listing.ids { ids.has(unicode.nfc_spec(known)) }
+      invariant every known in listing.ids { ids.has(naming.key_spec(known)) }
 
       id = name_in(row.id)
       add_name(edit ids, id, "id")

@@ -1,6 +1,6 @@
 // Policies that cover a whole collection. A work's own terms are in policy.stet, and apply first.
-import unicode
 import ./money { Amount }
+import ./naming
 
 pub data Policy { name: Text, deductible: Amount = 0, limit: Amount? = none }
 
@@ -31,19 +31,19 @@ pub fn Policy.pay(self, due: Amount) -> Payout {
   Payout { deducted, over_limit: rest - claim_amount, claim_amount }
 }
 
-// A policy's number is its place in `list`, which is in the file's order. The keys of `numbers` are
-// the names' normal forms.
+// A policy's number is its place in `list`, which is in the file's order. `numbers` has it under
+// the key of its name.
 pub type Policies { pub readonly list: List<Policy>, numbers: Map<List<u8>, Size> }
 
 pub fn Policies.new(take list: List<Policy>) -> Policies {
   var numbers = Map<List<u8>, Size>()
-  for number, policy in list { numbers[unicode.nfc(policy.name).into_bytes()] = number }
+  for number, policy in list { numbers[naming.key_of(policy.name).into_bytes()] = number }
   Policies { list, numbers }
 }
 
-// It doesn't matter how the name's accents were typed.
+// It doesn't matter how the name was typed.
 pub fn Policies.number_of(self, name: Str) -> Size? {
-  // Most names are in normal form already.
+  // Most names are their own keys.
   if @numbers.get(name.bytes) is some(number) { return number }
-  @numbers.get(unicode.nfc(name).bytes)
+  @numbers.get(naming.key_of(name).bytes)
 }

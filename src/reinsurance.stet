@@ -1,6 +1,5 @@
 // What the reinsurers pay toward the total of one night's claims.
 import csv
-import unicode
 import ./money { Amount, Francs, Percent, max_amount, whole }
 import ./naming
 
@@ -20,7 +19,7 @@ pub spec fn Treaty.is_same_as(self, other: Treaty) -> Bool {
     and @share_percent == other.share_percent
 }
 
-// What tells a layer's treaties apart: the reinsurer in normal form, the limit and the share.
+// What tells a layer's treaties apart: the reinsurer's key, the limit and the share.
 type TreatyKey = (List<u8>, LayerLimit?, Percent)
 
 pub data Recovery { treaty: Treaty, amount: Amount }
@@ -32,7 +31,7 @@ type Layer { bottom: Amount, top: Francs, treaties: List<Treaty>, keys: Set<Trea
   claim @treaties.sum(treaty => treaty.share_percent.units) <= whole
   claim every treaty: Treaty { @treaties.count(held => held.is_same_as(treaty)) <= 1 }
   claim every treaty in @treaties {
-    @keys.has((unicode.nfc_spec(treaty.reinsurer), treaty.limit, treaty.share_percent))
+    @keys.has((naming.key_spec(treaty.reinsurer), treaty.limit, treaty.share_percent))
   }
 
 // All of the insurer's treaties. No franc of the claims is covered more than once.
@@ -51,7 +50,7 @@ pub table Conflict | message: Str {
 fn Treaty.top(self) -> Francs { @attachment + (@limit else max_amount) }
 
 fn Treaty.key(self) -> TreatyKey {
-  (unicode.nfc(@reinsurer).into_bytes(), @limit, @share_percent)
+  (naming.key_of(@reinsurer).into_bytes(), @limit, @share_percent)
 }
 
 fn Treaty.recovery(self, claims: Amount) -> Amount {

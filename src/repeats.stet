@@ -4,9 +4,9 @@
 // ids are only compared if they share both. An id is always taken by its key, which is the same for
 // every way of typing it.
 import parallel
-import unicode
 import ./grouping { Groups, members }
 import ./ids { Ids }
+import ./naming
 
 const bucket_count = 256
 const section_size = 16_384
@@ -72,7 +72,7 @@ fn hashes_in(ids: Ids, number: Size) -> List<u64> {
         and hashes[i] == hash_of(keys_in(ids, number)[i])
     }
 
-    prove keys_in(ids, number)[done] == unicode.nfc_spec(reader.names[0])
+    prove keys_in(ids, number)[done] == naming.key_spec(reader.names[0])
     reader.with_next_key(key => hashes.push(hash_of(key)))
   }
 

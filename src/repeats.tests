@@ -1,3 +1,5 @@
+import ./fixtures { compared_form }
+
 fn has_repeat_among(names: [Text]) -> Bool {
   var ids = Ids()
   for name in names { ids.push(name) }
@@ -5,7 +7,7 @@ fn has_repeat_among(names: [Text]) -> Bool {
 }
 
 test "a repeat is found exactly when a set would find one" (names: List<Text>) {
-  expect has_repeat_among(names) == (Set.of(names.map(unicode.nfd)).size < names.size)
+  expect has_repeat_among(names) == (Set.of(names.map(compared_form)).size < names.size)
 }
 
 test "an id of any length is compared in full" {
