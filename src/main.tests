@@ -1026,3 +1026,53 @@ test "a work finds its policy despite an invisible difference" with scenarios {
     expect_report("--policies policies.csv", report)
   })
 }
+
+test "commas in an unused heading don't get a file with semicolons refused" with scenarios {
+  with_sample(() => {
+    write_file(
+      "works.csv",
+      """
+        {works_header},policy
+        K1,4000000,paper,unpacked,0,0,0,,50,Keller Collection
+        M1,200000,paper,unpacked,0,0,0,,50,Galerie Müller
+
+        """,
+    )
+    write_file("scenarios.csv", "{scenarios_header}\nflood,140,,\n")
+    write_file(
+      "policies.csv",
+      """
+        policy;deductible;limit;Name, Vorname, Strasse, PLZ, Ort
+        Keller Collection;60000;3000000;Keller, Anna, Seeweg 1, 3600, Thun
+        Galerie Müller;10000;;Müller, Beat, Rain 2, 3011, Bern
+
+        """,
+    )
+    report = """
+      2 works, agreed value CHF 4'200'000.00
+
+      Scenario  Damaged  Written off          Loss        Owners       Insurer  Reinsurers
+      flood           2            2  4'200'000.00  1'010'000.00  3'190'000.00        0.00
+
+      == flood: 140 cm of water ==
+      Restoration                 0.00
+      Lost value                  0.00
+      Write-offs          4'200'000.00
+      Loss                4'200'000.00
+      Due                 4'200'000.00
+      Policy deductibles     70'000.00
+      Over policy limits    940'000.00
+      Claims              3'190'000.00
+
+      Largest claims  Verdict            Loss         Claim         Owner       Insurer  Reinsurers
+      K1              write off  4'000'000.00  3'000'000.00  1'000'000.00  3'000'000.00        0.00
+      M1              write off    200'000.00    190'000.00     10'000.00    190'000.00        0.00
+
+      Largest policies   Damaged          Loss           Due         Claim         Owner
+      Keller Collection        1  4'000'000.00  4'000'000.00  3'000'000.00  1'000'000.00
+      Galerie Müller           1    200'000.00    200'000.00    190'000.00     10'000.00
+
+      """
+    expect_report("--policies policies.csv", report)
+  })
+}
