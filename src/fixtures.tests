@@ -285,3 +285,20 @@ pub fn pasted_name(edit rng: random.Rng) -> Text {
 pub fn are_two_names(first: Str, second: Str) -> Bool {
   Set.of(["", first, second].map(compared_form)).size == 3
 }
+
+// The same file with any separator, and with clutter that should be ignored. `tidy` has commas, and
+// no quotes.
+pub fn cluttered(edit rng: random.Rng, tidy: Str) -> Text {
+  var separators: List<Text> = [",", ";", "\t", "|"]
+  rng.shuffle(edit separators)
+  var rows = tidy.lines().map(line => line.split(',').map(cell => "{cell}"))
+  for number in 0..rng.below(4) {
+    column = rng.below(rows[0].size + 1)
+    note = "note {number}" + "{separators[1 + rng.below(3)]}x".repeat(rng.below(2) * rng.below(20))
+    for edit row in rows { row.insert(column, note) }
+  }
+
+  lines = rows.map(row => row.join(separators[0]))
+  ending = if rng.below(2) == 0 { "\n" } else { "\r\n" }
+  "\u{feff}".repeat(rng.below(2)) + lines.join(ending) + ending.repeat(rng.below(2))
+}

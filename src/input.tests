@@ -1,6 +1,6 @@
 import random
 import ./fixtures {
-  are_two_names, blanks, compared_form, file_with_stray_quotes, odd_cells, painting,
+  are_two_names, blanks, cluttered, compared_form, file_with_stray_quotes, odd_cells, painting,
   pairs_of_spellings, pasted_name,
 }
 
@@ -362,4 +362,23 @@ test "a pasted policy is the listed one, none or unlisted, as README.md says" (s
         == [if compared_form(named) == "" { none } else { some(0) }]
     }
   }
+}
+
+test "clutter changes nothing that's read from any file" (seed: u32) {
+  var rng = random.new(seed)
+  nights = "name,water_cm,smoke_percent,heat_celsius\nflood,80,,\nfire,,70,300\n"
+  expect read_scenarios(cluttered(edit rng, nights)) == read_scenarios(nights)
+
+  treaties = "reinsurer,attachment,limit,share_percent\nA,0,100,60\nB,100,,12.5\n"
+  expect read_cover(cluttered(edit rng, treaties)).recoveries(500)
+    == read_cover(treaties).recoveries(500)
+
+  listed = "{policies_header}\nKeller,60,3000\nMeier,0,\n"
+  policies = read_policies(listed)
+  expect read_policies(cluttered(edit rng, listed)).list == policies.list
+
+  text = works_under(["Meier", "", "Keller"].first_items(rng.below(4)))
+  expect read_works(cluttered(edit rng, text)) == read_works(text)
+  expect read_works(cluttered(edit rng, text), policies: policies)
+    == read_works(text, policies: policies)
 }

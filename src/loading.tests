@@ -2,8 +2,8 @@ import random
 import system { FakeDisk }
 import unicode
 import ./fixtures {
-  are_two_names, blanks, contents, file_with_stray_quotes, pairs_of_spellings, pasted_name,
-  random_works_file,
+  are_two_names, blanks, cluttered, contents, file_with_stray_quotes, pairs_of_spellings,
+  pasted_name, random_works_file,
 }
 import ./input
 import ./policies { Policy }
@@ -152,4 +152,13 @@ test "every reader takes two pasted ids exactly when README.md calls them two" (
     wanted = if are_two_names(ids[0], ids[1]) { some(printed) } else { none }
     expect ids_read(ids).all(found => found == wanted)
   }
+}
+
+test "clutter changes no work, however the file is cut" (seed: u32) {
+  var rng = random.new(seed)
+  tidy = header + rows_with(List.filled_by(1 + rng.below(100), i => "INV-{i}"))
+  (text, piece_size) = (cluttered(edit rng, tidy), 10 + rng.below(10.pow(1 + rng.below(3))))
+  wanted = contents(Inventory.of(input.read_works(tidy)))
+  expect from_text(text, piece_size).map(contents) == wanted
+  expect from_saved(text, piece_size).map(contents) == wanted
 }
