@@ -28,9 +28,9 @@ None.
 
 ## Other rules that a user would notice
 - Every work in the file is in the one building, and heights and water are measured from one floor.
-- Cells may be separated by commas, semicolons, tabs or bars. Headings may be in any order and case.
-  Other columns and blank rows are ignored, and so are spaces and tabs around a cell. Around an id
-  or a name, so is any other kind of space, such as a no-break space or a line break.
+- Headings may be in any order and case. Other columns and blank rows are ignored.
+- Spaces and tabs around a cell are ignored. Around an id or a name, so is any other kind of space,
+  such as a no-break space or a line break.
 - Every column in README.md has to be there, even if its cells are empty, so that a misspelled
   heading isn't read as "no limit" or "no water".
 - Quotes can join the header to a row too, and that's refused in the same way. Stray quotes that

@@ -37,6 +37,10 @@ file, use `--ledger /dev/stdout`.
 They're CSV in UTF-8, with a header row. Amounts are in francs, written as `1250000.50`. Amounts and
 policy and treaty percentages have up to two decimals, and the other numbers are whole.
 
+Cells may be separated by commas, semicolons, tabs or bars. If just one of those gives the header
+every column that the run needs, that's the file's separator. Otherwise it's guessed from the first
+rows.
+
 | File | Column | Meaning |
 |-|-|-|
 | works | `id` | A number or title that no other work has |

@@ -7,6 +7,7 @@ import ./money { Amount, Francs, Percent }
 import ./naming
 import ./policies { Policies, Policy }
 import ./reinsurance { Cover, Treaty }
+import ./sheet
 import ./works {
   AgreedValue, Celsius, Height, Listing, Material, Packing, Threshold, WholePercent, Work,
 }
@@ -53,8 +54,6 @@ ScenarioRow is csv.Csv
 data PolicyRow { policy: Text, deductible: Amount, limit: Amount? }
 
 PolicyRow is csv.Csv
-
-pub fn heading(written: Str) -> Text { written.trim().lower_ascii() }
 
 fn is_blank(char: Char) -> Bool {
   char.is_space() or char is '\u{200b}'..='\u{200d}' | '\u{2060}' | '\u{feff}'
@@ -105,6 +104,10 @@ fn column_named(reader: csv.Reader, name: Str) -> Size {
   reader.names.find(name) else fail Mistake { message: "there's no column named {name}" }
 }
 
+fn separator_for<T: csv.Csv>(text: Str) -> csv.Separator {
+  sheet.separator_of(text, csv.column_names<T>())
+}
+
 // Passes each record and its row to `accept`, whose mistakes get the record's line number. A
 // record's first field is its name. The file needs the record's columns, and any `extra_column`.
 fn each_record<T: csv.Csv + Owned>(
@@ -119,7 +122,7 @@ fn each_record<T: csv.Csv + Owned>(
     if header.next() { refuse_joined_rows(header, separator) }
 
     var reader = csv.named_reader(text, separator)
-    reader.rename_columns(heading)
+    reader.rename_columns(sheet.heading)
     columns = csv.column_names<T>().map(name => column_named(reader, name))
     if extra_column is some(name) { _ = column_named(reader, name) }
 
@@ -167,6 +170,12 @@ fn add_name(edit seen: Set<List<u8>>, name: Str, column: Str) {
 
 pub const policy_column = "policy"
 
+pub fn works_columns(policies: Policies?) -> List<Text> {
+  var names = csv.column_names<WorkRow>()
+  if policies is not none { names.push(policy_column) }
+  names
+}
+
 // The number of the policy that a work's cell names, or none if the work is insured alone.
 pub fn policy_in(cell: Str, policies: Policies) -> Size? {
   name = name_in(cell)
@@ -183,7 +192,8 @@ pub fn read_works(
 ) -> Listing {
   claim if succeeds { result.has_distinct_ids() }
 
-  read_works_separated_by(text, csv.guess_separator(text), max_total, policies)
+  separator = sheet.separator_of(text, works_columns(policies))
+  read_works_separated_by(text, separator, max_total, policies)
 }
 
 // Limiting the total of the agreed values limits every other total too.
@@ -226,7 +236,7 @@ pub fn read_works_separated_by(
 
 pub fn read_scenarios(text: Str) -> List<Scenario> {
   var scenarios = List<Scenario>(), names = Set<List<u8>>()
-  each_record<ScenarioRow>(text, csv.guess_separator(text), (row, _) => {
+  each_record<ScenarioRow>(text, separator_for<ScenarioRow>(text), (row, _) => {
     name = name_in(row.name)
     add_name(edit names, name, "name")
     scenarios.push(Scenario {
@@ -243,7 +253,7 @@ pub fn read_scenarios(text: Str) -> List<Scenario> {
 
 pub fn read_cover(text: Str) -> Cover {
   var cover = Cover()
-  each_record<Treaty>(text, csv.guess_separator(text), (treaty, _) => {
+  each_record<Treaty>(text, separator_for<Treaty>(text), (treaty, _) => {
     reinsurer = name_in(treaty.reinsurer)
     if reinsurer.is_empty() { fail Mistake { message: "the reinsurer is empty" } }
     cover.add(Treaty { ..treaty, reinsurer }) catch conflict {
@@ -256,7 +266,7 @@ pub fn read_cover(text: Str) -> Cover {
 
 pub fn read_policies(text: Str) -> Policies {
   var list = List<Policy>(), names = Set<List<u8>>()
-  each_record<PolicyRow>(text, csv.guess_separator(text), (row, _) => {
+  each_record<PolicyRow>(text, separator_for<PolicyRow>(text), (row, _) => {
     name = name_in(row.policy)
     add_name(edit names, name, "policy")
     list.push(Policy { name, deductible: row.deductible, limit: row.limit })

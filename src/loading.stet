@@ -1,14 +1,15 @@
 // Reads the works file in pieces, on all cores. Nothing here says what's wrong with a file, since
 // the caller can then give it to input.stet.
 import cores
-import csv
 import io
 import csv/split
 import ./cells { margin }
+import ./input
 import ./inventory { Inventory }
 import ./policies { Policies }
 import ./repeats
 import ./scan { Layout, NotScanned }
+import ./sheet
 
 // A piece and what's made of it stay in one core's cache.
 const usual_piece_size = 128 * 1024
@@ -16,9 +17,8 @@ const usual_piece_size = 128 * 1024
 // This much more is read with a piece, for the row that crosses its end.
 const overlap = 4096
 
-// The separator is guessed from the first 20 rows, which nearly always fit in this many bytes.
+// The header nearly always ends within this many bytes.
 const head_size = 64 * 1024
-const rows_for_guess = 22
 
 fn gather(
   file_size: Size,
@@ -51,14 +51,7 @@ fn layout_of(file: io.File, size: Size, policies: Policies?) -> Layout {
 
   bytes = file.read_exact(0, min(size, head_size)) else fail NotScanned {}
   head = bytes.trim_partial_char().utf8() else fail NotScanned {}
-  separator = csv.guess_separator(head)
-  if size > head_size {
-    var reader = csv.reader(head, separator)
-    for _ in 0..rows_for_guess {
-      if not (reader.next() catch _ { false }) { fail NotScanned {} }
-    }
-  }
-
+  separator = sheet.sure_separator(head, input.works_columns(policies)) else fail NotScanned {}
   Layout(head, separator, policies)
 }
 
@@ -112,7 +105,7 @@ pub fn from_text(
   claim if result is some(inventory) { inventory.ids.are_distinct() }
 
   {
-    layout = Layout(text, csv.guess_separator(text), policies)
+    layout = Layout(text, sheet.separator_of(text, input.works_columns(policies)), policies)
     first = layout.header.size
     var cuts: List<Size> = [first]
     for offset in split.split_offsets(text.bytes[first..], piece_size) { cuts.push(first + offset) }

@@ -6,12 +6,13 @@ import ./input
 import ./inventory { Inventory }
 import ./money { Francs, Percent, max_amount, max_work_amount, whole }
 import ./policies { Policies }
+import ./sheet
 import ./works { Material, Packing, Work, max_height_cm }
 
 // The file has a mistake, or wasn't cut between its rows.
 pub data NotScanned {}
 
-// `header` is the file's first line, and `names` are its headings as input.stet spells them.
+// `header` is the file's first line, and `names` are its headings as sheet.stet spells them.
 pub type Layout {
   pub readonly header: Text,
   separator: csv.Separator,
@@ -28,7 +29,7 @@ pub fn Layout.new(text: Str, separator: csv.Separator, policies: Policies? = non
   }
 
   reader = csv.named_reader(header, separator) catch _ { fail NotScanned {} }
-  Layout { header, separator, names: reader.names.map(input.heading), policies }
+  Layout { header, separator, names: reader.names.map(sheet.heading), policies }
 }
 
 fn Layout.column(self, name: Str) -> Size {

@@ -8,7 +8,7 @@ const good_row = "A1,1000000,painting,unpacked,0,0,0,,60"
 
 // Reads the whole file as one piece, and expects the plain reader's works or a refusal like its.
 fn expect_same_as_plain(text: Str) {
-  layout = Layout(text, csv.guess_separator(text))
+  layout = Layout(text, sheet.separator_of(text, input.works_columns(none)))
   scanned = some(contents(layout.read(text.bytes[layout.header.size - margin..]))) catch _ { none }
   plain = some(contents(Inventory.of(input.read_works(text)))) catch _ { none }
   expect scanned == plain
