@@ -1076,3 +1076,43 @@ test "commas in an unused heading don't get a file with semicolons refused" with
     expect_report("--policies policies.csv", report)
   })
 }
+
+test "blank rows and two columns of notes don't get a good file refused" with scenarios {
+  with_sample(() => {
+    rows =
+      "A1,3000000,paper,unpacked,0,0,0,,50,x,y\n \n,,\nA2,1000000,paper,unpacked,0,0,0,,50,,z\n"
+    write_file("works.csv", ",,,,,,,,,,\n{works_header},note,note\n{rows}")
+    write_file("scenarios.csv", "{scenarios_header}\nflood,140,,\n \n")
+    write_file(
+      "treaties.csv",
+      ";;;\nreinsurer;attachment;limit;share_percent\n ;\t\nAare Re;1000000;4000000;40\n",
+    )
+    report = """
+      2 works, agreed value CHF 4'000'000.00
+
+      Scenario  Damaged  Written off          Loss  Owners       Insurer    Reinsurers
+      flood           2            2  4'000'000.00    0.00  2'800'000.00  1'200'000.00
+
+      == flood: 140 cm of water ==
+      Restoration          0.00
+      Lost value           0.00
+      Write-offs   4'000'000.00
+      Loss         4'000'000.00
+      Claims       4'000'000.00
+
+      Largest claims  Verdict            Loss         Claim  Owner       Insurer  Reinsurers
+      A1              write off  3'000'000.00  3'000'000.00   0.00  2'100'000.00  900'000.00
+      A2              write off  1'000'000.00  1'000'000.00   0.00    700'000.00  300'000.00
+
+      Reinsurer    Attachment         Limit  Share          Pays
+      Aare Re    1'000'000.00  4'000'000.00    40%  1'200'000.00
+
+      """
+    expect_report("--treaties treaties.csv", report)
+  })
+}
+
+test "a second column of limits is refused, with the header's line" with scenarios {
+  works = ",,,,,,,,,\n{works_header},limit\nA1,3000000,paper,unpacked,0,0,0,,50,1000\n"
+  expect_refusal("works.csv", works, "two columns have the same name, on line 2")
+}
