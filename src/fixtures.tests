@@ -292,13 +292,20 @@ pub fn cluttered(edit rng: random.Rng, tidy: Str) -> Text {
   var separators: List<Text> = [",", ";", "\t", "|"]
   rng.shuffle(edit separators)
   var rows = tidy.lines().map(line => line.split(',').map(cell => "{cell}"))
-  for number in 0..rng.below(4) {
+  for _ in 0..rng.below(4) {
     column = rng.below(rows[0].size + 1)
-    note = "note {number}" + "{separators[1 + rng.below(3)]}x".repeat(rng.below(2) * rng.below(20))
+    note = ["note", " Note", ""][rng.below(3)]
+      + "{separators[1 + rng.below(3)]}x".repeat(rng.below(2) * rng.below(20))
     for edit row in rows { row.insert(column, note) }
   }
 
-  lines = rows.map(row => row.join(separators[0]))
+  var lines = rows.map(row => row.join(separators[0]))
+  fillers: List<Text> = [" ", "\t", separators[0]]
+  for _ in 0..rng.below(3) * rng.below(30) {
+    blank = List.filled_by(rng.below(30), _ => copy fillers[rng.below(3)]).join("")
+    lines.insert(rng.below(2) * rng.below(lines.size + 1), blank)
+  }
+
   ending = if rng.below(2) == 0 { "\n" } else { "\r\n" }
   "\u{feff}".repeat(rng.below(2)) + lines.join(ending) + ending.repeat(rng.below(2))
 }

@@ -382,3 +382,15 @@ test "clutter changes nothing that's read from any file" (seed: u32) {
   expect read_works(cluttered(edit rng, text), policies: policies)
     == read_works(text, policies: policies)
 }
+
+test "clutter hides no mistake, and its lines are counted" (seed: u32) {
+  var rng = random.new(seed)
+  mistakes: List<(Text, Text)> = [
+    ("{policies_header}\nA,0,\nX,0,-1", "limit: must be 0 to 10000000000000000, on line #"),
+    ("{policies_header},X,Limit\nA,0,,,", "two columns have the same name, on line #"),
+  ]
+  for (tidy, message) in mistakes {
+    text = cluttered(edit rng, tidy)
+    expect policies_refusal(text) == message.replace("#", "{text.cut('X').0.count("\n") + 1}")
+  }
+}
