@@ -39,7 +39,9 @@ policy and treaty percentages have up to two decimals, and the other numbers are
 
 Cells may be separated by commas, semicolons, tabs or bars. If just one of those gives the header
 every column that the run needs, that's the file's separator. Otherwise it's guessed from the first
-rows.
+rows. A row of nothing but spaces, tabs and that separator is ignored, even above the header, though
+line numbers count it. Columns that the run doesn't use are ignored too, and may share a heading.
+Repeating one that it uses is refused.
 
 | File | Column | Meaning |
 |-|-|-|

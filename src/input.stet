@@ -100,8 +100,33 @@ fn refuse_joined_rows(reader: csv.Reader, separator: csv.Separator) {
   }
 }
 
-fn column_named(reader: csv.Reader, name: Str) -> Size {
-  reader.names.find(name) else fail Mistake { message: "there's no column named {name}" }
+// It's empty for a column that the run doesn't use.
+fn used_heading(cell: Str, needed: [Text]) -> Text {
+  name = sheet.heading(cell)
+  if needed.has(name) { name } else { "" }
+}
+
+// Checks the header, and returns the text without what the csv library would refuse: blank rows,
+// and unused headings that are repeated. It's none if the text has neither.
+fn tidied(written: Str, separator: csv.Separator, needed: [Text]) -> Text? {
+  emptied = sheet.with_blank_rows_emptied(written, separator)
+  text: Str = if emptied is some(changed) { changed } else { written }
+
+  // The header can be joined to a row too, and then its names would only mislead.
+  var header = csv.reader(text, separator)
+  if header.next() { refuse_joined_rows(header, separator) }
+
+  names = header.row.map(cell => used_heading(cell, needed))
+  if needed.any(name => names.count(other => other == name) > 1) {
+    fail Mistake { message: "two columns have the same name, on line {header.line}" }
+  }
+
+  if needed.first_where(name => not names.has(name)) is some(missing) {
+    fail Mistake { message: "there's no column named {missing}" }
+  }
+
+  if Set.of(header.row).size == names.size { return emptied }
+  sheet.with_headings(text, separator, header, names)
 }
 
 fn separator_for<T: csv.Csv>(text: Str) -> csv.Separator {
@@ -116,24 +141,24 @@ fn each_record<T: csv.Csv + Owned>(
   accept: fn(T, csv.Reader) fails Mistake,
   extra_column: Str? = none,
 ) {
-  {
-    // The header can be joined to a row too, and then its names would only mislead.
-    var header = csv.reader(text, separator)
-    if header.next() { refuse_joined_rows(header, separator) }
+  var needed = csv.column_names<T>()
+  field_count = needed.size
+  if extra_column is some(name) { needed.push(name) }
 
-    var reader = csv.named_reader(text, separator)
-    reader.rename_columns(sheet.heading)
-    columns = csv.column_names<T>().map(name => column_named(reader, name))
-    if extra_column is some(name) { _ = column_named(reader, name) }
+  {
+    tidy = tidied(text, separator, needed)
+    var reader = csv.named_reader(if tidy is some(changed) { changed } else { text }, separator)
+    reader.rename_columns(cell => used_heading(cell, needed))
+    columns = needed.map(name => reader.names.find(name) else panic("the header was checked"))
 
     while reader.next() {
       refuse_joined_rows(reader, separator)
 
-      // This is how a spreadsheet saves a blank row.
+      // A blank row is still here if it has a cell of several lines.
       if reader.row.all(cell => cell.is_blank()) { continue }
 
       record = reader.decode<T>(csv.RecordOptions { trim_cells: true, decimal_mark: :point })
-      for column in columns[1..] {
+      for column in columns[1..field_count] {
         cell = reader.row[column].trim()
         if could_mark_thousands(cell) {
           doubt = "the point in {cell} could mark thousands or decimals"

@@ -394,3 +394,33 @@ test "clutter hides no mistake, and its lines are counted" (seed: u32) {
     expect policies_refusal(text) == message.replace("#", "{text.cut('X').0.count("\n") + 1}")
   }
 }
+
+test "a blank row may have quotes or any kind of space, but no other separator" {
+  blank = each("\"\",\" \"\r", "\u{a0}")
+  expect read_policies("{blank}\n{policies_header}\n{blank}\nA,0,\n").list.size == 1
+  expect policies_refusal("{policies_header}\n{each(";;", "\"\n\"", "\",\"")}\nA,0,\n")
+    == "a row has a different number of cells than the header, on line 2"
+}
+
+test "a line inside quotes isn't a blank row" {
+  expect read_policies("{policies_header}\n \n\"A\n \n,\"\",\nB\",0,\n,\n").list
+    == [Policy { name: "A\n \n,\",\nB" }]
+}
+
+test "unused headings of several lines may repeat, and their lines are counted" {
+  expect policies_refusal(" \n{policies_header},\"a\nb\",\"a\nb\"\n,0,,,\n")
+    == "the policy is empty, on line 5"
+}
+
+test "two columns of policies are refused only if the run uses them" {
+  text = "{header},policy,policy\n{good_row},,\n"
+  expect read_works(text).works.size == 1
+  expect read_works(text, policies: Policies([])) fails Mistake {
+    message: "two columns have the same name, on line 1",
+  }
+}
+
+test "a CR with no LF is still a mistake in a blank row" {
+  expect policies_refusal("{policies_header}\n{each("\r", ",\r", " \r,\n")}")
+    .starts_with("a CR isn't followed by an LF, on line 2")
+}

@@ -55,7 +55,7 @@ fn layout_of(file: io.File, size: Size, policies: Policies?) -> Layout {
   Layout(head, separator, policies)
 }
 
-// Reads the rows that follow the LFs from `start` up to `end`. The file's first LF ends the header.
+// Reads the rows that follow the LFs from `start` up to `end`.
 //
 // If an LF is inside quotes, the piece before it ends with an open quote, and is refused.
 fn read_between(file: io.File, size: Size, layout: Layout, start: Size, end: Size) -> Inventory {
@@ -86,8 +86,9 @@ pub fn from_file(
     file.fail_if_changed(() => {
       size = file.size()
       layout = layout_of(file, size, policies)
-      gather(size, size.ceil_div(piece_size), number => {
-        start = number * piece_size
+      header_end = layout.rows_start - 1
+      gather(size, (size - header_end).ceil_div(piece_size), number => {
+        start = header_end + number * piece_size
         read_between(file, size, layout, start, min(start + piece_size, size))
       })
     })
@@ -106,7 +107,7 @@ pub fn from_text(
 
   {
     layout = Layout(text, sheet.separator_of(text, input.works_columns(policies)), policies)
-    first = layout.header.size
+    first = layout.rows_start
     var cuts: List<Size> = [first]
     for offset in split.split_offsets(text.bytes[first..], piece_size) { cuts.push(first + offset) }
     cuts.push(text.size)

@@ -12,9 +12,11 @@ import ./works { Material, Packing, Work, max_height_cm }
 // The file has a mistake, or wasn't cut between its rows.
 pub data NotScanned {}
 
-// `header` is the file's first line, and `names` are its headings as sheet.stet spells them.
+// `header` is the line of headings, and `names` are those as sheet.stet spells them. The next line
+// starts at `rows_start` in the file.
 pub type Layout {
-  pub readonly header: Text,
+  header: Text,
+  pub readonly rows_start: Size,
   separator: csv.Separator,
   names: List<Text>,
   policies: read Policies?,
@@ -23,13 +25,15 @@ pub type Layout {
 pub fn Layout.new(text: Str, separator: csv.Separator, policies: Policies? = none) -> Layout {
   from policies
 
-  header = text[..(text.find('\n') else fail NotScanned {}) + 1]
+  rest = sheet.from_header(text, separator)
+  rows = rest.trim_prefix("\n").cut('\n').1 else fail NotScanned {}
+  header = rest[..rest.size - rows.size]
   _ = input.read_works_separated_by(header, separator, policies: policies) catch _ {
     fail NotScanned {}
   }
 
-  reader = csv.named_reader(header, separator) catch _ { fail NotScanned {} }
-  Layout { header, separator, names: reader.names.map(sheet.heading), policies }
+  names = (csv.rows(header, separator) catch _ { fail NotScanned {} })[0].map(sheet.heading)
+  Layout { header, rows_start: text.size - rows.size, separator, names, policies }
 }
 
 fn Layout.column(self, name: Str) -> Size {

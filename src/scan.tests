@@ -9,7 +9,7 @@ const good_row = "A1,1000000,painting,unpacked,0,0,0,,60"
 // Reads the whole file as one piece, and expects the plain reader's works or a refusal like its.
 fn expect_same_as_plain(text: Str) {
   layout = Layout(text, sheet.separator_of(text, input.works_columns(none)))
-  scanned = some(contents(layout.read(text.bytes[layout.header.size - margin..]))) catch _ { none }
+  scanned = some(contents(layout.read(text.bytes[layout.rows_start - margin..]))) catch _ { none }
   plain = some(contents(Inventory.of(input.read_works(text)))) catch _ { none }
   expect scanned == plain
 }
@@ -43,7 +43,12 @@ test "bytes that aren't UTF-8 are refused, even in an unused column" {
   expect layout.read(piece) fails NotScanned {}
 }
 
-test "a header that's wrong, or isn't the first line, is left to the plain reader" {
-  text = each("id\n", "\n{header}", "\"a\nb\",{header}", "ID,{header}", "{header.trim()}")
+test "a header that's wrong, or isn't one whole line, is left to the plain reader" {
+  text = each("id\n", "x\n{header}", "\"a\nb\",{header}", "ID,{header}", "{header.trim()}")
   expect Layout(text, ',') fails NotScanned {}
+}
+
+test "the rows start after the header, even if blank rows come first" {
+  text = each("", "\n", "\u{feff},,\r\n \r\n") + header
+  expect Layout(text + good_row, ',').rows_start == text.size
 }
