@@ -32,3 +32,23 @@ def check(what, title, numbers):
 
 
 check("a million works twice", TITLE, 2 * list(range(10**6)))
+
+store = list(range(100_000))
+titles = {
+    "plain ids": "INV",
+    "long ids": "x" * 100,
+    "a dash": "Hodler – Léman",
+    "invisible characters": "Zu\u0308\u00adrich\u00a0\u200e",
+    "many accents": "e\u0302\u0323" * 10,
+}
+repeats = {
+    "twice, the second time backward": store + store[::-1],
+    "every twentieth again": store + store[::20],
+    "one again": store + [7],
+    "one again and again": store + [7] * len(store),
+    "all the same": [7] * len(store),
+    "a part ten times": store[:20_000] * 10,
+}
+for kind, title in titles.items():
+    for pattern, numbers in repeats.items():
+        check(f"{kind}, {pattern}", title, numbers)
