@@ -40,6 +40,7 @@ None.
   leave a row with the wrong number of cells, or are never closed, get a message that says that.
 - A number whose point could mark thousands, such as 250.000, is refused. Other zeros after the
   second decimal are ignored, as in 250.0000. Both go for `--transport` too.
+- A file with repeats is refused about as quickly as with `--plain`, and with the same message.
 - A file of no works gives a report of zeros. A file of no scenarios is refused.
 - The agreed values may add up to CHF 10^16, and no other amount may be more than that.
 - Treaties with the same attachment and limit share a layer, up to 100% in all. Layers that overlap

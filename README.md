@@ -261,8 +261,11 @@ four cores of a Xeon with AVX-512:
 Some runs take longer:
 - Cells with spaces around them take 0.3 s to read. A file with a mistake takes 0.9 s and 220 MB,
   since it's read again to find the line.
-- Ids with combining marks, or with other characters above U+02FF such as –, take about a fifth
-  longer, since they have to be put in Unicode's normal form to be compared.
+- Ids with combining marks, no-break spaces or other characters above U+02FF, such as –, take up to
+  three times as long, since they have to be put in one form to be compared.
+- A file with repeated ids is read quickly first, and then as `--plain` does, up to the first repeat.
+  On the EPYC below, a million such ids that are listed twice are refused in 0.6 s, or 0.8 s on one
+  core, where `--plain` takes 0.55 s.
 - A pipe is held in memory whole, and so are most files with line breaks inside their cells.
 - The 2,000 scenarios take 0.5 s with `--top 100`, and 3 s with `--top 500`. They can take 2 s if
   they're mild and every work has a low limit, which makes the largest claims hard to pick out.

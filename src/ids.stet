@@ -1,5 +1,6 @@
 // The works' ids in the file's order, end to end in one list.
 import masks
+import parallel
 import ./naming
 
 // UTF-8 never uses this byte.
@@ -75,6 +76,15 @@ pub fn Ids.append(edit self, later: Ids) {
   @bytes.extend(later.bytes)
   @size += later.size
   @names = proof_only(all)
+}
+
+// Whether there are more than a few combining marks or other high characters.
+pub fn Ids.have_slow_keys(self) -> Bool {
+  counts = parallel.map(@bytes.chunks(1 << 18).list(), chunk => {
+    chunk.count(byte => naming.first_combining <= byte < terminator)
+  })
+
+  counts.sum() > @size / 16
 }
 
 pub fn Ids.starting_at(self, position: Size) -> IdReader {

@@ -20,6 +20,9 @@ const overlap = 4096
 // The header nearly always ends within this many bytes.
 const head_size = 64 * 1024
 
+// The file has been read, and there's no point in trying it another way.
+pub data RepeatedId {}
+
 fn gather(
   file_size: Size,
   piece_count: Size,
@@ -42,7 +45,7 @@ fn gather(
     },
   )
 
-  if repeats.has_repeat(inventory.ids) { fail NotScanned {} }
+  if repeats.has_repeat(inventory.ids) { fail RepeatedId {} }
   inventory
 }
 
@@ -78,7 +81,7 @@ pub fn from_file(
   piece_size: Size = usual_piece_size,
   policies: Policies? = none,
 ) -> Inventory? {
-  claim if result is some(inventory) { inventory.ids.are_distinct() }
+  claim if succeeds and result is some(inventory) { inventory.ids.are_distinct() }
 
   {
     if io.stat(path)?.kind != :file { return none }
@@ -92,7 +95,8 @@ pub fn from_file(
         read_between(file, size, layout, start, min(start + piece_size, size))
       })
     })
-  } catch _ {
+  } catch e {
+    if e is RepeatedId(repeated) { fail repeated }
     return none
   }
 }
@@ -103,7 +107,7 @@ pub fn from_text(
   piece_size: Size = usual_piece_size,
   policies: Policies? = none,
 ) -> Inventory? {
-  claim if result is some(inventory) { inventory.ids.are_distinct() }
+  claim if succeeds and result is some(inventory) { inventory.ids.are_distinct() }
 
   {
     layout = Layout(text, sheet.separator_of(text, input.works_columns(policies)), policies)
@@ -116,7 +120,8 @@ pub fn from_text(
       cuts.size - 1,
       number => layout.read(text.bytes[cuts[number] - margin..cuts[number + 1]]),
     )
-  } catch _ {
+  } catch e {
+    if e is RepeatedId(repeated) { fail repeated }
     return none
   }
 }

@@ -15,9 +15,13 @@ const header =
 
 fn rows_with(ids: [Text]) -> Text { ids.map(id => "{id},1000,paper,crate,0,0,0,,60").join("\n") }
 
-fn from_saved(text: Str, piece_size: Size) -> Inventory? {
+fn from_saved(text: Str, piece_size: Size, policies: Policies? = none) -> Inventory? {
   io.save("works.csv", text)
-  from_file("works.csv", piece_size)
+  from_file("works.csv", piece_size, policies) catch RepeatedId(_) { none }
+}
+
+fn from_held(text: Str, piece_size: Size, policies: Policies? = none) -> Inventory? {
+  from_text(text, piece_size, policies) catch RepeatedId(_) { none }
 }
 
 fn plainly(text: Str) -> Inventory? {
@@ -33,7 +37,7 @@ test "generated files give the plain reader's works, however they're cut" (seed:
   text = random_works_file(edit rng, rng.below(100))
   piece_size = 50 + rng.below(3000)
   plain = plainly(text).map(contents)
-  expect from_text(text, piece_size).map(contents) == plain
+  expect from_held(text, piece_size).map(contents) == plain
 
   loaded = from_saved(text, piece_size).map(contents)
   expect loaded == plain or (loaded is none and has_quoted_line_break(text))
@@ -55,8 +59,9 @@ test "a row that's hidden inside quotes is never read as a work" {
 
 test "an id that's repeated in another piece is noticed" {
   text = header + rows_with(["a", "b", "c", "d", " a"])
-  expect from_saved(text, 40) is none
-  expect from_text(text, 40) is none
+  io.save("works.csv", text)
+  expect from_file("works.csv", 40) fails RepeatedId {}
+  expect from_text(text, 40) fails RepeatedId {}
 }
 
 test "a file whose rows are too long to cut blindly can be read as a text" {
@@ -68,7 +73,7 @@ test "a file whose rows are too long to cut blindly can be read as a text" {
 // The ids that each of the three readers finds, or none if it refuses the file.
 fn ids_read(cells: [Text]) -> List<List<Text>?> {
   text = header + rows_with(cells.map(cell => "\"{cell}\""))
-  [plainly(text), from_text(text, 1000), from_saved(text, 1000)].map(
+  [plainly(text), from_held(text, 1000), from_saved(text, 1000)].map(
     found => found.map(inventory => contents(inventory).0)
   )
 }
@@ -131,10 +136,9 @@ test "each work gets the plain reader's policy, however the file is cut" (seed: 
   policies = some(Policies(names.first_items(2 + rng.below(5)).map(name => Policy { name })))
   piece_size = 50 + rng.below(9000)
   plain = some(input.read_works(text, policies: policies).policy_numbers) catch _ { none }
-  expect from_text(text, piece_size, policies)?.policy_numbers == plain
+  expect from_held(text, piece_size, policies)?.policy_numbers == plain
 
-  io.save("works.csv", text)
-  loaded = from_file("works.csv", piece_size, policies)?.policy_numbers
+  loaded = from_saved(text, piece_size, policies)?.policy_numbers
   expect loaded == plain or (loaded is none and has_quoted_line_break(text))
 }
 

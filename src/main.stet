@@ -95,9 +95,12 @@ fn load_scenarios(options: Options) -> List<Scenario> {
 }
 
 fn load_works(file: cli.File, policies: Policies?) -> Inventory {
-  if loading.from_file(file.path(), policies: policies) is some(inventory) { return inventory }
-  load(file, text => {
-    loading.from_text(text, policies: policies)
+  loaded = loading.from_file(file.path(), policies: policies) catch loading.RepeatedId(_) {
+    return load(file, text => Inventory.of(input.read_works(text, policies: policies)))
+  }
+
+  loaded else load(file, text => {
+    (loading.from_text(text, policies: policies) catch loading.RepeatedId(_) { none })
       else Inventory.of(input.read_works(text, policies: policies))
   })
 }

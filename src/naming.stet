@@ -2,7 +2,7 @@
 import unicode
 
 // The combining marks start with this byte. Text whose bytes are all lower is in normal form.
-const first_combining: u8 = 0xcc
+pub const first_combining: u8 = 0xcc
 
 // Soft hyphens, direction marks and characters with no width.
 inline fn is_invisible(code: u32) -> Bool {

@@ -1,4 +1,4 @@
-// Finds whether two works have the same id, on all cores and in four bytes for each.
+// Finds whether two works have the same id, on all cores and in six bytes for each.
 //
 // An id's hash gives it a bucket and a tag. Each bucket is small enough to search in the cache, and
 // ids are only compared if they share both. An id is always taken by its key, which is the same for
@@ -37,8 +37,27 @@ inline fn size_of_section(ids: Ids, number: Size) -> Int {
   min(ids.size - number * section_size, section_size)
 }
 
-// The tags of some consecutive ids, in order of their buckets.
-type Section { starts: [u16; bucket_count + 1], tags: List<u32> }
+// The tags of some consecutive ids, in order of their buckets. `groups` has each bucket's ids.
+type Section {
+  starts: [u16; bucket_count + 1],
+  tags: List<u32>,
+  groups: Groups,
+  hashes: ProofOnly<List<u64>>,
+}
+
+// In each bucket, an id and its tag are at the same place.
+spec fn Section.has_groups_of(self, names: [List<u8>]) -> Bool {
+  @hashes.size == names.size
+    and @groups.keys.size == names.size
+    and (every i, id in names {
+      id.size <= Size.max_items()
+        and @hashes[i] == hash_of(id)
+        and @groups.keys[i] == bucket_of(@hashes[i])
+    })
+    and every bucket in 0..bucket_count {
+      @tags_in(bucket) == tags_at(@hashes, members(@groups.keys, bucket, 0))
+    }
+}
 
 // An id's tag is in its bucket at least as often as the id is among these.
 spec fn Section.has_tags_of(self, names: [List<u8>]) -> Bool {
@@ -82,21 +101,27 @@ fn hashes_in(ids: Ids, number: Size) -> List<u64> {
 fn Section.new(ids: Ids, number: Size) -> Section {
   require number * section_size < ids.size
 
-  claim result.has_tags_of(keys_in(ids, number))
+  claim result.has_tags_of(keys_in(ids, number)), result.has_groups_of(keys_in(ids, number))
 
   hashes = hashes_in(ids, number)
   groups = Groups(hashes.map(hash => u32(bucket_of(hash))), bucket_count)
-  var section = Section { starts: [0; bucket_count + 1], tags: [] }
+  var section = Section {
+    starts: [0; bucket_count + 1],
+    tags: [],
+    groups,
+    hashes: proof_only(hashes),
+  }
+
   section.tags.reserve(hashes.size)
   for bucket in 0..bucket_count {
     invariant section.starts[bucket] == section.tags.size
     invariant every done in 0..bucket {
       section.starts[done] <= section.starts[done + 1] <= section.tags.size
         and section.tags[section.starts[done]..section.starts[done + 1]]
-          == tags_at(hashes, members(groups.keys, done, 0))
+          == tags_at(hashes, members(section.groups.keys, done, 0))
     }
 
-    push_tags(edit section.tags, hashes, groups.of(bucket))
+    push_tags(edit section.tags, hashes, section.groups.of(bucket))
     section.starts[bucket + 1] = u16(section.tags.size)
   }
 
@@ -104,7 +129,7 @@ fn Section.new(ids: Ids, number: Size) -> Section {
     section.tags_in(bucket_of(hash_of(id))).count_of(tag_of(hash_of(id)))
       >= keys_in(ids, number).count_of(id)
   } by {
-    no_tag_is_lost(keys_in(ids, number), hashes, groups.keys, id, 0)
+    no_tag_is_lost(keys_in(ids, number), hashes, section.groups.keys, id, 0)
   }
 
   section
@@ -238,9 +263,11 @@ fn repeats_in_order(tags: [u32]) -> Set<u32> {
   repeated
 }
 
+// They're the first sections of the ids, and may be all of them.
 spec fn are_of(sections: [Section], ids: Ids) -> Bool {
-  sections.size == ids.size.ceil_div(section_size)
-    and every number, section in sections { section.has_tags_of(keys_in(ids, number)) }
+  sections.size <= ids.size.ceil_div(section_size) and every number, section in sections {
+    section.has_tags_of(keys_in(ids, number)) and section.has_groups_of(keys_in(ids, number))
+  }
 }
 
 spec fn keys_before(ids: Ids, number: Int) -> [List<u8>] {
@@ -255,7 +282,9 @@ fn has_repeat_in(ids: Ids, sections: [Section], bucket: Size) -> Bool {
   proved require are_of(sections, ids)
 
   claim every id: List<u8> {
-    if bucket_of(hash_of(id)) == bucket and ids.keys().count_of(id) >= 2 { result }
+    if bucket_of(hash_of(id)) == bucket and keys_before(ids, sections.size).count_of(id) >= 2 {
+      result
+    }
   }
 
   var tags = List<u32>()
@@ -272,85 +301,91 @@ fn has_repeat_in(ids: Ids, sections: [Section], bucket: Size) -> Bool {
   repeated = repeated_tags(tags)
   if repeated.is_empty() { return false }
 
-  var suspects = List<List<u8>>()
+  var seen = Set<List<u8>>()
   for number, section in sections {
     invariant every id: List<u8> {
       if is_suspect(id, bucket, repeated) {
-        suspects.count_of(id) >= keys_before(ids, number).count_of(id)
+        keys_before(ids, number).count_of(id) <= Int(seen.has(id))
       }
     }
 
     prove keys_before(ids, number + 1) == keys_before(ids, number) + keys_in(ids, number)
-    if section.bucket(bucket).any(tag => repeated.has(tag)) {
-      add_suspects(edit suspects, ids, number, bucket, repeated)
-    } else {
-      prove every id: List<u8> {
-        if is_suspect(id, bucket, repeated) { keys_in(ids, number).count_of(id) == 0 }
-      } by {
-        count_of_positive(section.tags_in(bucket), tag_of(hash_of(id)))
-      }
-    }
-  }
-
-  has_twice(suspects)
-}
-
-fn add_suspects(
-  edit suspects: List<List<u8>>,
-  ids: Ids,
-  number: Size,
-  bucket: Size,
-  repeated: Set<u32>,
-) {
-  require number * section_size < ids.size
-
-  claim every id: List<u8> {
-    if is_suspect(id, bucket, repeated) {
-      suspects.count_of(id) >= (old suspects).count_of(id) + keys_in(ids, number).count_of(id)
-    }
-  }
-
-  var reader = ids.starting_at(number * section_size)
-  for done in 0..size_of_section(ids, number) {
-    invariant reader.names == ids.names[number * section_size + done..]
-    invariant every id: List<u8> {
-      if is_suspect(id, bucket, repeated) {
-        suspects.count_of(id)
-          >= (old suspects).count_of(id) + keys_in(ids, number)[..done].count_of(id)
-      }
-    }
-
-    reader.with_next_key(key => {
-      prove key == keys_in(ids, number)[done]
-      hash = hash_of(key)
-      if bucket_of(hash) == bucket and repeated.has(tag_of(hash)) { suspects.push(copy key) }
-    })
-  }
-}
-
-fn has_twice(names: [List<u8>]) -> Bool {
-  claim every id: List<u8> {
-    if names.count_of(id) >= 2 { result }
-  }
-
-  var seen = Set<List<u8>>()
-  for at, name in names {
-    invariant every id: List<u8> {
-      names[..at].count_of(id) <= if seen.has(id) { 1 } else { 0 }
-    }
-
-    if seen.has(name) { return true }
-    seen.add(name)
+    if not section.add_suspects(edit seen, ids, number, bucket, repeated) { return true }
   }
 
   false
 }
 
-pub fn has_repeat(ids: Ids) -> Bool {
-  // A repeated id is always found, whatever the hashes are.
-  claim result or ids.are_distinct()
+// Returns false at the first key that's been seen. A key can be slow to work out, so this never
+// looks at another id.
+fn Section.add_suspects(
+  self,
+  edit seen: Set<List<u8>>,
+  ids: Ids,
+  number: Size,
+  bucket: Size,
+  repeated: Set<u32>,
+) -> Bool {
+  require number * section_size < ids.size
+  proved require @has_groups_of(keys_in(ids, number))
 
-  sections = parallel.filled_by(ids.size.ceil_div(section_size), number => Section(ids, number))
+  claim every id: List<u8> {
+    if result and is_suspect(id, bucket, repeated) {
+      Int((old seen).has(id)) + keys_in(ids, number).count_of(id) <= Int(seen.has(id))
+    }
+  }
+
+  spec keys = keys_in(ids, number)
+  spec var from = 0
+  (offsets, tags) = (@groups.of(bucket), @bucket(bucket))
+  for at, offset in offsets {
+    invariant 0 <= from <= keys.size and offsets[at..] == members(@groups.keys, bucket, from)
+    invariant every id: List<u8> {
+      if is_suspect(id, bucket, repeated) {
+        Int((old seen).has(id)) + keys[..from].count_of(id) <= Int(seen.has(id))
+      }
+    }
+
+    proof next_member(@groups.keys, bucket, from)
+    prove tags[at] == tag_of(hash_of(keys[offset]))
+    prove keys[..offset + 1] == keys[..from] + keys[from..offset] + [keys[offset]]
+    prove every id: List<u8> {
+      if is_suspect(id, bucket, repeated) { keys[from..offset].count_of(id) == 0 }
+    }
+
+    if repeated.has(tags[at]) {
+      key = naming.key_of(ids.at(number * section_size + offset))
+      prove key.bytes == keys[offset]
+      if not seen.add(key.bytes) { return false }
+    }
+
+    spec from = offset + 1
+  }
+
+  true
+}
+
+proof fn next_member(keys: [u32], key: Int, from: Int) {
+  require 0 <= from <= keys.size, members(keys, key, from).size > 0
+  decreases keys.size - from
+
+  spec next = members(keys, key, from)[0]
+  claim members(keys, key, from)[1..] == members(keys, key, next + 1)
+  claim every offset in from..next { keys[offset] != key }
+
+  if keys[from] != key { next_member(keys, key, from + 1) }
+}
+
+fn has_repeat_within(ids: Ids, sections: [Section]) -> Bool {
+  proved require are_of(sections, ids)
+
+  claim every id: List<u8> {
+    if keys_before(ids, sections.size).count_of(id) >= 2 { result }
+  }
+
+  // Many repeats make every bucket slow to search, but then the first is likely to have one.
+  if has_repeat_in(ids, sections, 0) { return true }
+
   by_bucket = if sections.size <= 1 {
     List.filled_by(bucket_count, bucket => has_repeat_in(ids, sections, bucket))
   } else {
@@ -358,8 +393,41 @@ pub fn has_repeat(ids: Ids) -> Bool {
   }
 
   prove every id: List<u8> {
-    if ids.keys().count_of(id) >= 2 { by_bucket[bucket_of(hash_of(id))] }
+    if keys_before(ids, sections.size).count_of(id) >= 2 { by_bucket[bucket_of(hash_of(id))] }
   }
 
   by_bucket.has(true)
+}
+
+pub fn has_repeat(ids: Ids) -> Bool {
+  // A repeated id is always found, whatever the hashes are.
+  claim result or ids.are_distinct()
+
+  // The plain reader stops at the first repeat. If keys are slow to work out, this mustn't go far
+  // past it either, so it searches in rounds.
+  is_in_rounds = ids.have_slow_keys()
+  section_count = ids.size.ceil_div(section_size)
+  var sections = List<Section>()
+  while sections.size < section_count {
+    invariant are_of(sections, ids)
+    invariant every id: List<u8> { keys_before(ids, sections.size).count_of(id) <= 1 }
+
+    done = sections.size
+    stop = if is_in_rounds { next_stop(done, section_count) } else { section_count }
+    sections.append(parallel.filled_by(stop - done, i => Section(ids, done + i)))
+    if has_repeat_within(ids, sections) { return true }
+  }
+
+  false
+}
+
+// The least of all the sections, half of them, a quarter and so on that's more than are `done`.
+fn next_stop(done: Size, section_count: Size) -> Size {
+  require done < section_count
+
+  claim done < result <= section_count
+
+  var stop = section_count
+  while stop > 1 and stop.ceil_div(2) > done { stop = stop.ceil_div(2) }
+  stop
 }

@@ -37,3 +37,14 @@ test "an accent that's typed two ways is a repeat, wherever a vector ends" {
   expect has_repeat_among(["{stem}\u{e0}", "{stem}a\u{300}", filler])
   expect not has_repeat_among(["{stem}a", "{stem}a\u{300}", "{stem}a\u{301}", filler])
 }
+
+test "a repeat is found in any round" {
+  var names = List.filled_by(2 * section_size + 2, i => "u\u{308}{i}")
+  expect not has_repeat_among(names)
+  names[each(8, section_size, 2 * section_size + 1)] = "\u{fc}7"
+  expect has_repeat_among(names)
+}
+
+test "each round goes at most twice as far as the last" {
+  expect [0, 1, 2, 3, 6].map(done => next_stop(done, 11)) == [1, 2, 3, 6, 11]
+}
