@@ -68,6 +68,7 @@ pub inline fn name_in(cell: Str) -> Str {
 
 const signs = ascii_set("+-")
 const padding = ascii_set(" \t")
+const within_line = ascii_set_where(c => c != '\n')
 
 // The csv library reads 250.000 as 250, though it may mean 250000.
 inline fn could_mark_thousands(figure: Str) -> Bool {
@@ -94,6 +95,8 @@ pub inline fn could_join_rows(
 
 fn refuse_joined_rows(reader: csv.Reader, separator: csv.Separator) {
   for column, cell in reader.row {
+    // Most cells are too short for a row's separators and an LF, or plainly have no LF.
+    if cell.size < reader.row.size or cell.skip(0, within_line) == cell.size { continue }
     if could_join_rows(cell, separator, column, reader.row.size) {
       fail Mistake { message: "quotes may have joined rows, on line {reader.line}" }
     }
@@ -159,6 +162,7 @@ fn each_record<T: csv.Csv + Owned>(
 
       record = reader.decode<T>(csv.RecordOptions { trim_cells: true, decimal_mark: :point })
       for column in columns[1..field_count] {
+        if reader.row[column].size < "1.000".size { continue }
         cell = reader.row[column].trim()
         if could_mark_thousands(cell) {
           doubt = "the point in {cell} could mark thousands or decimals"
