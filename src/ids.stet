@@ -50,7 +50,6 @@ pub fn Ids.new() -> Ids {
 pub inline fn Ids.push(edit self, id: Str) {
   claim @names == old @names + [id.bytes]
 
-  proof text_has_no_terminator(id)
   if @size % ids_per_mark == 0 { @marks.push(Mark { position: @size, offset: @bytes.size }) }
   @bytes.extend(id)
   @bytes.push(terminator)
@@ -175,14 +174,5 @@ proof fn first_id_ends(names: [List<u8>], end: Int) {
       and end < bytes.size
       and bytes[..end] == names[0]
       and bytes[end + 1..] == joined(names[1..])
-  }
-}
-
-proof fn text_has_no_terminator(text: Str) {
-  claim every byte in text.bytes { byte != terminator }
-
-  prove is_utf8(text.bytes)
-  prove every i in 0..text.size { text.bytes[i] != terminator } by {
-    if not is_continuation_byte(text.bytes, i) { prove utf8_whole(text.bytes, i) }
   }
 }

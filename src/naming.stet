@@ -100,10 +100,7 @@ proof fn low_bytes_are_kept(text: [u8]) {
     }
   }
 
-  if text.size > 0 {
-    utf8_rest(text)
-    low_bytes_are_kept(text[utf8_width(text[0])..])
-  }
+  if text.size > 0 { low_bytes_are_kept(text[utf8_width(text[0])..]) }
 }
 
 inline fn normal_form(seen: Str) -> Text {
@@ -125,7 +122,6 @@ inline fn without_padding(text: Str) -> Str {
     (some(first), some(last)) = (later.next_char(), earlier.next_back()) else return rest
     proof utf8_chars_cut(rest, earlier.size)
     prove utf8_chars(rest) == [Int(first)] + utf8_chars(later)
-    prove utf8_chars(rest.bytes[earlier.size..]) == [Int(last)]
     prove utf8_chars(rest) == utf8_chars(earlier) + [Int(last)]
     rest = if is_padding(u32(first)) {
       later
@@ -176,6 +172,5 @@ proof fn ends_above_space(text: [u8]) {
 
   claim utf8_chars(text).last() is some(code) and code > 0x20
 
-  utf8_rest(text)
   if utf8_width(text[0]) < text.size { ends_above_space(text[utf8_width(text[0])..]) }
 }

@@ -91,7 +91,6 @@ fn hashes_in(ids: Ids, number: Size) -> List<u64> {
         and hashes[i] == hash_of(keys_in(ids, number)[i])
     }
 
-    prove keys_in(ids, number)[done] == naming.key_spec(reader.names[0])
     reader.with_next_key(key => hashes.push(hash_of(key)))
   }
 
@@ -309,7 +308,6 @@ fn has_repeat_in(ids: Ids, sections: [Section], bucket: Size) -> Bool {
       }
     }
 
-    prove keys_before(ids, number + 1) == keys_before(ids, number) + keys_in(ids, number)
     if not section.add_suspects(edit seen, ids, number, bucket, repeated) { return true }
   }
 
