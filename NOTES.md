@@ -26,12 +26,14 @@ None.
 16. Without `--transport`, transport changes no byte of a report or a ledger, and slows nothing.
 17. No option that's given is silently dropped.
 18. Blank rows and unused columns never change a report or a ledger, within README.md's limit on
-    quotes, with or without `--plain`.
+    quotes, with or without `--plain`. The one exception is an unused heading that lists every
+    needed column with another separator, since the separator is then guessed.
 
 ## Other rules that a user would notice
 - Every work in the file is in the one building, and heights and water are measured from one floor.
 - Headings may be in any order and case.
-- A row is blank even if its cells are in quotes, or hold other kinds of space.
+- A row is blank even if its cells are in quotes, or hold other kinds of space. One that has
+  something in an unused column isn't blank, so it's refused.
 - Spaces and tabs around a cell are ignored. Around an id or a name, so is any other kind of space,
   such as a no-break space or a line break.
 - Every column in README.md has to be there, even if its cells are empty, so that a misspelled

@@ -67,7 +67,8 @@ attachment, limit and share as an earlier one. Numbers are compared by value, so
 1. These invisible characters are left out: U+00AD, U+061C, U+200B to U+200F, U+202A to U+202E,
    U+2060, U+2066 to U+2069 and U+FEFF.
 2. Each of Unicode's space separators, such as a no-break or thin space, counts as one ordinary
-   space. Spaces, tabs and line breaks around a name don't count, and one with nothing left is empty.
+   space. Spaces, tabs and line breaks around a name don't count, and one with nothing left is
+   empty.
 3. They're then the same if Unicode calls them canonically equivalent, so it doesn't matter whether
    ü was typed as one character or as two.
 
@@ -234,8 +235,9 @@ and it stops with no report if they differ. That check leaves out a listed claim
 **The files.** It's proved that the works are never accepted with two ids that the three steps above
 call the same. Ranges are checked as the files are read. These are only tested:
 - That the program's lists of invisible characters and spaces are the ones above.
-- The rest of reading, such as dropping the spaces around an id, and refusing joined rows or a
-  repeated scenario or policy.
+- The rest of reading, such as choosing the separator, ignoring blank rows and unused columns, and
+  refusing joined rows, an empty name or a repeated scenario or policy.
+- That an option is refused if it's given twice, and that repeated ids are refused quickly.
 - That each work gets the policy that it names, and is refused if that isn't listed.
 - Reading `--transport`, and giving its rate to every scenario.
 - Giving the treaties to the report and the ledger, and the policies to the ledger.
@@ -254,18 +256,18 @@ four cores of a Xeon with AVX-512:
 
 | Scenarios | Time | Memory | With AVX2 only |
 |-|-:|-:|-:|
-| 3 | 0.055 s | 42 MB | 0.06 s |
+| 3 | 0.055 s | 44 MB | 0.06 s |
 | 3, with a ledger of 2.4 million rows | 0.19 s | 46 MB | 0.20 s |
 | 2,000 | 0.20 s | 47 MB | 0.34 s |
 
 Some runs take longer:
 - Cells with spaces around them take 0.3 s to read. A file with a mistake takes 0.9 s and 220 MB,
   since it's read again to find the line.
-- Ids with combining marks, no-break spaces or other characters above U+02FF, such as –, take up to
+- Ids with no-break spaces, combining marks or other characters above U+02FF, such as –, take two or
   three times as long, since they have to be put in one form to be compared.
-- A file with repeated ids is read quickly first, and then as `--plain` does, up to the first repeat.
-  On the EPYC below, a million such ids that are listed twice are refused in 0.6 s, or 0.8 s on one
-  core, where `--plain` takes 0.55 s.
+- A file with repeated ids is read quickly first, and then as `--plain` does, up to the first
+  repeat. On the EPYC below, a million ids with combining marks that are listed twice are refused in
+  0.65 s, or 0.8 s on one core, where `--plain` takes 0.55 s.
 - A pipe is held in memory whole, and so are most files with line breaks inside their cells.
 - The 2,000 scenarios take 0.5 s with `--top 100`, and 3 s with `--top 500`. They can take 2 s if
   they're mild and every work has a low limit, which makes the largest claims hard to pick out.
@@ -276,7 +278,7 @@ policies of policies.csv. With `--policies`, on four shared cores of an EPYC wit
 
 | Scenarios | Time | Memory |
 |-|-:|-:|
-| 3 | 0.26 s | 85 MB |
+| 3 | 0.26 s | 87 MB |
 | 3, with a ledger of 2.4 million rows | 1.3 s | 152 MB |
 | 400 | 2.6 s | 100 MB |
 | 2,000 | 11 s | 103 MB |

@@ -32,7 +32,7 @@ spec fn unpadded(codes: [Int]) -> [Int] {
   codes
 }
 
-// Two names are the same exactly when this is.
+// Two names are the same exactly when they have the same key.
 pub spec fn key_spec(name: [u8]) -> List<u8> {
   opaque
 
