@@ -1,3 +1,4 @@
+// Works, scenarios and files for the other tests to share.
 import random
 import unicode
 import ./damage { Damage, Scenario }
@@ -6,6 +7,15 @@ import ./money { Francs, Percent, WorkAmount }
 import ./policies { Policy }
 import ./policy { Settlement }
 import ./works { Material, Packing, Work }
+
+pub const works_header =
+  "id,agreed_value,material,packing,shelf_cm,deductible,owner_percent,limit,write_off_percent"
+
+pub const scenarios_header = "name,water_cm,smoke_percent,heat_celsius"
+pub const treaties_header = "reinsurer,attachment,limit,share_percent"
+pub const policies_header = "policy,deductible,limit"
+
+pub fn works_file(rows: Str) -> Text { "{works_header}\n{rows}" }
 
 // An unpacked painting on the floor, insured in full.
 pub fn painting() -> Work {

@@ -1,31 +1,33 @@
 import random
 import ./fixtures {
   are_two_names, blanks, cluttered, compared_form, file_with_stray_quotes, odd_cells, painting,
-  pairs_of_spellings, pasted_name,
+  pairs_of_spellings, pasted_name, policies_header, scenarios_header, treaties_header, works_header,
 }
-
-const header =
-  "id,agreed_value,material,packing,shelf_cm,deductible,owner_percent,limit,write_off_percent"
-
-const policies_header = "policy,deductible,limit"
 
 const good_row = "painting,1000000,painting,unpacked,0,0,0,,60"
 
-// The message for a file whose only work has `cell` in the given column.
-fn refusal(column: Size, cell: Str) -> Text {
-  var cells = good_row.split(',').list()
-  cells[column] = cell
-  _ = read_works("{header}\n{cells.join(",")}\n") catch mistake { return mistake.message }
+fn message_of<T: Owned>(read: fn() -> T fails Mistake) -> Text {
+  _ = read() catch mistake { return mistake.message }
   "accepted"
 }
 
+fn policies_message(text: Str) -> Text { message_of(() => read_policies(text)) }
+
+// The message for a file whose only work has `cell` in the given column.
+fn cell_message(column: Size, cell: Str) -> Text {
+  var cells = good_row.split(',').list()
+  cells[column] = cell
+  message_of(() => read_works("{works_header}\n{cells.join(",")}\n"))
+}
+
 test "a work is read" {
-  expect read_works("{header}\n{good_row}\n") == Listing { ids: ["painting"], works: [painting()] }
-  expect read_works(header) == Listing {}
+  expect read_works("{works_header}\n{good_row}\n")
+    == Listing { ids: ["painting"], works: [painting()] }
+  expect read_works(works_header) == Listing {}
 }
 
 test "a spreadsheet's semicolons, headings, extra columns and blank rows are accepted" {
-  text = "\u{feff}Artist;{header.replace(",", ";").upper_ascii()}\r\n;;;;;;;;;\r\n"
+  text = "\u{feff}Artist;{works_header.replace(",", ";").upper_ascii()}\r\n;;;;;;;;;\r\n"
     + "Hodler;\"Lake; dawn\"; 1200.50 ;paper;crate;80;100;2.5;900;75\r\n"
   expect read_works(text).ids == ["Lake; dawn"]
   expect read_works(text).works == [
@@ -43,23 +45,26 @@ test "a spreadsheet's semicolons, headings, extra columns and blank rows are acc
 }
 
 test "a cell that's out of range is refused, with its column and line" {
-  expect refusal(0, " ") == "the id is empty, on line 2"
-  expect refusal(1, "0") == "agreed_value: must be more than 0, on line 2"
-  expect refusal(1, "2000000000") == "accepted"
-  expect refusal(1, "2000000000.01") == "agreed_value: must be 0 to 2000000000, on line 2"
-  expect refusal(1, "1.005").starts_with("agreed_value: must be a number with at most 2 decimal")
-  expect refusal(2, "cheese").starts_with("material: must be one of the allowed values (painting,")
-  expect refusal(3, "").starts_with("packing: is empty")
-  expect refusal(4, "-1") == "shelf_cm: must be 0 to 10000, on line 2"
-  expect refusal(5, "-1") == "deductible: must be 0 to 10000000000000000, on line 2"
-  expect refusal(6, "100.01") == "owner_percent: must be 0 to 100, on line 2"
-  expect refusal(7, "-1") == "limit: must be 0 to 10000000000000000, on line 2"
-  expect refusal(8, "0") == "write_off_percent: must be more than 0, on line 2"
-  expect refusal(8, "60,5") == "a row has a different number of cells than the header, on line 2"
+  expect cell_message(0, " ") == "the id is empty, on line 2"
+  expect cell_message(1, "0") == "agreed_value: must be more than 0, on line 2"
+  expect cell_message(1, "2000000000") == "accepted"
+  expect cell_message(1, "2000000000.01") == "agreed_value: must be 0 to 2000000000, on line 2"
+  expect cell_message(1, "1.005")
+    .starts_with("agreed_value: must be a number with at most 2 decimal")
+  expect cell_message(2, "cheese")
+    .starts_with("material: must be one of the allowed values (painting,")
+  expect cell_message(3, "").starts_with("packing: is empty")
+  expect cell_message(4, "-1") == "shelf_cm: must be 0 to 10000, on line 2"
+  expect cell_message(5, "-1") == "deductible: must be 0 to 10000000000000000, on line 2"
+  expect cell_message(6, "100.01") == "owner_percent: must be 0 to 100, on line 2"
+  expect cell_message(7, "-1") == "limit: must be 0 to 10000000000000000, on line 2"
+  expect cell_message(8, "0") == "write_off_percent: must be more than 0, on line 2"
+  expect cell_message(8, "60,5")
+    == "a row has a different number of cells than the header, on line 2"
 }
 
 test "a misspelled column isn't taken for an empty one" {
-  expect read_works(header.replace("limit", "limt")) fails Mistake {
+  expect read_works(works_header.replace("limit", "limt")) fails Mistake {
     message: "there's no column named limit",
   }
 
@@ -67,13 +72,13 @@ test "a misspelled column isn't taken for an empty one" {
 }
 
 test "a work can't be counted twice" {
-  expect read_works("{header}\n{good_row}\n {good_row}\n") fails Mistake {
+  expect read_works("{works_header}\n{good_row}\n {good_row}\n") fails Mistake {
     message: "the id \"painting\" is used twice, on line 3",
   }
 }
 
 test "the agreed values can't add up to more than the totals hold" {
-  text = "{header}\n{good_row}\nanother {good_row}\n"
+  text = "{works_header}\n{good_row}\nanother {good_row}\n"
   expect read_works(text, 2_000_000).works.size == 2
   expect read_works(text, 1_999_999.99) fails Mistake {
     message: "the agreed values add up to more than 1999999.99, on line 3",
@@ -81,7 +86,7 @@ test "the agreed values can't add up to more than the totals hold" {
 }
 
 test "a scenario's empty cells leave those perils out" {
-  columns = "name,water_cm,smoke_percent,heat_celsius\n"
+  columns = "{scenarios_header}\n"
   expect read_scenarios(columns + "flood,80,,\nfire,,70,300\n") == [
     Scenario { name: "flood", water_cm: 80 },
     Scenario { name: "fire", smoke_percent: 70, heat_celsius: 300 },
@@ -93,7 +98,7 @@ test "a scenario's empty cells leave those perils out" {
 }
 
 test "treaties are read, and a conflict names its line" {
-  text = "reinsurer,attachment,limit,share_percent\nA,100,,60\n"
+  text = "{treaties_header}\nA,100,,60\n"
   expect read_cover(text).recoveries(200).map(recovery => recovery.amount) == [60]
   expect read_cover(text + "B,100,,50\n") fails Mistake {
     message: "the shares of this layer add up to more than 100%, on line 3",
@@ -105,7 +110,7 @@ test "treaties are read, and a conflict names its line" {
 }
 
 test "a damaged file is read or refused, and never panics" (position: u8, new_byte: u8?) {
-  var bytes = copy "{header}\n{good_row}\n".bytes
+  var bytes = copy "{works_header}\n{good_row}\n".bytes
   at = Int(position) % bytes.size
   if new_byte is some(byte) { bytes[at] = byte } else { bytes.truncate(at) }
   listing = read_works(bytes.utf8_lossy()) catch _ { return }
@@ -113,13 +118,13 @@ test "a damaged file is read or refused, and never panics" (position: u8, new_by
 }
 
 test "a value of 250.000 isn't taken for 250 francs" {
-  expect refusal(1, "250.000")
+  expect cell_message(1, "250.000")
     == "agreed_value: the point in 250.000 could mark thousands or decimals, on line 2"
 }
 
 test "an id may look like that, and so may a number whose point can't mark thousands" {
-  expect refusal(0, "250.000") == "accepted"
-  expect refusal(1, each("0.500", "1250.000")) == "accepted"
+  expect cell_message(0, "250.000") == "accepted"
+  expect cell_message(1, each("0.500", "1250.000")) == "accepted"
 }
 
 // What each column of amounts makes of this cell, which is none if it's refused.
@@ -127,12 +132,12 @@ fn amounts_read(cell: Str, separator: Str) -> List<Francs?> {
   works = List.filled_by(3, i => {
     var cells = good_row.split(',').list()
     cells[[1, 5, 7][i]] = "#"
-    text = with_cell("{header}\n{cells.join(",")}\n", separator, cell)
+    text = with_cell("{works_header}\n{cells.join(",")}\n", separator, cell)
     some(read_works(text).works[0]) catch _ { none }
   })
 
   treaties = ["Re,#,,50", "Re,0,#,50"].map(row => {
-    text = with_cell("reinsurer,attachment,limit,share_percent\n{row}\n", separator, cell)
+    text = with_cell("{treaties_header}\n{row}\n", separator, cell)
     some(read_cover(text).recoveries(0)[0].treaty) catch _ { none }
   })
 
@@ -170,15 +175,10 @@ test "however its thousands are marked, an amount is read rightly or refused" (s
 test "no kind of space around a scenario's or a reinsurer's name is part of it" {
   for blank in blanks {
     cell = "\"{blank}a{blank}\""
-    expect read_scenarios("name,water_cm,smoke_percent,heat_celsius\n{cell},,,")[0].name == "a"
-    cover = read_cover("reinsurer,attachment,limit,share_percent\n{cell},0,,50")
+    expect read_scenarios("{scenarios_header}\n{cell},,,")[0].name == "a"
+    cover = read_cover("{treaties_header}\n{cell},0,,50")
     expect cover.recoveries(0)[0].treaty.reinsurer == "a"
   }
-}
-
-fn message_of(read: fn() fails Mistake) -> Text {
-  read() catch mistake { return mistake.message }
-  "accepted"
 }
 
 fn expect_joined_rows(edit rng: random.Rng, columns: Str, row: Str, read: fn(Str) fails Mistake) {
@@ -188,27 +188,25 @@ fn expect_joined_rows(edit rng: random.Rng, columns: Str, row: Str, read: fn(Str
 
 test "no row of any file is lost to stray quotes, in any column or in the header" (seed: u32) {
   var rng = random.new(seed)
-  expect_joined_rows(edit rng, header, "#{good_row}", text => { _ = read_works(text) })
-  expect_joined_rows(edit rng, "name,water_cm,smoke_percent,heat_celsius", "night #,5,,", text => {
+  expect_joined_rows(edit rng, works_header, "#{good_row}", text => { _ = read_works(text) })
+  expect_joined_rows(edit rng, scenarios_header, "night #,5,,", text => {
     _ = read_scenarios(text)
   })
 
-  expect_joined_rows(edit rng, "reinsurer,attachment,limit,share_percent", "Re #,0,,5", text => {
-    _ = read_cover(text)
-  })
+  expect_joined_rows(edit rng, treaties_header, "Re #,0,,5", text => { _ = read_cover(text) })
 
   expect_joined_rows(edit rng, policies_header, "P#,0,", text => { _ = read_policies(text) })
 }
 
 test "a header that has swallowed a row is named by its own line" {
-  expect read_works("\n\n{header},\"\n{good_row},\"\n") fails Mistake {
+  expect read_works("\n\n{works_header},\"\n{good_row},\"\n") fails Mistake {
     message: "quotes may have joined rows, on line 3",
   }
 }
 
 test "treaties are refused at the first that repeats another, and otherwise all pay" (seed: u32) {
   var rng = random.new(seed)
-  var text = "reinsurer,attachment,limit,share_percent\n", listed = List<(Int, Int, Int)>()
+  var text = "{treaties_header}\n", listed = List<(Int, Int, Int)>()
   loop {
     (reinsurer, layer, share) = (rng.below(2), rng.below(3), 1 + rng.below(2))
     limit = if layer == 2 { "" } else { in_any_form(edit rng, 100) }
@@ -220,7 +218,7 @@ test "treaties are refused at the first that repeats another, and otherwise all 
     expect read_cover(text).recoveries(0).size == listed.size
   }
 
-  expect message_of(() => { _ = read_cover(text) })
+  expect message_of(() => read_cover(text))
     == "this treaty is listed twice, on line {listed.size + 2}"
 }
 
@@ -231,13 +229,12 @@ fn in_any_form(edit rng: random.Rng, number: Int) -> Text {
 
 test "two scenarios or reinsurers are one exactly when their names are equivalent" {
   for (first, second, are_same) in pairs_of_spellings() {
-    nights = "name,water_cm,smoke_percent,heat_celsius\n{first},1,,\n{second},2,,\n"
-    treaties = "reinsurer,attachment,limit,share_percent\n{first},0,,5\n{second},0,,5\n"
+    nights = "{scenarios_header}\n{first},1,,\n{second},2,,\n"
+    treaties = "{treaties_header}\n{first},0,,5\n{second},0,,5\n"
     if are_same {
-      expect message_of(() => { _ = read_scenarios(nights) })
+      expect message_of(() => read_scenarios(nights))
         == "the name \"{second}\" is used twice, on line 3"
-      expect message_of(() => { _ = read_cover(treaties) })
-        == "this treaty is listed twice, on line 3"
+      expect message_of(() => read_cover(treaties)) == "this treaty is listed twice, on line 3"
     } else {
       expect read_scenarios(nights).map(night => night.name) == [first, second]
       expect read_cover(treaties).recoveries(0).map(paid => paid.treaty.reinsurer)
@@ -252,19 +249,15 @@ test "policies are read, and there may be none" {
   expect read_policies(policies_header).list.is_empty()
 }
 
-fn policies_refusal(text: Str) -> Text {
-  message_of(() => { _ = read_policies(text) })
-}
-
 test "a mistake in the policies is refused, with its line" {
   start = "{policies_header}\nKeller,0,\n"
-  expect policies_refusal("{start}\u{a0},0,") == "the policy is empty, on line 3"
-  expect policies_refusal("{start}Keller ,5,") == "the policy \"Keller\" is used twice, on line 3"
-  expect policies_refusal("{start}Meier,,").starts_with("deductible: is empty")
-  expect policies_refusal("{start}Meier,0,-1") == "limit: must be 0 to 10000000000000000, on line 3"
-  expect policies_refusal("{start}Meier,0,250.000")
+  expect policies_message("{start}\u{a0},0,") == "the policy is empty, on line 3"
+  expect policies_message("{start}Keller ,5,") == "the policy \"Keller\" is used twice, on line 3"
+  expect policies_message("{start}Meier,,").starts_with("deductible: is empty")
+  expect policies_message("{start}Meier,0,-1") == "limit: must be 0 to 10000000000000000, on line 3"
+  expect policies_message("{start}Meier,0,250.000")
     == "limit: the point in 250.000 could mark thousands or decimals, on line 3"
-  expect policies_refusal("policy,deductible\n") == "there's no column named limit"
+  expect policies_message("policy,deductible\n") == "there's no column named limit"
 }
 
 test "two policies are one exactly when their names are equivalent" {
@@ -273,7 +266,7 @@ test "two policies are one exactly when their names are equivalent" {
     expect read_policies(one).number_of(second) == if are_same { some(0) } else { none }
     both = "{one}{second},0,\n"
     if are_same {
-      expect policies_refusal(both) == "the policy \"{second}\" is used twice, on line 3"
+      expect policies_message(both) == "the policy \"{second}\" is used twice, on line 3"
     } else {
       expect read_policies(both).list.map(policy => policy.name) == [first, second]
     }
@@ -282,7 +275,8 @@ test "two policies are one exactly when their names are equivalent" {
 
 // A file with a work for each of these cells in its policy column.
 fn works_under(cells: [Str]) -> Text {
-  "{header}, Policy\n" + List.filled_by(cells.size, i => "{i}{good_row},{cells[i]}\n").join("")
+  "{works_header}, Policy\n"
+    + List.filled_by(cells.size, i => "{i}{good_row},{cells[i]}\n").join("")
 }
 
 test "a work has the policy that it names, or none if its cell is empty" {
@@ -297,13 +291,13 @@ test "with policies, the works need that column, and can only name those that ar
     message: "the policy \"keller\" isn't listed, on line 3",
   }
 
-  expect read_works(header, policies: policies) fails Mistake {
+  expect read_works(works_header, policies: policies) fails Mistake {
     message: "there's no column named policy",
   }
 }
 
 test "without policies, that column is ignored" {
-  expect read_works(works_under(["250.000"])) == read_works("{header}\n0{good_row}\n")
+  expect read_works(works_under(["250.000"])) == read_works("{works_header}\n0{good_row}\n")
 }
 
 test "a transport rate is from 0 to a million francs, to the centime" {
@@ -336,13 +330,9 @@ test "every file takes two pasted names exactly when README.md calls them two" (
     (first, second) = (pasted_name(edit rng), pasted_name(edit rng))
     rows = "\n\"{first}\",0,,5\n\"{second}\",0,,5\n"
     messages = [
-      message_of(() => {
-        _ = read_scenarios("name,water_cm,smoke_percent,heat_celsius{rows}")
-      }),
-      message_of(() => {
-        _ = read_cover("reinsurer,attachment,limit,share_percent{rows}")
-      }),
-      message_of(() => { _ = read_policies("{policies_header},note{rows}") }),
+      message_of(() => read_scenarios("{scenarios_header}{rows}")),
+      message_of(() => read_cover("{treaties_header}{rows}")),
+      message_of(() => read_policies("{policies_header},note{rows}")),
     ]
     expect messages.all(message => (message == "accepted") == are_two_names(first, second))
   }
@@ -366,10 +356,10 @@ test "a pasted policy is the listed one, none or unlisted, as README.md says" (s
 
 test "clutter changes nothing that's read from any file" (seed: u32) {
   var rng = random.new(seed)
-  nights = "name,water_cm,smoke_percent,heat_celsius\nflood,80,,\nfire,,70,300\n"
+  nights = "{scenarios_header}\nflood,80,,\nfire,,70,300\n"
   expect read_scenarios(cluttered(edit rng, nights)) == read_scenarios(nights)
 
-  treaties = "reinsurer,attachment,limit,share_percent\nA,0,100,60\nB,100,,12.5\n"
+  treaties = "{treaties_header}\nA,0,100,60\nB,100,,12.5\n"
   expect read_cover(cluttered(edit rng, treaties)).recoveries(500)
     == read_cover(treaties).recoveries(500)
 
@@ -391,14 +381,14 @@ test "clutter hides no mistake, and its lines are counted" (seed: u32) {
   ]
   for (tidy, message) in mistakes {
     text = cluttered(edit rng, tidy)
-    expect policies_refusal(text) == message.replace("#", "{text.cut('X').0.count("\n") + 1}")
+    expect policies_message(text) == message.replace("#", "{text.cut('X').0.count("\n") + 1}")
   }
 }
 
 test "a blank row may have quotes or any kind of space, but no other separator" {
   blank = each("\"\",\" \"\r", "\u{a0}")
   expect read_policies("{blank}\n{policies_header}\n{blank}\nA,0,\n").list.size == 1
-  expect policies_refusal("{policies_header}\n{each(";;", "\"\n\"", "\",\"")}\nA,0,\n")
+  expect policies_message("{policies_header}\n{each(";;", "\"\n\"", "\",\"")}\nA,0,\n")
     == "a row has a different number of cells than the header, on line 2"
 }
 
@@ -408,12 +398,12 @@ test "a line inside quotes isn't a blank row" {
 }
 
 test "unused headings of several lines may repeat, and their lines are counted" {
-  expect policies_refusal(" \n{policies_header},\"a\nb\",\"a\nb\"\n,0,,,\n")
+  expect policies_message(" \n{policies_header},\"a\nb\",\"a\nb\"\n,0,,,\n")
     == "the policy is empty, on line 5"
 }
 
 test "two columns of policies are refused only if the run uses them" {
-  text = "{header},policy,policy\n{good_row},,\n"
+  text = "{works_header},policy,policy\n{good_row},,\n"
   expect read_works(text).works.size == 1
   expect read_works(text, policies: Policies([])) fails Mistake {
     message: "two columns have the same name, on line 1",
@@ -421,6 +411,6 @@ test "two columns of policies are refused only if the run uses them" {
 }
 
 test "a CR with no LF is still a mistake in a blank row" {
-  expect policies_refusal("{policies_header}\n{each("\r", ",\r", " \r,\n")}")
+  expect policies_message("{policies_header}\n{each("\r", ",\r", " \r,\n")}")
     .starts_with("a CR isn't followed by an LF, on line 2")
 }

@@ -3,17 +3,16 @@ import system { FakeDisk }
 import unicode
 import ./fixtures {
   are_two_names, blanks, cluttered, contents, file_with_stray_quotes, pairs_of_spellings,
-  pasted_name, random_works_file,
+  pasted_name, random_works_file, works_file, works_header,
 }
 import ./input
 import ./policies { Policy }
 
 with Fs, Disk, FileInfo, FileControl = FakeDisk.new()
 
-const header =
-  "id,agreed_value,material,packing,shelf_cm,deductible,owner_percent,limit,write_off_percent\n"
-
 fn rows_with(ids: [Text]) -> Text { ids.map(id => "{id},1000,paper,crate,0,0,0,,60").join("\n") }
+
+fn file_with(ids: [Text]) -> Text { works_file(rows_with(ids)) }
 
 fn from_saved(text: Str, piece_size: Size, policies: Policies? = none) -> Inventory? {
   io.save("works.csv", text)
@@ -44,35 +43,35 @@ test "generated files give the plain reader's works, however they're cut" (seed:
 }
 
 test "no row is lost or read twice, wherever the cuts fall" {
-  text = header + rows_with(["a", "é", "c"]) + each("", "\n")
+  text = file_with(["a", "é", "c"]) + each("", "\n")
   piece_size: Size = each(1..=200)
   expect from_saved(text, piece_size).map(contents) == plainly(text).map(contents)
   expect from_text(text, piece_size).map(contents) == plainly(text).map(contents)
 }
 
 test "a row that's hidden inside quotes is never read as a work" {
-  text = header + rows_with(["\"a\n{rows_with(["b", "c"])}\nd\"", "e"])
+  text = file_with(["\"a\n{rows_with(["b", "c"])}\nd\"", "e"])
   piece_size: Size = each(1..=220)
   expect from_text(text, piece_size)?.works.size == 2
   if from_saved(text, piece_size) is some(inventory) { expect inventory.works.size == 2 }
 }
 
 test "an id that's repeated in another piece is noticed" {
-  text = header + rows_with(["a", "b", "c", "d", " a"])
+  text = file_with(["a", "b", "c", "d", " a"])
   io.save("works.csv", text)
   expect from_file("works.csv", 40) fails RepeatedId {}
   expect from_text(text, 40) fails RepeatedId {}
 }
 
 test "a file whose rows are too long to cut blindly can be read as a text" {
-  text = header + rows_with(["a".repeat(each(2 * overlap, head_size)), "b"])
+  text = file_with(["a".repeat(each(2 * overlap, head_size)), "b"])
   expect from_saved(text, 1000) is none
   expect from_text(text, 1000).map(contents) == plainly(text).map(contents)
 }
 
 // The ids that each of the three readers finds, or none if it refuses the file.
 fn ids_read(cells: [Text]) -> List<List<Text>?> {
-  text = header + rows_with(cells.map(cell => "\"{cell}\""))
+  text = file_with(cells.map(cell => "\"{cell}\""))
   [plainly(text), from_held(text, 1000), from_saved(text, 1000)].map(
     found => found.map(inventory => contents(inventory).0)
   )
@@ -90,7 +89,7 @@ test "no kind of space around an id is part of it, and any inside it is" {
 
 test "no work is lost to stray quotes, however the file is cut" (seed: u32) {
   var rng = random.new(seed)
-  (text, _) = file_with_stray_quotes(edit rng, header.trim(), rows_with(["#"]), 1 + rng.below(150))
+  (text, _) = file_with_stray_quotes(edit rng, works_header, rows_with(["#"]), 1 + rng.below(150))
   piece_size = 50 + rng.below(3000)
   expect from_text(text, piece_size) is none
   expect from_saved(text, piece_size) is none
@@ -99,7 +98,7 @@ test "no work is lost to stray quotes, however the file is cut" (seed: u32) {
 test "a note of several lines is refused only if both of its ends could be parts of rows" {
   (separator, before) = (each(",", ";", "\t", "|"), each(0, 1, 4, 9))
   after = 9 - before
-  var names = header.trim().split(',').list()
+  var names = works_header.split(',').list()
   names.insert(before, "note")
 
   // The other separators and the middle line don't count.
@@ -143,7 +142,7 @@ test "each work gets the plain reader's policy, however the file is cut" (seed: 
 }
 
 test "with policies, even a file of no works needs their column" {
-  expect from_text(header, policies: Policies([])) is none
+  expect from_text(file_with([]), policies: Policies([])) is none
 }
 
 test "every reader takes two pasted ids exactly when README.md calls them two" (seed: u32) {
@@ -160,7 +159,7 @@ test "every reader takes two pasted ids exactly when README.md calls them two" (
 
 test "clutter changes no work, however the file is cut" (seed: u32) {
   var rng = random.new(seed)
-  tidy = header + rows_with(List.filled_by(1 + rng.below(100), i => "INV-{i}"))
+  tidy = file_with(List.filled_by(1 + rng.below(100), i => "INV-{i}"))
   (text, piece_size) = (cluttered(edit rng, tidy), 10 + rng.below(10.pow(1 + rng.below(3))))
   wanted = contents(Inventory.of(input.read_works(tidy)))
   expect from_text(text, piece_size).map(contents) == wanted

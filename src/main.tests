@@ -2,6 +2,7 @@
 import server/scenarios {
   CommandResult, check_all_or_nothing, read_file, run_command, start_command, write_file,
 }
+import ./fixtures { policies_header, scenarios_header, treaties_header, works_header }
 
 const sample_works: [u8] = embed "../sample/works.csv"
 const sample_scenarios: [u8] = embed "../sample/scenarios.csv"
@@ -49,7 +50,7 @@ test "each of many scenarios has its section, in the file's order" with scenario
   with_sample(() => {
     names = List.filled_by(530, i => "night {i}")
     rows = names.map(name => "{name},,,\n").join("")
-    write_file("many.csv", "name,water_cm,smoke_percent,heat_celsius\n{rows}")
+    write_file("many.csv", "{scenarios_header}\n{rows}")
     printed = run_command("works.csv many.csv").stdout
     expect printed.lines()
         .filter_map(line => line.strip_prefix("== ").map(rest => "{rest.cut(':').0}"))
@@ -59,7 +60,7 @@ test "each of many scenarios has its section, in the file's order" with scenario
 
 test "the ledger lists each loss, and can't make a spreadsheet run a name" with scenarios {
   with_sample(() => {
-    write_file("leak.csv", "name,water_cm,smoke_percent,heat_celsius\nleak,6,,\n=1+1,1,,\n")
+    write_file("leak.csv", "{scenarios_header}\nleak,6,,\n=1+1,1,,\n")
     expect run_command("works.csv leak.csv --ledger out.csv").exit_code == 0
     expect read_file("out.csv") == """
       \u{feff}scenario,id,agreed_value,restoration,lost_value,written_off,loss,owner,insurer,reinsurers
@@ -97,7 +98,7 @@ test "whatever fails, the ledger is the old one or the new one" with scenarios {
 
 test "a mistake in a file gives no report" with scenarios {
   with_sample(() => {
-    write_file("bad.csv", "name,water_cm,smoke_percent,heat_celsius\nfire,,101,\n")
+    write_file("bad.csv", "{scenarios_header}\nfire,,101,\n")
     expect run_command("works.csv bad.csv") == CommandResult {
       exit_code: 1,
       stderr: "artloss: bad.csv: smoke_percent: must be 0 to 100, on line 2\n",
@@ -116,7 +117,7 @@ test "a missing file or a wrong option exits with 2" with scenarios {
 
 test "a name can't send control codes to the terminal" with scenarios {
   with_sample(() => {
-    write_file("odd.csv", "name,water_cm,smoke_percent,heat_celsius\n\u{1b}[2J,,,\n")
+    write_file("odd.csv", "{scenarios_header}\n\u{1b}[2J,,,\n")
     printed = run_command("works.csv odd.csv").stdout
     expect printed.contains("== \u{fffd}[2J: no water, smoke or heat ==")
     expect not printed.contains("\u{1b}")
@@ -146,17 +147,11 @@ test "a no-break space after its id doesn't let a work count twice" with scenari
 
 test "the ledger keeps a spreadsheet from taking August 2005 for a date" with scenarios {
   with_sample(() => {
-    write_file("past.csv", "name,water_cm,smoke_percent,heat_celsius\nAugust 2005,1,,\n")
+    write_file("past.csv", "{scenarios_header}\nAugust 2005,1,,\n")
     expect run_command("works.csv past.csv --ledger out.csv").exit_code == 0
     expect (read_file("out.csv") else "").contains("\n\"'August 2005\",")
   })
 }
-
-const works_header =
-  "id,agreed_value,material,packing,shelf_cm,deductible,owner_percent,limit,write_off_percent"
-
-const scenarios_header = "name,water_cm,smoke_percent,heat_celsius"
-const treaties_header = "reinsurer,attachment,limit,share_percent"
 
 // Runs the sample with one of its files replaced, and expects no report and no new ledger.
 fn expect_refusal(file: Str, contents: Str, message: Str) {
@@ -334,8 +329,6 @@ test "the ledger keeps a spreadsheet from changing WAHR, CHF 5, €5 or 1'000" w
     }
   })
 }
-
-const policies_header = "policy,deductible,limit"
 
 // Expects this result with SIMD and without.
 fn expect_with_policies(options: Str, wanted: CommandResult) {

@@ -1,8 +1,5 @@
 import random
-import ./fixtures { contents, odd_cells, random_works_file }
-
-const header =
-  "id,agreed_value,material,packing,shelf_cm,deductible,owner_percent,limit,write_off_percent\n"
+import ./fixtures { contents, odd_cells, random_works_file, works_file, works_header }
 
 const good_row = "A1,1000000,painting,unpacked,0,0,0,,60"
 
@@ -19,7 +16,9 @@ test "any cell in any column is read or refused as the plain reader does" {
   column = each(0..row.size)
   for cell in odd_cells {
     row[column] = cell
-    for ending in ["\n", "\r\n", "", "\r"] { expect_same_as_plain(header + row.join(",") + ending) }
+    for ending in ["\n", "\r\n", "", "\r"] {
+      expect_same_as_plain(works_file(row.join(",") + ending))
+    }
   }
 }
 
@@ -29,26 +28,33 @@ test "generated files are read or refused as the plain reader does" (seed: u32) 
 }
 
 test "the vector code reads ordinary rows by itself" {
-  text =
-    header + "{good_row}\r\n\"B, 2\",\"2000000000.00\",\"stone\",climate_crate,10000,5,2.5,9,100\n"
+  text = works_file(
+    "{good_row}\r\n\"B, 2\",\"2000000000.00\",\"stone\",climate_crate,10000,5,2.5,9,100\n"
+  )
   layout = Layout(text, ',')
-  grid = Grid.find(text.bytes[header.size - margin..], ',', 9) else panic("it's well formed")
+  grid = Grid.find(text.bytes[layout.rows_start - margin..], ',', 9) else panic("it's well formed")
   var batch = Batch(layout)
   expect batch.read(grid, 0)
 }
 
 test "bytes that aren't UTF-8 are refused, even in an unused column" {
-  layout = Layout("title,{header}", ',')
+  layout = Layout("title,{works_header}\n", ',')
   piece = concat(["\n".repeat(margin), [u8(0xe9)], ",{good_row}\n"])
   expect layout.read(piece) fails NotScanned {}
 }
 
 test "a header that's wrong, or isn't one whole line, is left to the plain reader" {
-  text = each("id\n", "x\n{header}", "\"a\nb\",{header}", "ID,{header}", "{header.trim()}")
+  text = each(
+    "id\n",
+    "x\n{works_header}\n",
+    "\"a\nb\",{works_header}\n",
+    "ID,{works_header}\n",
+    "{works_header}",
+  )
   expect Layout(text, ',') fails NotScanned {}
 }
 
 test "the rows start after the header, even if blank rows come first" {
-  text = each("", "\n", "\u{feff},,\r\n \r\n") + header
+  text = each("", "\n", "\u{feff},,\r\n \r\n") + works_file("")
   expect Layout(text + good_row, ',').rows_start == text.size
 }
