@@ -1,6 +1,7 @@
 #!/bin/sh
 # Runs a million works through the built program, with SIMD and without.
 set -eu
+. "$(dirname "$0")/helpers.sh"
 
 awk 'BEGIN {
   srand(1)
@@ -20,16 +21,12 @@ awk 'BEGIN {
 }' > scenarios.csv
 
 treaties=$(dirname "$0")/../sample/treaties.csv
-"$PROGRAM" works.csv scenarios.csv --treaties "$treaties" --top 100 > simd
-"$PROGRAM" works.csv scenarios.csv --treaties "$treaties" --top 100 --plain > plain
-cmp simd plain
+expect_same_as_plain works.csv scenarios.csv --treaties "$treaties" --top 100
 grep -q "^1'000'000 works" simd
 
 # Those are worth too much in all to be added up by bands, but a fifth of them aren't.
 head -n 200001 works.csv > fewer.csv
-"$PROGRAM" fewer.csv scenarios.csv --treaties "$treaties" --top 20 > simd
-"$PROGRAM" fewer.csv scenarios.csv --treaties "$treaties" --top 20 --plain > plain
-cmp simd plain
+expect_same_as_plain fewer.csv scenarios.csv --treaties "$treaties" --top 20
 
 # The million again, in no order under 20,000 policies, of which one has half of the works.
 awk 'BEGIN { srand(2) } { print $0 "," (NR == 1 ? "policy" : "P" int(NR % 2 * 20000 * rand())) }' \
@@ -39,18 +36,14 @@ awk 'BEGIN {
   for (i = 0; i < 20000; i++) printf "P%d,%d.01,%s\n", i, i % 5 * 10000, i % 3 == 1 ? "3000000" : ""
 }' > policies.csv
 
-set -- collections.csv scenarios.csv --policies policies.csv --treaties "$treaties" --top 100
-"$PROGRAM" "$@" > simd
-"$PROGRAM" "$@" --plain > plain
-cmp simd plain
+set -- --policies policies.csv --treaties "$treaties" --top 100
+expect_same_as_plain collections.csv scenarios.csv "$@"
 grep -q '^Largest policies' simd
 
 # With 2,000 scenarios, the same twenty still get the plain code's sections.
 awk 'NR == 2 {
   for (i = 20; i < 2000; i++) printf "S%d,%d,%d,%d\n", i, i * 37 % 200, i * 13 % 101, i * 71 % 500
 } { print }' scenarios.csv > many.csv
-shift 2
 "$PROGRAM" collections.csv many.csv "$@" > simd
-sed -n '/^== S0:/,$p' plain > sections
-sed -n '/^== S0:/,$p' simd | cmp - sections
+expect_same_last_sections
 [ "$(grep -c '^== ' simd)" = 2000 ]

@@ -1,14 +1,13 @@
 #!/bin/sh
 # Runs a lifelike store through the built program, so that the cores really share the work.
 set -eu
+. "$(dirname "$0")/helpers.sh"
 
 python3 "$(dirname "$0")/../bench/load.py" 200000
 head -n 301 many.csv > some.csv
 printf 'quiet,,,\ndrip,1,,\nwhiff,,1,\ndeluge,10000,100,2000\n' >> some.csv
 
-"$PROGRAM" works.csv some.csv --treaties treaties.csv > fast
-"$PROGRAM" works.csv some.csv --treaties treaties.csv --plain > plain
-cmp fast plain
+expect_same_as_plain works.csv some.csv --treaties treaties.csv
 
 # A pipe is read whole and written in turns, and one core does everything in order.
 "$PROGRAM" works.csv three.csv --treaties treaties.csv --ledger ledger.csv > report
@@ -16,17 +15,15 @@ cat ledger.csv report > saved
 cat works.csv | STET_CORES=1 "$PROGRAM" /dev/stdin three.csv --treaties treaties.csv --ledger /dev/stdout | cmp - saved
 
 # A mistake at the far end is still named, with its line.
-expect_refusal() {
+expect_row_refused() {
   cp works.csv bad.csv
   printf "$1\n" >> bad.csv
-  code=0
-  "$PROGRAM" bad.csv three.csv > out 2> err || code=$?
-  [ "$code" = "$2" ] && [ ! -s out ] && grep -q "$3" err || { echo "$1: exit $code: $(cat err)"; exit 1; }
+  expect_refusal "$2" "$3" bad.csv three.csv
 }
 
-expect_refusal "$(sed -n 2p works.csv)" 1 'is used twice, on line 200002'
-expect_refusal 'new,,1,cheese,crate,0,0,0,,60' 1 'material: .* on line 200002'
-expect_refusal 'new,\351,1,paper,crate,0,0,0,,60' 2 'UTF-8'
+expect_row_refused "$(sed -n 2p works.csv)" 1 'is used twice, on line 200002'
+expect_row_refused 'new,,1,cheese,crate,0,0,0,,60' 1 'material: .* on line 200002'
+expect_row_refused 'new,\351,1,paper,crate,0,0,0,,60' 2 'UTF-8'
 
 # The same goes for a store with policies.
 set -- three.csv --policies policies.csv --treaties treaties.csv
@@ -35,8 +32,5 @@ cat ledger.csv report > saved
 cat collections.csv | STET_CORES=1 "$PROGRAM" /dev/stdin "$@" --ledger /dev/stdout | cmp - saved
 
 echo 'new,,1,paper,crate,10000,0,0,,60,Nobody' >> collections.csv
-code=0
-"$PROGRAM" collections.csv "$@" > out 2> err || code=$?
-[ "$code" = 1 ]
-[ ! -s out ]
-grep -q "collections.csv: the policy \"Nobody\" isn't listed, on line 200002" err
+message="collections.csv: the policy \"Nobody\" isn't listed, on line 200002"
+expect_refusal 1 "$message" collections.csv "$@"

@@ -148,3 +148,15 @@ test "ditto marks don't lose a treaty" with machine {
     """
   expect_refusal(Files { treaties }, "treaties.csv: quotes may have joined rows, on line 3")
 }
+
+test "a value of 250.000 gets its file refused" with machine {
+  works = """
+    {works_header}
+    A,100000.00,paper,unpacked,0,0.00,0.00,,60.00
+    B,250.000,paper,unpacked,0,0,0,,60
+
+    """
+  message =
+    "works.csv: agreed_value: the point in 250.000 could mark thousands or decimals, on line 3"
+  expect_refusal(Files { works }, message)
+}

@@ -215,3 +215,33 @@ test "transport is in the ledger's losses and shares, up to the agreed value" wi
       """
   })
 }
+
+test "transport stops at a cheap work's agreed value" with machine {
+  works = """
+    {works_header}
+    Cheap,2000.00,paper,unpacked,15,0.00,0.00,,50.00
+    Dear,200000.00,paper,unpacked,15,0.00,0.00,,50.00
+
+    """
+  files = Files { works, scenarios: "{scenarios_header}\npipe,18,,\n" }
+  report = """
+    2 works, agreed value CHF 202'000.00
+
+    Scenario  Damaged  Written off      Loss  Owners   Insurer  Reinsurers
+    pipe            2            0  5'244.00    0.00  5'244.00        0.00
+
+    == pipe: 18 cm of water ==
+    Restoration  1'193.40
+    Lost value     585.80
+    Transport    3'464.80
+    Write-offs       0.00
+    Loss         5'244.00
+    Claims       5'244.00
+
+    Largest claims  Verdict      Loss     Claim  Owner   Insurer  Reinsurers
+    Dear            restore  3'244.00  3'244.00   0.00  3'244.00        0.00
+    Cheap           restore  2'000.00  2'000.00   0.00  2'000.00        0.00
+
+    """
+  expect_report(files, report, "--transport 1800")
+}

@@ -63,3 +63,19 @@ test "a treaty doesn't pay twice if its repeat has an invisible difference" with
   treaties = "{treaties_header}\nAare Re,1000000,4000000,40\n{repeat},1000000,4000000,40\n"
   expect_refusal(Files { treaties }, "treaties.csv: this treaty is listed twice, on line 3")
 }
+
+test "layers can't overlap" with machine {
+  treaties = """
+    {treaties_header}
+    Aare Re,0.00,50000.00,40.00
+    Rhone Re,49999.00,,10.00
+
+    """
+  files = Files {
+    works: "{works_header}\nA,100000.00,paper,unpacked,0,0.00,0.00,,60.00\n",
+    treaties,
+  }
+
+  message = "treaties.csv: this layer overlaps another, on line 3"
+  expect_refusal(files, message)
+}
