@@ -31,5 +31,5 @@ test "pieces aren't joined if their agreed values add up to more than the totals
   var full = Inventory { total_value: max_amount - 1_000_000 }
   scan.join(edit full, piece)
   expect full.total_value == max_amount
-  expect scan.join(edit full, piece) fails scan.NotScanned {}
+  expect scan.join(edit full, piece) fails :not_scanned
 }

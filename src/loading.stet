@@ -1,5 +1,5 @@
-// Reads the works file in pieces, on all cores. Nothing here says what's wrong with a file, since
-// the caller can then give it to input.stet.
+// The two quick readers of the works, which read the file in pieces, on all cores. They fail only
+// with GaveUp, and leave it to input.stet to say what's wrong with a file.
 import cores
 import io
 import csv/split
@@ -8,7 +8,7 @@ import ./input
 import ./inventory { Inventory }
 import ./policies { Policies }
 import ./repeats
-import ./scan { Layout, NotScanned }
+import ./scan { GaveUp, Layout }
 import ./sheet
 
 // A piece and what's made of it stay in one core's cache.
@@ -20,13 +20,10 @@ const overlap = 4096
 // The header nearly always ends within this many bytes.
 const head_size = 64 * 1024
 
-// The file has been read, and there's no point in trying it another way.
-pub data RepeatedId {}
-
-fn gather(
+fn gather<E: Copy>(
   file_size: Size,
   piece_count: Size,
-  read_piece: concurrent fn(Size) -> Inventory fails NotScanned | io.Error,
+  read_piece: concurrent fn(Size) -> Inventory fails E,
 ) -> Inventory {
   claim if succeeds { result.ids.are_distinct() }
 
@@ -45,16 +42,16 @@ fn gather(
     },
   )
 
-  if repeats.has_repeat(inventory.ids) { fail RepeatedId {} }
+  if repeats.has_repeat(inventory.ids) { fail GaveUp.repeated_id }
   inventory
 }
 
 fn layout_of(file: io.File, size: Size, policies: Policies?) -> Layout {
   from policies
 
-  bytes = file.read_exact(0, min(size, head_size)) else fail NotScanned {}
-  head = bytes.trim_partial_char().utf8() else fail NotScanned {}
-  separator = sheet.sure_separator(head, input.works_columns(policies)) else fail NotScanned {}
+  bytes = file.read_exact(0, min(size, head_size)) else fail GaveUp.not_scanned
+  head = bytes.trim_partial_char().utf8() else fail GaveUp.not_scanned
+  separator = sheet.sure_separator(head, input.works_columns(policies)) else fail GaveUp.not_scanned
   Layout(head, separator, policies)
 }
 
@@ -63,7 +60,7 @@ fn layout_of(file: io.File, size: Size, policies: Policies?) -> Layout {
 // If an LF is inside quotes, the piece before it ends with an open quote, and is refused.
 fn read_between(file: io.File, size: Size, layout: Layout, start: Size, end: Size) -> Inventory {
   (from, to) = (max(start - margin, 0), min(end + overlap, size))
-  window = file.read_exact(from, to - from) else fail NotScanned {}
+  window = file.read_exact(from, to - from) else fail GaveUp.not_scanned
   first = row_start(window, start - from, to == size)
   last = row_start(window, end - from, to == size)
   if first == last { Inventory() } else { layout.read(window[first - margin..last]) }
@@ -71,7 +68,7 @@ fn read_between(file: io.File, size: Size, layout: Layout, start: Size, end: Siz
 
 fn row_start(window: [u8], at: Size, is_end_of_file: Bool) -> Size {
   if window[at..].find('\n') is some(distance) { return at + distance + 1 }
-  if not is_end_of_file { fail NotScanned {} }
+  if not is_end_of_file { fail GaveUp.not_scanned }
   window.size
 }
 
@@ -80,11 +77,11 @@ pub fn from_file(
   path: Path,
   piece_size: Size = usual_piece_size,
   policies: Policies? = none,
-) -> Inventory? {
-  claim if succeeds and result is some(inventory) { inventory.ids.are_distinct() }
+) -> Inventory {
+  claim if succeeds { result.ids.are_distinct() }
 
   {
-    if io.stat(path)?.kind != :file { return none }
+    if io.stat(path)?.kind != :file { fail GaveUp.not_scanned }
     file = io.open(path)
     file.fail_if_changed(() => {
       size = file.size()
@@ -95,9 +92,8 @@ pub fn from_file(
         read_between(file, size, layout, start, min(start + piece_size, size))
       })
     })
-  } catch e {
-    if e is RepeatedId(repeated) { fail repeated }
-    return none
+  } catch io.Error(_) {
+    fail GaveUp.not_scanned
   }
 }
 
@@ -106,22 +102,17 @@ pub fn from_text(
   text: Str,
   piece_size: Size = usual_piece_size,
   policies: Policies? = none,
-) -> Inventory? {
-  claim if succeeds and result is some(inventory) { inventory.ids.are_distinct() }
+) -> Inventory {
+  claim if succeeds { result.ids.are_distinct() }
 
-  {
-    layout = Layout(text, sheet.separator_of(text, input.works_columns(policies)), policies)
-    first = layout.rows_start
-    var cuts: List<Size> = [first]
-    for offset in split.split_offsets(text.bytes[first..], piece_size) { cuts.push(first + offset) }
-    cuts.push(text.size)
-    gather(
-      text.size,
-      cuts.size - 1,
-      number => layout.read(text.bytes[cuts[number] - margin..cuts[number + 1]]),
-    )
-  } catch e {
-    if e is RepeatedId(repeated) { fail repeated }
-    return none
-  }
+  layout = Layout(text, sheet.separator_of(text, input.works_columns(policies)), policies)
+  first = layout.rows_start
+  var cuts: List<Size> = [first]
+  for offset in split.split_offsets(text.bytes[first..], piece_size) { cuts.push(first + offset) }
+  cuts.push(text.size)
+  gather(
+    text.size,
+    cuts.size - 1,
+    number => layout.read(text.bytes[cuts[number] - margin..cuts[number + 1]]),
+  )
 }

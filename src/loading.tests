@@ -16,11 +16,11 @@ fn file_with(ids: [Text]) -> Text { works_file(rows_with(ids)) }
 
 fn from_saved(text: Str, piece_size: Size, policies: Policies? = none) -> Inventory? {
   io.save("works.csv", text)
-  from_file("works.csv", piece_size, policies) catch RepeatedId(_) { none }
+  some(from_file("works.csv", piece_size, policies)) catch GaveUp(_) { none }
 }
 
 fn from_held(text: Str, piece_size: Size, policies: Policies? = none) -> Inventory? {
-  from_text(text, piece_size, policies) catch RepeatedId(_) { none }
+  some(from_text(text, piece_size, policies)) catch GaveUp(_) { none }
 }
 
 fn plainly(text: Str) -> Inventory? {
@@ -46,27 +46,27 @@ test "no row is lost or read twice, wherever the cuts fall" {
   text = file_with(["a", "é", "c"]) + each("", "\n")
   piece_size: Size = each(1..=200)
   expect from_saved(text, piece_size).map(contents) == plainly(text).map(contents)
-  expect from_text(text, piece_size).map(contents) == plainly(text).map(contents)
+  expect from_held(text, piece_size).map(contents) == plainly(text).map(contents)
 }
 
 test "a row that's hidden inside quotes is never read as a work" {
   text = file_with(["\"a\n{rows_with(["b", "c"])}\nd\"", "e"])
   piece_size: Size = each(1..=220)
-  expect from_text(text, piece_size)?.works.size == 2
+  expect from_held(text, piece_size)?.works.size == 2
   if from_saved(text, piece_size) is some(inventory) { expect inventory.works.size == 2 }
 }
 
 test "an id that's repeated in another piece is noticed" {
   text = file_with(["a", "b", "c", "d", " a"])
   io.save("works.csv", text)
-  expect from_file("works.csv", 40) fails RepeatedId {}
-  expect from_text(text, 40) fails RepeatedId {}
+  expect from_file("works.csv", 40) fails :repeated_id
+  expect from_text(text, 40) fails :repeated_id
 }
 
 test "a file whose rows are too long to cut blindly can be read as a text" {
   text = file_with(["a".repeat(each(2 * overlap, head_size)), "b"])
   expect from_saved(text, 1000) is none
-  expect from_text(text, 1000).map(contents) == plainly(text).map(contents)
+  expect from_held(text, 1000).map(contents) == plainly(text).map(contents)
 }
 
 // The ids that each of the three readers finds, or none if it refuses the file.
@@ -91,7 +91,7 @@ test "no work is lost to stray quotes, however the file is cut" (seed: u32) {
   var rng = random.new(seed)
   (text, _) = file_with_stray_quotes(edit rng, works_header, rows_with(["#"]), 1 + rng.below(150))
   piece_size = 50 + rng.below(3000)
-  expect from_text(text, piece_size) is none
+  expect from_text(text, piece_size) fails :not_scanned
   expect from_saved(text, piece_size) is none
 }
 
@@ -111,7 +111,7 @@ test "a note of several lines is refused only if both of its ends could be parts
       cells.insert(before, note)
       text = "{names.join(separator)}\n{cells.join(separator)}\n"
       wanted = if in_first >= after and in_last >= before { none } else { some(1) }
-      expect [plainly(text), from_text(text, 1000), from_saved(text, 1000)].all(
+      expect [plainly(text), from_held(text, 1000), from_saved(text, 1000)].all(
         found => found?.works.size == wanted
       )
     }
@@ -142,7 +142,7 @@ test "each work gets the plain reader's policy, however the file is cut" (seed: 
 }
 
 test "with policies, even a file of no works needs their column" {
-  expect from_text(file_with([]), policies: Policies([])) is none
+  expect from_text(file_with([]), policies: Policies([])) fails :not_scanned
 }
 
 test "every reader takes two pasted ids exactly when README.md calls them two" (seed: u32) {
@@ -162,6 +162,6 @@ test "clutter changes no work, however the file is cut" (seed: u32) {
   tidy = file_with(List.filled_by(1 + rng.below(100), i => "INV-{i}"))
   (text, piece_size) = (cluttered(edit rng, tidy), 10 + rng.below(10.pow(1 + rng.below(3))))
   wanted = contents(Inventory.of(input.read_works(tidy)))
-  expect from_text(text, piece_size).map(contents) == wanted
+  expect from_held(text, piece_size).map(contents) == wanted
   expect from_saved(text, piece_size).map(contents) == wanted
 }

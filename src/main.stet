@@ -15,6 +15,7 @@ import ./policy { settle_all }
 import ./pooled
 import ./reinsurance { Cover }
 import ./report
+import ./scan { GaveUp }
 import ./schedule { Schedule }
 import ./sweep
 
@@ -94,15 +95,21 @@ fn load_scenarios(options: Options) -> List<Scenario> {
   scenarios
 }
 
+// Tries three readers, from the quickest to the plain one, which alone can say what's wrong with a
+// file. The last two need its whole text.
 fn load_works(file: cli.File, policies: Policies?) -> Inventory {
-  loaded = loading.from_file(file.path(), policies: policies) catch loading.RepeatedId(_) {
-    return load(file, text => Inventory.of(input.read_works(text, policies: policies)))
+  loading.from_file(file.path(), policies: policies) catch reason {
+    load(file, text => read_works_again(text, policies, reason))
+  }
+}
+
+fn read_works_again(text: Str, policies: Policies?, reason: GaveUp) -> Inventory {
+  // Finding a repeated id a second time would only delay its refusal.
+  if reason is :not_scanned {
+    { return loading.from_text(text, policies: policies) } catch GaveUp(_) {}
   }
 
-  loaded else load(file, text => {
-    (loading.from_text(text, policies: policies) catch loading.RepeatedId(_) { none })
-      else Inventory.of(input.read_works(text, policies: policies))
-  })
+  Inventory.of(input.read_works(text, policies: policies))
 }
 
 fn schedule_of(inventory: Inventory, policies: Policies?) -> Schedule? {

@@ -9,8 +9,10 @@ import ./policies { Policies }
 import ./sheet
 import ./works { Material, Packing, Work, max_height_cm }
 
-// The file has a mistake, or wasn't cut between its rows.
-pub data NotScanned {}
+// Why a quick reader has no works to give.
+pub type GaveUp =
+  | not_scanned  // The file has a mistake, or it couldn't be read or cut into rows this way.
+  | repeated_id  // Every row was read, so another quick reader would only find the same.
 
 // `header` is the line of headings, and `names` are those as sheet.stet spells them. The next line
 // starts at `rows_start` in the file.
@@ -26,13 +28,13 @@ pub fn Layout.new(text: Str, separator: csv.Separator, policies: Policies? = non
   from policies
 
   rest = sheet.from_header(text, separator)
-  rows = rest.trim_prefix("\n").cut('\n').1 else fail NotScanned {}
+  rows = rest.trim_prefix("\n").cut('\n').1 else fail GaveUp.not_scanned
   header = rest[..rest.size - rows.size]
   _ = input.read_works_separated_by(header, separator, policies: policies) catch _ {
-    fail NotScanned {}
+    fail GaveUp.not_scanned
   }
 
-  names = (csv.rows(header, separator) catch _ { fail NotScanned {} })[0].map(sheet.heading)
+  names = (csv.rows(header, separator) catch _ { fail GaveUp.not_scanned })[0].map(sheet.heading)
   Layout { header, rows_start: text.size - rows.size, separator, names, policies }
 }
 
@@ -107,7 +109,7 @@ fn Batch.add_to(self, edit inventory: Inventory, grid: Grid, first_row: Size, en
     end_row - first_row,
     (row, edit ids) => grid.with_text(first_row + row, @id_column, cell => {
       id = input.name_in(cell)
-      if id.is_empty() { fail NotScanned {} }
+      if id.is_empty() { fail GaveUp.not_scanned }
       ids.push(id)
     }),
     row => @work(row),
@@ -125,14 +127,14 @@ fn Layout.add_policies(
   column = @column(input.policy_column)
   for row in first_row..end_row {
     grid.with_text(row, column, cell => {
-      numbers.push(input.policy_in(cell, policies) catch _ { fail NotScanned {} })
+      numbers.push(input.policy_in(cell, policies) catch _ { fail GaveUp.not_scanned })
     })
   }
 }
 
 fn Layout.read_plainly(self, rows: Str) -> Inventory {
   listing = input.read_works_separated_by(@header + rows, @separator, policies: @policies) catch _ {
-    fail NotScanned {}
+    fail GaveUp.not_scanned
   }
 
   Inventory.of(listing)
@@ -142,14 +144,14 @@ fn Layout.refuse_joined_rows(self, grid: Grid) {
   for number in grid.multiline_cells {
     (row, column) = (number / @names.size, number % @names.size)
     grid.with_text(row, column, cell => {
-      if input.could_join_rows(cell, @separator, column, @names.size) { fail NotScanned {} }
+      if input.could_join_rows(cell, @separator, column, @names.size) { fail GaveUp.not_scanned }
     })
   }
 }
 
 // Adds a later piece's works.
 pub fn join(edit inventory: Inventory, later: Inventory) {
-  if later.total_value > max_amount - inventory.total_value { fail NotScanned {} }
+  if later.total_value > max_amount - inventory.total_value { fail GaveUp.not_scanned }
   inventory.append(later)
 }
 
@@ -160,7 +162,7 @@ pub fn Layout.read(self, piece: [u8]) -> Inventory {
   // A file's last row may lack its LF. After a CR, adding one would hide a mistake.
   if not piece.ends_with("\n") and not piece.ends_with("\r") { return @read(concat([piece, "\n"])) }
   grid = Grid.find(piece, @separator, @names.size)
-    else return @read_plainly(piece[margin..].utf8() else fail NotScanned {})
+    else return @read_plainly(piece[margin..].utf8() else fail GaveUp.not_scanned)
 
   @refuse_joined_rows(grid)
   var inventory = Inventory(), batch = Batch(self)

@@ -40,7 +40,7 @@ test "the vector code reads ordinary rows by itself" {
 test "bytes that aren't UTF-8 are refused, even in an unused column" {
   layout = Layout("title,{works_header}\n", ',')
   piece = concat(["\n".repeat(margin), [u8(0xe9)], ",{good_row}\n"])
-  expect layout.read(piece) fails NotScanned {}
+  expect layout.read(piece) fails :not_scanned
 }
 
 test "a header that's wrong, or isn't one whole line, is left to the plain reader" {
@@ -51,7 +51,7 @@ test "a header that's wrong, or isn't one whole line, is left to the plain reade
     "ID,{works_header}\n",
     "{works_header}",
   )
-  expect Layout(text, ',') fails NotScanned {}
+  expect Layout(text, ',') fails :not_scanned
 }
 
 test "the rows start after the header, even if blank rows come first" {
