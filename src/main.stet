@@ -5,7 +5,7 @@ import io
 import system
 import ./banded
 import ./damage { Scenario }
-import ./input { Mistake }
+import ./input
 import ./inventory { Inventory, settle_packed, settled_as_listed }
 import ./ledger
 import ./loading
@@ -13,6 +13,7 @@ import ./outcome { Outcome }
 import ./policies { Policies }
 import ./policy { settle_all }
 import ./pooled
+import ./records { Mistake }
 import ./reinsurance { Cover }
 import ./report
 import ./scan { GaveUp }

@@ -4,9 +4,16 @@ import unicode
 // The combining marks start with this byte. Text whose bytes are all lower is in normal form.
 pub const first_combining: u8 = 0xcc
 
-// Soft hyphens, direction marks and characters with no width.
+inline fn is_zero_width(code: u32) -> Bool { code is 0x200b..=0x200d | 0x2060 | 0xfeff }
+
+inline fn is_direction_mark(code: u32) -> Bool {
+  code is 0x61c | 0x200e | 0x200f | 0x202a..=0x202e | 0x2066..=0x2069
+}
+
+const soft_hyphen: u32 = 0xad
+
 inline fn is_invisible(code: u32) -> Bool {
-  code is 0xad | 0x61c | 0x200b..=0x200f | 0x202a..=0x202e | 0x2060 | 0x2066..=0x2069 | 0xfeff
+  code == soft_hyphen or is_zero_width(code) or is_direction_mark(code)
 }
 
 // Unicode's space separators, other than the ordinary space.
@@ -45,6 +52,16 @@ inline fn is_kept(code: u32) -> Bool {
 
 pub fn has_nothing_left(name: Str) -> Bool {
   name.chars.all(char => is_padding(u32(char)) or not is_kept(u32(char)))
+}
+
+// A key leaves out more than these. Soft hyphens and direction marks aren't spaces, and can affect
+// how a name is shown, so they're printed even at its ends.
+fn is_any_space(char: Char) -> Bool { char.is_space() or is_zero_width(u32(char)) }
+
+// An id or a name as it was written, without the spaces around it. It's empty if its key is.
+pub inline fn as_printed(cell: Str) -> Str {
+  if cell.bytes.first() is some('!'..='~') and cell.bytes.last() is some('!'..='~') { return cell }
+  if has_nothing_left(cell) { "" } else { unicode.trim_where(cell, is_any_space) }
 }
 
 pub fn key_of(name: Str) -> Text {

@@ -5,7 +5,9 @@ import ./cells { Grid, NumberRule, Numbers, Tails, Word, batch_size, margin }
 import ./input
 import ./inventory { Inventory }
 import ./money { Francs, Percent, max_amount, max_work_amount, whole }
+import ./naming
 import ./policies { Policies }
+import ./records
 import ./sheet
 import ./works { Material, Packing, Work, max_height_cm }
 
@@ -108,7 +110,7 @@ fn Batch.add_to(self, edit inventory: Inventory, grid: Grid, first_row: Size, en
   inventory.extend(
     end_row - first_row,
     (row, edit ids) => grid.with_text(first_row + row, @id_column, cell => {
-      id = input.name_in(cell)
+      id = naming.as_printed(cell)
       if id.is_empty() { fail GaveUp.not_scanned }
       ids.push(id)
     }),
@@ -144,7 +146,7 @@ fn Layout.refuse_joined_rows(self, grid: Grid) {
   for number in grid.multiline_cells {
     (row, column) = (number / @names.size, number % @names.size)
     grid.with_text(row, column, cell => {
-      if input.could_join_rows(cell, @separator, column, @names.size) { fail GaveUp.not_scanned }
+      if records.could_join_rows(cell, @separator, column, @names.size) { fail GaveUp.not_scanned }
     })
   }
 }

@@ -5,6 +5,14 @@ const separators: List<Separator> = [',', ';', '\t', '|']
 
 pub fn heading(written: Str) -> Text { written.trim().lower_ascii() }
 
+// It's empty for a column that the run doesn't use.
+pub fn used_heading(written: Str, needed: [Text]) -> Text {
+  name = heading(written)
+  if needed.has(name) { name } else { "" }
+}
+
+pub inline fn are_blank(cells: [Text]) -> Bool { cells.all(cell => cell.is_blank()) }
+
 // Whether a line that starts outside quotes is a whole row of blank cells.
 inline fn is_blank_row(line: Str, separator: Separator) -> Bool {
   // Most lines are settled by their first byte.
@@ -13,7 +21,7 @@ inline fn is_blank_row(line: Str, separator: Separator) -> Bool {
   if cells.has('\r') { return false }
   if not cells.has('"') { return cells.split(separator).all(cell => cell.is_blank()) }
   rows = csv.rows(cells, separator) catch _ { return false }
-  rows.all(row => row.all(cell => cell.is_blank()))
+  rows.all(row => are_blank(row))
 }
 
 // The text without its first blank rows. The LF after them is kept, so that only the file's own
@@ -50,9 +58,16 @@ pub fn separator_of(text: Str, needed: [Text]) -> Separator {
   csv.guess_separator(lines.join("\n"))
 }
 
-// The text with an empty line for each blank row, since the csv library counts those and skips
-// them. It's none if that changes nothing, which saves a copy.
-pub fn with_blank_rows_emptied(text: Str, separator: Separator) -> Text? {
+// A file's text without the clutter that the csv library would refuse. Each row stays on its line,
+// and the text is only copied if it has to change.
+pub type Tidied { written: Str, separator: Separator, changed: Text? = none }
+
+pub fn Tidied.text(self) -> Str {
+  if @changed is some(text) { text } else { @written }
+}
+
+// Leaves an empty line for each blank row, since the library counts those and skips them.
+pub fn Tidied.without_blank_rows(text: Str, separator: Separator) -> Tidied {
   var tidy = "", copied: Size = 0, start: Size = 0, quote_count = 0
   for line in text.split('\n') {
     cells = line.trim_suffix("\r")
@@ -69,15 +84,19 @@ pub fn with_blank_rows_emptied(text: Str, separator: Separator) -> Text? {
     start += line.size + 1
   }
 
-  if copied == 0 { return none }
+  if copied == 0 { return Tidied { written: text, separator } }
   tidy.add(text[copied..])
-  tidy
+  Tidied { written: text, separator, changed: tidy }
 }
 
-// The text with these headings in place of those that `header` has just read, and each later row on
-// the same line.
-pub fn with_headings(text: Str, separator: Separator, header: csv.Reader, names: [Text]) -> Text {
-  last_line = header.line + header.row.sum(cell => cell.count("\n"))
-  rows = text.split_n('\n', last_line + 1).get(last_line) else ""
-  "\n".repeat(last_line - 1) + names.join("{Char(separator)}") + "\n" + rows
+// The headings as they were written, and the line that they start on.
+pub data Header { cells: List<Text>, line: Size }
+
+// If a heading is repeated, this empties all that aren't needed, since empty ones may repeat.
+pub fn Tidied.drop_repeated_headings(edit self, header: Header, needed: [Text]) {
+  if Set.of(header.cells).size == header.cells.size { return }
+  headings = header.cells.map(cell => used_heading(cell, needed)).join("{Char(@separator)}")
+  last_line = header.line + header.cells.sum(cell => cell.count("\n"))
+  rows = @text().split_n('\n', last_line + 1).get(last_line) else ""
+  @changed = "\n".repeat(last_line - 1) + headings + "\n" + rows
 }

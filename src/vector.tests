@@ -1,9 +1,9 @@
 import random
 import ./fixtures { painting, random_scenario, random_works }
 import ./money { max_amount, max_work_amount }
-import ./works { Material, Packing, Work }
 import ./outcome
 import ./policy
+import ./works { Material, Packing, Work }
 
 fn expect_same_as_plain(works: [Work], scenario: Scenario) {
   var results = Results()
