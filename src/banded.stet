@@ -9,7 +9,6 @@ import ./cohorts { Bench, Books, Cuts }
 import ./damage { Scenario }
 import ./floats
 import ./inventory { Inventory, Packed, names_are_ignored, settle_packed }
-import ./largest { Claim }
 import ./money { Francs, whole }
 import ./nights { Nights }
 import ./outcome { Outcome }
@@ -17,6 +16,7 @@ import ./policy
 import ./ranking { Ranking }
 import ./sweep
 import ./tiles
+import ./work_claims { Claim }
 import ./works { Material }
 
 const bands_per_job = 4
@@ -40,7 +40,7 @@ pub fn plain_outcomes(inventory: Inventory, scenarios: [Scenario], top: Size) ->
 
 // Gives each scenario's totals and its `top` largest claims, by whichever way is quicker.
 pub fn outcomes(inventory: Inventory, scenarios: [Scenario], top: Size) -> List<Outcome> {
-  claim list_the_largest(result, inventory.works, scenarios, top)
+  claim each_lists_the_largest(result, inventory.works, scenarios, top)
   claim if scenarios.size < fewest_nights or scenarios.any(night => night.transport_rate > 0) {
     sweep.are_right(result, inventory.works, scenarios, top)
   }
@@ -66,7 +66,7 @@ pub fn outcomes(inventory: Inventory, scenarios: [Scenario], top: Size) -> List<
 }
 
 fn by_quicker_way(inventory: Inventory, nights: Nights, top: Size) -> List<Outcome> {
-  claim list_the_largest(result, inventory.works, nights.scenarios, top)
+  claim each_lists_the_largest(result, inventory.works, nights.scenarios, top)
   claim if nights.size() < fewest_nights
       or levels_if_worthwhile(inventory.works.size, inventory.total_value, nights, top) is none {
     sweep.are_right(result, inventory.works, nights.scenarios, top)
@@ -104,16 +104,15 @@ fn levels_if_worthwhile(
   if work_count / levels.band_count >= top + 8 { levels } else { none }
 }
 
-// Each scenario has its `top` largest claims, and each of those is the plain code's settlement.
-pub spec fn list_the_largest(
+// Unlike `sweep.are_right`, this leaves out the totals and each `claims_before`.
+pub spec fn each_lists_the_largest(
   found: [Outcome],
   works: [Packed],
   scenarios: [Scenario],
   top: Int,
 ) -> Bool {
   found.size == scenarios.size and every i, scenario in scenarios {
-    settled = settle_packed(works, scenario)
-    found[i].lists_truly(settled) and found[i].ranks_truly(top, settled)
+    found[i].lists_the_largest(top, settle_packed(works, scenario))
   }
 }
 
@@ -161,7 +160,7 @@ fn by_bands(
   require not nights.have_transport()
   proved require bands.works == works
 
-  claim list_the_largest(result, works, nights.scenarios, top)
+  claim each_lists_the_largest(result, works, nights.scenarios, top)
 
   ranking = Ranking(works, bands, effort.dear_count)
   largest = parallel.map(
@@ -186,7 +185,7 @@ fn by_bands(
   for i, night in unranked {
     invariant by_night.size == nights.size() and every other, found in by_night {
       settled = settle_packed(works, nights.scenarios[other])
-      found.lists_truly(settled) and (found.ranks_truly(top, settled) or unranked[i..].has(other))
+      found.lists_the_largest(top, settled) or unranked[i..].has(other)
     }
 
     by_night[night] = swept[i]

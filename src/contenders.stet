@@ -1,7 +1,7 @@
 // Keeps the largest of the claims that it's given in the file's order, in little memory.
-import ./largest { Claim, accounts_for, are_largest, count_ahead, has_ties_in_order }
 import ./money { Francs }
 import ./policy { Settlement }
+import ./work_claims { Claim, accounts_for, are_largest_claims, count_ahead, has_ties_in_order }
 
 // A later claim has to be more than `cutoff` to be among the `top` largest.
 pub type Contenders {
@@ -42,7 +42,7 @@ pub fn Contenders.enter(edit self, filed: Claim, settled: ProofOnly<List<Settlem
 
   if @claims.size < 2 * @top { return }
 
-  largest.keep_largest(edit @claims, @top)
+  work_claims.keep_largest(edit @claims, @top)
   if @claims.last() is some(least) { @cutoff = least.settlement.claim_amount }
 }
 
@@ -57,9 +57,9 @@ pub proof fn pass_over(contenders: Contenders, settled: [Settlement], from: Int,
 pub fn Contenders.finish(take self, settled: ProofOnly<List<Settlement>>) -> List<Claim> {
   proved require @cover(settled, settled.size)
 
-  claim are_largest(result, @top, settled)
+  claim are_largest_claims(result, @top, settled)
 
   var claims = take @claims
-  largest.finish(edit claims, @top, settled)
+  work_claims.finish(edit claims, @top, settled)
   claims
 }

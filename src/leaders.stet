@@ -1,6 +1,8 @@
 // Keeps the best of the claims that it's offered, in any order.
+import ./largest { are_largest }
 import ./money { WorkAmount }
 import ./policy { Settlement }
+import ./work_claims { claim_amounts }
 
 // A claim, or a bound on one. Of two equal amounts, the earlier work's is ahead.
 pub data Rank { amount: WorkAmount, position: Size }
@@ -56,6 +58,10 @@ pub inline fn Leaders.offer(edit self, rank: Rank) {
   if @ranks.size == @top { @cutoff = @ranks[@top - 1] }
 }
 
+// A list in a proof may be of any length, but a Rank's position has to fit in a Size. Every list
+// that the program can hold is this short, so it's no limit on the works.
+pub spec fn can_be_ranked(work_count: Int) -> Bool { work_count <= Size.max_items() }
+
 pub spec fn rank_at(settled: [Settlement], position: Size) -> Rank {
   require position < settled.size
 
@@ -68,32 +74,11 @@ pub spec fn Leaders.are_among(self, settled: [Settlement]) -> Bool {
   }
 }
 
-// They're the positions of the `top` largest claims, starting with the largest.
-pub spec fn lead(positions: [Size], top: Int, settled: [Settlement]) -> Bool {
-  positions.size <= top
-    and (every position in positions {
-      position < settled.size and settled[position].claim_amount > 0
-    })
-    and (every j in 0..positions.size {
-      every i in 0..j {
-        rank_at(settled, positions[i]).is_ahead_of(rank_at(settled, positions[j]))
-      }
-    })
-    and settled.size <= 1 << 48
-    and every other in 0..settled.size {
-      if settled[other].claim_amount > 0 and not positions.has(other) {
-        positions.size == top and every position in positions {
-          rank_at(settled, position).is_ahead_of(rank_at(settled, other))
-        }
-      }
-    }
-}
-
 pub fn Leaders.positions(self, settled: ProofOnly<List<Settlement>>) -> List<Size> {
-  proved require settled.size <= 1 << 48, @are_among(settled)
+  proved require can_be_ranked(settled.size), @are_among(settled)
   proved require every position in 0..settled.size { @have_seen(rank_at(settled, position)) }
 
-  claim lead(result, @top, settled)
+  claim are_largest(result, @top, claim_amounts(settled))
 
   @ranks.map(rank => rank.position)
 }

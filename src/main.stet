@@ -127,7 +127,7 @@ fn work_out(
   }
 
   claim if succeeds and policies is none {
-    banded.list_the_largest(result.1, result.0.works, scenarios, options.top)
+    banded.each_lists_the_largest(result.1, result.0.works, scenarios, options.top)
   }
 
   claim if succeeds

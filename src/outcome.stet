@@ -1,10 +1,10 @@
 // What a scenario does to all of the works together, worked out plainly.
 import ./damage { Scenario }
-import ./largest { Claim, are_largest, has_ties_in_order }
-import ./leaders
+import ./largest { are_largest }
 import ./money { Amount }
 import ./policy { Settlement, claims_of, loss_of, settle_all, transport_of }
 import ./statement { Statement }
+import ./work_claims { Claim, are_largest_claims, claim_amounts, has_ties_in_order, positions_of }
 import ./works { Work }
 
 // `restoration`, `lost_value` and `transport` are those of the works that aren't written off, and
@@ -84,44 +84,29 @@ pub fn Totals.add_all(edit self, other: Totals) {
   @claims += other.claims
 }
 
-// It has the totals of these works, and their `top` largest claims, in a run without policies.
-pub spec fn Outcome.is_right(self, top: Int, settled: [Settlement]) -> Bool {
-  @totals.adds_up(settled) and are_largest(@largest, top, settled) and @statement is none
-}
+// Three things can be known of an outcome, and each says more than the one before.
 
-// Each claim that it lists is the plain code's settlement of that work.
-pub spec fn Outcome.lists_truly(self, settled: [Settlement]) -> Bool {
+// Each claim that it lists is the plain code's settlement of that work. The report requires this.
+pub spec fn Outcome.lists_real_claims(self, settled: [Settlement]) -> Bool {
   every filed in @largest {
     filed.position < settled.size and filed.settlement == settled[filed.position]
   }
 }
 
-// It lists the `top` largest claims, starting with the largest.
-pub spec fn Outcome.ranks_truly(self, top: Int, settled: [Settlement]) -> Bool {
-  opaque
-  leaders.lead(@largest.map(filed => filed.position), top, settled)
+// They're also the `top` largest, in order. This is as much as is proved of the bands.
+pub spec fn Outcome.lists_the_largest(self, top: Int, settled: [Settlement]) -> Bool {
+  @lists_real_claims(settled) and are_largest(positions_of(@largest), top, claim_amounts(settled))
 }
 
-pub proof fn right_ranks_truly(found: Outcome, top: Int, settled: [Settlement]) {
-  about found.is_right(top, settled)
+// Its totals and each `claims_before` are right too. With policies, see `pooled.is_right`.
+pub spec fn Outcome.is_right(self, top: Int, settled: [Settlement]) -> Bool {
+  @totals.adds_up(settled) and are_largest_claims(@largest, top, settled) and @statement is none
+}
 
-  require found.is_right(top, settled), settled.size <= 1 << 48
+pub proof fn right_lists_the_largest(found: Outcome, top: Int, settled: [Settlement]) {
+  require found.is_right(top, settled)
 
-  claim found.ranks_truly(top, settled)
-
-  positions = found.largest.map(filed => filed.position)
-
-  prove every other in 0..settled.size {
-    if settled[other].claim_amount > 0 and not positions.has(other) {
-      positions.size == top and every filed in found.largest {
-        filed.is_ahead_of(settled[other].claim_amount.units, other)
-      }
-    }
-  } by {
-    if settled[other].claim_amount > 0 and not positions.has(other) {
-      largest.none_is_passed_over(found.largest, top, settled, other)
-    }
-  }
+  claim found.lists_the_largest(top, settled)
 }
 
 // Any two ways that give a right outcome give the same one.
@@ -130,7 +115,7 @@ pub proof fn outcome_is_unique(first: Outcome, second: Outcome, top: Int, settle
 
   claim first == second
 
-  largest.largest_are_unique(first.largest, second.largest, top, settled)
+  work_claims.claims_are_unique(first.largest, second.largest, top, settled)
 }
 
 // Sorting a few claims at a time keeps them in the cache.
@@ -147,20 +132,21 @@ pub fn Outcome.of<T>(works: [T], settle: pure fn(T) -> Settlement, top: Size) ->
     invariant has_ties_in_order(claims)
     invariant every earlier in 0..position {
       if settled[earlier].claim_amount > 0 {
-        largest.accounts_for(claims, top, settled[earlier].claim_amount.units, earlier)
+        work_claims.accounts_for(claims, top, settled[earlier].claim_amount.units, earlier)
       }
     }
 
     settlement = settle(work)
     if settlement.claim_amount > 0 {
       claims.push(Claim { position, settlement, claims_before: totals.claims })
-      if claims.size > 2 * top + spare_claims { largest.keep_largest(edit claims, top) }
+      if claims.size > 2 * top + spare_claims { work_claims.keep_largest(edit claims, top) }
     }
 
     totals.add(settlement)
   }
 
-  largest.keep_largest(edit claims, top)
+  work_claims.keep_largest(edit claims, top)
+  proof work_claims.none_is_passed_over(claims, top, settled)
 
   // A copy doesn't hold on to the room that all of the claims took.
   Outcome { totals, largest: copy claims[..] }

@@ -3,13 +3,13 @@ import parallel
 import ./contenders { Contenders }
 import ./damage { Scenario }
 import ./inventory { Packed, settle_packed }
-import ./largest { Claim, are_largest }
 import ./money { Amount, WorkAmount }
 import ./outcome { Outcome, Totals }
 import ./policy { Settlement, claims_of, settle_all }
 import ./schedule { Pool, Schedule }
 import ./statement { Statement }
 import ./vector { Block, Results, block_size }
+import ./work_claims { Claim, are_largest_claims }
 import ./works { Work }
 
 // It has the totals of the works' final settlements, their `top` largest claims, and the policies'
@@ -17,7 +17,7 @@ import ./works { Work }
 pub spec fn is_right(found: Outcome, schedule: Schedule, top: Int, alone: [Settlement]) -> Bool {
   settled = schedule.settle(alone)
   found.totals.adds_up(settled)
-    and are_largest(found.largest, top, settled)
+    and are_largest_claims(found.largest, top, settled)
     and found.statement is some(stated)
     and stated.is_right(schedule, top, alone)
 }
@@ -34,7 +34,7 @@ pub proof fn only_one_is_right(
 
   claim first == second
 
-  largest.largest_are_unique(first.largest, second.largest, top, schedule.settle(alone))
+  work_claims.claims_are_unique(first.largest, second.largest, top, schedule.settle(alone))
   if first.statement is some(one) and second.statement is some(other) {
     statement.statement_is_unique(one, other, schedule, top, alone)
   }
@@ -124,7 +124,7 @@ fn rank(
       and one.loss == alone[i].loss
   }
 
-  claim result.0.units == claims_of(settled), are_largest(result.1, top, settled)
+  claim result.0.units == claims_of(settled), are_largest_claims(result.1, top, settled)
 
   var contenders = Contenders(top), claims_before: Amount = 0
   for position, claim_amount in claims {

@@ -6,10 +6,12 @@ import parallel
 import ./bands { Bands, Levels }
 import ./damage { Scenario }
 import ./inventory { Packed, settle_packed }
-import ./leaders { Leaders, Rank, are_in_order, lead, no_claim, rank_at }
+import ./largest { are_largest }
+import ./leaders { Leaders, Rank, are_in_order, can_be_ranked, no_claim, rank_at }
 import ./money { whole }
 import ./policy { Settlement }
 import ./vector { Block, Results, block_size }
+import ./work_claims { claim_amounts }
 import ./works { Work }
 
 // About this many works are looked at to choose the dear ones.
@@ -114,7 +116,8 @@ spec fn ceiling_at(works: [Packed], position: Size) -> Rank {
 
 // They're the ceilings that are ahead of the boundary, of the works from `start` up to `end`.
 spec fn are_dear(dear: [Rank], works: [Packed], boundary: Rank, start: Int, end: Int) -> Bool {
-  0 <= start <= end <= works.size <= 1 << 48
+  0 <= start <= end <= works.size
+    and can_be_ranked(works.size)
     and (every rank in dear {
       start <= rank.position < end
         and rank == ceiling_at(works, rank.position)
@@ -147,7 +150,8 @@ spec fn enclose(
   start: Int,
   end: Int,
 ) -> Bool {
-  0 <= start <= end <= works.size <= 1 << 48
+  0 <= start <= end <= works.size
+    and can_be_ranked(works.size)
     and suit_their_bands(envelopes, levels)
     and every position in start..end {
       ceiling_at(works, position).is_ahead_of(boundary)
@@ -469,7 +473,7 @@ pub fn Ranking.largest(
   proved require identical(@bands, bands), bands.works == works
 
   spec settled = settle_packed(works, scenario)
-  claim if result is some(positions) { lead(positions, top, settled) }
+  claim if result is some(positions) { are_largest(positions, top, claim_amounts(settled)) }
 
   if top == 0 { return [] }
   var leaders = Leaders(top), looked_at = 0

@@ -5,7 +5,6 @@ import printf
 import ./damage { Scenario, room_celsius }
 import ./ids { Ids }
 import ./inventory { Inventory, settle_packed }
-import ./largest { Claim }
 import ./money { Amount }
 import ./outcome { Outcome, Totals }
 import ./policies { Policy }
@@ -14,6 +13,7 @@ import ./schedule { Schedule }
 import ./shares { Cession, Shares }
 import ./statement { PolicyClaim, Statement }
 import ./tables { Table }
+import ./work_claims { Claim }
 
 // One core writes this many scenarios' sections at a time.
 const sections_per_piece = 32
@@ -180,7 +180,7 @@ pub fn write(
   // `Schedule.settle` do.
   proved require every i, scenario in scenarios {
     alone = settle_packed(inventory.works, scenario)
-    outcomes[i].lists_truly(
+    outcomes[i].lists_real_claims(
       if schedule is some(scheduled) { scheduled.settle(alone) } else { alone }
     )
   }

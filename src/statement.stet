@@ -1,4 +1,5 @@
 // What the report says about the policies in one night.
+import ./largest { are_largest }
 import ./money { Amount }
 import ./policy { Settlement, claims_of }
 import ./schedule { Account, Pool, Schedule }
@@ -37,33 +38,10 @@ spec fn PolicyClaim.is_among(self, schedule: Schedule, alone: [Settlement]) -> B
     and @claim_amount > 0
 }
 
-spec fn PolicyClaim.is_ahead_of(self, amount: Int, number: Int) -> Bool {
-  @claim_amount.units > amount or (@claim_amount.units == amount and @number < number)
-}
+spec fn numbers_of(claims: [PolicyClaim]) -> [Int] { claims.map(filed => filed.number) }
 
-spec fn are_largest(
-  claims: [PolicyClaim],
-  schedule: Schedule,
-  top: Int,
-  alone: [Settlement],
-) -> Bool {
-  claims.size <= top
-    and (every filed in claims { filed.is_among(schedule, alone) })
-    and is_in_order(claims)
-    and every number in 0..schedule.policies.size {
-      amount = schedule.claim_of(number, alone)
-      amount == 0
-        or (any filed in claims { filed.number == number })
-        or (claims.size == top and every filed in claims { filed.is_ahead_of(amount, number) })
-    }
-}
-
-spec fn is_in_order(claims: [PolicyClaim]) -> Bool {
-  every j in 0..claims.size {
-    every i in 0..j {
-      claims[i].is_ahead_of(claims[j].claim_amount.units, claims[j].number)
-    }
-  }
+spec fn policy_claims(schedule: Schedule, alone: [Settlement]) -> [Int] {
+  range_list(0, schedule.policies.size).map(number => schedule.claim_of(number, alone))
 }
 
 // `alone` has each work's settlement by its own terms.
@@ -71,7 +49,8 @@ pub spec fn Statement.is_right(self, schedule: Schedule, top: Int, alone: [Settl
   @due.units == claims_of(alone)
     and @deducted.units == deducted_by(schedule, alone, schedule.policies.size)
     and @over_limits.units == over_limits_of(schedule, alone, schedule.policies.size)
-    and are_largest(@largest, schedule, top, alone)
+    and (every filed in @largest { filed.is_among(schedule, alone) })
+    and are_largest(numbers_of(@largest), top, policy_claims(schedule, alone))
 }
 
 pub proof fn statement_is_unique(
@@ -85,30 +64,8 @@ pub proof fn statement_is_unique(
 
   claim first == second
 
-  agree_up_to(
-    first.largest,
-    second.largest,
-    schedule,
-    top,
-    alone,
-    min(first.largest.size, second.largest.size),
-  )
-}
-
-proof fn agree_up_to(
-  first: [PolicyClaim],
-  second: [PolicyClaim],
-  schedule: Schedule,
-  top: Int,
-  alone: [Settlement],
-  size: Int,
-) {
-  require are_largest(first, schedule, top, alone), are_largest(second, schedule, top, alone)
-  require 0 <= size <= min(first.size, second.size)
-
-  claim every i in 0..size { first[i] == second[i] }
-
-  if size > 0 { agree_up_to(first, second, schedule, top, alone, size - 1) }
+  amounts = policy_claims(schedule, alone)
+  largest.largest_are_unique(numbers_of(first.largest), numbers_of(second.largest), top, amounts)
 }
 
 pub fn Statement.new(pool: Pool, top: Size) -> Statement {
@@ -142,7 +99,6 @@ pub fn Statement.new(pool: Pool, top: Size) -> Statement {
   }
 
   claims.sort_by_int(filed => -filed.claim_amount.units)
-  prove is_in_order(claims)
 
   // A copy doesn't hold on to the room that all of the claims took.
   Statement { due: pool.dues.sum(), deducted, over_limits, largest: copy claims.first_items(top) }

@@ -3,10 +3,10 @@ import parallel
 import ./contenders { Contenders }
 import ./damage { Scenario }
 import ./inventory { Packed, settle_packed }
-import ./largest { Claim, accounts_for, count_ahead, has_ties_in_order, include_largest }
 import ./outcome { Outcome, Totals }
 import ./policy { Settlement, claims_of }
 import ./vector { Block, Results, block_size }
+import ./work_claims { Claim, accounts_for, count_ahead, has_ties_in_order, include_largest }
 
 // A block is unpacked once for this many scenarios.
 pub const scenarios_per_pass = 64
@@ -155,7 +155,7 @@ fn append(
     claims_before: earlier_claims + filed.claims_before,
   })
 
-  proof largest.joins(claims, later.largest, moved, top, settled[..start], settled[start..end])
+  proof work_claims.joins(claims, later.largest, moved, top, settled[..start], settled[start..end])
   claims.append(moved)
   totals.add_all(later.totals)
 }
@@ -211,7 +211,7 @@ fn join(
     append(edit totals, edit claims, found[i], top, proof_only(settled), start, end)
   }
 
-  largest.finish(edit claims, top, proof_only(settled))
+  work_claims.finish(edit claims, top, proof_only(settled))
   Outcome { totals, largest: copy claims[..] }
 }
 
