@@ -1,5 +1,6 @@
 // One scenario's part of the ledger, in batches of works that can be divided in any order.
 import parallel
+import ./assessment { Assessment }
 import ./damage { Scenario }
 import ./inventory { Packed, settle_packed }
 import ./money { Amount }
@@ -51,22 +52,15 @@ inline fn batch_of<T>(works: [T], batch_size: BatchSize, number: Size) -> [T] {
   works[number * batch_size..min((number + 1) * batch_size, works.size)]
 }
 
-// `reported` has the report's outcomes, whose totals are only tested if they came from the bands.
-pub fn each_chapter<E>(
-  works: [Packed],
-  schedule: Schedule?,
-  scenarios: [Scenario],
-  reported: [Outcome],
-  cover: Cover,
-  batch_size: BatchSize,
-  visit: fn(Chapter) fails E,
-) {
-  require reported.size == scenarios.size
-
-  if schedule is some(scheduled) {
+// Each chapter is checked against the report's totals, which are only tested if they came from the
+// bands.
+pub fn each_chapter<E>(assessment: Assessment, batch_size: BatchSize, visit: fn(Chapter) fails E) {
+  Assessment { inventory, cover, scenarios, outcomes, .. } = assessment
+  works = inventory.works
+  if assessment.schedule() is some(schedule) {
     for i, scenario in scenarios {
-      chapter = Chapter.under(scheduled, works, scenario, cover, batch_size)
-      chapter.check_against(reported[i])
+      chapter = Chapter.under(schedule, works, scenario, cover, batch_size)
+      chapter.check_against(outcomes[i])
       visit(chapter)
     }
 
@@ -82,7 +76,7 @@ pub fn each_chapter<E>(
 
     for i, scenario in pass {
       chapter = Chapter.alone(works, scenario, cover, batch_size, by_batch.map(totals => totals[i]))
-      chapter.check_against(reported[first + i])
+      chapter.check_against(outcomes[first + i])
       visit(chapter)
     }
   }

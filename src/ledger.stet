@@ -1,17 +1,14 @@
 // Lists every loss and its shares as CSV, for a spreadsheet. The amounts come from the plain code.
 import file_changes
 import io
+import ./assessment { Assessment }
 import ./chapters { BatchSize, Chapter, Entries, each_chapter }
-import ./damage { Scenario }
 import ./digits
 import ./endings { Ending, Endings }
 import ./inventory { Inventory }
 import ./labels { Labels, is_usual_id, window_size }
 import ./money { WorkAmount }
-import ./outcome { Outcome }
 import ./policy { Settlement }
-import ./reinsurance { Cover }
-import ./schedule { Schedule }
 import ./shares { Shares }
 
 // One core writes the rows of this many works at a time.
@@ -23,8 +20,8 @@ const batches_per_round = 12
 const headings: Text = "\u{feff}scenario,id,agreed_value,restoration,lost_value,written_off,"
   + "loss,owner,insurer,reinsurers"
 
-fn header(schedule: Schedule?) -> Text {
-  headings + if schedule is none { "\n" } else { ",policy\n" }
+fn header(assessment: Assessment) -> Text {
+  headings + if assessment.policies is none { "\n" } else { ",policy\n" }
 }
 
 // The most that the cells after the id can take, with room to write the last.
@@ -188,20 +185,16 @@ fn round_count(chapter: Chapter) -> Size { chapter.batch_count().ceil_div(batche
 
 // For a pipe or a device, where `add` may have to wait.
 pub fn write(
-  inventory: Inventory,
-  scenarios: [Scenario],
-  outcomes: [Outcome],
-  cover: Cover,
+  assessment: Assessment,
   add: fn([u8]) fails io.Error,
   batch_size: BatchSize = usual_batch_size,
-  schedule: Schedule? = none,
 ) {
-  add(header(schedule))
-  endings = schedule.map(Endings.new)
+  add(header(assessment))
+  endings = assessment.schedule().map(Endings.new)
   var round: Round = List.filled(batches_per_round, Rows {})
-  each_chapter(inventory.works, schedule, scenarios, outcomes, cover, batch_size, chapter => {
+  each_chapter(assessment, batch_size, chapter => {
     for number in 0..round_count(chapter) {
-      write_round(edit round, inventory, endings, chapter, number)
+      write_round(edit round, assessment.inventory, endings, chapter, number)
       for rows in round { add(rows.bytes[..rows.size]) }
     }
   })
@@ -210,24 +203,16 @@ pub fn write(
 // For a file. This core saves one round while the others write the next.
 //
 // With `cores.fold` in place of the pipeline, nothing went to the disk until the final sync.
-pub fn save(
-  inventory: Inventory,
-  scenarios: [Scenario],
-  outcomes: [Outcome],
-  cover: Cover,
-  path: Path,
-  batch_size: BatchSize = usual_batch_size,
-  schedule: Schedule? = none,
-) {
-  endings = schedule.map(Endings.new)
+pub fn save(assessment: Assessment, path: Path, batch_size: BatchSize = usual_batch_size) {
+  endings = assessment.schedule().map(Endings.new)
   var rounds: List<Round> = List.filled(2, List.filled(batches_per_round, Rows {}))
   file_changes.save_by_writer(path, (edit file) => {
-    file.add(header(schedule))
-    each_chapter(inventory.works, schedule, scenarios, outcomes, cover, batch_size, chapter => {
+    file.add(header(assessment))
+    each_chapter(assessment, batch_size, chapter => {
       _ = rounds.pipeline(
         round_count(chapter),
         (number, edit round) => {
-          write_round(edit round, inventory, endings, chapter, number)
+          write_round(edit round, assessment.inventory, endings, chapter, number)
           true
         },
         (_, edit round) => for rows in round { file.add(rows.bytes[..rows.size]) },

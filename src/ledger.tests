@@ -3,12 +3,15 @@ import random
 import sim
 import system { FakeDisk }
 import tasks
+import ./damage { Scenario }
 import ./fixtures { odd_cells, painting, random_policies, random_scenario, random_works }
 import ./labels { format_for, with_own_mark }
 import ./money { Amount, Francs }
-import ./policies { Policy }
+import ./outcome
+import ./policies { Policies, Policy }
 import ./pooled
-import ./reinsurance { Treaty }
+import ./reinsurance { Cover, Treaty }
+import ./schedule { Schedule }
 import ./shares { Cession }
 import ./sweep
 import ./works { Listing }
@@ -104,6 +107,23 @@ fn plain_ledger(
   text
 }
 
+fn assessed(
+  listing: Listing,
+  scenarios: [Scenario],
+  cover: Cover,
+  schedule: Schedule?,
+) -> Assessment {
+  var inventory = Inventory.of(listing)
+  if schedule is some(scheduled) { inventory.policy_numbers = scheduled.numbers }
+  outcomes = match schedule {
+    some(scheduled) => pooled.outcomes(inventory.works, scheduled, scenarios, 0)
+    none => outcome.plain_outcomes(listing.works, scenarios, 0)
+  }
+
+  policies = schedule.map(scheduled => Policies(scheduled.policies))
+  Assessment { inventory, policies, cover, scenarios, outcomes }
+}
+
 fn expect_same_as_plain(
   listing: Listing,
   scenarios: [Scenario],
@@ -112,17 +132,13 @@ fn expect_same_as_plain(
 ) {
   var cover = Cover()
   cover.add(Treaty { reinsurer: "Re", attachment: 1000, limit: none, share_percent: 33.33 })
-  (inventory, plain) = (Inventory.of(listing), plain_ledger(listing, scenarios, cover, schedule))
-
-  outcomes = match schedule {
-    some(scheduled) => pooled.outcomes(inventory.works, scheduled, scenarios, 0)
-    none => outcome.plain_outcomes(listing.works, scenarios, 0)
-  }
+  plain = plain_ledger(listing, scenarios, cover, schedule)
+  assessment = assessed(listing, scenarios, cover, schedule)
 
   var written = List<u8>()
-  write(inventory, scenarios, outcomes, cover, bytes => written.extend(bytes), batch_size, schedule)
+  write(assessment, bytes => written.extend(bytes), batch_size)
   expect written.utf8() == plain
-  save(inventory, scenarios, outcomes, cover, "ledger.csv", batch_size, schedule)
+  save(assessment, "ledger.csv", batch_size)
   expect io.read_text("ledger.csv") == plain
 }
 
@@ -163,12 +179,10 @@ test "each scenario has its own totals, in a later pass too" {
 test "no ledger is written that disagrees with the report by a centime" {
   listing = Listing { ids: ["a"], works: [painting()] }
   flood = [Scenario { name: "flood", water_cm: 25 }]
-  var outcomes = outcome.plain_outcomes(listing.works, flood, 0)
-  outcomes[0].totals.lost_value += 0.01
+  var assessment = assessed(listing, flood, Cover(), none)
+  assessment.outcomes[0].totals.lost_value += 0.01
   sim.allow_panics(1)
-  expect tasks.isolated(
-    () => write(Inventory.of(listing), flood, outcomes, Cover(), _ => {})
-  ) fails tasks.StopReport { .. }
+  expect tasks.isolated(() => write(assessment, _ => {})) fails tasks.StopReport { .. }
 }
 
 test "any names are protected as the library would" (scenario: Text, ids: List<Text>) {
@@ -209,9 +223,8 @@ test "a policy's name is marked and quoted, whether or not its row's other names
 fn ledger_rows(scenario: Str, ids: [Text]) -> List<List<Text>> {
   listing = Listing { ids, works: List.filled(ids.size, painting()) }
   flood = [Scenario { name: scenario, water_cm: 25 }]
-  outcomes = outcome.plain_outcomes(listing.works, flood, 0)
   var written = List<u8>()
-  write(Inventory.of(listing), flood, outcomes, Cover(), bytes => written.extend(bytes))
+  write(assessed(listing, flood, Cover(), none), bytes => written.extend(bytes))
   var reader = csv.named_reader(written.utf8() else panic("the ledger is text"), ',')
   reader.read_all()
 }

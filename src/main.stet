@@ -3,6 +3,7 @@ import cli
 import file_details
 import io
 import system
+import ./assessment { Assessment, schedule_of }
 import ./banded
 import ./damage { Scenario }
 import ./input
@@ -17,7 +18,6 @@ import ./records { Mistake }
 import ./reinsurance { Cover }
 import ./report
 import ./scan { GaveUp }
-import ./schedule { Schedule }
 import ./sweep
 
 // Applies each fire or flood scenario to every insured artwork, and divides the loss among the
@@ -64,25 +64,15 @@ fn Options.is_input(self, file: cli.File) -> Bool {
     or (@treaties is some(treaties) and io.is_same_file(file.path(), treaties.path()))
 }
 
-fn save_ledger(
-  options: Options,
-  file: cli.File,
-  inventory: Inventory,
-  schedule: Schedule?,
-  scenarios: [Scenario],
-  outcomes: [Outcome],
-  cover: Cover,
-) {
+fn save_ledger(options: Options, file: cli.File, assessment: Assessment) {
   {
     if options.is_input(file) { fail Failure.ledger_is_input }
     if file_details.metadata(file.path(), follow: false)?.kind is none | some(:file) {
       // Only this way replaces the report's file. A link to it, such as /dev/stdout, gets both.
       if io.is_same_file(file.path(), "/dev/stdout") { fail Failure.ledger_is_report }
-      ledger.save(inventory, scenarios, outcomes, cover, file.path(), schedule: schedule)
+      ledger.save(assessment, file.path())
     } else {
-      io.save_or_print(file.path(), add => {
-        ledger.write(inventory, scenarios, outcomes, cover, add, schedule: schedule)
-      })
+      io.save_or_print(file.path(), add => ledger.write(assessment, add))
     }
   } catch io.Error(e) {
     fail Failure.unwritable("the ledger wasn't saved: {e.unquoted()}")
@@ -111,10 +101,6 @@ fn read_works_again(text: Str, policies: Policies?, reason: GaveUp) -> Inventory
   }
 
   Inventory.of(input.read_works(text, policies: policies))
-}
-
-fn schedule_of(inventory: Inventory, policies: Policies?) -> Schedule? {
-  Schedule { policies: (try policies).list, numbers: inventory.policy_numbers }
 }
 
 fn work_out(
@@ -169,15 +155,11 @@ fn run(options: Options) {
   cover = if options.treaties is some(file) { load(file, input.read_cover) } else { Cover() }
   policies = options.policies.map(file => load(file, input.read_policies))
   (inventory, outcomes) = work_out(options, policies, scenarios)
-  schedule = schedule_of(inventory, policies)
-  if options.ledger is some(file) {
-    save_ledger(options, file, inventory, schedule, scenarios, outcomes, cover)
-  }
+  assessment = Assessment { inventory, policies, cover, scenarios, outcomes }
+  if options.ledger is some(file) { save_ledger(options, file, assessment) }
 
   shows_transport = options.transport is not none
-  io.with_stdout(
-    add => report.write(inventory, schedule, scenarios, outcomes, cover, shows_transport, add)
-  ) catch e {
+  io.with_stdout(add => report.write(assessment, shows_transport, add)) catch e {
     fail Failure.unwritable("the report is incomplete: {e.text()}")
   }
 }

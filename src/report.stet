@@ -2,14 +2,14 @@
 import io
 import parallel
 import printf
+import ./assessment { Assessment }
 import ./damage { Scenario, room_celsius }
 import ./ids { Ids }
-import ./inventory { Inventory, settle_packed }
+import ./inventory { settle_packed }
 import ./money { Amount }
 import ./outcome { Outcome, Totals }
 import ./policies { Policy }
 import ./reinsurance { Cover, Recovery }
-import ./schedule { Schedule }
 import ./shares { Cession, Shares }
 import ./statement { PolicyClaim, Statement }
 import ./tables { Table }
@@ -122,39 +122,29 @@ fn treaty_table(recoveries: [Recovery]) -> Table {
   table
 }
 
-fn write_opening(
-  edit out: List<u8>,
-  inventory: Inventory,
-  scenarios: [Scenario],
-  outcomes: [Outcome],
-  cover: Cover,
-) {
+fn write_opening(edit out: List<u8>, assessment: Assessment) {
+  Assessment { inventory, cover, scenarios, outcomes, .. } = assessment
   count = grouped(inventory.works.size.with_noun("work", "works"))
   out.extend("{count}, agreed value CHF {grouped(inventory.total_value.text())}\n\n")
   overview(scenarios, outcomes, cover).write_to(edit out)
 }
 
-fn write_section(
-  edit out: List<u8>,
-  ids: Ids,
-  scenario: Scenario,
-  outcome: Outcome,
-  cover: Cover,
-  schedule: Schedule?,
-  shows_transport: Bool,
-) {
-  Outcome { totals, largest, statement } = outcome
+fn write_section(edit out: List<u8>, assessment: Assessment, number: Size, shows_transport: Bool) {
+  Outcome { totals, largest, statement } = assessment.outcomes[number]
+  cover = assessment.cover
   out.push('\n')
-  out.extend(heading(scenario))
+  out.extend(heading(assessment.scenarios[number]))
   loss_table(totals, statement, shows_transport).write_to(edit out)
   if not largest.is_empty() {
     out.push('\n')
-    claim_table(ids, largest, Cession(cover, totals.claims)).write_to(edit out)
+    claim_table(assessment.inventory.ids, largest, Cession(cover, totals.claims)).write_to(edit out)
   }
 
-  if schedule is some(scheduled) and statement is some(stated) and not stated.largest.is_empty() {
+  if assessment.policies is some(policies)
+      and statement is some(stated)
+      and not stated.largest.is_empty() {
     out.push('\n')
-    policy_table(scheduled.policies, stated.largest).write_to(edit out)
+    policy_table(policies.list, stated.largest).write_to(edit out)
   }
 
   recoveries = cover.recoveries(totals.claims)
@@ -165,44 +155,27 @@ fn write_section(
 }
 
 // Writes it in pieces, of which the first is the overview.
-pub fn write(
-  inventory: Inventory,
-  schedule: Schedule?,
-  scenarios: [Scenario],
-  outcomes: [Outcome],
-  cover: Cover,
-  shows_transport: Bool,
-  add: fn([u8]) fails io.Error,
-) {
-  require outcomes.size == scenarios.size
-
+pub fn write(assessment: Assessment, shows_transport: Bool, add: fn([u8]) fails io.Error) {
   // Whichever code found a claim that's printed, it keeps every rule that `policy.settle` and
   // `Schedule.settle` do.
-  proved require every i, scenario in scenarios {
-    alone = settle_packed(inventory.works, scenario)
-    outcomes[i].lists_real_claims(
-      if schedule is some(scheduled) { scheduled.settle(alone) } else { alone }
+  proved require every i, scenario in assessment.scenarios {
+    alone = settle_packed(assessment.inventory.works, scenario)
+    assessment.outcomes[i].lists_real_claims(
+      if assessment.schedule() is some(schedule) { schedule.settle(alone) } else { alone }
     )
   }
 
-  piece_count = 1 + scenarios.size.ceil_div(sections_per_piece)
+  section_count = assessment.scenarios.size
+  piece_count = 1 + section_count.ceil_div(sections_per_piece)
   for first in 0..piece_count by pieces_per_round {
     pieces = parallel.filled_by(min(piece_count - first, pieces_per_round), k => {
       var out = List<u8>()
       if first + k == 0 {
-        write_opening(edit out, inventory, scenarios, outcomes, cover)
+        write_opening(edit out, assessment)
       } else {
         start = (first + k - 1) * sections_per_piece
-        for i in start..min(start + sections_per_piece, scenarios.size) {
-          write_section(
-            edit out,
-            inventory.ids,
-            scenarios[i],
-            outcomes[i],
-            cover,
-            schedule,
-            shows_transport,
-          )
+        for number in start..min(start + sections_per_piece, section_count) {
+          write_section(edit out, assessment, number, shows_transport)
         }
       }
 
