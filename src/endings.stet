@@ -1,19 +1,26 @@
-// With policies, a ledger row ends with its policy's name, which is marked as labels.stet marks the
-// other names. The csv library puts a whole row in quotes if any of its names calls for that.
-import csv
-import ./labels { format_for, formula, with_own_mark }
+// With policies, a ledger row ends with its policy's name. Each name is written out beforehand.
+import ./marking { Quoting, RowPart, row_end }
 import ./schedule { Schedule }
 
-// What follows a row's last figure. `bare` is none if this name puts its row in quotes.
-pub data Ending { bare: Text?, in_quotes: Text }
+// What follows a row's last figure, for each quoting that the row's label may call for.
+pub type Ending { as_needed: RowPart, every_cell: RowPart }
 
 fn Ending.new(name: Str) -> Ending {
-  var sheet = csv.Writer.for_people(',', [:general, format_for(name)], :lf)
-  sheet.write_row(["0", with_own_mark(name)])
-  bare = sheet.take_text()
-  sheet.write_row([formula, with_own_mark(name)])
-  quoted = sheet.take_text()
-  Ending { bare: bare.strip_prefix("0"), in_quotes: quoted[quoted.find_or_end(',')..] }
+  var sheet = marking.sheet_for_ends(name)
+  Ending {
+    as_needed: row_end(edit sheet, name, :as_needed),
+    every_cell: row_end(edit sheet, name, :every_cell),
+  }
+}
+
+// The quoting that the policy's name calls for by itself.
+pub inline fn Ending.quoting(self) -> Quoting { @as_needed.quoting }
+
+pub inline fn Ending.for_row(self, quoting: Quoting) -> [u8] {
+  match quoting {
+    :as_needed => @as_needed.bytes
+    :every_cell => @every_cell.bytes
+  }
 }
 
 pub type Endings { numbers: [Size?], by_policy: List<Ending>, alone: Ending }

@@ -1,28 +1,10 @@
 // A ledger row's label is what comes before its first figure: the scenario's name and the work's
-// id, as the csv library writes them for a spreadsheet. It ends with a quote if the figures get
-// quotes.
-//
-// The library is too slow to ask for every row.
+// id. The csv library is too slow to ask for every row, so this gives most labels without it.
 import csv
 import masks
 import ./dates
-import ./money { Francs }
+import ./marking { Quoting, RowPart, format_for, row_start, sheet_for_starts }
 import ./values
-
-data RowStart { scenario: Text, id: Text, figure: Francs }
-
-RowStart is csv.Csv
-
-// The library only marks a date such as MAR12, or an amount such as CHF 5, among codes, where it
-// marks every name with a digit.
-pub fn format_for(name: Str) -> csv.ColumnFormat {
-  if dates.could_be_date(name) or values.could_be_amount(name) { :codes } else { :words }
-}
-
-// No format of the library's marks WAHR. 'WAHR gets a mark too, to keep the two apart.
-pub fn with_own_mark(name: Str) -> Text {
-  if values.is_truth_word(name[name.skip(0, "'")..]) { "'{name}" } else { name }
-}
 
 // A usual id is shorter than this.
 pub const window_size = 32
@@ -47,58 +29,36 @@ pub inline fn is_usual_id(window: [u8], size: Size) -> Bool {
   starts_well and digits != 0 and ((letters | digits | marks | dashes) & id) == id
 }
 
-// One scenario's labels. That of a usual id is `usual_start`, the id and a comma, unless the
-// scenario's name rules that out. With `in_quotes`, they're for rows that a later cell puts in
-// quotes.
+// One scenario's labels. That of a usual id is `usual_start`, the id and a comma, unless its row is
+// in quotes. `rest` is the quoting that the rows' later cells call for.
 pub type Labels {
-  pub readonly usual_start: Text? = none,
+  pub readonly usual_start: List<u8>? = none,
   scenario: Text,
-  in_quotes: Bool,
+  rest: Quoting,
   for_words: csv.Writer,
   for_codes: csv.Writer,
-  by_shape: Map<List<u8>, List<u8>> = Map(),
+  by_shape: Map<List<u8>, RowPart> = Map(),
   shape: List<u8> = [],
 }
 
-pub fn Labels.new(scenario: Str, in_quotes: Bool = false) -> Labels {
+pub fn Labels.new(scenario: Str, rest: Quoting) -> Labels {
   var labels = Labels {
     scenario,
-    in_quotes,
-    for_words: sheet_for(scenario, :words),
-    for_codes: sheet_for(scenario, :codes),
+    rest,
+    for_words: sheet_for_starts(scenario, :words),
+    for_codes: sheet_for_starts(scenario, :codes),
   }
 
-  label = ask_library(edit labels.for_words, scenario, "A1", in_quotes)
-  labels.usual_start = label.strip_suffix("A1,").map(start => "{start}")
+  // Every usual id is written as A1 is.
+  label = row_start(edit labels.for_words, scenario, "A1", rest)
+  labels.usual_start = label.bytes.strip_suffix("A1,")
   labels
-}
-
-fn sheet_for(scenario: Str, id_format: csv.ColumnFormat) -> csv.Writer {
-  var sheet = csv.Writer.for_people(',', [format_for(scenario), id_format], :lf)
-  sheet.use_header(csv.column_names<RowStart>())
-  sheet
-}
-
-// The library puts any row with this cell in quotes.
-pub const formula = "="
-
-fn ask_library(edit sheet: csv.Writer, scenario: Str, id: Str, in_quotes: Bool = false) -> Text {
-  if in_quotes {
-    sheet.write_row([with_own_mark(scenario), with_own_mark(id), formula])
-    return sheet.take_text().strip_suffix("'{formula}\"\n") else panic("a formula is quoted")
-  }
-
-  row = RowStart { scenario: with_own_mark(scenario), id: with_own_mark(id), figure: 0 }
-  sheet.write_record(row) catch _ { panic("every row has the header's columns") }
-  var text = sheet.take_text()
-  text.truncate(text.size - if text.ends_with("\"\n") { "0.00\"\n".size } else { "0.00\n".size })
-  text
 }
 
 // The library treats all digits alike, apart from a 0 that starts a number, which needn't start the
 // id, as in '007. So ids that differ only in their other digits, such as 1987.15 and 2004.31, have
 // labels that differ only in those.
-pub fn Labels.for_id(edit self, id: [u8]) -> edit [u8] {
+pub fn Labels.for_id(edit self, id: [u8]) -> edit RowPart {
   @shape.clear()
   for i, byte in id {
     is_leading_zero = byte == '0' and (i == 0 or not id[i - 1].is_digit())
@@ -108,15 +68,15 @@ pub fn Labels.for_id(edit self, id: [u8]) -> edit [u8] {
   edit label = @by_shape.get_or_insert_by(@shape[..], () => {
     text = id.utf8() else panic("an id is text")
     edit sheet = if format_for(text) is :codes { @for_codes } else { @for_words }
-    ask_library(edit sheet, @scenario, text, @in_quotes).into_bytes()
+    row_start(edit sheet, @scenario, text, @rest)
   })
 
-  var at = label.size
+  var at = label.bytes.size
   for byte in reverse id {
     if not byte.is_digit() { continue }
     at -= 1
-    while not label[at].is_digit() { at -= 1 }
-    label[at] = byte
+    while not label.bytes[at].is_digit() { at -= 1 }
+    label.bytes[at] = byte
   }
 
   label

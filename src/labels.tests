@@ -5,13 +5,15 @@ fn is_usual(id: Str) -> Bool {
 }
 
 fn expect_library_labels(scenario: Str, ids: [Text]) {
-  var labels = Labels(scenario)
+  var labels = Labels(scenario, :as_needed)
   for id in ids {
     if id.is_empty() { continue }
-    var sheet = sheet_for(scenario, format_for(id))
-    wanted = ask_library(edit sheet, scenario, id)
-    expect labels.for_id(id).utf8() == wanted
-    if labels.usual_start is some(start) and is_usual(id) { expect "{start}{id}," == wanted }
+    var sheet = sheet_for_starts(scenario, format_for(id))
+    wanted = row_start(edit sheet, scenario, id, :as_needed)
+    expect labels.for_id(id) == wanted
+    if labels.usual_start is some(start) and is_usual(id) {
+      expect wanted == RowPart { bytes: concat([start, id, ","]), quoting: :as_needed }
+    }
   }
 }
 
@@ -74,5 +76,5 @@ test "so do longer ids that differ in their digits" (seed: u32) {
 
 test "the usual ids take the short way" {
   expect ["INV-0012", "K1987.12/3", "7", "12345678901"].all(id => is_usual(id))
-  expect Labels("flood 1").usual_start == "flood 1,"
+  expect Labels("flood 1", :as_needed).usual_start?.utf8_lossy() == "flood 1,"
 }

@@ -4,9 +4,10 @@ import io
 import ./assessment { Assessment }
 import ./chapters { BatchSize, Chapter, Entries, each_chapter }
 import ./digits
-import ./endings { Ending, Endings }
+import ./endings { Endings }
 import ./inventory { Inventory }
 import ./labels { Labels, is_usual_id, window_size }
+import ./marking { Quoting }
 import ./money { WorkAmount }
 import ./policy { Settlement }
 import ./shares { Shares }
@@ -24,7 +25,7 @@ fn header(assessment: Assessment) -> Text {
   headings + if assessment.policies is none { "\n" } else { ",policy\n" }
 }
 
-// The most that the cells after the id can take, with room to write the last.
+// The most that the figures and a line ending can take, with room to write the last figure.
 const figures_size = 8 * digits.room
 
 // Only the first `size` bytes are in use.
@@ -51,11 +52,12 @@ inline fn Rows.put_figures(
   value: WorkAmount,
   settled: Settlement,
   divided: Shares,
+  quote: Literal,
   between: Literal,
-  end: Literal,
 ) {
   edit out = @bytes[@size..@size + figures_size]
-  var at = 0
+  out[..quote.size].copy_from(quote)
+  var at = quote.size
   for amount in [value, settled.damage.restoration, settled.damage.lost_value] {
     at += digits.put_francs(edit out[at..at + digits.room], amount)
     out[at..at + between.size].copy_from(between)
@@ -73,21 +75,12 @@ inline fn Rows.put_figures(
     at += digits.put_francs(edit out[at..at + digits.room], amount)
   }
 
-  out[at..at + end.size].copy_from(end)
-  @size += at + end.size
+  out[at..at + quote.size].copy_from(quote)
+  @size += at + quote.size
 }
 
-// Puts it in place of the last row's line ending.
-fn Rows.put_ending(edit self, ending: Ending) {
-  @size -= 1
-  is_in_quotes = @bytes[@size - 1] == '"'
-  text: Str = if ending.bare is some(bare) and not is_in_quotes { bare } else { ending.in_quotes }
-  @make_room(text.size)
-  @put(text)
-}
-
-// The window starts with the id.
-inline fn Rows.put_row(
+// Puts a row's label and figures, and returns how they're quoted. The window starts with the id.
+inline fn Rows.put_cells(
   edit self,
   edit labels: Labels,
   id: [u8],
@@ -95,7 +88,7 @@ inline fn Rows.put_row(
   value: WorkAmount,
   settled: Settlement,
   divided: Shares,
-) {
+) -> Quoting {
   if labels.usual_start is some(start)
       and window.size == window_size
       and is_usual_id(window, id.size) {
@@ -104,14 +97,16 @@ inline fn Rows.put_row(
     @put_id(window, id.size)
   } else {
     label = labels.for_id(id)
-    @make_room(label.size + figures_size)
-    @put(label)
-    if label.ends_with("\"") {
-      return @put_figures(value, settled, divided, "\",\"", "\"\n")
+    @make_room(label.bytes.size + figures_size)
+    @put(label.bytes)
+    if label.quoting is :every_cell {
+      @put_figures(value, settled, divided, quote: "\"", between: "\",\"")
+      return :every_cell
     }
   }
 
-  @put_figures(value, settled, divided, ",", "\n")
+  @put_figures(value, settled, divided, quote: "", between: ",")
+  :as_needed
 }
 
 // Passes on the position, id, window, settlement and shares of each work in a batch that has a
@@ -130,10 +125,11 @@ inline fn each_loss(
 }
 
 simd fn write_batch(edit rows: Rows, inventory: Inventory, chapter: Chapter, number: Size) {
-  var labels = Labels(chapter.scenario.name)
+  var labels = Labels(chapter.scenario.name, :as_needed)
   each_loss(inventory, chapter.entries(number), (position, id, window, settled, divided) => {
     value = inventory.works[position].agreed_value()
-    rows.put_row(edit labels, id, window, value, settled, divided)
+    _ = rows.put_cells(edit labels, id, window, value, settled, divided)
+    rows.put("\n")
   })
 }
 
@@ -145,14 +141,16 @@ simd fn write_batch_with_policies(
   chapter: Chapter,
   number: Size,
 ) {
-  var labels = Labels(chapter.scenario.name)
-  var quoted_labels = Labels(chapter.scenario.name, in_quotes: true)
+  var labels = Labels(chapter.scenario.name, :as_needed)
+  var quoted_labels = Labels(chapter.scenario.name, :every_cell)
   each_loss(inventory, chapter.entries(number), (position, id, window, settled, divided) => {
     value = inventory.works[position].agreed_value()
     ending = endings.at(position)
-    edit chosen = if ending.bare is none { quoted_labels } else { labels }
-    rows.put_row(edit chosen, id, window, value, settled, divided)
-    rows.put_ending(ending)
+    edit chosen = if ending.quoting() is :every_cell { quoted_labels } else { labels }
+    quoting = rows.put_cells(edit chosen, id, window, value, settled, divided)
+    end = ending.for_row(quoting)
+    rows.make_room(end.size)
+    rows.put(end)
   })
 }
 

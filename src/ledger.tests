@@ -5,7 +5,7 @@ import system { FakeDisk }
 import tasks
 import ./damage { Scenario }
 import ./fixtures { odd_cells, painting, random_policies, random_scenario, random_works }
-import ./labels { format_for, with_own_mark }
+import ./marking { format_for, with_own_mark }
 import ./money { Amount, Francs }
 import ./outcome
 import ./policies { Policies, Policy }
