@@ -23,7 +23,11 @@ pub spec fn members(keys: [u32], key: Int, from: Int) -> [Int] {
 }
 
 // The items' offsets, in order of their keys.
-pub type Groups { starts: List<u16>, offsets: List<u16>, pub readonly keys: ProofOnly<List<u32>> }
+pub type Groups {
+  starts: List<u16>,
+  pub readonly offsets: List<u16>,
+  pub readonly keys: ProofOnly<List<u32>>,
+}
   claim every key in 0..@starts.size - 1 {
     @starts[key] <= @starts[key + 1] <= @offsets.size
       and @offsets[@starts[key]..@starts[key + 1]] == members(@keys, key, 0)
@@ -111,4 +115,12 @@ pub inline fn Groups.of(self, key: Size) -> [u16] {
   claim result == members(@keys, key, 0)
 
   @offsets[@starts[key]..@starts[key + 1]]
+}
+
+// Where the group starts and ends in `offsets`, and so in any list that's in the same order.
+pub inline fn Groups.span_of(self, key: Size) -> (Size, Size) {
+  claim result.0 <= result.1 <= @offsets.size
+  claim @offsets[result.0..result.1] == members(@keys, key, 0)
+
+  (@starts[key], @starts[key + 1])
 }

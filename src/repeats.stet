@@ -1,8 +1,8 @@
 // Finds whether two works have the same id, on all cores and in six bytes for each.
 //
-// An id's hash gives it a bucket and a tag. Each bucket is small enough to search in the cache, and
-// ids are only compared if they share both. An id is always taken by its key, which is the same for
-// every way of typing it.
+// An id is always taken by its key, which is the same for every way of typing it. A key's hash
+// gives it a bucket and a tag. Each bucket is small enough to search in the cache, and keys are
+// only compared if they share both.
 import parallel
 import ./grouping { Groups, members }
 import ./ids { Ids }
@@ -15,14 +15,17 @@ inline fn mix(n: u64) -> u64 {
   (n *% 0x9e37_79b9_7f4a_7c15) ^ n.mul_high(0x9e37_79b9_7f4a_7c15)
 }
 
-inline fn hash_of(id: [u8]) -> u64 {
+inline fn hash_of(key: [u8]) -> u64 {
   claim never panics
 
-  var hash = mix(u64(id.size))
-  if id.size < 8 { return mix(mix(hash ^ id.load_le64_padded())) }
-  for at in 0..id.size - 8 by 8 { hash = mix(hash ^ id.load_le64(at)) }
-  mix(mix(hash ^ id.load_le64(id.size - 8)))
+  var hash = mix(u64(key.size))
+  if key.size < 8 { return mix(mix(hash ^ key.load_le64_padded())) }
+  for at in 0..key.size - 8 by 8 { hash = mix(hash ^ key.load_le64(at)) }
+  mix(mix(hash ^ key.load_le64(key.size - 8)))
 }
+
+// A list in a proof may be of any length, but `hash_of` takes one that the program could hold.
+spec fn can_be_hashed(key: [u8]) -> Bool { key.size <= Size.max_items() }
 
 inline fn bucket_of(hash: u64) -> Int { Int(hash >> 56) }
 inline fn tag_of(hash: u64) -> u32 { u32.wrap(hash) }
@@ -37,58 +40,37 @@ inline fn size_of_section(ids: Ids, number: Size) -> Int {
   min(ids.size - number * section_size, section_size)
 }
 
-// The tags of some consecutive ids, in order of their buckets. `groups` has each bucket's ids.
-type Section {
-  starts: [u16; bucket_count + 1],
-  tags: List<u32>,
-  groups: Groups,
-  hashes: ProofOnly<List<u64>>,
+// Some consecutive keys. `groups` sorts their offsets by bucket, and `tags` is in that order too.
+type Section { groups: Groups, tags: List<u32>, hashes: ProofOnly<List<u64>> }
+  claim @tags == tags_at(@hashes, @groups.offsets)
+
+spec fn tags_at(hashes: [u64], offsets: [Int]) -> [u32] {
+  offsets.map(offset => tag_of(hashes.get(offset) else 0))
 }
 
-// In each bucket, an id and its tag are at the same place.
-spec fn Section.has_groups_of(self, names: [List<u8>]) -> Bool {
-  @hashes.size == names.size
-    and @groups.keys.size == names.size
-    and (every i, id in names {
-      id.size <= Size.max_items()
-        and @hashes[i] == hash_of(id)
-        and @groups.keys[i] == bucket_of(@hashes[i])
-    })
-    and every bucket in 0..bucket_count {
-      @tags_in(bucket) == tags_at(@hashes, members(@groups.keys, bucket, 0))
-    }
-}
-
-// An id's tag is in its bucket at least as often as the id is among these.
-spec fn Section.has_tags_of(self, names: [List<u8>]) -> Bool {
-  every id: List<u8> {
-    @tags_in(bucket_of(hash_of(id))).count_of(tag_of(hash_of(id))) >= names.count_of(id)
+spec fn Section.is_of(self, keys: [List<u8>]) -> Bool {
+  buckets = @groups.keys
+  @hashes.size == keys.size and buckets.size == keys.size and every i, key in keys {
+    can_be_hashed(key) and @hashes[i] == hash_of(key) and buckets[i] == bucket_of(@hashes[i])
   }
 }
 
 spec fn Section.tags_in(self, bucket: Int) -> [u32] {
-  if 0 <= bucket < bucket_count and @starts[bucket] <= @starts[bucket + 1] <= @tags.size {
-    @tags[@starts[bucket]..@starts[bucket + 1]]
-  } else {
-    []
-  }
+  tags_at(@hashes, members(@groups.keys, bucket, 0))
 }
 
 fn hashes_in(ids: Ids, number: Size) -> List<u64> {
   require number * section_size < ids.size
 
   claim result.size == keys_in(ids, number).size
-  claim every i, id in keys_in(ids, number) {
-    id.size <= Size.max_items() and result[i] == hash_of(id)
-  }
+  claim every i, key in keys_in(ids, number) { can_be_hashed(key) and result[i] == hash_of(key) }
 
   var hashes = List<u64>(), reader = ids.starting_at(number * section_size)
   hashes.reserve(size_of_section(ids, number))
   for done in 0..size_of_section(ids, number) {
     invariant reader.names == ids.names[number * section_size + done..], hashes.size == done
     invariant every i in 0..done {
-      keys_in(ids, number)[i].size <= Size.max_items()
-        and hashes[i] == hash_of(keys_in(ids, number)[i])
+      can_be_hashed(keys_in(ids, number)[i]) and hashes[i] == hash_of(keys_in(ids, number)[i])
     }
 
     reader.with_next_key(key => hashes.push(hash_of(key)))
@@ -100,74 +82,34 @@ fn hashes_in(ids: Ids, number: Size) -> List<u64> {
 fn Section.new(ids: Ids, number: Size) -> Section {
   require number * section_size < ids.size
 
-  claim result.has_tags_of(keys_in(ids, number)), result.has_groups_of(keys_in(ids, number))
+  claim result.is_of(keys_in(ids, number))
 
   hashes = hashes_in(ids, number)
   groups = Groups(hashes.map(hash => u32(bucket_of(hash))), bucket_count)
-  var section = Section {
-    starts: [0; bucket_count + 1],
-    tags: [],
-    groups,
-    hashes: proof_only(hashes),
-  }
-
-  section.tags.reserve(hashes.size)
-  for bucket in 0..bucket_count {
-    invariant section.starts[bucket] == section.tags.size
-    invariant every done in 0..bucket {
-      section.starts[done] <= section.starts[done + 1] <= section.tags.size
-        and section.tags[section.starts[done]..section.starts[done + 1]]
-          == tags_at(hashes, members(section.groups.keys, done, 0))
-    }
-
-    push_tags(edit section.tags, hashes, section.groups.of(bucket))
-    section.starts[bucket + 1] = u16(section.tags.size)
-  }
-
-  prove every id: List<u8> {
-    section.tags_in(bucket_of(hash_of(id))).count_of(tag_of(hash_of(id)))
-      >= keys_in(ids, number).count_of(id)
-  } by {
-    no_tag_is_lost(keys_in(ids, number), hashes, section.groups.keys, id, 0)
-  }
-
-  section
-}
-
-spec fn tags_at(hashes: [u64], offsets: [Int]) -> [u32] {
-  offsets.map(offset => tag_of(hashes.get(offset) else 0))
-}
-
-inline fn push_tags(edit tags: List<u32>, hashes: [u64], offsets: [u16]) {
-  claim tags == old tags + tags_at(hashes, offsets)
-
-  for offset in offsets { tags.push(tag_of(hashes[offset])) }
-}
-
-proof fn no_tag_is_lost(names: [List<u8>], hashes: [u64], buckets: [u32], id: List<u8>, from: Int) {
-  require 0 <= from <= names.size, hashes.size == names.size, buckets.size == names.size
-  require every i, name in names {
-    if name == id {
-      hashes[i] == hash_of(id) and buckets[i] == bucket_of(hash_of(id))
-    }
-  }
-
-  decreases names.size - from
-
-  claim tags_at(hashes, members(buckets, bucket_of(hash_of(id)), from))
-      .count_of(tag_of(hash_of(id)))
-    >= names[from..].count_of(id)
-
-  if from < names.size {
-    no_tag_is_lost(names, hashes, buckets, id, from + 1)
-    prove names[from..] == [names[from]] + names[from + 1..]
-  }
+  tags = groups.offsets.map(offset => tag_of(hashes[offset]))
+  Section { groups, tags, hashes: proof_only(hashes) }
 }
 
 fn Section.bucket(self, bucket: Size) -> [u32] {
   claim result == @tags_in(bucket)
 
-  @tags[@starts[bucket]..@starts[bucket + 1]]
+  (start, end) = @groups.span_of(bucket)
+  @tags[start..end]
+}
+
+// A key's tag is in its bucket at least as often as the key is in the section, from `from` on.
+proof fn no_tag_is_lost(section: Section, keys: [List<u8>], key: List<u8>, from: Int) {
+  require section.is_of(keys), 0 <= from <= keys.size
+  decreases keys.size - from
+
+  spec offsets = members(section.groups.keys, bucket_of(hash_of(key)), from)
+  claim tags_at(section.hashes, offsets).count_of(tag_of(hash_of(key)))
+    >= keys[from..].count_of(key)
+
+  if from < keys.size {
+    no_tag_is_lost(section, keys, key, from + 1)
+    prove keys[from..] == [keys[from]] + keys[from + 1..]
+  }
 }
 
 // Remembers tags by one bit each, so it sometimes claims one that it wasn't given.
@@ -264,34 +206,40 @@ fn repeats_in_order(tags: [u32]) -> Set<u32> {
 
 // They're the first sections of the ids, and may be all of them.
 spec fn are_of(sections: [Section], ids: Ids) -> Bool {
-  sections.size <= ids.size.ceil_div(section_size) and every number, section in sections {
-    section.has_tags_of(keys_in(ids, number)) and section.has_groups_of(keys_in(ids, number))
-  }
+  sections.size <= ids.size.ceil_div(section_size)
+    and every number, section in sections { section.is_of(keys_in(ids, number)) }
 }
 
 spec fn keys_before(ids: Ids, number: Int) -> [List<u8>] {
   ids.keys()[..(number * section_size).clamp(0, ids.size)]
 }
 
-spec fn is_suspect(id: List<u8>, bucket: Int, repeated: Set<u32>) -> Bool {
-  bucket_of(hash_of(id)) == bucket and repeated.has(tag_of(hash_of(id)))
+spec fn is_suspect(key: List<u8>, bucket: Int, repeated: Set<u32>) -> Bool {
+  bucket_of(hash_of(key)) == bucket and repeated.has(tag_of(hash_of(key)))
 }
 
 fn has_repeat_in(ids: Ids, sections: [Section], bucket: Size) -> Bool {
   proved require are_of(sections, ids)
 
-  claim every id: List<u8> {
-    if bucket_of(hash_of(id)) == bucket and keys_before(ids, sections.size).count_of(id) >= 2 {
+  claim every key: List<u8> {
+    if bucket_of(hash_of(key)) == bucket and keys_before(ids, sections.size).count_of(key) >= 2 {
       result
     }
   }
 
   var tags = List<u32>()
   for number, section in sections {
-    invariant every id: List<u8> {
-      if bucket_of(hash_of(id)) == bucket {
-        tags.count_of(tag_of(hash_of(id))) >= keys_before(ids, number).count_of(id)
+    invariant every key: List<u8> {
+      if bucket_of(hash_of(key)) == bucket {
+        tags.count_of(tag_of(hash_of(key))) >= keys_before(ids, number).count_of(key)
       }
+    }
+
+    prove every key: List<u8> {
+      section.tags_in(bucket_of(hash_of(key))).count_of(tag_of(hash_of(key)))
+        >= keys_in(ids, number).count_of(key)
+    } by {
+      no_tag_is_lost(section, keys_in(ids, number), key, 0)
     }
 
     tags.extend(section.bucket(bucket))
@@ -302,9 +250,9 @@ fn has_repeat_in(ids: Ids, sections: [Section], bucket: Size) -> Bool {
 
   var seen = Set<List<u8>>()
   for number, section in sections {
-    invariant every id: List<u8> {
-      if is_suspect(id, bucket, repeated) {
-        keys_before(ids, number).count_of(id) <= Int(seen.has(id))
+    invariant every key: List<u8> {
+      if is_suspect(key, bucket, repeated) {
+        keys_before(ids, number).count_of(key) <= Int(seen.has(key))
       }
     }
 
@@ -325,11 +273,11 @@ fn Section.add_suspects(
   repeated: Set<u32>,
 ) -> Bool {
   require number * section_size < ids.size
-  proved require @has_groups_of(keys_in(ids, number))
+  proved require @is_of(keys_in(ids, number))
 
-  claim every id: List<u8> {
-    if result and is_suspect(id, bucket, repeated) {
-      Int((old seen).has(id)) + keys_in(ids, number).count_of(id) <= Int(seen.has(id))
+  claim every key: List<u8> {
+    if result and is_suspect(key, bucket, repeated) {
+      Int((old seen).has(key)) + keys_in(ids, number).count_of(key) <= Int(seen.has(key))
     }
   }
 
@@ -338,17 +286,17 @@ fn Section.add_suspects(
   (offsets, tags) = (@groups.of(bucket), @bucket(bucket))
   for at, offset in offsets {
     invariant 0 <= from <= keys.size and offsets[at..] == members(@groups.keys, bucket, from)
-    invariant every id: List<u8> {
-      if is_suspect(id, bucket, repeated) {
-        Int((old seen).has(id)) + keys[..from].count_of(id) <= Int(seen.has(id))
+    invariant every key: List<u8> {
+      if is_suspect(key, bucket, repeated) {
+        Int((old seen).has(key)) + keys[..from].count_of(key) <= Int(seen.has(key))
       }
     }
 
     proof next_member(@groups.keys, bucket, from)
     prove tags[at] == tag_of(hash_of(keys[offset]))
     prove keys[..offset + 1] == keys[..from] + keys[from..offset] + [keys[offset]]
-    prove every id: List<u8> {
-      if is_suspect(id, bucket, repeated) { keys[from..offset].count_of(id) == 0 }
+    prove every key: List<u8> {
+      if is_suspect(key, bucket, repeated) { keys[from..offset].count_of(key) == 0 }
     }
 
     if repeated.has(tags[at]) {
@@ -377,8 +325,8 @@ proof fn next_member(keys: [u32], key: Int, from: Int) {
 fn has_repeat_within(ids: Ids, sections: [Section]) -> Bool {
   proved require are_of(sections, ids)
 
-  claim every id: List<u8> {
-    if keys_before(ids, sections.size).count_of(id) >= 2 { result }
+  claim every key: List<u8> {
+    if keys_before(ids, sections.size).count_of(key) >= 2 { result }
   }
 
   // Many repeats make every bucket slow to search, but then the first is likely to have one.
@@ -390,8 +338,8 @@ fn has_repeat_within(ids: Ids, sections: [Section]) -> Bool {
     parallel.filled_by(bucket_count, bucket => has_repeat_in(ids, sections, bucket))
   }
 
-  prove every id: List<u8> {
-    if keys_before(ids, sections.size).count_of(id) >= 2 { by_bucket[bucket_of(hash_of(id))] }
+  prove every key: List<u8> {
+    if keys_before(ids, sections.size).count_of(key) >= 2 { by_bucket[bucket_of(hash_of(key))] }
   }
 
   by_bucket.has(true)
@@ -408,7 +356,7 @@ pub fn has_repeat(ids: Ids) -> Bool {
   var sections = List<Section>()
   while sections.size < section_count {
     invariant are_of(sections, ids)
-    invariant every id: List<u8> { keys_before(ids, sections.size).count_of(id) <= 1 }
+    invariant every key: List<u8> { keys_before(ids, sections.size).count_of(key) <= 1 }
 
     done = sections.size
     stop = if is_in_rounds { next_stop(done, section_count) } else { section_count }
