@@ -1,10 +1,10 @@
 // All that a run has read and worked out, which the report and the ledger are both written from.
+import ./collections/policies { Policies }
+import ./collections/schedule { Schedule }
 import ./damage { Scenario }
 import ./inventory { Inventory }
 import ./outcome { Outcome }
-import ./policies { Policies }
 import ./reinsurance { Cover }
-import ./schedule { Schedule }
 
 // `policies` is none in a run without --policies.
 pub data Assessment {

@@ -12,8 +12,8 @@ import ./inventory { Inventory, Packed, names_are_ignored, settle_packed }
 import ./money { Francs, whole }
 import ./nights { Nights }
 import ./outcome { Outcome }
-import ./policy
 import ./ranking { Ranking }
+import ./settling
 import ./sweep
 import ./tiles
 import ./work_claims { Claim }
@@ -208,7 +208,7 @@ fn claims_at(
 
   List.filled_by(positions.size, k => Claim {
     position: positions[k],
-    settlement: policy.settle(works[positions[k]].work(), scenario),
+    settlement: settling.settle(works[positions[k]].work(), scenario),
     claims_before: floats.to_francs(claims_before[k]),
   })
 }

@@ -1,13 +1,13 @@
 // One scenario's part of the ledger, in batches of works that can be divided in any order.
 import parallel
 import ./assessment { Assessment }
+import ./collections/schedule { Schedule }
 import ./damage { Scenario }
 import ./inventory { Packed, settle_packed }
 import ./money { Amount }
 import ./outcome { Outcome, Totals }
-import ./policy { Settlement, claims_of }
 import ./reinsurance { Cover }
-import ./schedule { Schedule }
+import ./settling { Settlement, claims_of }
 import ./shares { Cession, Shares }
 import ./sweep
 
@@ -120,7 +120,7 @@ fn Chapter.under(
 ) -> Chapter {
   claim result.settled() == schedule.settle(settle_packed(works, scenario))
 
-  pooled = schedule.apply(parallel.map(works, work => policy.settle(work.work(), scenario)))
+  pooled = schedule.apply(parallel.map(works, work => settling.settle(work.work(), scenario)))
   by_batch = parallel.filled_by(works.size.ceil_div(batch_size), number => {
     Totals.of(batch_of(pooled, batch_size, number))
   })
@@ -199,7 +199,7 @@ pub inline fn Chapter.entries(self, number: Size) -> Entries {
   settlements = if @pooled is some(all) {
     copy batch_of(all, @batch_size, number)
   } else {
-    batch_of(@works, @batch_size, number).map(work => policy.settle(work.work(), @scenario))
+    batch_of(@works, @batch_size, number).map(work => settling.settle(work.work(), @scenario))
   }
 
   if settlements.sum(one => one.claim_amount) != @batches[number].claims {

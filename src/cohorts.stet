@@ -8,7 +8,7 @@ import ./floats { to_francs, to_whole_number }
 import ./inventory { Packed }
 import ./nights { Nights }
 import ./outcome { Totals }
-import ./tiles { Lanes, Terms, anchor, tile_size }
+import ./tiles { Lanes, TileTerms, anchor, tile_size }
 import ./works { max_height_cm }
 
 // The places in the file before which the claims have to be added up. Those that night n needs are
@@ -103,7 +103,7 @@ type Desk {
   running: List<Lanes> = [[anchor; tile_size]],
 }
 
-inline fn Desk.count_write_offs(edit self, cohort: [Terms]) {
+inline fn Desk.count_write_offs(edit self, cohort: [TileTerms]) {
   @write_offs.clear()
   @write_offs.grow_by(@degrees.tile_count() * tile_size + 1, WriteOffs {})
   for work in cohort {
@@ -124,7 +124,7 @@ inline fn Desk.count_write_offs(edit self, cohort: [Terms]) {
 }
 
 // Works with no cut between them share a row. Row 0 has no claims.
-inline fn Desk.number_rows(edit self, edit cohort: [Terms], cuts: Cuts) {
+inline fn Desk.number_rows(edit self, edit cohort: [TileTerms], cuts: Cuts) {
   @row_of_cut.clear()
   @row_of_cut.grow_by(cuts.count + 1, 0)
   var row: u16 = 0, previous = -1
@@ -145,7 +145,7 @@ inline fn Desk.number_rows(edit self, edit cohort: [Terms], cuts: Cuts) {
 simd fn Desk.add_to(
   edit self,
   edit books: Books,
-  edit cohort: [Terms],
+  edit cohort: [TileTerms],
   cuts: Cuts,
   first_night: Size,
 ) {
@@ -179,8 +179,8 @@ simd fn Desk.add_to(
 pub type Bench {
   desk: Desk = Desk {},
   packed: List<Packed> = [],
-  cohort: List<Terms> = [],
-  shelves: List<List<Terms>> = [],
+  cohort: List<TileTerms> = [],
+  shelves: List<List<TileTerms>> = [],
 }
 
 pub fn Bench.new() -> Bench { Bench {} }

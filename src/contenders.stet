@@ -1,6 +1,6 @@
 // Keeps the largest of the claims that it's given in the file's order, in little memory.
 import ./money { Francs }
-import ./policy { Settlement }
+import ./settling { Settlement }
 import ./work_claims { Claim, accounts_for, are_largest_claims, count_ahead, has_ties_in_order }
 
 // A later claim has to be more than `cutoff` to be among the `top` largest.

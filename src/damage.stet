@@ -10,7 +10,10 @@ pub const soaking_cm = 50
 // What it costs to take one work to the restorer and back.
 pub type TransportRate = Francs where 0 <= it <= 1_000_000
 
-// The smoke and the heat are those under the ceiling.
+// One bad night. The smoke and the heat are those under the ceiling.
+//
+// `transport_rate` comes from --transport, so it's the same for all of a run's scenarios. It's here
+// so that a work and a scenario are all that it takes to settle a loss, in the code and its claims.
 pub data Scenario {
   name: Text,
   water_cm: Height = 0,

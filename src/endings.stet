@@ -1,6 +1,6 @@
 // With policies, a ledger row ends with its policy's name. Each name is written out beforehand.
+import ./collections/schedule { Schedule }
 import ./marking { Quoting, RowPart, row_end }
-import ./schedule { Schedule }
 
 // What follows a row's last figure, for each quoting that the row's label may call for.
 pub type Ending { as_needed: RowPart, every_cell: RowPart }

@@ -1,11 +1,11 @@
 // Works, scenarios and files for the other tests to share.
 import random
 import unicode
+import ./collections/policies { Policy }
 import ./damage { Damage, Scenario }
 import ./inventory { Inventory }
 import ./money { Francs, Percent, WorkAmount }
-import ./policies { Policy }
-import ./policy { Settlement }
+import ./settling { Settlement }
 import ./works { Material, Packing, Work }
 
 pub const works_header =

@@ -1,10 +1,10 @@
 // The plain reader of the works, scenarios, treaties and policies. A file with a mistake is refused
 // whole.
 import csv
+import ./collections/policies { Policies, Policy }
 import ./damage { Scenario, TransportRate, room_celsius }
 import ./money { Amount, Francs, Percent }
 import ./naming
-import ./policies { Policies, Policy }
 import ./records { Mistake, each_record }
 import ./reinsurance { Cover, Treaty }
 import ./sheet

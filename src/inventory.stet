@@ -2,7 +2,7 @@
 import ./damage { Scenario }
 import ./ids { Ids }
 import ./money { Amount, Francs, Percent }
-import ./policy { Settlement }
+import ./settling { Settlement }
 import ./works { Height, Listing, Material, Packing, Work }
 
 // A work in three fields of seven bytes. Each starts with an amount, followed by:
@@ -45,7 +45,7 @@ pub spec fn capped(work: Work) -> Work {
 
 // Every scenario settles a packed work as it would the one in the file.
 pub proof fn packing_changes_nothing(work: Work, scenario: Scenario) {
-  claim policy.settle(capped(work), scenario) == policy.settle(work, scenario)
+  claim settling.settle(capped(work), scenario) == settling.settle(work, scenario)
 }
 
 inline fn Packed.store(edit self, work: Work) {
@@ -152,7 +152,7 @@ pub inline fn Packed.work(self) -> Work {
 
 // Each work's settlement by the plain code, in the file's order.
 pub spec fn settle_packed(packed: [Packed], scenario: Scenario) -> [Settlement] {
-  packed.map(one => policy.settle(one.work(), scenario))
+  packed.map(one => settling.settle(one.work(), scenario))
 }
 
 pub proof fn names_are_ignored(packed: [Packed], first: Scenario, second: Scenario) {
@@ -233,6 +233,6 @@ pub fn Inventory.append(edit self, later: Inventory) {
 // An inventory is settled like the listing that it was made of.
 pub proof fn settled_as_listed(listing: Listing, scenario: Scenario) {
   claim if Inventory.of(listing) returns inventory {
-    settle_packed(inventory.works, scenario) == policy.settle_all(listing.works, scenario)
+    settle_packed(inventory.works, scenario) == settling.settle_all(listing.works, scenario)
   }
 }

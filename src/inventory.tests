@@ -3,7 +3,7 @@ import ./money { max_amount, max_work_amount }
 import ./scan
 
 test "a packed work is settled like the original" (work: Work, scenario: Scenario) {
-  expect policy.settle(Packed(work).work(), scenario) == policy.settle(work, scenario)
+  expect settling.settle(Packed(work).work(), scenario) == settling.settle(work, scenario)
 }
 
 test "the largest terms don't spill into one another" {

@@ -1,13 +1,14 @@
-// What one vector lane does to one work, given its harm. policy.stet is the plain version of this.
+// What one vector lane does to one work, given its harm. settling.stet is the plain version of
+// this.
 import ./damage { Scenario, TransportRate }
 import ./floats { greater, holds, lesser, per_whole }
 import ./inventory { Fields, Packed }
 import ./money { Percent, whole }
-import ./policy { Settlement, writes_off }
+import ./settling { Settlement, writes_off }
 import ./works { Work }
 
 // All that doesn't depend on the scenario, in centimes or hundredths of a percent.
-pub data Terms {
+pub data LaneTerms {
   agreed_value: F64,
   full_restoration: F64,
   threshold: F64,
@@ -19,12 +20,12 @@ pub data Terms {
 // `is_written_off` is 1 or 0.
 pub data Amounts { restoration: F64, lost_value: F64, is_written_off: F64, loss: F64 }
 
-pub inline fn Terms.new(fields: Fields, fee: F64) -> Terms {
+pub inline fn LaneTerms.new(fields: Fields, fee: F64) -> LaneTerms {
   value = F64(fields.agreed_value().units)
 
   // Damage is in whole centimes, so it reaches the threshold just when it reaches this.
   rounded_up = per_whole(value.mul_add(F64(fields.write_off_hundredths()), F64(whole - 1)))
-  Terms {
+  LaneTerms {
     agreed_value: value,
     full_restoration: fee + per_whole(value * F64(damage.care_percent.units)),
     threshold: greater(rounded_up, 1.0),
@@ -34,7 +35,7 @@ pub inline fn Terms.new(fields: Fields, fee: F64) -> Terms {
   }
 }
 
-pub inline fn Terms.amounts(self, harm: F64) -> Amounts {
+pub inline fn LaneTerms.amounts(self, harm: F64) -> Amounts {
   restoration = per_whole(@full_restoration * harm)
   lost_value = per_whole(@agreed_value * per_whole(harm * harm))
   is_written_off = restoration + lost_value >= @threshold
@@ -47,7 +48,7 @@ pub inline fn Terms.amounts(self, harm: F64) -> Amounts {
 }
 
 // A write-off's loss is the agreed value already, so it gets none.
-pub inline fn Terms.with_transport(self, loss: F64, rate: F64) -> F64 {
+pub inline fn LaneTerms.with_transport(self, loss: F64, rate: F64) -> F64 {
   if loss >= 1.0 { lesser(loss + rate, @agreed_value) } else { loss }
 }
 
@@ -56,13 +57,13 @@ pub inline fn Amounts.transport(self) -> F64 {
   if @is_written_off == 1.0 { 0.0 } else { @loss - (@restoration + @lost_value) }
 }
 
-pub inline fn Terms.claim_for(self, loss: F64) -> F64 {
+pub inline fn LaneTerms.claim_for(self, loss: F64) -> F64 {
   excess = greater(loss - @deductible, 0.0)
   lesser(excess - per_whole(excess * @owner_percent), @limit)
 }
 
 // One step of a binary search for the least harm that writes the work off.
-pub inline fn Terms.lower_harm(self, harm: F64, step: F64) -> F64 {
+pub inline fn LaneTerms.lower_harm(self, harm: F64, step: F64) -> F64 {
   lower = greater(harm - step, 0.0)
   if @amounts(lower).is_written_off == 1.0 { lower } else { harm }
 }
@@ -80,7 +81,7 @@ pub proof fn search_starts(work: Work, gap: Int) {
   claim is_within(F64(whole), gap, work)
 }
 
-pub proof fn search_narrows(terms: Terms, harm: F64, gap: Int, work: Work) {
+pub proof fn search_narrows(terms: LaneTerms, harm: F64, gap: Int, work: Work) {
   require terms.are_of(work), 0 < gap <= whole, is_within(harm, 2 * gap, work)
 
   claim is_within(terms.lower_harm(harm, F64(gap)), gap, work)
@@ -93,21 +94,21 @@ pub proof fn search_narrows(terms: Terms, harm: F64, gap: Int, work: Work) {
 pub proof fn search_ends(harm: F64, work: Work) {
   require is_within(harm, 1, work)
 
-  claim harm.to_int() is some(degree) and policy.is_least_write_off(degree, work)
+  claim harm.to_int() is some(degree) and settling.is_least_write_off(degree, work)
 
   degree = harm.to_int() else 0
   prove every other in 0..=whole { writes_off(other, work) == (other >= degree) } by {
     if other >= degree and writes_off(degree, work) {
-      policy.write_off_is_final(work, Percent.units(degree), Percent.units(other))
+      settling.write_off_is_final(work, Percent.units(degree), Percent.units(other))
     }
 
     if other < degree and writes_off(other, work) {
-      policy.write_off_is_final(work, Percent.units(other), Percent.units(degree - 1))
+      settling.write_off_is_final(work, Percent.units(other), Percent.units(degree - 1))
     }
   }
 }
 
-pub spec fn Terms.are_of(self, work: Work) -> Bool {
+pub spec fn LaneTerms.are_of(self, work: Work) -> Bool {
   opaque
   value = work.agreed_value.units
   holds(@agreed_value, value)
@@ -119,7 +120,7 @@ pub spec fn Terms.are_of(self, work: Work) -> Bool {
 }
 
 // A lane with no work has these terms, whose threshold is never reached.
-pub spec fn Terms.are_spare(self) -> Bool {
+pub spec fn LaneTerms.are_spare(self) -> Bool {
   opaque
   holds(@agreed_value, 0)
     and holds(@full_restoration, 0)
@@ -137,7 +138,7 @@ pub spec fn Amounts.are(self, settled: Settlement) -> Bool {
 }
 
 // A lane's amounts once any transport is added. At a rate of 0, that step is skipped.
-pub spec fn Terms.amounts_at(self, harm: F64, rate: TransportRate) -> Amounts {
+pub spec fn LaneTerms.amounts_at(self, harm: F64, rate: TransportRate) -> Amounts {
   bare = @amounts(harm)
   if rate > 0 {
     Amounts { ..bare, loss: @with_transport(bare.loss, F64(rate.units)) }
@@ -156,7 +157,7 @@ pub const untouched = Settlement {
 pub proof fn terms_are_exact(packed: Packed, fee: F64) {
   require holds(fee, packed.work().material.fee.units)
 
-  claim Terms(packed.fields(), fee).are_of(packed.work())
+  claim LaneTerms(packed.fields(), fee).are_of(packed.work())
 
   work = packed.work()
   (value, percent, care) =
@@ -181,10 +182,10 @@ pub proof fn terms_are_exact(packed: Packed, fee: F64) {
 pub proof fn no_fields_are_spare(fee: F64) {
   require fee == 0.0
 
-  claim Terms(Fields { first: 0, second: 0, third: 0 }, fee).are_spare()
+  claim LaneTerms(Fields { first: 0, second: 0, third: 0 }, fee).are_spare()
 }
 
-pub proof fn damage_is_exact(terms: Terms, harm: F64, work: Work, share: Percent) {
+pub proof fn damage_is_exact(terms: LaneTerms, harm: F64, work: Work, share: Percent) {
   require terms.are_of(work), holds(harm, share.units)
 
   spec amounts = terms.amounts(harm)
@@ -193,7 +194,7 @@ pub proof fn damage_is_exact(terms: Terms, harm: F64, work: Work, share: Percent
   claim holds(amounts.lost_value, plain.lost_value.units)
   claim holds(amounts.restoration + amounts.lost_value, plain.total().units)
   claim (amounts.restoration + amounts.lost_value >= terms.threshold)
-    == policy.reaches_threshold(work, plain)
+    == settling.reaches_threshold(work, plain)
 
   (degree, value) = (share.units, work.agreed_value.units)
   floats.portion_is_exact(terms.full_restoration, harm, damage.full_restoration(work).units, degree)
@@ -210,10 +211,10 @@ pub proof fn damage_is_exact(terms: Terms, harm: F64, work: Work, share: Percent
 }
 
 // A lane gives the plain code's amounts, for every work and scenario.
-pub proof fn settles_exactly(terms: Terms, harm: F64, work: Work, scenario: Scenario) {
+pub proof fn settles_exactly(terms: LaneTerms, harm: F64, work: Work, scenario: Scenario) {
   require terms.are_of(work), holds(harm, damage.harm(work, scenario).units)
 
-  spec settled = policy.settle(work, scenario)
+  spec settled = settling.settle(work, scenario)
   spec amounts = terms.amounts_at(harm, scenario.transport_rate)
   claim amounts.are(settled)
   claim holds(terms.claim_for(amounts.loss), settled.claim_amount.units)
@@ -221,8 +222,8 @@ pub proof fn settles_exactly(terms: Terms, harm: F64, work: Work, scenario: Scen
   damage_is_exact(terms, harm, work, damage.harm(work, scenario))
 
   // The lane settles the work without transport first, and then raises just its loss.
-  bare = policy.settle(work, scenario.without_transport())
-  policy.transport_is_not_damage(work, scenario)
+  bare = settling.settle(work, scenario.without_transport())
+  settling.transport_is_not_damage(work, scenario)
   transport_is_exact(
     terms,
     terms.amounts(harm).loss,
@@ -240,7 +241,13 @@ pub proof fn settles_exactly(terms: Terms, harm: F64, work: Work, scenario: Scen
   )
 }
 
-proof fn transport_is_exact(terms: Terms, lane: F64, loss: Int, value: Int, rate: TransportRate) {
+proof fn transport_is_exact(
+  terms: LaneTerms,
+  lane: F64,
+  loss: Int,
+  value: Int,
+  rate: TransportRate,
+) {
   require holds(lane, loss), holds(terms.agreed_value, value), loss <= money.max_work_amount.units
 
   spec raised = if loss == 0 { 0 } else { min(loss + rate.units, value) }
@@ -265,7 +272,7 @@ pub proof fn transport_reads_back(amounts: Amounts, settled: Settlement) {
 }
 
 proof fn claim_is_exact(
-  terms: Terms,
+  terms: LaneTerms,
   lane: F64,
   loss: Int,
   deductible: Int,
@@ -287,7 +294,7 @@ proof fn claim_is_exact(
   floats.subtracts_exactly(lane_excess, borne, excess, excess * percent / whole)
 }
 
-pub proof fn spare_is_untouched(terms: Terms, harm: F64, rate: TransportRate) {
+pub proof fn spare_is_untouched(terms: LaneTerms, harm: F64, rate: TransportRate) {
   require terms.are_spare(), holds(harm, 0)
 
   spec amounts = terms.amounts_at(harm, rate)

@@ -1,7 +1,7 @@
 // Keeps the best of the claims that it's offered, in any order.
 import ./largest { are_largest }
 import ./money { WorkAmount }
-import ./policy { Settlement }
+import ./settling { Settlement }
 import ./work_claims { claim_amounts }
 
 // A claim, or a bound on one. Of two equal amounts, the earlier work's is ahead.

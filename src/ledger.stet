@@ -9,7 +9,7 @@ import ./inventory { Inventory }
 import ./labels { Labels, is_usual_id, window_size }
 import ./marking { Quoting }
 import ./money { WorkAmount }
-import ./policy { Settlement }
+import ./settling { Settlement }
 import ./shares { Shares }
 
 // One core writes the rows of this many works at a time.

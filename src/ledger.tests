@@ -3,15 +3,15 @@ import random
 import sim
 import system { FakeDisk }
 import tasks
+import ./collections/policies { Policies, Policy }
+import ./collections/pooled
+import ./collections/schedule { Schedule }
 import ./damage { Scenario }
 import ./fixtures { odd_cells, painting, random_policies, random_scenario, random_works }
 import ./marking { format_for, with_own_mark }
 import ./money { Amount, Francs }
 import ./outcome
-import ./policies { Policies, Policy }
-import ./pooled
 import ./reinsurance { Cover, Treaty }
-import ./schedule { Schedule }
 import ./shares { Cession }
 import ./sweep
 import ./works { Listing }
@@ -63,7 +63,7 @@ fn plain_ledger(
   columns = csv.column_names<Row>()
   var text = "\u{feff}{columns.join(",")}{if schedule is none { "" } else { ",policy" }}\n"
   for scenario in scenarios {
-    alone = listing.works.map(work => policy.settle(work, scenario))
+    alone = listing.works.map(work => settling.settle(work, scenario))
     settlements = schedule?.apply(alone) else alone
     cession = Cession(cover, settlements.sum(settled => settled.claim_amount))
     var claims_before: Amount = 0

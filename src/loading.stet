@@ -4,9 +4,9 @@ import cores
 import io
 import csv/split
 import ./cells { margin }
+import ./collections/policies { Policies }
 import ./input
 import ./inventory { Inventory }
-import ./policies { Policies }
 import ./repeats
 import ./scan { GaveUp, Layout }
 import ./sheet

@@ -1,12 +1,12 @@
 import random
 import system { FakeDisk }
 import unicode
+import ./collections/policies { Policy }
 import ./fixtures {
   are_two_names, blanks, cluttered, contents, file_with_stray_quotes, pairs_of_spellings,
   pasted_name, random_works_file, works_file, works_header,
 }
 import ./input
-import ./policies { Policy }
 
 with Fs, Disk, FileInfo, FileControl = FakeDisk.new()
 

@@ -5,19 +5,19 @@ import io
 import system
 import ./assessment { Assessment, schedule_of }
 import ./banded
+import ./collections/policies { Policies }
+import ./collections/pooled
 import ./damage { Scenario }
 import ./input
 import ./inventory { Inventory, settle_packed, settled_as_listed }
 import ./ledger
 import ./loading
 import ./outcome { Outcome }
-import ./policies { Policies }
-import ./policy { settle_all }
-import ./pooled
 import ./records { Mistake }
 import ./reinsurance { Cover }
 import ./report
 import ./scan { GaveUp }
+import ./settling { settle_all }
 import ./sweep
 
 // Applies each fire or flood scenario to every insured artwork, and divides the loss among the

@@ -1,9 +1,9 @@
 // What a scenario does to all of the works together, worked out plainly.
+import ./collections/statement { Statement }
 import ./damage { Scenario }
 import ./largest { are_largest }
 import ./money { Amount }
-import ./policy { Settlement, claims_of, loss_of, settle_all, transport_of }
-import ./statement { Statement }
+import ./settling { Settlement, claims_of, loss_of, settle_all, transport_of }
 import ./work_claims { Claim, are_largest_claims, claim_amounts, has_ties_in_order, positions_of }
 import ./works { Work }
 
@@ -157,5 +157,5 @@ pub fn plain_outcomes(works: [Work], scenarios: [Scenario], top: Size) -> List<O
   claim result.size == scenarios.size
   claim every i, scenario in scenarios { result[i].is_right(top, settle_all(works, scenario)) }
 
-  scenarios.map(scenario => Outcome.of(works, work => policy.settle(work, scenario), top))
+  scenarios.map(scenario => Outcome.of(works, work => settling.settle(work, scenario), top))
 }

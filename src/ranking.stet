@@ -9,7 +9,7 @@ import ./inventory { Packed, settle_packed }
 import ./largest { are_largest }
 import ./leaders { Leaders, Rank, are_in_order, can_be_ranked, no_claim, rank_at }
 import ./money { whole }
-import ./policy { Settlement }
+import ./settling { Settlement }
 import ./vector { Block, Results, block_size }
 import ./work_claims { claim_amounts }
 import ./works { Work }
@@ -25,7 +25,9 @@ inline fn ceiling(work: Work, position: Size) -> Rank {
   require work.deductible <= work.agreed_value
 
   claim result.position == position
-  claim every scenario: Scenario { policy.settle(work, scenario).claim_amount <= result.amount }
+  claim every scenario: Scenario {
+    settling.settle(work, scenario).claim_amount <= result.amount
+  }
 
   Rank {
     amount: min(work.agreed_value - work.deductible, work.limit else work.agreed_value),
@@ -63,7 +65,7 @@ proof fn passed_over_rightly(
   require not envelope.may_beat(cutoff, scenario)
   require cutoff.amount > 0 or cutoff.position == 0
 
-  spec settled = policy.settle(work, scenario)
+  spec settled = settling.settle(work, scenario)
   claim not Rank { amount: settled.claim_amount, position }.is_ahead_of(cutoff)
 
   damage.lower_is_worse(work, envelope.worst, scenario)
@@ -433,7 +435,7 @@ fn Ranking.offer_band(
     work = works[position].work()
     most = ceiling(work, position)
     if most.is_ahead_of(leaders.cutoff) and not most.is_ahead_of(@boundary) {
-      leaders.offer(Rank { amount: policy.settle(work, scenario).claim_amount, position })
+      leaders.offer(Rank { amount: settling.settle(work, scenario).claim_amount, position })
     }
 
     prove leaders.have_seen(rank_at(settled, position))

@@ -3,15 +3,15 @@ import io
 import parallel
 import printf
 import ./assessment { Assessment }
+import ./collections/policies { Policy }
+import ./collections/statement { PolicyClaim, Statement }
 import ./damage { Scenario, room_celsius }
 import ./ids { Ids }
 import ./inventory { settle_packed }
 import ./money { Amount }
 import ./outcome { Outcome, Totals }
-import ./policies { Policy }
 import ./reinsurance { Cover, Recovery }
 import ./shares { Cession, Shares }
-import ./statement { PolicyClaim, Statement }
 import ./tables { Table }
 import ./work_claims { Claim }
 
@@ -156,7 +156,7 @@ fn write_section(edit out: List<u8>, assessment: Assessment, number: Size, shows
 
 // Writes it in pieces, of which the first is the overview.
 pub fn write(assessment: Assessment, shows_transport: Bool, add: fn([u8]) fails io.Error) {
-  // Whichever code found a claim that's printed, it keeps every rule that `policy.settle` and
+  // Whichever code found a claim that's printed, it keeps every rule that `settling.settle` and
   // `Schedule.settle` do.
   proved require every i, scenario in assessment.scenarios {
     alone = settle_packed(assessment.inventory.works, scenario)

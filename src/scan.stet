@@ -2,11 +2,11 @@
 // any rows that are written unusually, and it alone says what's wrong with a file.
 import csv
 import ./cells { Grid, NumberRule, Numbers, Tails, Word, batch_size, margin }
+import ./collections/policies { Policies }
 import ./input
 import ./inventory { Inventory }
 import ./money { Francs, Percent, max_amount, max_work_amount, whole }
 import ./naming
-import ./policies { Policies }
 import ./records
 import ./sheet
 import ./works { Material, Packing, Work, max_height_cm }

@@ -1,7 +1,7 @@
 // Divides each loss among the owner, the insurer and the reinsurers.
 import ./money { Amount, Francs, pro_rata }
-import ./policy { Settlement, claims_of, loss_of }
 import ./reinsurance { Cover }
+import ./settling { Settlement, claims_of, loss_of }
 
 pub data Shares { owner: Amount, insurer: Amount, reinsurers: Amount }
 

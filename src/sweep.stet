@@ -4,7 +4,7 @@ import ./contenders { Contenders }
 import ./damage { Scenario }
 import ./inventory { Packed, settle_packed }
 import ./outcome { Outcome, Totals }
-import ./policy { Settlement, claims_of }
+import ./settling { Settlement, claims_of }
 import ./vector { Block, Results, block_size }
 import ./work_claims { Claim, accounts_for, count_ahead, has_ties_in_order, include_largest }
 

@@ -1,4 +1,4 @@
-// Settles works at several degrees of harm side by side, one in each vector lane. policy.stet is
+// Settles works at several degrees of harm side by side, one in each vector lane. settling.stet is
 // the plain version of this. A degree of harm is in hundredths of a percent.
 //
 // The lanes are floats, and a float near `anchor` has no room for a fraction. So adding an amount
@@ -9,7 +9,7 @@
 import ./floats { greater, lesser, per_whole, to_whole_number }
 import ./inventory { Packed }
 import ./money { whole }
-import ./policy { is_least_write_off }
+import ./settling { is_least_write_off }
 import ./vector { Block, block_size }
 
 pub const tile_size = 32
@@ -29,7 +29,7 @@ const up = 0.49995
 pub type Lanes = [F64; tile_size]
 
 // A work's terms, in centimes.
-pub type Terms {
+pub type TileTerms {
   full_restoration: F64,
   pub readonly agreed_value: F64,
   write_off_share: F64,  // just under `write_off_harm`, as a share of 1
@@ -41,7 +41,7 @@ pub type Terms {
   pub first_cut: u32 = 0,  // for cohorts.stet
 }
 
-pub simd fn add_terms(edit terms: List<Terms>, works: [Packed]) {
+pub simd fn add_terms(edit terms: List<TileTerms>, works: [Packed]) {
   // A harm writes a work off exactly when it's the work's `write_off_harm` or more.
   claim terms.size == old terms.size + works.size
   claim every i, work in works {
@@ -65,7 +65,7 @@ pub simd fn add_terms(edit terms: List<Terms>, works: [Packed]) {
         is_least_write_off(terms[first + i].write_off_harm, works[i].work())
       }
 
-      terms.push(Terms {
+      terms.push(TileTerms {
         full_restoration: block.terms(slot).full_restoration,
         agreed_value: block.terms(slot).agreed_value,
         write_off_share: (harms[slot] - 0.5) * (1.0 / F64(whole)),
@@ -86,7 +86,7 @@ pub data Tile {
 }
 
 // After each work, it writes the claims so far, plus the anchor, in that work's row of `running`.
-pub simd fn settle(works: [Terms], harms: [u16], edit running: [Lanes], edit tile: Tile) {
+pub simd fn settle(works: [TileTerms], harms: [u16], edit running: [Lanes], edit tile: Tile) {
   require works.size <= max_works, harms.size == tile_size
 
   var shares: Lanes = [0.0; tile_size], squares: Lanes = [0.0; tile_size]

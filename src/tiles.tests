@@ -16,7 +16,7 @@ fn expect_same_as_plain(mixed: [Work], nights: [damage.Scenario]) {
 
   var harms = List.filled(tile_size, u16(1))
   for k, night in nights { harms[k] = u16(damage.harm(first, night).units) }
-  var terms = List<Terms>(), running = List.filled(works.size, [0.0; tile_size])
+  var terms = List<TileTerms>(), running = List.filled(works.size, [0.0; tile_size])
   add_terms(edit terms, works.map(work => Packed(work)))
   for i, edit work in terms { work.row = u16(i) }
   var tile = Tile {}
@@ -29,7 +29,7 @@ fn expect_same_as_plain(mixed: [Work], nights: [damage.Scenario]) {
     expect to_francs(tile.claims[k]) == totals.claims
     var claims: Francs = 0
     for i, work in works {
-      settled = policy.settle(work, night)
+      settled = settling.settle(work, night)
       claims += settled.claim_amount
       expect to_francs(running[i][k] - anchor) == claims
       expect (harms[k] >= terms[i].write_off_harm) == settled.is_written_off
@@ -92,7 +92,7 @@ test "the anchor rounds exactly, for every share" {
 }
 
 test "the write-off harm is the least whose damage reaches the threshold" (seed: u32, odd: Work) {
-  var rng = random.new(seed), terms = List<Terms>()
+  var rng = random.new(seed), terms = List<TileTerms>()
   works = random_works(edit rng, rng.below(20)) + [odd]
   add_terms(edit terms, works.map(work => Packed(work)))
   for i, work in works {

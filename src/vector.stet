@@ -1,15 +1,15 @@
-// Settles works side by side, one in each vector lane. policy.stet is the plain version of this.
+// Settles works side by side, one in each vector lane. settling.stet is the plain version of this.
 //
 // The lanes are floats that hold whole numbers, such as centimes or hundredths of a percent.
 import ./damage { Damage, Scenario, TransportRate }
 import ./exposure { Exposure, Perils, fee_of }
 import ./floats { greater, holds, lesser, to_francs }
 import ./inventory { Fields, Packed, settle_packed }
-import ./lane { Amounts, Terms }
+import ./lane { Amounts, LaneTerms }
+import ./lane_sums { Maximum, Sum, lanes }
 import ./money { Amount, Francs, whole }
 import ./outcome { Totals }
-import ./policy { Settlement, transport_of }
-import ./rows { Largest, Sum, lanes }
+import ./settling { Settlement, transport_of }
 
 // A block and its results fit in the fastest cache together.
 pub const block_size = 256
@@ -50,8 +50,8 @@ pub type Block {
 }
   claim @columns.hold(@works)
 
-inline fn Columns.terms(self, slot: Slot) -> Terms {
-  Terms {
+inline fn Columns.terms(self, slot: Slot) -> LaneTerms {
+  LaneTerms {
     agreed_value: @agreed_value[slot],
     full_restoration: @full_restoration[slot],
     threshold: @threshold[slot],
@@ -122,7 +122,7 @@ pub inline fn Block.load(edit self, works: [Packed]) {
   @works = proof_only(works)
 }
 
-pub inline fn Block.terms(self, slot: Slot) -> Terms { @columns.terms(slot) }
+pub inline fn Block.terms(self, slot: Slot) -> LaneTerms { @columns.terms(slot) }
 
 simd fn Columns.load(edit self, works: [Packed]) {
   require works.size <= block_size
@@ -162,7 +162,7 @@ simd fn Columns.load(edit self, works: [Packed]) {
     invariant every done in 0..slot {
       identical(
         @terms(done),
-        Terms(
+        LaneTerms(
           Fields { first: firsts[done], second: seconds[done], third: thirds[done] },
           fees[done],
         ),
@@ -170,7 +170,7 @@ simd fn Columns.load(edit self, works: [Packed]) {
     }
 
     fields = Fields { first: firsts[slot], second: seconds[slot], third: thirds[slot] }
-    terms = Terms(fields, @full_restoration[slot])
+    terms = LaneTerms(fields, @full_restoration[slot])
     @agreed_value[slot] = terms.agreed_value
     @full_restoration[slot] = terms.full_restoration
     @threshold[slot] = terms.threshold
@@ -205,7 +205,7 @@ pub inline fn Block.find_write_off_harms(self, count: Size, edit harms: Column) 
 
   claim every slot, work in @works {
     if slot < count {
-      harms[slot].to_int() is some(least) and policy.is_least_write_off(least, work.work())
+      harms[slot].to_int() is some(least) and settling.is_least_write_off(least, work.work())
     }
   }
 
@@ -228,7 +228,7 @@ pub inline fn Block.find_write_off_harms(self, count: Size, edit harms: Column) 
   }
 
   prove every slot in 0..used {
-    harms[slot].to_int() is some(least) and policy.is_least_write_off(least, @works[slot].work())
+    harms[slot].to_int() is some(least) and settling.is_least_write_off(least, @works[slot].work())
   } by {
     lane.search_ends(harms[slot], @works[slot].work())
   }
@@ -300,7 +300,7 @@ spec fn Sums.add_up(self, settled: [Settlement], slots: Int) -> Bool {
     and @write_offs <= most
     and @write_offs == done.sum(one => if one.is_written_off { one.loss.units } else { 0 })
     and @claims <= most
-    and @claims == policy.claims_of(done)
+    and @claims == settling.claims_of(done)
     and every one in done { one.claim_amount.units <= @largest }
 }
 
@@ -342,7 +342,7 @@ inline fn Results.summarize(
 
   // In one record, these wouldn't stay in vector registers.
   var damaged = Sum(), written_off = Sum(), restorations = Sum(), lost_values = Sum()
-  var write_offs = Sum(), claims = Sum(), largest = Largest()
+  var write_offs = Sum(), claims = Sum(), largest = Maximum()
   for row in 0..block_size / lanes {
     invariant Sums {
       damaged: damaged.total,

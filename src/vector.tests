@@ -2,13 +2,13 @@ import random
 import ./fixtures { painting, random_scenario, random_works }
 import ./money { max_amount, max_work_amount }
 import ./outcome
-import ./policy
+import ./settling
 import ./works { Material, Packing, Work }
 
 fn expect_same_as_plain(works: [Work], scenario: Scenario) {
   var results = Results()
   summary = Block.of(works.map(work => Packed(work))).settle(scenario, edit results)
-  plain = works.map(work => policy.settle(work, scenario))
+  plain = works.map(work => settling.settle(work, scenario))
   for slot, settlement in plain { expect results.settlement_at(slot) == settlement }
   expect summary.totals == outcome.plain_outcomes(works, [scenario], 0)[0].totals
   expect summary.largest_claim == (plain.map(settled => settled.claim_amount).max() else 0)

@@ -1,7 +1,7 @@
 // The works' claims that a report lists, and how to keep just the largest as they're collected.
 import ./largest { are_largest, is_ahead }
 import ./money { Amount }
-import ./policy { Settlement, claims_of }
+import ./settling { Settlement, claims_of }
 
 // `position` is the work's place in the file, and `claims_before` the total of the earlier works'
 // claims.

@@ -1,7 +1,7 @@
-// What the report says about the policies in one night.
-import ./largest { are_largest }
-import ./money { Amount }
-import ./policy { Settlement, claims_of }
+// What the report says about the collections' policies in one scenario.
+import ../largest { are_largest }
+import ../money { Amount }
+import ../settling { Settlement, claims_of }
 import ./schedule { Account, Pool, Schedule }
 
 // `number` is the policy's place in its file.

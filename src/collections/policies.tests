@@ -1,4 +1,4 @@
-import ./money { max_amount }
+import ../money { max_amount }
 
 test "the deductible comes off first, and the limit caps the rest" {
   policy = Policy { name: "Keller", deductible: 60, limit: 3000 }

@@ -1,16 +1,16 @@
 // What each scenario does to all of the works, where policies cover whole collections.
 import parallel
-import ./contenders { Contenders }
-import ./damage { Scenario }
-import ./inventory { Packed, settle_packed }
-import ./money { Amount, WorkAmount }
-import ./outcome { Outcome, Totals }
-import ./policy { Settlement, claims_of, settle_all }
+import ../contenders { Contenders }
+import ../damage { Scenario }
+import ../inventory { Packed, settle_packed }
+import ../money { Amount, WorkAmount }
+import ../outcome { Outcome, Totals }
+import ../settling { Settlement, claims_of, settle_all }
+import ../vector { Block, Results, block_size }
+import ../work_claims { Claim, are_largest_claims }
+import ../works { Work }
 import ./schedule { Pool, Schedule }
 import ./statement { Statement }
-import ./vector { Block, Results, block_size }
-import ./work_claims { Claim, are_largest_claims }
-import ./works { Work }
 
 // It has the totals of the works' final settlements, their `top` largest claims, and the policies'
 // figures.
@@ -55,7 +55,7 @@ pub spec fn are_right(
 fn plain_outcome(works: [Work], schedule: Schedule, scenario: Scenario, top: Size) -> Outcome {
   claim is_right(result, schedule, top, settle_all(works, scenario))
 
-  alone = works.map(work => policy.settle(work, scenario))
+  alone = works.map(work => settling.settle(work, scenario))
   found = Outcome.of(schedule.apply(alone), settled => settled, top)
   Outcome { ..found, statement: Statement(Pool.of(schedule, alone), top) }
 }
@@ -132,7 +132,7 @@ fn rank(
     invariant claims_before.units == claims_of(settled[..position])
 
     if claim_amount > contenders.cutoff {
-      settlement = Settlement { ..policy.settle(works[position].work(), scenario), claim_amount }
+      settlement = Settlement { ..settling.settle(works[position].work(), scenario), claim_amount }
       contenders.enter(Claim { position, settlement, claims_before }, settled)
     }
 

@@ -1,5 +1,5 @@
-import ./fixtures { paid_in_full }
-import ./money { max_work_amount }
+import ../fixtures { paid_in_full }
+import ../money { max_work_amount }
 
 fn claims_for(policies: [Policy], works: [(Size?, WorkAmount)]) -> List<WorkAmount> {
   numbers = works.map(work => work.0)

@@ -1,9 +1,9 @@
-// Which policy covers each work, and what that does to one night's claims.
+// Which collection's policy covers each work, and what that does to one scenario's claims.
 //
 // `alone` is always each work's settlement by its own terms, whose claim is its due.
-import ./money { Amount, Francs, WorkAmount, pro_rata }
+import ../money { Amount, Francs, WorkAmount, pro_rata }
+import ../settling { Settlement, claims_of, loss_of }
 import ./policies { Policy }
-import ./policy { Settlement, claims_of, loss_of }
 
 // `numbers` has each work's place in `policies`, or none if it's insured alone.
 pub data Schedule { policies: [Policy], numbers: [Size?] }

@@ -1,5 +1,5 @@
 import random
-import ./fixtures { painting, random_policies, random_scenario, random_works }
+import ../fixtures { painting, random_policies, random_scenario, random_works }
 import ./policies { Policy }
 import ./schedule { Account }
 

@@ -1,6 +1,6 @@
 // What follows from the way that schedule.stet spreads a policy's claim.
-import ./outcome { Totals }
-import ./policy { Settlement, claims_of, loss_of, transport_of }
+import ../outcome { Totals }
+import ../settling { Settlement, claims_of, loss_of, transport_of }
 import ./schedule { Schedule }
 import ./statement { Statement, deducted_by, over_limits_of }
 

@@ -1,6 +1,6 @@
-// Policies that cover a whole collection. A work's own terms are in policy.stet, and apply first.
-import ./money { Amount }
-import ./naming
+// Policies that cover a whole collection. A work's own terms are in settling.stet, and apply first.
+import ../money { Amount }
+import ../naming
 
 pub data Policy { name: Text, deductible: Amount = 0, limit: Amount? = none }
 
