@@ -18,10 +18,11 @@ fn banded(
 
   tested claim result == outcome.plain_outcomes(works, without_transport(scenarios), top)
 
-  (packed, nights) = (works.map(work => Packed(work)), Nights(without_transport(scenarios)))
+  (packed, distinct) =
+    (works.map(work => Packed(work)), DistinctScenarios(without_transport(scenarios)))
   effort = Effort { dear_count, budget, cohort_size: Int(cohort_size) + 1 }
-  bands = Bands(packed, Levels(nights.highest_water_cm()))
-  by_scenario(nights, by_bands(packed, bands, nights, top, effort))
+  bands = Bands(packed, Levels(distinct.highest_water_cm()))
+  by_scenario(distinct, by_bands(packed, bands, distinct, top, effort))
 }
 
 test "crowded bands get the plain outcomes" (seed: u32) {
@@ -57,17 +58,17 @@ test "a store that's large enough for bands gets the plain outcomes, and so does
     Work { ..work, agreed_value: min(work.agreed_value, 50_000_000) }
   })
 
-  fires = List.filled_by(fewest_nights + 1, i => Scenario {
+  fires = List.filled_by(fewest_scenarios + 1, i => Scenario {
     name: "fire",
-    heat_celsius: 100 + 30 * (i % fewest_nights),
+    heat_celsius: 100 + 30 * (i % fewest_scenarios),
   })
 
   inventory = Inventory.of(Listing { ids: List.filled(works.size, "id"), works })
   expect outcomes(inventory, fires, 1) == outcome.plain_outcomes(works, fires, 1)
 }
 
-fn floods_up_to(water_cm: Height, count: Size) -> Nights {
-  Nights(List.filled_by(count, i => Scenario { name: "flood", water_cm: water_cm - i }))
+fn floods_up_to(water_cm: Height, count: Size) -> DistinctScenarios {
+  DistinctScenarios(List.filled_by(count, i => Scenario { name: "flood", water_cm: water_cm - i }))
 }
 
 // If this fails, that script has to grow, or it would quietly test just the sweep.
@@ -77,18 +78,18 @@ test "the large store in test/model.py is worked out by bands" {
 }
 
 test "bands are left out where their books couldn't hold the total exactly" {
-  nights = floods_up_to(300, 20)
-  expect levels_if_worthwhile(1_000_000, Francs.units(1 << 53), nights, 5) is not none
-  expect levels_if_worthwhile(1_000_000, Francs.units((1 << 53) + 1), nights, 5) is none
+  distinct = floods_up_to(300, 20)
+  expect levels_if_worthwhile(1_000_000, Francs.units(1 << 53), distinct, 5) is not none
+  expect levels_if_worthwhile(1_000_000, Francs.units((1 << 53) + 1), distinct, 5) is none
 }
 
-test "bands are left out if a night has transport" {
+test "bands are left out if a scenario has transport" {
   var floods = copy floods_up_to(300, 20).scenarios
   floods[7].transport_rate = 0.01
-  expect levels_if_worthwhile(1_000_000, 1_000_000, Nights(floods), 5) is none
+  expect levels_if_worthwhile(1_000_000, 1_000_000, DistinctScenarios(floods), 5) is none
 }
 
-test "scenarios that differ only in transport aren't one night" {
+test "scenarios that differ only in transport are distinct" {
   floods = [0, 1500].map(transport_rate => {
     Scenario { name: "flood", water_cm: 25, transport_rate: Francs(transport_rate) }
   })

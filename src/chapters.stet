@@ -16,7 +16,7 @@ pub type BatchSize = Size where it > 0
 // A batch's claims' total, and the earlier works'.
 data Batch { claims_before: Amount, claims: Amount }
 
-// Under policies, a claim depends on other batches' works, so `pooled` has the whole night's
+// Under policies, a claim depends on other batches' works, so `pooled` has the whole scenario's
 // settlements.
 pub type Chapter {
   works: [Packed],
@@ -26,9 +26,9 @@ pub type Chapter {
   pub readonly cession: Cession,
   pub readonly batch_size: BatchSize,
   batches: List<Batch>,
-  whole_night: ProofOnly<List<Settlement>>,
+  all_settled: ProofOnly<List<Settlement>>,
 }
-  claim are_from(@whole_night, @works, @scenario, @pooled)
+  claim are_from(@all_settled, @works, @scenario, @pooled)
   claim @settled().size == @works.size,
     @totals.adds_up(@settled()),
     @cession.claims == @totals.claims
@@ -37,7 +37,7 @@ pub type Chapter {
     batch.claims_before.units == claims_of(@settled()[..min(number * @batch_size, @works.size)])
   }
 
-pub spec fn Chapter.settled(self) -> [Settlement] { @whole_night }
+pub spec fn Chapter.settled(self) -> [Settlement] { @all_settled }
 
 spec fn are_from(
   settled: [Settlement],
@@ -171,7 +171,7 @@ fn Chapter.new(
     cession: Cession(cover, totals.claims),
     batch_size,
     batches,
-    whole_night: settled,
+    all_settled: settled,
   }
 }
 

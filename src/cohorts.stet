@@ -1,20 +1,21 @@
-// Adds up what every night does to a cohort, which is some of the works of one band.
+// Adds up what every scenario does to a cohort, which is some of the works of one band.
 //
-// A night harms all of a cohort equally, unless its water is near their shelves, and many nights do
-// the same harm. So the works are settled once for each degree of harm, and not for each night.
+// A scenario harms all of a cohort equally, unless its water is near their shelves, and many
+// scenarios do the same harm. So the works are settled once for each degree of harm, and not for
+// each scenario.
 import ./degrees { Degrees }
 import ./exposure { Exposure }
 import ./floats { to_francs, to_whole_number }
 import ./inventory { Packed }
-import ./nights { Nights }
+import ./distinct_scenarios { DistinctScenarios }
 import ./outcome { Totals }
 import ./tiles { Lanes, TileTerms, anchor, tile_size }
 import ./works { max_height_cm }
 
-// The places in the file before which the claims have to be added up. Those that night n needs are
-// `wanted[n * per_night..]`, as numbers in the order of their positions.
+// The places in the file before which the claims have to be added up. Those that scenario n needs
+// are `wanted[n * per_scenario..]`, as numbers in the order of their positions.
 pub type Cuts {
-  pub readonly per_night: Size,
+  pub readonly per_scenario: Size,
   wanted: List<u32>,
   count: Size,
   stretches: List<Stretch>,
@@ -23,10 +24,10 @@ pub type Cuts {
 // Which of 64 positions are cuts, and how many cuts come before them.
 data Stretch { is_cut: u64 = 0, cuts_before: Size = 0 }
 
-// A night that needs fewer than `per_night` gets the first cut for the others.
-pub fn Cuts.new(work_count: Size, per_night: Size, positions_by_night: [List<Size>]) -> Cuts {
+// A scenario that needs fewer than `per_scenario` gets the first cut for the others.
+pub fn Cuts.new(work_count: Size, per_scenario: Size, positions_by_scenario: [List<Size>]) -> Cuts {
   var stretches = List.filled(work_count / 64 + 1, Stretch {}), count: Size = 0
-  for positions in positions_by_night {
+  for positions in positions_by_scenario {
     for position in positions { stretches[position / 64].is_cut |= u64(1) << (position % 64) }
   }
 
@@ -36,15 +37,15 @@ pub fn Cuts.new(work_count: Size, per_night: Size, positions_by_night: [List<Siz
   }
 
   var cuts = Cuts {
-    per_night,
-    wanted: List.filled(positions_by_night.size * per_night, 0),
+    per_scenario,
+    wanted: List.filled(positions_by_scenario.size * per_scenario, 0),
     count,
     stretches,
   }
 
-  for night, positions in positions_by_night {
+  for scenario, positions in positions_by_scenario {
     for k, position in positions {
-      cuts.wanted[night * per_night + k] = cuts.up_to(position) - 1
+      cuts.wanted[scenario * per_scenario + k] = cuts.up_to(position) - 1
     }
   }
 
@@ -57,32 +58,33 @@ inline fn Cuts.up_to(self, position: Size) -> u32 {
   u32(stretch.cuts_before + (stretch.is_cut <<% (63 - position % 64)).count_ones())
 }
 
-// One night's totals. The amounts are in centimes.
+// One scenario's totals. The amounts are in centimes.
 type Sums = [F64; sum_count]
 type Sum = damaged_count | written_off_count | restoration | lost_value | write_offs | claims
 
 const sum_count = Sum.all.size
 
-// Each night's totals, and the claims before each of its cuts. They're exact below 2^53 centimes.
+// Each scenario's totals, and the claims before each of its cuts. They're exact below 2^53
+// centimes.
 pub type Books { sums: List<Sums>, pub readonly claims_before: List<F64> }
 
-pub fn Books.new(nights: Nights, cuts: Cuts) -> Books {
+pub fn Books.new(distinct: DistinctScenarios, cuts: Cuts) -> Books {
   Books {
-    sums: List.filled(nights.size(), [0.0; sum_count]),
+    sums: List.filled(distinct.size(), [0.0; sum_count]),
     claims_before: List.filled(cuts.wanted.size, 0.0),
   }
 }
 
 pub fn Books.add(edit self, other: Books) {
-  for night, sums in other.sums {
-    for k, sum in sums { @sums[night][k] += sum }
+  for scenario, sums in other.sums {
+    for k, sum in sums { @sums[scenario][k] += sum }
   }
 
   for i, claims in other.claims_before { @claims_before[i] += claims }
 }
 
-pub fn Books.totals(self, night: Size) -> Totals {
-  sums = @sums[night]
+pub fn Books.totals(self, scenario: Size) -> Totals {
+  sums = @sums[scenario]
   Totals {
     damaged_count: to_whole_number(sums[Int(Sum.damaged_count)]),
     written_off_count: to_whole_number(sums[Int(Sum.written_off_count)]),
@@ -95,7 +97,7 @@ pub fn Books.totals(self, night: Size) -> Totals {
 
 data WriteOffs { count: F64 = 0.0, value: F64 = 0.0 }
 
-// Space for settling one cohort at some nights' degrees of harm.
+// Space for settling one cohort at some scenarios' degrees of harm.
 type Desk {
   degrees: Degrees = Degrees(),
   write_offs: List<WriteOffs> = [],  // at each degree, by its number
@@ -141,13 +143,14 @@ inline fn Desk.number_rows(edit self, edit cohort: [TileTerms], cuts: Cuts) {
   }
 }
 
-// Adds the cohort to the books of the nights from `first_night` on, whose harms are in `degrees`.
+// Adds the cohort to the books of the scenarios from `first_scenario` on, whose harms are in
+// `degrees`.
 simd fn Desk.add_to(
   edit self,
   edit books: Books,
   edit cohort: [TileTerms],
   cuts: Cuts,
-  first_night: Size,
+  first_scenario: Size,
 ) {
   @degrees.sort_out()
   if @degrees.tile_count() == 1 { return }
@@ -157,9 +160,10 @@ simd fn Desk.add_to(
   for tile in 1..@degrees.tile_count() {
     tiles.settle(cohort, @degrees.in_tile(tile), edit @running, edit settled)
     (row_of_cut, running) = (@row_of_cut[..], @running[..])
-    @degrees.each_night(tile, (later, number) => {
-      (night, lane, write_offs) = (first_night + later, number % tile_size, @write_offs[number])
-      edit sums = books.sums[night]
+    @degrees.each_scenario(tile, (later, number) => {
+      (scenario, lane, write_offs) =
+        (first_scenario + later, number % tile_size, @write_offs[number])
+      edit sums = books.sums[scenario]
       sums[Int(Sum.damaged_count)] += F64(cohort.size)
       sums[Int(Sum.written_off_count)] += write_offs.count
       sums[Int(Sum.restoration)] += settled.restorations[lane]
@@ -167,8 +171,8 @@ simd fn Desk.add_to(
       sums[Int(Sum.write_offs)] += write_offs.value
       sums[Int(Sum.claims)] += settled.claims[lane]
 
-      edit claims_before = books.claims_before.chunk(night, cuts.per_night)
-      for k, cut in cuts.wanted.chunk(night, cuts.per_night) {
+      edit claims_before = books.claims_before.chunk(scenario, cuts.per_scenario)
+      for k, cut in cuts.wanted.chunk(scenario, cuts.per_scenario) {
         claims_before[k] += running[row_of_cut[cut]][lane] - anchor
       }
     })
@@ -191,7 +195,7 @@ pub fn Bench.add_to(
   edit books: Books,
   works: [Packed],
   positions: [Size],
-  nights: Nights,
+  distinct: DistinctScenarios,
   cuts: Cuts,
 ) {
   require 0 < positions.size <= tiles.max_works
@@ -210,10 +214,10 @@ pub fn Bench.add_to(
     @cohort[i].first_cut = cuts.up_to(positions[i])
   }
 
-  // The nights whose water is deeper over some of these shelves than others are left for later.
+  // The scenarios whose water is deeper over some of these shelves than others are left for later.
   exposure = Exposure(@packed[0])
-  (from, to) = nights.with_water_between(lowest, highest)
-  nights.find_harms(exposure, 0, nights.size(), edit @desk.degrees.harms)
+  (from, to) = distinct.with_water_between(lowest, highest)
+  distinct.find_harms(exposure, 0, distinct.size(), edit @desk.degrees.harms)
   @desk.degrees.harms[from..to].fill(0)
   @desk.add_to(edit books, edit @cohort, cuts, 0)
   if from == to { return }
@@ -223,7 +227,7 @@ pub fn Bench.add_to(
   for height, edit shelf in @shelves {
     if shelf.is_empty() { continue }
     on_shelf = Exposure { ..exposure, shelf_cm: F64(lowest + height) }
-    nights.find_harms(on_shelf, from, to, edit @desk.degrees.harms)
+    distinct.find_harms(on_shelf, from, to, edit @desk.degrees.harms)
     @desk.add_to(edit books, edit shelf, cuts, from)
     shelf.clear()
   }

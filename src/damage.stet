@@ -101,7 +101,7 @@ pub fn estimate(work: Work, scenario: Scenario) -> Damage {
   at_harm(work, harm(work, scenario))
 }
 
-// A worse night never does less harm.
+// A worse scenario never does less harm.
 pub proof fn harm_grows(work: Work, mild: Scenario, severe: Scenario) {
   require mild.water_cm <= severe.water_cm, mild.smoke_percent <= severe.smoke_percent
   require mild.heat_celsius <= severe.heat_celsius

@@ -5,8 +5,8 @@ fn expect_sorted_out(edit degrees: Degrees, harms: [u16]) {
   degrees.sort_out()
   var found = List.filled(harms.size, u16(0))
   for tile in 1..degrees.tile_count() {
-    degrees.each_night(tile, (night, number) => {
-      found[night] += degrees.in_tile(tile)[number - tile * tile_size]
+    degrees.each_scenario(tile, (scenario, number) => {
+      found[scenario] += degrees.in_tile(tile)[number - tile * tile_size]
     })
   }
 
@@ -18,7 +18,7 @@ fn expect_sorted_out(edit degrees: Degrees, harms: [u16]) {
   }
 }
 
-test "each harmful night is in one tile, at its own degree" (
+test "each harmful scenario is in one tile, at its own degree" (
   first: List<Harm>,
   second: List<Harm>,
 ) {

@@ -79,7 +79,7 @@ pub fn random_policies(edit rng: random.Rng, work_count: Size) -> (List<Policy>,
 // A scenario without transport, as the bands need.
 pub fn random_perils(edit rng: random.Rng) -> Scenario {
   Scenario {
-    name: "night",
+    name: "scenario",
     water_cm: rng.below(2) * rng.below(300),
     smoke_percent: rng.below(2) * rng.below(101),
     heat_celsius: rng.below(2) * rng.below(700),

@@ -189,7 +189,7 @@ fn expect_joined_rows(edit rng: random.Rng, columns: Str, row: Str, read: fn(Str
 test "no row of any file is lost to stray quotes, in any column or in the header" (seed: u32) {
   var rng = random.new(seed)
   expect_joined_rows(edit rng, works_header, "#{good_row}", text => { _ = read_works(text) })
-  expect_joined_rows(edit rng, scenarios_header, "night #,5,,", text => {
+  expect_joined_rows(edit rng, scenarios_header, "scenario #,5,,", text => {
     _ = read_scenarios(text)
   })
 
@@ -229,14 +229,14 @@ fn in_any_form(edit rng: random.Rng, number: Int) -> Text {
 
 test "two scenarios or reinsurers are one exactly when their names are equivalent" {
   for (first, second, are_same) in pairs_of_spellings() {
-    nights = "{scenarios_header}\n{first},1,,\n{second},2,,\n"
+    scenarios = "{scenarios_header}\n{first},1,,\n{second},2,,\n"
     treaties = "{treaties_header}\n{first},0,,5\n{second},0,,5\n"
     if are_same {
-      expect message_of(() => read_scenarios(nights))
+      expect message_of(() => read_scenarios(scenarios))
         == "the name \"{second}\" is used twice, on line 3"
       expect message_of(() => read_cover(treaties)) == "this treaty is listed twice, on line 3"
     } else {
-      expect read_scenarios(nights).map(night => night.name) == [first, second]
+      expect read_scenarios(scenarios).map(scenario => scenario.name) == [first, second]
       expect read_cover(treaties).recoveries(0).map(paid => paid.treaty.reinsurer)
         == [first, second]
     }
@@ -356,8 +356,8 @@ test "a pasted policy is the listed one, none or unlisted, as README.md says" (s
 
 test "clutter changes nothing that's read from any file" (seed: u32) {
   var rng = random.new(seed)
-  nights = "{scenarios_header}\nflood,80,,\nfire,,70,300\n"
-  expect read_scenarios(cluttered(edit rng, nights)) == read_scenarios(nights)
+  scenarios = "{scenarios_header}\nflood,80,,\nfire,,70,300\n"
+  expect read_scenarios(cluttered(edit rng, scenarios)) == read_scenarios(scenarios)
 
   treaties = "{treaties_header}\nA,0,100,60\nB,100,,12.5\n"
   expect read_cover(cluttered(edit rng, treaties)).recoveries(500)

@@ -119,8 +119,8 @@ fn work_out(
   claim if succeeds
       and policies is none
       and (options.plain
-        or scenarios.size < banded.fewest_nights
-        or scenarios.any(night => night.transport_rate > 0)) {
+        or scenarios.size < banded.fewest_scenarios
+        or scenarios.any(scenario => scenario.transport_rate > 0)) {
     sweep.are_right(result.1, result.0.works, scenarios, options.top)
   }
 

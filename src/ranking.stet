@@ -1,7 +1,7 @@
 // Finds which works have a scenario's largest claims, while settling few of them.
 //
-// It starts with the works that could claim the most, which is usually enough. After a mild night
-// it goes on to the bands where another work might claim as much.
+// It starts with the works that could claim the most, which is usually enough. After a mild
+// scenario it goes on to the bands where another work might claim as much.
 import parallel
 import ./bands { Bands, Levels }
 import ./damage { Scenario }

@@ -1,4 +1,4 @@
-// What the reinsurers pay toward the total of one night's claims.
+// What the reinsurers pay toward the total of one scenario's claims.
 import csv
 import ./money { Amount, Francs, Percent, max_amount, whole }
 import ./naming
@@ -46,7 +46,7 @@ pub table Conflict | message: Str {
   oversubscribed   | "the shares of this layer add up to more than 100%"
 }
 
-// No night's claims are more than `max_amount`, so that stands for no limit.
+// No scenario's claims are more than `max_amount`, so that stands for no limit.
 fn Treaty.top(self) -> Francs { @attachment + (@limit else max_amount) }
 
 fn Treaty.key(self) -> TreatyKey {

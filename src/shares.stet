@@ -9,7 +9,7 @@ inline fn Shares.new(loss: Amount, claim_amount: Amount, reinsurers: Amount) -> 
   Shares { owner: loss - claim_amount, insurer: claim_amount - reinsurers, reinsurers }
 }
 
-// The total of one night's claims, and how much of it the reinsurers pay.
+// The total of one scenario's claims, and how much of it the reinsurers pay.
 pub data Cession { claims: Amount, ceded: Amount } where ceded <= claims
 
 pub fn Cession.new(cover: Cover, claims: Amount) -> Cession {
@@ -108,7 +108,7 @@ pub fn Cession.divide_all(self, settlements: [Settlement], start: Amount = 0) ->
     )
   }
 
-  // One run's part begins where the last one's ended, and a whole night's is all that's ceded.
+  // One run's part begins where the last one's ended, and a whole scenario's is all that's ceded.
   spec end = Francs.units(start.units + settlements.sum(settled => settled.claim_amount.units))
   spec reinsured = result.sum(shares => shares.reinsurers.units)
   claim reinsured == @ceded_up_to(end).units - @ceded_up_to(start).units
@@ -132,17 +132,17 @@ pub fn Cession.divide_all(self, settlements: [Settlement], start: Amount = 0) ->
   divided
 }
 
-// The works' shares add up to those that the report gives for the whole night. So the reinsurers'
-// add up to what the treaties pay.
-pub proof fn rows_add_up(rows: [Shares], night: Shares, settled: [Settlement], cession: Cession) {
+// The works' shares add up to those that the report gives for the whole scenario. So the
+// reinsurers' add up to what the treaties pay.
+pub proof fn rows_add_up(rows: [Shares], total: Shares, settled: [Settlement], cession: Cession) {
   require cession.claims.units == claims_of(settled), rows.size == settled.size
   require every position, row in rows { row.belong_at(position, settled, cession) }
-  require night.divide(cession, loss_of(settled), claims_of(settled), 0)
+  require total.divide(cession, loss_of(settled), claims_of(settled), 0)
 
-  claim rows.sum(row => row.owner.units) == night.owner.units
-  claim rows.sum(row => row.insurer.units) == night.insurer.units
-  claim rows.sum(row => row.reinsurers.units) == night.reinsurers.units
-  claim night.reinsurers == cession.ceded
+  claim rows.sum(row => row.owner.units) == total.owner.units
+  claim rows.sum(row => row.insurer.units) == total.insurer.units
+  claim rows.sum(row => row.reinsurers.units) == total.reinsurers.units
+  claim total.reinsurers == cession.ceded
 
   first_rows_add_up(rows, settled, cession, rows.size)
 }

@@ -26,7 +26,7 @@ test "the largest amounts fit" {
     == Shares { owner: 0, insurer: 0.01, reinsurers: max_amount - 0.01 }
 }
 
-test "a night's losses can be divided a run at a time" {
+test "a scenario's losses can be divided a run at a time" {
   cession = Cession { claims: 3, ceded: 1 }
   settlements = [1, 1, 0, 1].map(n => paid_in_full(Francs(n)))
   expect cession.divide_all(settlements[..1]) + cession.divide_all(settlements[1..], 1)

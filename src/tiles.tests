@@ -7,29 +7,29 @@ import ./outcome
 import ./works { Celsius, Work }
 
 // Compares the totals and the running claims with the plain code's. The works are made to stand on
-// one shelf, so that each night harms them equally.
-fn expect_same_as_plain(mixed: [Work], nights: [damage.Scenario]) {
+// one shelf, so that each scenario harms them equally.
+fn expect_same_as_plain(mixed: [Work], scenarios: [damage.Scenario]) {
   first = mixed[0]
   works = mixed.map(work => {
     Work { ..work, material: first.material, packing: first.packing, shelf_cm: first.shelf_cm }
   })
 
   var harms = List.filled(tile_size, u16(1))
-  for k, night in nights { harms[k] = u16(damage.harm(first, night).units) }
+  for k, scenario in scenarios { harms[k] = u16(damage.harm(first, scenario).units) }
   var terms = List<TileTerms>(), running = List.filled(works.size, [0.0; tile_size])
   add_terms(edit terms, works.map(work => Packed(work)))
   for i, edit work in terms { work.row = u16(i) }
   var tile = Tile {}
   settle(terms, harms, edit running, edit tile)
 
-  for k, night in nights {
-    totals = outcome.plain_outcomes(works, [night], 0)[0].totals
+  for k, scenario in scenarios {
+    totals = outcome.plain_outcomes(works, [scenario], 0)[0].totals
     expect to_francs(tile.restorations[k]) == totals.restoration
     expect to_francs(tile.lost_values[k]) == totals.lost_value
     expect to_francs(tile.claims[k]) == totals.claims
     var claims: Francs = 0
     for i, work in works {
-      settled = settling.settle(work, night)
+      settled = settling.settle(work, scenario)
       claims += settled.claim_amount
       expect to_francs(running[i][k] - anchor) == claims
       expect (harms[k] >= terms[i].write_off_harm) == settled.is_written_off
@@ -37,14 +37,14 @@ fn expect_same_as_plain(mixed: [Work], nights: [damage.Scenario]) {
   }
 }
 
-test "any work gets the plain amounts" (work: Work, night: damage.Scenario) {
-  expect_same_as_plain([work], [damage.Scenario { ..night, transport_rate: 0 }])
+test "any work gets the plain amounts" (work: Work, scenario: damage.Scenario) {
+  expect_same_as_plain([work], [damage.Scenario { ..scenario, transport_rate: 0 }])
 }
 
 test "lifelike works get the plain amounts" (seed: u32) {
   var rng = random.new(seed)
-  nights = List.filled_by(tile_size, _ => fixtures.random_perils(edit rng))
-  expect_same_as_plain(random_works(edit rng, 1 + rng.below(40)), nights)
+  scenarios = List.filled_by(tile_size, _ => fixtures.random_perils(edit rng))
+  expect_same_as_plain(random_works(edit rng, 1 + rng.below(40)), scenarios)
 }
 
 fn fire(heat_celsius: Celsius) -> damage.Scenario {

@@ -4,7 +4,7 @@ import ../naming
 
 pub data Policy { name: Text, deductible: Amount = 0, limit: Amount? = none }
 
-// What becomes of a policy's due in one night.
+// What becomes of a policy's due in one scenario.
 pub data Payout { deducted: Amount, over_limit: Amount, claim_amount: Amount }
 
 // The policy's claim for this due, in centimes.

@@ -27,13 +27,14 @@ test "reordering the works changes no policy's figures and no total" (seed: u32)
   var rng = random.new(seed)
   works = random_works(edit rng, rng.below(60))
   (policies, numbers) = random_policies(edit rng, works.size)
-  night = random_scenario(edit rng)
-  first = plain_outcome(works, Schedule { policies, numbers }, night, policies.size)
+  scenario = random_scenario(edit rng)
+  first = plain_outcome(works, Schedule { policies, numbers }, scenario, policies.size)
 
   var order = List.filled_by(works.size, i => i)
   rng.shuffle(edit order)
   (moved, moved_numbers) = (order.map(i => works[i]), order.map(i => numbers[i]))
-  second = plain_outcome(moved, Schedule { policies, numbers: moved_numbers }, night, policies.size)
+  second =
+    plain_outcome(moved, Schedule { policies, numbers: moved_numbers }, scenario, policies.size)
   expect second.totals == first.totals
   expect second.statement == first.statement
 }
@@ -41,9 +42,9 @@ test "reordering the works changes no policy's figures and no total" (seed: u32)
 fn expect_same_as_plain(edit rng: random.Rng, work_count: Size, top: Size) {
   works = random_works(edit rng, work_count)
   (policies, numbers) = random_policies(edit rng, work_count)
-  (schedule, nights) = (Schedule { policies, numbers }, [random_scenario(edit rng), inferno])
-  expect outcomes(works.map(work => Packed(work)), schedule, nights, top)
-    == plain_outcomes(works, schedule, nights, top)
+  (schedule, scenarios) = (Schedule { policies, numbers }, [random_scenario(edit rng), inferno])
+  expect outcomes(works.map(work => Packed(work)), schedule, scenarios, top)
+    == plain_outcomes(works, schedule, scenarios, top)
 }
 
 test "lifelike buildings get the plain outcomes" (seed: u32, top: u8) {

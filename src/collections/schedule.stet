@@ -101,7 +101,7 @@ pub spec fn Account.adds_up(self, works: [Settlement]) -> Bool {
     and @due.units == claims_of(works)
 }
 
-// One night's dues, for each work so far and for each policy.
+// One scenario's dues, for each work so far and for each policy.
 pub type Pool {
   pub readonly schedule: Schedule,
   pub readonly dues: List<WorkAmount>,

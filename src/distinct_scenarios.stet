@@ -4,8 +4,9 @@ import ./exposure { Exposure, Perils }
 import ./money
 import ./works { Height, Work }
 
-// Scenarios that differ only by name are one night. `numbers` has each scenario's night.
-pub type Nights {
+// Scenarios that differ only by name count as one. For each scenario in the file, `numbers` has its
+// place in `scenarios`.
+pub type DistinctScenarios {
   pub readonly scenarios: List<Scenario>,
   pub readonly numbers: List<Size>,
   water_cm: List<F64>,
@@ -18,16 +19,16 @@ pub type Nights {
   claim @water_cm.size == @scenarios.size,
     @smoke_percent.size == @scenarios.size,
     @warming.size == @scenarios.size
-  claim every i, night in @scenarios {
+  claim every i, scenario in @scenarios {
     identical(
       Perils { water_cm: @water_cm[i], smoke_percent: @smoke_percent[i], warming: @warming[i] },
-      Perils(night),
+      Perils(scenario),
     )
   }
 
-pub spec fn Nights.stand_for(self, all: [Scenario]) -> Bool {
-  @numbers.size == all.size and every i, night in @numbers {
-    night < @scenarios.size and @scenarios[night].is_like(all[i])
+pub spec fn DistinctScenarios.stand_for(self, all: [Scenario]) -> Bool {
+  @numbers.size == all.size and every i, number in @numbers {
+    number < @scenarios.size and @scenarios[number].is_like(all[i])
   }
 }
 
@@ -38,7 +39,7 @@ fn key(scenario: Scenario) -> Int {
     + scenario.transport_rate.units
 }
 
-pub fn Nights.new(all: [Scenario]) -> Nights {
+pub fn DistinctScenarios.new(all: [Scenario]) -> DistinctScenarios {
   claim result.stand_for(all), result.size() <= all.size
 
   var order = List.filled_by(all.size, i => i)
@@ -46,8 +47,8 @@ pub fn Nights.new(all: [Scenario]) -> Nights {
 
   var scenarios = List<Scenario>(), numbers = List<Size>.filled(all.size, 0)
   for at, i in order {
-    invariant every night in scenarios {
-      every later in order[at..] { key(night) <= key(all[later]) }
+    invariant every scenario in scenarios {
+      every later in order[at..] { key(scenario) <= key(all[later]) }
     }
 
     invariant every done in order[..at] {
@@ -59,39 +60,41 @@ pub fn Nights.new(all: [Scenario]) -> Nights {
   }
 
   perils = scenarios.map(scenario => Perils(scenario))
-  Nights {
+  DistinctScenarios {
     scenarios,
     numbers,
-    water_cm: perils.map(night => night.water_cm),
-    smoke_percent: perils.map(night => night.smoke_percent),
-    warming: perils.map(night => night.warming),
+    water_cm: perils.map(one => one.water_cm),
+    smoke_percent: perils.map(one => one.smoke_percent),
+    warming: perils.map(one => one.warming),
   }
 }
 
-pub fn Nights.size(self) -> Size { @scenarios.size }
+pub fn DistinctScenarios.size(self) -> Size { @scenarios.size }
 
-pub fn Nights.highest_water_cm(self) -> Height { @scenarios.last()?.water_cm else 0 }
+pub fn DistinctScenarios.highest_water_cm(self) -> Height { @scenarios.last()?.water_cm else 0 }
 
-pub fn Nights.have_transport(self) -> Bool { @scenarios.any(night => night.transport_rate > 0) }
+pub fn DistinctScenarios.have_transport(self) -> Bool {
+  @scenarios.any(scenario => scenario.transport_rate > 0)
+}
 
-// The range of nights whose water doesn't harm works on these two shelves equally.
-pub fn Nights.with_water_between(self, lowest: Height, highest: Height) -> (Size, Size) {
-  claim every i, night in @scenarios {
+// The range of scenarios whose water doesn't harm works on these two shelves equally.
+pub fn DistinctScenarios.with_water_between(self, lowest: Height, highest: Height) -> (Size, Size) {
+  claim every i, scenario in @scenarios {
     every shelf_cm in lowest..=highest {
       result.0 <= i < result.1
-        or water_depth(shelf_cm, night.water_cm) == water_depth(lowest, night.water_cm)
+        or water_depth(shelf_cm, scenario.water_cm) == water_depth(lowest, scenario.water_cm)
     }
   }
 
   if lowest == highest { return (0, 0) }
   (
-    @scenarios.partition_point(night => night.water_cm <= lowest),
-    @scenarios.partition_point(night => night.water_cm < highest + soaking_cm),
+    @scenarios.partition_point(scenario => scenario.water_cm <= lowest),
+    @scenarios.partition_point(scenario => scenario.water_cm < highest + soaking_cm),
   )
 }
 
-// Gives the harm of each night from `from` up to `to`, in hundredths of a percent.
-pub simd fn Nights.find_harms(
+// Gives the harm of each scenario from `from` up to `to`, in hundredths of a percent.
+pub simd fn DistinctScenarios.find_harms(
   self,
   exposure: Exposure,
   from: Size,
