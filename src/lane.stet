@@ -75,12 +75,6 @@ pub spec fn is_within(harm: F64, gap: Int, work: Work) -> Bool {
   holds(harm, degree) and writes_off(degree, work) and not writes_off(max(degree - gap, 0), work)
 }
 
-pub proof fn search_starts(work: Work, gap: Int) {
-  require gap >= whole
-
-  claim is_within(F64(whole), gap, work)
-}
-
 pub proof fn search_narrows(terms: LaneTerms, harm: F64, gap: Int, work: Work) {
   require terms.are_of(work), 0 < gap <= whole, is_within(harm, 2 * gap, work)
 
@@ -138,7 +132,7 @@ pub spec fn Amounts.are(self, settled: Settlement) -> Bool {
 }
 
 // A lane's amounts once any transport is added. At a rate of 0, that step is skipped.
-pub spec fn LaneTerms.amounts_at(self, harm: F64, rate: TransportRate) -> Amounts {
+spec fn LaneTerms.amounts_at(self, harm: F64, rate: TransportRate) -> Amounts {
   bare = @amounts(harm)
   if rate > 0 {
     Amounts { ..bare, loss: @with_transport(bare.loss, F64(rate.units)) }
@@ -185,7 +179,7 @@ pub proof fn no_fields_are_spare(fee: F64) {
   claim LaneTerms(Fields { first: 0, second: 0, third: 0 }, fee).are_spare()
 }
 
-pub proof fn damage_is_exact(terms: LaneTerms, harm: F64, work: Work, share: Percent) {
+proof fn damage_is_exact(terms: LaneTerms, harm: F64, work: Work, share: Percent) {
   require terms.are_of(work), holds(harm, share.units)
 
   spec amounts = terms.amounts(harm)

@@ -50,7 +50,7 @@ inline fn is_kept(code: u32) -> Bool {
   code < 0xa0 or not (is_invisible(code) or is_odd_space(code))
 }
 
-pub fn has_nothing_left(name: Str) -> Bool {
+fn has_nothing_left(name: Str) -> Bool {
   name.chars.all(char => is_padding(u32(char)) or not is_kept(u32(char)))
 }
 

@@ -6,7 +6,7 @@ import ./inventory { Packed, settle_packed }
 import ./outcome { Outcome, Totals }
 import ./settling { Settlement, claims_of }
 import ./vector { Block, Results, block_size }
-import ./work_claims { Claim, accounts_for, count_ahead, has_ties_in_order, include_largest }
+import ./work_claims { Claim, has_ties_in_order, include_largest }
 
 // A block is unpacked once for this many scenarios.
 pub const scenarios_per_pass = 64

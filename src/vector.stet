@@ -3,7 +3,7 @@
 // The lanes are floats that hold whole numbers, such as centimes or hundredths of a percent.
 import ./damage { Damage, Scenario, TransportRate }
 import ./exposure { Exposure, Perils, fee_of }
-import ./floats { greater, holds, lesser, to_francs }
+import ./floats { holds, lesser, to_francs }
 import ./inventory { Fields, Packed, settle_packed }
 import ./lane { Amounts, LaneTerms }
 import ./lane_sums { Maximum, Sum, lanes }

@@ -3,7 +3,7 @@ import ./fixtures { painting, random_scenario, random_works }
 import ./money { max_amount, max_work_amount }
 import ./outcome
 import ./settling
-import ./works { Material, Packing, Work }
+import ./works { Material, Work }
 
 fn expect_same_as_plain(works: [Work], scenario: Scenario) {
   var results = Results()

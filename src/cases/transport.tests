@@ -1,5 +1,5 @@
 // Transport to the restorer.
-import server/scenarios as machine { read_file, run_command, write_file }
+import server/scenarios as machine { read_file, run_command }
 import /src/fixtures { policies_header, scenarios_header, treaties_header, works_header }
 import /src/main { Files, expect_report, with_files }
 

@@ -189,7 +189,10 @@ pub proof fn totals_ignore_order(
 
   prove alone == rows_of(first, alone).map(row => row.1)
   prove moved == rows_of(second, moved).map(row => row.1)
-  prove is_permutation(alone, moved)
+  prove is_permutation(alone, moved) by {
+    permutation_map(rows_of(first, alone), rows_of(second, moved), row => row.1)
+  }
+
   prove losses_of(first.settle(alone)) == losses_of(second.settle(moved)) by {
     losses_stay(first, alone, alone.size)
     losses_stay(second, moved, moved.size)
