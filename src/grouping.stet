@@ -39,11 +39,6 @@ proof fn counts_follow(keys: [u32], key: Int) {
   claim count_below(keys, key + 1) == count_below(keys, key) + keys.count(other => other == key)
 }
 
-proof fn counts_grow(keys: [u32], low: Int, high: Int) {
-  require low <= high
-  claim count_below(keys, low) <= count_below(keys, high)
-}
-
 pub fn Groups.new(keys: [u32], key_count: Size) -> Groups {
   require keys.size <= max_items
   proved require every key in keys { key < key_count }
@@ -73,8 +68,6 @@ pub fn Groups.new(keys: [u32], key_count: Size) -> Groups {
       stays_filled(offsets_before, offsets, keys, offset, before[key], k, before[k])
     }
   }
-
-  prove every k in 0..starts.size { starts[k] == count_below(keys, k) }
 
   Groups { starts, offsets, keys: proof_only(keys) }
 }
@@ -108,7 +101,6 @@ proof fn stays_filled(
   counts_follow(keys, key)
   prove keys[offset + 1..].count(other => other == added) < keys.count(other => other == added)
   prove keys[offset + 1..].count(other => other == key) <= keys.count(other => other == key)
-  if key < added { counts_grow(keys, key + 1, added) }
 }
 
 pub inline fn Groups.of(self, key: Size) -> [u16] {

@@ -295,7 +295,6 @@ pub proof fn spare_is_untouched(terms: LaneTerms, harm: F64, rate: TransportRate
   claim amounts.are(untouched), holds(terms.claim_for(amounts.loss), 0)
 
   floats.portion_is_exact(terms.full_restoration, harm, 0, 0)
-  floats.portion_is_exact(terms.agreed_value, per_whole(harm * harm), 0, 0)
   floats.adds_exactly(amounts.restoration, amounts.lost_value, 0, 0)
   transport_is_exact(terms, terms.amounts(harm).loss, 0, 0, rate)
   claim_is_exact(terms, amounts.loss, 0, 0, 0, 0)

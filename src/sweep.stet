@@ -73,10 +73,6 @@ inline fn Tally.add(
   if summary.largest_claim > @contenders.cutoff {
     @rank(results, settled, start, end)
   } else {
-    prove every position in start..end {
-      settled[start..end][position - start].claim_amount <= summary.largest_claim
-    }
-
     proof contenders.pass_over(@contenders, settled, start, end)
   }
 

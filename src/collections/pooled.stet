@@ -85,6 +85,7 @@ fn add_works(edit pool: Pool, works: [Packed], scenario: Scenario) -> Totals {
 
   var totals = Totals {}, block = Block(), results = Results(), start: Size = 0
   while start < works.size {
+    // The totals count each work of the earlier blocks once.
     invariant start <= works.size, totals.adds_up(alone[..start])
 
     end = min(start + block_size, works.size)
@@ -97,7 +98,6 @@ fn add_works(edit pool: Pool, works: [Packed], scenario: Scenario) -> Totals {
         pool.alone == alone,
         pool.dues.size == start + slot
 
-      prove results.slot_is(slot, alone[start + slot])
       pool.add(results.loss_at(slot), results.claim_at(slot))
     }
 
