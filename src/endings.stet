@@ -2,25 +2,23 @@
 import ./collections/schedule { Schedule }
 import ./marking { Quoting, RowPart, row_end }
 
-// What follows a row's last figure, for each quoting that the row's label may call for.
-pub type Ending { as_needed: RowPart, every_cell: RowPart }
+// What follows a row's last figure. `bare` is none if this name puts its row in quotes.
+pub type Ending { bare: List<u8>?, in_quotes: List<u8> }
 
 fn Ending.new(name: Str) -> Ending {
   var sheet = marking.sheet_for_ends(name)
-  Ending {
-    as_needed: row_end(edit sheet, name, :as_needed),
-    every_cell: row_end(edit sheet, name, :every_cell),
-  }
+  RowPart { bytes, quoting } = row_end(edit sheet, name, :as_needed)
+  in_quotes = row_end(edit sheet, name, :every_cell).bytes
+  Ending { bare: if quoting is :as_needed { bytes } else { none }, in_quotes }
 }
 
 // The quoting that the policy's name calls for by itself.
-pub inline fn Ending.quoting(self) -> Quoting { @as_needed.quoting }
+pub inline fn Ending.quoting(self) -> Quoting {
+  if @bare is none { :every_cell } else { :as_needed }
+}
 
 pub inline fn Ending.for_row(self, quoting: Quoting) -> [u8] {
-  match quoting {
-    :as_needed => @as_needed.bytes
-    :every_cell => @every_cell.bytes
-  }
+  if quoting is :as_needed and @bare is some(bare) { bare } else { @in_quotes }
 }
 
 pub type Endings { numbers: [Size?], by_policy: List<Ending>, alone: Ending }

@@ -109,6 +109,11 @@ inline fn Rows.put_cells(
   :as_needed
 }
 
+fn Rows.put_ending(edit self, ending: [u8]) {
+  @make_room(ending.size)
+  @put(ending)
+}
+
 // Passes on the position, id, window, settlement and shares of each work in a batch that has a
 // loss.
 inline fn each_loss(
@@ -148,9 +153,7 @@ simd fn write_batch_with_policies(
     ending = endings.at(position)
     edit chosen = if ending.quoting() is :every_cell { quoted_labels } else { labels }
     quoting = rows.put_cells(edit chosen, id, window, value, settled, divided)
-    end = ending.for_row(quoting)
-    rows.make_room(end.size)
-    rows.put(end)
+    rows.put_ending(ending.for_row(quoting))
   })
 }
 

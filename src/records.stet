@@ -9,12 +9,13 @@ fn mistake_on(line: Size, what: Str) -> Mistake { Mistake { message: "{what}, on
 // The csv library's errors give their own lines.
 fn as_mistake<E: Shown>(error: E) -> Mistake { Mistake { message: "{error}" } }
 
-const signs = ascii_set("+-")
+const record_options = csv.RecordOptions { trim_cells: true, decimal_mark: :point }
+const signs_and_spaces = ascii_set_where(c => c is '+' | '-' or c.is_space())
 const within_line = ascii_set_where(c => c != '\n')
 
 // The csv library reads 250.000 as 250, though it may mean 250000.
 pub inline fn could_mark_thousands(figure: Str) -> Bool {
-  digits = figure.bytes.trim_chars(signs)
+  digits = figure.bytes.trim_chars(signs_and_spaces)
   point = digits.size - 4
   digits.get(point) == '.'
     and digits[point + 1..].parse_digits(10) is not none
@@ -47,10 +48,9 @@ fn refuse_joined_rows(reader: csv.Reader, separator: csv.Separator) {
 
 inline fn refuse_doubtful_points(reader: csv.Reader, columns: [Int]) {
   for column in columns {
-    if reader.row[column].size < "1.000".size { continue }
-    cell = reader.row[column].trim()
-    if could_mark_thousands(cell) {
-      doubt = "the point in {cell} could mark thousands or decimals"
+    cell = reader.row[column]
+    if cell.size >= "1.000".size and could_mark_thousands(cell) {
+      doubt = "the point in {cell.trim()} could mark thousands or decimals"
       fail mistake_on(reader.line, "{reader.names[column]}: {doubt}")
     }
   }
@@ -109,12 +109,11 @@ pub fn each_record<T: csv.Csv + Owned>(
   columns_after_name = csv.column_names<T>()[1..]
     .map(name => { reader.names.find(name) else panic("the header was checked") })
 
-  options = csv.RecordOptions { trim_cells: true, decimal_mark: :point }
   while next_row(edit reader, separator) {
     // Tidying goes a line at a time, so it leaves a blank row that has a cell of several lines.
     if sheet.are_blank(reader.row) { continue }
 
-    record = reader.decode<T>(options) catch e { fail as_mistake(e) }
+    record = reader.decode<T>(record_options) catch e { fail as_mistake(e) }
     refuse_doubtful_points(reader, columns_after_name)
     accept(record, reader) catch mistake { fail mistake_on(reader.line, mistake.message) }
   }
