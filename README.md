@@ -1,20 +1,53 @@
 # artloss
 
-Works out what one bad night at an art store would cost. It applies each scenario of water, smoke or
-heat to every insured work, and divides the loss among the owners, the insurer and its reinsurers.
+artloss is a command that tells an art insurer what one bad night at a storage building would cost.
+You give it the insured works and some scenarios of water, smoke or heat. It estimates each work's
+loss in each scenario, and divides that among the owner, the insurer and the reinsurers, who insure
+the insurer.
 
-**The damage rates are placeholders, not claims data.** Replace them before you rely on a figure.
+**The damage rates are placeholders, not claims data.** Replace the ones in
+[src/works.stet](src/works.stet) before you rely on a figure.
+
+## A first run
+The inputs are CSV files, and amounts are in Swiss francs. [sample/works.csv](sample/works.csv)
+lists eight works, with how each is stored and insured. It starts like this:
+
+    id,agreed_value,material,packing,shelf_cm,deductible,owner_percent,limit,write_off_percent,policy
+    Lake at Dawn,12500000,painting,climate_crate,15,50000,0,,60,Keller Collection
+    Alpine Pasture,4200000,painting,wrapped,20,25000,10,3000000,50,Keller Collection
+
+[sample/scenarios.csv](sample/scenarios.csv) has three scenarios:
+
+    name,water_cm,smoke_percent,heat_celsius
+    burst pipe,18,,
+    river flood,140,,
+    storeroom fire,12,85,320
+
+[sample/treaties.csv](sample/treaties.csv) has the contracts with the reinsurers. In the first, Aare
+Re pays 60% of a layer of the claims that starts at one million francs and is four million deep:
+
+    reinsurer,attachment,limit,share_percent
+    Aare Re,1000000,4000000,60
+    Rhone Re,1000000,4000000,40
+    Gotthard Re,5000000,20000000,90
+
+Build the program and run it from this folder:
 
     stet build -o tmp/artloss
     tmp/artloss sample/works.csv sample/scenarios.csv --treaties sample/treaties.csv --top 3
 
-That prints [sample/report.txt](sample/report.txt). It has each scenario's largest claims and what
-each reinsurer pays, after this overview:
+That prints [sample/report.txt](sample/report.txt), which starts with this overview:
+
+    8 works, agreed value CHF 49'189'000.50
 
     Scenario        Damaged  Written off          Loss        Owners       Insurer    Reinsurers
     burst pipe            4            0    283'821.00    136'957.60    146'863.40          0.00
     river flood           6            1  3'682'698.80    445'200.80  1'000'000.00  2'237'498.00
     storeroom fire        8            4  8'081'286.36  2'083'908.21  1'099'737.82  4'897'640.33
+
+A section for each scenario follows, with its largest claims and what each reinsurer pays.
+
+The works and the scenarios are always needed, and the rest are options:
 
 | Option | What it does |
 |-|-|
@@ -25,23 +58,36 @@ each reinsurer pays, after this overview:
 | `--ledger FILE` | Also saves every loss and its three shares as CSV. |
 | `--plain` | Uses plain integer code in place of SIMD, as a cross-check. |
 
-It exits with 1 for a mistake in a file, 2 for a wrong option or a file that can't be read, and 3 if
-the output can't be written. An option that takes a value can't be given twice, even with the same
-value.
+The program exits with 1 for a mistake in a file, 2 for a wrong option or a file that can't be read,
+and 3 if the output can't be written. An option that takes a value can't be given twice, even with
+the same value.
 
-If the ledger would replace the file that the report is going to, as in `--ledger x > x`, it exits
-with 2 and writes neither. It can't see past a pipe, as in `--ledger x | tee x`. To get both in one
-file, use `--ledger /dev/stdout`.
+## How a loss is worked out
+1. **Harm** runs from 0 to 100%, and is the sum of the three perils, by the rates for the material
+   and the packing in [src/works.stet](src/works.stet). Water counts by its depth over the shelf, up
+   to 50 cm. Half of the smoke and of the heat above 20 °C reaches the floor, and 1% more for each
+   full 5 cm of height, up to all of it.
+2. **Restoration** costs harm × (the material's fee + 5% of the agreed value). **Lost value** is
+   harm² × the agreed value. Together they're the damage.
+3. If the damage reaches the threshold, the work is **written off**, and the loss is its agreed
+   value. Otherwise the loss is the damage, plus any transport.
+4. The **claim** is the loss less the deductible and the owner's percentage, capped at the limit.
+   The owner bears the rest.
+5. Each **reinsurer** pays its share of the scenario's total claims that fall in its layer. That's
+   spread over the works in proportion to their claims, and the insurer keeps the rest.
+
+The terms in step 4 apply to each work alone, and nothing is salvaged from a work that's written
+off. Harm and its square are rounded down to 0.01%, and amounts down to the centime.
+
+Take Alpine Pasture in the river flood. A full soaking does 70% harm to a painting, and its wrapping
+lets 80% of that through, so its harm is 56%. Restoration costs 131'600 and the lost value is
+1'317'120. That's less than its threshold of half its value, so it's restored, with a loss of
+1'448'720. The owner bears the first 25'000 and 10% of the rest, which leaves a claim of 1'281'348.
 
 ## The files
-They're CSV in UTF-8, with a header row. Amounts are in francs, written as `1250000.50`. Amounts and
-policy and treaty percentages have up to two decimals, and the other numbers are whole.
-
-Cells may be separated by commas, semicolons, tabs or bars. If just one of those gives the header
-every column that the run needs, that's the file's separator. Otherwise it's guessed from the first
-rows. A row of nothing but spaces, tabs and that separator is ignored, even above the header, though
-line numbers count it. Columns that the run doesn't use are ignored too, and may share a heading.
-Repeating one that it uses is refused.
+The files are CSV in UTF-8, with a header row. Cells may be separated by commas, semicolons, tabs or
+bars. Amounts are written as `1250000.50`. Amounts and policy and treaty percentages have up to two
+decimals, and the other numbers are whole. A file with a mistake is refused, and there's no report.
 
 | File | Column | Meaning |
 |-|-|-|
@@ -59,85 +105,21 @@ Repeating one that it uses is refused.
 | treaties | `reinsurer`, `share_percent` | Who pays, and what share of the layer |
 | | `attachment`, `limit` | Where the layer starts, and its size, or empty for no limit |
 | policies | `policy` | A name that no other policy has. It needn't have any works |
-| | `deductible`, `limit` | For all of its works in one night. An empty limit means none, and 0 that nothing is paid |
+| | `deductible`, `limit` | For all of its works in one scenario. An empty limit means none, and 0 that nothing is paid |
 
-A repeated id, scenario name or policy name is refused, and so is a treaty with the same reinsurer,
-attachment, limit and share as an earlier one. Numbers are compared by value, so 40 is the same as
-40.00. Ids and names, including the policy that a work names, are compared like this:
-1. These invisible characters are left out: U+00AD, U+061C, U+200B to U+200F, U+202A to U+202E,
-   U+2060, U+2066 to U+2069 and U+FEFF.
-2. Each of Unicode's space separators, such as a no-break or thin space, counts as one ordinary
-   space. Spaces, tabs and line breaks around a name don't count, and one with nothing left is
-   empty.
-3. They're then the same if Unicode calls them canonically equivalent, so it doesn't matter whether
-   ü was typed as one character or as two.
-
-**Other lookalikes are different names,** such as a Latin and a Cyrillic A, or one space and two.
-Case matters too: 1998.12a and 1998.12A are two works. Names are printed as they were written, and a
-policy's as the policies file has it.
-
-A cell in quotes may have several lines, unless it could be the end of one row and the start of
-another, as when `"` is used for "as above". That means that its first line has at least as many of
-the file's separators as there are columns after it, and its last line at least as many as there are
-columns before it. Such a file is refused, even if the cell is a real note. Any other cell of
-several lines is accepted, whatever it holds. So ditto marks in neighboring columns, which read as
-a cell with a separator in it, can still hide a row.
-
-**A file that was cut short may be accepted,** since its last row needs no line ending. Check the
-report's first line, with the number of works and their agreed value, against your own books.
-
-## Names in the ledger
-A name that a spreadsheet would run or change gets a ' before it. These are marked:
-- A formula, or a plain number that would change, such as `007` or `1E5`.
-- A date or a time, such as `August 2005` or `3 am`, with months in English, German, French or
-  Italian.
-- The words for true and false in those four languages, in any case.
-- A number with ' or ’ between its thousands.
-- A number with CHF, Fr., EUR or € before or after it, with or without a space.
-
-**The marking goes no further,** so `INV-0012`, `Vero Beach` and `USD 5` are left as they are. But
-two ids never come out the same, so a name that starts with a ' of its own may get another: `WAHR`
-becomes `'WAHR`, and `'WAHR` becomes `''WAHR`.
-
-## How a loss is worked out
-1. **Harm** runs from 0 to 100%, and is the sum of the three perils, by the rates for the material
-   and the packing in [src/works.stet](src/works.stet). Water counts by its depth over the shelf, up
-   to 50 cm. Half of the smoke and of the heat above 20 °C reaches the floor, and 1% more for each
-   full 5 cm of height, up to all of it.
-2. **Restoration** costs harm × (the material's fee + 5% of the agreed value). **Lost value** is
-   harm² × the agreed value. Together they're the damage.
-3. If the damage reaches the threshold, the work is **written off**, and the loss is its agreed
-   value. Otherwise the loss is the damage, plus any transport.
-4. The **claim** is the loss less the deductible and the owner's percentage, capped at the limit.
-   The owner bears the rest.
-5. Each **reinsurer** pays its share of the night's total claims that fall in its layer. That's
-   spread over the works in proportion to their claims, and the insurer keeps the rest.
-
-The terms in step 4 apply to each work alone, and nothing is salvaged from a work that's written
-off. Harm and its square are rounded down to 0.01%, and amounts down to the centime.
-
-## Transport to the restorer
-    tmp/artloss sample/works.csv sample/scenarios.csv --transport 1500
-
-That's a flat rate for packing a work, driving it to the restorer and bringing it back, written as
-amounts are in the files. With the option, even at 0, each scenario has a line for it. The burst
-pipe damages four works:
-
-    Restoration  119'355.00
-    Lost value   164'466.00
-    Transport      6'000.00
-    Write-offs         0.00
-    Loss         289'821.00
-
-- It's added to the loss of each work that's damaged and not written off. It isn't damage, so it
-  doesn't count toward the threshold.
-- **It stops at the agreed value,** which no loss exceeds. So a cheap or badly damaged work may get
-  less than the rate, and `Transport` counts only what was added.
-- The work's terms, its policy's, the treaties and the largest claims all use the new loss. Damage
-  of CHF 700 with transport of 1'500, under a deductible of 1'000, gives a claim of 1'200.
-- The ledger has the same rows and columns. Its `loss` and the three shares include the transport.
+**Two kinds of damaged file may be accepted with no warning:** one that was
+[cut short](#a-file-that-was-cut-short), and one with [ditto marks](#ditto-marks-and-stray-quotes).
 
 ## Policies that cover a collection
+One policy can cover several works, with a deductible and a limit for all of them together. Each
+work names its policy, and [sample/policies.csv](sample/policies.csv) gives their terms:
+
+    policy,deductible,limit
+    Keller Collection,60000,3000000
+    Galerie Müller,10000,
+
+Add that file to the first run:
+
     tmp/artloss sample/works.csv sample/scenarios.csv --treaties sample/treaties.csv --top 3 \
       --policies sample/policies.csv
 
@@ -161,14 +143,52 @@ What step 4 gives is now a work's **due**. Then, afresh in each scenario:
   33.33 and 33.34. A work that's insured alone claims its due.
 - The totals, the treaties, the largest claims and the ledger all use these final claims.
 
-Policies with equal claims are listed in their file's order, and those with none are left out. The
-ledger gains a last column, `policy`.
+Policies with equal claims are listed in their file's order, and those with none are left out.
+
+## Transport to the restorer
+`--transport` gives a flat rate for packing a work, driving it to the restorer and bringing it back.
+It's written as amounts are in the files:
+
+    tmp/artloss sample/works.csv sample/scenarios.csv --transport 1500
+
+With the option, even at 0, each scenario has a line for it. The burst pipe damages four works:
+
+    Restoration  119'355.00
+    Lost value   164'466.00
+    Transport      6'000.00
+    Write-offs         0.00
+    Loss         289'821.00
+
+- It's added to the loss of each work that's damaged and not written off. It isn't damage, so it
+  doesn't count toward the threshold.
+- **It stops at the agreed value,** which no loss exceeds. So a cheap or badly damaged work may get
+  less than the rate, and `Transport` counts only what was added.
+- The work's terms, its policy's, the treaties and the largest claims all use the new loss. Damage
+  of CHF 700 with transport of 1'500, under a deductible of 1'000, gives a claim of 1'200.
+- The ledger has the same rows and columns. Its `loss` and the three shares include the transport.
+
+## The ledger
+`--ledger` saves a CSV file for a spreadsheet, with a row for each loss in each scenario:
+
+    tmp/artloss sample/works.csv sample/scenarios.csv --treaties sample/treaties.csv \
+      --ledger tmp/ledger.csv
+
+These are its header and one of its rows. With `--policies`, it gains a last column, `policy`.
+
+    scenario,id,agreed_value,restoration,lost_value,written_off,loss,owner,insurer,reinsurers
+    river flood,Alpine Pasture,4200000.00,131600.00,1317120.00,false,1448720.00,167372.00,395783.41,885564.59
+
+[Some names](#names-in-the-ledger) get a ' before them, so that a spreadsheet leaves them alone.
 
 ## What's proved, and what's tested
-The proofs start from the files as they were read, and end with the figures before they're printed.
-They don't rule out a crash. **A large run's totals may be only tested:** see "The report" below.
+Stet's prover checks a proved rule for every input, while a test tries only some. The proofs start
+from the files as they were read, and end with the figures before they're printed. They don't rule
+out a crash.
 
-**Each work.** Proved for every work and scenario:
+The program has plain code, which `--plain` uses, and quicker SIMD code, which settles several works
+at once. **A large run's totals may be only tested,** as "The report" below explains.
+
+**Each work.** These rules are proved for every work and scenario:
 - A loss never exceeds the agreed value, even with transport.
 - A work is written off exactly when its damage reaches its threshold.
 - A claim, or with policies a due, is what step 4 says, so it never includes the work's deductible
@@ -179,7 +199,7 @@ They don't rule out a crash. **A large run's totals may be only tested:** see "T
 The first three hold for each claim that the report lists and each loss that's worked out for the
 ledger, with or without `--plain`. That the damage follows steps 1 and 2 is only tested.
 
-**Transport.** Proved, with SIMD and with `--plain`, and with or without policies:
+**Transport.** These are proved with SIMD and with `--plain`, and with or without policies:
 - It never changes a work's damage, or whether it's damaged or written off.
 - A work that's restored gets the whole rate, or as much as takes its loss to its agreed value. No
   other work gets any.
@@ -187,7 +207,7 @@ ledger, with or without `--plain`. That the damage follows steps 1 and 2 is only
   `Transport` and `Write-offs` add up exactly to `Loss`, the sum of the works' losses. With a rate
   of 0, the totals are proved only as far as they are without the option.
 
-**Policies.** Proved, with SIMD and with `--plain`:
+**Policies.** These are proved with SIMD and with `--plain`:
 - Each work's claim is its part of its policy's claim, as above, and never exceeds its due. Its loss
   and its verdict don't change.
 - A policy's works' claims add up exactly to its claim, which never includes its deductible or
@@ -197,7 +217,7 @@ ledger, with or without `--plain`. That the damage follows steps 1 and 2 is only
 - The policies that are listed have the largest claims, in order, and their own works' totals.
 - Reordering the works changes no policy's figures and no total.
 
-**The shares.** Proved, with or without policies:
+**The shares.** These are proved with or without policies:
 - The owner's, the insurer's and the reinsurers' shares add up exactly to each loss, and none is
   negative.
 - Each treaty that's accepted pays its share of its layer once, and together they never pay more
@@ -251,40 +271,81 @@ The tests compare SIMD with the plain code on generated works, on a lifelike sto
 at once. They also compare all four ways with a separate model in exact fractions.
 
 ## Speed
-`python3 bench/load.py` writes a store of a million works (67 MB), with scenarios and treaties. On
-four cores of a Xeon with AVX-512:
+`python3 bench/load.py` writes a million works (67 MB) into the current folder, with scenarios,
+treaties and 20,000 policies. These figures are for that load, on four shared cores of a Xeon with
+AVX-512:
 
-| Scenarios | Time | Memory | With AVX2 only |
+| Run | 3 scenarios | 2,000 scenarios | Memory |
 |-|-:|-:|-:|
-| 3 | 0.055 s | 44 MB | 0.06 s |
-| 3, with a ledger of 2.4 million rows | 0.19 s | 46 MB | 0.20 s |
-| 2,000 | 0.20 s | 47 MB | 0.34 s |
+| With just treaties | 0.04 s | 0.15 s | 50 MB |
+| With `--transport` | 0.04 s | 1.1 s | 50 MB |
+| With `--policies` | 0.1 s | 10 s | 100 MB |
+| With `--ledger`, of 2.4 million rows | 0.2 s | | 50 MB |
+| With `--plain` | 0.8 s | | 220 MB |
 
-Some runs take longer:
-- Cells with spaces around them take 0.3 s to read. A file with a mistake takes 0.9 s and 220 MB,
-  since it's read again to find the line.
-- Ids with no-break spaces, combining marks or other characters above U+02FF, such as –, take two or
-  three times as long, since they have to be put in one form to be compared.
-- A file with repeated ids is read quickly first, and then as `--plain` does, up to the first
-  repeat. On the EPYC below, a million ids with combining marks that are listed twice are refused in
-  0.65 s, or 0.8 s on one core, where `--plain` takes 0.55 s.
-- A pipe is held in memory whole, and so are most files with line breaks inside their cells.
-- The 2,000 scenarios take 0.5 s with `--top 100`, and 3 s with `--top 500`. They can take 2 s if
-  they're mild and every work has a low limit, which makes the largest claims hard to pick out.
-- `--plain` also reads the file plainly, and then takes under 0.1 s for each scenario.
+A larger `--top` is slower, so the 2,000 scenarios take about 3 s with `--top 500`. Ids with
+characters such as – or a combining accent take up to three times as long to read. A file with a
+mistake takes about as long as `--plain`, since it's read again to find the line. A pipe is held in
+memory whole, and so are most files with line breaks inside their cells.
 
-It also writes collections.csv (89 MB), which has the same works in no order under the 20,000
-policies of policies.csv. With `--policies`, on four shared cores of an EPYC with AVX-512:
+## Rarer cases
+### A file that was cut short
+Such a file may be accepted, since its last row needs no line ending. The report's first line has
+the number of works and their agreed value, so comparing it with your own books shows whether works
+were lost. **It shows nothing about the scenarios, treaties or policies,** and a cut in those can
+change the figures. Without its last two bytes, the sample's fire has 32 °C in place of 320. So
+check the end of each file yourself.
 
-| Scenarios | Time | Memory |
-|-|-:|-:|
-| 3 | 0.26 s | 87 MB |
-| 3, with a ledger of 2.4 million rows | 1.3 s | 152 MB |
-| 400 | 2.6 s | 100 MB |
-| 2,000 | 11 s | 103 MB |
+### Ditto marks and stray quotes
+A cell in quotes may have several lines, unless it could be the end of one row and the start of
+another, as when `"` is used for "as above". That means that its first line has at least as many of
+the file's separators as there are columns after it, and its last line at least as many as there are
+columns before it. Such a file is refused, even if the cell is a real note. Any other cell of
+several lines is accepted, whatever it holds.
 
-Every work is then settled in every scenario, and each core holds one scenario's dues at a time. The
-2,000 take 25 s if each work's claim is larger than the one before it.
+**So ditto marks can still hide a row.** That can happen when a row has several of them, whether or
+not their columns are neighbors, or when the row leaves off a last, empty cell. Write the values out
+in full.
 
-`--transport` above 0 also settles every work in every scenario. On that EPYC, the 2,000 scenarios
-take 0.4 s and 46 MB with it, and 0.08 s without. With `--policies`, it adds no time to speak of.
+### Separators, blank rows and other columns
+If just one of the four separators gives the header every column that the run needs, that's the
+file's separator. Otherwise it's guessed from the first rows. A row of nothing but spaces, tabs and
+that separator is ignored, even above the header, though line numbers count it. Columns that the run
+doesn't use are ignored too, and may share a heading. Repeating one that it uses is refused.
+
+### When two names are the same
+A repeated id, scenario name or policy name is refused, and so is a treaty with the same reinsurer,
+attachment, limit and share as an earlier one. Numbers are compared by value, so 40 is the same as
+40.00. Ids and names, including the policy that a work names, are compared like this:
+1. These invisible characters are left out: U+00AD, U+061C, U+200B to U+200F, U+202A to U+202E,
+   U+2060, U+2066 to U+2069 and U+FEFF.
+2. Each of Unicode's space separators, such as a no-break or thin space, counts as one ordinary
+   space. Spaces, tabs and line breaks around a name don't count, and one with nothing left is
+   empty.
+3. They're then the same if Unicode calls them canonically equivalent, so it doesn't matter whether
+   ü was typed as one character or as two.
+
+**Other lookalikes are different names,** such as a Latin and a Cyrillic A, or one space and two.
+Case matters too: 1998.12a and 1998.12A are two works. Names are printed as they were written, and a
+policy's as the policies file has it.
+
+### Names in the ledger
+These names get a ' before them, since a spreadsheet would run or change them:
+- A formula, or a plain number that would change, such as `007` or `1E5`.
+- Some dates and times, such as `2005-08-22`, `August 2005` or `3 am`, with months in English,
+  German, French or Italian.
+- The words for true and false in those four languages, in any case.
+- A number with ' or ’ between its thousands.
+- A number with CHF, Fr., EUR or € before or after it, with or without a space.
+
+**The marking goes no further,** so `INV-0012`, `Vero Beach` and `USD 5` are left as they are. So
+are other dates and times, such as `2005-08-22T03:00:00`, `3 p.m.`, `1er mai 2005`, `Jun 3rd, 2005`,
+`Monday, 3 May 2005`, and `März 2005` with a combining accent. A spreadsheet may change those.
+
+Two ids never come out the same, so a name that starts with a ' of its own may get another: `WAHR`
+becomes `'WAHR`, and `'WAHR` becomes `''WAHR`.
+
+### The ledger and the report in one file
+If the ledger would replace the file that the report is going to, as in `--ledger x > x`, the
+program exits with 2 and writes neither. It can't see past a pipe, as in `--ledger x | tee x`. To
+get both in one file, use `--ledger /dev/stdout`.
