@@ -179,7 +179,7 @@ pub proof fn no_fields_are_spare(fee: F64) {
   claim LaneTerms(Fields { first: 0, second: 0, third: 0 }, fee).are_spare()
 }
 
-proof fn damage_is_exact(terms: LaneTerms, harm: F64, work: Work, share: Percent) {
+pub proof fn damage_is_exact(terms: LaneTerms, harm: F64, work: Work, share: Percent) {
   require terms.are_of(work), holds(harm, share.units)
 
   spec amounts = terms.amounts(harm)
