@@ -56,7 +56,7 @@ The works and the scenarios are always needed, and the rest are options:
 | `--transport AMOUNT` | Adds this many francs, from 0 to 1000000, to the loss of each work that's restored. |
 | `--top N` | Shows each scenario's N largest claims and policies, 10 by default. |
 | `--ledger FILE` | Also saves every loss and its three shares as CSV. |
-| `--plain` | Uses plain integer code in place of SIMD, as a cross-check. |
+| `--plain` | Works out the same figures with slower, simpler code, as a cross-check. |
 
 The program exits with 1 for a mistake in a file, 2 for a wrong option or a file that can't be read,
 and 3 if the output can't be written. An option that takes a value can't be given twice, even with
@@ -81,8 +81,8 @@ off. Harm and its square are rounded down to 0.01%, and amounts down to the cent
 
 Take Alpine Pasture in the river flood. A full soaking does 70% harm to a painting, and its wrapping
 lets 80% of that through, so its harm is 56%. Restoration costs 131'600 and the lost value is
-1'317'120. That's less than its threshold of half its value, so it's restored, with a loss of
-1'448'720. The owner bears the first 25'000 and 10% of the rest, which leaves a claim of 1'281'348.
+1'317'120, so the damage is 1'448'720. That's below its threshold of half its value, so it's
+restored. The owner bears the first 25'000 and 10% of the rest, which leaves a claim of 1'281'348.
 
 ## The files
 The files are CSV in UTF-8, with a header row. Cells may be separated by commas, semicolons, tabs or
@@ -293,8 +293,8 @@ memory whole, and so are most files with line breaks inside their cells.
 Such a file may be accepted, since its last row needs no line ending. The report's first line has
 the number of works and their agreed value, so comparing it with your own books shows whether works
 were lost. **It shows nothing about the scenarios, treaties or policies,** and a cut in those can
-change the figures. Without its last two bytes, the sample's fire has 32 °C in place of 320. So
-check the end of each file yourself.
+change the figures. If sample/scenarios.csv loses its last two bytes, its fire has 32 °C in place of
+320. So check the end of each file yourself.
 
 ### Ditto marks and stray quotes
 A cell in quotes may have several lines, unless it could be the end of one row and the start of
